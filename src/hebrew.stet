@@ -1,0 +1,126 @@
+// Hebrew months, dates and years.
+import ./civil { Day }
+
+// A common year has Adar, and a leap year has Adar I and Adar II in its place. Spellings are
+// written as `spelling_key` leaves them.
+pub table Month | title: Str | other_spellings: Str {
+  tishrei       | "Tishrei"  | "tishri"
+  cheshvan      | "Cheshvan" | "heshvan marcheshvan marheshvan"
+  kislev        | "Kislev"   | ""
+  tevet         | "Tevet"    | "teves tebet"
+  shevat        | "Shevat"   | "shvat shebat"
+  adar          | "Adar"     | ""
+  adar_1        | "Adar I"   | "adar1 adaraleph adarrishon"
+  adar_2        | "Adar II"  | "adar2 adarbet adarsheni veadar"
+  nisan         | "Nisan"    | "nissan"
+  iyar          | "Iyar"     | "iyyar"
+  sivan         | "Sivan"    | ""
+  tammuz        | "Tammuz"   | "tamuz"
+  av            | "Av"       | "ab menachemav"
+  elul          | "Elul"     | ""
+}
+
+fn spelling_key(name: Str) -> Text {
+  name.lower_ascii().replace(" ", "").replace("'", "").replace("’", "")
+}
+
+pub fn month_named(name: Str) -> Month? {
+  key = spelling_key(name)
+  Month.all.first_where(
+    month => spelling_key(month.title) == key or month.other_spellings.words().has(key)
+  )
+}
+
+// The lower bound keeps a civil year from being taken for a Hebrew one.
+pub type YearNumber = Int where 4000 <= it <= 9999
+pub type DayOfMonth = Int where 1 <= it <= 30
+
+// Years 3, 6, 8, 11, 14, 17 and 19 of each cycle of nineteen are leap years.
+pub fn is_leap(year: YearNumber) -> Bool { year % 19 is 3 | 6 | 8 | 11 | 14 | 17 | 0 }
+
+pub fn Month.is_in(self, year: YearNumber) -> Bool {
+  match self {
+    :adar => not is_leap(year)
+    :adar_1 | :adar_2 => is_leap(year)
+    else => true
+  }
+}
+
+// Cheshvan and Kislev are the only months whose lengths vary.
+pub type YearLength = deficient | regular | complete
+
+pub table days_in(month: Month, length: YearLength) -> DayOfMonth {
+  :cheshvan | :complete  => 30
+  :cheshvan | _          => 29
+  :kislev   | :deficient => 29
+  :kislev   | _          => 30
+  :tishrei or :shevat or :adar_1 or :nisan or :sivan or :av | _ => 30
+  :tevet or :adar or :adar_2 or :iyar or :tammuz or :elul | _ => 29
+}
+
+// A day of a month that at least some years have.
+pub data MonthDay { day: DayOfMonth, month: Month } where day <= days_in(month, :complete)
+
+pub MonthDay is Shown {
+  fn text(self) -> Text { "{@day} {@month.title}" }
+}
+
+// A date as it's recorded. An old plaque may not give the year.
+pub data HebrewDate { month_day: MonthDay, year: YearNumber? }
+
+pub HebrewDate is Shown {
+  fn text(self) -> Text {
+    if @year is some(year) { "{@month_day} {year}" } else { "{@month_day}" }
+  }
+}
+
+pub HebrewDate is FromText {
+  misfit = "must be a Hebrew date such as 14 Adar II 5784, or 3 Av"
+
+  fn read(text: Str) -> HebrewDate? {
+    var words = text.words().list(), year: YearNumber? = none
+    if (try words.last()).to_int() is some(number) and YearNumber.of(number) is some(given) {
+      year = given
+      _ = words.pop()
+    }
+
+    day = try DayOfMonth.of(try (try words.first()).to_int())
+    month = try month_named(words[1..].join(" "))
+    if day > days_in(month, :complete) { return none }
+    HebrewDate { month_day: MonthDay { day, month }, year }
+  }
+}
+
+pub data Year { number: YearNumber, first_day: Day, length: YearLength }
+
+pub fn Year.has(self, date: MonthDay) -> Bool { date.day <= @days_in(date.month) }
+
+// This is 0 for an Adar that the year doesn't have.
+pub fn Year.days_in(self, month: Month) -> Int {
+  if month.is_in(@number) { days_in(month, @length) } else { 0 }
+}
+
+pub fn Year.start_of(self, month: Month) -> Day {
+  @first_day
+    + Day(Month.all.sum(other => if Int(other) < Int(month) { @days_in(other) } else { 0 }))
+}
+
+pub fn Year.last_day(self) -> Day { @day_of(MonthDay { day: 29, month: :elul }) }
+
+pub fn Year.day_of(self, date: MonthDay) -> Day {
+  proved require @has(date)
+
+  @start_of(date.month) + Day(date.day - 1)
+}
+
+// Returns none for a day that's in another year.
+pub fn Year.date_of(self, day: Day) -> MonthDay? {
+  claim if result is some(date) { @has(date) and @day_of(date) == day }
+
+  for month in Month.all {
+    number = Int(day - @start_of(month)) + 1
+    if 1 <= number <= @days_in(month) { return MonthDay { day: number, month } }
+  }
+
+  none
+}
