@@ -1,0 +1,113 @@
+// Where a yahrzeit goes in a year that doesn't have the date of the death.
+import ./hebrew { MonthDay, Year }
+
+// For a death in the Adar of a common year, in a leap year.
+pub type LeapAdar = adar_1 | adar_2 | both
+
+// For a death on 30 Cheshvan or 30 Kislev, in a year when that month has 29 days. `by_first_year`
+// is `next_month` if the year after the death had the 30th, and otherwise `day_29`.
+pub type Missing30th = day_29 | next_month | by_first_year
+
+// For a death on 30 Adar I, in a common year.
+pub type MissingAdar30th = shevat_30 | adar_29 | nisan_1
+
+pub data Custom {
+  leap_adar: LeapAdar,
+  missing_30th: Missing30th,
+  missing_adar_30th: MissingAdar30th,
+}
+
+// A family may have recorded its own answer to any of the questions.
+pub data FamilyCustom {
+  leap_adar: LeapAdar? = none,
+  missing_30th: Missing30th? = none,
+  missing_adar_30th: MissingAdar30th? = none,
+}
+
+pub fn Custom.overridden_by(self, family: FamilyCustom) -> Custom {
+  Custom {
+    leap_adar: family.leap_adar else @leap_adar,
+    missing_30th: family.missing_30th else @missing_30th,
+    missing_adar_30th: family.missing_adar_30th else @missing_adar_30th,
+  }
+}
+
+pub fn Custom.needs_first_year(self, died: MonthDay) -> Bool {
+  @missing_30th is :by_first_year and died.day == 30 and died.month is :cheshvan | :kislev
+}
+
+// The dates in `year` on which a death is observed. `first_year` is the year after the death.
+pub fn Custom.dates_in(self, year: Year, died: MonthDay, first_year: Year?) -> List<MonthDay> {
+  require first_year is not none or not @needs_first_year(died)
+
+  // No year goes without a yahrzeit, and nobody is sent to a date that doesn't exist.
+  claim result.size
+    == if died.month is :adar and hebrew.is_leap(year.number) and @leap_adar is :both {
+      2
+    } else {
+      1
+    }
+
+  claim every date in result { year.has(date) }
+
+  // No custom moves a date that the year has.
+  claim if year.has(died) { result == [died] }
+
+  if year.has(died) { return [died] }
+  day = died.day
+  match died.month {
+    :adar => match @leap_adar {
+      :adar_1 => [MonthDay { day, month: :adar_1 }]
+      :adar_2 => [MonthDay { day, month: :adar_2 }]
+      :both => [MonthDay { day, month: :adar_1 }, MonthDay { day, month: :adar_2 }]
+    }
+    :adar_1 if day == 30 => [in_place_of_adar_30th(@missing_adar_30th)]
+    :adar_1 | :adar_2 => [MonthDay { day, month: :adar }]
+    else => [in_place_of_30th(@missing_30th, died, first_year)]
+  }
+}
+
+table in_place_of_adar_30th(rule: MissingAdar30th) -> MonthDay {
+  :shevat_30 => MonthDay { day: 30, month: :shevat }
+  :adar_29   => MonthDay { day: 29, month: :adar }
+  :nisan_1   => MonthDay { day: 1, month: :nisan }
+}
+
+fn in_place_of_30th(rule: Missing30th, died: MonthDay, first_year: Year?) -> MonthDay {
+  proved require died.month is :cheshvan | :kislev
+
+  is_in_next_month = match rule {
+    :day_29 => false
+    :next_month => true
+    :by_first_year => (first_year else panic("this custom needs the first year")).has(died)
+  }
+
+  if not is_in_next_month { return MonthDay { day: 29, month: died.month } }
+  MonthDay { day: 1, month: if died.month is :cheshvan { :kislev } else { :tevet } }
+}
+
+// Whether the family has answered the question that this date raises.
+spec fn FamilyCustom.covers(self, died: MonthDay) -> Bool {
+  match died.month {
+    :adar => @leap_adar is not none
+    :adar_1 => @missing_adar_30th is not none
+    :cheshvan | :kislev => @missing_30th is not none
+    else => true
+  }
+}
+
+// Once a family has recorded its custom, no change to the default moves its yahrzeit.
+pub proof fn default_is_ignored(
+  family: FamilyCustom,
+  a: Custom,
+  b: Custom,
+  year: Year,
+  died: MonthDay,
+  first_year: Year?,
+) {
+  require family.covers(died)
+  require first_year is not none or not a.overridden_by(family).needs_first_year(died)
+
+  claim a.overridden_by(family).dates_in(year, died, first_year)
+    == b.overridden_by(family).dates_in(year, died, first_year)
+}
