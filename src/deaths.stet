@@ -1,0 +1,98 @@
+// Decides whether what's on record settles the Hebrew date of a death.
+import ./calendar { Calendar }
+import ./civil { Day }
+import ./hebrew { HebrewDate }
+
+pub type Sunset = before | after | unknown
+
+pub data Evidence {
+  hebrew_date: HebrewDate? = none,
+  civil_date: Day? = none,
+  sunset: Sunset = :unknown,
+  doubt: Text? = none,         // Why the office doesn't trust these dates.
+  ruling: HebrewDate? = none,  // The rabbi's answer, which sets all the rest aside.
+}
+
+// Why a date goes to the rabbi.
+pub type Doubt =
+  | raised_by_office(Text)
+  | no_date
+  | sunset_unknown
+  | dates_disagree
+  | outside_table
+  | no_such_date
+  | in_the_future
+  | which_adar
+  | first_year_unknown
+
+pub type Finding = settled(HebrewDate) | uncertain(Doubt)
+
+pub fn Evidence.finding(self, calendar: Calendar, today: Day) -> Finding {
+  // A recorded Hebrew date is never replaced by another, except by the rabbi.
+  claim if result is :settled(date) and @ruling is some(ruled) { date == ruled }
+  claim if result is :settled(date) and @ruling is none and @hebrew_date is some(recorded) {
+    date.month_day == recorded.month_day
+  }
+
+  // Only the rabbi settles a date that's doubted, or that turns on a time that nobody knows.
+  claim if result is :settled(_) and @ruling is none {
+    @doubt is none
+      and (@hebrew_date is not none or (@civil_date is not none and @sunset is not :unknown))
+  }
+
+  if @ruling is some(ruled) { return if_possible(ruled, calendar, today) }
+  if @doubt is some(note) { return :uncertain(:raised_by_office(note)) }
+  if @civil_date is some(day) and day > today { return :uncertain(:in_the_future) }
+  if @hebrew_date is some(recorded) { return @confirm(recorded, calendar, today) }
+  if @civil_date is none { return :uncertain(:no_date) }
+  converted = @converted(calendar) else return :uncertain(:outside_table)
+  if @sunset is :unknown { :uncertain(:sunset_unknown) } else { :settled(converted[0]) }
+}
+
+// Checks the recorded Hebrew date against the civil one, as far as the table allows.
+fn Evidence.confirm(self, recorded: HebrewDate, calendar: Calendar, today: Day) -> Finding {
+  if @converted(calendar) is some(converted) {
+    same = converted.first_where(
+      date => date.month_day == recorded.month_day
+        and (recorded.year is none or recorded.year == date.year)
+    )
+    return if same is some(date) { :settled(date) } else { :uncertain(:dates_disagree) }
+  }
+
+  if @civil_date is some(day)
+      and recorded.year is some(year)
+      and year - day.date().year is not 3760 | 3761 {
+    return :uncertain(:dates_disagree)
+  }
+
+  if recorded.year is none and recorded.month_day.month is :adar { return :uncertain(:which_adar) }
+  if_possible(recorded, calendar, today)
+}
+
+fn if_possible(date: HebrewDate, calendar: Calendar, today: Day) -> Finding {
+  number = date.year else return :settled(date)
+  if not date.month_day.month.is_in(number) { return :uncertain(:no_such_date) }
+  if number < calendar.years[0].number { return :settled(date) }
+  year = calendar.year(number) else return :uncertain(:in_the_future)
+  if not year.has(date.month_day) { return :uncertain(:no_such_date) }
+  if year.day_of(date.month_day).eve() > today { return :uncertain(:in_the_future) }
+  :settled(date)
+}
+
+// The Hebrew dates that the civil date may stand for, if there is one and the table has it.
+fn Evidence.converted(self, calendar: Calendar) -> List<HebrewDate>? {
+  day = try @civil_date
+  match @sunset {
+    :before => [try calendar.date_of(day)]
+    :after => [try calendar.date_of(day + 1)]
+    :unknown => [try calendar.date_of(day), try calendar.date_of(day + 1)]
+  }
+}
+
+// Every Hebrew date that the record points to, for the rabbi to choose from.
+pub fn Evidence.candidates(self, calendar: Calendar) -> List<HebrewDate> {
+  if @ruling is some(ruled) { return [ruled] }
+  var dates = @converted(calendar) else []
+  if @hebrew_date is some(recorded) { dates.push_unique(recorded) }
+  dates
+}

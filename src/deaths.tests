@@ -1,0 +1,58 @@
+import ./samples { day, hebrew_date, months }
+
+const years = calendar.parse(months)
+
+// An empty text is a date that isn't recorded.
+fn evidence(hebrew_text: Str, civil_text: Str = "", sunset: Sunset = :unknown) -> Evidence {
+  Evidence { hebrew_date: HebrewDate.read(hebrew_text), civil_date: Day.read(civil_text), sunset }
+}
+
+fn Evidence.found(self) -> Finding { @finding(years, day("2027-01-08")) }
+
+fn settled(text: Str) -> Finding { :settled(hebrew_date(text)) }
+
+test "a death after sunset belongs to the next Hebrew day, even in the next year" {
+  expect evidence("", "2020-09-18", :before).found() == settled("29 Elul 5780")
+  expect evidence("", "2020-09-18", :after).found() == settled("1 Tishrei 5781")
+  expect evidence("", "2020-09-18").found() == :uncertain(:sunset_unknown)
+  expect evidence("", "2020-09-18").candidates(years)
+    == [hebrew_date("29 Elul 5780"), hebrew_date("1 Tishrei 5781")]
+}
+
+test "two recorded dates have to agree" {
+  expect evidence(each("1 Tishrei", "1 Tishrei 5781"), "2020-09-18").found()
+    == settled("1 Tishrei 5781")
+  expect evidence("1 Tishrei 5781", "2020-09-18", :before).found() == :uncertain(:dates_disagree)
+  expect evidence("1 Tishrei 5780", "2020-09-18").found() == :uncertain(:dates_disagree)
+}
+
+test "a death before the table begins needs its Hebrew date" {
+  expect evidence("", "1950-07-17", :before).found() == :uncertain(:outside_table)
+  expect evidence("3 Av 5710", "1950-07-17").found() == settled("3 Av 5710")
+  expect evidence("3 Av 5720", "1950-07-17").found() == :uncertain(:dates_disagree)
+}
+
+test "a date that its year didn't have is uncertain" {
+  text = each("30 Cheshvan 5784", "7 Adar 5784", "7 Adar II 5783", "7 Adar I 5710")
+  expect evidence(text).found() == :uncertain(:no_such_date)
+}
+
+test "a date that hasn't come yet is uncertain" {
+  expect evidence(each("2 Shevat 5787", "3 Av 5877")).found() == :uncertain(:in_the_future)
+  expect evidence("", "2027-01-09", :before).found() == :uncertain(:in_the_future)
+  expect evidence("1 Shevat 5787").found() == settled("1 Shevat 5787")
+}
+
+test "only Adar needs its year" {
+  expect evidence("3 Av").found() == settled("3 Av")
+  expect evidence("3 Adar").found() == :uncertain(:which_adar)
+  expect evidence("").found() == :uncertain(:no_date)
+}
+
+test "a doubt stands until the rabbi rules" {
+  doubted = Evidence { ..evidence("3 Av 5780"), doubt: "The plaque says 4 Av" }
+  expect doubted.found() == :uncertain(:raised_by_office("The plaque says 4 Av"))
+  expect Evidence { ..doubted, ruling: hebrew_date("3 Adar") }.found() == settled("3 Adar")
+  expect Evidence { ..doubted, ruling: hebrew_date("3 Adar 5784") }.found()
+    == :uncertain(:no_such_date)
+}
