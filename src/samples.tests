@@ -1,12 +1,38 @@
 // Helpers that the tests share.
 import ./civil { Day }
 import ./hebrew { HebrewDate }
+import ./office
 
 // The years 5770 to 5800.
 pub const months: Str = embed "../example/months.csv"
+const synagogue: Str = embed "../example/synagogue.json"
+const deceased: Str = embed "../example/deceased.csv"
+const households: Str = embed "../example/households.csv"
+const mourners: Str = embed "../example/mourners.csv"
+const customs: Str = embed "../example/customs.csv"
 
 pub fn day(text: Str) -> Day { Day.read(text) else panic("a test has a bad civil date") }
 
 pub fn hebrew_date(text: Str) -> HebrewDate {
   HebrewDate.read(text) else panic("a test has a bad Hebrew date")
+}
+
+pub const example_files: List<(Str, Str)> = [
+  ("months.csv", months),
+  ("synagogue.json", synagogue),
+  ("deceased.csv", deceased),
+  ("households.csv", households),
+  ("mourners.csv", mourners),
+  ("customs.csv", customs),
+]
+
+// The example office, after replacing the first text of each pair with the second in its files.
+pub fn example_office(edits: [(Str, Str)] = []) -> office.Office {
+  office.parse(name => {
+    file = example_files.first_where(each_file => each_file.0 == name)
+      else panic("the example has every file")
+    var text = Text(file.1)
+    for (before, after) in edits { text = text.replace(before, after) }
+    text
+  })
 }

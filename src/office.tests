@@ -1,0 +1,61 @@
+import ./samples { example_office }
+
+fn mistake_after(before: Str, after: Str) -> Text {
+  _ = example_office([(before, after)]) catch e { return "{e}" }
+  "none"
+}
+
+test "two mourners in one household share one tie" {
+  cohen = example_office().households["cohen"]
+  expect cohen.address == ["12 Elm Street", "Albany, NY 12203"]
+  expect cohen.remembers.size == 2
+  expect cohen.remembers["abraham"].relationships == ["father of David", "grandfather of Naomi"]
+}
+
+test "spacing makes no difference" {
+  expect example_office([("Abraham Cohen", " Abraham \u{a0}Cohen "), ("; ", "\n\n")])
+    == example_office()
+}
+
+test "each question takes the closest custom that answers it" {
+  office = example_office([("toledano,,both,,", "levy,,both,day_29,")])
+  levy = office.households["levy"]
+  expect office.custom_for(levy, levy.remembers["isaac"])
+    == Custom { leap_adar: :both, missing_30th: :next_month, missing_adar_30th: :shevat_30 }
+  expect office.custom_for(levy, levy.remembers["samuel"]).missing_30th is :day_29
+}
+
+test "rows that don't fit together are refused" {
+  (before, after, message) = each(
+    ("golda,", "isaac,", "deceased.csv: line 7: the id isaac is used twice"),
+    ("levy,Sarah", "cohen,Sarah", "households.csv: line 3: the id cohen is used twice"),
+    ("40 Lake Avenue; Troy, NY 12180", ";", "households.csv: line 3: levy needs an address"),
+    ("Elm", "\u{1b}Elm", "households.csv: line 2: a cell has a control character"),
+    ("cohen,miriam", "cohen,mirian", "mourners.csv: line 4: mirian isn't in deceased.csv"),
+    ("cohen,miriam", "kohen,miriam", "mourners.csv: line 4: kohen isn't in households.csv"),
+    ("toledano,,", "toledo,,", "customs.csv: line 2: toledo isn't in households.csv"),
+    ("toledano,,", "cohen,isaac,", "customs.csv: line 2: mourners.csv doesn't tie cohen to isaac"),
+    ("levy,isaac,,", "toledano,,,", "customs.csv: line 3: an earlier line already has this custom"),
+    (",leap_adar,", ",adar,", "customs.csv: the first line has to name the column leap_adar"),
+  )
+  expect mistake_after(before, after) == message
+}
+
+test "a value that can't be read is refused" {
+  (before, after, message) = each(
+    ("Golda Weiss", " ", "deceased.csv: name: can't be blank, on line 7"),
+    (
+      ",both,",
+      ",either,",
+      "customs.csv: leap_adar: must be one of the allowed values (adar_1, adar_2, both), on line 2",
+    ),
+    (
+      "6 Shevat",
+      "6 January",
+      "deceased.csv: hebrew_date: must be a Hebrew date such as 14 Adar II 5784, or 3 Av, on line 7",
+    ),
+    ("adar_2", "second", `synagogue.json: "rules.leap_adar": must be adar_1, adar_2 or both`),
+    (": 21", ": 0", `synagogue.json: "notice_days": must be at least 1`),
+  )
+  expect mistake_after(before, after) == message
+}
