@@ -1,0 +1,23 @@
+import ./samples { day, example_office, hebrew_date }
+
+fn scheduled(died: Str) -> Schedule {
+  office = example_office()
+  evidence = Evidence { hebrew_date: hebrew_date(died) }
+  schedule_of(evidence, office.synagogue.rules, office.calendar, day("2027-01-08"))
+}
+
+fn first_three(died: Str) -> Text {
+  scheduled(died).observances[..3].map(observance => "{observance.day}").join(" ")
+}
+
+// These are the days of Purim.
+expect first_three("14 Adar 5783") == "2024-03-24 2025-03-14 2026-03-03"
+expect first_three("30 Cheshvan 5780") == "2020-11-16 2021-11-04 2022-11-24"
+
+test "a death with no year is observed in every year" {
+  expect scheduled("3 Av").observances.size == 31
+}
+
+test "a rule that turns on the first year can't be applied without it" {
+  expect scheduled(each("30 Kislev", "30 Kislev 5710")) == Schedule { doubt: :first_year_unknown }
+}
