@@ -1,0 +1,92 @@
+// Decides what one household has to be told about one person's yahrzeit, by comparing what it has
+// been told with what's true now.
+import ./civil { Day }
+import ./schedule { Observance }
+
+// What a notice has to get right besides its date. The address begins with the household's name.
+pub data Particulars { deceased_name: Text, address: List<Text> }
+
+pub data Notice { observance: Observance, particulars: Particulars }
+
+// A run answers for the observances from `since` to `through`. Those before today were missed.
+pub data Window { since: Day, today: Day, through: Day }
+
+pub data Facts { observances: List<Observance>, particulars: Particulars, window: Window }
+
+// A correction is a withdrawal, along with the notice that replaces it.
+pub data News { notices: List<Notice>, withdrawn: List<Notice> }
+
+pub fn News.is_empty(self) -> Bool { @notices.is_empty() and @withdrawn.is_empty() }
+
+// The notices that stand once a household that held `told` has had this news.
+pub fn News.applied_to(self, told: [Notice]) -> List<Notice> {
+  told.filter(notice => not @withdrawn.has(notice)) + @notices
+}
+
+pub fn Facts.news(self, told: [Notice]) -> News {
+  // An observance is announced a second time only if the first notice is withdrawn.
+  claim every notice in result.notices {
+    every earlier in told {
+      if earlier.observance == notice.observance { result.withdrawn.has(earlier) }
+    }
+  }
+
+  // All that's announced is true, and all that's withdrawn was wrong.
+  claim every notice in result.notices { @is_exact(notice) }
+  claim every notice in result.withdrawn { told.has(notice) and not @is_exact(notice) }
+
+  // Afterward the household knows of every observance in the window.
+  claim every observance in @observances {
+    if @window.since <= observance.day <= @window.through {
+      any notice in result.applied_to(told) { notice.observance == observance }
+    }
+  }
+
+  // Afterward it believes nothing wrong about a day that's still ahead.
+  claim every notice in result.applied_to(told) {
+    if notice.observance.day >= @window.today { @is_exact(notice) }
+  }
+
+  due = @observances.filter(observance => @is_due(observance, told))
+  News {
+    notices: due.map(observance => Notice { observance, particulars: @particulars }),
+    withdrawn: told.filter(notice => @is_misleading(notice) or @is_superseded(notice, due)),
+  }
+}
+
+spec fn Facts.is_exact(self, notice: Notice) -> Bool {
+  @observances.has(notice.observance) and notice.particulars == @particulars
+}
+
+// A correction gives the right date at once, even if that's outside the window.
+fn Facts.is_due(self, observance: Observance, told: [Notice]) -> Bool {
+  if told.any(notice => notice.observance == observance and not @is_misleading(notice)) {
+    return false
+  }
+
+  @window.since <= observance.day <= @window.through
+    or told.any(notice => @is_misleading(notice) and @replacement(notice) == observance)
+}
+
+// Once its day has passed, a mistake alone isn't worth a letter.
+fn Facts.is_misleading(self, notice: Notice) -> Bool {
+  notice.observance.day >= @window.today
+    and (notice.particulars != @particulars or not @observances.has(notice.observance))
+}
+
+// Whether this notice gave the wrong date for an observance that's about to be announced.
+fn Facts.is_superseded(self, notice: Notice, due: [Observance]) -> Bool {
+  not @observances.has(notice.observance) and @replacement(notice) is some(right) and due.has(right)
+}
+
+// Half of the longest Hebrew year.
+const half_year = 192
+
+// The observance that a notice should have been about. This goes by distance and not by Hebrew
+// year, because a correction of one day can cross the new year.
+pub fn Facts.replacement(self, notice: Notice) -> Observance? {
+  nearest = try @observances.min_by(observance => days_apart(observance, notice.observance))
+  if days_apart(nearest, notice.observance) <= half_year { nearest } else { none }
+}
+
+fn days_apart(a: Observance, b: Observance) -> Int { Int(a.day - b.day).abs() }
