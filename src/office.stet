@@ -56,6 +56,22 @@ pub fn Office.custom_for(self, household: Household, tie: Tie) -> Custom {
   custom
 }
 
+// The customs by which each person is remembered. Someone with no mourners has the default.
+pub fn Office.customs_by_deceased(self) -> Map<DeceasedId, List<Custom>> {
+  var found = Map<DeceasedId, List<Custom>>()
+  for _, household in @households {
+    for id, tie in household.remembers {
+      found.get_or_insert(id, []).push_unique(@custom_for(household, tie))
+    }
+  }
+
+  for id, _ in @deceased {
+    if not found.has(id) { found[id] = [@synagogue.rules] }
+  }
+
+  found
+}
+
 // `text_of` gives the contents of the file with that name.
 pub fn parse<E>(text_of: fn(Str) -> Text fails E) -> Office {
   settings = text_of("synagogue.json")

@@ -1,0 +1,20 @@
+// How far back a run has to look for observances that nobody has dealt with.
+import ./civil { Day }
+import ./office { DeceasedId }
+
+// Those in `waiting` have been held up since an earlier day, as when a date is with the rabbi.
+pub data Backlog { since: Day, waiting: Map<DeceasedId, Day> = Map() }
+
+pub fn Backlog.since_for(self, id: DeceasedId) -> Day {
+  claim result <= @since
+
+  if @waiting.get(id) is some(day) { min(day, @since) } else { @since }
+}
+
+// What's left after a run that has dealt with everyone but `held`.
+pub fn Backlog.after_run(self, today: Day, held: [DeceasedId]) -> Backlog {
+  claim result.since == today
+  claim every id in held { result.since_for(id) <= @since_for(id) }
+
+  Backlog { since: today, waiting: Map.of(held, id => (id, @since_for(id))) }
+}

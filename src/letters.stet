@@ -1,0 +1,105 @@
+// A household's letter, and its wording.
+import ./civil { Day }
+import ./notices { News }
+import ./office { DeceasedId, HouseholdId }
+import ./page
+import ./schedule { Observance }
+
+// All that a letter says about one person.
+pub data Section {
+  deceased: DeceasedId,
+  name: Text,
+  relationships: List<Text>,
+  news: News,
+  confirmed: List<Observance>,  // Already announced, and repeated to stand in for one withdrawn.
+  is_with_rabbi: Bool,
+} where not news.is_empty()
+
+pub data Letter { household: HouseholdId, address: List<Text>, sections: List<Section> }
+  where address.size > 0 and sections.size > 0
+
+pub fn Letter.has_correction(self) -> Bool {
+  @sections.any(section => not section.news.withdrawn.is_empty())
+}
+
+pub fn Letter.lines(self, synagogue: Str, today: Day) -> List<Text> {
+  claim every section in @sections { section.has_evenings_in(result) }
+
+  subject = if @has_correction() { "YAHRZEIT NOTICE: CORRECTION" } else { "YAHRZEIT NOTICE" }
+  heading: List<Text> = [synagogue, today.in_words(), ""]
+  opening: List<Text> = ["", subject, "", "Dear {@address[0]},", ""]
+  closing: List<Text> = ["May the memory of those you love be a blessing.", "", synagogue]
+  heading + @address + opening + @sections.flat_map(section => section.lines(today)) + closing
+}
+
+// Each observance that's announced or withdrawn has a line that names the evening before its day.
+spec fn Section.has_evenings_in(self, lines: [Text]) -> Bool {
+  every notice in @news.notices + @news.withdrawn { lines.has(evening_line(notice.observance)) }
+}
+
+fn evening_line(observance: Observance) -> Text {
+  claim result == "    the evening of {(observance.day - 1).in_words()}"
+
+  "    the evening of {observance.day.eve().in_words()}"
+}
+
+fn Section.lines(self, today: Day) -> List<Text> {
+  claim @has_evenings_in(result)
+
+  observances = @news.notices.map(notice => notice.observance) + @confirmed
+  withdrawals = @news.withdrawn.flat_map(notice => withdrawal_lines(notice, observances))
+  if observances.is_empty() { return withdrawals + page.paragraph(@why_there_is_no_date()) }
+  announcements = observances.flat_map(observance => @notice_lines(observance, today))
+  prove every observance in observances { announcements.has(evening_line(observance)) }
+  prove every notice in @news.withdrawn {
+    observances.has(notice.observance) or withdrawals.has(evening_line(notice.observance))
+  }
+
+  withdrawals + announcements
+}
+
+fn withdrawal_lines(notice: notices.Notice, announced: [Observance]) -> List<Text> {
+  claim announced.has(notice.observance) or result.has(evening_line(notice.observance))
+
+  if announced.has(notice.observance) {
+    return page.paragraph(
+      "This corrects a name or an address in our earlier notice for {notice.observance.date}. The date has not changed."
+    )
+  }
+
+  name = notice.particulars.deceased_name
+  page.wrapped("Please set aside our earlier notice of the yahrzeit of {name}, which was for")
+    + [evening_line(notice.observance), ""]
+}
+
+fn Section.notice_lines(self, observance: Observance, today: Day) -> List<Text> {
+  claim result.has(evening_line(observance))
+
+  who = if @relationships.is_empty() { @name } else { "{@name}, {@relationships.join(" and ")}," }
+  begins = if observance.day.eve() < today { "began" } else { "begins" }
+  page.wrapped("The yahrzeit of {who} {begins} at sunset on")
+    + [evening_line(observance)]
+    + page.paragraph(ending(observance, today))
+}
+
+fn ending(observance: Observance, today: Day) -> Text {
+  nightfall = "at nightfall on {observance.day.in_words()} ({observance.date})."
+  if observance.day < today { return "and ended {nightfall} {apology}" }
+  "and ends {nightfall} {if observance.day == today { apology } else { candle_advice(observance.day.eve().weekday()) }}"
+}
+
+const apology = "We are sorry that this notice comes late."
+
+table candle_advice(evening: civil.Weekday) -> Str {
+  :friday   => "Light the memorial candle before the Sabbath candles."
+  :saturday => "Light the memorial candle once the Sabbath has ended."
+  else      => "It is customary to light a memorial candle before it begins."
+}
+
+fn Section.why_there_is_no_date(self) -> Str {
+  if @is_with_rabbi {
+    "The rabbi is looking into this date. Our notices will resume once it is settled."
+  } else {
+    "Our records no longer show this observance for your household. Please call the office if they should."
+  }
+}

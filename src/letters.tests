@@ -1,0 +1,81 @@
+import ./notices { Notice, Particulars }
+import ./samples { day, hebrew_date }
+
+const address: List<Text> = ["Sarah Levy", "40 Lake Avenue"]
+
+fn notice_for(civil_text: Str, hebrew_text: Str = "4 Shevat 5787") -> Notice {
+  Notice {
+    observance: Observance { day: day(civil_text), date: hebrew_date(hebrew_text) },
+    particulars: Particulars { deceased_name: "Abraham Cohen", address },
+  }
+}
+
+fn written(
+  notices: List<Notice>,
+  withdrawn: List<Notice> = [],
+  is_with_rabbi: Bool = false,
+) -> Text {
+  section = Section {
+    deceased: "abraham",
+    name: "Abraham Cohen",
+    relationships: ["father of Sarah"],
+    news: News { notices, withdrawn },
+    confirmed: [],
+    is_with_rabbi,
+  }
+
+  letter = Letter { household: "levy", address, sections: [section] }
+  page.text_of(letter.lines("Beth Shalom", day("2027-01-08")))
+}
+
+fn says(letter: Str, sentence: Str) -> Bool { letter.words().list().join(" ").contains(sentence) }
+
+test "a correction names the wrong evening and the right one" {
+  expect written([notice_for("2027-01-12")], [notice_for("2027-01-11", "3 Shevat 5787")]) == """
+    Beth Shalom
+    Friday, January 8, 2027
+
+    Sarah Levy
+    40 Lake Avenue
+
+    YAHRZEIT NOTICE: CORRECTION
+
+    Dear Sarah Levy,
+
+    Please set aside our earlier notice of the yahrzeit of Abraham Cohen,
+    which was for
+        the evening of Sunday, January 10, 2027
+
+    The yahrzeit of Abraham Cohen, father of Sarah, begins at sunset on
+        the evening of Monday, January 11, 2027
+    and ends at nightfall on Tuesday, January 12, 2027 (4 Shevat 5787). It
+    is customary to light a memorial candle before it begins.
+
+    May the memory of those you love be a blessing.
+
+    Beth Shalom
+
+    """
+}
+
+test "nobody is told to light a candle on the Sabbath" {
+  expect says(written([notice_for("2027-01-09")]), "before the Sabbath candles")
+  expect says(written([notice_for("2027-01-10")]), "once the Sabbath has ended")
+}
+
+test "a notice is late once its evening has passed" {
+  expect says(written([notice_for("2027-01-07")]), "January 6, 2027 and ended")
+  expect says(written([notice_for("2027-01-08")]), "began at sunset on the evening of Thursday")
+  expect says(written([notice_for(each("2027-01-07", "2027-01-08"))]), "comes late")
+  expect not says(written([notice_for("2027-01-09")]), "comes late")
+}
+
+test "a withdrawal with no new date says why" {
+  expect says(written([], [notice_for("2027-01-12")], is_with_rabbi: true), "The rabbi is looking")
+  expect says(written([], [notice_for("2027-01-12")]), "no longer show this observance")
+}
+
+test "a correction that keeps the date says so" {
+  letter = written([notice_for("2027-01-12")], [notice_for("2027-01-12")])
+  expect says(letter, "The date has not changed") and not says(letter, "set aside")
+}

@@ -1,0 +1,93 @@
+// The uncertain dates, and the sheet that puts them to the rabbi.
+import ./backlog { Backlog }
+import ./calendar { Calendar }
+import ./civil { Day }
+import ./customs { Custom }
+import ./deaths { Doubt, Evidence }
+import ./office { DeceasedId, Office }
+import ./page
+import ./schedule
+
+// `earliest` is the first day on which an observance that's being held up could fall.
+pub data Question { deceased: DeceasedId, doubt: Doubt, earliest: Day? }
+
+// The most pressing come first.
+pub fn open_questions(office: Office, backlog: Backlog, today: Day) -> List<Question> {
+  var questions = List<Question>()
+  for id, customs in office.customs_by_deceased() {
+    evidence = office.deceased[id].evidence
+    doubts = customs.filter_map(
+      custom => schedule.schedule_of(evidence, custom, office.calendar, today).doubt
+    )
+    doubt = doubts.first() else continue
+    earliest = earliest_day(evidence, office.calendar, backlog.since_for(id))
+    questions.push(Question { deceased: id, doubt, earliest })
+  }
+
+  questions.sorted_by(question => (question.earliest is none, question.earliest else today))
+}
+
+const earliest_custom = Custom {
+  leap_adar: :both,
+  missing_30th: :day_29,
+  missing_adar_30th: :shevat_30,
+}
+
+fn earliest_day(evidence: Evidence, calendar: Calendar, since: Day) -> Day? {
+  var days = List<Day>()
+  for candidate in evidence.candidates(calendar) {
+    for year in calendar.years {
+      days += earliest_custom.dates_in(year, candidate.month_day, none)
+        .map(date => year.day_of(date))
+    }
+  }
+
+  days.filter(day => day >= since).min()
+}
+
+pub fn sheet(questions: [Question], office: Office, today: Day) -> Text {
+  var lines: List<Text> = ["Yahrzeit questions for the rabbi", today.in_words(), ""]
+  lines += page.paragraph(
+    if questions.is_empty() { "No dates are in question." } else { instructions }
+  )
+  for question in questions { lines += question.lines(office) }
+  page.text_of(lines)
+}
+
+const instructions = "Notices and readings wait for your answers. The office enters each answer, a Hebrew date of death, in the ruling column of deceased.csv."
+
+fn Question.lines(self, office: Office) -> List<Text> {
+  person = office.deceased[@deceased]
+  evidence = person.evidence
+  var lines: List<Text> = ["{person.name} ({@deceased})"]
+  lines += page.wrapped(explanation(@doubt))
+  if evidence.civil_date is some(day) {
+    lines.push("  Civil date: {day.in_words()} (sunset: {evidence.sunset.name})")
+  }
+
+  candidates = evidence.candidates(office.calendar).map(date => "{date}")
+  if not candidates.is_empty() { lines.push("  Hebrew date: {candidates.join(" or ")}") }
+  if @earliest is some(day) {
+    lines.push("  Could begin: the evening of {day.eve().in_words()}")
+  }
+
+  for _, household in office.households {
+    if household.remembers.has(@deceased) { lines.push("  Family: {household.name}") }
+  }
+
+  lines + [""]
+}
+
+fn explanation(doubt: Doubt) -> Text {
+  match doubt {
+    :raised_by_office(note) => "The office asks: {note}"
+    :no_date => "No date of death is recorded."
+    :sunset_unknown => "It isn't known whether the death was before or after sunset."
+    :dates_disagree => "The Hebrew and civil dates on record disagree."
+    :outside_table => "Only a civil date is recorded, and months.csv doesn't reach back to it."
+    :no_such_date => "That Hebrew year had no such date."
+    :in_the_future => "The date of death on record hasn't come yet."
+    :which_adar => "With no year on record, this could be Adar, Adar I or Adar II."
+    :first_year_unknown => "The custom goes by the year after the death, which isn't known or isn't in months.csv. Supply that year, or record another custom in customs.csv."
+  }
+}
