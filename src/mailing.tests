@@ -1,0 +1,60 @@
+import ./samples { day, example_office }
+
+// Adds a mailing to `sent`, and describes it: + is a notice, - a withdrawal and = a confirmation.
+fn mail(edit sent: List<Mailing>, today: Str, edits: [(Str, Str)] = []) -> List<Text> {
+  backlog = Backlog { since: sent.last()?.date else day(today) }
+  mailing = prepare(example_office(edits), sent, backlog, day(today))
+  sent.push(mailing)
+  mailing.letters.map(letter => "{letter.household}: {letter.sections.map(outline).join(", ")}")
+}
+
+fn outline(section: Section) -> Text {
+  var text = "{section.deceased}"
+  for notice in section.news.withdrawn { text += " -{notice.observance.day}" }
+  for notice in section.news.notices { text += " +{notice.observance.day}" }
+  for observance in section.confirmed { text += " ={observance.day}" }
+  if section.is_with_rabbi { text += " (rabbi)" }
+  text
+}
+
+test "a household gets one letter, in order of date, however many mourners it has" {
+  var sent = List<Mailing>()
+  edits = [("4 Shevat", "20 Shevat")]
+  expect mail(edit sent, "2027-01-08", edits)
+    == ["cohen: miriam +2027-01-20, abraham +2027-01-28", "levy: abraham +2027-01-28"]
+  expect mail(edit sent, "2027-01-11", edits).is_empty()
+}
+
+test "a notice is due when its evening is 21 days away" {
+  var sent = List<Mailing>()
+  expect mail(edit sent, "2026-12-20").is_empty()
+  expect mail(edit sent, "2026-12-21")
+    == ["cohen: abraham +2027-01-12", "levy: abraham +2027-01-12"]
+}
+
+test "two families keep one yahrzeit by their own customs" {
+  var sent = List<Mailing>()
+  expect mail(edit sent, "2027-02-01") == ["toledano: esther +2027-02-14"]
+  expect mail(edit sent, "2027-03-01")
+    == ["levy: esther +2027-03-16", "toledano: esther +2027-03-16"]
+  expect mail(edit sent, "2027-03-02", [("both", "adar_1")])
+    == ["toledano: esther -2027-03-16 =2027-02-14"]
+}
+
+test "a correction can cross the new year, and be corrected back" {
+  var sent = List<Mailing>()
+  before = [("2019-01-17,after", "2020-09-18,before")]
+  after = [("2019-01-17,after", "2020-09-18,after")]
+  expect mail(edit sent, "2027-09-20", before) == ["cohen: miriam +2027-10-01"]
+  expect mail(edit sent, "2027-09-21", after) == ["cohen: miriam -2027-10-01 +2027-10-02"]
+  expect mail(edit sent, "2027-09-22", before) == ["cohen: miriam -2027-10-02 +2027-10-01"]
+  expect mail(edit sent, "2027-09-23", before).is_empty()
+}
+
+test "a notice is withdrawn if its date falls into doubt, or it went to the wrong family" {
+  var sent = List<Mailing>()
+  _ = mail(edit sent, "2027-01-08")
+  edits = [("after,,", "after,Ruth isn't sure,"), ("levy,abraham,father,Sarah", "")]
+  expect mail(edit sent, "2027-01-10", edits)
+    == ["cohen: miriam -2027-01-20 (rabbi)", "levy: abraham -2027-01-12"]
+}
