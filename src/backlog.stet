@@ -18,3 +18,9 @@ pub fn Backlog.after_run(self, today: Day, held: [DeceasedId]) -> Backlog {
 
   Backlog { since: today, waiting: Map.of(held, id => (id, @since_for(id))) }
 }
+
+pub fn Backlog.reach_back(edit self, id: DeceasedId, day: Day) {
+  if day < @since_for(id) { @waiting[id] = day }
+}
+
+pub fn Backlog.earliest(self) -> Day { min(@since, @waiting.values().min() else @since) }

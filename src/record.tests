@@ -1,0 +1,92 @@
+import ./samples { day, example_office }
+
+const ruled = [("unknown,,", "unknown,,15 Shevat 5781")]
+
+fn Record.run_on(edit self, today: Str, edits: [(Str, Str)] = []) -> Outcome {
+  @run(example_office(edits), day(today))
+}
+
+fn started() -> Record {
+  var record = Record(day("2027-01-08"))
+  _ = record.run_on("2027-01-08")
+  record
+}
+
+fn notices_in(sent: Mailing) -> List<Text> {
+  sent.letters.flat_map(letter => letter.sections.flat_map(section => {
+    section.news.notices.map(
+      notice => "{letter.household} {section.deceased} {notice.observance.day}"
+    )
+  }))
+}
+
+fn names_in(reading: Reading) -> List<Text> {
+  reading.entries.map(entry => "{entry.deceased} {entry.observance.day}")
+}
+
+test "a ruling that comes after the day still brings a notice and a reading" {
+  var record = started()
+  for today in ["2027-01-15", "2027-01-25", "2027-02-01"] { _ = record.run_on(today) }
+  outcome = record.run_on("2027-02-02", ruled)
+  expect notices_in(outcome.mailing) == ["levy samuel 2027-01-23"]
+  expect names_in(outcome.reading) == ["samuel 2027-01-23"]
+  expect record.run_on("2027-02-03", ruled).reading == outcome.reading
+  expect names_in(record.run_on("2027-02-08", ruled).reading) == ["esther 2027-02-14"]
+}
+
+test "a yahrzeit that's corrected into the past is still read" {
+  var record = started()
+  expect names_in(record.run_on("2027-01-11", [("2019-01-17", "2018-12-17")]).reading)
+    == ["miriam 2026-12-20"]
+}
+
+test "a run can't go back in time, or beyond the table" {
+  var record = started()
+  expect record.run_on("2027-01-07") fails Refusal.before_last_run(_)
+  expect record.run_on("2040-08-17") fails Refusal.table_ends_too_soon(_)
+  expect record.run_on("2027-01-08", [
+    (": 21", ": {Int.max_value()}"),
+  ]) fails Refusal.table_ends_too_soon(_)
+  expect record == started()
+  _ = record.run_on("2040-08-16")
+
+  var early = Record(day("2009-09-18"))
+  expect early.run_on("2009-09-18") fails Refusal.table_begins_after(_)
+}
+
+// The example's yahrzeits from January 2027 to April 2028, worked out by hand from months.csv.
+const expected: List<(Str, Str)> = [
+  ("abraham 2027-01-12", "cohen levy"),
+  ("golda 2027-01-14", ""),
+  ("miriam 2027-01-20", "cohen"),
+  ("samuel 2027-01-23", "levy"),
+  ("esther 2027-02-14", "toledano"),
+  ("esther 2027-03-16", "levy toledano"),
+  ("isaac 2027-11-30", "levy"),
+  ("abraham 2028-02-01", "cohen levy"),
+  ("golda 2028-02-03", ""),
+  ("miriam 2028-02-09", "cohen"),
+  ("samuel 2028-02-12", "levy"),
+  ("esther 2028-03-05", "levy toledano"),
+]
+
+type Gap = Int where 0 <= it <= 120
+type Turn = Int where 0 <= it <= 10
+
+test "whenever the office runs it, and whenever the rabbi rules, each yahrzeit is told and read once" (
+  gaps: List<Gap>,
+  ruling_turn: Turn,
+) {
+  last_day = day("2028-04-01")
+  var record = started()
+  for turn, gap in gaps {
+    today = min(record.last_run() + Day(gap), last_day)
+    _ = record.run(if turn < ruling_turn { example_office() } else { example_office(ruled) }, today)
+  }
+
+  _ = record.run(example_office(ruled), last_day)
+  notices =
+    expected.flat_map(((yahrzeit, households)) => households.words().map(id => "{id} {yahrzeit}"))
+  expect record.mailings.flat_map(notices_in).sorted() == notices.sorted()
+  expect record.readings.flat_map(names_in).sorted() == expected.map(row => Text(row.0)).sorted()
+}
