@@ -75,7 +75,7 @@ fn Record.prepare_reading(edit self, office: Office, letters: Mailing, today: Da
   if @readings.last()?.sabbath == today.next_sabbath() {
     _ = @readings.pop()
   } else {
-    @reading_backlog = @backlog
+    @reading_backlog = @reading_backlog.after_run(@last_run(), @backlog.waiting.keys())
   }
 
   // A correction can move a yahrzeit back to a week whose list is done with.

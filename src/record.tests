@@ -40,6 +40,14 @@ test "a yahrzeit that's corrected into the past is still read" {
     == ["miriam 2026-12-20"]
 }
 
+test "a missed name that's pulled from the list by a doubt comes back with the answer" {
+  var record = started()
+  doubted = [("after,,", "after,Ruth isn't sure,")]
+  expect names_in(record.run_on("2027-01-25").reading) == ["miriam 2027-01-20"]
+  expect names_in(record.run_on("2027-01-26", doubted).reading).is_empty()
+  expect names_in(record.run_on("2027-02-01").reading) == ["miriam 2027-01-20"]
+}
+
 test "a run can't go back in time, or beyond the table" {
   var record = started()
   expect record.run_on("2027-01-07") fails Refusal.before_last_run(_)
