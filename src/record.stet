@@ -1,4 +1,5 @@
 // What the program remembers, and how one run adds to it.
+import json { Json }
 import ./backlog { Backlog }
 import ./civil { Day }
 import ./mailing { Mailing }
@@ -8,17 +9,22 @@ import ./readings { Reading }
 
 pub type Record {
   pub readonly mailings: List<Mailing> = [],
+  pub readonly filed_count: Size = 0,  // How many of the mailings have reached the outbox.
   pub readonly readings: List<Reading> = [],
   backlog: Backlog,
   // Each run makes the coming Sabbath's list afresh, so this one moves on only with the week.
   reading_backlog: Backlog,
-}
+} where filed_count <= mailings.size
+
+pub Record is Json { is_saved = true }
 
 pub fn Record.new(today: Day) -> Record {
   Record { backlog: Backlog { since: today }, reading_backlog: Backlog { since: today } }
 }
 
 pub fn Record.last_run(self) -> Day { @backlog.since }
+
+pub fn Record.mark_filed(edit self) { @filed_count = @mailings.size }
 
 pub data Outcome { mailing: Mailing, reading: Reading, questions: List<Question> }
 

@@ -1,0 +1,91 @@
+// The office's folder: its own files, the program's record, and the outbox.
+import io
+import json
+import ./civil { Day }
+import ./office { Office }
+import ./questions
+import ./record { Outcome, Record }
+import ./sheets { Mistake }
+
+const record_file = "record.json"
+pub const questions_file = "rabbi.txt"
+
+pub fn letters_file(number: Int) -> Text { "letters-{number.zero_pad(4)}.txt" }
+
+pub fn reading_file(sabbath: Day) -> Text { "sabbath-{sabbath}.txt" }
+
+// `letter_files` can include one that an interrupted run didn't get to write.
+pub data Report { outcome: Outcome, letter_files: List<Text> }
+
+pub fn run(folder: Path, today: Day) -> Report {
+  _lock = io.lock("{folder}/")
+  current = load_office(folder)
+  var saved = load_record(folder) else Record(today)
+  outcome = saved.run(current, today)
+
+  // With this, an outbox that has no record beside it always means that the record was lost.
+  if not io.exists("{folder}/{record_file}") { save_record(folder, Record(today)) }
+  io.make_folders("{folder}/outbox")
+
+  // A list can safely be made twice, so it's written before it's recorded. Letters can't, so they
+  // are recorded first, and the next run writes any that this one doesn't.
+  save_in_outbox(
+    folder,
+    reading_file(outcome.reading.sabbath),
+    outcome.reading.text(current.synagogue.name),
+  )
+  save_in_outbox(folder, questions_file, questions.sheet(outcome.questions, current, today))
+  save_record(folder, saved)
+  Report { outcome, letter_files: file_letters(folder, edit saved) }
+}
+
+fn file_letters(folder: Path, edit saved: Record) -> List<Text> {
+  var names = List<Text>()
+  for index in saved.filed_count..saved.mailings.size {
+    name = letters_file(index + 1)
+    save_in_outbox(folder, name, saved.mailings[index].text())
+    names.push(name)
+  }
+
+  if not names.is_empty() {
+    saved.mark_filed()
+    save_record(folder, saved)
+  }
+
+  names
+}
+
+pub fn load_office(folder: Path) -> Office { office.parse(name => io.read_text("{folder}/{name}")) }
+
+// Returns none before the first run. A lost or outdated record is refused, since going on from it
+// would write to families again.
+pub fn load_record(folder: Path) -> Record? {
+  outbox = io.list_names("{folder}/outbox") catch io.Error { reason: :missing, .. } { [] }
+  contents = io.read("{folder}/{record_file}") catch io.Error { reason: :missing, .. } {
+    if outbox.is_empty() { return none }
+    fail bad_record("it's missing, but the outbox shows earlier runs")
+  }
+
+  saved = json.decode_saved<Record>(contents) catch e { fail bad_record("it's damaged ({e})") }
+  for name in outbox {
+    if mailing_number("{name}") is some(number) and number > saved.mailings.size {
+      fail bad_record("it's older than outbox/{name}")
+    }
+  }
+
+  saved
+}
+
+fn mailing_number(file: Str) -> Int? {
+  (try (try file.strip_prefix("letters-")).strip_suffix(".txt")).to_int()
+}
+
+fn bad_record(problem: Str) -> Mistake {
+  Mistake { file: record_file, message: "{problem}. Restore the latest copy" }
+}
+
+fn save_record(folder: Path, saved: Record) {
+  io.save("{folder}/{record_file}", json.encode(saved))
+}
+
+fn save_in_outbox(folder: Path, name: Str, text: Str) { io.save("{folder}/outbox/{name}", text) }

@@ -1,0 +1,101 @@
+// These tests run the whole command on a simulated machine.
+import server/scenarios {
+  CommandResult, check_all_or_nothing, check_concurrent, read_file, remove_file, run_command,
+  write_file,
+}
+import ./samples { day }
+
+// The example is in the folder `shul`, and it's noon on Friday, January 8, 2027.
+fn in_office(scene: fn()) {
+  scenarios.run(main, autostart: false, settings: ["TZ=UTC"], () => {
+    for (name, text) in samples.example_files { write_file("shul/{name}", text) }
+    scenarios.move_clock(day("2027-01-08").date().start_of_day() + 12h - Clock.now())
+    scene()
+  })
+}
+
+fn contents(name: Str) -> Text { read_file("shul/{name}") else panic("a file is missing") }
+
+fn change(name: Str, before: Str, after: Str) {
+  write_file("shul/{name}", contents(name).replace(before, after))
+}
+
+fn output_of(arguments: Str) -> Text {
+  result = run_command(arguments)
+  expect (result.exit_code, result.stderr) == (0, "")
+  result.stdout
+}
+
+fn refused(message: Str) -> CommandResult {
+  CommandResult { exit_code: 1, stderr: "yahrzeit: {message}\n" }
+}
+
+test "a run fills the outbox, and a second one sends nothing" with scenarios {
+  in_office(() => {
+    expect output_of("run shul") == """
+      2027-01-08: 2 new letters, 0 with a correction
+      outbox/letters-0001.txt: print and mail
+      outbox/sabbath-2027-01-09.txt: 2 yahrzeits
+      outbox/rabbi.txt: 1 question
+
+      """
+    pages = contents("outbox/letters-0001.txt").split('\u{c}').map(page => Text(page))
+    expect pages.size == 2
+      and pages.all(page => page.contains("evening of Monday, January 11, 2027"))
+    expect contents("outbox/sabbath-2027-01-09.txt").contains("Golda Weiss")
+    expect contents("outbox/rabbi.txt").contains("Samuel Levy")
+
+    remove_file("shul/outbox/letters-0001.txt")
+    expect output_of("run shul").starts_with("2027-01-08: 0 new letters")
+    expect read_file("shul/outbox/letters-0001.txt") is none
+  })
+}
+
+test "a new address or a mended name brings a correction" with scenarios {
+  in_office(() => {
+    _ = output_of("run shul")
+    change("households.csv", "40 Lake", "44 Lake")
+    expect output_of("run shul").contains("1 new letter, 1 with a correction")
+    expect contents("outbox/letters-0002.txt").contains("44 Lake Avenue")
+    change("deceased.csv", "Abraham", "Avraham")
+    expect output_of("run shul").contains("2 new letters, 2 with a correction")
+  })
+}
+
+test "today is the office's own date" with scenarios {
+  in_office(() => {
+    expect output_of("TZ=NZDT-13 run shul").starts_with("2027-01-09")
+  })
+}
+
+test "a run that's refused writes nothing" with scenarios {
+  in_office(() => {
+    expect run_command("run shul --today 2028-01-08")
+      == refused("that date hasn't come yet. To record its letters as sent, add --allow-future")
+    expect run_command("run shul --today 2001-01-08")
+      == refused("months.csv has to reach back to 2001-01-08")
+    expect run_command("run shul --today tomorrow").exit_code == 2
+    change("mourners.csv", "miriam", "mirian")
+    expect run_command("run shul") == refused("mourners.csv: line 4: mirian isn't in deceased.csv")
+    expect read_file("shul/record.json") is none and read_file("shul/outbox/rabbi.txt") is none
+  })
+}
+
+test "a record that's outdated, damaged or lost stops the run" with scenarios {
+  in_office(() => {
+    _ = output_of("run shul")
+    backup = contents("record.json")
+    _ = output_of("run shul --today 2027-02-01 --allow-future")
+    write_file("shul/record.json", backup)
+    expect run_command("run shul")
+      == refused("record.json: it's older than outbox/letters-0002.txt. Restore the latest copy")
+    write_file("shul/record.json", backup[..100])
+    expect run_command("run shul").stderr.contains("record.json: it's damaged")
+    remove_file("shul/record.json")
+    expect run_command("run shul").stderr.contains("record.json: it's missing")
+  })
+}
+
+test "two runs at once act as one after the other" with scenarios {
+  in_office(() => check_concurrent("run shul", "run shul"))
+}
