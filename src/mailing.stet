@@ -9,10 +9,12 @@ import ./schedule { Observance }
 
 pub data Mailing { date: Day, synagogue: Text, letters: List<Letter> }
 
-// A form feed starts each letter on a new page.
-pub fn Mailing.text(self) -> Text {
-  @letters.map(letter => page.text_of(letter.lines(@synagogue, @date))).join("\u{c}")
+pub fn Mailing.pages(self) -> List<Text> {
+  @letters.map(letter => page.text_of(letter.lines(@synagogue, @date)))
 }
+
+// A form feed starts each letter on a new page.
+pub fn Mailing.text(self) -> Text { @pages().join("\u{c}") }
 
 // The notices that one household has been sent, and that haven't been withdrawn since.
 type Told = Map<DeceasedId, List<Notice>>

@@ -6,10 +6,17 @@ import system
 import zone
 import ./civil { Day }
 import ./folder
+import ./history
+import ./mailing { Mailing }
+import ./questions
+import ./record { Record }
 
 // Prepares a synagogue's yahrzeit letters and its Sabbath list of names.
 type Command =
   | run(office: cli.File, RunOptions)  // write what's due to the outbox, and record it as sent
+  | preview(office: cli.File, PreviewOptions)  // print what a run would write, and change nothing
+  | history(office: cli.File, HistoryOptions)  // list the notices that were sent
+  | reprint(office: cli.File, mailing: MailingNumber)  // print the letters of an earlier mailing
 
 Command is cli.Cli
 
@@ -19,6 +26,20 @@ data RunOptions {
 }
 
 RunOptions is cli.Cli { today as "--today DATE" }
+
+data PreviewOptions {
+  today: Day?,  // act as on this date
+}
+
+PreviewOptions is cli.Cli { today as "--today DATE" }
+
+data HistoryOptions {
+  household: Text?,  // list only this household's
+}
+
+HistoryOptions is cli.Cli { household as "--household ID" }
+
+type MailingNumber = Int where it >= 1
 
 fn main() -> u8 {
   command = cli.read<Command>("yahrzeit") catch e { return cli.report(e) }
@@ -32,6 +53,11 @@ fn main() -> u8 {
 fn perform(command: Command) {
   match command {
     :run(office, options) => run(office.path(), options)
+    :preview(office, options) =>
+      io.write_stdout(preview(office.path(), options.today else local_day()))
+    :history(office, options) =>
+      io.write_stdout(history.report(mailings(office.path()), options.household))
+    :reprint(office, number) => io.write_stdout(reprint(office.path(), number))
   }
 }
 
@@ -47,17 +73,41 @@ fn run(office: Path, options: RunOptions) {
     fail error.other("that date hasn't come yet. To record its letters as sent, add --allow-future")
   }
 
-  report = folder.run(office, today)
+  io.write_stdout(summary(folder.run(office, today)))
+}
+
+fn summary(report: folder.Report) -> Text {
   outcome = report.outcome
   letters = outcome.mailing.letters
+  count = letters.size.with_noun("new letter", "new letters")
   corrections = letters.count(letter => letter.has_correction())
-  Console.print(
-    "{today}: {letters.size.with_noun("new letter", "new letters")}, {corrections} with a correction"
-  )
-  for name in report.letter_files { Console.print("outbox/{name}: print and mail") }
+  var text = "{outcome.mailing.date}: {count}, {corrections} with a correction\n"
+  for name in report.letter_files { text += "outbox/{name}: print and mail\n" }
   entries = outcome.reading.entries.size.with_noun("yahrzeit", "yahrzeits")
-  Console.print("outbox/{folder.reading_file(outcome.reading.sabbath)}: {entries}")
-  Console.print(
-    "outbox/{folder.questions_file}: {outcome.questions.size.with_noun("question", "questions")}"
-  )
+  text += "outbox/{folder.reading_file(outcome.reading.sabbath)}: {entries}\n"
+  open = outcome.questions.size.with_noun("question", "questions")
+  text + "outbox/{folder.questions_file}: {open}\n"
+}
+
+fn preview(office: Path, today: Day) -> Text {
+  claim never uses files except [files.read]
+
+  current = folder.load_office(office)
+  var saved = folder.load_record(office) else Record(today)
+  outcome = saved.run(current, today)
+  var pages = saved.mailings[saved.filed_count..].flat_map(unfiled => unfiled.pages())
+  pages.push(outcome.reading.text(current.synagogue.name))
+  pages.push(questions.sheet(outcome.questions, current, today))
+  pages.join("\n{"-".repeat(72)}\n\n")
+}
+
+fn reprint(office: Path, number: MailingNumber) -> Text {
+  sent = mailings(office)
+  found = sent.get(number - 1) else fail error.other("there's no mailing {number}")
+  found.text()
+}
+
+fn mailings(office: Path) -> List<Mailing> {
+  saved = folder.load_record(office) else fail error.other("no run is on record in that folder")
+  saved.mailings
 }

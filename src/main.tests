@@ -99,3 +99,52 @@ test "a record that's outdated, damaged or lost stops the run" with scenarios {
 test "two runs at once act as one after the other" with scenarios {
   in_office(() => check_concurrent("run shul", "run shul"))
 }
+
+test "a preview shows the letters and uses none of them up" with scenarios {
+  in_office(() => {
+    shown = output_of("preview shul")
+    expect output_of("preview shul --today 2028-01-08").contains("Saturday, January 15, 2028")
+    expect output_of("run shul").contains("2 new letters")
+    for name in ["letters-0001.txt", "sabbath-2027-01-09.txt", "rabbi.txt"] {
+      expect contents("outbox/{name}").split('\u{c}').all(page => shown.contains(page))
+    }
+  })
+}
+
+test "what was sent can be looked up, whatever has changed since" with scenarios {
+  in_office(() => {
+    expect run_command("history shul") == refused("no run is on record in that folder")
+    _ = output_of("run shul")
+    change("deceased.csv", "4 Shevat", "5 Shevat")
+    _ = output_of("run shul")
+    expect output_of("history shul --household levy") == """
+      Mailing  Sent        Household  Kind        In memory of   Evening     Hebrew date
+      1        2027-01-08  levy       notice      Abraham Cohen  2027-01-11  4 Shevat 5787
+      2        2027-01-08  levy       withdrawal  Abraham Cohen  2027-01-11  4 Shevat 5787
+      2        2027-01-08  levy       correction  Abraham Cohen  2027-01-12  5 Shevat 5787
+
+      """
+    expect output_of("reprint shul 1") == contents("outbox/letters-0001.txt")
+    expect run_command("reprint shul 3") == refused("there's no mailing 3")
+  })
+}
+
+test "a run that's killed, or loses power, is finished by the next" with scenarios {
+  in_office(() => {
+    _ = output_of("run shul --today 2026-12-22")
+    check_all_or_nothing("run shul", reads: ["history shul"])
+  })
+}
+
+test "a command that only reads isn't confused by a run beside it" with scenarios {
+  in_office(() => check_concurrent(each("preview shul", "history shul"), "run shul"))
+}
+
+test "whatever stops the first run, its letters reach the outbox once" with scenarios {
+  in_office(() => {
+    simulate(() => { _ = run_command("run shul --today 2027-01-07") })
+    _ = output_of("run shul")
+    expect contents("outbox/letters-0001.txt").count("The yahrzeit of") == 3
+    expect read_file("shul/outbox/letters-0002.txt") is none
+  })
+}
