@@ -79,16 +79,17 @@ fn Section.notice_lines(self, observance: Observance, today: Day) -> List<Text> 
   begins = if observance.day.eve() < today { "began" } else { "begins" }
   page.wrapped("The yahrzeit of {who} {begins} at sunset on")
     + [evening_line(observance)]
-    + page.paragraph(ending(observance, today))
+    + page.paragraph(@ending(observance, today))
 }
 
-fn ending(observance: Observance, today: Day) -> Text {
-  nightfall = "at nightfall on {observance.day.in_words()} ({observance.date})."
-  if observance.day < today { return "and ended {nightfall} {apology}" }
-  "and ends {nightfall} {if observance.day == today { apology } else { candle_advice(observance.day.eve().weekday()) }}"
+fn Section.ending(self, observance: Observance, today: Day) -> Text {
+  ends = if observance.day < today { "ended" } else { "ends" }
+  sentence = "and {ends} at nightfall on {observance.day.in_words()} ({observance.date})."
+  evening = observance.day.eve()
+  if evening >= today { return "{sentence} {candle_advice(evening.weekday())}" }
+  if @confirmed.has(observance) { return sentence }
+  "{sentence} We are sorry that this notice comes late."
 }
-
-const apology = "We are sorry that this notice comes late."
 
 table candle_advice(evening: civil.Weekday) -> Str {
   :friday   => "Light the memorial candle before the Sabbath candles."

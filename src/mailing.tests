@@ -58,3 +58,10 @@ test "a notice is withdrawn if its date falls into doubt, or it went to the wron
   expect mail(edit sent, "2027-01-10", edits)
     == ["cohen: miriam -2027-01-20 (rabbi)", "levy: abraham -2027-01-12"]
 }
+
+test "a date that was announced in time isn't apologized for when it's repeated" {
+  var sent = List<Mailing>()
+  for today in ["2027-02-01", "2027-03-01"] { _ = mail(edit sent, today) }
+  _ = mail(edit sent, "2027-03-02", [("both", "adar_1")])
+  expect sent[2].text().contains("February 13, 2027") and not sent[2].text().contains("sorry")
+}
