@@ -38,9 +38,9 @@ spec fn Section.has_evenings_in(self, lines: [Text]) -> Bool {
 }
 
 fn evening_line(observance: Observance) -> Text {
-  claim result == "    the evening of {(observance.day - 1).in_words()}"
+  claim result == "    on the evening of {(observance.day - 1).in_words()}"
 
-  "    the evening of {observance.day.eve().in_words()}"
+  "    on the evening of {observance.day.eve().in_words()}"
 }
 
 fn Section.lines(self, today: Day) -> List<Text> {
@@ -68,8 +68,9 @@ fn withdrawal_lines(notice: notices.Notice, announced: [Observance]) -> List<Tex
   }
 
   name = notice.particulars.deceased_name
-  page.wrapped("Please set aside our earlier notice of the yahrzeit of {name}, which was for")
-    + [evening_line(notice.observance), ""]
+  page.wrapped(
+    "Please set aside our earlier notice of the yahrzeit of {name}, which said that it begins"
+  ) + [evening_line(notice.observance), ""]
 }
 
 fn Section.notice_lines(self, observance: Observance, today: Day) -> List<Text> {
@@ -77,7 +78,7 @@ fn Section.notice_lines(self, observance: Observance, today: Day) -> List<Text> 
 
   who = if @relationships.is_empty() { @name } else { "{@name}, {@relationships.join(" and ")}," }
   begins = if observance.day.eve() < today { "began" } else { "begins" }
-  page.wrapped("The yahrzeit of {who} {begins} at sunset on")
+  page.wrapped("The yahrzeit of {who} {begins} at sunset")
     + [evening_line(observance)]
     + page.paragraph(@ending(observance, today))
 }

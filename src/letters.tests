@@ -43,11 +43,11 @@ test "a correction names the wrong evening and the right one" {
     Dear Sarah Levy,
 
     Please set aside our earlier notice of the yahrzeit of Abraham Cohen,
-    which was for
-        the evening of Sunday, January 10, 2027
+    which said that it begins
+        on the evening of Sunday, January 10, 2027
 
-    The yahrzeit of Abraham Cohen, father of Sarah, begins at sunset on
-        the evening of Monday, January 11, 2027
+    The yahrzeit of Abraham Cohen, father of Sarah, begins at sunset
+        on the evening of Monday, January 11, 2027
     and ends at nightfall on Tuesday, January 12, 2027 (4 Shevat 5787). It
     is customary to light a memorial candle before it begins.
 

@@ -19,9 +19,8 @@ pub fn prepare(office: Office, earlier: [Reading], backlog: Backlog, today: Day)
     person = office.deceased[id]
     since = backlog.since_for(id)
     for custom in customs {
-      for observance in schedule.schedule_of(
-        person.evidence, custom, office.calendar, today,
-      ).observances {
+      scheduled = schedule.schedule_of(person.evidence, custom, office.calendar, today)
+      for observance in scheduled.observances {
         if not since <= observance.day < sabbath + 7 { continue }
         entry = Entry { deceased: id, name: person.name, observance }
         if not already_read.has(entry.turn()) { entries.push(entry) }
