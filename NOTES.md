@@ -14,3 +14,18 @@
 5. Nobody guesses a date: one that's uncertain goes to the rabbi, and not to the family.
 6. Every letter names the evening on which the observance begins, which is the evening before its day.
 7. A crash, or two people running the program at once, neither loses a letter nor makes a second one.
+
+## Other rules
+- The first run starts from its own day. A later one also covers the days since the run before, and apologizes for a notice that's late. A yahrzeit that had passed before then, when it was first entered, waits for its next year.
+- A date that has been with the rabbi is caught up from when it went there, in the letters and in the reading.
+- A date is uncertain if the office doubts it, it's missing, its sunset is unknown, its two forms disagree, its year had no such day, it's in the future, it's a plain Adar with no year, or it's only a civil date from before months.csv. So is one whose custom goes by a first year that months.csv doesn't have.
+- A Hebrew date from before months.csv is trusted, once its year fits its Adar and the civil year.
+- A death in Adar I or Adar II is kept in that same month in a leap year, and in Adar otherwise. A family that keeps both Adars has two observances, each with its notice.
+- A change to the date, the deceased's name, or the household's name or address brings a correction, until the day that was announced has passed. A change to the mourners within a household doesn't.
+- After that day, a wrong date is corrected only if the right one is due a notice.
+- A notice is withdrawn if its date becomes uncertain, or mourners.csv no longer ties the household to that person. A household that's taken out of households.csv hears nothing more.
+- A run makes the list for the next Sabbath, even on a Saturday. A list counts as read once its Sabbath has come, and a name that missed its own Sabbath goes on the next list.
+- A name is read in each week that any of its households keeps, or by the rabbi's rules if it has no mourners. An uncertain one isn't read.
+- A letter's advice on the candle allows for the Sabbath, but not for festivals.
+- A mistake in the office's files stops the run before anything is written. So does a table of months that doesn't cover the run, a date before the last run, and a record.json that's damaged, or that the outbox shows to be lost or out of date.
+- `run` takes a `--today` in the future only with `--allow-future`, since its letters count as sent. `preview` doesn't need that.
