@@ -30,6 +30,24 @@ fn refused(message: Str) -> CommandResult {
   CommandResult { exit_code: 1, stderr: "yahrzeit: {message}\n" }
 }
 
+// Leaves the office with one household, which remembers each (name, Hebrew date of death).
+fn remember_only(deaths: [(Str, Str)]) {
+  var deceased = "id,name,hebrew_date,civil_date,sunset,doubt,ruling\n"
+  var mourners = "household,deceased,relationship,mourner\n"
+  for (name, died) in deaths {
+    id = name.lower_ascii()
+    deceased += "{id},{name} Katz,{died},,,,\n"
+    mourners += "katz,{id},father,Ann\n"
+  }
+
+  write_file("shul/deceased.csv", deceased)
+  write_file("shul/mourners.csv", mourners)
+  write_file("shul/households.csv", "id,name,address\nkatz,Ann Katz,5 Elm Street\n")
+  write_file("shul/customs.csv", "household,deceased,leap_adar,missing_30th,missing_adar_30th\n")
+  change("synagogue.json", "Congregation Beth Shalom", "Beth El")
+  change("synagogue.json", `"notice_days": 21`, `"notice_days": 30`)
+}
+
 test "a run fills the outbox, and a second one sends nothing" with scenarios {
   in_office(() => {
     expect output_of("run shul") == """
@@ -126,6 +144,34 @@ test "what was sent can be looked up, whatever has changed since" with scenarios
       """
     expect output_of("reprint shul 1") == contents("outbox/letters-0001.txt")
     expect run_command("reprint shul 3") == refused("there's no mailing 3")
+  })
+}
+
+test "a yahrzeit that begins as Yom Kippur ends has its candle lit afterward" with scenarios {
+  in_office(() => {
+    remember_only([("Aaron", "11 Tishrei 5775")])
+    (letter, _) = output_of("preview shul --today 2027-09-27").cut_text("\n---")
+    expect letter == """
+      Beth El
+      Monday, September 27, 2027
+
+      Ann Katz
+      5 Elm Street
+
+      YAHRZEIT NOTICE
+
+      Dear Ann Katz,
+
+      The yahrzeit of Aaron Katz, father of Ann, begins at sunset
+          on the evening of Monday, October 11, 2027
+      and ends at nightfall on Tuesday, October 12, 2027 (11 Tishrei 5788).
+      Light the memorial candle once the holiday has ended.
+
+      May the memory of those you love be a blessing.
+
+      Beth El
+
+      """
   })
 }
 
