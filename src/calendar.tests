@@ -46,6 +46,24 @@ expect mistake_in(months.lines()[..each(1, 2, 14)].join("\n"))
 
 expect mistake_in(months.replace("2009-09-19", "9/19/09")).contains("must be a date such as")
 
+// The advice on the candle relies on this.
+test "a table that would put Yom Kippur on a Friday or a Sunday is refused" {
+  year = Year { number: 5787, first_day: day("2026-09-12") + Day(each(0..7)), length: :complete }
+  var text = "year,month,first_day\n"
+  for month in Month.all {
+    if month.is_in(year.number) {
+      text += "{year.number},{month.title},{year.start_of(month)}\n"
+    }
+  }
+
+  is_beside_sabbath = year.day_of(hebrew.yom_kippur).weekday() is :friday | :sunday
+  if is_beside_sabbath or year.first_day.weekday() is :sunday {
+    expect mistake_in(text).starts_with("line 2: 1 Tishrei can't be")
+  } else {
+    expect parse(text).years == [year]
+  }
+}
+
 test "a spreadsheet's export is read" {
   exported =
     "\u{feff}" + months.replace("year", "Year").replace(",", ", ").replace("\n", "\r\n") + ",,\r\n"

@@ -65,6 +65,18 @@ pub MonthDay is Shown {
   fn text(self) -> Text { "{@day} {@month.title}" }
 }
 
+pub const yom_kippur = MonthDay { day: 10, month: :tishrei }
+
+// The days on which work is forbidden, as they're kept outside Israel.
+pub fn MonthDay.is_holiday(self) -> Bool {
+  match @month {
+    :tishrei => @day is 1 | 2 | 10 | 15 | 16 | 22 | 23
+    :nisan => @day is 15 | 16 | 21 | 22
+    :sivan => @day is 6 | 7
+    else => false
+  }
+}
+
 // A date as it's recorded. An old plaque may not give the year.
 pub data HebrewDate { month_day: MonthDay, year: YearNumber? }
 

@@ -1,4 +1,5 @@
 // A household's letter, and its wording.
+import ./candle
 import ./civil { Day }
 import ./notices { News }
 import ./office { DeceasedId, HouseholdId }
@@ -86,16 +87,13 @@ fn Section.notice_lines(self, observance: Observance, today: Day) -> List<Text> 
 fn Section.ending(self, observance: Observance, today: Day) -> Text {
   ends = if observance.day < today { "ended" } else { "ends" }
   sentence = "and {ends} at nightfall on {observance.day.in_words()} ({observance.date})."
-  evening = observance.day.eve()
-  if evening >= today { return "{sentence} {candle_advice(evening.weekday())}" }
+  if observance.day.eve() >= today {
+    advice = candle.advice_for(observance.day, observance.date.month_day)
+    return "{sentence} {advice.sentence}"
+  }
+
   if @confirmed.has(observance) { return sentence }
   "{sentence} We are sorry that this notice comes late."
-}
-
-table candle_advice(evening: civil.Weekday) -> Str {
-  :friday   => "Light the memorial candle before the Sabbath candles."
-  :saturday => "Light the memorial candle once the Sabbath has ended."
-  else      => "It is customary to light a memorial candle before it begins."
 }
 
 fn Section.why_there_is_no_date(self) -> Str {

@@ -1,3 +1,4 @@
+import ./hebrew { Year, YearLength }
 import ./notices { Notice, Particulars }
 import ./samples { day, hebrew_date }
 
@@ -61,6 +62,44 @@ test "a correction names the wrong evening and the right one" {
 test "nobody is told to light a candle on the Sabbath" {
   expect says(written([notice_for("2027-01-09")]), "before the Sabbath candles")
   expect says(written([notice_for("2027-01-10")]), "once the Sabbath has ended")
+}
+
+const holidays: List<Str> = [
+  "1 Tishrei", "2 Tishrei", "10 Tishrei", "15 Tishrei", "16 Tishrei", "22 Tishrei", "23 Tishrei",
+  "15 Nisan", "16 Nisan", "21 Nisan", "22 Nisan", "6 Sivan", "7 Sivan",
+]
+
+// The synagogue's rules for the candle, worked out from civil days alone.
+fn expected_advice(yahrzeit: Day, holiday_days: [Day]) -> Str {
+  is_holiday = holiday_days.has(yahrzeit)
+  follows_holiday = holiday_days.has(yahrzeit - 1)
+  if yahrzeit.weekday() is :saturday and follows_holiday {
+    "Light the memorial candle before the Sabbath candles, from a flame that is already burning."
+  } else if is_holiday and (yahrzeit.weekday() is :sunday or follows_holiday) {
+    "Light the memorial candle after nightfall, from a flame that is already burning."
+  } else if is_holiday {
+    "Light the memorial candle before the holiday candles."
+  } else if follows_holiday {
+    "Light the memorial candle once the holiday has ended."
+  } else if yahrzeit.weekday() is :saturday {
+    "Light the memorial candle before the Sabbath candles."
+  } else if yahrzeit.weekday() is :sunday {
+    "Light the memorial candle once the Sabbath has ended."
+  } else {
+    "It is customary to light a memorial candle before it begins."
+  }
+}
+
+test "a letter has the right advice, and no other, on each day of every kind of year" {
+  // A year can begin on a Monday, a Tuesday, a Thursday or a Saturday.
+  first_day = day(each("2027-09-27", "2027-09-28", "2027-09-30", "2027-10-02"))
+  year = Year { number: each(5787, 5788), first_day, length: each(YearLength.all) }
+  holiday_days = holidays.map(holiday => year.day_of(hebrew_date(holiday).month_day))
+  for yahrzeit in year.first_day..=year.last_day() {
+    date = year.date_of(yahrzeit) else panic("each day of a year has a date")
+    letter = written([notice_for("{yahrzeit}", "{date}")])
+    expect says(letter, "({date}). {expected_advice(yahrzeit, holiday_days)} May the memory")
+  }
 }
 
 test "a notice is late once its evening has passed" {

@@ -1,0 +1,55 @@
+// When and how to light the memorial candle.
+import ./civil { Day }
+import ./hebrew { MonthDay, yom_kippur }
+
+pub table Advice             | sentence: Str {
+  before_sunset              | "It is customary to light a memorial candle before it begins."
+  before_sabbath             | "Light the memorial candle before the Sabbath candles."
+  before_holiday             | "Light the memorial candle before the holiday candles."
+  after_sabbath              | "Light the memorial candle once the Sabbath has ended."
+  after_holiday              | "Light the memorial candle once the holiday has ended."
+  from_flame_before_sabbath  | "Light the memorial candle before the Sabbath candles, from a flame that is already burning."
+  from_flame_after_nightfall | "Light the memorial candle after nightfall, from a flame that is already burning."
+}
+
+// For a yahrzeit that's observed on `day`, whose Hebrew date is `date`.
+pub fn advice_for(day: Day, date: MonthDay) -> Advice {
+  // The calendar keeps Yom Kippur off Fridays and Sundays, and a months.csv that doesn't is
+  // refused.
+  claim every eve: MonthDay {
+    if can_precede(eve, date) and can_fall_on(eve, day - 1) and can_fall_on(date, day) {
+      if result.is_after_nightfall() {
+        result.is_permitted_on(day, date)
+      } else {
+        result.is_permitted_on(day - 1, eve)
+      }
+    }
+  }
+
+  match day.eve().weekday() {
+    :friday => :before_sabbath
+    :saturday => :after_sabbath
+    else => :before_sunset
+  }
+}
+
+// Nothing is lit during the Sabbath or Yom Kippur, and no new flame is struck during a holiday.
+spec fn Advice.is_permitted_on(self, day: Day, date: MonthDay) -> Bool {
+  if day.weekday() is :saturday or date == yom_kippur { return false }
+  not date.is_holiday() or self is :from_flame_before_sabbath | :from_flame_after_nightfall
+}
+
+spec fn Advice.is_after_nightfall(self) -> Bool {
+  match self {
+    :before_sunset | :before_sabbath | :before_holiday | :from_flame_before_sabbath => false
+    :after_sabbath | :after_holiday | :from_flame_after_nightfall => true
+  }
+}
+
+spec fn can_precede(eve: MonthDay, date: MonthDay) -> Bool {
+  if date.day == 1 { eve.day >= 29 } else { eve.month == date.month and eve.day == date.day - 1 }
+}
+
+spec fn can_fall_on(date: MonthDay, day: Day) -> Bool {
+  not (date == yom_kippur and day.weekday() is :friday | :sunday)
+}
