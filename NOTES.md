@@ -14,6 +14,7 @@
 5. Nobody guesses a date: one that's uncertain goes to the rabbi, and not to the family.
 6. Every letter names the evening on which the observance begins, which is the evening before its day.
 7. A crash, or two people running the program at once, neither loses a letter nor makes a second one.
+8. No letter advises lighting a candle during the Sabbath or Yom Kippur, or striking a new flame during a holiday.
 
 ## Other rules
 - The first run starts from its own day. A later one also covers the days since the run before, and apologizes for a notice that's late. A yahrzeit that had passed before then, when it was first entered, waits for its next year.
@@ -26,6 +27,5 @@
 - A notice is withdrawn if its date becomes uncertain, or mourners.csv no longer ties the household to that person. A household that's taken out of households.csv hears nothing more.
 - A run makes the list for the next Sabbath, even on a Saturday. A list counts as read once its Sabbath has come, and a name that missed its own Sabbath goes on the next list.
 - A name is read in each week that any of its households keeps, or by the rabbi's rules if it has no mourners. An uncertain one isn't read.
-- A letter's advice on the candle allows for the Sabbath, but not for festivals.
 - A mistake in the office's files stops the run before anything is written. So does a table of months that doesn't cover the run, a date before the last run, and a record.json that's damaged, or that the outbox shows to be lost or out of date.
 - `run` takes a `--today` in the future only with `--allow-future`, since its letters count as sent. `preview` doesn't need that.

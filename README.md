@@ -41,6 +41,20 @@ example/ has all six. Save them as UTF-8. A CSV file needs all of its columns, a
 
 To send a correction, mend the file and run the program again. NOTES.md has the finer rules.
 
+## The memorial candle
+
+A notice or a correction says when to light the candle, unless it comes late. The holidays are the days kept outside Israel: 1, 2, 10, 15, 16, 22 and 23 Tishrei; 15, 16, 21 and 22 Nisan; and 6 and 7 Sivan. The advice is the first of these that fits:
+
+| The yahrzeit's day | The day before | Light the candle |
+|-|-|-|
+| a Sabbath | a holiday | before the Sabbath candles, from a flame that is already burning |
+| a holiday | a Sabbath or a holiday | after nightfall, from a flame that is already burning |
+| a holiday | any | before the holiday candles |
+| any | a holiday | once the holiday has ended |
+| a Sabbath | any | before the Sabbath candles |
+| any | a Sabbath | once the Sabbath has ended |
+| any | any | before the yahrzeit begins |
+
 ## What's proved, and what's tested
 
 Proved, for every input:
@@ -50,6 +64,7 @@ Proved, for every input:
 - A relative's custom comes before the household's, and that before the rabbi's. Once a family's custom covers a date, the default has no effect on it. Reading the customs from their file is only tested.
 - A date that the office doubts, or a lone civil date with an unknown sunset, is settled only by a ruling. No observance is scheduled for an uncertain date. The other kinds of doubt, and the rabbi's sheet, are only tested.
 - A letter's lines name the evening before each observance that it announces or withdraws. Spelling out the date, and saving the lines, are only tested.
+- The advice that's chosen for a day never has the candle lit during the Sabbath or Yom Kippur, or from a new flame during a holiday, given that Yom Kippur isn't a Friday or a Sunday. Refusing a months.csv that would put it there is only tested. So are the list of holidays, which of the permitted times is advised, and the wording in the letter.
 - A preview changes no file.
 
 Only tested: catching up after closures, the Sabbath list, one letter for each household, reading the files, and surviving a crash, a power cut or two runs at once. test/congregation.py compares four years of letters and lists, for 2,000 households and 6,000 names, with a calendar that it works out for itself. A run of that size takes under a second.

@@ -1,5 +1,5 @@
 // When and how to light the memorial candle.
-import ./civil { Day }
+import ./civil { Day, Weekday }
 import ./hebrew { MonthDay, yom_kippur }
 
 pub table Advice             | sentence: Str {
@@ -26,11 +26,18 @@ pub fn advice_for(day: Day, date: MonthDay) -> Advice {
     }
   }
 
-  match day.eve().weekday() {
-    :friday => :before_sabbath
-    :saturday => :after_sabbath
-    else => :before_sunset
-  }
+  choose(day.eve().weekday(), date.is_holiday(), date.follows_holiday())
+}
+
+table choose(evening: Weekday, is_holiday: Bool, follows_holiday: Bool) -> Advice {
+  :friday   | _    | true => :from_flame_before_sabbath
+  :saturday | true | _    => :from_flame_after_nightfall
+  _         | true | true => :from_flame_after_nightfall
+  _         | true | _    => :before_holiday
+  _         | _    | true => :after_holiday
+  :friday   | _    | _    => :before_sabbath
+  :saturday | _    | _    => :after_sabbath
+  _         | _    | _    => :before_sunset
 }
 
 // Nothing is lit during the Sabbath or Yom Kippur, and no new flame is struck during a holiday.

@@ -77,6 +77,11 @@ pub fn MonthDay.is_holiday(self) -> Bool {
   }
 }
 
+// No holiday is the last day of its month.
+pub fn MonthDay.follows_holiday(self) -> Bool {
+  @day > 1 and MonthDay { day: @day - 1, month: @month }.is_holiday()
+}
+
 // A date as it's recorded. An old plaque may not give the year.
 pub data HebrewDate { month_day: MonthDay, year: YearNumber? }
 

@@ -102,6 +102,19 @@ test "a letter has the right advice, and no other, on each day of every kind of 
   }
 }
 
+test "a correction has the advice for the right date" {
+  letter = written(
+    [notice_for("2027-10-12", "11 Tishrei 5788")],
+    [notice_for("2027-10-11", "10 Tishrei 5788")],
+  )
+  expect says(letter, "once the holiday has ended") and letter.count("candle") == 1
+}
+
+test "a late notice has no advice, even around a holiday" {
+  letter = written([notice_for("2026-09-22", "11 Tishrei 5787")])
+  expect says(letter, "comes late") and not says(letter, "candle")
+}
+
 test "a notice is late once its evening has passed" {
   expect says(written([notice_for("2027-01-07")]), "January 6, 2027 and ended")
   expect says(written([notice_for("2027-01-08")]), "began at sunset on the evening of Thursday")
