@@ -15,6 +15,7 @@
 6. Every letter names the evening on which the observance begins, which is the evening before its day.
 7. A crash, or two people running the program at once, neither loses a letter nor makes a second one.
 8. No letter advises lighting a candle during the Sabbath or Yom Kippur, or striking a new flame during a holiday.
+9. A change of advice alone sends nobody a correction or a second notice, and changes no date.
 
 ## Other rules
 - The first run starts from its own day. A later one also covers the days since the run before, and apologizes for a notice that's late. A yahrzeit that had passed before then, when it was first entered, waits for its next year.

@@ -55,6 +55,8 @@ A notice or a correction says when to light the candle, unless it comes late. Th
 | any | a Sabbath | once the Sabbath has ended |
 | any | any | before the yahrzeit begins |
 
+A reprint follows this table too, even if the letter that was mailed said something else. Whether its notice is late goes by the date of the mailing. A file that's already in the outbox isn't rewritten.
+
 ## What's proved, and what's tested
 
 Proved, for every input:
@@ -67,4 +69,4 @@ Proved, for every input:
 - The advice that's chosen for a day never has the candle lit during the Sabbath or Yom Kippur, or from a new flame during a holiday, given that Yom Kippur isn't a Friday or a Sunday. Refusing a months.csv that would put it there is only tested. So are the list of holidays, which of the permitted times is advised, and the wording in the letter.
 - A preview changes no file.
 
-Only tested: catching up after closures, the Sabbath list, one letter for each household, reading the files, and surviving a crash, a power cut or two runs at once. test/congregation.py compares four years of letters and lists, for 2,000 households and 6,000 names, with a calendar that it works out for itself. A run of that size takes under a second.
+Only tested: catching up after closures, the Sabbath list, one letter for each household, that new advice alone brings no letter, reading the files, and surviving a crash, a power cut or two runs at once. test/congregation.py compares four years of letters and lists, for 2,000 households and 6,000 names, with a calendar that it works out for itself. A run of that size takes under a second.

@@ -175,6 +175,65 @@ test "a yahrzeit that begins as Yom Kippur ends has its candle lit afterward" wi
   })
 }
 
+const passover_deaths: List<(Str, Str)> = [("Aaron", "14 Nisan 5775"), ("Boaz", "15 Nisan 5775")]
+
+const passover_letter = """
+  Beth El
+  Monday, March 24, 2025
+
+  Ann Katz
+  5 Elm Street
+
+  YAHRZEIT NOTICE
+
+  Dear Ann Katz,
+
+  The yahrzeit of Aaron Katz, father of Ann, begins at sunset
+      on the evening of Friday, April 11, 2025
+  and ends at nightfall on Saturday, April 12, 2025 (14 Nisan 5785). Light
+  the memorial candle before the Sabbath candles.
+
+  The yahrzeit of Boaz Katz, father of Ann, begins at sunset
+      on the evening of Saturday, April 12, 2025
+  and ends at nightfall on Sunday, April 13, 2025 (15 Nisan 5785). Light
+  the memorial candle after nightfall, from a flame that is already
+  burning.
+
+  May the memory of those you love be a blessing.
+
+  Beth El
+
+  """
+
+test "a run and its reprint allow for a holiday" with scenarios {
+  in_office(() => {
+    remember_only(passover_deaths)
+    expect output_of("run shul --today 2025-03-24") == """
+      2025-03-24: 1 new letter, 0 with a correction
+      outbox/letters-0001.txt: print and mail
+      outbox/sabbath-2025-03-29.txt: 0 yahrzeits
+      outbox/rabbi.txt: 0 questions
+
+      """
+    expect contents("outbox/letters-0001.txt") == passover_letter
+    expect output_of("reprint shul 1") == passover_letter
+  })
+}
+
+// The record of that same run, from a version of the program that gave other advice for Boaz.
+const earlier_record: Str = embed "../test/earlier-record.json"
+
+test "new advice shows in an earlier mailing's reprint, and brings no letter" with scenarios {
+  in_office(() => {
+    remember_only(passover_deaths)
+    write_file("shul/record.json", earlier_record)
+    expect output_of("reprint shul 1") == passover_letter
+    sent = output_of("history shul")
+    expect output_of("run shul --today 2025-03-25").starts_with("2025-03-25: 0 new letters")
+    expect output_of("history shul") == sent
+  })
+}
+
 test "a run that's killed, or loses power, is finished by the next" with scenarios {
   in_office(() => {
     _ = output_of("run shul --today 2026-12-22")
