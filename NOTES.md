@@ -1,10 +1,7 @@
 # Notes
 
 ## Open questions
-- **When is a letter "sent"?** The program can't see the mailbox, so a letter counts as sent once a run has made it.
-- **On which Sabbath is a name read?** We chose the Sabbath on or before the yahrzeit. Some synagogues read it on the one after.
-- **Should a correction be followed by a reminder?** The spec allows one notice, so the correction is the notice of the new date, even if that is months away.
-- **Which customs are there?** We cover Adar in a leap year and the three days that some years lack. A first yahrzeit that's counted from the burial, and one that's kept by the civil calendar, aren't covered.
+None.
 
 ## Rules that must always hold
 1. My household is told of each observance once, and hears of it again only in a correction.
@@ -18,14 +15,18 @@
 9. A change of advice alone sends nobody a correction or a second notice, and changes no date.
 
 ## Other rules
+- A letter counts as sent once a run has made it.
 - The first run starts from its own day. A later one also covers the days since the run before, and apologizes for a notice that's late. A yahrzeit that had passed before then, when it was first entered, waits for its next year.
 - A date that has been with the rabbi is caught up from when it went there, in the letters and in the reading.
 - A date is uncertain if the office doubts it, it's missing, its sunset is unknown, its two forms disagree, its year had no such day, it's in the future, it's a plain Adar with no year, or it's only a civil date from before months.csv. So is one whose custom goes by a first year that months.csv doesn't have.
 - A Hebrew date from before months.csv is trusted, once its year fits its Adar and the civil year.
+- The customs in README.md are the only ones. A first yahrzeit isn't counted from the burial, and none is kept by the civil calendar.
 - A death in Adar I or Adar II is kept in that same month in a leap year, and in Adar otherwise. A family that keeps both Adars has two observances, each with its notice.
 - A change to the date, the deceased's name, or the household's name or address brings a correction, until the day that was announced has passed. A change to the mourners within a household doesn't.
 - After that day, a wrong date is corrected only if the right one is due a notice.
+- A correction is the notice of the new date, even if that is months away. No reminder follows.
 - A notice is withdrawn if its date becomes uncertain, or mourners.csv no longer ties the household to that person. A household that's taken out of households.csv hears nothing more.
+- A name is read on the Sabbath on or before its yahrzeit's day.
 - A run makes the list for the next Sabbath, even on a Saturday. A list counts as read once its Sabbath has come, and a name that missed its own Sabbath goes on the next list.
 - A name is read in each week that any of its households keeps, or by the rabbi's rules if it has no mourners. An uncertain one isn't read.
 - A mistake in the office's files stops the run before anything is written. So does a table of months that doesn't cover the run, a date before the last run, and a record.json that's damaged, or that the outbox shows to be lost or out of date.
