@@ -59,6 +59,13 @@ test "a notice is withdrawn if its date falls into doubt, or it went to the wron
     == ["cohen: miriam -2027-01-20 (rabbi)", "levy: abraham -2027-01-12"]
 }
 
+test "a notice to the wrong family is withdrawn up to its own day, and no later" {
+  (today, letters) = each(("2027-01-12", "levy: abraham -2027-01-12"), ("2027-01-13", ""))
+  var sent = List<Mailing>()
+  _ = mail(edit sent, "2027-01-08")
+  expect mail(edit sent, today, [("levy,abraham,father,Sarah", "")]).join("; ") == letters
+}
+
 test "a date that was announced in time isn't apologized for when it's repeated" {
   var sent = List<Mailing>()
   for today in ["2027-02-01", "2027-03-01"] { _ = mail(edit sent, today) }

@@ -40,6 +40,15 @@ test "last year's notice isn't taken for a mistake about this year" {
   expect facts([110]).news(notices_of([-244])) == news_of([110])
 }
 
+test "a date in the middle of the longest year is corrected to the nearer yahrzeit" {
+  expect facts([-83, 302]).news(notices_of([110])) == news_of([302], [110])
+  expect facts([-82, 303]).news(notices_of([110])) == news_of([-82], [110])
+}
+
+test "a yahrzeit that's more than half a year from a wrong date doesn't replace it" {
+  expect facts([-83, 303]).news(notices_of([110])) == news_of([], [110])
+}
+
 test "dropping the second Adar doesn't announce the first again" {
   expect facts([80]).news(notices_of([80, 110])) == news_of([], [110])
 }

@@ -62,6 +62,22 @@ test "a run can't go back in time, or beyond the table" {
   expect early.run_on("2009-09-18") fails Refusal.table_begins_after(_)
 }
 
+test "the table has to cover the whole week of the list, however short the notice" {
+  short_notice = (": 21", ": 1")
+
+  // The example's table ends on a Friday, which is the last day of a list's week.
+  var record = Record(day("2040-08-31"))
+  _ = record.run_on("2040-08-31", [short_notice])
+  expect record.run_on("2040-09-01", [short_notice]) fails Refusal.table_ends_too_soon(_)
+
+  // This one ends on Wednesday, September 20, 2028.
+  months = samples.months_of(5770, 5788)
+  edits = [short_notice, (samples.months, months[..])]
+  record = Record(day("2028-09-08"))
+  _ = record.run_on("2028-09-08", edits)
+  expect record.run_on("2028-09-09", edits) fails Refusal.table_ends_too_soon(_)
+}
+
 // The example's yahrzeits from January 2027 to April 2028, worked out by hand from months.csv.
 const expected: List<(Str, Str)> = [
   ("abraham 2027-01-12", "cohen levy"),

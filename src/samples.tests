@@ -11,6 +11,11 @@ const households: Str = embed "../example/households.csv"
 const mourners: Str = embed "../example/mourners.csv"
 const customs: Str = embed "../example/customs.csv"
 
+// The example's months.csv, with only the years from `first` to `last`.
+pub fn months_of(first: Int, last: Int) -> Text {
+  months.lines().filter(line => first <= (line[..4].to_int() else first) <= last).join("\n")
+}
+
 pub fn day(text: Str) -> Day { Day.read(text) else panic("a test has a bad civil date") }
 
 pub fn hebrew_date(text: Str) -> HebrewDate {
