@@ -64,9 +64,8 @@ pub fn Record.run(edit self, office: Office, today: Day) -> Outcome {
 // A day that the table leaves out would look like a day with no yahrzeits.
 fn Record.refusal(self, office: Office, today: Day) -> Refusal? {
   if today < @last_run() { return :before_last_run(@last_run()) }
-  if @backlog.earliest() < office.calendar.first_day() {
-    return :table_begins_after(@backlog.earliest())
-  }
+  earliest = min(@backlog.earliest(), @reading_backlog_on(today).earliest())
+  if earliest < office.calendar.first_day() { return :table_begins_after(earliest) }
 
   last_day = office.calendar.last_day()
   if Int(last_day.eve() - today) < office.synagogue.notice_days
@@ -77,12 +76,18 @@ fn Record.refusal(self, office: Office, today: Day) -> Refusal? {
   none
 }
 
+fn Record.has_coming_list(self, today: Day) -> Bool {
+  @readings.last()?.sabbath == today.next_sabbath()
+}
+
+fn Record.reading_backlog_on(self, today: Day) -> Backlog {
+  if @has_coming_list(today) { return @reading_backlog }
+  @reading_backlog.after_run(@last_run(), @backlog.waiting.keys())
+}
+
 fn Record.prepare_reading(edit self, office: Office, letters: Mailing, today: Day) -> Reading {
-  if @readings.last()?.sabbath == today.next_sabbath() {
-    _ = @readings.pop()
-  } else {
-    @reading_backlog = @reading_backlog.after_run(@last_run(), @backlog.waiting.keys())
-  }
+  @reading_backlog = @reading_backlog_on(today)
+  if @has_coming_list(today) { _ = @readings.pop() }
 
   // A correction can move a yahrzeit back to a week whose list is done with.
   for section in letters.letters.flat_map(letter => letter.sections) {

@@ -78,6 +78,19 @@ test "the table has to cover the whole week of the list, however short the notic
   expect record.run_on("2028-09-09", edits) fails Refusal.table_ends_too_soon(_)
 }
 
+test "the table can't drop a year while the coming list has a missed name from it" {
+  in_elul: List<(Str, Str)> = [ruled[0], ("6 Shevat", "20 Elul")]
+  months = samples.months_of(5788, 5800)
+  shortened = in_elul + [(samples.months, months[..])]
+  var record = Record(day("2027-09-01"))
+  _ = record.run_on("2027-09-01", in_elul)
+  expect names_in(record.run_on("2027-10-04", in_elul).reading) == ["golda 2027-09-22"]
+  expect record.run_on("2027-10-05", shortened) fails Refusal.table_begins_after(_)
+
+  // Once that list has been read, the year isn't needed.
+  expect names_in(record.run_on("2027-10-09", shortened).reading).is_empty()
+}
+
 // The example's yahrzeits from January 2027 to April 2028, worked out by hand from months.csv.
 const expected: List<(Str, Str)> = [
   ("abraham 2027-01-12", "cohen levy"),
