@@ -59,14 +59,27 @@ fn Evidence.confirm(self, recorded: HebrewDate, calendar: Calendar, today: Day) 
     return if same is some(date) { :settled(date) } else { :uncertain(:dates_disagree) }
   }
 
-  if @civil_date is some(day)
-      and recorded.year is some(year)
-      and year - day.date().year is not 3760 | 3761 {
-    return :uncertain(:dates_disagree)
-  }
-
+  if @rules_out(recorded, calendar) { return :uncertain(:dates_disagree) }
   if recorded.year is none and recorded.month_day.month is :adar { return :uncertain(:which_adar) }
   if_possible(recorded, calendar, today)
+}
+
+// Even a civil date that's outside the table can show that a Hebrew date is wrong.
+fn Evidence.rules_out(self, recorded: HebrewDate, calendar: Calendar) -> Bool {
+  day = @civil_date else return false
+  number = recorded.year else return false
+  if calendar.year(number) is some(year) and year.has(recorded.month_day) {
+    return not can_differ_by(Int(year.day_of(recorded.month_day) - day), @sunset)
+  }
+
+  number - day.date().year is not 3760 | 3761
+}
+
+// How far the Hebrew day of a death can be ahead of its civil day.
+table can_differ_by(days: Int, sunset: Sunset) -> Bool {
+  0 | :before or :unknown => true
+  1 | :after or :unknown  => true
+  _ | _                   => false
 }
 
 fn if_possible(date: HebrewDate, calendar: Calendar, today: Day) -> Finding {

@@ -32,6 +32,14 @@ test "a death before the table begins needs its Hebrew date" {
   expect evidence("3 Av 5720", "1950-07-17").found() == :uncertain(:dates_disagree)
 }
 
+test "a Hebrew date in the table has to agree with a civil date from before it" {
+  expect evidence("3 Av 5770", "2009-03-01", :before).found() == :uncertain(:dates_disagree)
+  expect evidence("1 Tishrei 5770", "2009-09-18", :before).found() == :uncertain(:dates_disagree)
+  expect evidence("2 Tishrei 5770", "2009-09-18").found() == :uncertain(:dates_disagree)
+  expect evidence("1 Tishrei 5770", "2009-09-18", each(:after, :unknown)).found()
+    == settled("1 Tishrei 5770")
+}
+
 test "a date that its year didn't have is uncertain" {
   text = each("30 Cheshvan 5784", "7 Adar 5784", "7 Adar II 5783", "7 Adar I 5710")
   expect evidence(text).found() == :uncertain(:no_such_date)
