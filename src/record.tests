@@ -1,3 +1,4 @@
+import ./model { Edit, Files, Model }
 import ./samples { day, example_office }
 
 const ruled = [("unknown,,", "unknown,,15 Shevat 5781")]
@@ -126,4 +127,61 @@ test "whenever the office runs it, and whenever the rabbi rules, each yahrzeit i
     expected.flat_map(((yahrzeit, households)) => households.words().map(id => "{id} {yahrzeit}"))
   expect record.mailings.flat_map(notices_in).sorted() == notices.sorted()
   expect record.readings.flat_map(names_in).sorted() == expected.map(row => Text(row.0)).sorted()
+}
+
+// In the model's words.
+fn Outcome.lines(self) -> List<Text> {
+  var lines = @questions.map(question => "ask {question.deceased}")
+  for entry in @reading.entries {
+    lines.push("read {@reading.sabbath} {entry.deceased} {entry.observance.day} {entry.name}")
+  }
+
+  for letter in @mailing.letters {
+    for section in letter.sections {
+      for (verb, notices) in [
+        ("tell", section.news.notices),
+        ("withdraw", section.news.withdrawn),
+      ] {
+        for notice in notices {
+          who = "{notice.particulars.deceased_name} {notice.particulars.address[1]}"
+          lines.push("{verb} {letter.household} {section.deceased} {notice.observance.day} {who}")
+        }
+      }
+    }
+  }
+
+  lines.sorted()
+}
+
+table Pause | days: Int {
+  same_day  | 0
+  overnight | 1
+  two_days  | 2
+  four_days | 4
+  week      | 7
+  fortnight | 15
+}
+
+// The office edits its files, some time passes, and it runs the program.
+data Visit { first: Edit?, second: Edit?, pause: Pause }
+
+type Closure = Int where 0 <= it <= 800
+
+test "however the office edits its files between runs, each run does what the model does" (
+  seasons: [([Visit; 12], Closure); 3],
+) {
+  var today = day("2027-01-20")
+  var record = Record(today), files = Files(), expected_of = Model(today)
+  for (visits, closure) in seasons {
+    for visit in visits {
+      if visit.first is some(change) { files.apply(change) }
+      if visit.second is some(change) { files.apply(change) }
+      today += Day(visit.pause.days)
+      outcome = record.run(office.parse(name => files.text_of(name)), today)
+      expect outcome.lines() == expected_of.run(files, today)
+      record = json.decode_saved<Record>(json.encode(record))
+    }
+
+    today += Day(closure)
+  }
 }

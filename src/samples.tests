@@ -5,7 +5,7 @@ import ./office
 
 // The years 5770 to 5800.
 pub const months: Str = embed "../example/months.csv"
-const synagogue: Str = embed "../example/synagogue.json"
+pub const synagogue: Str = embed "../example/synagogue.json"
 const deceased: Str = embed "../example/deceased.csv"
 const households: Str = embed "../example/households.csv"
 const mourners: Str = embed "../example/mourners.csv"

@@ -1,0 +1,238 @@
+// A small office whose files keep changing, and a plain model of what each run owes it. The model
+// follows NOTES.md, and finds its days from the rows of months.csv without the program's calendar.
+import ./civil { Day }
+import ./customs { LeapAdar }
+import ./samples
+
+pub type Person = aaron | batya
+pub type Family = katz | stern
+
+// Some are a day apart, some are half a year apart, and two lie either side of the new year.
+pub table Death | day: Int | month: Str {
+  shevat_25     | 25       | "Shevat"
+  shevat_26     | 26       | "Shevat"
+  shevat_29     | 29       | "Shevat"
+  adar_7        | 7        | "Adar"
+  adar_20       | 20       | "Adar"
+  nisan_3       | 3        | "Nisan"
+  elul_29       | 29       | "Elul"
+  tishrei_1     | 1        | "Tishrei"
+}
+
+pub type Edit =
+  | redate(Person, Death)
+  | doubt(Person)
+  | clear_doubt(Person)
+  | rule(Person, Death)
+  | rename(Person)
+  | move(Family)
+  | change_custom(Family, LeapAdar?)
+  | tie_or_untie(Family, Person)
+  | leave_or_rejoin(Family)
+  | change_mourners
+  | change_notice_days
+
+const months = samples.months_of(5786, 5794)
+
+pub type Files {
+  deaths: [Death; 2] = [:shevat_25, :adar_7],
+  rulings: [Death?; 2] = [none, none],
+  is_doubted: [Bool; 2] = [false, false],
+  is_renamed: [Bool; 2] = [false, false],
+  has_moved: [Bool; 2] = [false, false],
+  has_left: [Bool; 2] = [false, false],
+  customs: [LeapAdar?; 2] = [none, :both],
+  ties: [[Bool; 2]; 2] = [[true, true], [true, true]],
+  has_new_mourners: Bool = false,
+  has_short_notice: Bool = false,
+}
+
+pub fn Files.new() -> Files { Files {} }
+
+fn flip(edit flag: Bool) { flag = not flag }
+
+pub fn Files.apply(edit self, change: Edit) {
+  match change {
+    :redate(person, death) => @deaths[Int(person)] = death
+    :doubt(person) => {
+      @is_doubted[Int(person)] = true
+      @rulings[Int(person)] = none
+    }
+    :clear_doubt(person) => @is_doubted[Int(person)] = false
+    :rule(person, death) => @rulings[Int(person)] = death
+    :rename(person) => flip(edit @is_renamed[Int(person)])
+    :move(family) => flip(edit @has_moved[Int(family)])
+    :change_custom(family, custom) => @customs[Int(family)] = custom
+    :tie_or_untie(family, person) => flip(edit @ties[Int(family)][Int(person)])
+    :leave_or_rejoin(family) => flip(edit @has_left[Int(family)])
+    :change_mourners => flip(edit @has_new_mourners)
+    :change_notice_days => flip(edit @has_short_notice)
+  }
+}
+
+pub fn Files.text_of(self, file: Str) -> Text {
+  lines: List<Text> = match file {
+    "months.csv" => return months
+    "synagogue.json" => return samples.synagogue.replace(": 21", ": {@notice_days()}")
+    "deceased.csv" => ["id,name,hebrew_date,civil_date,sunset,doubt,ruling"]
+      + Person.all.map(person => @deceased_row(person))
+    "households.csv" =>
+      ["id,name,address"] + @families().map(family => "{family},{family},{@address(family)}")
+    "mourners.csv" => ["household,deceased,relationship,mourner"]
+      + @families().flat_map(family => @mourner_rows(family))
+    else => ["household,deceased,leap_adar,missing_30th,missing_adar_30th"]
+      + @families().map(family => "{family},,{@customs[Int(family)]?.name else ""},,")
+  }
+
+  lines.join("\n")
+}
+
+fn Death.text(self) -> Text { "{@day} {@month} 5783" }
+
+fn Files.deceased_row(self, person: Person) -> Text {
+  doubt = if @is_doubted[Int(person)] { "The plaque is worn" } else { "" }
+  ruling = @rulings[Int(person)].map(death => death.text()) else ""
+  "{person},{@name(person)},{@deaths[Int(person)].text()},,,{doubt},{ruling}"
+}
+
+fn Files.mourner_rows(self, family: Family) -> List<Text> {
+  mourner = if @has_new_mourners { "Ben" } else { "Ann" }
+  Person.all.filter(person => @mourns(family, person)).map(person => "{family},{person},,{mourner}")
+}
+
+fn Files.notice_days(self) -> Int {
+  if @has_short_notice { 2 } else { 30 }
+}
+
+fn Files.name(self, person: Person) -> Str {
+  if @is_renamed[Int(person)] { "Cohn" } else { "Cohen" }
+}
+
+fn Files.address(self, family: Family) -> Str {
+  if @has_moved[Int(family)] { "Oak" } else { "Elm" }
+}
+
+fn Files.families(self) -> List<Family> { Family.all.filter(family => not @has_left[Int(family)]) }
+
+fn Files.mourns(self, family: Family, person: Person) -> Bool { @ties[Int(family)][Int(person)] }
+
+fn Files.is_with_rabbi(self, person: Person) -> Bool {
+  @is_doubted[Int(person)] and @rulings[Int(person)] is none
+}
+
+fn Files.days_by(self, custom: LeapAdar?, person: Person) -> List<Day> {
+  if @is_with_rabbi(person) { return [] }
+  death = @rulings[Int(person)] else @deaths[Int(person)]
+  var kept: List<Str> = [death.month]
+  if death.month == "Adar" and custom is some(:adar_1 | :both) { kept.push("Adar I") }
+  if death.month == "Adar" and custom is not some(:adar_1) { kept.push("Adar II") }
+  months.lines().filter_map(line => {
+    cells = line.split(',').list()
+    if kept.has(cells[1]) { samples.day(cells[2]) + Day(death.day - 1) } else { none }
+  })
+}
+
+fn Files.days_kept(self, family: Family, person: Person) -> List<Day> {
+  if @mourns(family, person) { @days_by(@customs[Int(family)], person) } else { [] }
+}
+
+fn Files.days_read(self, person: Person) -> List<Day> {
+  if not @families().any(family => @mourns(family, person)) { return @days_by(none, person) }
+  Set.of(@families().flat_map(family => @days_kept(family, person))).keys()
+}
+
+data Told { day: Day, name: Text, address: Text }
+data Named { sabbath: Day, person: Person, day: Day }
+
+pub type Model {
+  last_run: Day,
+  sabbath: Day? = none,  // The one that the last run made a list for.
+  was_with_rabbi: [Bool; 2] = [false, false],
+  letters_since: [Day; 2],
+  lists_since: [Day; 2],
+  told: Map<(Family, Person), List<Told>> = Map(),
+  named: List<Named> = [],
+}
+
+pub fn Model.new(today: Day) -> Model {
+  Model { last_run: today, letters_since: [today; 2], lists_since: [today; 2] }
+}
+
+// Has a line for each notice, withdrawal, name on the list and question, in sorted order.
+pub fn Model.run(edit self, files: Files, today: Day) -> List<Text> {
+  sabbath = week_of(today) + 7
+  @named.retain(named => named.sabbath <= today)
+  var lines = List<Text>()
+  for index, person in Person.all {
+    // A date that has been with the rabbi is caught up from when it went there.
+    if not @was_with_rabbi[index] {
+      @letters_since[index] = @last_run
+      if @sabbath != sabbath { @lists_since[index] = @last_run }
+    }
+
+    for family in files.families() { lines += @write_to(family, person, files, today) }
+    lines += @put_on_list(person, files, sabbath)
+    @was_with_rabbi[index] = files.is_with_rabbi(person)
+    if files.is_with_rabbi(person) { lines.push("ask {person}") }
+  }
+
+  @last_run = today
+  @sabbath = sabbath
+  lines.sorted()
+}
+
+fn Model.write_to(
+  edit self,
+  family: Family,
+  person: Person,
+  files: Files,
+  today: Day,
+) -> List<Text> {
+  right = files.days_kept(family, person)
+    .map(day => Told { day, name: files.name(person), address: files.address(family) })
+  edit told = @told.get_or_insert((family, person), [])
+
+  // A wrong notice that's still ahead is corrected at once, wherever its date has gone.
+  var withdrawn = told.filter(notice => notice.day >= today and not right.has(notice))
+  told.retain(notice => not withdrawn.has(notice))
+  corrected_days = withdrawn.filter_map(notice => day_meant(notice, right))
+  sent = right.filter(notice => {
+    is_due = notice.day >= @letters_since[Int(person)]
+      and Int(notice.day - 1 - today) <= files.notice_days()
+    (is_due or corrected_days.has(notice.day)) and told.all(earlier => earlier.day != notice.day)
+  })
+
+  // One that has passed is corrected only along with a notice of the right date.
+  withdrawn += told.filter(earlier => sent.any(notice => day_meant(earlier, right) == notice.day))
+  told = told.filter(notice => not withdrawn.has(notice)) + sent
+  for notice in sent {
+    @lists_since[Int(person)] = min(@lists_since[Int(person)], notice.day)
+  }
+
+  withdrawn.map(notice => "withdraw {family} {person} {notice.day} {notice.name} {notice.address}")
+    + sent.map(notice => "tell {family} {person} {notice.day} {notice.name} {notice.address}")
+}
+
+fn day_meant(notice: Told, right: [Told]) -> Day? {
+  for distance in 0..=385 / 2 {
+    for day in [notice.day - Day(distance), notice.day + Day(distance)] {
+      if right.any(other => other.day == day) { return day }
+    }
+  }
+
+  none
+}
+
+fn Model.put_on_list(edit self, person: Person, files: Files, sabbath: Day) -> List<Text> {
+  weeks_read = @named.filter(named => named.person == person).map(named => week_of(named.day))
+  days = files.days_read(person).filter(
+    day => day >= @lists_since[Int(person)]
+      and week_of(day) <= sabbath
+      and not weeks_read.has(week_of(day))
+  )
+  @named += days.map(day => Named { sabbath, person, day })
+  days.map(day => "read {sabbath} {person} {day} {files.name(person)}")
+}
+
+// January 3, 1970 was a Saturday.
+fn week_of(day: Day) -> Day { day - (day - 2) % 7 }
