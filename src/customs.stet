@@ -53,6 +53,20 @@ pub fn Custom.dates_in(self, year: Year, died: MonthDay, first_year: Year?) -> L
   // No custom moves a date that the year has.
   claim if year.has(died) { result == [died] }
 
+  // Otherwise it gives the dates that the custom names, each once.
+  claim if not year.has(died) {
+    every date: MonthDay { result.has(date) == @moves_to(died, date, first_year) }
+  }
+
+  claim every i in 1..result.size { Int(result[i - 1].month) < Int(result[i].month) }
+
+  // No custom takes the 30th of Cheshvan or Kislev more than a day from the 29th.
+  claim if died.day == 30 and died.month is :cheshvan | :kislev {
+    every date in result {
+      year.days_before(date.month) + date.day - year.days_before(died.month) is 29 | 30
+    }
+  }
+
   if year.has(died) { return [died] }
   day = died.day
   match died.month {
@@ -64,6 +78,23 @@ pub fn Custom.dates_in(self, year: Year, died: MonthDay, first_year: Year?) -> L
     :adar_1 if day == 30 => [in_place_of_adar_30th(@missing_adar_30th)]
     :adar_1 | :adar_2 => [MonthDay { day, month: :adar }]
     else => [in_place_of_30th(@missing_30th, died, first_year)]
+  }
+}
+
+// The table of customs in README.md, for a year that lacks the date of the death.
+spec fn Custom.moves_to(self, died: MonthDay, date: MonthDay, first_year: Year?) -> Bool {
+  keeps_next_month = @missing_30th is :next_month
+    or (@missing_30th is :by_first_year and first_year is some(first) and first.has(died))
+  match (died.month, date.month) {
+    (:adar, :adar_1) => date.day == died.day and @leap_adar is :adar_1 | :both
+    (:adar, :adar_2) => date.day == died.day and @leap_adar is :adar_2 | :both
+    (:adar_1 | :adar_2, _) if died.day < 30 => date.day == died.day and date.month is :adar
+    (:adar_1, :shevat) => date.day == 30 and @missing_adar_30th is :shevat_30
+    (:adar_1, :adar) => date.day == 29 and @missing_adar_30th is :adar_29
+    (:adar_1, :nisan) => date.day == 1 and @missing_adar_30th is :nisan_1
+    (:cheshvan, :cheshvan) | (:kislev, :kislev) => date.day == 29 and not keeps_next_month
+    (:cheshvan, :kislev) | (:kislev, :tevet) => date.day == 1 and keeps_next_month
+    else => false
   }
 }
 

@@ -117,7 +117,40 @@ pub fn Year.days_in(self, month: Month) -> Int {
   if month.is_in(@number) { days_in(month, @length) } else { 0 }
 }
 
+pub spec fn Year.days_before(self, month: Month) -> Int {
+  tevet = match @length {
+    :deficient => 88
+    :regular => 89
+    :complete => 90
+  }
+
+  nisan = tevet + if is_leap(@number) { 118 } else { 88 }
+  match month {
+    :tishrei => 0
+    :cheshvan => 30
+    :kislev => if @length is :complete { 60 } else { 59 }
+    :tevet => tevet
+    :shevat => tevet + 29
+    :adar => tevet + 59
+    :adar_1 => if is_leap(@number) { tevet + 59 } else { nisan }
+    :adar_2 => if is_leap(@number) { tevet + 89 } else { nisan }
+    :nisan => nisan
+    :iyar => nisan + 30
+    :sivan => nisan + 59
+    :tammuz => nisan + 89
+    :av => nisan + 118
+    :elul => nisan + 148
+  }
+}
+
+// Whether the year has this date, and has it on this day.
+pub spec fn Year.has_on(self, date: MonthDay, day: Int) -> Bool {
+  @has(date) and day == Int(@first_day) + @days_before(date.month) + date.day - 1
+}
+
 pub fn Year.start_of(self, month: Month) -> Day {
+  claim Int(result) == Int(@first_day) + @days_before(month)
+
   @first_day
     + Day(Month.all.sum(other => if Int(other) < Int(month) { @days_in(other) } else { 0 }))
 }
@@ -126,6 +159,7 @@ pub fn Year.last_day(self) -> Day { @day_of(MonthDay { day: 29, month: :elul }) 
 
 pub fn Year.day_of(self, date: MonthDay) -> Day {
   proved require @has(date)
+  claim @has_on(date, Int(result))
 
   @start_of(date.month) + Day(date.day - 1)
 }
@@ -133,6 +167,8 @@ pub fn Year.day_of(self, date: MonthDay) -> Day {
 // Returns none for a day that's in another year.
 pub fn Year.date_of(self, day: Day) -> MonthDay? {
   claim if result is some(date) { @has(date) and @day_of(date) == day }
+  claim if result is some(date) { @has_on(date, Int(day)) }
+  claim (result is not none) == (0 <= Int(day) - Int(@first_day) < @days_before(:elul) + 29)
 
   for month in Month.all {
     number = Int(day - @start_of(month)) + 1
