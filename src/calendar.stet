@@ -7,16 +7,36 @@ import ./sheets { BadRow, Mistake }
 pub const file = "months.csv"
 
 // Whole years, in order and with no gaps.
-pub type Calendar { pub readonly years: List<Year> } where years.size > 0
+pub type Calendar { pub readonly years: List<Year> }
+  where years.size > 0,
+    every i in 0..years.size { years[i].number == years[0].number + i },
+    every i in 1..years.size { years[i].first_day == years[i - 1].last_day() + 1 }
+
+// Whether the table has this date, year and all, on this day.
+pub spec fn Calendar.has_on(self, date: hebrew.HebrewDate, day: Int) -> Bool {
+  any year in @years {
+    date.year == year.number and year.has_on(date.month_day, day)
+  }
+}
 
 pub fn Calendar.first_day(self) -> Day { @years[0].first_day }
 
 pub fn Calendar.last_day(self) -> Day { @years[@years.size - 1].last_day() }
 
-pub fn Calendar.year(self, number: Int) -> Year? { @years.get(number - @years[0].number) }
+pub fn Calendar.year(self, number: Int) -> Year? {
+  claim if result is some(year) { @years.has(year) and year.number == number }
+  claim every year in @years {
+    if year.number == number { result == year }
+  }
+
+  @years.get(number - @years[0].number)
+}
 
 // Returns none for a day that's outside the table.
 pub fn Calendar.date_of(self, day: Day) -> hebrew.HebrewDate? {
+  claim if result is some(date) { @has_on(date, Int(day)) }
+  claim if @first_day() <= day <= @last_day() { result is not none }
+
   year = try @years.last_where(each_year => each_year.first_day <= day)
   hebrew.HebrewDate { month_day: try year.date_of(day), year: year.number }
 }

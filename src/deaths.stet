@@ -31,13 +31,49 @@ pub fn Evidence.finding(self, calendar: Calendar, today: Day) -> Finding {
   // A recorded Hebrew date is never replaced by another, except by the rabbi.
   claim if result is :settled(date) and @ruling is some(ruled) { date == ruled }
   claim if result is :settled(date) and @ruling is none and @hebrew_date is some(recorded) {
-    date.month_day == recorded.month_day
+    date.month_day == recorded.month_day and (recorded.year is none or date.year == recorded.year)
   }
 
   // Only the rabbi settles a date that's doubted, or that turns on a time that nobody knows.
   claim if result is :settled(_) and @ruling is none {
     @doubt is none
       and (@hebrew_date is not none or (@civil_date is not none and @sunset is not :unknown))
+  }
+
+  // A death after sunset belongs to the next day, and one before sunset to its own.
+  claim if result is :settled(date) and @ruling is none and @civil_date is some(day) {
+    if calendar.first_day() <= day < calendar.last_day()
+        or (date.year is some(number) and number >= calendar.years[0].number) {
+      @agrees_with(date, calendar)
+    }
+  }
+
+  // The rabbi isn't asked about a civil date that the table can convert, if its sunset is known.
+  claim if @is_undisputed()
+      and @hebrew_date is none
+      and @sunset is not :unknown
+      and @civil_date is some(day) {
+    if calendar.first_day() <= day < calendar.last_day() {
+      (result is :settled(_)) == (day <= today)
+    }
+  }
+
+  // Nor about two forms of a date that agree.
+  claim if @is_undisputed() and @hebrew_date is some(date) and @civil_date is some(day) {
+    if calendar.first_day() <= day < calendar.last_day() and day <= today {
+      if (@sunset is not :after and calendar.date_of(day) == date)
+          or (@sunset is not :before and calendar.date_of(day + 1) == date) {
+        result == :settled(date)
+      }
+    }
+  }
+
+  // A ruling, or a lone Hebrew date, is accepted just when someone could have died on it.
+  claim if @ruling is some(date) { (result is :settled(_)) == has_come(date, calendar, today) }
+  claim if @is_undisputed() and @civil_date is none and @hebrew_date is some(date) {
+    (result is :settled(_))
+      == (has_come(date, calendar, today)
+        and (date.year is not none or date.month_day.month is not :adar))
   }
 
   if @ruling is some(ruled) { return if_possible(ruled, calendar, today) }
@@ -47,6 +83,25 @@ pub fn Evidence.finding(self, calendar: Calendar, today: Day) -> Finding {
   if @civil_date is none { return :uncertain(:no_date) }
   converted = @converted(calendar) else return :uncertain(:outside_table)
   if @sunset is :unknown { :uncertain(:sunset_unknown) } else { :settled(converted[0]) }
+}
+
+spec fn Evidence.is_undisputed(self) -> Bool { @doubt is none and @ruling is none }
+
+spec fn Evidence.agrees_with(self, date: HebrewDate, calendar: Calendar) -> Bool {
+  day = @civil_date else return true
+  (@sunset is not :after and calendar.has_on(date, Int(day)))
+    or (@sunset is not :before and calendar.has_on(date, Int(day) + 1))
+}
+
+// Whether there was such a date, and it began by this evening, as far as the table can tell.
+spec fn has_come(date: HebrewDate, calendar: Calendar, today: Day) -> Bool {
+  number = date.year else return true
+  if number < calendar.years[0].number { return date.month_day.month.is_in(number) }
+  any year in calendar.years {
+    year.number == number
+      and year.has(date.month_day)
+      and year.day_number(date.month_day) <= Int(today) + 1
+  }
 }
 
 // Checks the recorded Hebrew date against the civil one, as far as the table allows.

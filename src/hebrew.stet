@@ -143,9 +143,13 @@ pub spec fn Year.days_before(self, month: Month) -> Int {
   }
 }
 
+pub spec fn Year.day_number(self, date: MonthDay) -> Int {
+  Int(@first_day) + @days_before(date.month) + date.day - 1
+}
+
 // Whether the year has this date, and has it on this day.
 pub spec fn Year.has_on(self, date: MonthDay, day: Int) -> Bool {
-  @has(date) and day == Int(@first_day) + @days_before(date.month) + date.day - 1
+  @has(date) and day == @day_number(date)
 }
 
 pub fn Year.start_of(self, month: Month) -> Day {
