@@ -10,7 +10,9 @@ pub const file = "months.csv"
 pub type Calendar { pub readonly years: List<Year> }
   where years.size > 0,
     every i in 0..years.size { years[i].number == years[0].number + i },
-    every i in 1..years.size { years[i].first_day == years[i - 1].last_day() + 1 }
+    every i in 1..years.size {
+      Int(years[i].first_day) == Int(years[i - 1].first_day) + years[i - 1].day_count()
+    }
 
 // Whether the table has this date, year and all, on this day.
 pub spec fn Calendar.has_on(self, date: hebrew.HebrewDate, day: Int) -> Bool {

@@ -53,11 +53,8 @@ pub fn Custom.dates_in(self, year: Year, died: MonthDay, first_year: Year?) -> L
   // No custom moves a date that the year has.
   claim if year.has(died) { result == [died] }
 
-  // Otherwise it gives the dates that the custom names, each once.
-  claim if not year.has(died) {
-    every date: MonthDay { result.has(date) == @moves_to(died, date, first_year) }
-  }
-
+  // It gives the dates that the custom names, each once.
+  claim every date: MonthDay { result.has(date) == @keeps(year, died, date, first_year) }
   claim every i in 1..result.size { Int(result[i - 1].month) < Int(result[i].month) }
 
   // No custom takes the 30th of Cheshvan or Kislev more than a day from the 29th.
@@ -81,8 +78,17 @@ pub fn Custom.dates_in(self, year: Year, died: MonthDay, first_year: Year?) -> L
   }
 }
 
-// The table of customs in README.md, for a year that lacks the date of the death.
-spec fn Custom.moves_to(self, died: MonthDay, date: MonthDay, first_year: Year?) -> Bool {
+// The table of customs in README.md: whether a death is observed on `date` in `year`.
+pub spec fn Custom.keeps(
+  self,
+  year: Year,
+  died: MonthDay,
+  date: MonthDay,
+  first_year: Year?,
+) -> Bool {
+  opaque
+
+  if year.has(died) { return date == died }
   keeps_next_month = @missing_30th is :next_month
     or (@missing_30th is :by_first_year and first_year is some(first) and first.has(died))
   match (died.month, date.month) {

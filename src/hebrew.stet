@@ -147,6 +147,9 @@ pub spec fn Year.day_number(self, date: MonthDay) -> Int {
   Int(@first_day) + @days_before(date.month) + date.day - 1
 }
 
+// The first day of the next year.
+pub spec fn Year.end(self) -> Int { Int(@first_day) + @days_before(:elul) + 29 }
+
 // Whether the year has this date, and has it on this day.
 pub spec fn Year.has_on(self, date: MonthDay, day: Int) -> Bool {
   @has(date) and day == @day_number(date)
@@ -159,7 +162,17 @@ pub fn Year.start_of(self, month: Month) -> Day {
     + Day(Month.all.sum(other => if Int(other) < Int(month) { @days_in(other) } else { 0 }))
 }
 
-pub fn Year.last_day(self) -> Day { @day_of(MonthDay { day: 29, month: :elul }) }
+pub fn Year.day_count(self) -> Int {
+  claim result == @days_before(:elul) + 29
+
+  Month.all.sum(month => @days_in(month))
+}
+
+pub fn Year.last_day(self) -> Day {
+  claim Int(result) == @end() - 1
+
+  @day_of(MonthDay { day: 29, month: :elul })
+}
 
 pub fn Year.day_of(self, date: MonthDay) -> Day {
   proved require @has(date)
@@ -172,7 +185,7 @@ pub fn Year.day_of(self, date: MonthDay) -> Day {
 pub fn Year.date_of(self, day: Day) -> MonthDay? {
   claim if result is some(date) { @has(date) and @day_of(date) == day }
   claim if result is some(date) { @has_on(date, Int(day)) }
-  claim (result is not none) == (0 <= Int(day) - Int(@first_day) < @days_before(:elul) + 29)
+  claim (result is not none) == (Int(@first_day) <= Int(day) < @end())
 
   for month in Month.all {
     number = Int(day - @start_of(month)) + 1

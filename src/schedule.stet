@@ -3,7 +3,7 @@ import ./calendar { Calendar }
 import ./civil { Day }
 import ./customs { Custom }
 import ./deaths { Doubt, Evidence }
-import ./hebrew { HebrewDate }
+import ./hebrew { HebrewDate, MonthDay, Year }
 
 pub data Observance { day: Day, date: HebrewDate }
 
@@ -14,6 +14,35 @@ pub fn schedule_of(evidence: Evidence, custom: Custom, calendar: Calendar, today
   // Nothing is scheduled on a guess.
   claim if evidence.finding(calendar, today) is :uncertain(doubt) { result.doubt == doubt }
   claim if result.doubt is not none { result.observances.is_empty() }
+
+  // A settled date is held up only if its custom goes by a year that the table doesn't have.
+  claim if evidence.finding(calendar, today) is :settled(died) {
+    (result.doubt is not none)
+      == (custom.needs_first_year(died.month_day) and year_after(died, calendar) is none)
+  }
+
+  // Each year after the death has the dates that the custom gives it, and there are no others.
+  claim if evidence.finding(calendar, today) is :settled(died) and result.doubt is none {
+    every year in calendar.years {
+      has_year(result.observances, year, died, custom, year_after(died, calendar))
+    }
+  }
+
+  claim if evidence.finding(calendar, today) is :settled(died) {
+    every observance in result.observances {
+      any year in calendar.years {
+        observance.date.year == year.number
+          and is_kept(year, observance.date.month_day, died, custom, year_after(died, calendar))
+      }
+    }
+  }
+
+  // Each is on the day that the table has for its date, and no day comes twice.
+  claim every observance in result.observances {
+    calendar.has_on(observance.date, Int(observance.day))
+  }
+
+  claim is_in_order(result.observances)
 
   died = match evidence.finding(calendar, today) {
     :settled(date) => date
@@ -26,13 +55,96 @@ pub fn schedule_of(evidence: Evidence, custom: Custom, calendar: Calendar, today
   }
 
   var observances = List<Observance>()
-  for year in calendar.years {
-    if died.year is some(number) and year.number <= number { continue }
-    for month_day in custom.dates_in(year, died.month_day, first_year) {
-      date = HebrewDate { month_day, year: year.number }
-      observances.push(Observance { day: year.day_of(month_day), date })
+  for index, year in calendar.years {
+    invariant is_in_order(observances)
+    invariant every observance in observances {
+      index > 0 and Int(observance.day) < calendar.years[index - 1].end()
     }
+
+    invariant every done in calendar.years[..index] {
+      has_year(observances, done, died, custom, first_year)
+    }
+
+    if died.year is some(number) and year.number <= number { continue }
+    add_dates(edit observances, year, custom.dates_in(year, died.month_day, first_year))
   }
 
   Schedule { observances }
+}
+
+fn add_dates(edit observances: List<Observance>, year: Year, dates: [MonthDay]) {
+  proved require every date in dates { year.has(date) }
+  proved require every i in 1..dates.size {
+    year.day_number(dates[i - 1]) < year.day_number(dates[i])
+  }
+
+  proved require is_in_order(observances)
+  proved require every observance in observances { observance.day < year.first_day }
+
+  claim is_in_order(observances)
+  claim every observance in old observances { observances.has(observance) }
+  claim every date in dates {
+    any observance in observances {
+      observance.date.year == year.number and observance.date.month_day == date
+    }
+  }
+
+  claim every observance in observances { Int(observance.day) < year.end() }
+  claim every observance in observances {
+    (old observances).has(observance)
+      or (observance.date.year == year.number
+        and dates.has(observance.date.month_day)
+        and year.has_on(observance.date.month_day, Int(observance.day)))
+  }
+
+  for index, month_day in dates {
+    invariant is_in_order(observances)
+    invariant every observance in observances {
+      if index == 0 {
+        observance.day < year.first_day
+      } else {
+        Int(observance.day) <= year.day_number(dates[index - 1])
+      }
+    }
+
+    date = HebrewDate { month_day, year: year.number }
+    observances.push(Observance { day: year.day_of(month_day), date })
+  }
+}
+
+pub spec fn is_in_order(observances: [Observance]) -> Bool {
+  every i in 0..observances.size {
+    every j in 0..i { observances[j].day < observances[i].day }
+  }
+}
+
+spec fn year_after(died: HebrewDate, calendar: Calendar) -> Year? {
+  number = try died.year
+  calendar.years.first_where(year => year.number == number + 1)
+}
+
+spec fn is_kept(
+  year: Year,
+  date: MonthDay,
+  died: HebrewDate,
+  custom: Custom,
+  first_year: Year?,
+) -> Bool {
+  year.number > (died.year else 0) and custom.keeps(year, died.month_day, date, first_year)
+}
+
+spec fn has_year(
+  observances: [Observance],
+  year: Year,
+  died: HebrewDate,
+  custom: Custom,
+  first_year: Year?,
+) -> Bool {
+  every date: MonthDay {
+    if is_kept(year, date, died, custom, first_year) {
+      any observance in observances {
+        observance.date.year == year.number and observance.date.month_day == date
+      }
+    }
+  }
 }
