@@ -9,6 +9,9 @@ pub const file = "months.csv"
 // Whole years, in order and with no gaps.
 pub type Calendar { pub readonly years: List<Year> }
   where years.size > 0,
+    every year in years {
+      year.first_day.weekday() is not :sunday | :wednesday | :friday
+    },
     every i in 0..years.size { years[i].number == years[0].number + i },
     every i in 1..years.size {
       Int(years[i].first_day) == Int(years[i - 1].first_day) + years[i - 1].day_count()

@@ -1,6 +1,7 @@
 // When and how to light the memorial candle.
+import ./calendar { Calendar }
 import ./civil { Day, Weekday }
-import ./hebrew { MonthDay, yom_kippur }
+import ./hebrew { HebrewDate, MonthDay, yom_kippur }
 
 pub table Advice             | sentence: Str {
   before_sunset              | "It is customary to light a memorial candle before it begins."
@@ -18,11 +19,7 @@ pub fn advice_for(day: Day, date: MonthDay) -> Advice {
   // refused.
   claim every eve: MonthDay {
     if can_precede(eve, date) and can_fall_on(eve, day - 1) and can_fall_on(date, day) {
-      if result.is_after_nightfall() {
-        result.is_permitted_on(day, date)
-      } else {
-        result.is_permitted_on(day - 1, eve)
-      }
+      result.is_permitted(day, date, eve)
     }
   }
 
@@ -38,6 +35,20 @@ table choose(evening: Weekday, is_holiday: Bool, follows_holiday: Bool) -> Advic
   :friday   | _    | _    => :before_sabbath
   :saturday | _    | _    => :after_sabbath
   _         | _    | _    => :before_sunset
+}
+
+// The advice is permitted on each day of any table of months, and so for every observance.
+pub proof fn advice_is_permitted(calendar: Calendar, date: HebrewDate, day: Day, eve: MonthDay) {
+  require calendar.has_on(date, Int(day)), can_precede(eve, date.month_day)
+
+  claim advice_for(day, date.month_day).is_permitted(day, date.month_day, eve)
+
+  prove can_fall_on(date.month_day, day)
+  prove can_fall_on(eve, day - 1)
+}
+
+spec fn Advice.is_permitted(self, day: Day, date: MonthDay, eve: MonthDay) -> Bool {
+  if @is_after_nightfall() { @is_permitted_on(day, date) } else { @is_permitted_on(day - 1, eve) }
 }
 
 // Nothing is lit during the Sabbath or Yom Kippur, and no new flame is struck during a holiday.
