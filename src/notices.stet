@@ -47,6 +47,32 @@ pub fn Facts.news(self, told: [Notice]) -> News {
     if notice.observance.day >= @window.today { @is_exact(notice) }
   }
 
+  // It hears of no observance twice in one letter.
+  claim if schedule.is_in_order(@observances) {
+    result.notices.all_distinct(notice => notice.observance.day)
+  }
+
+  // It hears of one outside the window only in place of a wrong notice that's still ahead.
+  claim every notice in result.notices {
+    @window.since <= notice.observance.day <= @window.through or any wrong in result.withdrawn {
+      wrong.observance.day >= @window.today and @replacement(wrong) == notice.observance
+    }
+  }
+
+  // A withdrawal leaves it knowing the right date, if there is one.
+  claim every wrong in result.withdrawn {
+    if @replacement(wrong) is some(right) {
+      any notice in result.applied_to(told) { notice.observance == right }
+    }
+  }
+
+  // A notice whose day has passed is withdrawn only to announce another date.
+  claim every wrong in result.withdrawn {
+    wrong.observance.day >= @window.today or any notice in result.notices {
+      @replacement(wrong) == notice.observance and notice.observance != wrong.observance
+    }
+  }
+
   due = @observances.filter(observance => @is_due(observance, told))
   News {
     notices: due.map(observance => Notice { observance, particulars: @particulars }),
@@ -85,8 +111,24 @@ const half_year = 192
 // The observance that a notice should have been about. This goes by distance and not by Hebrew
 // year, because a correction of one day can cross the new year.
 pub fn Facts.replacement(self, notice: Notice) -> Observance? {
+  claim (result is not none)
+    == any observance in @observances { is_within_half_a_year(observance, notice.observance) }
+  claim if result is some(right) {
+    @observances.has(right) and every other in @observances {
+      distance(right, notice.observance) <= distance(other, notice.observance)
+    }
+  }
+
   nearest = try @observances.min_by(observance => days_apart(observance, notice.observance))
   if days_apart(nearest, notice.observance) <= half_year { nearest } else { none }
 }
 
 fn days_apart(a: Observance, b: Observance) -> Int { Int(a.day - b.day).abs() }
+
+spec fn distance(a: Observance, b: Observance) -> Int {
+  max(Int(a.day) - Int(b.day), Int(b.day) - Int(a.day))
+}
+
+pub spec fn is_within_half_a_year(a: Observance, b: Observance) -> Bool {
+  2 * distance(a, b) <= 385
+}
