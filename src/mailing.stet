@@ -6,6 +6,7 @@ import ./notices { Facts, News, Notice, Particulars, Window }
 import ./office { DeceasedId, Household, HouseholdId, Office }
 import ./page
 import ./schedule { Observance }
+import ./standing { Told, standing_notices }
 
 pub data Mailing { date: Day, synagogue: Text, letters: List<Letter> }
 
@@ -15,9 +16,6 @@ pub fn Mailing.pages(self) -> List<Text> {
 
 // A form feed starts each letter on a new page.
 pub fn Mailing.text(self) -> Text { @pages().join("\u{c}") }
-
-// The notices that one household has been sent, and that haven't been withdrawn since.
-type Told = Map<DeceasedId, List<Notice>>
 
 pub fn prepare(office: Office, sent: [Mailing], backlog: Backlog, today: Day) -> Mailing {
   standing = standing_notices(sent)
@@ -30,21 +28,6 @@ pub fn prepare(office: Office, sent: [Mailing], backlog: Backlog, today: Day) ->
   }
 
   Mailing { date: today, synagogue: office.synagogue.name, letters }
-}
-
-fn standing_notices(sent: [Mailing]) -> Map<HouseholdId, Told> {
-  var standing = Map<HouseholdId, Told>()
-  for mailing in sent {
-    for letter in mailing.letters {
-      edit told = standing.get_or_insert(letter.household, Map())
-      for section in letter.sections {
-        edit notices = told.get_or_insert(section.deceased, [])
-        notices = section.news.applied_to(notices)
-      }
-    }
-  }
-
-  standing
 }
 
 fn sections_for(

@@ -23,6 +23,17 @@ pub fn News.applied_to(self, told: [Notice]) -> List<Notice> {
   told.filter(notice => not @withdrawn.has(notice)) + @notices
 }
 
+// The notices that stand after each piece of news in turn.
+pub spec fn held_after(heard: [News], told: [Notice]) -> [Notice] {
+  last = heard.last() else return told
+  held_after(heard[..heard.size - 1], told).filter(notice => not last.withdrawn.has(notice))
+    + last.notices
+}
+
+pub proof fn held_in_turn(first: [News], second: [News], told: [Notice]) {
+  claim held_after(first + second, told) == held_after(second, held_after(first, told))
+}
+
 pub fn Facts.news(self, told: [Notice]) -> News {
   // An observance is announced a second time only if the first notice is withdrawn.
   claim every notice in result.notices {
@@ -74,10 +85,46 @@ pub fn Facts.news(self, told: [Notice]) -> News {
   }
 
   due = @observances.filter(observance => @is_due(observance, told))
-  News {
+  news = News {
     notices: due.map(observance => Notice { observance, particulars: @particulars }),
     withdrawn: told.filter(notice => @is_misleading(notice) or @is_superseded(notice, due)),
   }
+
+  prove every observance in due {
+    news.notices.has(Notice { observance, particulars: @particulars })
+  }
+
+  prove every notice in news.notices { news.applied_to(told).has(notice) }
+  prove every notice in told {
+    if @observances.has(notice.observance) and not @is_misleading(notice) {
+      news.applied_to(told).has(notice)
+    }
+  }
+
+  prove every wrong in news.withdrawn {
+    if @replacement(wrong) is some(right) {
+      due.has(right)
+        or any notice in told { notice.observance == right and not @is_misleading(notice) }
+    }
+  }
+
+  prove every wrong in news.withdrawn {
+    if @replacement(wrong) is some(right) {
+      any notice in news.applied_to(told) { notice.observance == right }
+    }
+  } by {
+    if @replacement(wrong) is some(meant) {
+      prove @observances.has(meant)
+      if told.first_where(notice => notice.observance == meant and not @is_misleading(notice))
+          is some(known) {
+        prove news.applied_to(told).has(known)
+      } else {
+        prove news.applied_to(told).has(Notice { observance: meant, particulars: @particulars })
+      }
+    }
+  }
+
+  news
 }
 
 spec fn Facts.is_exact(self, notice: Notice) -> Bool {
