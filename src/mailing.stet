@@ -1,12 +1,13 @@
 // The letters of one run, at most one for each household.
 import ./backlog { Backlog }
 import ./civil { Day }
+import ./duty { duty_of }
 import ./letters { Letter, Section }
 import ./notices { Facts, News, Notice, Particulars, Window }
 import ./office { DeceasedId, Household, HouseholdId, Office }
 import ./page
 import ./schedule { Observance }
-import ./standing { Told, standing_notices }
+import ./standing { Told, held, news_about, news_in, standing_notices, told_of }
 
 pub data Mailing { date: Day, synagogue: Text, letters: List<Letter> }
 
@@ -18,9 +19,37 @@ pub fn Mailing.pages(self) -> List<Text> {
 pub fn Mailing.text(self) -> Text { @pages().join("\u{c}") }
 
 pub fn prepare(office: Office, sent: [Mailing], backlog: Backlog, today: Day) -> Mailing {
+  claim result.date == today
+
+  // A household gets at most one letter, and only while it's on the office's list.
+  claim result.letters.all_distinct(letter => letter.household)
+  claim every letter in result.letters {
+    office.households.get(letter.household) is some(household)
+      and letter.address == [household.name] + household.address
+  }
+
+  claim every to, household in office.households {
+    every id: DeceasedId {
+      duty_of(office, household, id, held(sent, to, id), backlog, today)
+        .is_done_by(news_in(result.letters, to, id))
+    }
+  }
+
   standing = standing_notices(sent)
   var letters = List<Letter>()
   for id, household in office.households {
+    invariant every letter in letters { not _rest.has(letter.household) }
+    invariant every to: HouseholdId, person: DeceasedId {
+      if _rest.has(to) { news_in(letters, to, person).size == 0 }
+    }
+
+    invariant every to: HouseholdId, person: DeceasedId {
+      if office.households.get(to) is some(done) and not _rest.has(to) {
+        duty_of(office, done, person, held(sent, to, person), backlog, today)
+          .is_done_by(news_in(letters, to, person))
+      }
+    }
+
     sections = sections_for(office, household, standing.get(id) else Map(), backlog, today)
     if not sections.is_empty() {
       letters.push(Letter { household: id, address: full_address(household), sections })
@@ -37,20 +66,48 @@ fn sections_for(
   backlog: Backlog,
   today: Day,
 ) -> List<Section> {
-  // The notice period is counted to the evening, which is a day before the observance's own day.
-  through = today + Day(office.synagogue.notice_days) + 1
-  var sections = household.remembers.filter_map((id, _) => {
-    window = Window { since: backlog.since_for(id), today, through }
-    section_for(office, household, id, told.get(id) else [], window)
-  })
+  claim every id: DeceasedId {
+    duty_of(office, household, id, told_of(told, id), backlog, today)
+      .is_done_by(news_about(result, id))
+  }
 
-  for id, notices in told {
-    if not household.remembers.has(id) and withdrawal_of(id, notices, today) is some(section) {
+  var sections = List<Section>()
+  people = household.remembers.keys() + told.keys().filter(id => not household.remembers.has(id))
+  prove people.all_distinct(id => id)
+  for index, id in people {
+    invariant sections.all_distinct(section => section.deceased)
+    invariant every section in sections {
+      people[..index].has(section.deceased)
+        and duty_of(
+          office,
+          household,
+          section.deceased,
+          told_of(told, section.deceased),
+          backlog,
+          today,
+        ).is_met_by(section.news)
+    }
+
+    invariant every done in people[..index] {
+      sections.any(section => section.deceased == done)
+        or duty_of(office, household, done, told_of(told, done), backlog, today).is_done_by([])
+    }
+
+    if section_for(office, household, id, told.get(id) else [], backlog, today) is some(section) {
       sections.push(section)
     }
   }
 
-  sections.sorted_by(first_day)
+  sorted = sections.sorted_by(first_day)
+  prove sorted.all_distinct(section => section.deceased)
+  prove every id: DeceasedId {
+    duty_of(office, household, id, told_of(told, id), backlog, today)
+      .is_done_by(news_about(sorted, id))
+  } by {
+    standing.only_section(sorted, id)
+  }
+
+  sorted
 }
 
 // Takes back what's still ahead, for someone whom the household is no longer listed as mourning.
@@ -73,13 +130,25 @@ fn section_for(
   household: Household,
   id: DeceasedId,
   told: [Notice],
-  window: Window,
+  backlog: Backlog,
+  today: Day,
 ) -> Section? {
+  claim if result is some(section) {
+    section.deceased == id
+      and duty_of(office, household, id, told, backlog, today).is_met_by(section.news)
+  } else {
+    duty_of(office, household, id, told, backlog, today).is_done_by([])
+  }
+
+  tie = household.remembers.get(id) else return withdrawal_of(id, told, today)
   person = office.deceased[id]
-  tie = household.remembers[id]
   custom = office.custom_for(household, tie)
-  scheduled = schedule.schedule_of(person.evidence, custom, office.calendar, window.today)
+  scheduled = schedule.schedule_of(person.evidence, custom, office.calendar, today)
   particulars = Particulars { deceased_name: person.name, address: full_address(household) }
+
+  // The notice period is counted to the evening, which is a day before the observance's own day.
+  through = today + Day(office.synagogue.notice_days) + 1
+  window = Window { since: backlog.since_for(id), today, through }
   facts = Facts { observances: scheduled.observances, particulars, window }
   news = facts.news(told)
   if news.is_empty() { return none }

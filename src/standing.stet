@@ -95,3 +95,15 @@ pub spec fn news_about(sections: [Section], id: DeceasedId) -> [News] {
   earlier = news_about(sections[..sections.size - 1], id)
   if last.deceased == id { earlier + [last.news] } else { earlier }
 }
+
+pub proof fn only_section(sections: [Section], id: DeceasedId) {
+  require sections.all_distinct(section => section.deceased)
+
+  claim every section in sections {
+    if section.deceased == id { news_about(sections, id) == [section.news] }
+  }
+
+  claim sections.any(section => section.deceased == id) or news_about(sections, id).size == 0
+
+  if sections.size > 0 { only_section(sections[..sections.size - 1], id) }
+}

@@ -1,0 +1,113 @@
+// What a run owes one household about one person, in the words of NOTES.md. Only claims use this.
+import ./backlog { Backlog }
+import ./civil { Day }
+import ./notices { News, Notice, is_within_half_a_year }
+import ./office { DeceasedId, Household, Office }
+import ./schedule { Observance }
+
+pub spec data Duty {
+  observances: List<Observance>,
+  deceased_name: Text?,
+  household: Household,
+  told: List<Notice>,
+  since: Day,
+  today: Day,
+  notice_days: Int,
+}
+
+pub spec fn duty_of(
+  office: Office,
+  household: Household,
+  id: DeceasedId,
+  told: [Notice],
+  backlog: Backlog,
+  today: Day,
+) -> Duty {
+  Duty {
+    observances: observed_by(office, household, id, today),
+    deceased_name: office.deceased.get(id)?.name,
+    household,
+    told,
+    since: backlog.since_for(id),
+    today,
+    notice_days: office.synagogue.notice_days,
+  }
+}
+
+spec fn observed_by(
+  office: Office,
+  household: Household,
+  id: DeceasedId,
+  today: Day,
+) -> List<Observance> {
+  tie = household.remembers.get(id) else return []
+  person = office.deceased.get(id) else return []
+  schedule.schedule_of(
+    person.evidence,
+    office.custom_for(household, tie),
+    office.calendar,
+    today,
+  ).observances
+}
+
+// `said` is all that the run's letters say to the household about this person.
+pub spec fn Duty.is_done_by(self, said: [News]) -> Bool {
+  said.size <= 1 and @is_met_by(said.first() else News { notices: [], withdrawn: [] })
+}
+
+pub spec fn Duty.is_met_by(self, news: News) -> Bool {
+  opaque
+
+  @tells_once(news)
+    and @tells_the_truth(news)
+    and @leaves_none_out(news)
+    and @corrects(news)
+    and @tells_none_early(news)
+}
+
+pub spec fn Duty.tells_once(self, news: News) -> Bool {
+  news.notices.all_distinct(notice => notice.observance.day) and every notice in news.notices {
+    every earlier in @told {
+      if earlier.observance == notice.observance { news.withdrawn.has(earlier) }
+    }
+  }
+}
+
+spec fn Duty.tells_the_truth(self, news: News) -> Bool {
+  news.notices.all(notice => @is_right(notice))
+    and news.withdrawn.all(notice => @told.has(notice) and not @is_right(notice))
+}
+
+spec fn Duty.leaves_none_out(self, news: News) -> Bool {
+  every observance in @observances {
+    if @is_due(observance) {
+      news.notices.any(notice => notice.observance == observance)
+        or @told.any(notice => notice.observance == observance and not news.withdrawn.has(notice))
+    }
+  }
+}
+
+spec fn Duty.corrects(self, news: News) -> Bool {
+  every notice in @told {
+    if notice.observance.day >= @today and not @is_right(notice) { news.withdrawn.has(notice) }
+  }
+}
+
+spec fn Duty.tells_none_early(self, news: News) -> Bool {
+  every notice in news.notices {
+    @is_due(notice.observance) or any wrong in news.withdrawn {
+      wrong.observance.day >= @today and is_within_half_a_year(notice.observance, wrong.observance)
+    }
+  }
+}
+
+spec fn Duty.is_due(self, observance: Observance) -> Bool {
+  evening = Int(observance.day) - 1
+  @since <= observance.day and evening <= Int(@today) + @notice_days
+}
+
+spec fn Duty.is_right(self, notice: Notice) -> Bool {
+  @observances.has(notice.observance)
+    and notice.particulars.deceased_name == @deceased_name
+    and notice.particulars.address == [@household.name] + @household.address
+}
