@@ -15,6 +15,9 @@ pub fn Backlog.since_for(self, id: DeceasedId) -> Day {
 pub fn Backlog.after_run(self, today: Day, held: [DeceasedId]) -> Backlog {
   claim result.since == today
   claim every id in held { result.since_for(id) <= @since_for(id) }
+  claim every id: DeceasedId {
+    result.since_for(id) == if held.has(id) { min(@since_for(id), today) } else { today }
+  }
 
   Backlog { since: today, waiting: Map.of(held, id => (id, @since_for(id))) }
 }
@@ -23,4 +26,9 @@ pub fn Backlog.reach_back(edit self, id: DeceasedId, day: Day) {
   if day < @since_for(id) { @waiting[id] = day }
 }
 
-pub fn Backlog.earliest(self) -> Day { min(@since, @waiting.values().min() else @since) }
+pub fn Backlog.earliest(self) -> Day {
+  claim every id: DeceasedId { result <= @since_for(id) }
+  claim result == @since or any id, _ in @waiting { result == @since_for(id) }
+
+  min(@since, @waiting.values().min() else @since)
+}

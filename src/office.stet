@@ -58,18 +58,95 @@ pub fn Office.custom_for(self, household: Household, tie: Tie) -> Custom {
 
 // The customs by which each person is remembered. Someone with no mourners has the default.
 pub fn Office.customs_by_deceased(self) -> Map<DeceasedId, List<Custom>> {
-  var found = Map<DeceasedId, List<Custom>>()
-  for _, household in @households {
-    for id, tie in household.remembers {
-      found.get_or_insert(id, []).push_unique(@custom_for(household, tie))
-    }
+  claim every id: DeceasedId, custom: Custom {
+    lists(result, id, custom) == @remembers_by(id, custom)
   }
 
+  var found = @mourners_customs()
+  spec mourned = found
   for id, _ in @deceased {
+    invariant every other: DeceasedId {
+      if @deceased.has(other) and not _rest.has(other) and not mourned.has(other) {
+        found.get(other) is some(kept) and kept == [@synagogue.rules]
+      } else {
+        found.get(other) == mourned.get(other)
+      }
+    }
+
     if not found.has(id) { found[id] = [@synagogue.rules] }
   }
 
   found
+}
+
+fn Office.mourners_customs(self) -> Map<DeceasedId, List<Custom>> {
+  claim every id: DeceasedId { result.has(id) == @is_mourned(id) }
+  claim every id: DeceasedId, custom: Custom {
+    lists(result, id, custom) == @is_mourned_by(id, custom)
+  }
+
+  var found = Map<DeceasedId, List<Custom>>()
+  for _, household in @households {
+    invariant every id: DeceasedId {
+      found.has(id)
+        == any key, done in @households { not _rest.has(key) and done.remembers.has(id) }
+    }
+
+    invariant every id: DeceasedId, custom: Custom {
+      lists(found, id, custom)
+        == any key, done in @households { not _rest.has(key) and @mourns_by(done, id, custom) }
+    }
+
+    @collect_customs(edit found, household)
+  }
+
+  found
+}
+
+fn Office.collect_customs(self, edit found: Map<DeceasedId, List<Custom>>, household: Household) {
+  claim every id: DeceasedId {
+    found.has(id) == ((old found).has(id) or household.remembers.has(id))
+  }
+
+  claim every id: DeceasedId, custom: Custom {
+    lists(found, id, custom) == (lists(old found, id, custom) or @mourns_by(household, id, custom))
+  }
+
+  for id, tie in household.remembers {
+    invariant every other: DeceasedId, custom: Custom {
+      lists(found, other, custom)
+        == (lists(old found, other, custom)
+          or (not _rest.has(other) and @mourns_by(household, other, custom)))
+    }
+
+    found.get_or_insert(id, []).push_unique(@custom_for(household, tie))
+  }
+}
+
+pub spec fn lists(found: Map<DeceasedId, List<Custom>>, id: DeceasedId, custom: Custom) -> Bool {
+  found.get(id) is some(kept) and kept.has(custom)
+}
+
+pub spec fn Office.remembers_by(self, id: DeceasedId, custom: Custom) -> Bool {
+  opaque
+
+  if @is_mourned(id) {
+    @is_mourned_by(id, custom)
+  } else {
+    @deceased.has(id) and custom == @synagogue.rules
+  }
+}
+
+spec fn Office.is_mourned(self, id: DeceasedId) -> Bool {
+  any _, household in @households { household.remembers.has(id) }
+}
+
+spec fn Office.is_mourned_by(self, id: DeceasedId, custom: Custom) -> Bool {
+  any _, household in @households { @mourns_by(household, id, custom) }
+}
+
+spec fn Office.mourns_by(self, household: Household, id: DeceasedId, custom: Custom) -> Bool {
+  household.remembers.get(id) is some(tie) and @custom_for(household, tie) == custom
 }
 
 // `text_of` gives the contents of the file with that name.

@@ -13,18 +13,51 @@ pub data Question { deceased: DeceasedId, doubt: Doubt, earliest: Day? }
 
 // The most pressing come first.
 pub fn open_questions(office: Office, backlog: Backlog, today: Day) -> List<Question> {
+  claim every id: DeceasedId {
+    result.any(question => question.deceased == id) == is_with_rabbi(office, id, today)
+  }
+
   var questions = List<Question>()
-  for id, customs in office.customs_by_deceased() {
+  remembered = office.customs_by_deceased()
+  for id, customs in remembered {
+    invariant every other: DeceasedId {
+      questions.any(question => question.deceased == other)
+        == (not _rest.has(other) and is_with_rabbi(office, other, today))
+    }
+
     evidence = office.deceased[id].evidence
-    doubts = customs.filter_map(
-      custom => schedule.schedule_of(evidence, custom, office.calendar, today).doubt
-    )
-    doubt = doubts.first() else continue
+    found = first_doubt(evidence, customs, office.calendar, today)
+    prove every custom: Custom { customs.has(custom) == office.remembers_by(id, custom) }
+    prove (found is not none) == is_with_rabbi(office, id, today)
+    doubt = found else continue
     earliest = earliest_day(evidence, office.calendar, backlog.since_for(id))
     questions.push(Question { deceased: id, doubt, earliest })
   }
 
   questions.sorted_by(question => (question.earliest is none, question.earliest else today))
+}
+
+fn first_doubt(evidence: Evidence, customs: [Custom], calendar: Calendar, today: Day) -> Doubt? {
+  claim (result is not none) == any custom in customs {
+    schedule.schedule_of(evidence, custom, calendar, today).doubt is not none
+  }
+
+  for custom in customs {
+    if schedule.schedule_of(evidence, custom, calendar, today).doubt is some(doubt) { return doubt }
+  }
+
+  none
+}
+
+// Whether the date is uncertain by any of the customs by which this person is remembered.
+pub spec fn is_with_rabbi(office: Office, id: DeceasedId, today: Day) -> Bool {
+  opaque
+
+  person = office.deceased.get(id) else return false
+  any custom: Custom {
+    office.remembers_by(id, custom)
+      and schedule.schedule_of(person.evidence, custom, office.calendar, today).doubt is not none
+  }
 }
 
 const earliest_custom = Custom {

@@ -2,10 +2,12 @@
 import json { Json }
 import ./backlog { Backlog }
 import ./civil { Day }
+import ./duty { duty_of }
 import ./mailing { Mailing }
-import ./office { Office }
-import ./questions { Question }
+import ./office { DeceasedId, Office }
+import ./questions { Question, is_with_rabbi }
 import ./readings { Reading }
+import ./standing { held, news_in }
 
 pub type Record {
   pub readonly mailings: List<Mailing> = [],
@@ -52,6 +54,35 @@ pub fn Record.run(edit self, office: Office, today: Day) -> Outcome {
       }
   }
 
+  // Each household hears what it's owed, given all earlier mailings and the days not yet dealt
+  // with.
+  claim if succeeds {
+    every to, household in office.households {
+      every id: DeceasedId {
+        duty_of(office, household, id, held(old @mailings, to, id), old @backlog, today)
+          .is_done_by(news_in(result.mailing.letters, to, id))
+      }
+    }
+  }
+
+  // Just the uncertain dates go to the rabbi.
+  claim if succeeds {
+    every id: DeceasedId {
+      result.questions.any(question => question.deceased == id) == is_with_rabbi(office, id, today)
+    }
+  }
+
+  // The next run takes up from today, or for one of those from where this run did.
+  claim if succeeds {
+    every id: DeceasedId {
+      @backlog.since_for(id)
+        == if is_with_rabbi(office, id, today) { (old @backlog).since_for(id) } else { today }
+    }
+  }
+
+  claim succeeds == (today >= (old self).last_run() and (old self).is_covered(office, today))
+  claim if fails { identical(self, old self) }
+
   if @refusal(office, today) is some(refusal) { fail refusal }
   letters = mailing.prepare(office, @mailings, @backlog, today)
   if not letters.letters.is_empty() { @mailings.push(letters) }
@@ -63,6 +94,8 @@ pub fn Record.run(edit self, office: Office, today: Day) -> Outcome {
 
 // A day that the table leaves out would look like a day with no yahrzeits.
 fn Record.refusal(self, office: Office, today: Day) -> Refusal? {
+  claim (result is none) == (today >= @last_run() and @is_covered(office, today))
+
   if today < @last_run() { return :before_last_run(@last_run()) }
   earliest = min(@backlog.earliest(), @reading_backlog_on(today).earliest())
   if earliest < office.calendar.first_day() { return :table_begins_after(earliest) }
@@ -74,6 +107,16 @@ fn Record.refusal(self, office: Office, today: Day) -> Refusal? {
   }
 
   none
+}
+
+// Whether the table has each day that a run's letters and list answer for.
+spec fn Record.is_covered(self, office: Office, today: Day) -> Bool {
+  years = office.calendar.years
+  end = years[years.size - 1].end()
+  years[0].first_day <= @backlog.earliest()
+    and years[0].first_day <= @reading_backlog_on(today).earliest()
+    and Int(today) + office.synagogue.notice_days + 1 < end
+    and Int(today.next_sabbath()) + 7 <= end
 }
 
 fn Record.has_coming_list(self, today: Day) -> Bool {
