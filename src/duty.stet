@@ -1,7 +1,7 @@
 // What a run owes one household about one person, in the words of NOTES.md. Only claims use this.
 import ./backlog { Backlog }
 import ./civil { Day }
-import ./notices { News, Notice, is_within_half_a_year }
+import ./notices { News, Notice, held_after, is_within_half_a_year }
 import ./office { DeceasedId, Household, Office }
 import ./schedule { Observance }
 
@@ -65,7 +65,7 @@ pub spec fn Duty.is_met_by(self, news: News) -> Bool {
     and @tells_none_early(news)
 }
 
-pub spec fn Duty.tells_once(self, news: News) -> Bool {
+spec fn Duty.tells_once(self, news: News) -> Bool {
   news.notices.all_distinct(notice => notice.observance.day) and every notice in news.notices {
     every earlier in @told {
       if earlier.observance == notice.observance { news.withdrawn.has(earlier) }
@@ -110,4 +110,42 @@ spec fn Duty.is_right(self, notice: Notice) -> Bool {
   @observances.has(notice.observance)
     and notice.particulars.deceased_name == @deceased_name
     and notice.particulars.address == [@household.name] + @household.address
+}
+
+// Between any two notices of one observance, the first was withdrawn.
+pub spec fn is_told_once(heard: [News]) -> Bool {
+  opaque
+
+  every later in 0..heard.size, earlier in 0..later {
+    every first in heard[earlier].notices, second in heard[later].notices {
+      if first.observance == second.observance {
+        is_withdrawn_in(heard, earlier + 1, later + 1, first)
+      }
+    }
+  }
+}
+
+spec fn is_withdrawn_in(heard: [News], from: Int, to: Int, notice: Notice) -> Bool {
+  any index, news in heard { from <= index < to and news.withdrawn.has(notice) }
+}
+
+pub proof fn stays_told_once(heard: [News], duty: Duty, said: [News]) {
+  require is_told_once(heard), duty.told == held_after(heard, []), duty.is_done_by(said)
+
+  claim is_told_once(heard + said)
+
+  if said.first() is some(news) {
+    held_until_withdrawn(heard)
+    prove duty.tells_once(news)
+  }
+}
+
+proof fn held_until_withdrawn(heard: [News]) {
+  claim every index, news in heard {
+    every notice in news.notices {
+      held_after(heard, []).has(notice) or is_withdrawn_in(heard, index + 1, heard.size, notice)
+    }
+  }
+
+  if heard.size > 0 { held_until_withdrawn(heard[..heard.size - 1]) }
 }

@@ -2,12 +2,12 @@
 import json { Json }
 import ./backlog { Backlog }
 import ./civil { Day }
-import ./duty { duty_of }
+import ./duty { duty_of, is_told_once }
 import ./mailing { Mailing }
-import ./office { DeceasedId, Office }
+import ./office { DeceasedId, HouseholdId, Office }
 import ./questions { Question, is_with_rabbi }
 import ./readings { Reading }
-import ./standing { held, news_in }
+import ./standing { heard, held, news_in }
 
 pub type Record {
   pub readonly mailings: List<Mailing> = [],
@@ -21,6 +21,9 @@ pub type Record {
 pub Record is Json { is_saved = true }
 
 pub fn Record.new(today: Day) -> Record {
+  claim is_each_told_once(result.mailings)
+  claim every id: DeceasedId { result.backlog.since_for(id) == today }
+
   Record { backlog: Backlog { since: today }, reading_backlog: Backlog { since: today } }
 }
 
@@ -65,6 +68,9 @@ pub fn Record.run(edit self, office: Office, today: Day) -> Outcome {
     }
   }
 
+  // Over any series of runs, no household is told of an observance twice, except in a correction.
+  claim if is_each_told_once(old @mailings) { is_each_told_once(@mailings) }
+
   // Just the uncertain dates go to the rabbi.
   claim if succeeds {
     every id: DeceasedId {
@@ -86,10 +92,33 @@ pub fn Record.run(edit self, office: Office, today: Day) -> Outcome {
   if @refusal(office, today) is some(refusal) { fail refusal }
   letters = mailing.prepare(office, @mailings, @backlog, today)
   if not letters.letters.is_empty() { @mailings.push(letters) }
+  prove every to: HouseholdId, id: DeceasedId {
+    if is_told_once(heard(old @mailings, to, id)) { is_told_once(heard(@mailings, to, id)) }
+  } by {
+    before = heard(old @mailings, to, id)
+    said = news_in(letters.letters, to, id)
+    prove heard(@mailings, to, id) == before + said
+    if office.households.get(to) is some(household) {
+      duty.stays_told_once(
+        before,
+        duty_of(office, household, id, held(old @mailings, to, id), @backlog, today),
+        said,
+      )
+    } else {
+      prove said.size == 0
+    }
+  }
+
   reading = @prepare_reading(office, letters, today)
   open = questions.open_questions(office, @backlog, today)
   @backlog = @backlog.after_run(today, open.map(question => question.deceased))
   Outcome { mailing: letters, reading, questions: open }
+}
+
+spec fn is_each_told_once(sent: [Mailing]) -> Bool {
+  opaque
+
+  every to: HouseholdId, id: DeceasedId { is_told_once(heard(sent, to, id)) }
 }
 
 // A day that the table leaves out would look like a day with no yahrzeits.

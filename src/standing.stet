@@ -85,6 +85,8 @@ pub spec fn heard(sent: [Mailing], to: HouseholdId, id: DeceasedId) -> [News] {
 }
 
 pub spec fn news_in(letters: [Letter], to: HouseholdId, id: DeceasedId) -> [News] {
+  claim result.size == 0 or letters.any(letter => letter.household == to)
+
   last = letters.last() else return []
   earlier = news_in(letters[..letters.size - 1], to, id)
   if last.household == to { earlier + news_about(last.sections, id) } else { earlier }
