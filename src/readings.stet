@@ -2,6 +2,7 @@
 import unicode
 import ./backlog { Backlog }
 import ./civil { Day }
+import ./customs { Custom }
 import ./office { DeceasedId, Office }
 import ./schedule { Observance }
 
@@ -12,29 +13,123 @@ pub data Reading { sabbath: Day, entries: List<Entry> }
 // Makes the list for the coming Sabbath. `earlier` has the lists for past Sabbaths, and a name in
 // the backlog that they left out is read on this one.
 pub fn prepare(office: Office, earlier: [Reading], backlog: Backlog, today: Day) -> Reading {
-  sabbath = today.next_sabbath()
-  already_read = Set.of(earlier.flat_map(reading => reading.entries.map(entry => entry.turn())))
-  var entries = List<Entry>()
-  for id, customs in office.customs_by_deceased() {
-    person = office.deceased[id]
-    since = backlog.since_for(id)
-    for custom in customs {
-      scheduled = schedule.schedule_of(person.evidence, custom, office.calendar, today)
-      for observance in scheduled.observances {
-        if not since <= observance.day < sabbath + 7 { continue }
-        entry = Entry { deceased: id, name: person.name, observance }
-        if not already_read.has(entry.turn()) { entries.push(entry) }
-      }
+  claim result.sabbath == today.next_sabbath()
+
+  // No name is missed.
+  claim every id: DeceasedId, observance: Observance {
+    if is_observed(office, id, observance, today)
+        and backlog.since_for(id) <= observance.day < result.sabbath + 7 {
+      is_read(earlier, id, observance.day) or has_entry(result.entries, id, observance)
     }
   }
 
+  // No name is read early, for a day that nobody keeps, or on a second Sabbath for the same week.
+  claim every entry in result.entries {
+    is_observed(office, entry.deceased, entry.observance, today)
+      and office.deceased.get(entry.deceased)?.name == entry.name
+      and backlog.since_for(entry.deceased) <= entry.observance.day < result.sabbath + 7
+      and not is_read(earlier, entry.deceased, entry.observance.day)
+  }
+
+  sabbath = today.next_sabbath()
+  already_read = turns_in(earlier)
+  var entries = entries_before(sabbath + 7, office, backlog, today)
+  entries.retain(entry => not already_read.has(entry.turn()))
   entries.sort_by(entry => (entry.observance.day, entry.name, entry.deceased))
   entries.dedup()
   Reading { sabbath, entries }
 }
 
+fn turns_in(readings: [Reading]) -> Set<(DeceasedId, Day)> {
+  claim every turn: (DeceasedId, Day) {
+    result.has(turn) == any reading in readings {
+      any entry in reading.entries {
+        entry.deceased == turn.0 and week_of(entry.observance.day) == Int(turn.1)
+      }
+    }
+  }
+
+  Set.of(readings.flat_map(reading => reading.entries.map(entry => entry.turn())))
+}
+
+// Every yahrzeit in the backlog that falls before `end`, once for each custom that keeps it.
+fn entries_before(end: Day, office: Office, backlog: Backlog, today: Day) -> List<Entry> {
+  claim every id: DeceasedId, observance: Observance {
+    has_entry(result, id, observance)
+      == (is_observed(office, id, observance, today)
+        and backlog.since_for(id) <= observance.day < end)
+  }
+
+  claim every entry in result { office.deceased.get(entry.deceased)?.name == entry.name }
+
+  var entries = List<Entry>()
+  remembered = office.customs_by_deceased()
+  for id, customs in remembered {
+    invariant every other: DeceasedId, observance: Observance {
+      has_entry(entries, other, observance)
+        == (not _rest.has(other)
+          and is_observed(office, other, observance, today)
+          and backlog.since_for(other) <= observance.day < end)
+    }
+
+    person = office.deceased[id]
+    since = backlog.since_for(id)
+    observances = customs.flat_map(custom => {
+      scheduled = schedule.schedule_of(person.evidence, custom, office.calendar, today)
+      scheduled.observances.filter(observance => since <= observance.day < end)
+    })
+
+    prove every custom: Custom { customs.has(custom) == office.remembers_by(id, custom) }
+    prove every observance: Observance {
+      observances.has(observance)
+        == (is_observed(office, id, observance, today) and since <= observance.day < end)
+    }
+
+    entries += observances.map(observance => Entry { deceased: id, name: person.name, observance })
+  }
+
+  entries
+}
+
+// Whether any of the customs by which a person is remembered gives this observance.
+pub spec fn is_observed(
+  office: Office,
+  id: DeceasedId,
+  observance: Observance,
+  today: Day,
+) -> Bool {
+  opaque
+
+  person = office.deceased.get(id) else return false
+  any custom: Custom {
+    office.remembers_by(id, custom)
+      and schedule.schedule_of(person.evidence, custom, office.calendar, today).observances
+        .has(observance)
+  }
+}
+
+// Whether one of these lists has the name for the week of this day.
+pub spec fn is_read(readings: [Reading], id: DeceasedId, day: Day) -> Bool {
+  any reading in readings {
+    any entry in reading.entries {
+      entry.deceased == id and week_of(entry.observance.day) == week_of(day)
+    }
+  }
+}
+
+// A week is known by its Sabbath. January 3, 1970 was one.
+spec fn week_of(day: Day) -> Int { Int(day) - (Int(day) - 2).floor_mod(7) }
+
+pub spec fn has_entry(entries: [Entry], id: DeceasedId, observance: Observance) -> Bool {
+  any entry in entries { entry.deceased == id and entry.observance == observance }
+}
+
 // A name is read for a week, so a correction within that week doesn't have it read again.
-fn Entry.turn(self) -> (DeceasedId, Day) { (@deceased, @observance.day.sabbath_on_or_before()) }
+fn Entry.turn(self) -> (DeceasedId, Day) {
+  claim result.0 == @deceased and Int(result.1) == week_of(@observance.day)
+
+  (@deceased, @observance.day.sabbath_on_or_before())
+}
 
 pub fn Reading.text(self, synagogue: Str) -> Text {
   var text = "{synagogue}\nYahrzeits to be read on {@sabbath.in_words()}\n\n"
