@@ -23,6 +23,12 @@ pub fn Backlog.after_run(self, today: Day, held: [DeceasedId]) -> Backlog {
 }
 
 pub fn Backlog.reach_back(edit self, id: DeceasedId, day: Day) {
+  claim @since == old @since
+  claim every other: DeceasedId {
+    @since_for(other)
+      == if other == id { min(day, (old self).since_for(id)) } else { (old self).since_for(other) }
+  }
+
   if day < @since_for(id) { @waiting[id] = day }
 }
 

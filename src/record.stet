@@ -6,7 +6,8 @@ import ./duty { duty_of, is_told_once }
 import ./mailing { Mailing }
 import ./office { DeceasedId, HouseholdId, Office }
 import ./questions { Question, is_with_rabbi }
-import ./readings { Reading }
+import ./readings { Reading, is_observed, is_read }
+import ./schedule { Observance }
 import ./standing { heard, held, news_in }
 
 pub type Record {
@@ -17,6 +18,17 @@ pub type Record {
   // Each run makes the coming Sabbath's list afresh, so this one moves on only with the week.
   reading_backlog: Backlog,
 } where filed_count <= mailings.size
+  // The lists look at least as far back as the letters do.
+  claim @reading_backlog.since <= @backlog.since
+  claim every id, day in @backlog.waiting { @reading_backlog.since_for(id) <= day }
+
+  // Making the latest list afresh would look at the day of each name that's on it.
+  claim if @readings.last() is some(latest) {
+    every entry in latest.entries {
+      @reading_backlog.since_for(entry.deceased) <= entry.observance.day
+        and Int(entry.observance.day) < Int(latest.sabbath) + 7
+    }
+  }
 
 pub Record is Json { is_saved = true }
 
@@ -70,6 +82,11 @@ pub fn Record.run(edit self, office: Office, today: Day) -> Outcome {
 
   // Over any series of runs, no household is told of an observance twice, except in a correction.
   claim if is_each_told_once(old @mailings) { is_each_told_once(@mailings) }
+
+  // Each yahrzeit since the last run, or since its date went to the rabbi, is on a list, up to the
+  // end of the coming Sabbath's week.
+  claim if succeeds { @has_read_all(office, old @backlog, today) }
+  claim if succeeds { @adds_list(old self, result.reading, office, today) }
 
   // Just the uncertain dates go to the rabbi.
   claim if succeeds {
@@ -158,17 +175,62 @@ fn Record.reading_backlog_on(self, today: Day) -> Backlog {
 }
 
 fn Record.prepare_reading(edit self, office: Office, letters: Mailing, today: Day) -> Reading {
+  claim @has_read_all(office, @backlog, today)
+  claim @adds_list(old self, result, office, today)
+
+  is_remade = @has_coming_list(today)
   @reading_backlog = @reading_backlog_on(today)
-  if @has_coming_list(today) { _ = @readings.pop() }
+  if is_remade { _ = @readings.pop() }
 
   // A correction can move a yahrzeit back to a week whose list is done with.
+  spec carried = @reading_backlog
   for section in letters.letters.flat_map(letter => letter.sections) {
+    invariant every id: DeceasedId { @reading_backlog.since_for(id) <= carried.since_for(id) }
+
     for notice in section.news.notices {
+      invariant every id: DeceasedId { @reading_backlog.since_for(id) <= carried.since_for(id) }
+
       @reading_backlog.reach_back(section.deceased, notice.observance.day)
     }
   }
 
   reading = readings.prepare(office, @readings, @reading_backlog, today)
   @readings.push(reading)
+  prove every id: DeceasedId, observance: Observance {
+    if is_observed(office, id, observance, today)
+        and @reading_backlog.since_for(id) <= observance.day < reading.sabbath + 7 {
+      is_read(@readings, id, observance.day)
+    }
+  }
+
   reading
+}
+
+spec fn Record.has_read_all(self, office: Office, backlog: Backlog, today: Day) -> Bool {
+  every id: DeceasedId, observance: Observance {
+    if is_observed(office, id, observance, today)
+        and backlog.since_for(id) <= observance.day < today.next_sabbath() + 7 {
+      is_read(@readings, id, observance.day)
+    }
+  }
+}
+
+// The lists of past Sabbaths stay as they were, and the coming one repeats none of their names. If
+// it's made afresh, it loses no yahrzeit that's still observed.
+spec fn Record.adds_list(
+  self,
+  before: Record,
+  coming: Reading,
+  office: Office,
+  today: Day,
+) -> Bool {
+  past = before.readings[..before.readings.size - Int(before.has_coming_list(today))]
+  @readings == past + [coming]
+    and coming.sabbath == today.next_sabbath()
+    and coming.entries.all(entry => not is_read(past, entry.deceased, entry.observance.day))
+    and every replaced in before.readings[past.size..], entry in replaced.entries {
+      if is_observed(office, entry.deceased, entry.observance, today) {
+        is_read(@readings, entry.deceased, entry.observance.day)
+      }
+    }
 }
