@@ -2,8 +2,10 @@
 import io
 import json
 import ./civil { Day }
+import ./mailing { Mailing }
 import ./office { Office }
 import ./questions
+import ./readings { Reading }
 import ./record { Outcome, Record }
 import ./sheets { Mistake }
 
@@ -18,6 +20,20 @@ pub fn reading_file(sabbath: Day) -> Text { "sabbath-{sabbath}.txt" }
 pub data Report { outcome: Outcome, letter_files: List<Text> }
 
 pub fn run(folder: Path, today: Day) -> Report {
+  claim before load_record(_) { io.lock returned _ }
+
+  // No list counts as made until it's in the outbox.
+  claim before save_record(_, kept) {
+    if kept.readings.last() is some(latest) {
+      any save_reading(_, written, _) returned _ { written == latest }
+    }
+  }
+
+  // No letter reaches the outbox until it's on record, so a later run can't make it a second time.
+  claim before save_letters(_, number, letters) {
+    last save_record(_, kept) returned _ and kept.mailings.get(number - 1) == letters
+  }
+
   _lock = io.lock("{folder}/")
   current = load_office(folder)
   var saved = load_record(folder) else Record(today)
@@ -29,22 +45,24 @@ pub fn run(folder: Path, today: Day) -> Report {
 
   // A list can safely be made twice, so it's written before it's recorded. Letters can't, so they
   // are recorded first, and the next run writes any that this one doesn't.
-  save_in_outbox(
-    folder,
-    reading_file(outcome.reading.sabbath),
-    outcome.reading.text(current.synagogue.name),
-  )
+  save_reading(folder, outcome.reading, current.synagogue.name)
   save_in_outbox(folder, questions_file, questions.sheet(outcome.questions, current, today))
   save_record(folder, saved)
   Report { outcome, letter_files: file_letters(folder, edit saved) }
 }
 
 fn file_letters(folder: Path, edit saved: Record) -> List<Text> {
+  // No mailing counts as filed until it's in the outbox.
+  claim before Record.mark_filed(kept) {
+    every index in kept.filed_count..kept.mailings.size {
+      any save_letters(_, number, _) returned _ { number == index + 1 }
+    }
+  }
+
   var names = List<Text>()
   for index in saved.filed_count..saved.mailings.size {
-    name = letters_file(index + 1)
-    save_in_outbox(folder, name, saved.mailings[index].text())
-    names.push(name)
+    save_letters(folder, index + 1, saved.mailings[index])
+    names.push(letters_file(index + 1))
   }
 
   if not names.is_empty() {
@@ -86,6 +104,14 @@ fn bad_record(problem: Str) -> Mistake {
 
 fn save_record(folder: Path, saved: Record) {
   io.save("{folder}/{record_file}", json.encode(saved))
+}
+
+fn save_reading(folder: Path, reading: Reading, synagogue: Str) {
+  save_in_outbox(folder, reading_file(reading.sabbath), reading.text(synagogue))
+}
+
+fn save_letters(folder: Path, number: Int, letters: Mailing) {
+  save_in_outbox(folder, letters_file(number), letters.text())
 }
 
 fn save_in_outbox(folder: Path, name: Str, text: Str) { io.save("{folder}/outbox/{name}", text) }

@@ -118,6 +118,11 @@ test "two runs at once act as one after the other" with scenarios {
   in_office(() => check_concurrent("run shul", "run shul"))
 }
 
+// Two runs for one day write the same files, and so would agree even if they didn't take turns.
+test "two runs at once, for different days, act as one after the other" with scenarios {
+  in_office(() => check_concurrent("run shul --today 2026-12-22", "run shul"))
+}
+
 test "a preview shows the letters and uses none of them up" with scenarios {
   in_office(() => {
     shown = output_of("preview shul")
@@ -251,5 +256,16 @@ test "whatever stops the first run, its letters reach the outbox once" with scen
     _ = output_of("run shul")
     expect contents("outbox/letters-0001.txt").count("The yahrzeit of") == 3
     expect read_file("shul/outbox/letters-0002.txt") is none
+  })
+}
+
+test "whatever stops a run, the names for its Sabbath reach a list" with scenarios {
+  in_office(() => {
+    _ = output_of("run shul --today 2027-01-01")
+    simulate(() => { _ = run_command("run shul") })
+    _ = output_of("run shul --today 2027-01-11 --allow-future")
+    lists = (read_file("shul/outbox/sabbath-2027-01-09.txt") else "")
+      + contents("outbox/sabbath-2027-01-16.txt")
+    expect lists.contains("Abraham Cohen") and lists.contains("Golda Weiss")
   })
 }
