@@ -32,6 +32,12 @@ test "a death before the table begins needs its Hebrew date" {
   expect evidence("3 Av 5720", "1950-07-17").found() == :uncertain(:dates_disagree)
 }
 
+test "a year from before the table has to overlap the civil year" {
+  expect evidence("1 Tishrei 5711", "1950-09-12").found() == settled("1 Tishrei 5711")
+  expect evidence(each("3 Av 5709", "3 Av 5712"), "1950-07-17").found()
+    == :uncertain(:dates_disagree)
+}
+
 test "a Hebrew date in the table has to agree with a civil date from before it" {
   expect evidence("3 Av 5770", "2009-03-01", :before).found() == :uncertain(:dates_disagree)
   expect evidence("1 Tishrei 5770", "2009-09-18", :before).found() == :uncertain(:dates_disagree)

@@ -122,6 +122,11 @@ test "a notice is late once its evening has passed" {
   expect not says(written([notice_for("2027-01-09")]), "comes late")
 }
 
+test "a yahrzeit that begins or ends tonight isn't spoken of as past" {
+  expect says(written([notice_for("2027-01-09")]), "begins at sunset on the evening of Friday")
+  expect says(written([notice_for("2027-01-08")]), "and ends at nightfall on Friday")
+}
+
 test "a withdrawal with no new date says why" {
   expect says(written([], [notice_for("2027-01-12")], is_with_rabbi: true), "The rabbi is looking")
   expect says(written([], [notice_for("2027-01-12")]), "no longer show this observance")

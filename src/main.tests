@@ -99,6 +99,18 @@ test "a run that's refused writes nothing" with scenarios {
   })
 }
 
+test "a run can't be dated tomorrow, or before the last, or beyond the table" with scenarios {
+  in_office(() => {
+    _ = output_of("run shul")
+    expect run_command("run shul --today 2027-01-09")
+      == refused("that date hasn't come yet. To record its letters as sent, add --allow-future")
+    expect run_command("run shul --today 2027-01-07")
+      == refused("the last run was on 2027-01-08, and this one can't be earlier")
+    expect run_command("run shul --today 2040-09-01 --allow-future")
+      == refused("months.csv ends on 2040-09-07, and this run looks further ahead. Add more years")
+  })
+}
+
 test "a record that's outdated, damaged or lost stops the run" with scenarios {
   in_office(() => {
     _ = output_of("run shul")
@@ -108,6 +120,9 @@ test "a record that's outdated, damaged or lost stops the run" with scenarios {
     expect run_command("run shul")
       == refused("record.json: it's older than outbox/letters-0002.txt. Restore the latest copy")
     write_file("shul/record.json", backup[..100])
+    expect run_command("run shul").stderr.contains("record.json: it's damaged")
+    write_file("shul/record.json", backup)
+    change("record.json", `"reading_backlog":{"since":"2027`, `"reading_backlog":{"since":"2028`)
     expect run_command("run shul").stderr.contains("record.json: it's damaged")
     remove_file("shul/record.json")
     expect run_command("run shul").stderr.contains("record.json: it's missing")
@@ -131,6 +146,8 @@ test "a preview shows the letters and uses none of them up" with scenarios {
     for name in ["letters-0001.txt", "sabbath-2027-01-09.txt", "rabbi.txt"] {
       expect contents("outbox/{name}").split('\u{c}').all(page => shown.contains(page))
     }
+
+    expect not output_of("preview shul").contains("Dear")
   })
 }
 

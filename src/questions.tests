@@ -38,3 +38,35 @@ test "a family's own custom can spare it a question" {
   expect asked([("30 Cheshvan 5780", "30 Cheshvan"), ("next_month", "")])[1].doubt
     is :first_year_unknown
 }
+
+// Golda's row, from its Hebrew date on.
+fn with_dates(cells: Str) -> List<(Str, Str)> { [("6 Shevat,,,,", cells)] }
+
+test "each kind of doubt reaches the sheet, beside the other questions" {
+  (cells, words) = each(
+    ("6 Shevat,,,The plaque is worn,", "The office asks: The plaque is worn"),
+    (",,,,", "No date of death is recorded."),
+    (",2020-02-01,,,", "It isn't known whether the death was before or after sunset."),
+    ("6 Shevat,2020-02-03,before,,", "The Hebrew and civil dates on record disagree."),
+    (",1950-07-17,before,,", "Only a civil date is recorded"),
+    ("6 Shevat,,,,7 Adar 5784", "That Hebrew year had no such date.\n  Hebrew date: 7 Adar 5784\n"),
+    ("6 Shevat 5787,,,,", "The date of death on record hasn't come yet."),
+    ("6 Adar,,,,", "With no year on record"),
+    ("30 Kislev,,,,", "The custom goes by the year after the death"),
+  )
+  text = sheet(asked(with_dates(cells)), example_office(with_dates(cells)), today)
+  expect text.contains("Golda Weiss (golda)\n{words}") and text.contains("Samuel Levy (samuel)")
+}
+
+test "a question is as pressing as the earliest day that any custom could give" {
+  (cells, since, earliest) = each(
+    ("6 Shevat,,,Unsure,", "2027-01-14", "2027-01-14"),
+    ("7 Adar,,,,", "2027-01-08", "2027-02-14"),
+    ("7 Adar,,,,", "2027-02-15", "2027-03-16"),
+    ("30 Adar I,,,Unsure,", "2028-01-01", "2028-02-27"),
+    ("30 Cheshvan,,,,", "2028-01-01", "2028-11-18"),
+  )
+  questions =
+    open_questions(example_office(with_dates(cells)), Backlog { since: day(since) }, day(since))
+  expect questions.first_where(question => question.deceased == "golda")?.earliest == day(earliest)
+}

@@ -45,3 +45,23 @@ test "two customs in one week give one name with both evenings" {
     and text.contains("29 Cheshvan")
     and text.contains("1 Kislev")
 }
+
+test "two people with one name are each read" {
+  text = listed("2027-01-08", "2027-01-08", edits: [("Golda Weiss", "Abraham Cohen")]).text("")
+  expect text.count("Abraham Cohen") == 2
+}
+
+test "a name is printed once, under the right heading, on either side of the Sabbath" {
+  edits = [("4 Shevat", "29 Tevet"), ("6 Shevat", "1 Shevat")]
+  expect listed("2027-01-08", "2027-01-08", edits: edits).text("Beth Shalom") == """
+    Beth Shalom
+    Yahrzeits to be read on Saturday, January 9, 2027
+
+    Golda Weiss  1 Shevat  evening of Friday, January 8, 2027
+
+    From earlier weeks, and not yet read:
+
+    Abraham Cohen  29 Tevet  evening of Thursday, January 7, 2027
+
+    """
+}

@@ -21,3 +21,13 @@ test "a death with no year is observed in every year" {
 test "a rule that turns on the first year can't be applied without it" {
   expect scheduled(each("30 Kislev", "30 Kislev 5710")) == Schedule { doubt: :first_year_unknown }
 }
+
+// A correction looks half as far for the right date, so that it always finds one.
+test "no two yahrzeits in a row are more than 385 days apart" (died: MonthDay, custom: Custom) {
+  office = example_office()
+  evidence = Evidence { ruling: HebrewDate { month_day: died, year: none } }
+  observances = schedule_of(evidence, custom, office.calendar, day("2027-01-08")).observances
+  for index in 1..observances.size {
+    expect observances[index].day - observances[index - 1].day <= 385
+  }
+}
