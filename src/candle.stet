@@ -43,8 +43,8 @@ pub proof fn advice_is_permitted(calendar: Calendar, date: HebrewDate, day: Day,
 
   claim advice_for(day, date.month_day).is_permitted(day, date.month_day, eve)
 
-  prove can_fall_on(date.month_day, day)
-  prove can_fall_on(eve, day - 1)
+  // No year of a Calendar begins on a Wednesday or a Friday, which is what `advice_for` needs.
+  prove can_fall_on(date.month_day, day) and can_fall_on(eve, day - 1)
 }
 
 spec fn Advice.is_permitted(self, day: Day, date: MonthDay, eve: MonthDay) -> Bool {

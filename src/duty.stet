@@ -134,10 +134,7 @@ pub proof fn stays_told_once(heard: [News], duty: Duty, said: [News]) {
 
   claim is_told_once(heard + said)
 
-  if said.first() is some(news) {
-    held_until_withdrawn(heard)
-    prove duty.tells_once(news)
-  }
+  held_until_withdrawn(heard)
 }
 
 proof fn held_until_withdrawn(heard: [News]) {

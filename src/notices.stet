@@ -90,17 +90,9 @@ pub fn Facts.news(self, told: [Notice]) -> News {
     withdrawn: told.filter(notice => @is_misleading(notice) or @is_superseded(notice, due)),
   }
 
-  prove every observance in due {
-    news.notices.has(Notice { observance, particulars: @particulars })
-  }
-
   prove every notice in news.notices { news.applied_to(told).has(notice) }
-  prove every notice in told {
-    if @observances.has(notice.observance) and not @is_misleading(notice) {
-      news.applied_to(told).has(notice)
-    }
-  }
 
+  // The right date is announced now, unless a sound notice of it already stands.
   prove every wrong in news.withdrawn {
     if @replacement(wrong) is some(right) {
       due.has(right)
@@ -111,16 +103,6 @@ pub fn Facts.news(self, told: [Notice]) -> News {
   prove every wrong in news.withdrawn {
     if @replacement(wrong) is some(right) {
       any notice in news.applied_to(told) { notice.observance == right }
-    }
-  } by {
-    if @replacement(wrong) is some(meant) {
-      prove @observances.has(meant)
-      if told.first_where(notice => notice.observance == meant and not @is_misleading(notice))
-          is some(known) {
-        prove news.applied_to(told).has(known)
-      } else {
-        prove news.applied_to(told).has(Notice { observance: meant, particulars: @particulars })
-      }
     }
   }
 

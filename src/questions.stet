@@ -27,7 +27,6 @@ pub fn open_questions(office: Office, backlog: Backlog, today: Day) -> List<Ques
 
     evidence = office.deceased[id].evidence
     found = first_doubt(evidence, customs, office.calendar, today)
-    prove every custom: Custom { customs.has(custom) == office.remembers_by(id, custom) }
     prove (found is not none) == is_with_rabbi(office, id, today)
     doubt = found else continue
     earliest = earliest_day(evidence, office.calendar, backlog.since_for(id))

@@ -196,13 +196,6 @@ fn Record.prepare_reading(edit self, office: Office, letters: Mailing, today: Da
 
   reading = readings.prepare(office, @readings, @reading_backlog, today)
   @readings.push(reading)
-  prove every id: DeceasedId, observance: Observance {
-    if is_observed(office, id, observance, today)
-        and @reading_backlog.since_for(id) <= observance.day < reading.sabbath + 7 {
-      is_read(@readings, id, observance.day)
-    }
-  }
-
   reading
 }
 

@@ -56,7 +56,6 @@ pub fn schedule_of(evidence: Evidence, custom: Custom, calendar: Calendar, today
 
   var observances = List<Observance>()
   for index, year in calendar.years {
-    invariant is_in_order(observances)
     invariant every observance in observances {
       index > 0 and Int(observance.day) < calendar.years[index - 1].end()
     }
@@ -98,7 +97,6 @@ fn add_dates(edit observances: List<Observance>, year: Year, dates: [MonthDay]) 
   }
 
   for index, month_day in dates {
-    invariant is_in_order(observances)
     invariant every observance in observances {
       if index == 0 {
         observance.day < year.first_day

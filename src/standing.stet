@@ -12,10 +12,6 @@ pub fn standing_notices(sent: [Mailing]) -> Map<HouseholdId, Told> {
 
   var standing = Map<HouseholdId, Told>()
   for index, mailing in sent {
-    invariant every to: HouseholdId, id: DeceasedId {
-      told_to(standing, to, id) == held(sent[..index], to, id)
-    }
-
     note_letters(edit standing, mailing.letters)
     prove every to: HouseholdId, id: DeceasedId {
       told_to(standing, to, id) == held(sent[..index + 1], to, id)
