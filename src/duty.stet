@@ -62,6 +62,7 @@ pub spec fn Duty.is_met_by(self, news: News) -> Bool {
     and @tells_the_truth(news)
     and @leaves_none_out(news)
     and @corrects(news)
+    and @gives_the_right_date(news)
     and @tells_none_early(news)
 }
 
@@ -80,10 +81,7 @@ spec fn Duty.tells_the_truth(self, news: News) -> Bool {
 
 spec fn Duty.leaves_none_out(self, news: News) -> Bool {
   every observance in @observances {
-    if @is_due(observance) {
-      news.notices.any(notice => notice.observance == observance)
-        or @told.any(notice => notice.observance == observance and not news.withdrawn.has(notice))
-    }
+    if @is_due(observance) { @knows_after(news, observance) }
   }
 }
 
@@ -93,11 +91,36 @@ spec fn Duty.corrects(self, news: News) -> Bool {
   }
 }
 
+spec fn Duty.gives_the_right_date(self, news: News) -> Bool {
+  every wrong in news.withdrawn {
+    if @observances.any(observance => is_within_half_a_year(observance, wrong.observance)) {
+      any right in @observances {
+        is_within_half_a_year(right, wrong.observance) and @knows_after(news, right)
+      }
+    }
+  }
+}
+
 spec fn Duty.tells_none_early(self, news: News) -> Bool {
   every notice in news.notices {
     @is_due(notice.observance) or any wrong in news.withdrawn {
       wrong.observance.day >= @today and is_within_half_a_year(notice.observance, wrong.observance)
     }
+  }
+}
+
+pub spec fn Duty.knows_after(self, news: News, observance: Observance) -> Bool {
+  opaque
+
+  news.notices.any(notice => notice.observance == observance)
+    or @told.any(notice => notice.observance == observance and not news.withdrawn.has(notice))
+}
+
+pub proof fn knows_what_stands(duty: Duty, told: [Notice], news: News) {
+  require duty.told == told
+
+  claim if news.applied_to(told) returns standing {
+    every notice in standing { duty.knows_after(news, notice.observance) }
   }
 }
 

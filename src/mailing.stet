@@ -151,6 +151,14 @@ fn section_for(
   window = Window { since: backlog.since_for(id), today, through }
   facts = Facts { observances: scheduled.observances, particulars, window }
   news = facts.news(told)
+
+  // This puts the claims of `Facts.news` in a Duty's terms.
+  spec owed = duty_of(office, household, id, told, backlog, today)
+  proof duty.knows_what_stands(owed, told, news)
+  prove every wrong in news.withdrawn {
+    if facts.replacement(wrong) is some(right) { owed.knows_after(news, right) }
+  }
+
   if news.is_empty() { return none }
   Section {
     deceased: id,

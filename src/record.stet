@@ -217,7 +217,8 @@ spec fn Record.adds_list(
   office: Office,
   today: Day,
 ) -> Bool {
-  past = before.readings[..before.readings.size - Int(before.has_coming_list(today))]
+  is_remade = before.readings.last() is some(latest) and latest.sabbath == coming.sabbath
+  past = before.readings[..before.readings.size - Int(is_remade)]
   @readings == past + [coming]
     and coming.sabbath == today.next_sabbath()
     and coming.entries.all(entry => not is_read(past, entry.deceased, entry.observance.day))
