@@ -28,6 +28,8 @@ None.
 - A notice is withdrawn if its date becomes uncertain, or mourners.csv no longer ties the household to that person. A household that's taken out of households.csv hears nothing more.
 - A name is read on the Sabbath on or before its yahrzeit's day.
 - A run makes the list for the next Sabbath, even on a Saturday. A list counts as read once its Sabbath has come, and a name that missed its own Sabbath goes on the next list.
+- A list looks back to the last run that made the list before it. So a newly entered yahrzeit that has just passed may be read, though its letter waits for next year.
 - A name is read in each week that any of its households keeps, or by the rabbi's rules if it has no mourners. An uncertain one isn't read.
 - A mistake in the office's files stops the run before anything is written. So does a table of months that doesn't cover the run, a date before the last run, and a record.json that's damaged, or that the outbox shows to be lost or out of date.
+- months.csv can't drop a year while the coming list, or a date that's with the rabbi, still looks back to it.
 - `run` takes a `--today` in the future only with `--allow-future`, since its letters count as sent. `preview` doesn't need that.

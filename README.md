@@ -20,7 +20,7 @@ In real use, leave out `--today`, and run it at least once a week. A run writes 
 | sabbath-2027-01-09.txt | Read it on that Sabbath. Each run in the week before brings it up to date, so print it after the last. |
 | rabbi.txt | Give it to the rabbi. It has every open question, the most pressing first. |
 
-The program's memory is record.json, in the office's folder. Back it up, and don't edit it. The exit code is 1 if a command is refused or fails, and 2 for a mistake on the command line.
+The program's memory is record.json, in the office's folder. Back it up, and don't edit it. The exit code is 1 if a command is refused or fails, and 2 for a mistake on the command line. If a run fails or is interrupted, run it again before you print anything.
 
 ## The office's files
 
@@ -59,14 +59,36 @@ A reprint follows this table too, even if the letter that was mailed said someth
 
 ## What's proved, and what's tested
 
-Proved, for every input:
+The proofs begin once the office's files and record.json have been read, and end before anything is laid out as text. They hold for every such input, however the files change between runs, but they don't rule out a crash.
 
-- Given a yahrzeit's dates, what a household has been told and the days that a run covers, the household is left knowing of every observance in those days, and holding no wrong notice of one that's still ahead. One that it was told of earlier is announced again only if that notice is withdrawn, and a notice that's right is never withdrawn. Finding those dates, earlier notices and days is only tested.
-- Every custom gives one date in a year, or two for both Adars, and only dates that the year has. None moves a date that the year has.
-- A relative's custom comes before the household's, and that before the rabbi's. Once a family's custom covers a date, the default has no effect on it. Reading the customs from their file is only tested.
-- A date that the office doubts, or a lone civil date with an unknown sunset, is settled only by a ruling. No observance is scheduled for an uncertain date. The other kinds of doubt, and the rabbi's sheet, are only tested.
-- A letter's lines name the evening before each observance that it announces or withdraws. Spelling out the date, and saving the lines, are only tested.
-- The advice that's chosen for a day never has the candle lit during the Sabbath or Yom Kippur, or from a new flame during a holiday, given that Yom Kippur isn't a Friday or a Sunday. Refusing a months.csv that would put it there is only tested. So are the list of holidays, which of the permitted times is advised, and the wording in the letter.
+**Proved of the letters**
+
+- A household is told of an observance a second time only if the first notice has been withdrawn, and a notice that's right is never withdrawn. A run makes at most one letter for each household.
+- After a run, each household knows of every observance from the run before to the end of the notice period. A date that has been with the rabbi is caught up from when it went there. It's told of no other, except to correct a notice within half a year of it.
+- A wrong notice is withdrawn up to the day that it named. The household is then left knowing a right date, if there's one within half a year.
+- A letter's lines name the evening before each observance that it announces or withdraws. Spelling out the date is only tested.
+- On any day of months.csv, the advice that's chosen never has the candle lit during the Sabbath or Yom Kippur, or from a new flame during a holiday. The list of holidays, which of the permitted times is advised, and putting the advice in the letter are only tested.
+
+**Proved of the Sabbath list**
+
+- After a run, each yahrzeit from the run before, or from when its date went to the rabbi, to the end of the coming Sabbath's week has had its name listed for that week. Making a list afresh loses no yahrzeit that's still observed.
+- A list has no name early, or for a day that nobody keeps, or for a week for which an earlier list had it.
+- Only tested: that a name is printed once under each heading, that a yahrzeit which is corrected into the past is read, and that a missed name which a doubt takes off the list comes back.
+
+**Proved of the dates**
+
+- Each year of months.csv after the death has just the dates that the table of rules above gives, on the days that months.csv has for them. Which years are leap years is only tested.
+- A relative's custom comes before the household's, and that before the rabbi's. Once a family's custom covers a date, the default has no effect on it.
+- A death after sunset belongs to the next day. A date that the office doubts, a lone civil date with an unknown sunset, and two dates that months.csv shows to disagree are settled only by a ruling. Comparing two dates from before months.csv is only tested.
+- A ruling is accepted just if there has been such a date. Unless the office doubts it, so is a lone Hebrew date, other than a plain Adar with no year. So is a past civil date in months.csv, either alone with a known sunset, or with a full Hebrew date that agrees.
+- No observance is scheduled for an uncertain date, and just those dates become questions for the rabbi. Printing the questions, their reasons and their order are only tested.
+
+**Proved of the files**
+
+- A list is written before it's recorded. Letters are recorded before they're written, and written before they count as filed. That this survives a crash, a power cut or two runs at once is only tested.
+- A run is refused if it's dated before the last, or months.csv lacks a day that it answers for.
 - A preview changes no file.
 
-Only tested: catching up after closures, the Sabbath list, one letter for each household, that new advice alone brings no letter, reading the files, and surviving a crash, a power cut or two runs at once. test/congregation.py compares four years of letters and lists, for 2,000 households and 6,000 names, with a calendar that it works out for itself. A run of that size takes under a second.
+**Checked on every run:** that the years of months.csv follow one another and begin on permitted weekdays, and that record.json is consistent about how far back the lists look. The proofs rely on both.
+
+**Only tested,** besides the above: reading the files, the wording, and that new advice alone brings no letter. One test draws edits to the office's files between runs, and compares each run with the plain model in src/model.tests. test/congregation.py compares four years of letters and lists, for 2,000 households and 6,000 names, with a calendar that it works out for itself. A run of that size takes under a second.
