@@ -1,7 +1,7 @@
 // These tests run the whole command on a simulated machine.
 import server/scenarios {
   CommandResult, check_all_or_nothing, check_concurrent, read_file, remove_file, run_command,
-  write_file,
+  start_command, write_file,
 }
 import ./samples { day }
 
@@ -273,6 +273,22 @@ test "whatever stops the first run, its letters reach the outbox once" with scen
     _ = output_of("run shul")
     expect contents("outbox/letters-0001.txt").count("The yahrzeit of") == 3
     expect read_file("shul/outbox/letters-0002.txt") is none
+  })
+}
+
+test "letters whose summary was lost are named again, with a warning" with scenarios {
+  in_office(() => {
+    unheard = start_command("run shul", has_piped_output: true)
+    unheard.close_output()
+    expect unheard.wait_for_exit(10s) == 1
+    expect output_of("run shul") == """
+      2027-01-08: 0 new letters, 0 with a correction
+      outbox/letters-0001.txt: from a run that didn't finish. Print and mail, unless you already have
+      outbox/sabbath-2027-01-09.txt: 2 yahrzeits
+      outbox/rabbi.txt: 1 question
+
+      """
+    expect not output_of("run shul").contains("letters-0001.txt")
   })
 }
 
