@@ -66,6 +66,9 @@ fn local_day() -> Day {
 }
 
 fn run(office: Path, options: RunOptions) {
+  // No mailing is done with until the office has been told of it.
+  claim before Record.mark_filed(_) { io.write_stdout returned _ }
+
   today = options.today else local_day()
 
   // A mistyped year would otherwise use up a year of notices.

@@ -276,6 +276,24 @@ test "whatever stops the first run, its letters reach the outbox once" with scen
   })
 }
 
+test "whatever stops a run, the office is told to mail its letters, and warned of a repeat"
+    with scenarios {
+  in_office(() => {
+    var first = ""
+    simulate(() => { first = run_command("run shul").stdout })
+
+    // The office may have found the letters, mailed them and cleared them away.
+    could_be_mailed = read_file("shul/outbox/letters-0001.txt") is not none
+    if could_be_mailed and each(true, false) { remove_file("shul/outbox/letters-0001.txt") }
+
+    second = output_of("run shul")
+    expect (first + second).contains("letters-0001.txt")
+    if could_be_mailed and second.contains("letters-0001.txt") {
+      expect second.contains("unless you already have")
+    }
+  })
+}
+
 test "letters whose summary was lost are named again, with a warning" with scenarios {
   in_office(() => {
     unheard = start_command("run shul", has_piped_output: true)
