@@ -20,7 +20,7 @@ In real use, leave out `--today`, and run it at least once a week. A run writes 
 | sabbath-2027-01-09.txt | Read it on that Sabbath. Each run in the week before brings it up to date, so print it after the last. |
 | rabbi.txt | Give it to the rabbi. It has every open question, the most pressing first. |
 
-The program's memory is record.json, in the office's folder. Back it up, and don't edit it. The exit code is 1 if a command is refused or fails, and 2 for a mistake on the command line. If a run fails or is interrupted, run it again before you print anything.
+The program's memory is record.json, in the office's folder. Back it up, and don't edit it. The exit code is 1 if a command is refused or fails, and 2 for a mistake on the command line. If a run fails or is interrupted, run it again before you print anything. That run names any letters that are left over, and warns that you may have mailed them already.
 
 ## The office's files
 
@@ -85,7 +85,7 @@ The proofs begin once the office's files and record.json have been read, and end
 
 **Proved of the files**
 
-- A list is written before it's recorded. Letters are recorded before they're written, and written before they count as filed. That this survives a crash, a power cut or two runs at once is only tested.
+- A list is written before it's recorded. Letters are recorded before they're written, and written and announced before they count as filed. That this survives a crash, a power cut or two runs at once is only tested.
 - A run is refused if it's dated before the last, or months.csv lacks a day that it answers for.
 - A preview changes no file.
 

@@ -16,10 +16,13 @@ pub fn letters_file(number: Int) -> Text { "letters-{number.zero_pad(4)}.txt" }
 
 pub fn reading_file(sabbath: Day) -> Text { "sabbath-{sabbath}.txt" }
 
-// `letter_files` can include one that an interrupted run didn't get to write.
-pub data Report { outcome: Outcome, letter_files: List<Text> }
+// A file that's left over from a run that didn't finish may already have been mailed.
+pub data LettersFile { name: Text, is_left_over: Bool }
 
-pub fn run(folder: Path, today: Day) -> Report {
+pub data Report { outcome: Outcome, letter_files: List<LettersFile> }
+
+// Each run passes a mailing to `announce` until that has succeeded once and been recorded.
+pub fn run(folder: Path, today: Day, announce: fn(Report) fails io.Error) {
   claim before load_record(_) { io.lock returned _ }
 
   // No list counts as made until it's in the outbox.
@@ -34,9 +37,17 @@ pub fn run(folder: Path, today: Day) -> Report {
     last save_record(_, kept) returned _ and kept.mailings.get(number - 1) == letters
   }
 
+  // No mailing counts as filed until it's in the outbox.
+  claim before Record.mark_filed(kept) {
+    every index in kept.filed_count..kept.mailings.size {
+      any save_letters(_, number, _) returned _ { number == index + 1 }
+    }
+  }
+
   _lock = io.lock("{folder}/")
   current = load_office(folder)
   var saved = load_record(folder) else Record(today)
+  earlier_count = saved.mailings.size
   outcome = saved.run(current, today)
 
   // With this, an outbox that has no record beside it always means that the record was lost.
@@ -48,29 +59,21 @@ pub fn run(folder: Path, today: Day) -> Report {
   save_reading(folder, outcome.reading, current.synagogue.name)
   save_in_outbox(folder, questions_file, questions.sheet(outcome.questions, current, today))
   save_record(folder, saved)
-  Report { outcome, letter_files: file_letters(folder, edit saved) }
-}
 
-fn file_letters(folder: Path, edit saved: Record) -> List<Text> {
-  // No mailing counts as filed until it's in the outbox.
-  claim before Record.mark_filed(kept) {
-    every index in kept.filed_count..kept.mailings.size {
-      any save_letters(_, number, _) returned _ { number == index + 1 }
-    }
-  }
-
-  var names = List<Text>()
+  var letter_files = List<LettersFile>()
   for index in saved.filed_count..saved.mailings.size {
     save_letters(folder, index + 1, saved.mailings[index])
-    names.push(letters_file(index + 1))
+    letter_files.push(LettersFile {
+      name: letters_file(index + 1),
+      is_left_over: index < earlier_count,
+    })
   }
 
-  if not names.is_empty() {
+  announce(Report { outcome, letter_files })
+  if saved.filed_count < saved.mailings.size {
     saved.mark_filed()
     save_record(folder, saved)
   }
-
-  names
 }
 
 pub fn load_office(folder: Path) -> Office { office.parse(name => io.read_text("{folder}/{name}")) }

@@ -76,7 +76,7 @@ fn run(office: Path, options: RunOptions) {
     fail error.other("that date hasn't come yet. To record its letters as sent, add --allow-future")
   }
 
-  io.write_stdout(summary(folder.run(office, today)))
+  folder.run(office, today, report => io.write_stdout(summary(report)))
 }
 
 fn summary(report: folder.Report) -> Text {
@@ -85,7 +85,16 @@ fn summary(report: folder.Report) -> Text {
   count = letters.size.with_noun("new letter", "new letters")
   corrections = letters.count(letter => letter.has_correction())
   var text = "{outcome.mailing.date}: {count}, {corrections} with a correction\n"
-  for name in report.letter_files { text += "outbox/{name}: print and mail\n" }
+  for file in report.letter_files {
+    task = if file.is_left_over {
+      "from a run that didn't finish. Print and mail, unless you already have"
+    } else {
+      "print and mail"
+    }
+
+    text += "outbox/{file.name}: {task}\n"
+  }
+
   entries = outcome.reading.entries.size.with_noun("yahrzeit", "yahrzeits")
   text += "outbox/{folder.reading_file(outcome.reading.sabbath)}: {entries}\n"
   open = outcome.questions.size.with_noun("question", "questions")

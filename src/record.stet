@@ -12,7 +12,7 @@ import ./standing { heard, held, news_in }
 
 pub type Record {
   pub readonly mailings: List<Mailing> = [],
-  pub readonly filed_count: Size = 0,  // How many of the mailings have reached the outbox.
+  pub readonly filed_count: Size = 0,  // How many mailings the office has been told to print.
   pub readonly readings: List<Reading> = [],
   backlog: Backlog,
   // Each run makes the coming Sabbath's list afresh, so this one moves on only with the week.
