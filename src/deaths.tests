@@ -38,6 +38,16 @@ test "a year from before the table has to overlap the civil year" {
     == :uncertain(:dates_disagree)
 }
 
+test "two dates from before the table can't be months apart" {
+  (hebrew_text, civil_text) = each(
+    ("4 Shevat 5755", "1995-07-04"),
+    ("4 Shevat 5755", "1995-05-01"),  // 1995-01-05, with its day and month swapped.
+    ("3 Av 5711", "1950-07-17"),
+    ("6 Shevat", "1960-08-01"),
+  )
+  expect evidence(hebrew_text, civil_text).found() == :uncertain(:dates_disagree)
+}
+
 test "a Hebrew date in the table has to agree with a civil date from before it" {
   expect evidence("3 Av 5770", "2009-03-01", :before).found() == :uncertain(:dates_disagree)
   expect evidence("1 Tishrei 5770", "2009-09-18", :before).found() == :uncertain(:dates_disagree)
