@@ -48,6 +48,36 @@ test "two dates from before the table can't be months apart" {
   expect evidence(hebrew_text, civil_text).found() == :uncertain(:dates_disagree)
 }
 
+const recent_years = calendar.parse(samples.months_of(5787, 5788))
+
+type DaysAfter2011 = Int where 0 <= it <= 5000
+type Slip = Int where -400 <= it <= 400
+
+// The whole table is the judge of what a short one makes of the same two dates.
+test "two dates from before the table pass if they agree, and never if they're a week apart" (
+  days: DaysAfter2011,
+  slip: Slip,
+  sunset: Sunset,
+  has_year: Bool,
+) {
+  died = day("2011-01-01") + Day(days)
+  date = years.date_of(died) else panic("the whole table has that day")
+  recorded = if has_year { date } else { HebrewDate { ..date, year: none } }
+  for civil_date in [died - 1, died, died + Day(slip % 10), died + Day(slip)] {
+    both = Evidence { hebrew_date: recorded, civil_date, sunset }
+    found = both.finding(recent_years, day("2027-01-08"))
+    if both.found() is :settled(_) { expect found is :settled(_) | :uncertain(:which_adar) }
+
+    is_near = List
+      .filled_by(13, index => index - 6)
+      .any(
+        shift => Evidence { ..both, civil_date: civil_date + Day(shift), sunset: :before }.found()
+          is :settled(_)
+      )
+    if not is_near { expect found is :uncertain(_) }
+  }
+}
+
 test "a Hebrew date in the table has to agree with a civil date from before it" {
   expect evidence("3 Av 5770", "2009-03-01", :before).found() == :uncertain(:dates_disagree)
   expect evidence("1 Tishrei 5770", "2009-09-18", :before).found() == :uncertain(:dates_disagree)
