@@ -1,4 +1,4 @@
-// The office's table of month starts, which is the only link between Hebrew and civil dates.
+// The office's table of month starts, by which every date is converted.
 import csv
 import ./civil { Day }
 import ./hebrew { Month, MonthDay, Year, YearLength, YearNumber }

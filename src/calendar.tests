@@ -13,6 +13,16 @@ test "every row of the table is the first of its month" {
   }
 }
 
+test "each day of the table is within the bounds that are worked out without it" {
+  for year in parse(months).years {
+    for civil_day in year.first_day..=year.last_day() {
+      date = year.date_of(civil_day) else panic("each day of a year has a date")
+      (earliest, latest) = date.bounds_in(year.number)
+      expect earliest <= civil_day <= latest <= earliest + 4
+    }
+  }
+}
+
 test "nothing outside the table has a date" {
   calendar = parse(months)
   expect calendar.date_of(calendar.last_day()) == hebrew_date("29 Elul 5800")

@@ -1,7 +1,7 @@
 // Decides whether what's on record settles the Hebrew date of a death.
 import ./calendar { Calendar }
 import ./civil { Day }
-import ./hebrew { HebrewDate }
+import ./hebrew { HebrewDate, MonthDay, YearNumber }
 
 pub type Sunset = before | after | unknown
 
@@ -114,20 +114,28 @@ fn Evidence.confirm(self, recorded: HebrewDate, calendar: Calendar, today: Day) 
     return if same is some(date) { :settled(date) } else { :uncertain(:dates_disagree) }
   }
 
-  if @rules_out(recorded, calendar) { return :uncertain(:dates_disagree) }
   if recorded.year is none and recorded.month_day.month is :adar { return :uncertain(:which_adar) }
+  if @rules_out(recorded, calendar) { return :uncertain(:dates_disagree) }
   if_possible(recorded, calendar, today)
 }
 
 // Even a civil date that's outside the table can show that a Hebrew date is wrong.
 fn Evidence.rules_out(self, recorded: HebrewDate, calendar: Calendar) -> Bool {
   day = @civil_date else return false
-  number = recorded.year else return false
-  if calendar.year(number) is some(year) and year.has(recorded.month_day) {
-    return not can_differ_by(Int(year.day_of(recorded.month_day) - day), @sunset)
+  if recorded.year is some(number) { return not @fits(day, recorded.month_day, number, calendar) }
+  overlapping = [3760, 3761].filter_map(offset => YearNumber.of(day.date().year + offset))
+  not overlapping.any(number => @fits(day, recorded.month_day, number, calendar))
+}
+
+// Whether a death on this civil day could have had this date in this year.
+fn Evidence.fits(self, day: Day, date: MonthDay, number: YearNumber, calendar: Calendar) -> Bool {
+  if calendar.year(number) is some(year) {
+    return year.has(date) and can_differ_by(Int(year.day_of(date) - day), @sunset)
   }
 
-  number - day.date().year is not 3760 | 3761
+  (earliest, latest) = date.bounds_in(number)
+  date.month.is_in(number)
+    and [0, 1].any(days => can_differ_by(days, @sunset) and earliest <= day + Day(days) <= latest)
 }
 
 // How far the Hebrew day of a death can be ahead of its civil day.

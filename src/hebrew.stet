@@ -110,6 +110,18 @@ pub HebrewDate is FromText {
 
 pub data Year { number: YearNumber, first_day: Day, length: YearLength }
 
+// The first and last day on which a date could fall, for a year that months.csv doesn't have. A
+// year begins on the day of its mean new moon, or up to two days later.
+pub fn MonthDay.bounds_in(self, number: YearNumber) -> (Day, Day) {
+  months = (235 * number - 234) / 19
+
+  // A mean month has 765,433 parts, and a day has 25,920. The rest places the first new moon.
+  new_moon = Day((months * 765_433 + 12_084) / 25_920 - 2_092_590)
+  earliest = Year { number, first_day: new_moon, length: :deficient }
+  latest = Year { number, first_day: new_moon + 2, length: :complete }
+  (earliest.start_of(@month) + Day(@day - 1), latest.start_of(@month) + Day(@day - 1))
+}
+
 pub fn Year.has(self, date: MonthDay) -> Bool { date.day <= @days_in(date.month) }
 
 // This is 0 for an Adar that the year doesn't have.
