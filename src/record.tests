@@ -35,6 +35,17 @@ test "a ruling that comes after the day still brings a notice and a reading" {
   expect names_in(record.run_on("2027-02-08", ruled).reading) == ["esther 2027-02-14"]
 }
 
+test "a ruling with no year doesn't make a yahrzeit of the day of the death" {
+  died: (Str, Str) = ("2019-01-17,after,,", "2027-01-10,unknown,,")
+  answered: (Str, Str) = ("2019-01-17,after,,", "2027-01-10,unknown,,2 Shevat")
+  var record = Record(day("2027-01-10"))
+  _ = record.run_on("2027-01-11", [died])
+  outcome = record.run_on("2027-01-12", [answered])
+  expect notices_in(outcome.mailing).is_empty()
+  expect not outcome.reading.entries.any(entry => entry.deceased == "miriam")
+  expect notices_in(record.run_on("2028-01-10", [answered]).mailing).has("cohen miriam 2028-01-30")
+}
+
 test "a yahrzeit that's corrected into the past is still read" {
   var record = started()
   expect names_in(record.run_on("2027-01-11", [("2019-01-17", "2018-12-17")]).reading)
