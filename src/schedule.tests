@@ -31,3 +31,26 @@ test "no two yahrzeits in a row are more than 385 days apart" (died: MonthDay, c
     expect observances[index].day - observances[index - 1].day <= 385
   }
 }
+
+type DaysAfter2011 = Int where 0 <= it <= 5000
+type Shift = Int where -30 <= it <= 30
+
+test "however a death is recorded and ruled on, its first yahrzeit is about a year later" (
+  days: DaysAfter2011,
+  shift: Shift,
+  custom: Custom,
+) {
+  years = example_office().calendar
+  died = day("2011-01-01") + Day(days)
+  date = years.date_of(died) else panic("the table has that day")
+  yearless = HebrewDate { ..date, year: none }
+  on_record = died + Day(shift)
+  evidence = each(
+    Evidence { civil_date: on_record, ruling: date },
+    Evidence { civil_date: on_record, ruling: yearless },
+    Evidence { hebrew_date: years.date_of(on_record), ruling: yearless },
+    Evidence { hebrew_date: yearless, civil_date: died },
+  )
+  first = schedule_of(evidence, custom, years, day("2027-01-08")).observances[0]
+  expect 350 <= first.day - died <= 386
+}
