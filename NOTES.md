@@ -20,6 +20,7 @@ None.
 - A date that has been with the rabbi is caught up from when it went there, in the letters and in the reading.
 - A date is uncertain if the office doubts it, it's missing, its sunset is unknown, its two forms disagree, its year had no such day, it's in the future, it's a plain Adar with no year, or it's only a civil date from before months.csv. So is one whose custom goes by a first year that months.csv doesn't have.
 - A Hebrew date from before months.csv is trusted, once its year fits its Adar. A civil date beside it is compared only to within a few days, by the mean length of a month.
+- A ruling with no year takes the year of months.csv that puts it within two months of each date on record. If that year had no such date, as with a plain Adar in a leap year, it goes back to the rabbi.
 - The customs in README.md are the only ones. A first yahrzeit isn't counted from the burial, and none is kept by the civil calendar.
 - A death in Adar I or Adar II is kept in that same month in a leap year, and in Adar otherwise. A family that keeps both Adars has two observances, each with its notice.
 - A change to the date, the deceased's name, or the household's name or address brings a correction, until the day that was announced has passed. A change to the mourners within a household doesn't.

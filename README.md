@@ -29,7 +29,7 @@ example/ has all six. Save them as UTF-8. A CSV file needs all of its columns, a
 - **synagogue.json** has the synagogue's `name`, how many `notice_days` ahead to write, and the rabbi's `rules`.
 - **months.csv** has the civil date of each month's first day (the day, not the evening before), for whole years from Tishrei to Elul. The example's covers 2009 to 2040. To convert an older civil date, it has to reach back that far.
 - **households.csv** has each household's `name` and `address`, with `;` between the lines.
-- **deceased.csv** has a `hebrew_date` such as `4 Shevat 5755` or `6 Shevat`, or a `civil_date` with `sunset` as `before`, `after` or `unknown`, or both. Any note in `doubt` sends the date to the rabbi. The rabbi's answer goes in `ruling`, as the Hebrew date of death, and overrides the other columns.
+- **deceased.csv** has a `hebrew_date` such as `4 Shevat 5755` or `6 Shevat`, or a `civil_date` with `sunset` as `before`, `after` or `unknown`, or both. Any note in `doubt` sends the date to the rabbi. The rabbi's answer goes in `ruling`, as the Hebrew date of death, and overrides the other columns. Give the year for a recent death, since a date that has none is observed in every year.
 - **mourners.csv** has a row for each mourner, with what the deceased was to them.
 - **customs.csv** has a family's own rules: for one relative, or for the whole household if `deceased` is blank. A blank cell falls back to the household's rule, and then to the rabbi's.
 
@@ -80,7 +80,7 @@ The proofs begin once the office's files and record.json have been read, and end
 - Each year of months.csv after the death has just the dates that the table of rules above gives, on the days that months.csv has for them. Which years are leap years is only tested.
 - A relative's custom comes before the household's, and that before the rabbi's. Once a family's custom covers a date, the default has no effect on it.
 - A death after sunset belongs to the next day. A date that the office doubts, a lone civil date with an unknown sunset, and two dates that months.csv shows to disagree are settled only by a ruling. Comparing two dates from before months.csv is only tested.
-- A ruling is accepted just if there has been such a date, as far as months.csv can tell. Unless the office doubts it, so is a lone Hebrew date, other than a plain Adar with no year. So is a past civil date in months.csv, either alone with a known sunset, or with a full Hebrew date that agrees.
+- A ruling is accepted just if there has been such a date, as far as months.csv can tell. Finding the year for one that has none is only tested. Unless the office doubts it, the same goes for a lone Hebrew date, other than a plain Adar with no year. A past civil date in months.csv is accepted too, either alone with a known sunset, or with a full Hebrew date that agrees.
 - No observance is scheduled for an uncertain date, and just those dates become questions for the rabbi. Printing the questions, their reasons and their order are only tested.
 
 **Proved of the files**

@@ -10,7 +10,7 @@ pub data Evidence {
   civil_date: Day? = none,
   sunset: Sunset = :unknown,
   doubt: Text? = none,         // Why the office doesn't trust these dates.
-  ruling: HebrewDate? = none,  // The rabbi's answer, which sets all the rest aside.
+  ruling: HebrewDate? = none,  // The rabbi's answer, which overrides the rest.
 }
 
 // Why a date goes to the rabbi.
@@ -29,7 +29,10 @@ pub type Finding = settled(HebrewDate) | uncertain(Doubt)
 
 pub fn Evidence.finding(self, calendar: Calendar, today: Day) -> Finding {
   // A recorded Hebrew date is never replaced by another, except by the rabbi.
-  claim if result is :settled(date) and @ruling is some(ruled) { date == ruled }
+  claim if result is :settled(date) and @ruling is some(ruled) {
+    date.month_day == ruled.month_day and (ruled.year is none or date.year == ruled.year)
+  }
+
   claim if result is :settled(date) and @ruling is none and @hebrew_date is some(recorded) {
     date.month_day == recorded.month_day and (recorded.year is none or date.year == recorded.year)
   }
@@ -69,14 +72,20 @@ pub fn Evidence.finding(self, calendar: Calendar, today: Day) -> Finding {
   }
 
   // A ruling, or a lone Hebrew date, is accepted just when someone could have died on it.
-  claim if @ruling is some(date) { (result is :settled(_)) == has_come(date, calendar, today) }
+  claim if @ruling is some(date) {
+    (result is :settled(_)) == has_come(@with_year(date, calendar), calendar, today)
+  }
+
   claim if @is_undisputed() and @civil_date is none and @hebrew_date is some(date) {
     (result is :settled(_))
       == (has_come(date, calendar, today)
         and (date.year is not none or date.month_day.month is not :adar))
   }
 
-  if @ruling is some(ruled) { return if_possible(ruled, calendar, today) }
+  if @ruling is some(ruled) {
+    return if_possible(@with_year(ruled, calendar), calendar, today)
+  }
+
   if @doubt is some(note) { return :uncertain(:raised_by_office(note)) }
   if @civil_date is some(day) and day > today { return :uncertain(:in_the_future) }
   if @hebrew_date is some(recorded) { return @confirm(recorded, calendar, today) }
@@ -102,6 +111,35 @@ spec fn has_come(date: HebrewDate, calendar: Calendar, today: Day) -> Bool {
       and year.has(date.month_day)
       and year.day_number(date.month_day) <= Int(today) + 1
   }
+}
+
+// A date with no year is observed in every year, even that of the death. So a ruling that has none
+// takes the year that puts it within two months of each date on record, if there is one.
+fn Evidence.with_year(self, ruled: HebrewDate, calendar: Calendar) -> HebrewDate {
+  claim result.month_day == ruled.month_day
+  claim if ruled.year is not none or (@civil_date is none and @hebrew_date is none) {
+    result == ruled
+  }
+
+  days = @days_on_record()
+  if ruled.year is not none or days.is_empty() { return ruled }
+  year = calendar.years.first_where(each_year => {
+    (ruled_day, _) = ruled.month_day.bounds_in(each_year.number)
+    days.all(day => Int(day - ruled_day).abs() <= 60)
+  })
+
+  HebrewDate { ..ruled, year: year?.number }
+}
+
+// Roughly when the death was, by each form of its date that has a year.
+fn Evidence.days_on_record(self) -> List<Day> {
+  var days = List<Day>()
+  if @civil_date is some(day) { days.push(day) }
+  if @hebrew_date is some(date) and date.year is some(number) {
+    days.push(date.month_day.bounds_in(number).0)
+  }
+
+  days
 }
 
 // Checks the recorded Hebrew date against the civil one, as far as the table allows.
@@ -167,7 +205,7 @@ fn Evidence.converted(self, calendar: Calendar) -> List<HebrewDate>? {
 
 // Every Hebrew date that the record points to, for the rabbi to choose from.
 pub fn Evidence.candidates(self, calendar: Calendar) -> List<HebrewDate> {
-  if @ruling is some(ruled) { return [ruled] }
+  if @ruling is some(ruled) { return [@with_year(ruled, calendar)] }
   var dates = @converted(calendar) else []
   if @hebrew_date is some(recorded) { dates.push_unique(recorded) }
   dates

@@ -110,3 +110,16 @@ test "a doubt stands until the rabbi rules" {
   expect Evidence { ..doubted, ruling: hebrew_date("3 Adar 5784") }.found()
     == :uncertain(:no_such_date)
 }
+
+test "a ruling with no year takes the one on record, unless the record is far from it" {
+  (hebrew_text, civil_text, ruling, finding) = each(
+    ("", "2021-01-27", "15 Shevat", settled("15 Shevat 5781")),
+    ("29 Elul 5780", "", "1 Tishrei", settled("1 Tishrei 5781")),
+    ("", "2021-01-27", "15 Av", settled("15 Av")),
+    ("15 Shevat 5780", "2021-01-27", "15 Shevat", settled("15 Shevat")),
+    ("", "1950-07-17", "3 Av", settled("3 Av")),
+    ("", "2024-03-17", "7 Adar", Finding.uncertain(:no_such_date)),
+  )
+  expect Evidence { ..evidence(hebrew_text, civil_text), ruling: hebrew_date(ruling) }.found()
+    == finding
+}
