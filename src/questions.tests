@@ -65,8 +65,22 @@ test "a question is as pressing as the earliest day that any custom could give" 
     ("7 Adar,,,,", "2027-02-15", "2027-03-16"),
     ("30 Adar I,,,Unsure,", "2028-01-01", "2028-02-27"),
     ("30 Cheshvan,,,,", "2028-01-01", "2028-11-18"),
+    ("30 Adar I,,,Unsure,", "2028-03-10", "2028-03-27"),
+    ("30 Adar I,,,Unsure,", "2028-03-28", "2028-03-28"),
+    ("30 Cheshvan,,,,", "2028-11-19", "2028-11-19"),
   )
   questions =
     open_questions(example_office(with_dates(cells)), Backlog { since: day(since) }, day(since))
   expect questions.first_where(question => question.deceased == "golda")?.earliest == day(earliest)
+}
+
+test "the day of a recent death isn't given as its first yahrzeit" {
+  office = example_office(with_dates(",2027-01-04,unknown,,"))
+  questions = open_questions(office, Backlog { since: day("2027-01-01") }, today)
+  expect questions.map(question => "{question.deceased}") == ["samuel", "golda"]
+  expect questions[1].earliest == day("2028-01-24")
+}
+
+test "a date that hasn't come yet is as pressing as if its year were mistyped" {
+  expect asked(with_dates("6 Shevat 5787,,,,"))[0].earliest == day("2027-01-14")
 }
