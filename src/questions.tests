@@ -1,3 +1,5 @@
+import ./customs { LeapAdar, Missing30th, MissingAdar30th }
+import ./hebrew { HebrewDate, MonthDay }
 import ./samples { day, example_office }
 
 const today = day("2027-01-08")
@@ -83,4 +85,33 @@ test "the day of a recent death isn't given as its first yahrzeit" {
 
 test "a date that hasn't come yet is as pressing as if its year were mistyped" {
   expect asked(with_dates("6 Shevat 5787,,,,"))[0].earliest == day("2027-01-14")
+}
+
+type DaysAgo = Int where 0 <= it <= 800
+
+test "a question's day is the first on which its date, once confirmed, would be kept by any custom" (
+  date: MonthDay,
+  ago: DaysAgo,
+) {
+  years = example_office().calendar
+  since = today - Day(ago)
+  for year in years.years {
+    if year.number < 5784 or not year.has(date) or year.day_of(date) > today { continue }
+    died = HebrewDate { month_day: date, year: year.number }
+    var kept = List<Day>()
+    for leap_adar in LeapAdar.all {
+      for missing_30th in Missing30th.all {
+        for missing_adar_30th in MissingAdar30th.all {
+          custom = Custom { leap_adar, missing_30th, missing_adar_30th }
+          scheduled = schedule.schedule_of(Evidence { ruling: died }, custom, years, today)
+          kept += scheduled.observances.map(observance => observance.day)
+        }
+      }
+    }
+
+    office = example_office(with_dates("{died},,,Unsure,"))
+    questions = open_questions(office, Backlog { since }, today)
+    expect questions.first_where(question => question.deceased == "golda")?.earliest
+      == kept.filter(observed => observed >= since).min()
+  }
 }
