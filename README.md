@@ -18,7 +18,7 @@ In real use, leave out `--today`, and run it at least once a week. A run writes 
 |-|-|
 | letters-0001.txt | Print it and mail it, once. Each household's letter starts a new page. You can then move or delete the file. |
 | sabbath-2027-01-09.txt | Read it on that Sabbath. Each run in the week before brings it up to date, so print it after the last. |
-| rabbi.txt | Give it to the rabbi. It has every open question, the most pressing first. |
+| rabbi.txt | Give it to the rabbi. It has every open question, the most pressing first. Those with no Hebrew date to go by come last, however near they may be. |
 
 The program's memory is record.json, in the office's folder. Back it up, and don't edit it. The exit code is 1 if a command is refused or fails, and 2 for a mistake on the command line. If a run fails or is interrupted, run it again before you print anything. That run names any letters that are left over, and warns that you may have mailed them already.
 

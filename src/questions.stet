@@ -29,7 +29,7 @@ pub fn open_questions(office: Office, backlog: Backlog, today: Day) -> List<Ques
     found = first_doubt(evidence, customs, office.calendar, today)
     prove (found is not none) == is_with_rabbi(office, id, today)
     doubt = found else continue
-    earliest = earliest_day(evidence, office.calendar, backlog.since_for(id))
+    earliest = earliest_day(evidence, office.calendar, backlog.since_for(id), today)
     questions.push(Question { deceased: id, doubt, earliest })
   }
 
@@ -59,17 +59,23 @@ pub spec fn is_with_rabbi(office: Office, id: DeceasedId, today: Day) -> Bool {
   }
 }
 
-const earliest_custom = Custom {
-  leap_adar: :both,
-  missing_30th: :day_29,
-  missing_adar_30th: :shevat_30,
-}
+// Between them, these give every date that any custom could.
+const possible_customs = [
+  Custom { leap_adar: :both, missing_30th: :day_29, missing_adar_30th: :shevat_30 },
+  Custom { leap_adar: :both, missing_30th: :next_month, missing_adar_30th: :adar_29 },
+  Custom { leap_adar: :both, missing_30th: :next_month, missing_adar_30th: :nisan_1 },
+]
 
-fn earliest_day(evidence: Evidence, calendar: Calendar, since: Day) -> Day? {
+fn earliest_day(evidence: Evidence, calendar: Calendar, since: Day, today: Day) -> Day? {
   var days = List<Day>()
   for candidate in evidence.candidates(calendar) {
+    // A year that couldn't be confirmed may be mistyped, so it rules nothing out.
+    confirmed = Evidence { ..evidence, ruling: candidate }.finding(calendar, today)
+    year_of_death = if confirmed is :settled(died) { died.year } else { none }
     for year in calendar.years {
-      days += earliest_custom.dates_in(year, candidate.month_day, none)
+      if year_of_death is some(number) and year.number <= number { continue }
+      days += possible_customs
+        .flat_map(custom => custom.dates_in(year, candidate.month_day, none))
         .map(date => year.day_of(date))
     }
   }
