@@ -52,6 +52,20 @@ test "a yahrzeit that's corrected into the past is still read" {
     == ["miriam 2026-12-20"]
 }
 
+test "a yahrzeit that the rabbi corrects into the past is still told and read" {
+  var record = started()
+  _ = record.run_on("2027-01-11", [("after,,", "after,Ruth isn't sure,")])
+  outcome = record.run_on("2027-01-13", [("after,,", "after,Ruth isn't sure,25 Tevet 5779")])
+  expect notices_in(outcome.mailing) == ["cohen miriam 2027-01-04"]
+  expect names_in(outcome.reading) == ["miriam 2027-01-04"]
+}
+
+test "a listed name that's corrected into the past is read, though it has no mourners" {
+  var record = started()
+  expect names_in(record.run_on("2027-01-08", [("6 Shevat", "20 Tevet")]).reading)
+    == ["golda 2026-12-30", "abraham 2027-01-12"]
+}
+
 test "a missed name that's pulled from the list by a doubt comes back with the answer" {
   var record = started()
   doubted = [("after,,", "after,Ruth isn't sure,")]
