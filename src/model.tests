@@ -142,6 +142,7 @@ fn Files.days_read(self, person: Person) -> List<Day> {
 }
 
 data Told { day: Day, name: Text, address: Text }
+data SetAside { on: Day, family: Family, person: Person, day: Day }
 data Named { sabbath: Day, person: Person, day: Day }
 
 pub type Model {
@@ -151,6 +152,7 @@ pub type Model {
   letters_since: [Day; 2],
   lists_since: [Day; 2],
   told: Map<(Family, Person), List<Told>> = Map(),
+  set_aside: List<SetAside> = [],  // Notices that were withdrawn to wait for the rabbi.
   named: List<Named> = [],
 }
 
@@ -161,6 +163,7 @@ pub fn Model.new(today: Day) -> Model {
 // Has a line for each notice, withdrawal, name on the list and question, in sorted order.
 pub fn Model.run(edit self, files: Files, today: Day) -> List<Text> {
   sabbath = week_of(today) + 7
+  unread = @named.filter(named => named.sabbath > today)
   @named.retain(named => named.sabbath <= today)
   var lines = List<Text>()
   for index, person in Person.all {
@@ -168,6 +171,21 @@ pub fn Model.run(edit self, files: Files, today: Day) -> List<Text> {
     if not @was_with_rabbi[index] {
       @letters_since[index] = @last_run
       if @sabbath != sabbath { @lists_since[index] = @last_run }
+    }
+
+    // A day that was announced or listed is followed to where it has moved, even into the past.
+    since = @letters_since[index]
+    for notice in @set_aside.filter(notice => notice.person == person and notice.on >= since) {
+      if files.families().has(notice.family)
+          and day_meant(notice.day, files.days_kept(notice.family, person)) is some(day) {
+        @letters_since[index] = min(@letters_since[index], day)
+      }
+    }
+
+    for named in unread.filter(named => named.person == person) {
+      if day_meant(named.day, files.days_read(person)) is some(day) {
+        @lists_since[index] = min(@lists_since[index], day)
+      }
     }
 
     for family in files.families() { lines += @write_to(family, person, files, today) }
@@ -188,14 +206,14 @@ fn Model.write_to(
   files: Files,
   today: Day,
 ) -> List<Text> {
-  right = files.days_kept(family, person)
-    .map(day => Told { day, name: files.name(person), address: files.address(family) })
+  days = files.days_kept(family, person)
+  right = days.map(day => Told { day, name: files.name(person), address: files.address(family) })
   edit told = @told.get_or_insert((family, person), [])
 
   // A wrong notice that's still ahead is corrected at once, wherever its date has gone.
   var withdrawn = told.filter(notice => notice.day >= today and not right.has(notice))
   told.retain(notice => not withdrawn.has(notice))
-  corrected_days = withdrawn.filter_map(notice => day_meant(notice, right))
+  corrected_days = withdrawn.filter_map(notice => day_meant(notice.day, days))
   sent = right.filter(notice => {
     is_due = notice.day >= @letters_since[Int(person)]
       and Int(notice.day - 1 - today) <= files.notice_days()
@@ -203,8 +221,12 @@ fn Model.write_to(
   })
 
   // One that has passed is corrected only along with a notice of the right date.
-  withdrawn += told.filter(earlier => sent.any(notice => day_meant(earlier, right) == notice.day))
+  withdrawn += told.filter(earlier => sent.any(notice => day_meant(earlier.day, days) == notice.day))
   told = told.filter(notice => not withdrawn.has(notice)) + sent
+  if files.is_with_rabbi(person) and files.mourns(family, person) {
+    @set_aside += withdrawn.map(notice => SetAside { on: today, family, person, day: notice.day })
+  }
+
   for notice in sent {
     @lists_since[Int(person)] = min(@lists_since[Int(person)], notice.day)
   }
@@ -213,10 +235,10 @@ fn Model.write_to(
     + sent.map(notice => "tell {family} {person} {notice.day} {notice.name} {notice.address}")
 }
 
-fn day_meant(notice: Told, right: [Told]) -> Day? {
+fn day_meant(wrong: Day, right: [Day]) -> Day? {
   for distance in 0..=385 / 2 {
-    for day in [notice.day - Day(distance), notice.day + Day(distance)] {
-      if right.any(other => other.day == day) { return day }
+    for day in [wrong - Day(distance), wrong + Day(distance)] {
+      if right.has(day) { return day }
     }
   }
 

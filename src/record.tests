@@ -154,6 +154,33 @@ test "whenever the office runs it, and whenever the rabbi rules, each yahrzeit i
   expect record.readings.flat_map(names_in).sorted() == expected.map(row => Text(row.0)).sorted()
 }
 
+type Route = direct | by_rabbi | without_mourners
+type Move = Int where -170 <= it <= 170
+
+test "wherever an announced or listed yahrzeit is moved, and by whom, it's kept that year" (
+  move: Move,
+) {
+  route = each(Route.all)
+  id = if route is :without_mourners { "golda" } else { "abraham" }
+  right = day("2027-01-12") + Day(move)
+  date = example_office().calendar.date_of(right) else panic("the table has that day")
+  cells = if route is :without_mourners { "6 Shevat,,,," } else { "4 Shevat 5755,,,," }
+  answer = if route is :by_rabbi { ",,,Unsure,{date.month_day}" } else { "{date.month_day},,,," }
+  rule: (Str, Str) = ("by_first_year", "day_29")
+
+  var record = started()
+  if route is :by_rabbi {
+    _ = record.run_on("2027-01-08", [rule, (cells, ",,,Unsure,")])
+  }
+
+  for today in ["2027-01-08", "2027-07-01"] { _ = record.run_on(today, [rule, (cells, answer)]) }
+
+  expect record.readings.flat_map(names_in).count(name => name == "{id} {right}") == 1
+  if route is not :without_mourners {
+    expect record.mailings.flat_map(notices_in).has("levy {id} {right}")
+  }
+}
+
 // In the model's words.
 fn Outcome.lines(self) -> List<Text> {
   var lines = @questions.map(question => "ask {question.deceased}")
