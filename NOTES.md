@@ -17,7 +17,8 @@ None.
 ## Other rules
 - A letter counts as sent once a run has made it.
 - The first run starts from its own day. A later one also covers the days since the run before, and apologizes for a notice that's late. A yahrzeit that had passed before then, when it was first entered, waits for its next year.
-- A date that has been with the rabbi is caught up from when it went there, in the letters and in the reading.
+- A date that has been with the rabbi is caught up from when it went there, in the letters and in the reading. If a notice was withdrawn to wait for him, his answer is told and read even if its day is earlier than that.
+- A yahrzeit that's corrected into the past is still read, if it had been announced or was on the coming list.
 - A date is uncertain if the office doubts it, it's missing, its sunset is unknown, its two forms disagree, its year had no such day, it's in the future, it's a plain Adar with no year, or it's only a civil date from before months.csv. So is one whose custom goes by a first year that months.csv doesn't have.
 - A Hebrew date from before months.csv is trusted, once its year fits its Adar. A civil date beside it is compared only to within a few days, by the mean length of a month.
 - A ruling with no year takes the year of months.csv that puts it within two months of each date on record. If that year had no such date, as with a plain Adar in a leap year, it goes back to the rabbi.

@@ -64,7 +64,7 @@ The proofs begin once the office's files and record.json have been read, and end
 **Proved of the letters**
 
 - A household is told of an observance a second time only if the first notice has been withdrawn, and a notice that's right is never withdrawn. A run makes at most one letter for each household.
-- After a run, each household knows of every observance from the run before to the end of the notice period. A date that has been with the rabbi is caught up from when it went there. It's told of no other, except to correct a notice within half a year of it.
+- After a run, each household knows of every observance from the run before to the end of the notice period. A date that has been with the rabbi is caught up from when it went there. It's told of no other, except to correct a notice within half a year of it, or to catch up from the rabbi's answer to a notice that was withdrawn for him. That such an answer is told, even if it's for an earlier day, is only tested.
 - A wrong notice is withdrawn up to the day that it named. The household is then left knowing a right date, if there's one within half a year.
 - A letter's lines name the evening before each observance that it announces or withdraws. Spelling out the date is only tested.
 - On any day of months.csv, the advice that's chosen never has the candle lit during the Sabbath or Yom Kippur, or from a new flame during a holiday. The list of holidays, which of the permitted times is advised, and putting the advice in the letter are only tested.
@@ -73,7 +73,7 @@ The proofs begin once the office's files and record.json have been read, and end
 
 - After a run, each yahrzeit from the run before, or from when its date went to the rabbi, to the end of the coming Sabbath's week has had its name listed for that week. Making a list afresh loses no yahrzeit that's still observed.
 - A list has no name early, or for a day that nobody keeps, or for a week for which an earlier list had it.
-- Only tested: that a name is printed once under each heading, that a yahrzeit which is corrected into the past is read, and that a missed name which a doubt takes off the list comes back.
+- Only tested: that a name is printed once under each heading, that an announced or listed yahrzeit which is corrected into the past is read, and that a missed name which a doubt takes off the list comes back.
 
 **Proved of the dates**
 

@@ -22,7 +22,7 @@ pub fn Backlog.after_run(self, today: Day, held: [DeceasedId]) -> Backlog {
   Backlog { since: today, waiting: Map.of(held, id => (id, @since_for(id))) }
 }
 
-pub fn Backlog.reach_back(edit self, id: DeceasedId, day: Day) {
+fn Backlog.reach_back(edit self, id: DeceasedId, day: Day) {
   claim @since == old @since
   claim every other: DeceasedId {
     @since_for(other)
@@ -30,6 +30,16 @@ pub fn Backlog.reach_back(edit self, id: DeceasedId, day: Day) {
   }
 
   if day < @since_for(id) { @waiting[id] = day }
+}
+
+pub fn Backlog.reach_back_to_each(edit self, days: [(DeceasedId, Day)]) {
+  claim @since == old @since
+  claim every id: DeceasedId { @since_for(id) <= (old self).since_for(id) }
+  claim every id: DeceasedId {
+    @since_for(id) == (old self).since_for(id) or days.has((id, @since_for(id)))
+  }
+
+  for (id, day) in days { @reach_back(id, day) }
 }
 
 pub fn Backlog.earliest(self) -> Day {

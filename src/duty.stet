@@ -1,9 +1,9 @@
 // What a run owes one household about one person, in the words of NOTES.md. Only claims use this.
 import ./backlog { Backlog }
 import ./civil { Day }
-import ./notices { News, Notice, held_after, is_within_half_a_year }
+import ./notices { News, Notice, held_after }
 import ./office { DeceasedId, Household, Office }
-import ./schedule { Observance }
+import ./schedule { Observance, is_within_half_a_year }
 
 pub spec data Duty {
   observances: List<Observance>,

@@ -18,6 +18,14 @@ pub fn Mailing.pages(self) -> List<Text> {
 // A form feed starts each letter on a new page.
 pub fn Mailing.text(self) -> Text { @pages().join("\u{c}") }
 
+pub fn Mailing.announced_days(self) -> List<(DeceasedId, Day)> {
+  @letters
+    .flat_map(letter => letter.sections)
+    .flat_map(
+      section => section.news.notices.map(notice => (section.deceased, notice.observance.day))
+    )
+}
+
 pub fn prepare(office: Office, sent: [Mailing], backlog: Backlog, today: Day) -> Mailing {
   claim result.date == today
 
@@ -57,6 +65,45 @@ pub fn prepare(office: Office, sent: [Mailing], backlog: Backlog, today: Day) ->
   }
 
   Mailing { date: today, synagogue: office.synagogue.name, letters }
+}
+
+// The days that the rabbi has given in place of notices that were withdrawn to wait for him.
+pub fn answered_days(
+  office: Office,
+  sent: [Mailing],
+  backlog: Backlog,
+  today: Day,
+) -> List<(DeceasedId, Day)> {
+  claim every answer in result { awaits_answer(sent, answer.0, answer.1) }
+
+  var days = List<(DeceasedId, Day)>()
+  for mailing in sent {
+    for letter in mailing.letters {
+      household = office.households.get(letter.household) else continue
+      for section in letter.sections {
+        id = section.deceased
+        if not section.is_with_rabbi or mailing.date < backlog.since_for(id) { continue }
+        tie = household.remembers.get(id) else continue
+        custom = office.custom_for(household, tie)
+        scheduled =
+          schedule.schedule_of(office.deceased[id].evidence, custom, office.calendar, today)
+        days += section.news.withdrawn
+          .filter_map(notice => schedule.replacement(scheduled.observances, notice.observance))
+          .map(right => (id, right.day))
+      }
+    }
+  }
+
+  days
+}
+
+// Whether a notice within half a year of this day was withdrawn to wait for the rabbi.
+pub spec fn awaits_answer(sent: [Mailing], id: DeceasedId, day: Day) -> Bool {
+  any mailing in sent, letter in mailing.letters, section in letter.sections {
+    section.deceased == id and section.is_with_rabbi and any notice in section.news.withdrawn {
+      -385 <= 2 * (Int(notice.observance.day) - Int(day)) <= 385
+    }
+  }
 }
 
 fn sections_for(

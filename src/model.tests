@@ -221,7 +221,9 @@ fn Model.write_to(
   })
 
   // One that has passed is corrected only along with a notice of the right date.
-  withdrawn += told.filter(earlier => sent.any(notice => day_meant(earlier.day, days) == notice.day))
+  withdrawn += told.filter(
+    earlier => sent.any(notice => day_meant(earlier.day, days) == notice.day)
+  )
   told = told.filter(notice => not withdrawn.has(notice)) + sent
   if files.is_with_rabbi(person) and files.mourns(family, person) {
     @set_aside += withdrawn.map(notice => SetAside { on: today, family, person, day: notice.day })

@@ -134,30 +134,7 @@ fn Facts.is_superseded(self, notice: Notice, due: [Observance]) -> Bool {
   not @observances.has(notice.observance) and @replacement(notice) is some(right) and due.has(right)
 }
 
-// Half of the longest Hebrew year.
-const half_year = 192
-
-// The observance that a notice should have been about. This goes by distance and not by Hebrew
-// year, because a correction of one day can cross the new year.
+// The observance that a notice should have been about.
 pub fn Facts.replacement(self, notice: Notice) -> Observance? {
-  claim (result is not none)
-    == any observance in @observances { is_within_half_a_year(observance, notice.observance) }
-  claim if result is some(right) {
-    @observances.has(right) and every other in @observances {
-      distance(right, notice.observance) <= distance(other, notice.observance)
-    }
-  }
-
-  nearest = try @observances.min_by(observance => days_apart(observance, notice.observance))
-  if days_apart(nearest, notice.observance) <= half_year { nearest } else { none }
-}
-
-fn days_apart(a: Observance, b: Observance) -> Int { Int(a.day - b.day).abs() }
-
-spec fn distance(a: Observance, b: Observance) -> Int {
-  max(Int(a.day) - Int(b.day), Int(b.day) - Int(a.day))
-}
-
-pub spec fn is_within_half_a_year(a: Observance, b: Observance) -> Bool {
-  2 * distance(a, b) <= 385
+  schedule.replacement(@observances, notice.observance)
 }

@@ -40,6 +40,18 @@ pub fn prepare(office: Office, earlier: [Reading], backlog: Backlog, today: Day)
   Reading { sabbath, entries }
 }
 
+// The days on which the yahrzeits on a list fall now.
+pub fn Reading.current_days(self, office: Office, today: Day) -> List<(DeceasedId, Day)> {
+  remembered = office.customs_by_deceased()
+  @entries.filter_map(entry => {
+    person = try office.deceased.get(entry.deceased)
+    observances = remembered[entry.deceased].flat_map(
+      custom => schedule.schedule_of(person.evidence, custom, office.calendar, today).observances
+    )
+    (entry.deceased, (try schedule.replacement(observances, entry.observance)).day)
+  })
+}
+
 fn turns_in(readings: [Reading]) -> Set<(DeceasedId, Day)> {
   claim every turn: (DeceasedId, Day) {
     result.has(turn) == any reading in readings {

@@ -74,8 +74,14 @@ pub fn Record.run(edit self, office: Office, today: Day) -> Outcome {
   claim if succeeds {
     every to, household in office.households {
       every id: DeceasedId {
-        duty_of(office, household, id, held(old @mailings, to, id), old @backlog, today)
-          .is_done_by(news_in(result.mailing.letters, to, id))
+        duty_of(
+          office,
+          household,
+          id,
+          held(old @mailings, to, id),
+          (old self).letters_backlog(office, today),
+          today,
+        ).is_done_by(news_in(result.mailing.letters, to, id))
       }
     }
   }
@@ -107,7 +113,8 @@ pub fn Record.run(edit self, office: Office, today: Day) -> Outcome {
   claim if fails { identical(self, old self) }
 
   if @refusal(office, today) is some(refusal) { fail refusal }
-  letters = mailing.prepare(office, @mailings, @backlog, today)
+  backlog = @letters_backlog(office, today)
+  letters = mailing.prepare(office, @mailings, backlog, today)
   if not letters.letters.is_empty() { @mailings.push(letters) }
   prove every to: HouseholdId, id: DeceasedId {
     if is_told_once(heard(old @mailings, to, id)) { is_told_once(heard(@mailings, to, id)) }
@@ -118,7 +125,7 @@ pub fn Record.run(edit self, office: Office, today: Day) -> Outcome {
     if office.households.get(to) is some(household) {
       duty.stays_told_once(
         before,
-        duty_of(office, household, id, held(old @mailings, to, id), @backlog, today),
+        duty_of(office, household, id, held(old @mailings, to, id), backlog, today),
         said,
       )
     } else {
@@ -165,6 +172,19 @@ spec fn Record.is_covered(self, office: Office, today: Day) -> Bool {
     and Int(today.next_sabbath()) + 7 <= end
 }
 
+// The rabbi may rule for a day from before a date went to him.
+fn Record.letters_backlog(self, office: Office, today: Day) -> Backlog {
+  claim every id: DeceasedId { result.since_for(id) <= @backlog.since_for(id) }
+  claim every id: DeceasedId {
+    result.since_for(id) == @backlog.since_for(id)
+      or mailing.awaits_answer(@mailings, id, result.since_for(id))
+  }
+
+  var backlog = @backlog
+  backlog.reach_back_to_each(mailing.answered_days(office, @mailings, @backlog, today))
+  backlog
+}
+
 fn Record.has_coming_list(self, today: Day) -> Bool {
   @readings.last()?.sabbath == today.next_sabbath()
 }
@@ -180,18 +200,12 @@ fn Record.prepare_reading(edit self, office: Office, letters: Mailing, today: Da
 
   is_remade = @has_coming_list(today)
   @reading_backlog = @reading_backlog_on(today)
-  if is_remade { _ = @readings.pop() }
+  replaced = if is_remade { @readings.pop() } else { none }
 
   // A correction can move a yahrzeit back to a week whose list is done with.
-  spec carried = @reading_backlog
-  for section in letters.letters.flat_map(letter => letter.sections) {
-    invariant every id: DeceasedId { @reading_backlog.since_for(id) <= carried.since_for(id) }
-
-    for notice in section.news.notices {
-      invariant every id: DeceasedId { @reading_backlog.since_for(id) <= carried.since_for(id) }
-
-      @reading_backlog.reach_back(section.deceased, notice.observance.day)
-    }
+  @reading_backlog.reach_back_to_each(letters.announced_days())
+  if replaced is some(list) {
+    @reading_backlog.reach_back_to_each(list.current_days(office, today))
   }
 
   reading = readings.prepare(office, @readings, @reading_backlog, today)

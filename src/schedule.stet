@@ -110,6 +110,33 @@ fn add_dates(edit observances: List<Observance>, year: Year, dates: [MonthDay]) 
   }
 }
 
+// Half of the longest Hebrew year.
+const half_year = 192
+
+// The observance that was meant by one that has moved. This goes by distance and not by Hebrew
+// year, because a correction of one day can cross the new year.
+pub fn replacement(observances: [Observance], wrong: Observance) -> Observance? {
+  claim (result is not none)
+    == any observance in observances { is_within_half_a_year(observance, wrong) }
+  claim if result is some(right) {
+    observances.has(right)
+      and every other in observances { distance(right, wrong) <= distance(other, wrong) }
+  }
+
+  nearest = try observances.min_by(observance => days_apart(observance, wrong))
+  if days_apart(nearest, wrong) <= half_year { nearest } else { none }
+}
+
+fn days_apart(a: Observance, b: Observance) -> Int { Int(a.day - b.day).abs() }
+
+spec fn distance(a: Observance, b: Observance) -> Int {
+  max(Int(a.day) - Int(b.day), Int(b.day) - Int(a.day))
+}
+
+pub spec fn is_within_half_a_year(a: Observance, b: Observance) -> Bool {
+  2 * distance(a, b) <= 385
+}
+
 pub spec fn is_in_order(observances: [Observance]) -> Bool {
   every i in 0..observances.size {
     every j in 0..i { observances[j].day < observances[i].day }
