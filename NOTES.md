@@ -1,7 +1,11 @@
 # Notes
 
 ## Open questions
-None.
+- **Should every date that's corrected into the past be caught up?** It is if the family had a notice of the old date, or the name is still on the coming list. Otherwise it's treated like a new entry and waits for next year, so that year has no letter and no reading. To catch it up, the program would have to remember each name's next date, and each such correction would bring a late notice.
+- **Should a date of death in the future stay with the rabbi once it has come?** It now leaves his sheet on that day, unanswered, and is trusted from then on, though it must have been mistyped. The program could remember it and wait for a ruling or an edit.
+- **Should the office confirm that it has mailed a file or read a list?** After a run that didn't finish, the program can't know. It writes the same letters file again with a warning, and goes by the last list that it recorded, so a name may be read twice, or missed if that run had taken it off the list. A command to confirm would settle this, at the cost of a step each week.
+- **May the office clear out the outbox?** It may, but the newest letters file is all that shows a restored record.json to be out of date. Without it, the letters since that copy are made again. The program could keep a mark of its own in the outbox.
+- **What should a family hear if a date is corrected to a year that months.csv doesn't have?** It's now told that our records no longer show the observance, and gets the new date only once the year has been added and the notice is due. The run could be refused until then.
 
 ## Rules that must always hold
 1. My household is told of each observance once, and hears of it again only in a correction.

@@ -16,7 +16,7 @@ In real use, leave out `--today`, and run it at least once a week. A run writes 
 
 | File | What to do with it |
 |-|-|
-| letters-0001.txt | Print it and mail it, once. Each household's letter starts a new page. You can then move or delete the file. |
+| letters-0001.txt | Print it and mail it, once. Each household's letter starts a new page. You can then move or delete the file, but keep the newest, by which the program can tell an outdated record.json. |
 | sabbath-2027-01-09.txt | Read it on that Sabbath. Each run in the week before brings it up to date, so print it after the last. |
 | rabbi.txt | Give it to the rabbi. It has every open question, the most pressing first. Those with no Hebrew date to go by come last, however near they may be. |
 
