@@ -320,3 +320,93 @@ test "whatever stops a run, the names for its Sabbath reach a list" with scenari
     expect lists.contains("Abraham Cohen") and lists.contains("Golda Weiss")
   })
 }
+
+// deceased.csv, with these rows.
+fn record_deaths(rows: [Str]) {
+  header = "id,name,hebrew_date,civil_date,sunset,doubt,ruling"
+  write_file("shul/deceased.csv", "{header}\n{rows.join("\n")}\n")
+}
+
+// The letters, the Sabbath list and the rabbi's sheet.
+fn previewed(today: Str) -> List<Text> {
+  output_of("preview shul --today {today}")
+    .split_text("\n{"-".repeat(72)}\n\n")
+    .map(page => Text(page))
+}
+
+test "a date that hadn't come stays with the rabbi, and is caught up once it's mended"
+    with scenarios {
+  in_office(() => {
+    remember_only([("Aaron", ""), ("Boaz", "")])
+    record_deaths(["aaron,Aaron Katz,12 Shevat 5787,,,,", "boaz,Boaz Katz,,2027-01-18,before,,"])
+    for (today, sabbath) in [("2027-01-08", "2027-01-09"), ("2027-01-22", "2027-01-23")] {
+      expect output_of("run shul --today {today} --allow-future") == """
+        {today}: 0 new letters, 0 with a correction
+        outbox/sabbath-{sabbath}.txt: 0 yahrzeits
+        outbox/rabbi.txt: 2 questions
+
+        """
+    }
+
+    change("deceased.csv", "5787", "5778")
+    [letter, list, sheet] = previewed("2027-01-25") else panic("there's one letter")
+    expect letter == """
+      Beth El
+      Monday, January 25, 2027
+
+      Ann Katz
+      5 Elm Street
+
+      YAHRZEIT NOTICE
+
+      Dear Ann Katz,
+
+      The yahrzeit of Aaron Katz, father of Ann, began at sunset
+          on the evening of Tuesday, January 19, 2027
+      and ended at nightfall on Wednesday, January 20, 2027 (12 Shevat 5787).
+      We are sorry that this notice comes late.
+
+      May the memory of those you love be a blessing.
+
+      Beth El
+
+      """
+    expect list.ends_with(
+      "not yet read:\n\nAaron Katz  12 Shevat  evening of Tuesday, January 19, 2027\n"
+    )
+    expect sheet.ends_with("""
+      deceased.csv.
+
+      Boaz Katz (boaz)
+      The date of death was on record before it had come.
+        Civil date: Monday, January 18, 2027 (sunset: before)
+        Hebrew date: 10 Shevat 5787
+        Could begin: the evening of Sunday, January 17, 2027
+        Family: Ann Katz
+
+      """)
+  })
+}
+
+// The program used to record only that a date was waiting, and not why.
+test "a date that hadn't come at an earlier version's last run stays with the rabbi"
+    with scenarios {
+  in_office(() => {
+    remember_only([("Aaron", "12 Shevat 5787"), ("Boaz", "13 Shevat 5787")])
+    write_file(
+      "shul/record.json",
+      `
+        {"mailings":[],"filed_count":0,"readings":[{"sabbath":"2027-01-09","entries":[]}],
+        "backlog":{"since":"2027-01-08","waiting":{"aaron":"2027-01-08"}},
+        "reading_backlog":{"since":"2027-01-08","waiting":{}}}
+        `,
+    )
+
+    // Boaz has died since that run.
+    for today in ["2027-01-22", "2027-01-29"] {
+      expect output_of("run shul --today {today} --allow-future").ends_with(": 1 question\n")
+      expect contents("outbox/rabbi.txt")
+        .contains("(aaron)\nThe date of death was on record before")
+    }
+  })
+}
