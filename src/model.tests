@@ -21,6 +21,7 @@ pub table Death | day: Int | month: Str {
 
 pub type Edit =
   | redate(Person, Death)
+  | change_year(Person)
   | doubt(Person)
   | clear_doubt(Person)
   | rule(Person, Death)
@@ -34,8 +35,13 @@ pub type Edit =
 
 const months = samples.months_of(5786, 5794)
 
+// Both are common years. The later one begins in October 2027, so at first it's in the future.
+const long_ago = 5783
+const later_year = 5788
+
 pub type Files {
   deaths: [Death; 2] = [:shevat_25, :adar_7],
+  years: [Int; 2] = [long_ago; 2],
   rulings: [Death?; 2] = [none, none],
   is_doubted: [Bool; 2] = [false, false],
   is_renamed: [Bool; 2] = [false, false],
@@ -54,6 +60,8 @@ fn flip(edit flag: Bool) { flag = not flag }
 pub fn Files.apply(edit self, change: Edit) {
   match change {
     :redate(person, death) => @deaths[Int(person)] = death
+    :change_year(person) =>
+      @years[Int(person)] = if @years[Int(person)] == long_ago { later_year } else { long_ago }
     :doubt(person) => {
       @is_doubted[Int(person)] = true
       @rulings[Int(person)] = none
@@ -87,12 +95,17 @@ pub fn Files.text_of(self, file: Str) -> Text {
   lines.join("\n")
 }
 
-fn Death.text(self) -> Text { "{@day} {@month} 5783" }
+// The cells hebrew_date and ruling.
+fn Files.dates(self, person: Person) -> (Text, Text) {
+  death = @deaths[Int(person)]
+  ruling = @rulings[Int(person)].map(ruled => "{ruled.day} {ruled.month} {long_ago}") else ""
+  ("{death.day} {death.month} {@years[Int(person)]}", ruling)
+}
 
 fn Files.deceased_row(self, person: Person) -> Text {
   doubt = if @is_doubted[Int(person)] { "The plaque is worn" } else { "" }
-  ruling = @rulings[Int(person)].map(death => death.text()) else ""
-  "{person},{@name(person)},{@deaths[Int(person)].text()},,,{doubt},{ruling}"
+  (date, ruling) = @dates(person)
+  "{person},{@name(person)},{date},,,{doubt},{ruling}"
 }
 
 fn Files.mourner_rows(self, family: Family) -> List<Text> {
@@ -120,6 +133,18 @@ fn Files.is_with_rabbi(self, person: Person) -> Bool {
   @is_doubted[Int(person)] and @rulings[Int(person)] is none
 }
 
+fn Files.year_of_death(self, person: Person) -> Int {
+  if @rulings[Int(person)] is none { @years[Int(person)] } else { long_ago }
+}
+
+fn Files.is_yet_to_come(self, person: Person, today: Day) -> Bool {
+  death = @deaths[Int(person)]
+  first = months.lines().first_where(
+    line => line.starts_with("{@year_of_death(person)},{death.month},")
+  ) else return false
+  samples.day(first.split(',').list()[2]) + Day(death.day - 1) > today + 1
+}
+
 fn Files.days_by(self, custom: LeapAdar?, person: Person) -> List<Day> {
   if @is_with_rabbi(person) { return [] }
   death = @rulings[Int(person)] else @deaths[Int(person)]
@@ -128,7 +153,8 @@ fn Files.days_by(self, custom: LeapAdar?, person: Person) -> List<Day> {
   if death.month == "Adar" and custom is not some(:adar_1) { kept.push("Adar II") }
   months.lines().filter_map(line => {
     cells = line.split(',').list()
-    if kept.has(cells[1]) { samples.day(cells[2]) + Day(death.day - 1) } else { none }
+    if not kept.has(cells[1]) or (try cells[0].to_int()) <= @year_of_death(person) { return none }
+    samples.day(cells[2]) + Day(death.day - 1)
   })
 }
 
@@ -149,6 +175,7 @@ pub type Model {
   last_run: Day,
   sabbath: Day? = none,  // The one that the last run made a list for.
   was_with_rabbi: [Bool; 2] = [false, false],
+  premature: Map<Person, (Text, Text)> = Map(),  // The dates that a run found to be in the future.
   letters_since: [Day; 2],
   lists_since: [Day; 2],
   told: Map<(Family, Person), List<Told>> = Map(),
@@ -160,8 +187,23 @@ pub fn Model.new(today: Day) -> Model {
   Model { last_run: today, letters_since: [today; 2], lists_since: [today; 2] }
 }
 
+// A date that was in the future is as good as doubted, for as long as it stays as it was.
+fn Model.doubt_premature(edit self, take files: Files, today: Day) -> Files {
+  @premature.retain((person, dates) => dates == files.dates(person))
+  for person in Person.all {
+    if not files.is_with_rabbi(person) and files.is_yet_to_come(person, today) {
+      @premature[person] = files.dates(person)
+    }
+
+    if @premature.has(person) { files.is_doubted[Int(person)] = true }
+  }
+
+  files
+}
+
 // Has a line for each notice, withdrawal, name on the list and question, in sorted order.
-pub fn Model.run(edit self, files: Files, today: Day) -> List<Text> {
+pub fn Model.run(edit self, on_record: Files, today: Day) -> List<Text> {
+  files = @doubt_premature(on_record, today)
   sabbath = week_of(today) + 7
   unread = @named.filter(named => named.sabbath > today)
   @named.retain(named => named.sabbath <= today)

@@ -181,6 +181,72 @@ test "wherever an announced or listed yahrzeit is moved, and by whom, it's kept 
   }
 }
 
+type Form = hebrew | civil | both | ruling | ruling_with_no_year
+type Ahead = Int where 1 <= it <= 400
+
+// None of these answers the rabbi's question.
+type Meddling = nothing | doubt | other_sunset | new_name | row_removed
+
+// Miriam's row, for a death on this day.
+fn miriam_row(form: Form, died: Day, meddling: Meddling = :nothing) -> List<(Text, Text)> {
+  date = example_office().calendar.date_of(died) else panic("the table has that day")
+  (hebrew_date, civil_date, ruling): (Text, Text, Text) = match form {
+    :hebrew => ("{date}", "", "")
+    :civil => ("", "{died}", "")
+    :both => ("{date}", "{died}", "")
+    :ruling => ("", "", "{date}")
+    :ruling_with_no_year => ("", "{died}", "{date.month_day}")
+  }
+
+  name = if meddling is :new_name { "Miryam Adler" } else { "Miriam Adler" }
+  sunset = if meddling is :other_sunset { "unknown" } else { "before" }
+  doubt = if meddling is :doubt { "Unsure" } else { "" }
+  row = "miriam,{name},{hebrew_date},{civil_date},{sunset},{doubt},{ruling}"
+  as_it_was = "miriam,Miriam Adler,,2019-01-17,after,,"
+  if meddling is :row_removed { return [(as_it_was, ""), ("cohen,miriam,mother,Ruth", "")] }
+  [(as_it_was, row)]
+}
+
+// Runs the program, and returns Miriam's entry on the rabbi's sheet.
+fn Record.ask_about_miriam(edit self, today: Day, row: [(Text, Text)]) -> Text? {
+  current = example_office(row.map(((before, after)) => (before[..], after[..])))
+  asked = @run(current, today).questions.filter(question => question.deceased == "miriam")
+  self = json.decode_saved<Record>(json.encode(self))
+  Text(try questions.sheet(asked, current, today).cut_text("(miriam)\n").1)
+}
+
+test "a date that hadn't come stays with the rabbi until it's changed, whatever else happens" (
+  form: Form,
+  ahead: Ahead,
+  visits: [(Gap, Meddling); 4],
+) {
+  // A Hebrew day begins on the evening before, and so it has come a day sooner.
+  first_run = day("2027-01-08")
+  died = first_run + Day(ahead + Int(form is not :civil | :both))
+  var record = Record(first_run)
+  first = record.ask_about_miriam(first_run, miriam_row(form, died)) else ""
+  expect first.starts_with("The date of death on record hasn't come yet.\n")
+
+  for (gap, meddling) in visits {
+    entry = record.ask_about_miriam(record.last_run() + Day(gap), miriam_row(form, died, meddling))
+    expect (entry is none) == (meddling is :row_removed)
+  }
+
+  later = max(record.last_run(), died + 400)
+  entry = record.ask_about_miriam(later, miriam_row(form, died)) else ""
+  expect entry.starts_with("The date of death was on record before it had come.\n")
+  if visits.all(visit => visit.1 is not :row_removed) {
+    expect entry.lines()[1..] == first.lines()[1..]
+  }
+
+  expect not record.mailings.flat_map(notices_in).any(notice => notice.contains("miriam"))
+  expect not record.readings.flat_map(names_in).any(name => name.contains("miriam"))
+
+  // Another date is judged afresh, even if it too was in the future at the first run.
+  expect record.ask_about_miriam(later, miriam_row(form, died + 1)) is none
+  expect record.ask_about_miriam(later, miriam_row(form, died)) is none
+}
+
 // In the model's words.
 fn Outcome.lines(self) -> List<Text> {
   var lines = @questions.map(question => "ask {question.deceased}")
