@@ -2,7 +2,6 @@
 
 ## Open questions
 - **Should every date that's corrected into the past be caught up?** It is if the family had a notice of the old date, or the name is still on the coming list. Otherwise it's treated like a new entry and waits for next year, so that year has no letter and no reading. To catch it up, the program would have to remember each name's next date, and each such correction would bring a late notice.
-- **Should a date of death in the future stay with the rabbi once it has come?** It now leaves his sheet on that day, unanswered, and is trusted from then on, though it must have been mistyped. The program could remember it and wait for a ruling or an edit.
 - **Should the office confirm that it has mailed a file or read a list?** After a run that didn't finish, the program can't know. It writes the same letters file again with a warning, and goes by the last list that it recorded, so a name may be read twice, or missed if that run had taken it off the list. A command to confirm would settle this, at the cost of a step each week.
 - **May the office clear out the outbox?** It may, but the newest letters file is all that shows a restored record.json to be out of date. Without it, the letters since that copy are made again. The program could keep a mark of its own in the outbox.
 - **What should a family hear if a date is corrected to a year that months.csv doesn't have?** It's now told that our records no longer show the observance, and gets the new date only once the year has been added and the notice is due. The run could be refused until then.
@@ -17,6 +16,7 @@
 7. A crash, or two people running the program at once, neither loses a letter nor makes a second one.
 8. No letter advises lighting a candle during the Sabbath or Yom Kippur, or striking a new flame during a holiday.
 9. A change of advice alone sends nobody a correction or a second notice, and changes no date.
+10. A date of death that a run found to be in the future never becomes trusted just because time has passed.
 
 ## Other rules
 - A letter counts as sent once a run has made it.
@@ -24,6 +24,8 @@
 - A date that has been with the rabbi is caught up from when it went there, in the letters and in the reading. If a notice was withdrawn to wait for him, his answer is told and read even if its day is earlier than that.
 - A yahrzeit that's corrected into the past is still read, if it had been announced or was on the coming list.
 - A date is uncertain if the office doubts it, it's missing, its sunset is unknown, its two forms disagree, its year had no such day, it's in the future, it's a plain Adar with no year, or it's only a civil date from before months.csv. So is one whose custom goes by a first year that months.csv doesn't have.
+- A date that went to the rabbi for being in the future stays with him until its `hebrew_date`, `civil_date` or `ruling` is changed, and is then judged afresh. Taking its row out and putting it back isn't a change. Once its day has come, his sheet says that it was on record before it had come, unless the office has a note in `doubt` or its year turns out to have no such day.
+- An earlier version's record.json doesn't say why a date is with the rabbi. One that was with him, and is later than that version's last run, counts as found to be in the future.
 - A Hebrew date from before months.csv is trusted, once its year fits its Adar. A civil date beside it is compared only to within a few days, by the mean length of a month.
 - A ruling with no year takes the year of months.csv that puts it within two months of each date on record. If that year had no such date, as with a plain Adar in a leap year, it goes back to the rabbi.
 - The customs in README.md are the only ones. A first yahrzeit isn't counted from the burial, and none is kept by the civil calendar.

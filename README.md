@@ -80,7 +80,8 @@ The proofs begin once the office's files and record.json have been read, and end
 - Each year of months.csv after the death has just the dates that the table of rules above gives, on the days that months.csv has for them. Which years are leap years is only tested.
 - A relative's custom comes before the household's, and that before the rabbi's. Once a family's custom covers a date, the default has no effect on it.
 - A death after sunset belongs to the next day. A date that the office doubts, a lone civil date with an unknown sunset, and two dates that months.csv shows to disagree are settled only by a ruling. Comparing two dates from before months.csv is only tested.
-- A ruling with a year is accepted just if there has been such a date, as far as months.csv can tell. Unless the office doubts it, so is a lone Hebrew date, other than a plain Adar with no year. So is a past civil date in months.csv, either alone with a known sunset, or with a full Hebrew date that agrees. A ruling's day and month are never changed. Finding the year for one that has none is only tested.
+- Apart from the dates in the next point, a ruling with a year is accepted just if there has been such a date, as far as months.csv can tell. Unless the office doubts it, so is a lone Hebrew date, other than a plain Adar with no year. So is a past civil date in months.csv, either alone with a known sunset, or with a full Hebrew date that agrees. A ruling's day and month are never changed. Finding the year for one that has none is only tested.
+- A date that a run finds to be in the future is uncertain at every later run, until its `hebrew_date`, `civil_date` or `ruling` is changed. It's then judged afresh, and no other date is held in this way. Working out which dates an earlier version found to be in the future is only tested.
 - No observance is scheduled for an uncertain date, and just those dates become questions for the rabbi. Printing the questions, their reasons and their order are only tested.
 
 **Proved of the files**

@@ -11,6 +11,7 @@ pub data Evidence {
   sunset: Sunset = :unknown,
   doubt: Text? = none,         // Why the office doesn't trust these dates.
   ruling: HebrewDate? = none,  // The rabbi's answer, which overrides the rest.
+  is_premature: Bool = false,  // A run has found these very dates to be in the future.
 }
 
 // Why a date goes to the rabbi.
@@ -22,6 +23,7 @@ pub type Doubt =
   | outside_table
   | no_such_date
   | in_the_future
+  | recorded_too_soon
   | which_adar
   | first_year_unknown
 
@@ -42,6 +44,9 @@ pub fn Evidence.finding(self, calendar: Calendar, today: Day) -> Finding {
     @doubt is none
       and (@hebrew_date is not none or (@civil_date is not none and @sunset is not :unknown))
   }
+
+  // A date that was once in the future isn't trusted on any day.
+  claim if @is_premature { result is :uncertain(_) }
 
   // A death after sunset belongs to the next day, and one before sunset to its own.
   claim if result is :settled(date) and @ruling is none and @civil_date is some(day) {
@@ -72,7 +77,7 @@ pub fn Evidence.finding(self, calendar: Calendar, today: Day) -> Finding {
   }
 
   // A ruling, or a lone Hebrew date, is accepted just when someone could have died on it.
-  claim if @ruling is some(date) {
+  claim if @ruling is some(date) and not @is_premature {
     (result is :settled(_)) == has_come(@with_year(date, calendar), calendar, today)
   }
 
@@ -82,6 +87,16 @@ pub fn Evidence.finding(self, calendar: Calendar, today: Day) -> Finding {
         and (date.year is not none or date.month_day.month is not :adar))
   }
 
+  found = @at_face_value(calendar, today)
+  if not @is_premature
+      or found is :uncertain(:in_the_future | :no_such_date | :raised_by_office(_)) {
+    return found
+  }
+
+  :uncertain(:recorded_too_soon)
+}
+
+fn Evidence.at_face_value(self, calendar: Calendar, today: Day) -> Finding {
   if @ruling is some(ruled) {
     return if_possible(@with_year(ruled, calendar), calendar, today)
   }
@@ -94,7 +109,9 @@ pub fn Evidence.finding(self, calendar: Calendar, today: Day) -> Finding {
   if @sunset is :unknown { :uncertain(:sunset_unknown) } else { :settled(converted[0]) }
 }
 
-spec fn Evidence.is_undisputed(self) -> Bool { @doubt is none and @ruling is none }
+spec fn Evidence.is_undisputed(self) -> Bool {
+  @doubt is none and @ruling is none and not @is_premature
+}
 
 spec fn Evidence.agrees_with(self, date: HebrewDate, calendar: Calendar) -> Bool {
   day = @civil_date else return true

@@ -123,3 +123,16 @@ test "a ruling with no year takes the one on record, unless the record is far fr
   expect Evidence { ..evidence(hebrew_text, civil_text), ruling: hebrew_date(ruling) }.found()
     == finding
 }
+
+test "a date that was once in the future keeps a reason that the rabbi can act on" {
+  (hebrew_text, civil_text, note, doubt): (Str, Str, Text?, Doubt) = each(
+    ("1 Tevet 5787", "", none, :recorded_too_soon),
+    ("", "2027-01-08", none, :recorded_too_soon),
+    ("3 Av", "2027-01-08", none, :recorded_too_soon),
+    ("", "2027-01-09", none, :in_the_future),
+    ("30 Cheshvan 5789", "", none, :no_such_date),
+    ("1 Tevet 5787", "", "Unsure", :raised_by_office("Unsure")),
+  )
+  expect Evidence { ..evidence(hebrew_text, civil_text), doubt: note, is_premature: true }.found()
+    == :uncertain(doubt)
+}

@@ -60,8 +60,11 @@ fn flip(edit flag: Bool) { flag = not flag }
 pub fn Files.apply(edit self, change: Edit) {
   match change {
     :redate(person, death) => @deaths[Int(person)] = death
-    :change_year(person) =>
-      @years[Int(person)] = if @years[Int(person)] == long_ago { later_year } else { long_ago }
+    :change_year(person) => @years[Int(person)] = if @years[Int(person)] == long_ago {
+      later_year
+    } else {
+      long_ago
+    }
     :doubt(person) => {
       @is_doubted[Int(person)] = true
       @rulings[Int(person)] = none
@@ -139,9 +142,9 @@ fn Files.year_of_death(self, person: Person) -> Int {
 
 fn Files.is_yet_to_come(self, person: Person, today: Day) -> Bool {
   death = @deaths[Int(person)]
-  first = months.lines().first_where(
-    line => line.starts_with("{@year_of_death(person)},{death.month},")
-  ) else return false
+  first = months.lines()
+      .first_where(line => line.starts_with("{@year_of_death(person)},{death.month},"))
+    else return false
   samples.day(first.split(',').list()[2]) + Day(death.day - 1) > today + 1
 }
 

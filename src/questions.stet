@@ -125,6 +125,7 @@ fn explanation(doubt: Doubt) -> Text {
     :outside_table => "Only a civil date is recorded, and months.csv doesn't reach back to it."
     :no_such_date => "That Hebrew year had no such date."
     :in_the_future => "The date of death on record hasn't come yet."
+    :recorded_too_soon => "The date of death was on record before it had come."
     :which_adar => "With no year on record, this could be Adar, Adar I or Adar II."
     :first_year_unknown => "The custom goes by the year after the death, which isn't known or isn't in months.csv. Supply that year, or record another custom in customs.csv."
   }

@@ -2,9 +2,11 @@
 import json { Json }
 import ./backlog { Backlog }
 import ./civil { Day }
+import ./deaths { Evidence }
 import ./duty { duty_of, is_told_once }
 import ./mailing { Mailing }
 import ./office { DeceasedId, HouseholdId, Office }
+import ./premature { Premature }
 import ./questions { Question, is_with_rabbi }
 import ./readings { Reading, is_observed, is_read }
 import ./schedule { Observance }
@@ -17,6 +19,7 @@ pub type Record {
   backlog: Backlog,
   // Each run makes the coming Sabbath's list afresh, so this one moves on only with the week.
   reading_backlog: Backlog,
+  premature: Premature? = none,  // This is none if an earlier version made the last run.
 } where filed_count <= mailings.size
   // The lists look at least as far back as the letters do.
   claim @reading_backlog.since <= @backlog.since
@@ -36,7 +39,11 @@ pub fn Record.new(today: Day) -> Record {
   claim is_each_told_once(result.mailings)
   claim every id: DeceasedId { result.backlog.since_for(id) == today }
 
-  Record { backlog: Backlog { since: today }, reading_backlog: Backlog { since: today } }
+  Record {
+    backlog: Backlog { since: today },
+    reading_backlog: Backlog { since: today },
+    premature: Map(),
+  }
 }
 
 pub fn Record.last_run(self) -> Day { @backlog.since }
@@ -58,7 +65,33 @@ pub Refusal is Shown {
   }
 }
 
-pub fn Record.run(edit self, office: Office, today: Day) -> Outcome {
+pub fn Record.run(edit self, on_record: Office, today: Day) -> Outcome {
+  spec judged = premature.marked(on_record, (old self).premature_on(on_record, today))
+
+  // A date that's found to be in the future is distrusted for as long as it stays as it was, and no
+  // other is. After an earlier version's run, which dates those were has to be worked out.
+  claim if succeeds {
+    every id, person in on_record.deceased {
+      was_found = (old self).distrusts(id, person.evidence)
+        or person.evidence.finding(on_record.calendar, today) is :uncertain(:in_the_future)
+      @distrusts(id, person.evidence) == was_found or (old @premature is none and not was_found)
+    }
+  }
+
+  claim every id: DeceasedId, evidence: Evidence {
+    if (old self).distrusts(id, evidence) and not on_record.deceased.has(id) {
+      @distrusts(id, evidence)
+    }
+  }
+
+  // The claims below go by `judged`, where just those dates are marked, and so are uncertain.
+  claim if succeeds {
+    every id, person in on_record.deceased {
+      judged.deceased[id].evidence
+        == Evidence { ..person.evidence, is_premature: @distrusts(id, person.evidence) }
+    }
+  }
+
   // Every letter is remembered, and none is forgotten.
   claim if succeeds {
     @mailings
@@ -72,14 +105,14 @@ pub fn Record.run(edit self, office: Office, today: Day) -> Outcome {
   // Each household hears what it's owed, given all earlier mailings and the days not yet dealt
   // with.
   claim if succeeds {
-    every to, household in office.households {
+    every to, household in on_record.households {
       every id: DeceasedId {
         duty_of(
-          office,
+          judged,
           household,
           id,
           held(old @mailings, to, id),
-          (old self).letters_backlog(office, today),
+          (old self).letters_backlog(judged, today),
           today,
         ).is_done_by(news_in(result.mailing.letters, to, id))
       }
@@ -91,13 +124,13 @@ pub fn Record.run(edit self, office: Office, today: Day) -> Outcome {
 
   // Each yahrzeit since the last run, or since its date went to the rabbi, is on a list, up to the
   // end of the coming Sabbath's week.
-  claim if succeeds { @has_read_all(office, old @backlog, today) }
-  claim if succeeds { @adds_list(old self, result.reading, office, today) }
+  claim if succeeds { @has_read_all(judged, old @backlog, today) }
+  claim if succeeds { @adds_list(old self, result.reading, judged, today) }
 
   // Just the uncertain dates go to the rabbi.
   claim if succeeds {
     every id: DeceasedId {
-      result.questions.any(question => question.deceased == id) == is_with_rabbi(office, id, today)
+      result.questions.any(question => question.deceased == id) == is_with_rabbi(judged, id, today)
     }
   }
 
@@ -105,14 +138,17 @@ pub fn Record.run(edit self, office: Office, today: Day) -> Outcome {
   claim if succeeds {
     every id: DeceasedId {
       @backlog.since_for(id)
-        == if is_with_rabbi(office, id, today) { (old @backlog).since_for(id) } else { today }
+        == if is_with_rabbi(judged, id, today) { (old @backlog).since_for(id) } else { today }
     }
   }
 
-  claim succeeds == (today >= (old self).last_run() and (old self).is_covered(office, today))
+  claim succeeds == (today >= (old self).last_run() and (old self).is_covered(on_record, today))
   claim if fails { identical(self, old self) }
 
-  if @refusal(office, today) is some(refusal) { fail refusal }
+  if @refusal(on_record, today) is some(refusal) { fail refusal }
+  found = @premature_on(on_record, today)
+  office = premature.marked(on_record, found)
+  @premature = found
   backlog = @letters_backlog(office, today)
   letters = mailing.prepare(office, @mailings, backlog, today)
   if not letters.letters.is_empty() { @mailings.push(letters) }
@@ -137,6 +173,10 @@ pub fn Record.run(edit self, office: Office, today: Day) -> Outcome {
   open = questions.open_questions(office, @backlog, today)
   @backlog = @backlog.after_run(today, open.map(question => question.deceased))
   Outcome { mailing: letters, reading, questions: open }
+}
+
+spec fn Record.distrusts(self, id: DeceasedId, evidence: Evidence) -> Bool {
+  @premature is some(found) and premature.holds(found, id, evidence)
 }
 
 spec fn is_each_told_once(sent: [Mailing]) -> Bool {
@@ -170,6 +210,15 @@ spec fn Record.is_covered(self, office: Office, today: Day) -> Bool {
     and years[0].first_day <= @reading_backlog_on(today).earliest()
     and Int(today) + office.synagogue.notice_days + 1 < end
     and Int(today.next_sabbath()) + 7 <= end
+}
+
+fn Record.premature_on(self, office: Office, today: Day) -> Premature {
+  if @premature is some(earlier) { return premature.updated(earlier, office, today) }
+
+  // An earlier version recorded which dates it sent to the rabbi, but not why.
+  var earlier = premature.updated(Map(), office, @last_run())
+  earlier.retain((id, _) => @backlog.waiting.has(id))
+  premature.updated(earlier, office, today)
 }
 
 // The rabbi may rule for a day from before a date went to him.
