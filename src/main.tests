@@ -410,3 +410,27 @@ test "a date that hadn't come at an earlier version's last run stays with the ra
     }
   })
 }
+
+test "a ruling of plain Adar for a leap year before months.csv goes back to the rabbi"
+    with scenarios {
+  in_office(() => {
+    remember_only([("Aaron", "")])
+    record_deaths(["aaron,Aaron Katz,,1995-03-09,before,,7 Adar"])
+    change("synagogue.json", "adar_2", "adar_1")
+    pages = previewed("2027-02-08")
+    expect pages.size == 2
+    (list, sheet) = (pages[0], pages[1])
+    expect list.ends_with("No yahrzeits fall in this week.\n")
+    expect sheet.ends_with("""
+      deceased.csv.
+
+      Aaron Katz (aaron)
+      That Hebrew year had no such date.
+        Civil date: Thursday, March 9, 1995 (sunset: before)
+        Hebrew date: 7 Adar 5755
+        Could begin: the evening of Saturday, February 13, 2027
+        Family: Ann Katz
+
+      """)
+  })
+}
