@@ -136,3 +136,36 @@ test "a date that was once in the future keeps a reason that the rabbi can act o
   expect Evidence { ..evidence(hebrew_text, civil_text), doubt: note, is_premature: true }.found()
     == :uncertain(doubt)
 }
+
+// Where the death is in the short table, just before it, or long before it.
+type TableStart = Int where 5772 <= it <= 5787
+
+test "a ruling with no year takes the same one, however far back the table reaches" (
+  days: DaysAfter2011,
+  slip: Slip,
+  start: TableStart,
+) {
+  short = calendar.parse(samples.months_of(start, 5800))
+  died = day("2011-01-01") + Day(days)
+  date = years.date_of(died) else panic("the whole table has that day")
+  for on_record in [died, died + Day(slip % 70), died + Day(slip)] {
+    dated = each(
+      Evidence { civil_date: on_record },
+      Evidence { hebrew_date: years.date_of(on_record) },
+      Evidence { hebrew_date: date, civil_date: on_record },
+    )
+    for month_day in [date.month_day, MonthDay { day: 7, month: :adar }] {
+      ruled = Evidence { ..dated, ruling: HebrewDate { month_day, year: none } }
+      expect ruled.candidates(short) == ruled.candidates(years)
+
+      // Only the table knows whether a month had a 30th.
+      if month_day.day < 30 {
+        expect ruled.finding(short, day("2027-01-08")) == ruled.found()
+      }
+
+      if on_record == died and month_day == date.month_day {
+        expect ruled.finding(short, day("2027-01-08")) == :settled(date)
+      }
+    }
+  }
+}
