@@ -27,7 +27,7 @@
 - A date that went to the rabbi for being in the future stays with him until its `hebrew_date`, `civil_date` or `ruling` is changed, and is then judged afresh. Taking its row out and putting it back isn't a change. Once its day has come, his sheet says that it was on record before it had come, unless the office has a note in `doubt` or its year turns out to have no such day.
 - An earlier version's record.json doesn't say why a date is with the rabbi. One that was with him, and is later than that version's last run, counts as found to be in the future.
 - A Hebrew date from before months.csv is trusted, once its year fits its Adar. A civil date beside it is compared only to within a few days, by the mean length of a month.
-- A ruling with no year takes the year of months.csv that puts it within two months of each date on record. If that year had no such date, as with a plain Adar in a leap year, it goes back to the rabbi.
+- A ruling with no year takes the year that puts it within two months of each date on record, even one from before months.csv, but not one from after it. If that year had no such date, as with a plain Adar in a leap year, it goes back to the rabbi.
 - The customs in README.md are the only ones. A first yahrzeit isn't counted from the burial, and none is kept by the civil calendar.
 - A death in Adar I or Adar II is kept in that same month in a leap year, and in Adar otherwise. A family that keeps both Adars has two observances, each with its notice.
 - A change to the date, the deceased's name, or the household's name or address brings a correction, until the day that was announced has passed. A change to the mourners within a household doesn't.

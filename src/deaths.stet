@@ -131,7 +131,8 @@ spec fn has_come(date: HebrewDate, calendar: Calendar, today: Day) -> Bool {
 }
 
 // A date with no year is observed in every year, even that of the death. So a ruling that has none
-// takes the year that puts it within two months of each date on record, if there is one.
+// takes the year that puts it within two months of each date on record, if there is one. That year
+// may be from before the table, but not from after it.
 fn Evidence.with_year(self, ruled: HebrewDate, calendar: Calendar) -> HebrewDate {
   claim result.month_day == ruled.month_day
   claim if ruled.year is not none or (@civil_date is none and @hebrew_date is none) {
@@ -140,12 +141,18 @@ fn Evidence.with_year(self, ruled: HebrewDate, calendar: Calendar) -> HebrewDate
 
   days = @days_on_record()
   if ruled.year is not none or days.is_empty() { return ruled }
-  year = calendar.years.first_where(each_year => {
-    (ruled_day, _) = ruled.month_day.bounds_in(each_year.number)
-    days.all(day => Int(day - ruled_day).abs() <= 60)
+  year = years_overlapping(days[0]).first_where(number => {
+    (ruled_day, _) = ruled.month_day.bounds_in(number)
+    number <= calendar.years[calendar.years.size - 1].number
+      and days.all(day => Int(day - ruled_day).abs() <= 60)
   })
 
-  HebrewDate { ..ruled, year: year?.number }
+  HebrewDate { ..ruled, year }
+}
+
+// The Hebrew years that overlap this day's civil year. They reach over two months past each end.
+fn years_overlapping(day: Day) -> List<YearNumber> {
+  [3760, 3761].filter_map(offset => YearNumber.of(day.date().year + offset))
 }
 
 // Roughly when the death was, by each form of its date that has a year.
@@ -178,8 +185,7 @@ fn Evidence.confirm(self, recorded: HebrewDate, calendar: Calendar, today: Day) 
 fn Evidence.rules_out(self, recorded: HebrewDate, calendar: Calendar) -> Bool {
   day = @civil_date else return false
   if recorded.year is some(number) { return not @fits(day, recorded.month_day, number, calendar) }
-  overlapping = [3760, 3761].filter_map(offset => YearNumber.of(day.date().year + offset))
-  not overlapping.any(number => @fits(day, recorded.month_day, number, calendar))
+  not years_overlapping(day).any(number => @fits(day, recorded.month_day, number, calendar))
 }
 
 // Whether a death on this civil day could have had this date in this year.

@@ -117,7 +117,11 @@ test "a ruling with no year takes the one on record, unless the record is far fr
     ("29 Elul 5780", "", "1 Tishrei", settled("1 Tishrei 5781")),
     ("", "2021-01-27", "15 Av", settled("15 Av")),
     ("15 Shevat 5780", "2021-01-27", "15 Shevat", settled("15 Shevat")),
-    ("", "1950-07-17", "3 Av", settled("3 Av")),
+    ("", "1950-07-17", "3 Av", settled("3 Av 5710")),
+    ("", "1995-03-09", "7 Adar II", settled("7 Adar II 5755")),
+    ("3 Av 5877", "", "3 Av", settled("3 Av")),
+    ("", "0001-01-01", "3 Av", settled("3 Av")),
+    ("", "9999-12-31", "3 Av", settled("3 Av")),
     ("", "2024-03-17", "7 Adar", Finding.uncertain(:no_such_date)),
   )
   expect Evidence { ..evidence(hebrew_text, civil_text), ruling: hebrew_date(ruling) }.found()
