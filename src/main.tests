@@ -434,3 +434,62 @@ test "a ruling of plain Adar for a leap year before months.csv goes back to the 
       """)
   })
 }
+
+// An earlier version's record of a notice for 20 Elul 5787.
+const elul_record = `
+  {"mailings":[{"date":"2027-08-25","synagogue":"Beth El","letters":[{"household":"katz",
+  "address":["Ann Katz","5 Elm Street"],"sections":[{"deceased":"aaron","name":"Aaron Katz",
+  "relationships":["father of Ann"],"news":{"notices":[{"observance":{"day":"2027-09-22",
+  "date":"20 Elul 5787"},"particulars":{"deceased_name":"Aaron Katz",
+  "address":["Ann Katz","5 Elm Street"]}}],"withdrawn":[]},"confirmed":[],
+  "is_with_rabbi":false}]}]}],"filed_count":1,"readings":[{"sabbath":"2027-08-28","entries":[]}],
+  "backlog":{"since":"2027-08-25","waiting":{}},
+  "reading_backlog":{"since":"2027-08-25","waiting":{}}}
+  `
+
+test "a date that's corrected past the end of months.csv is said to have changed" with scenarios {
+  in_office(() => {
+    remember_only([("Aaron", "3 Tishrei 5775")])
+    write_file("shul/months.csv", samples.months_of(5785, 5787))
+    write_file("shul/record.json", elul_record)
+    letter = previewed("2027-08-27")[0]
+    expect letter == """
+      Beth El
+      Friday, August 27, 2027
+
+      Ann Katz
+      5 Elm Street
+
+      YAHRZEIT NOTICE: CORRECTION
+
+      Dear Ann Katz,
+
+      Please set aside our earlier notice of the yahrzeit of Aaron Katz, which
+      said that it begins
+          on the evening of Tuesday, September 21, 2027
+
+      The date has changed. We will write again before the next yahrzeit.
+
+      May the memory of those you love be a blessing.
+
+      Beth El
+
+      """
+    _ = output_of("run shul --today 2027-08-27 --allow-future")
+    expect output_of("reprint shul 2") == letter
+
+    write_file("shul/months.csv", samples.months)
+    expect output_of("run shul --today 2027-09-02 --allow-future").contains("0 new letters")
+    expect output_of("run shul --today 2027-09-03 --allow-future").contains("1 new letter, 0 with")
+    expect contents("outbox/letters-0003.txt").contains("evening of Sunday, October 3, 2027")
+  })
+}
+
+test "a withdrawal that an earlier version made is reprinted as it was mailed" with scenarios {
+  in_office(() => {
+    withdrawal =
+      elul_record.replace(`,"withdrawn":[]`, "").replace(`"notices":`, `"notices":[],"withdrawn":`)
+    write_file("shul/record.json", withdrawal)
+    expect output_of("reprint shul 1").contains("Our records no longer show this observance")
+  })
+}
