@@ -204,7 +204,8 @@ fn Model.doubt_premature(edit self, take files: Files, today: Day) -> Files {
   files
 }
 
-// Has a line for each notice, withdrawal, name on the list and question, in sorted order.
+// Has a line for each notice, withdrawal, name on the list and question, and for each household
+// that's told that it no longer has an observance, in sorted order.
 pub fn Model.run(edit self, on_record: Files, today: Day) -> List<Text> {
   files = @doubt_premature(on_record, today)
   sabbath = week_of(today) + 7
@@ -278,7 +279,12 @@ fn Model.write_to(
     @lists_since[Int(person)] = min(@lists_since[Int(person)], notice.day)
   }
 
-  withdrawn.map(notice => "withdraw {family} {person} {notice.day} {notice.name} {notice.address}")
+  var lines = List<Text>()
+  if not withdrawn.is_empty() and not files.mourns(family, person) {
+    lines.push("no longer show {family} {person}")
+  }
+
+  lines + withdrawn.map(notice => "withdraw {family} {person} {notice.day} {notice.name} {notice.address}")
     + sent.map(notice => "tell {family} {person} {notice.day} {notice.name} {notice.address}")
 }
 

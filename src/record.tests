@@ -1,3 +1,4 @@
+import ./letters { Letter }
 import ./model { Edit, Files, Model }
 import ./samples { day, example_office }
 
@@ -256,6 +257,11 @@ fn Outcome.lines(self) -> List<Text> {
 
   for letter in @mailing.letters {
     for section in letter.sections {
+      alone = Letter { ..letter, sections: [section] }
+      if alone.lines("", @mailing.date).any(line => line.contains("no longer show")) {
+        lines.push("no longer show {letter.household} {section.deceased}")
+      }
+
       for (verb, notices) in [
         ("tell", section.news.notices),
         ("withdraw", section.news.withdrawn),
