@@ -4,7 +4,6 @@
 - **Should every date that's corrected into the past be caught up?** It is if the family had a notice of the old date, or the name is still on the coming list. Otherwise it's treated like a new entry and waits for next year, so that year has no letter and no reading. To catch it up, the program would have to remember each name's next date, and each such correction would bring a late notice.
 - **Should the office confirm that it has mailed a file or read a list?** After a run that didn't finish, the program can't know. It writes the same letters file again with a warning, and goes by the last list that it recorded, so a name may be read twice, or missed if that run had taken it off the list. A command to confirm would settle this, at the cost of a step each week.
 - **May the office clear out the outbox?** It may, but the newest letters file is all that shows a restored record.json to be out of date. Without it, the letters since that copy are made again. The program could keep a mark of its own in the outbox.
-- **What should a family hear if a date is corrected to a year that months.csv doesn't have?** It's now told that our records no longer show the observance, and gets the new date only once the year has been added and the notice is due. The run could be refused until then.
 
 ## Rules that must always hold
 1. My household is told of each observance once, and hears of it again only in a correction.
@@ -17,6 +16,7 @@
 8. No letter advises lighting a candle during the Sabbath or Yom Kippur, or striking a new flame during a holiday.
 9. A change of advice alone sends nobody a correction or a second notice, and changes no date.
 10. A date of death that a run found to be in the future never becomes trusted just because time has passed.
+11. A family that still mourns someone is never told that our records no longer show the observance.
 
 ## Other rules
 - A letter counts as sent once a run has made it.
@@ -33,6 +33,7 @@
 - A change to the date, the deceased's name, or the household's name or address brings a correction, until the day that was announced has passed. A change to the mourners within a household doesn't.
 - After that day, a wrong date is corrected only if the right one is due a notice.
 - A correction is the notice of the new date, even if that is months away. No reminder follows.
+- If a settled date has no yahrzeit in months.csv within half a year of the one that was announced, the correction says only that the date has changed, and the notice follows when it's due. A letter from before this rule is reprinted as it was mailed.
 - A notice is withdrawn if its date becomes uncertain, or mourners.csv no longer ties the household to that person. A household that's taken out of households.csv hears nothing more.
 - A name is read on the Sabbath on or before its yahrzeit's day.
 - A run makes the list for the next Sabbath, even on a Saturday. A list counts as read once its Sabbath has come, and a name that missed its own Sabbath goes on the next list.

@@ -66,6 +66,7 @@ The proofs begin once the office's files and record.json have been read, and end
 - A household is told of an observance a second time only if the first notice has been withdrawn, and a notice that's right is never withdrawn. A run makes at most one letter for each household.
 - After a run, each household knows of every observance from the run before to the end of the notice period. A date that has been with the rabbi is caught up from when it went there. It's told of no other, except to correct a notice within half a year of it, or to catch up from the rabbi's answer to a notice that was withdrawn for him. That such an answer is told, even if it's for an earlier day, is only tested.
 - A wrong notice is withdrawn up to the day that it named. The household is then left knowing a right date, if there's one within half a year.
+- A new letter records whether the household still mourns each person in it. Where it does, the reason that's chosen for having no new date is never that our records no longer show the observance. Which other reason is chosen, and putting it in the letter, are only tested.
 - A letter's lines name the evening before each observance that it announces or withdraws. Spelling out the date is only tested.
 - On any day of months.csv, the advice that's chosen never has the candle lit during the Sabbath or Yom Kippur, or from a new flame during a holiday. The list of holidays, which of the permitted times is advised, and putting the advice in the letter are only tested.
 

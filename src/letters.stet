@@ -14,6 +14,7 @@ pub data Section {
   news: News,
   confirmed: List<Observance>,  // Already announced, and repeated to stand in for one withdrawn.
   is_with_rabbi: Bool,
+  is_still_mourned: Bool = false,  // An earlier version didn't say, and its letters stay as mailed.
 } where not news.is_empty()
 
 pub data Letter { household: HouseholdId, address: List<Text>, sections: List<Section> }
@@ -96,10 +97,16 @@ fn Section.ending(self, observance: Observance, today: Day) -> Text {
   "{sentence} We are sorry that this notice comes late."
 }
 
+const no_longer_shown = "Our records no longer show this observance for your household. Please call the office if they should."
+
 fn Section.why_there_is_no_date(self) -> Str {
+  claim if @is_still_mourned { result != no_longer_shown }
+
   if @is_with_rabbi {
     "The rabbi is looking into this date. Our notices will resume once it is settled."
+  } else if @is_still_mourned {
+    "The date has changed. We will write again before the next yahrzeit."
   } else {
-    "Our records no longer show this observance for your household. Please call the office if they should."
+    no_longer_shown
   }
 }

@@ -36,6 +36,12 @@ pub fn prepare(office: Office, sent: [Mailing], backlog: Backlog, today: Day) ->
       and letter.address == [household.name] + household.address
   }
 
+  // A letter is worded for a family that mourns just where the office's files say that it does.
+  claim every letter in result.letters {
+    office.households.get(letter.household) is some(household)
+      and knows_who_is_mourned(letter.sections, household)
+  }
+
   claim every to, household in office.households {
     every id: DeceasedId {
       duty_of(office, household, id, held(sent, to, id), backlog, today)
@@ -65,6 +71,12 @@ pub fn prepare(office: Office, sent: [Mailing], backlog: Backlog, today: Day) ->
   }
 
   Mailing { date: today, synagogue: office.synagogue.name, letters }
+}
+
+spec fn knows_who_is_mourned(sections: [Section], household: Household) -> Bool {
+  every section in sections {
+    section.is_still_mourned == household.remembers.has(section.deceased)
+  }
 }
 
 // The days that the rabbi has given in place of notices that were withdrawn to wait for him.
@@ -113,6 +125,7 @@ fn sections_for(
   backlog: Backlog,
   today: Day,
 ) -> List<Section> {
+  claim knows_who_is_mourned(result, household)
   claim every id: DeceasedId {
     duty_of(office, household, id, told_of(told, id), backlog, today)
       .is_done_by(news_about(result, id))
@@ -168,6 +181,7 @@ fn withdrawal_of(id: DeceasedId, told: [Notice], today: Day) -> Section? {
     news: News { notices: [], withdrawn },
     confirmed: [],
     is_with_rabbi: false,
+    is_still_mourned: false,
   }
 }
 
@@ -182,6 +196,7 @@ fn section_for(
 ) -> Section? {
   claim if result is some(section) {
     section.deceased == id
+      and section.is_still_mourned == household.remembers.has(id)
       and duty_of(office, household, id, told, backlog, today).is_met_by(section.news)
   } else {
     duty_of(office, household, id, told, backlog, today).is_done_by([])
@@ -214,6 +229,7 @@ fn section_for(
     news,
     confirmed: confirmations(facts, news),
     is_with_rabbi: scheduled.doubt is not none,
+    is_still_mourned: true,
   }
 }
 

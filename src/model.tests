@@ -284,7 +284,10 @@ fn Model.write_to(
     lines.push("no longer show {family} {person}")
   }
 
-  lines + withdrawn.map(notice => "withdraw {family} {person} {notice.day} {notice.name} {notice.address}")
+  lines
+    + withdrawn.map(
+      notice => "withdraw {family} {person} {notice.day} {notice.name} {notice.address}"
+    )
     + sent.map(notice => "tell {family} {person} {notice.day} {notice.name} {notice.address}")
 }
 
