@@ -493,3 +493,16 @@ test "a withdrawal that an earlier version made is reprinted as it was mailed" w
     expect output_of("reprint shul 1").contains("Our records no longer show this observance")
   })
 }
+
+test "a control character in the synagogue's name or an id is refused, and nothing is written"
+    with scenarios {
+  in_office(() => {
+    (file, before, after, message) = each(
+      ("synagogue.json", "Beth ", `Beth\u001b`, "the name has a control character"),
+      ("deceased.csv", "golda", "gol\u{1b}da", "line 7: a cell has a control character"),
+    )
+    change(file, before, after)
+    expect run_command("run shul") == refused("{file}: {message}")
+    expect read_file("shul/record.json") is none and read_file("shul/outbox/rabbi.txt") is none
+  })
+}
