@@ -59,3 +59,42 @@ test "a value that can't be read is refused" {
   )
   expect mistake_after(before, after) == message
 }
+
+fn control_character() -> Char {
+  code = each(0..65)
+  Char(u8(if code < 32 { code } else { code + 95 }))
+}
+
+test "no control character gets through in any cell that's printed" {
+  (file, before, after, is_id) = each(
+    ("deceased.csv", "golda,", `"gol%da",`, true),
+    ("deceased.csv", "Golda Weiss", `"Golda%Weiss"`, false),
+    ("deceased.csv", "6 Shevat,,,", `6 Shevat,,,"Not%sure"`, false),
+    ("households.csv", "toledano,Joseph", `"tole%dano",Joseph`, true),
+    ("households.csv", "Sarah Levy", `"Sarah%Levy"`, false),
+    ("households.csv", "Elm Street", "Elm%Street", false),
+    ("mourners.csv", "cohen,miriam", `"co%hen",miriam`, true),
+    ("mourners.csv", "cohen,miriam", `cohen,"mir%iam"`, true),
+    ("mourners.csv", "aunt", `"great%aunt"`, false),
+    ("mourners.csv", "Naomi", `"Naomi%Ann"`, false),
+    ("customs.csv", "toledano,,", `"tole%dano",,`, true),
+    ("customs.csv", "isaac,,", `"isa%ac",,`, true),
+  )
+  control = control_character()
+  typed = after.replace("%", "{control}")
+  if control.is_space() and not is_id {
+    // It's tidied away, as a space or between the lines of an address.
+    tidy = if before == "Elm Street" and control == '\n' { ";" } else { " " }
+    expect example_office([(before, typed)]) == example_office([(before, after.replace("%", tidy))])
+  } else {
+    message = mistake_after(before, typed)
+    expect message.starts_with("{file}: line ") and message.ends_with("has a control character")
+  }
+}
+
+test "the synagogue's name may have a line break, and no other control character" {
+  control = control_character()
+  expect mistake_after("Beth ", "Beth\\u{Int(control).hex(4)}")
+    == if control == '\n' { "none" } else { "synagogue.json: the name has a control character" }
+  expect example_office([("Beth ", `Beth\r\n`)]).synagogue.name == "Congregation Beth\r\nShalom"
+}
