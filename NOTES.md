@@ -40,5 +40,6 @@
 - A list looks back to the last run that made the list before it. So a newly entered yahrzeit that has just passed may be read, though its letter waits for next year.
 - A name is read in each week that any of its households keeps, or by the rabbi's rules if it has no mourners. An uncertain one isn't read.
 - A mistake in the office's files stops the run before anything is written. So does a table of months that doesn't cover the run, a date before the last run, and a record.json that's damaged, or that the outbox shows to be lost or out of date.
+- A control character, which includes DEL and U+0080 to U+009F, is such a mistake in any id, name, address, relationship or doubt. A tab or a line break is one in an id, and a tab is one in the synagogue's name. In the other cells they count as spacing.
 - months.csv can't drop a year while the coming list, or a date that's with the rabbi, still looks back to it.
 - `run` takes a `--today` in the future only with `--allow-future`, since its letters count as sent. `preview` doesn't need that.

@@ -156,6 +156,10 @@ pub fn parse<E>(text_of: fn(Str) -> Text fails E) -> Office {
     fail Mistake { file: "synagogue.json", message: "{e}" }
   }
 
+  if synagogue.name.lines().any(line => line.has_controls()) {
+    fail Mistake { file: "synagogue.json", message: "the name has a control character" }
+  }
+
   var office = Office { synagogue, calendar: calendar.parse(text_of(calendar.file)) }
   sheets.each_row<DeceasedRow>(
     "deceased.csv",
@@ -187,7 +191,7 @@ data DeceasedRow is csv.Csv {
 }
 
 fn Office.add_deceased(edit self, row: DeceasedRow) {
-  id = DeceasedId(row.id)
+  id = DeceasedId(printable(row.id))
   if @deceased.has(id) { fail BadRow { message: "the id {id} is used twice" } }
   evidence = Evidence {
     hebrew_date: row.hebrew_date,
@@ -203,7 +207,7 @@ fn Office.add_deceased(edit self, row: DeceasedRow) {
 data HouseholdRow is csv.Csv { id: Filled, name: Filled, address: Text }
 
 fn Office.add_household(edit self, row: HouseholdRow) {
-  id = HouseholdId(row.id)
+  id = HouseholdId(printable(row.id))
   if @households.has(id) { fail BadRow { message: "the id {id} is used twice" } }
   address = row.address.replace(";", "\n").lines().map(one_line).filter(line => not line.is_empty())
   if address.is_empty() { fail BadRow { message: "{id} needs an address" } }
@@ -218,9 +222,10 @@ data MournerRow is csv.Csv {
 }
 
 fn Office.add_mourner(edit self, row: MournerRow) {
-  id = DeceasedId(row.deceased)
+  id = DeceasedId(printable(row.deceased))
   if not @deceased.has(id) { fail BadRow { message: "{id} isn't in deceased.csv" } }
-  edit household = @households.get(HouseholdId(row.household)) else fail no_household(row.household)
+  edit household =
+    @households.get(HouseholdId(printable(row.household))) else fail no_household(row.household)
   relationship = one_line("{row.relationship else "loved one"} of {row.mourner}")
   household.remembers.get_or_insert(id, Tie {}).relationships.push_unique(relationship)
 }
@@ -234,9 +239,10 @@ data CustomRow is csv.Csv {
 }
 
 fn Office.add_custom(edit self, row: CustomRow) {
-  edit household = @households.get(HouseholdId(row.household)) else fail no_household(row.household)
+  edit household =
+    @households.get(HouseholdId(printable(row.household))) else fail no_household(row.household)
   id = row.deceased else return set_once(edit household.custom, row)
-  edit tie = household.remembers.get(DeceasedId(id))
+  edit tie = household.remembers.get(DeceasedId(printable(id)))
     else fail BadRow { message: "mourners.csv doesn't tie {row.household} to {id}" }
   set_once(edit tie.custom, row)
 }
@@ -256,11 +262,9 @@ fn set_once(edit custom: FamilyCustom?, row: CustomRow) {
 fn no_household(id: Str) -> BadRow { BadRow { message: "{id} isn't in households.csv" } }
 
 // Evens out the spaces, so that tidying a cell doesn't send a family a correction.
-fn one_line(cell: Str) -> Text {
-  line = unicode.words(cell).join(" ")
-  if line.bytes.any(byte => byte < ' ') {
-    fail BadRow { message: "a cell has a control character" }
-  }
+fn one_line(cell: Str) -> Text { printable(unicode.words(cell).join(" ")) }
 
-  line
+fn printable(cell: Str) -> Text {
+  if cell.has_controls() { fail BadRow { message: "a cell has a control character" } }
+  cell
 }
