@@ -506,3 +506,56 @@ test "a control character in the synagogue's name or an id is refused, and nothi
     expect read_file("shul/record.json") is none and read_file("shul/outbox/rabbi.txt") is none
   })
 }
+
+fn record_custom(row: Str) {
+  write_file("shul/customs.csv", "{contents("customs.csv")}{row}\n")
+}
+
+test "the rabbi's answer for a day that has passed is told by the family's own custom"
+    with scenarios {
+  in_office(() => {
+    (family, default, days, evening, ending) = each(
+      (
+        "adar_1",
+        "adar_2",
+        ["02-19", "02-22", "02-24"],
+        "Saturday, February 13",
+        "Sunday, February 14, 2027 (7 Adar I 5787)",
+      ),
+      (
+        "adar_2",
+        "adar_1",
+        ["03-19", "03-22", "03-24"],
+        "Monday, March 15",
+        "Tuesday, March 16, 2027 (7 Adar II 5787)",
+      ),
+    )
+    remember_only([("Aaron", "25 Adar 5775")])
+    change("synagogue.json", "adar_2", default)
+    record_custom("katz,,{family},,")
+    expect output_of("run shul --today 2027-{days[0]} --allow-future").contains("1 new letter, 0")
+    change("deceased.csv", "5775,,,,", "5775,,,unsure,")
+    expect output_of("run shul --today 2027-{days[1]} --allow-future").contains("1 new letter, 1")
+    change("deceased.csv", "unsure,", "unsure,7 Adar 5775")
+
+    pages = previewed("2027-{days[2]}")
+    expect pages.size == 3
+    expect pages[0].ends_with("""
+      YAHRZEIT NOTICE
+
+      Dear Ann Katz,
+
+      The yahrzeit of Aaron Katz, father of Ann, began at sunset
+          on the evening of {evening}, 2027
+      and ended at nightfall on {ending}. We
+      are sorry that this notice comes late.
+
+      May the memory of those you love be a blessing.
+
+      Beth El
+
+      """)
+    expect pages[1].contains("not yet read:\n\nAaron Katz  7 Adar I")
+      and pages[1].ends_with("evening of {evening}, 2027\n")
+  })
+}
