@@ -559,3 +559,29 @@ test "the rabbi's answer for a day that has passed is told by the family's own c
       and pages[1].ends_with("evening of {evening}, 2027\n")
   })
 }
+
+test "a listed name that's corrected into the past is read, whichever household keeps that day"
+    with scenarios {
+  in_office(() => {
+    remember_only([("Aaron", "10 Adar 5775")])
+    change("synagogue.json", `"notice_days": 30`, `"notice_days": 1`)
+    change("households.csv", "Street\n", "Street\nstern,Ann Stern,9 Oak Lane\n")
+    change("mourners.csv", "Ann\n", "Ann\nstern,aaron,father,Ann\n")
+    record_custom("{each("stern", "katz")},,adar_1,,")
+    expect output_of("run shul --today 2027-02-09 --allow-future").contains("0 new letters")
+    expect contents("outbox/sabbath-2027-02-13.txt").contains("10 Adar I")
+
+    change("deceased.csv", "10 Adar", "1 Adar")
+    expect previewed("2027-02-10")[0] == """
+      Beth El
+      Yahrzeits to be read on Saturday, February 13, 2027
+
+      No yahrzeits fall in this week.
+
+      From earlier weeks, and not yet read:
+
+      Aaron Katz  1 Adar I  evening of Sunday, February 7, 2027
+
+      """
+  })
+}
