@@ -1,9 +1,8 @@
 # Notes
 
 ## Open questions
-- **Should every date that's corrected into the past be caught up?** It is if the family had a notice of the old date, or the name is still on the coming list. Otherwise it's treated like a new entry and waits for next year, so that year has no letter and no reading. To catch it up, the program would have to remember each name's next date, and each such correction would bring a late notice.
-- **Should the office confirm that it has mailed a file or read a list?** After a run that didn't finish, the program can't know. It writes the same letters file again with a warning, and goes by the last list that it recorded, so a name may be read twice, or missed if that run had taken it off the list. A command to confirm would settle this, at the cost of a step each week.
-- **May the office clear out the outbox?** It may, but the newest letters file is all that shows a restored record.json to be out of date. Without it, the letters since that copy are made again. The program could keep a mark of its own in the outbox.
+- **Should a ruling with no year take the year of a date that was in the future?** It does, since a new ruling has the date judged afresh. So if 12 Shevat 5787 was typed for 5778, and the rabbi answers just "12 Shevat" after that day, the death counts as 5787's, and that year has no letter or reading. Such a ruling could go back to him for its year.
+- **Should a date in the future be held if it went to the rabbi for another reason?** It isn't. If it had a note in `doubt` at every run before its day, it's trusted once the office clears the note.
 
 ## Rules that must always hold
 1. My household is told of each observance once, and hears of it again only in a correction.

@@ -16,20 +16,26 @@ In real use, leave out `--today`, and run it at least once a week. A run writes 
 
 | File | What to do with it |
 |-|-|
-| letters-0001.txt | Print it and mail it, once. Each household's letter starts a new page. You can then move or delete the file, but keep the newest, by which the program can tell an outdated record.json. |
+| letters-0001.txt | Print it and mail it, once. Each household's letter starts a new page. |
 | sabbath-2027-01-09.txt | Read it on that Sabbath. Each run in the week before brings it up to date, so print it after the last. |
 | rabbi.txt | Give it to the rabbi. It has every open question, the most pressing first. Those with no Hebrew date to go by come last, however near they may be. |
 
-The program's memory is record.json, in the office's folder. Back it up, and don't edit it. The exit code is 1 if a command is refused or fails, and 2 for a mistake on the command line. If a run fails or is interrupted, run it again before you print anything. That run names any letters that are left over, and warns that you may have mailed them already.
+The program's memory is record.json, in the office's folder. Back it up, and don't edit it. The exit code is 1 if a command is refused or fails, and 2 for a mistake on the command line.
+
+## Limits
+
+- A date that's corrected into the past, and was neither announced nor listed, waits for next year.
+- There's no command to confirm a mailing or a reading. After a run that didn't finish, run again before printing. That run names any letters that are left over, and warns that you may have mailed them already.
+- The office may clear the outbox, but must keep the newest letters file, by which the program can tell an outdated record.json. Before the first run, the outbox must be empty or absent.
 
 ## The office's files
 
-example/ has all six. Save them as UTF-8. A CSV file needs all of its columns, and may have others. Keep each `id` for good, since that's how the program knows what it has sent.
+example/ has all six. Save them as UTF-8. A CSV file needs all of its columns, and may have others. Keep each `id` for good, since that's how the program knows what it has sent. A control character in an id or a name is refused, but the synagogue's name may have line breaks.
 
 - **synagogue.json** has the synagogue's `name`, how many `notice_days` ahead to write, and the rabbi's `rules`.
 - **months.csv** has the civil date of each month's first day (the day, not the evening before), for whole years from Tishrei to Elul. The example's covers 2009 to 2040. To convert an older civil date, it has to reach back that far.
 - **households.csv** has each household's `name` and `address`, with `;` between the lines.
-- **deceased.csv** has a `hebrew_date` such as `4 Shevat 5755` or `6 Shevat`, or a `civil_date` with `sunset` as `before`, `after` or `unknown`, or both. Any note in `doubt` sends the date to the rabbi. The rabbi's answer goes in `ruling`, as the Hebrew date of death, and overrides the other columns. Give the year for a recent death, since a date that has none is observed in every year.
+- **deceased.csv** has a `hebrew_date` such as `4 Shevat 5755` or `6 Shevat`, or a `civil_date` with `sunset` as `before`, `after` or `unknown`, or both. Any note in `doubt` sends the date to the rabbi. The rabbi's answer goes in `ruling`, as the Hebrew date of death, and overrides the other columns. Give the year for a recent death, since a date that has none is observed in every year. A date in the future goes to the rabbi, and stays with him, even after its day, until you change `hebrew_date`, `civil_date` or `ruling`.
 - **mourners.csv** has a row for each mourner, with what the deceased was to them.
 - **customs.csv** has a family's own rules: for one relative, or for the whole household if `deceased` is blank. A blank cell falls back to the household's rule, and then to the rabbi's.
 
