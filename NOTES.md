@@ -1,9 +1,5 @@
 # Notes
 
-## Open questions
-- **Should a ruling with no year take the year of a date that was in the future?** It does, since a new ruling has the date judged afresh. So if 12 Shevat 5787 was typed for 5778, and the rabbi answers just "12 Shevat" after that day, the death counts as 5787's, and that year has no letter or reading. Such a ruling could go back to him for its year.
-- **Should a date in the future be held if it went to the rabbi for another reason?** It isn't. If it had a note in `doubt` at every run before its day, it's trusted once the office clears the note.
-
 ## Rules that must always hold
 1. My household is told of each observance once, and hears of it again only in a correction.
 2. No yahrzeit is passed over, in the letters or at the Sabbath reading, however long the office was closed.

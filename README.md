@@ -25,6 +25,8 @@ The program's memory is record.json, in the office's folder. Back it up, and don
 ## Limits
 
 - A date that's corrected into the past, and was neither announced nor listed, waits for next year.
+- A ruling on a mistyped year must give the right year. If 12 Shevat 5787 was typed for 5778, and the rabbi answers just "12 Shevat" after that day, the death counts as 5787's, and that year has no letter or reading.
+- The office must check a date before clearing its `doubt`. A date in the future that had a note there at every run before its day is trusted once the note is cleared.
 - There's no command to confirm a mailing or a reading. After a run that didn't finish, run again before printing. That run names any letters that are left over, and warns that you may have mailed them already.
 - The office may clear the outbox, but must keep the newest letters file, by which the program can tell an outdated record.json. Before the first run, the outbox must be empty or absent.
 
