@@ -12,12 +12,15 @@
 9. A change of advice alone sends nobody a correction or a second notice, and changes no date.
 10. A date of death that a run found to be in the future never becomes trusted just because time has passed.
 11. A family that still mourns someone is never told that our records no longer show the observance.
+12. Once we've prepared for a closure, each Sabbath in it has its list, and no settled yahrzeit that was then on record and still ahead is announced or read late because of it.
+13. Preparing ahead never brings a second notice, or has a name read early or twice for one week, whatever runs and edits follow.
+14. A list that was made for a closure never changes its names or dates without our being told to print it again.
 
 ## Other rules
 - A letter counts as sent once a run has made it.
 - The first run starts from its own day. A later one also covers the days since the run before, and apologizes for a notice that's late. A yahrzeit that had passed before then, when it was first entered, waits for its next year.
 - A date that has been with the rabbi is caught up from when it went there, in the letters and in the reading. If a notice was withdrawn to wait for him, his answer is told and read even if its day is earlier than that.
-- A yahrzeit that's corrected into the past is still read, if it had been announced or was on the coming list.
+- A yahrzeit that's corrected into the past is still read, if it had been announced or was on a list whose Sabbath hadn't come.
 - A date is uncertain if the office doubts it, it's missing, its sunset is unknown, its two forms disagree, its year had no such day, it's in the future, it's a plain Adar with no year, or it's only a civil date from before months.csv. So is one whose custom goes by a first year that months.csv doesn't have.
 - A date that went to the rabbi for being in the future stays with him until its `hebrew_date`, `civil_date` or `ruling` is changed, and is then judged afresh. Taking its row out and putting it back isn't a change. Once its day has come, his sheet says that it was on record before it had come, unless the office has a note in `doubt` or its year turns out to have no such day.
 - An earlier version's record.json doesn't say why a date is with the rabbi. One that was with him, and is later than that version's last run, counts as found to be in the future.
@@ -31,10 +34,14 @@
 - If a settled date has no yahrzeit in months.csv within half a year of the one that was announced, the correction says only that the date has changed, and the notice follows when it's due. A letter from before this rule is reprinted as it was mailed.
 - A notice is withdrawn if its date becomes uncertain, or mourners.csv no longer ties the household to that person. A household that's taken out of households.csv hears nothing more.
 - A name is read on the Sabbath on or before its yahrzeit's day.
-- A run makes the list for the next Sabbath, even on a Saturday. A list counts as read once its Sabbath has come, and a name that missed its own Sabbath goes on the next list.
+- A run makes the list for the next Sabbath, even on a Saturday, and in a closure for each Sabbath up to the first after it. A list counts as read once its Sabbath has come, and a name that missed its own Sabbath goes on the next list only.
 - A list looks back to the last run that made the list before it. So a newly entered yahrzeit that has just passed may be read, though its letter waits for next year.
 - A name is read in each week that any of its households keeps, or by the rabbi's rules if it has no mourners. An uncertain one isn't read.
 - A mistake in the office's files stops the run before anything is written. So does a table of months that doesn't cover the run, a date before the last run, and a record.json that's damaged, or that the outbox shows to be lost or out of date.
 - A control character, which includes DEL and U+0080 to U+009F, is such a mistake in any id, name, address, relationship or doubt. A tab or a line break is one in an id, and a tab is one in the synagogue's name. In the other cells they count as spacing.
 - months.csv can't drop a year while the coming list, or a date that's with the rabbi, still looks back to it.
 - `run` takes a `--today` in the future only with `--allow-future`, since its letters count as sent. `preview` doesn't need that.
+- A closure's last day may be from the run's own date, which `--today` sets, to 90 days later. It's in force through that day, and can be extended but not shortened.
+- A closure moves only the end of the notice period, which is counted from its last day. A question is urgent in a closure if it could begin on an evening before the last list's Sabbath, even one that has passed.
+- A list that was made in a closure has changed if its names or dates print differently than when it was last made. A new name for the synagogue, or a new id, isn't a change. Nor is what the first run of a closure does to a list from before it.
+- If a run is stopped before it says that a list has changed, the next says so until that Sabbath has come, even if the change has been undone.
