@@ -12,6 +12,7 @@ pub spec data Duty {
   told: List<Notice>,
   since: Day,
   today: Day,
+  horizon: Day,  // Today, or the last day of a closure.
   notice_days: Int,
 }
 
@@ -22,6 +23,7 @@ pub spec fn duty_of(
   told: [Notice],
   backlog: Backlog,
   today: Day,
+  horizon: Day,
 ) -> Duty {
   Duty {
     observances: observed_by(office, household, id, today),
@@ -30,6 +32,7 @@ pub spec fn duty_of(
     told,
     since: backlog.since_for(id),
     today,
+    horizon,
     notice_days: office.synagogue.notice_days,
   }
 }
@@ -126,7 +129,7 @@ pub proof fn knows_what_stands(duty: Duty, told: [Notice], news: News) {
 
 spec fn Duty.is_due(self, observance: Observance) -> Bool {
   evening = Int(observance.day) - 1
-  @since <= observance.day and evening <= Int(@today) + @notice_days
+  @since <= observance.day and evening <= Int(@horizon) + @notice_days
 }
 
 spec fn Duty.is_right(self, notice: Notice) -> Bool {

@@ -22,7 +22,7 @@ pub data LettersFile { name: Text, is_left_over: Bool }
 pub data Report { outcome: Outcome, letter_files: List<LettersFile> }
 
 // Each run passes a mailing to `announce` until that has succeeded once and been recorded.
-pub fn run(folder: Path, today: Day, announce: fn(Report) fails io.Error) {
+pub fn run(folder: Path, today: Day, closed_through: Day?, announce: fn(Report) fails io.Error) {
   claim before load_record(_) { io.lock returned _ }
 
   // No list counts as made until it's in the outbox.
@@ -48,7 +48,7 @@ pub fn run(folder: Path, today: Day, announce: fn(Report) fails io.Error) {
   current = load_office(folder)
   var saved = load_record(folder) else Record(today)
   earlier_count = saved.mailings.size
-  outcome = saved.run(current, today)
+  outcome = saved.run(current, today, closed_through)
 
   // With this, an outbox that has no record beside it always means that the record was lost.
   if not io.exists("{folder}/{record_file}") { save_record(folder, Record(today)) }

@@ -26,7 +26,14 @@ pub fn Mailing.announced_days(self) -> List<(DeceasedId, Day)> {
     )
 }
 
-pub fn prepare(office: Office, sent: [Mailing], backlog: Backlog, today: Day) -> Mailing {
+// The notice period is counted from `horizon`, and all else goes by today.
+pub fn prepare(
+  office: Office,
+  sent: [Mailing],
+  backlog: Backlog,
+  today: Day,
+  horizon: Day,
+) -> Mailing {
   claim result.date == today
 
   // A household gets at most one letter, and only while it's on the office's list.
@@ -44,7 +51,7 @@ pub fn prepare(office: Office, sent: [Mailing], backlog: Backlog, today: Day) ->
 
   claim every to, household in office.households {
     every id: DeceasedId {
-      duty_of(office, household, id, held(sent, to, id), backlog, today)
+      duty_of(office, household, id, held(sent, to, id), backlog, today, horizon)
         .is_done_by(news_in(result.letters, to, id))
     }
   }
@@ -59,12 +66,12 @@ pub fn prepare(office: Office, sent: [Mailing], backlog: Backlog, today: Day) ->
 
     invariant every to: HouseholdId, person: DeceasedId {
       if office.households.get(to) is some(done) and not _rest.has(to) {
-        duty_of(office, done, person, held(sent, to, person), backlog, today)
+        duty_of(office, done, person, held(sent, to, person), backlog, today, horizon)
           .is_done_by(news_in(letters, to, person))
       }
     }
 
-    sections = sections_for(office, household, standing.get(id) else Map(), backlog, today)
+    sections = sections_for(office, household, standing.get(id) else Map(), backlog, today, horizon)
     if not sections.is_empty() {
       letters.push(Letter { household: id, address: full_address(household), sections })
     }
@@ -124,10 +131,11 @@ fn sections_for(
   told: Told,
   backlog: Backlog,
   today: Day,
+  horizon: Day,
 ) -> List<Section> {
   claim knows_who_is_mourned(result, household)
   claim every id: DeceasedId {
-    duty_of(office, household, id, told_of(told, id), backlog, today)
+    duty_of(office, household, id, told_of(told, id), backlog, today, horizon)
       .is_done_by(news_about(result, id))
   }
 
@@ -145,15 +153,18 @@ fn sections_for(
           told_of(told, section.deceased),
           backlog,
           today,
+          horizon,
         ).is_met_by(section.news)
     }
 
     invariant every done in people[..index] {
       sections.any(section => section.deceased == done)
-        or duty_of(office, household, done, told_of(told, done), backlog, today).is_done_by([])
+        or duty_of(office, household, done, told_of(told, done), backlog, today, horizon)
+          .is_done_by([])
     }
 
-    if section_for(office, household, id, told.get(id) else [], backlog, today) is some(section) {
+    if section_for(office, household, id, told.get(id) else [], backlog, today, horizon)
+        is some(section) {
       sections.push(section)
     }
   }
@@ -161,7 +172,7 @@ fn sections_for(
   sorted = sections.sorted_by(first_day)
   prove sorted.all_distinct(section => section.deceased)
   prove every id: DeceasedId {
-    duty_of(office, household, id, told_of(told, id), backlog, today)
+    duty_of(office, household, id, told_of(told, id), backlog, today, horizon)
       .is_done_by(news_about(sorted, id))
   } by {
     standing.only_section(sorted, id)
@@ -193,13 +204,14 @@ fn section_for(
   told: [Notice],
   backlog: Backlog,
   today: Day,
+  horizon: Day,
 ) -> Section? {
   claim if result is some(section) {
     section.deceased == id
       and section.is_still_mourned == household.remembers.has(id)
-      and duty_of(office, household, id, told, backlog, today).is_met_by(section.news)
+      and duty_of(office, household, id, told, backlog, today, horizon).is_met_by(section.news)
   } else {
-    duty_of(office, household, id, told, backlog, today).is_done_by([])
+    duty_of(office, household, id, told, backlog, today, horizon).is_done_by([])
   }
 
   tie = household.remembers.get(id) else return withdrawal_of(id, told, today)
@@ -209,13 +221,13 @@ fn section_for(
   particulars = Particulars { deceased_name: person.name, address: full_address(household) }
 
   // The notice period is counted to the evening, which is a day before the observance's own day.
-  through = today + Day(office.synagogue.notice_days) + 1
+  through = horizon + Day(office.synagogue.notice_days) + 1
   window = Window { since: backlog.since_for(id), today, through }
   facts = Facts { observances: scheduled.observances, particulars, window }
   news = facts.news(told)
 
   // This puts the claims of `Facts.news` in a Duty's terms.
-  spec owed = duty_of(office, household, id, told, backlog, today)
+  spec owed = duty_of(office, household, id, told, backlog, today, horizon)
   proof duty.knows_what_stands(owed, told, news)
   prove every wrong in news.withdrawn {
     if facts.replacement(wrong) is some(right) { owed.knows_after(news, right) }

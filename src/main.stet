@@ -21,17 +21,23 @@ type Command =
 Command is cli.Cli
 
 data RunOptions {
-  today: Day?,         // act as on this date
-  allow_future: Bool,  // accept a date that hasn't come yet
+  today: Day?,           // act as on this date
+  allow_future: Bool,    // accept a date that hasn't come yet
+  closed_through: Day?,  // prepare for a closure whose last day is this date
 }
 
-RunOptions is cli.Cli { today as "--today DATE" }
+RunOptions is cli.Cli {
+  today as "--today DATE", closed_through as "--closed-through DATE"
+}
 
 data PreviewOptions {
-  today: Day?,  // act as on this date
+  today: Day?,           // act as on this date
+  closed_through: Day?,  // prepare for a closure whose last day is this date
 }
 
-PreviewOptions is cli.Cli { today as "--today DATE" }
+PreviewOptions is cli.Cli {
+  today as "--today DATE", closed_through as "--closed-through DATE"
+}
 
 data HistoryOptions {
   household: Text?,  // list only this household's
@@ -53,8 +59,9 @@ fn main() -> u8 {
 fn perform(command: Command) {
   match command {
     :run(office, options) => run(office.path(), options)
-    :preview(office, options) =>
-      io.write_stdout(preview(office.path(), options.today else local_day()))
+    :preview(office, options) => io.write_stdout(
+      preview(office.path(), options.today else local_day(), options.closed_through)
+    )
     :history(office, options) =>
       io.write_stdout(history.report(mailings(office.path()), options.household))
     :reprint(office, number) => io.write_stdout(reprint(office.path(), number))
@@ -76,7 +83,7 @@ fn run(office: Path, options: RunOptions) {
     fail error.other("that date hasn't come yet. To record its letters as sent, add --allow-future")
   }
 
-  folder.run(office, today, report => io.write_stdout(summary(report)))
+  folder.run(office, today, options.closed_through, report => io.write_stdout(summary(report)))
 }
 
 fn summary(report: folder.Report) -> Text {
@@ -101,12 +108,12 @@ fn summary(report: folder.Report) -> Text {
   text + "outbox/{folder.questions_file}: {open}\n"
 }
 
-fn preview(office: Path, today: Day) -> Text {
+fn preview(office: Path, today: Day, closed_through: Day?) -> Text {
   claim never uses files except [files.read]
 
   current = folder.load_office(office)
   var saved = folder.load_record(office) else Record(today)
-  outcome = saved.run(current, today)
+  outcome = saved.run(current, today, closed_through)
   var pages = saved.mailings[saved.filed_count..].flat_map(unfiled => unfiled.pages())
   pages.push(outcome.reading.text(current.synagogue.name))
   pages.push(questions.sheet(outcome.questions, current, today))

@@ -585,3 +585,74 @@ test "a listed name that's corrected into the past is read, whichever household 
       """
   })
 }
+
+// The office as it's about to close for the holidays of October 2025.
+fn before_closing(scene: fn()) {
+  in_office(() => {
+    remember_only([
+      ("Aaron", "14 Tishrei 5775"),
+      ("Boaz", "25 Tishrei 5775"),
+      ("Caleb", "26 Tishrei 5775"),
+      ("Dov", "12 Cheshvan 5775"),
+      ("Eli", "13 Cheshvan 5775"),
+      ("Felix", "5 Cheshvan 5775"),
+      ("Gad", "3 Cheshvan 5775"),
+      ("Hillel", "4 Cheshvan 5775"),
+    ])
+    for date in [",3 Cheshvan 5775,,,", ",4 Cheshvan 5775,,,"] {
+      change("deceased.csv", date, "{date}The plaque differs.")
+    }
+
+    change("mourners.csv", "katz,felix,father,Ann\n", "")
+    change("synagogue.json", `"notice_days": 30`, `"notice_days": 14`)
+    write_file("shul/months.csv", samples.months_of(5786, 5786))
+    scene()
+  })
+}
+
+const closing = "shul --today 2025-10-03 --closed-through 2025-10-19"
+
+test "a closure may end from today to 90 days later" with scenarios {
+  in_office(() => {
+    command = each("run", "preview")
+    for date in ["2027-01-07", "2027-04-09", "0001-01-01", "9999-12-31"] {
+      expect run_command("{command} shul --closed-through {date}")
+        == refused("--closed-through has to be from today to 90 days later")
+    }
+
+    expect run_command("{command} shul --closed-through 2027-02-30").exit_code == 2
+    expect read_file("shul/record.json") is none and read_file("shul/outbox/rabbi.txt") is none
+    for date in ["2027-01-08", "2027-04-08"] {
+      _ = output_of("{command} shul --closed-through {date}")
+    }
+  })
+}
+
+test "a closure is refused if months.csv ends in its last list's week" with scenarios {
+  in_office(() => {
+    remember_only([("Aaron", "14 Elul 5775")])
+    change("synagogue.json", `"notice_days": 30`, `"notice_days": 3`)
+    write_file("shul/months.csv", samples.months_of(5785, 5785))
+    expect run_command("run shul --today 2025-09-01 --closed-through 2025-09-13")
+      == refused("months.csv ends on 2025-09-22, and this run looks further ahead. Add more years")
+  })
+}
+
+test "a run remembers a closure and can extend it, but a preview doesn't" with scenarios {
+  before_closing(() => {
+    expect output_of("preview {closing}").contains("The yahrzeit of Dov")
+    expect not output_of("preview shul --today 2025-10-03").contains("The yahrzeit of Dov")
+    _ = output_of("run {closing}")
+    letter = contents("outbox/letters-0001.txt")
+    expect letter.contains("Dov Katz") and not letter.contains("Eli Katz")
+
+    change("mourners.csv", "katz,gad", "katz,felix")
+    for option in ["", " --closed-through 2025-10-04"] {
+      expect output_of("preview shul --today 2025-10-04{option}").contains("The yahrzeit of Felix")
+    }
+
+    _ = output_of("run shul --today 2025-10-04 --closed-through 2025-10-20")
+    letter_after = contents("outbox/letters-0002.txt")
+    expect letter_after.contains("Eli Katz") and not letter_after.contains("Dov Katz")
+  })
+}

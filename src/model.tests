@@ -176,7 +176,8 @@ data Named { sabbath: Day, person: Person, day: Day }
 
 pub type Model {
   last_run: Day,
-  sabbath: Day? = none,  // The one that the last run made a list for.
+  sabbath: Day? = none,      // The one that the last run made a list for.
+  closures: List<Day> = [],  // Each last day that a run was given.
   was_with_rabbi: [Bool; 2] = [false, false],
   premature: Map<Person, (Text, Text)> = Map(),  // The dates that a run found to be in the future.
   letters_since: [Day; 2],
@@ -206,7 +207,9 @@ fn Model.doubt_premature(edit self, take files: Files, today: Day) -> Files {
 
 // Has a line for each notice, withdrawal, name on the list and question, and for each household
 // that's told that it no longer has an observance, in sorted order.
-pub fn Model.run(edit self, on_record: Files, today: Day) -> List<Text> {
+pub fn Model.run(edit self, on_record: Files, today: Day, closed_through: Day?) -> List<Text> {
+  if closed_through is some(day) { @closures.push(day) }
+  @closures.retain(day => day >= today)
   files = @doubt_premature(on_record, today)
   sabbath = week_of(today) + 7
   unread = @named.filter(named => named.sabbath > today)
@@ -254,6 +257,7 @@ fn Model.write_to(
 ) -> List<Text> {
   days = files.days_kept(family, person)
   right = days.map(day => Told { day, name: files.name(person), address: files.address(family) })
+  period_end = (@closures.max() else today) + Day(files.notice_days())
   edit told = @told.get_or_insert((family, person), [])
 
   // A wrong notice that's still ahead is corrected at once, wherever its date has gone.
@@ -261,8 +265,7 @@ fn Model.write_to(
   told.retain(notice => not withdrawn.has(notice))
   corrected_days = withdrawn.filter_map(notice => day_meant(notice.day, days))
   sent = right.filter(notice => {
-    is_due = notice.day >= @letters_since[Int(person)]
-      and Int(notice.day - 1 - today) <= files.notice_days()
+    is_due = notice.day >= @letters_since[Int(person)] and notice.day - 1 <= period_end
     (is_due or corrected_days.has(notice.day)) and told.all(earlier => earlier.day != notice.day)
   })
 

@@ -2,6 +2,7 @@
 import json { Json }
 import ./backlog { Backlog }
 import ./civil { Day }
+import ./closure { Closure, max_days_ahead }
 import ./deaths { Evidence }
 import ./duty { duty_of, is_told_once }
 import ./mailing { Mailing }
@@ -20,6 +21,7 @@ pub type Record {
   // Each run makes the coming Sabbath's list afresh, so this one moves on only with the week.
   reading_backlog: Backlog,
   premature: Premature? = none,  // This is none if an earlier version made the last run.
+  pub readonly closure: Closure = Closure {},
 } where filed_count <= mailings.size
   // The lists look at least as far back as the letters do.
   claim @reading_backlog.since <= @backlog.since
@@ -52,11 +54,17 @@ pub fn Record.mark_filed(edit self) { @filed_count = @mailings.size }
 
 pub data Outcome { mailing: Mailing, reading: Reading, questions: List<Question> }
 
-pub type Refusal = before_last_run(Day) | table_begins_after(Day) | table_ends_too_soon(Day)
+pub type Refusal =
+  | closure_out_of_range
+  | before_last_run(Day)
+  | table_begins_after(Day)
+  | table_ends_too_soon(Day)
 
 pub Refusal is Shown {
   fn text(self) -> Text {
     match self {
+      :closure_out_of_range =>
+        "--closed-through has to be from today to {max_days_ahead} days later"
       :before_last_run(day) => "the last run was on {day}, and this one can't be earlier"
       :table_begins_after(day) => "months.csv has to reach back to {day}"
       :table_ends_too_soon(day) =>
@@ -65,8 +73,18 @@ pub Refusal is Shown {
   }
 }
 
-pub fn Record.run(edit self, on_record: Office, today: Day) -> Outcome {
+pub fn Record.run(
+  edit self,
+  on_record: Office,
+  today: Day,
+  closed_through: Day? = none,
+) -> Outcome {
   spec judged = premature.marked(on_record, (old self).premature_on(on_record, today))
+  spec last_closed = max(closed_through else today, old @closure.through else today)
+  spec ahead = max(today, last_closed)
+
+  // A closure is remembered, and is never shortened.
+  claim if succeeds { @closure.horizon(today) == ahead }
 
   // A date that's found to be in the future is distrusted for as long as it stays as it was, and no
   // other is. After an earlier version's run, which dates those were has to be worked out.
@@ -114,6 +132,7 @@ pub fn Record.run(edit self, on_record: Office, today: Day) -> Outcome {
           held(old @mailings, to, id),
           (old self).letters_backlog(judged, today),
           today,
+          ahead,
         ).is_done_by(news_in(result.mailing.letters, to, id))
       }
     }
@@ -142,15 +161,20 @@ pub fn Record.run(edit self, on_record: Office, today: Day) -> Outcome {
     }
   }
 
-  claim succeeds == (today >= (old self).last_run() and (old self).is_covered(on_record, today))
+  claim succeeds
+    == (is_in_range(closed_through, today)
+      and today >= (old self).last_run()
+      and (old self).is_covered(on_record, today, ahead))
   claim if fails { identical(self, old self) }
 
-  if @refusal(on_record, today) is some(refusal) { fail refusal }
+  if @refusal(on_record, today, closed_through) is some(refusal) { fail refusal }
+  @closure = @closure.extended(closed_through)
+  horizon = @closure.horizon(today)
   found = @premature_on(on_record, today)
   office = premature.marked(on_record, found)
   @premature = found
   backlog = @letters_backlog(office, today)
-  letters = mailing.prepare(office, @mailings, backlog, today)
+  letters = mailing.prepare(office, @mailings, backlog, today, horizon)
   if not letters.letters.is_empty() { @mailings.push(letters) }
   prove every to: HouseholdId, id: DeceasedId {
     if is_told_once(heard(old @mailings, to, id)) { is_told_once(heard(@mailings, to, id)) }
@@ -161,7 +185,7 @@ pub fn Record.run(edit self, on_record: Office, today: Day) -> Outcome {
     if office.households.get(to) is some(household) {
       duty.stays_told_once(
         before,
-        duty_of(office, household, id, held(old @mailings, to, id), backlog, today),
+        duty_of(office, household, id, held(old @mailings, to, id), backlog, today, horizon),
         said,
       )
     } else {
@@ -186,30 +210,43 @@ spec fn is_each_told_once(sent: [Mailing]) -> Bool {
 }
 
 // A day that the table leaves out would look like a day with no yahrzeits.
-fn Record.refusal(self, office: Office, today: Day) -> Refusal? {
-  claim (result is none) == (today >= @last_run() and @is_covered(office, today))
+fn Record.refusal(self, office: Office, today: Day, closed_through: Day?) -> Refusal? {
+  claim (result is none)
+    == (is_in_range(closed_through, today)
+      and today >= @last_run()
+      and @is_covered(office, today, @closure.extended(closed_through).horizon(today)))
+
+  if closed_through is some(day) and not (0 <= Int(day - today) <= max_days_ahead) {
+    return :closure_out_of_range
+  }
 
   if today < @last_run() { return :before_last_run(@last_run()) }
   earliest = min(@backlog.earliest(), @reading_backlog_on(today).earliest())
   if earliest < office.calendar.first_day() { return :table_begins_after(earliest) }
 
+  horizon = @closure.extended(closed_through).horizon(today)
   last_day = office.calendar.last_day()
-  if Int(last_day.eve() - today) < office.synagogue.notice_days
-      or last_day < today.next_sabbath() + 6 {
+  if Int(last_day.eve() - horizon) < office.synagogue.notice_days
+      or last_day < horizon.next_sabbath() + 6 {
     return :table_ends_too_soon(last_day)
   }
 
   none
 }
 
-// Whether the table has each day that a run's letters and list answer for.
-spec fn Record.is_covered(self, office: Office, today: Day) -> Bool {
+spec fn is_in_range(closed_through: Day?, today: Day) -> Bool {
+  day = closed_through else return true
+  Int(today) <= Int(day) <= Int(today) + 90
+}
+
+// Whether the table has each day that a run's letters and lists answer for.
+spec fn Record.is_covered(self, office: Office, today: Day, horizon: Day) -> Bool {
   years = office.calendar.years
   end = years[years.size - 1].end()
   years[0].first_day <= @backlog.earliest()
     and years[0].first_day <= @reading_backlog_on(today).earliest()
-    and Int(today) + office.synagogue.notice_days + 1 < end
-    and Int(today.next_sabbath()) + 7 <= end
+    and Int(horizon) + office.synagogue.notice_days + 1 < end
+    and Int(horizon.next_sabbath()) + 7 <= end
 }
 
 fn Record.premature_on(self, office: Office, today: Day) -> Premature {

@@ -105,6 +105,18 @@ test "the table has to cover the whole week of the list, however short the notic
   expect record.run_on("2028-09-09", edits) fails Refusal.table_ends_too_soon(_)
 }
 
+test "the table has to cover a closure's notice period, and the week after it" {
+  // The example's table ends on Friday, September 7, 2040.
+  (notice, last) = each((": 21", "2040-08-16"), (": 1", "2040-08-31"))
+  current = example_office([(": 21", notice)])
+  today = day("2040-08-01")
+  var record = Record(today)
+  expect record.run(current, today, day(last) + 1) fails Refusal.table_ends_too_soon(_)
+  expect record == Record(today)
+  _ = record.run(current, today, day(last))
+  expect record.run_on("2040-08-02", [(": 21", ": 22")]) fails Refusal.table_ends_too_soon(_)
+}
+
 test "the table can't drop a year while the coming list has a missed name from it" {
   in_elul: List<(Str, Str)> = [ruled[0], ("6 Shevat", "20 Elul")]
   months = samples.months_of(5788, 5800)
@@ -289,23 +301,29 @@ table Pause | days: Int {
 // The office edits its files, some time passes, and it runs the program.
 data Visit { first: Edit?, second: Edit?, pause: Pause }
 
-type Closure = Int where 0 <= it <= 800
+// At one of a season's visits, the office says that it will be closed for this many more days.
+data Plan { turn: Turn, days: DaysClosed }
+
+type DaysClosed = Int where 0 <= it <= 90
+type Absence = Int where 0 <= it <= 800
 
 test "however the office edits its files between runs, each run does what the model does" (
-  seasons: [([Visit; 12], Closure); 3],
+  seasons: [([Visit; 12], [Plan?; 3], Absence); 3],
 ) {
   var today = day("2027-01-20")
   var record = Record(today), files = Files(), expected_of = Model(today)
-  for (visits, closure) in seasons {
-    for visit in visits {
+  for (visits, plans, absence) in seasons {
+    for turn, visit in visits {
       if visit.first is some(change) { files.apply(change) }
       if visit.second is some(change) { files.apply(change) }
       today += Day(visit.pause.days)
-      outcome = record.run(office.parse(name => files.text_of(name)), today)
-      expect outcome.lines() == expected_of.run(files, today)
+      planned = plans.filter_map(plan => plan).first_where(plan => plan.turn == turn)
+      closed_through = planned.map(plan => today + Day(plan.days))
+      outcome = record.run(office.parse(name => files.text_of(name)), today, closed_through)
+      expect outcome.lines() == expected_of.run(files, today, closed_through)
       record = json.decode_saved<Record>(json.encode(record))
     }
 
-    today += Day(closure)
+    today += Day(absence)
   }
 }
