@@ -27,8 +27,8 @@ pub fn run(folder: Path, today: Day, closed_through: Day?, announce: fn(Report) 
 
   // No list counts as made until it's in the outbox.
   claim before save_record(_, kept) {
-    if kept.readings.last() is some(latest) {
-      any save_reading(_, written, _) returned _ { written == latest }
+    every list in kept.readings {
+      list.sabbath <= today or any save_reading(_, written, _) returned _ { written == list }
     }
   }
 
@@ -56,7 +56,7 @@ pub fn run(folder: Path, today: Day, closed_through: Day?, announce: fn(Report) 
 
   // A list can safely be made twice, so it's written before it's recorded. Letters can't, so they
   // are recorded first, and the next run writes any that this one doesn't.
-  save_reading(folder, outcome.reading, current.synagogue.name)
+  for list in outcome.readings { save_reading(folder, list, current.synagogue.name) }
   save_in_outbox(folder, questions_file, questions.sheet(outcome.questions, current, today))
   save_record(folder, saved)
 

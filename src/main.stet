@@ -102,8 +102,11 @@ fn summary(report: folder.Report) -> Text {
     text += "outbox/{file.name}: {task}\n"
   }
 
-  entries = outcome.reading.entries.size.with_noun("yahrzeit", "yahrzeits")
-  text += "outbox/{folder.reading_file(outcome.reading.sabbath)}: {entries}\n"
+  for list in outcome.readings {
+    entries = list.entries.size.with_noun("yahrzeit", "yahrzeits")
+    text += "outbox/{folder.reading_file(list.sabbath)}: {entries}\n"
+  }
+
   open = outcome.questions.size.with_noun("question", "questions")
   text + "outbox/{folder.questions_file}: {open}\n"
 }
@@ -115,7 +118,7 @@ fn preview(office: Path, today: Day, closed_through: Day?) -> Text {
   var saved = folder.load_record(office) else Record(today)
   outcome = saved.run(current, today, closed_through)
   var pages = saved.mailings[saved.filed_count..].flat_map(unfiled => unfiled.pages())
-  pages.push(outcome.reading.text(current.synagogue.name))
+  pages += outcome.readings.map(list => list.text(current.synagogue.name))
   pages.push(questions.sheet(outcome.questions, current, today))
   pages.join("\n{"-".repeat(72)}\n\n")
 }

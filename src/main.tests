@@ -656,3 +656,85 @@ test "a run remembers a closure and can extend it, but a preview doesn't" with s
     expect letter_after.contains("Eli Katz") and not letter_after.contains("Dov Katz")
   })
 }
+
+fn list_for(sabbath: Str, body: Str) -> Text {
+  "Beth El\nYahrzeits to be read on Saturday, {sabbath}, 2025\n\n{body}\n"
+}
+
+test "the letters and every Sabbath's list are prepared before the office closes" with scenarios {
+  before_closing(() => {
+    pages = previewed("2025-10-03 --closed-through 2025-10-19")
+    expect pages.size == 6
+    expect pages[0] == """
+      Beth El
+      Friday, October 3, 2025
+
+      Ann Katz
+      5 Elm Street
+
+      YAHRZEIT NOTICE
+
+      Dear Ann Katz,
+
+      The yahrzeit of Aaron Katz, father of Ann, begins at sunset
+          on the evening of Sunday, October 5, 2025
+      and ends at nightfall on Monday, October 6, 2025 (14 Tishrei 5786). It
+      is customary to light a memorial candle before it begins.
+
+      The yahrzeit of Boaz Katz, father of Ann, begins at sunset
+          on the evening of Thursday, October 16, 2025
+      and ends at nightfall on Friday, October 17, 2025 (25 Tishrei 5786). It
+      is customary to light a memorial candle before it begins.
+
+      The yahrzeit of Caleb Katz, father of Ann, begins at sunset
+          on the evening of Friday, October 17, 2025
+      and ends at nightfall on Saturday, October 18, 2025 (26 Tishrei 5786).
+      Light the memorial candle before the Sabbath candles.
+
+      The yahrzeit of Dov Katz, father of Ann, begins at sunset
+          on the evening of Sunday, November 2, 2025
+      and ends at nightfall on Monday, November 3, 2025 (12 Cheshvan 5786). It
+      is customary to light a memorial candle before it begins.
+
+      May the memory of those you love be a blessing.
+
+      Beth El
+
+      """
+    expect pages[1..5] == [
+      list_for("October 4", "Aaron Katz  14 Tishrei  evening of Sunday, October 5, 2025"),
+      list_for("October 11", "Boaz Katz  25 Tishrei  evening of Thursday, October 16, 2025"),
+      list_for("October 18", "Caleb Katz  26 Tishrei  evening of Friday, October 17, 2025"),
+      list_for("October 25", "Felix Katz  5 Cheshvan  evening of Sunday, October 26, 2025"),
+    ]
+    expect output_of("run {closing}") == """
+      2025-10-03: 1 new letter, 0 with a correction
+      outbox/letters-0001.txt: print and mail
+      outbox/sabbath-2025-10-04.txt: 1 yahrzeit
+      outbox/sabbath-2025-10-11.txt: 1 yahrzeit
+      outbox/sabbath-2025-10-18.txt: 1 yahrzeit
+      outbox/sabbath-2025-10-25.txt: 1 yahrzeit
+      outbox/rabbi.txt: 2 questions
+
+      """
+    for index, date in ["04", "11", "18", "25"] {
+      expect contents("outbox/sabbath-2025-10-{date}.txt") == pages[index + 1]
+    }
+  })
+}
+
+test "an earlier version's record can be prepared for a closure, with no letter repeated"
+    with scenarios {
+  in_office(() => {
+    remember_only(passover_deaths)
+    write_file("shul/record.json", earlier_record)
+    expect output_of("run shul --today 2025-03-25 --closed-through 2025-04-05") == """
+      2025-03-25: 0 new letters, 0 with a correction
+      outbox/sabbath-2025-03-29.txt: 0 yahrzeits
+      outbox/sabbath-2025-04-05.txt: 0 yahrzeits
+      outbox/sabbath-2025-04-12.txt: 2 yahrzeits
+      outbox/rabbi.txt: 0 questions
+
+      """
+  })
+}

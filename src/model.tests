@@ -176,7 +176,7 @@ data Named { sabbath: Day, person: Person, day: Day }
 
 pub type Model {
   last_run: Day,
-  sabbath: Day? = none,      // The one that the last run made a list for.
+  sabbath: Day? = none,      // The first that the last run made a list for.
   closures: List<Day> = [],  // Each last day that a run was given.
   was_with_rabbi: [Bool; 2] = [false, false],
   premature: Map<Person, (Text, Text)> = Map(),  // The dates that a run found to be in the future.
@@ -205,7 +205,7 @@ fn Model.doubt_premature(edit self, take files: Files, today: Day) -> Files {
   files
 }
 
-// Has a line for each notice, withdrawal, name on the list and question, and for each household
+// Has a line for each notice, withdrawal, list, listed name and question, and for each household
 // that's told that it no longer has an observance, in sorted order.
 pub fn Model.run(edit self, on_record: Files, today: Day, closed_through: Day?) -> List<Text> {
   if closed_through is some(day) { @closures.push(day) }
@@ -214,7 +214,12 @@ pub fn Model.run(edit self, on_record: Files, today: Day, closed_through: Day?) 
   sabbath = week_of(today) + 7
   unread = @named.filter(named => named.sabbath > today)
   @named.retain(named => named.sabbath <= today)
-  var lines = List<Text>()
+  var sabbaths: List<Day> = [sabbath]
+  while @closures.any(day => sabbaths.all(listed => listed <= day)) {
+    sabbaths.push(sabbath + Day(7 * sabbaths.size))
+  }
+
+  var lines = sabbaths.map(day => "list {day}")
   for index, person in Person.all {
     // A date that has been with the rabbi is caught up from when it went there.
     if not @was_with_rabbi[index] {
@@ -238,7 +243,7 @@ pub fn Model.run(edit self, on_record: Files, today: Day, closed_through: Day?) 
     }
 
     for family in files.families() { lines += @write_to(family, person, files, today) }
-    lines += @put_on_list(person, files, sabbath)
+    for day in sabbaths { lines += @put_on_list(person, files, day) }
     @was_with_rabbi[index] = files.is_with_rabbi(person)
     if files.is_with_rabbi(person) { lines.push("ask {person}") }
   }

@@ -10,40 +10,86 @@ pub data Entry { deceased: DeceasedId, name: Text, observance: Observance }
 
 pub data Reading { sabbath: Day, entries: List<Entry> }
 
-// Makes the list for the coming Sabbath. `earlier` has the lists for past Sabbaths, and a name in
-// the backlog that they left out is read on this one.
-pub fn prepare(office: Office, earlier: [Reading], backlog: Backlog, today: Day) -> Reading {
-  claim result.sabbath == today.next_sabbath()
+// Makes afresh the lists whose Sabbaths haven't come, up to the first after `horizon`, and returns
+// them.
+pub fn remake(
+  edit readings: List<Reading>,
+  edit backlog: Backlog,
+  office: Office,
+  today: Day,
+  horizon: Day,
+) -> List<Reading> {
+  require today <= horizon
 
+  claim adds_lists(old readings, readings, result, today, horizon)
+  claim has_read_all(readings, office, old backlog, today, horizon)
+
+  replaced = readings.filter(list => list.sabbath > today).flat_map(list => list.entries)
+  readings.retain(list => list.sabbath <= today)
+
+  // A correction can move a listed yahrzeit back to a week whose list is done with.
+  backlog.reach_back_to_each(current_days(replaced, office, today))
+  lists = prepare(office, readings, backlog, today, horizon)
+  readings += lists
+  lists
+}
+
+// `earlier` has the lists for past Sabbaths, and a name in the backlog that they left out is read
+// on the coming one.
+fn prepare(
+  office: Office,
+  earlier: [Reading],
+  backlog: Backlog,
+  today: Day,
+  horizon: Day,
+) -> List<Reading> {
+  require today <= horizon
+
+  first = today.next_sabbath()
+  end = horizon.next_sabbath() + 7
+  unread = unread_before(end, office, earlier, backlog, today)
+  List.filled_by(Int(end - first) / 7, week => {
+    sabbath = first + Day(7 * week)
+    Reading { sabbath, entries: unread.filter(entry => max(entry.turn().1, first) == sabbath) }
+  })
+}
+
+fn unread_before(
+  end: Day,
+  office: Office,
+  earlier: [Reading],
+  backlog: Backlog,
+  today: Day,
+) -> List<Entry> {
   // No name is missed.
   claim every id: DeceasedId, observance: Observance {
     if is_observed(office, id, observance, today)
-        and backlog.since_for(id) <= observance.day < result.sabbath + 7 {
-      is_read(earlier, id, observance.day) or has_entry(result.entries, id, observance)
+        and backlog.since_for(id) <= observance.day < end {
+      is_read(earlier, id, observance.day) or has_entry(result, id, observance)
     }
   }
 
   // No name is read early, for a day that nobody keeps, or on a second Sabbath for the same week.
-  claim every entry in result.entries {
+  claim every entry in result {
     is_observed(office, entry.deceased, entry.observance, today)
       and office.deceased.get(entry.deceased)?.name == entry.name
-      and backlog.since_for(entry.deceased) <= entry.observance.day < result.sabbath + 7
+      and backlog.since_for(entry.deceased) <= entry.observance.day < end
       and not is_read(earlier, entry.deceased, entry.observance.day)
   }
 
-  sabbath = today.next_sabbath()
   already_read = turns_in(earlier)
-  var entries = entries_before(sabbath + 7, office, backlog, today)
+  var entries = entries_before(end, office, backlog, today)
   entries.retain(entry => not already_read.has(entry.turn()))
   entries.sort_by(entry => (entry.observance.day, entry.name, entry.deceased))
   entries.dedup()
-  Reading { sabbath, entries }
+  entries
 }
 
-// The days on which the yahrzeits on a list fall now.
-pub fn Reading.current_days(self, office: Office, today: Day) -> List<(DeceasedId, Day)> {
+// The days on which these yahrzeits fall now.
+fn current_days(entries: [Entry], office: Office, today: Day) -> List<(DeceasedId, Day)> {
+  if entries.is_empty() { return [] }
   remembered = office.customs_by_deceased()
-  @entries.filter_map(entry => {
+  entries.filter_map(entry => {
     person = try office.deceased.get(entry.deceased)
     observances = remembered[entry.deceased].flat_map(
       custom => schedule.schedule_of(person.evidence, custom, office.calendar, today).observances
@@ -101,6 +147,43 @@ fn entries_before(end: Day, office: Office, backlog: Backlog, today: Day) -> Lis
   }
 
   entries
+}
+
+pub spec fn has_read_all(
+  readings: [Reading],
+  office: Office,
+  backlog: Backlog,
+  today: Day,
+  horizon: Day,
+) -> Bool {
+  every id: DeceasedId, observance: Observance {
+    if is_observed(office, id, observance, today)
+        and backlog.since_for(id) <= observance.day < horizon.next_sabbath() + 7 {
+      is_read(readings, id, observance.day)
+    }
+  }
+}
+
+// The lists of past Sabbaths stay as they were, and the coming ones repeat none of their names.
+pub spec fn adds_lists(
+  before: [Reading],
+  after: [Reading],
+  coming: [Reading],
+  today: Day,
+  horizon: Day,
+) -> Bool {
+  past = before.filter(list => list.sabbath <= today)
+  after == past + coming
+    and has_each_sabbath(coming, today, horizon)
+    and every list in coming, entry in list.entries {
+      not is_read(past, entry.deceased, entry.observance.day)
+    }
+}
+
+// One list for each Sabbath, in order, from the first after today to the first after `horizon`.
+spec fn has_each_sabbath(lists: [Reading], today: Day, horizon: Day) -> Bool {
+  week_of(today) + 7 * lists.size == week_of(horizon) + 7
+    and every index, list in lists { Int(list.sabbath) == week_of(today) + 7 * (index + 1) }
 }
 
 // Whether any of the customs by which a person is remembered gives this observance.

@@ -1,7 +1,7 @@
 import ./samples { day, example_office }
 
 fn listed(today: Str, since: Str, earlier: [Reading] = [], edits: [(Str, Str)] = []) -> Reading {
-  prepare(example_office(edits), earlier, Backlog { since: day(since) }, day(today))
+  prepare(example_office(edits), earlier, Backlog { since: day(since) }, day(today), day(today))[0]
 }
 
 fn Reading.ids(self) -> Text { @entries.map(entry => "{entry.deceased}").join(" ") }

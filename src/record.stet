@@ -9,7 +9,7 @@ import ./mailing { Mailing }
 import ./office { DeceasedId, HouseholdId, Office }
 import ./premature { Premature }
 import ./questions { Question, is_with_rabbi }
-import ./readings { Reading, is_observed, is_read }
+import ./readings { Reading, adds_lists, has_read_all, is_observed, is_read }
 import ./schedule { Observance }
 import ./standing { heard, held, news_in }
 
@@ -18,7 +18,7 @@ pub type Record {
   pub readonly filed_count: Size = 0,  // How many mailings the office has been told to print.
   pub readonly readings: List<Reading> = [],
   backlog: Backlog,
-  // Each run makes the coming Sabbath's list afresh, so this one moves on only with the week.
+  // Each run makes the coming lists afresh, so this one moves on only with the week.
   reading_backlog: Backlog,
   premature: Premature? = none,  // This is none if an earlier version made the last run.
   pub readonly closure: Closure = Closure {},
@@ -52,7 +52,7 @@ pub fn Record.last_run(self) -> Day { @backlog.since }
 
 pub fn Record.mark_filed(edit self) { @filed_count = @mailings.size }
 
-pub data Outcome { mailing: Mailing, reading: Reading, questions: List<Question> }
+pub data Outcome { mailing: Mailing, readings: List<Reading>, questions: List<Question> }
 
 pub type Refusal =
   | closure_out_of_range
@@ -142,9 +142,18 @@ pub fn Record.run(
   claim if is_each_told_once(old @mailings) { is_each_told_once(@mailings) }
 
   // Each yahrzeit since the last run, or since its date went to the rabbi, is on a list, up to the
-  // end of the coming Sabbath's week.
-  claim if succeeds { @has_read_all(judged, old @backlog, today) }
-  claim if succeeds { @adds_list(old self, result.reading, judged, today) }
+  // end of the last list's week.
+  claim if succeeds { has_read_all(@readings, judged, old @backlog, today, ahead) }
+  claim if succeeds {
+    adds_lists(old @readings, @readings, result.readings, today, ahead)
+  }
+
+  // A list that's made afresh loses no yahrzeit that's still observed.
+  claim every replaced in old @readings, entry in replaced.entries {
+    if is_observed(judged, entry.deceased, entry.observance, today) {
+      is_read(@readings, entry.deceased, entry.observance.day)
+    }
+  }
 
   // Just the uncertain dates go to the rabbi.
   claim if succeeds {
@@ -193,10 +202,13 @@ pub fn Record.run(
     }
   }
 
-  reading = @prepare_reading(office, letters, today)
+  // A correction can move an announced yahrzeit back to a week whose list is done with.
+  @reading_backlog = @reading_backlog_on(today)
+  @reading_backlog.reach_back_to_each(letters.announced_days())
+  lists = readings.remake(edit @readings, edit @reading_backlog, office, today, horizon)
   open = questions.open_questions(office, @backlog, today)
   @backlog = @backlog.after_run(today, open.map(question => question.deceased))
-  Outcome { mailing: letters, reading, questions: open }
+  Outcome { mailing: letters, readings: lists, questions: open }
 }
 
 spec fn Record.distrusts(self, id: DeceasedId, evidence: Evidence) -> Bool {
@@ -271,60 +283,7 @@ fn Record.letters_backlog(self, office: Office, today: Day) -> Backlog {
   backlog
 }
 
-fn Record.has_coming_list(self, today: Day) -> Bool {
-  @readings.last()?.sabbath == today.next_sabbath()
-}
-
 fn Record.reading_backlog_on(self, today: Day) -> Backlog {
-  if @has_coming_list(today) { return @reading_backlog }
+  if today < @last_run().next_sabbath() { return @reading_backlog }
   @reading_backlog.after_run(@last_run(), @backlog.waiting.keys())
-}
-
-fn Record.prepare_reading(edit self, office: Office, letters: Mailing, today: Day) -> Reading {
-  claim @has_read_all(office, @backlog, today)
-  claim @adds_list(old self, result, office, today)
-
-  is_remade = @has_coming_list(today)
-  @reading_backlog = @reading_backlog_on(today)
-  replaced = if is_remade { @readings.pop() } else { none }
-
-  // A correction can move a yahrzeit back to a week whose list is done with.
-  @reading_backlog.reach_back_to_each(letters.announced_days())
-  if replaced is some(list) {
-    @reading_backlog.reach_back_to_each(list.current_days(office, today))
-  }
-
-  reading = readings.prepare(office, @readings, @reading_backlog, today)
-  @readings.push(reading)
-  reading
-}
-
-spec fn Record.has_read_all(self, office: Office, backlog: Backlog, today: Day) -> Bool {
-  every id: DeceasedId, observance: Observance {
-    if is_observed(office, id, observance, today)
-        and backlog.since_for(id) <= observance.day < today.next_sabbath() + 7 {
-      is_read(@readings, id, observance.day)
-    }
-  }
-}
-
-// The lists of past Sabbaths stay as they were, and the coming one repeats none of their names. If
-// it's made afresh, it loses no yahrzeit that's still observed.
-spec fn Record.adds_list(
-  self,
-  before: Record,
-  coming: Reading,
-  office: Office,
-  today: Day,
-) -> Bool {
-  is_remade = before.readings.last() is some(latest) and latest.sabbath == coming.sabbath
-  past = before.readings[..before.readings.size - Int(is_remade)]
-  @readings == past + [coming]
-    and coming.sabbath == today.next_sabbath()
-    and coming.entries.all(entry => not is_read(past, entry.deceased, entry.observance.day))
-    and every replaced in before.readings[past.size..], entry in replaced.entries {
-      if is_observed(office, entry.deceased, entry.observance, today) {
-        is_read(@readings, entry.deceased, entry.observance.day)
-      }
-    }
 }

@@ -31,9 +31,9 @@ test "a ruling that comes after the day still brings a notice and a reading" {
   for today in ["2027-01-15", "2027-01-25", "2027-02-01"] { _ = record.run_on(today) }
   outcome = record.run_on("2027-02-02", ruled)
   expect notices_in(outcome.mailing) == ["levy samuel 2027-01-23"]
-  expect names_in(outcome.reading) == ["samuel 2027-01-23"]
-  expect record.run_on("2027-02-03", ruled).reading == outcome.reading
-  expect names_in(record.run_on("2027-02-08", ruled).reading) == ["esther 2027-02-14"]
+  expect names_in(outcome.readings[0]) == ["samuel 2027-01-23"]
+  expect record.run_on("2027-02-03", ruled).readings[0] == outcome.readings[0]
+  expect names_in(record.run_on("2027-02-08", ruled).readings[0]) == ["esther 2027-02-14"]
 }
 
 test "a ruling with no year doesn't make a yahrzeit of the day of the death" {
@@ -43,13 +43,13 @@ test "a ruling with no year doesn't make a yahrzeit of the day of the death" {
   _ = record.run_on("2027-01-11", [died])
   outcome = record.run_on("2027-01-12", [answered])
   expect notices_in(outcome.mailing).is_empty()
-  expect not outcome.reading.entries.any(entry => entry.deceased == "miriam")
+  expect not outcome.readings[0].entries.any(entry => entry.deceased == "miriam")
   expect notices_in(record.run_on("2028-01-10", [answered]).mailing).has("cohen miriam 2028-01-30")
 }
 
 test "a yahrzeit that's corrected into the past is still read" {
   var record = started()
-  expect names_in(record.run_on("2027-01-11", [("2019-01-17", "2018-12-17")]).reading)
+  expect names_in(record.run_on("2027-01-11", [("2019-01-17", "2018-12-17")]).readings[0])
     == ["miriam 2026-12-20"]
 }
 
@@ -58,21 +58,21 @@ test "a yahrzeit that the rabbi corrects into the past is still told and read" {
   _ = record.run_on("2027-01-11", [("after,,", "after,Ruth isn't sure,")])
   outcome = record.run_on("2027-01-13", [("after,,", "after,Ruth isn't sure,25 Tevet 5779")])
   expect notices_in(outcome.mailing) == ["cohen miriam 2027-01-04"]
-  expect names_in(outcome.reading) == ["miriam 2027-01-04"]
+  expect names_in(outcome.readings[0]) == ["miriam 2027-01-04"]
 }
 
 test "a listed name that's corrected into the past is read, though it has no mourners" {
   var record = started()
-  expect names_in(record.run_on("2027-01-08", [("6 Shevat", "20 Tevet")]).reading)
+  expect names_in(record.run_on("2027-01-08", [("6 Shevat", "20 Tevet")]).readings[0])
     == ["golda 2026-12-30", "abraham 2027-01-12"]
 }
 
 test "a missed name that's pulled from the list by a doubt comes back with the answer" {
   var record = started()
   doubted = [("after,,", "after,Ruth isn't sure,")]
-  expect names_in(record.run_on("2027-01-25").reading) == ["miriam 2027-01-20"]
-  expect names_in(record.run_on("2027-01-26", doubted).reading).is_empty()
-  expect names_in(record.run_on("2027-02-01").reading) == ["miriam 2027-01-20"]
+  expect names_in(record.run_on("2027-01-25").readings[0]) == ["miriam 2027-01-20"]
+  expect names_in(record.run_on("2027-01-26", doubted).readings[0]).is_empty()
+  expect names_in(record.run_on("2027-02-01").readings[0]) == ["miriam 2027-01-20"]
 }
 
 test "a run can't go back in time, or beyond the table" {
@@ -123,11 +123,11 @@ test "the table can't drop a year while the coming list has a missed name from i
   shortened = in_elul + [(samples.months, months[..])]
   var record = Record(day("2027-09-01"))
   _ = record.run_on("2027-09-01", in_elul)
-  expect names_in(record.run_on("2027-10-04", in_elul).reading) == ["golda 2027-09-22"]
+  expect names_in(record.run_on("2027-10-04", in_elul).readings[0]) == ["golda 2027-09-22"]
   expect record.run_on("2027-10-05", shortened) fails Refusal.table_begins_after(_)
 
   // Once that list has been read, the year isn't needed.
-  expect names_in(record.run_on("2027-10-09", shortened).reading).is_empty()
+  expect names_in(record.run_on("2027-10-09", shortened).readings[0]).is_empty()
 }
 
 // The example's yahrzeits from January 2027 to April 2028, worked out by hand from months.csv.
@@ -165,6 +165,38 @@ test "whenever the office runs it, and whenever the rabbi rules, each yahrzeit i
     expected.flat_map(((yahrzeit, households)) => households.words().map(id => "{id} {yahrzeit}"))
   expect record.mailings.flat_map(notices_in).sorted() == notices.sorted()
   expect record.readings.flat_map(names_in).sorted() == expected.map(row => Text(row.0)).sorted()
+}
+
+type DaysClosed = Int where 0 <= it <= 90
+
+test "however often the office closes, and whoever comes in, each yahrzeit is on time, once" (
+  closures: [(DaysClosed, DaysClosed?); 8],
+) {
+  current = example_office(ruled)
+  last_day = day("2028-04-01")
+  var today = day("2027-01-08")
+  var record = Record(today), turn = 0
+  while today <= last_day {
+    (days, visit) = closures.get(turn) else (90, none)
+    through = min(today + Day(days), last_day)
+    _ = record.run(current, today, through)
+    if visit is some(after) { _ = record.run(current, min(today + Day(after), through)) }
+    today = through + 1
+    turn += 1
+  }
+
+  notices =
+    expected.flat_map(((yahrzeit, households)) => households.words().map(id => "{id} {yahrzeit}"))
+  expect record.mailings.flat_map(notices_in).sorted() == notices.sorted()
+  expect record.readings.flat_map(names_in).sorted() == expected.map(row => Text(row.0)).sorted()
+  for sent in record.mailings[1..] {
+    expect sent.announced_days().all(((_, observed)) => observed - 1 >= sent.date + 21)
+  }
+
+  for week, list in record.readings {
+    expect list.sabbath == day("2027-01-09") + Day(7 * week)
+    expect list.entries.all(entry => list.sabbath <= entry.observance.day < list.sabbath + 7)
+  }
 }
 
 type Route = direct | by_rabbi | without_mourners
@@ -263,8 +295,11 @@ test "a date that hadn't come stays with the rabbi until it's changed, whatever 
 // In the model's words.
 fn Outcome.lines(self) -> List<Text> {
   var lines = @questions.map(question => "ask {question.deceased}")
-  for entry in @reading.entries {
-    lines.push("read {@reading.sabbath} {entry.deceased} {entry.observance.day} {entry.name}")
+  for list in @readings {
+    lines.push("list {list.sabbath}")
+    for entry in list.entries {
+      lines.push("read {list.sabbath} {entry.deceased} {entry.observance.day} {entry.name}")
+    }
   }
 
   for letter in @mailing.letters {
@@ -304,7 +339,6 @@ data Visit { first: Edit?, second: Edit?, pause: Pause }
 // At one of a season's visits, the office says that it will be closed for this many more days.
 data Plan { turn: Turn, days: DaysClosed }
 
-type DaysClosed = Int where 0 <= it <= 90
 type Absence = Int where 0 <= it <= 800
 
 test "however the office edits its files between runs, each run does what the model does" (
