@@ -11,5 +11,10 @@ pub fn Closure.extended(self, through: Day?) -> Closure {
   Closure { ..self, through: max(day, @through else day) }
 }
 
+// Returns none if no closure is in force.
+pub fn Closure.last_day_on(self, today: Day) -> Day? {
+  if @through is some(day) and today <= day { day } else { none }
+}
+
 // The day from which a run looks ahead.
-pub fn Closure.horizon(self, today: Day) -> Day { max(today, @through else today) }
+pub fn Closure.horizon(self, today: Day) -> Day { @last_day_on(today) else today }

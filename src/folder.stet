@@ -57,7 +57,11 @@ pub fn run(folder: Path, today: Day, closed_through: Day?, announce: fn(Report) 
   // A list can safely be made twice, so it's written before it's recorded. Letters can't, so they
   // are recorded first, and the next run writes any that this one doesn't.
   for list in outcome.readings { save_reading(folder, list, current.synagogue.name) }
-  save_in_outbox(folder, questions_file, questions.sheet(outcome.questions, current, today))
+  save_in_outbox(
+    folder,
+    questions_file,
+    questions.sheet(outcome.questions, current, today, saved.closure.last_day_on(today)),
+  )
   save_record(folder, saved)
 
   var letter_files = List<LettersFile>()

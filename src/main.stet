@@ -119,7 +119,7 @@ fn preview(office: Path, today: Day, closed_through: Day?) -> Text {
   outcome = saved.run(current, today, closed_through)
   var pages = saved.mailings[saved.filed_count..].flat_map(unfiled => unfiled.pages())
   pages += outcome.readings.map(list => list.text(current.synagogue.name))
-  pages.push(questions.sheet(outcome.questions, current, today))
+  pages.push(questions.sheet(outcome.questions, current, today, saved.closure.last_day_on(today)))
   pages.join("\n{"-".repeat(72)}\n\n")
 }
 

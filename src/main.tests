@@ -738,3 +738,43 @@ test "an earlier version's record can be prepared for a closure, with no letter 
       """
   })
 }
+
+test "the rabbi is told which questions can't wait, until the closure is over" with scenarios {
+  before_closing(() => {
+    sheet = previewed("2025-10-03 --closed-through 2025-10-19")[5]
+    expect sheet == """
+      Yahrzeit questions for the rabbi
+      Friday, October 3, 2025
+
+      Notices and readings wait for your answers. The office enters each
+      answer, a Hebrew date of death, in the ruling column of deceased.csv.
+
+      Gad Katz (gad)
+      The office asks: The plaque differs.
+        Hebrew date: 3 Cheshvan 5775
+        Could begin: the evening of Friday, October 24, 2025
+        Urgent: the office is closed through Sunday, October 19, 2025
+        Family: Ann Katz
+
+      Hillel Katz (hillel)
+      The office asks: The plaque differs.
+        Hebrew date: 4 Cheshvan 5775
+        Could begin: the evening of Saturday, October 25, 2025
+        Family: Ann Katz
+
+      """
+    _ = output_of("run {closing}")
+    expect contents("outbox/rabbi.txt") == sheet
+
+    urgent = "Urgent: the office is closed through Sunday, October 19, 2025"
+    for today in ["2025-10-12 --closed-through 2025-10-13", "2025-10-19"] {
+      expect previewed(today).join("").count(urgent) == 1
+      _ = output_of("run shul --today {today}")
+      expect contents("outbox/rabbi.txt").count(urgent) == 1
+    }
+
+    expect not previewed("2025-10-20").join("").contains("Urgent")
+    _ = output_of("run shul --today 2025-10-20")
+    expect not contents("outbox/rabbi.txt").contains("Urgent")
+  })
+}

@@ -83,18 +83,23 @@ fn earliest_day(evidence: Evidence, calendar: Calendar, since: Day, today: Day) 
   days.filter(day => day >= since).min()
 }
 
-pub fn sheet(questions: [Question], office: Office, today: Day) -> Text {
+pub fn sheet(
+  questions: [Question],
+  office: Office,
+  today: Day,
+  closed_through: Day? = none,
+) -> Text {
   var lines: List<Text> = ["Yahrzeit questions for the rabbi", today.in_words(), ""]
   lines += page.paragraph(
     if questions.is_empty() { "No dates are in question." } else { instructions }
   )
-  for question in questions { lines += question.lines(office) }
+  for question in questions { lines += question.lines(office, closed_through) }
   page.text_of(lines)
 }
 
 const instructions = "Notices and readings wait for your answers. The office enters each answer, a Hebrew date of death, in the ruling column of deceased.csv."
 
-fn Question.lines(self, office: Office) -> List<Text> {
+fn Question.lines(self, office: Office, closed_through: Day?) -> List<Text> {
   person = office.deceased[@deceased]
   evidence = person.evidence
   var lines: List<Text> = ["{person.name} ({@deceased})"]
@@ -107,6 +112,9 @@ fn Question.lines(self, office: Office) -> List<Text> {
   if not candidates.is_empty() { lines.push("  Hebrew date: {candidates.join(" or ")}") }
   if @earliest is some(day) {
     lines.push("  Could begin: the evening of {day.eve().in_words()}")
+    if closed_through is some(last_day) and day.eve() < last_day.next_sabbath() {
+      lines.push("  Urgent: the office is closed through {last_day.in_words()}")
+    }
   }
 
   for _, household in office.households {

@@ -31,6 +31,14 @@ test "a question stays pressing after its day has passed" {
   expect open_questions(example_office(), backlog, later)[0].earliest == day("2027-01-22")
 }
 
+test "in a closure, a question whose day has passed is urgent, and one with no day isn't" {
+  later = day("2027-03-01")
+  office = example_office([("4 Shevat 5755", "")])
+  text = sheet(open_questions(office, Backlog { since: today }, later), office, later, later)
+  expect text.contains("January 21, 2027\n  Urgent: the office is closed through Monday, March 1")
+  expect text.contains("(abraham)") and text.count("Urgent") == 1
+}
+
 test "a ruling closes a question" {
   expect asked([("unknown,,", "unknown,,15 Shevat 5781")]).is_empty()
 }
