@@ -21,7 +21,8 @@ pub data LettersFile { name: Text, is_left_over: Bool }
 
 pub data Report { outcome: Outcome, letter_files: List<LettersFile> }
 
-// Each run passes a mailing to `announce` until that has succeeded once and been recorded.
+// Each run passes a mailing, or a change to a list, to `announce` until that has succeeded once and
+// been recorded.
 pub fn run(folder: Path, today: Day, closed_through: Day?, announce: fn(Report) fails io.Error) {
   claim before load_record(_) { io.lock returned _ }
 
@@ -74,7 +75,7 @@ pub fn run(folder: Path, today: Day, closed_through: Day?, announce: fn(Report) 
   }
 
   announce(Report { outcome, letter_files })
-  if saved.filed_count < saved.mailings.size {
+  if not saved.is_filed() {
     saved.mark_filed()
     save_record(folder, saved)
   }

@@ -73,7 +73,7 @@ fn local_day() -> Day {
 }
 
 fn run(office: Path, options: RunOptions) {
-  // No mailing is done with until the office has been told of it.
+  // No mailing or changed list is done with until the office has been told of it.
   claim before Record.mark_filed(_) { io.write_stdout returned _ }
 
   today = options.today else local_day()
@@ -104,7 +104,8 @@ fn summary(report: folder.Report) -> Text {
 
   for list in outcome.readings {
     entries = list.entries.size.with_noun("yahrzeit", "yahrzeits")
-    text += "outbox/{folder.reading_file(list.sabbath)}: {entries}\n"
+    task = if outcome.changed_sabbaths.has(list.sabbath) { ", changed: print it again" } else { "" }
+    text += "outbox/{folder.reading_file(list.sabbath)}: {entries}{task}\n"
   }
 
   open = outcome.questions.size.with_noun("question", "questions")

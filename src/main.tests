@@ -778,3 +778,143 @@ test "the rabbi is told which questions can't wait, until the closure is over" w
     expect not contents("outbox/rabbi.txt").contains("Urgent")
   })
 }
+
+test "a list that changes in a closure, or after it, has to be printed again" with scenarios {
+  before_closing(() => {
+    _ = output_of("run {closing}")
+    for date in ["04", "11", "18", "25"] { remove_file("shul/outbox/sabbath-2025-10-{date}.txt") }
+    change("deceased.csv", "25 Tishrei", "27 Tishrei")
+    change("households.csv", "Street\n", "Street\nroth,Ann Roth,9 Oak Lane\n")
+    change("mourners.csv", "katz,eli", "roth,dov,father,Ann\nkatz,eli")
+    expect output_of("run shul --today 2025-10-10") == """
+      2025-10-10: 2 new letters, 1 with a correction
+      outbox/letters-0002.txt: print and mail
+      outbox/sabbath-2025-10-11.txt: 0 yahrzeits, changed: print it again
+      outbox/sabbath-2025-10-18.txt: 2 yahrzeits, changed: print it again
+      outbox/sabbath-2025-10-25.txt: 1 yahrzeit
+      outbox/rabbi.txt: 2 questions
+
+      """
+
+    change("deceased.csv", "5 Cheshvan", "5 Tishrei")
+    expect output_of("run shul --today 2025-10-12 --closed-through 2025-10-13") == """
+      2025-10-12: 0 new letters, 0 with a correction
+      outbox/sabbath-2025-10-18.txt: 3 yahrzeits, changed: print it again
+      outbox/sabbath-2025-10-25.txt: 0 yahrzeits, changed: print it again
+      outbox/rabbi.txt: 2 questions
+
+      """
+
+    change("deceased.csv", "differs.,\nhillel", "differs.,24 Tishrei 5775\nhillel")
+    expect output_of("preview shul --today 2025-10-20") == """
+      Beth El
+      Monday, October 20, 2025
+
+      Ann Katz
+      5 Elm Street
+
+      YAHRZEIT NOTICE
+
+      Dear Ann Katz,
+
+      The yahrzeit of Gad Katz, father of Ann, began at sunset
+          on the evening of Wednesday, October 15, 2025
+      and ended at nightfall on Thursday, October 16, 2025 (24 Tishrei 5786).
+      We are sorry that this notice comes late.
+
+      The yahrzeit of Eli Katz, father of Ann, begins at sunset
+          on the evening of Monday, November 3, 2025
+      and ends at nightfall on Tuesday, November 4, 2025 (13 Cheshvan 5786).
+      It is customary to light a memorial candle before it begins.
+
+      May the memory of those you love be a blessing.
+
+      Beth El
+
+      ------------------------------------------------------------------------
+
+      Beth El
+      Yahrzeits to be read on Saturday, October 25, 2025
+
+      No yahrzeits fall in this week.
+
+      From earlier weeks, and not yet read:
+
+      Gad Katz  24 Tishrei  evening of Wednesday, October 15, 2025
+
+      ------------------------------------------------------------------------
+
+      Yahrzeit questions for the rabbi
+      Monday, October 20, 2025
+
+      Notices and readings wait for your answers. The office enters each
+      answer, a Hebrew date of death, in the ruling column of deceased.csv.
+
+      Hillel Katz (hillel)
+      The office asks: The plaque differs.
+        Hebrew date: 4 Cheshvan 5775
+        Could begin: the evening of Saturday, October 25, 2025
+        Family: Ann Katz
+
+      """
+    expect run_command("run shul --today 2025-10-20 --closed-through 2026-01-19")
+      == refused("--closed-through has to be from today to 90 days later")
+    expect output_of("run shul --today 2025-10-20") == """
+      2025-10-20: 1 new letter, 0 with a correction
+      outbox/letters-0003.txt: print and mail
+      outbox/sabbath-2025-10-25.txt: 1 yahrzeit, changed: print it again
+      outbox/rabbi.txt: 1 question
+
+      """
+    expect not output_of("run shul --today 2025-10-21").contains("changed")
+    change("deceased.csv", "Gad Katz", "Gad Kats")
+    expect output_of("run shul --today 2025-10-22").contains("changed: print it again")
+  })
+}
+
+test "only a name or a date changes a list" with scenarios {
+  before_closing(() => {
+    (file, before, after, count) = each(
+      ("deceased.csv", "Felix Katz", "Feivel Katz", 1),
+      ("deceased.csv", "5 Cheshvan", "6 Cheshvan", 1),
+      ("deceased.csv", "5 Cheshvan 5775", "5 Cheshvan 5774", 0),
+      ("deceased.csv", "felix", "feivel", 0),
+      ("synagogue.json", "Beth El", "Bethel", 0),
+    )
+    _ = output_of("run {closing}")
+    change(file, before, after)
+    expect output_of("run {closing}").count("print it again") == count
+  })
+}
+
+test "a list from before a closure is made afresh without a word" with scenarios {
+  before_closing(() => {
+    _ = output_of("run shul --today 2025-10-02")
+    change("deceased.csv", "Aaron", "Aharon")
+    expect not output_of("run {each(closing, "shul --today 2025-10-03")}").contains("changed")
+  })
+}
+
+test "a change whose summary was lost is told by the next run, unless its Sabbath has come"
+    with scenarios {
+  before_closing(() => {
+    _ = output_of("run {closing}")
+    change("deceased.csv", "Felix", "Feivel")
+    unheard = start_command("run shul --today 2025-10-10", has_piped_output: true)
+    unheard.close_output()
+    expect unheard.wait_for_exit(10s) == 1
+
+    (today, count) = each(("2025-10-10", 1), ("2025-10-24", 1), ("2025-10-25", 0))
+    expect output_of("run shul --today {today}").count("print it again") == count
+    expect not output_of("run shul --today {today}").contains("changed")
+  })
+}
+
+test "two runs at once, for different closures, act as one after the other" with scenarios {
+  before_closing(() => {
+    shorter = "run shul --today 2025-10-03 --closed-through 2025-10-04"
+    _ = output_of(shorter)
+    change("deceased.csv", "Aaron", "Aharon")
+    check_concurrent(shorter, "run {closing}")
+  })
+}

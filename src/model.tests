@@ -185,6 +185,7 @@ pub type Model {
   told: Map<(Family, Person), List<Told>> = Map(),
   set_aside: List<SetAside> = [],  // Notices that were withdrawn to wait for the rabbi.
   named: List<Named> = [],
+  printed: Map<Day, List<Text>> = Map(),  // The names and dates of each list made in a closure.
 }
 
 pub fn Model.new(today: Day) -> Model {
@@ -205,8 +206,8 @@ fn Model.doubt_premature(edit self, take files: Files, today: Day) -> Files {
   files
 }
 
-// Has a line for each notice, withdrawal, list, listed name and question, and for each household
-// that's told that it no longer has an observance, in sorted order.
+// Has a line for each notice, withdrawal, list, listed name, changed list and question, and for
+// each household that's told that it no longer has an observance, in sorted order.
 pub fn Model.run(edit self, on_record: Files, today: Day, closed_through: Day?) -> List<Text> {
   if closed_through is some(day) { @closures.push(day) }
   @closures.retain(day => day >= today)
@@ -248,9 +249,24 @@ pub fn Model.run(edit self, on_record: Files, today: Day, closed_through: Day?) 
     if files.is_with_rabbi(person) { lines.push("ask {person}") }
   }
 
+  for day in sabbaths {
+    page = @page_for(day, files)
+    if @printed.get(day) is some(earlier) and earlier != page { lines.push("print again {day}") }
+    if @printed.has(day) or not @closures.is_empty() { @printed[day] = page }
+  }
+
   @last_run = today
   @sabbath = sabbath
   lines.sorted()
+}
+
+// Each name is given once under each heading, with its days.
+fn Model.page_for(self, sabbath: Day, files: Files) -> List<Text> {
+  @named
+    .filter(named => named.sabbath == sabbath)
+    .group_by(named => (named.person, named.day < sabbath))
+    .map((key, rows) => "{files.name(key.0)} {rows.map(row => row.day).sorted()}")
+    .sorted()
 }
 
 fn Model.write_to(

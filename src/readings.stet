@@ -243,6 +243,9 @@ pub fn Reading.text(self, synagogue: Str) -> Text {
   text
 }
 
+// Whether two lists print the same names and dates, whatever their ids.
+pub fn Reading.reads_as(self, other: Reading) -> Bool { @text("") == other.text("") }
+
 // A person is named once, even if two families keep different days.
 fn table_of(entries: [Entry]) -> Text {
   var rows = List<List<Text>>()

@@ -50,9 +50,22 @@ pub fn Record.new(today: Day) -> Record {
 
 pub fn Record.last_run(self) -> Day { @backlog.since }
 
-pub fn Record.mark_filed(edit self) { @filed_count = @mailings.size }
+// Whether the office has been told to print every mailing, and every list that has changed.
+pub fn Record.is_filed(self) -> Bool {
+  @filed_count == @mailings.size and @closure.changed_sabbaths().is_empty()
+}
 
-pub data Outcome { mailing: Mailing, readings: List<Reading>, questions: List<Question> }
+pub fn Record.mark_filed(edit self) {
+  @filed_count = @mailings.size
+  @closure.mark_told()
+}
+
+pub data Outcome {
+  mailing: Mailing,
+  readings: List<Reading>,
+  changed_sabbaths: List<Day>,  // Those whose lists have to be printed again.
+  questions: List<Question>,
+}
 
 pub type Refusal =
   | closure_out_of_range
@@ -177,7 +190,7 @@ pub fn Record.run(
   claim if fails { identical(self, old self) }
 
   if @refusal(on_record, today, closed_through) is some(refusal) { fail refusal }
-  @closure = @closure.extended(closed_through)
+  @closure.extend(closed_through)
   horizon = @closure.horizon(today)
   found = @premature_on(on_record, today)
   office = premature.marked(on_record, found)
@@ -206,9 +219,15 @@ pub fn Record.run(
   @reading_backlog = @reading_backlog_on(today)
   @reading_backlog.reach_back_to_each(letters.announced_days())
   lists = readings.remake(edit @readings, edit @reading_backlog, office, today, horizon)
+  @closure.note(lists, today)
   open = questions.open_questions(office, @backlog, today)
   @backlog = @backlog.after_run(today, open.map(question => question.deceased))
-  Outcome { mailing: letters, readings: lists, questions: open }
+  Outcome {
+    mailing: letters,
+    readings: lists,
+    changed_sabbaths: @closure.changed_sabbaths(),
+    questions: open,
+  }
 }
 
 spec fn Record.distrusts(self, id: DeceasedId, evidence: Evidence) -> Bool {
@@ -226,7 +245,7 @@ fn Record.refusal(self, office: Office, today: Day, closed_through: Day?) -> Ref
   claim (result is none)
     == (is_in_range(closed_through, today)
       and today >= @last_run()
-      and @is_covered(office, today, @closure.extended(closed_through).horizon(today)))
+      and @is_covered(office, today, max(@closure.horizon(today), closed_through else today)))
 
   if closed_through is some(day) and not (0 <= Int(day - today) <= max_days_ahead) {
     return :closure_out_of_range
@@ -236,7 +255,7 @@ fn Record.refusal(self, office: Office, today: Day, closed_through: Day?) -> Ref
   earliest = min(@backlog.earliest(), @reading_backlog_on(today).earliest())
   if earliest < office.calendar.first_day() { return :table_begins_after(earliest) }
 
-  horizon = @closure.extended(closed_through).horizon(today)
+  horizon = max(@closure.horizon(today), closed_through else today)
   last_day = office.calendar.last_day()
   if Int(last_day.eve() - horizon) < office.synagogue.notice_days
       or last_day < horizon.next_sabbath() + 6 {

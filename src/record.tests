@@ -295,6 +295,7 @@ test "a date that hadn't come stays with the rabbi until it's changed, whatever 
 // In the model's words.
 fn Outcome.lines(self) -> List<Text> {
   var lines = @questions.map(question => "ask {question.deceased}")
+  lines += @changed_sabbaths.map(sabbath => "print again {sabbath}")
   for list in @readings {
     lines.push("list {list.sabbath}")
     for entry in list.entries {
@@ -355,6 +356,7 @@ test "however the office edits its files between runs, each run does what the mo
       closed_through = planned.map(plan => today + Day(plan.days))
       outcome = record.run(office.parse(name => files.text_of(name)), today, closed_through)
       expect outcome.lines() == expected_of.run(files, today, closed_through)
+      record.mark_filed()
       record = json.decode_saved<Record>(json.encode(record))
     }
 
