@@ -47,3 +47,8 @@ pub fn Closure.changed_sabbaths(self) -> List<Day> {
 pub fn Closure.mark_told(edit self) {
   for _, edit printed in @printed { printed.is_changed = false }
 }
+
+pub fn Closure.include(edit self, later: Closure) {
+  @extend(later.through)
+  for sabbath, printed in later.printed { @printed[sabbath] = printed }
+}

@@ -29,7 +29,8 @@ pub fn run(folder: Path, today: Day, closed_through: Day?, announce: fn(Report) 
   // No list counts as made until it's in the outbox.
   claim before save_record(_, kept) {
     every list in kept.readings {
-      list.sabbath <= today or any save_reading(_, written, _) returned _ { written == list }
+      (any load_record(_) returned some(loaded) { loaded.readings.has(list) })
+        or any save_reading(_, written, _) returned _ { written == list }
     }
   }
 
@@ -49,11 +50,19 @@ pub fn run(folder: Path, today: Day, closed_through: Day?, announce: fn(Report) 
   current = load_office(folder)
   var saved = load_record(folder) else Record(today)
   earlier_count = saved.mailings.size
+  earlier_closure = saved.closure
   outcome = saved.run(current, today, closed_through)
 
   // With this, an outbox that has no record beside it always means that the record was lost.
   if not io.exists("{folder}/{record_file}") { save_record(folder, Record(today)) }
   io.make_folders("{folder}/outbox")
+
+  // If this run is stopped, the next has to know which of a closure's lists it may have written.
+  if saved.closure != earlier_closure {
+    var earlier = load_record(folder) else Record(today)
+    earlier.note_closure(saved.closure)
+    save_record(folder, earlier)
+  }
 
   // A list can safely be made twice, so it's written before it's recorded. Letters can't, so they
   // are recorded first, and the next run writes any that this one doesn't.

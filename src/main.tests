@@ -918,3 +918,38 @@ test "two runs at once, for different closures, act as one after the other" with
     check_concurrent(shorter, "run {closing}")
   })
 }
+
+test "whatever stops a run, a list that it changed has to be printed again" with scenarios {
+  before_closing(() => {
+    _ = output_of("run shul --today 2025-10-03 --closed-through 2025-10-04")
+    printed = contents("outbox/sabbath-2025-10-11.txt")
+    change("deceased.csv", "5 Cheshvan", "20 Tishrei")
+    var said = ""
+    simulate(() => { said = run_command("run shul --today 2025-10-05").stdout })
+    was_rewritten = contents("outbox/sabbath-2025-10-11.txt") != printed
+
+    is_undone = each(false, true)
+    if is_undone { change("deceased.csv", "20 Tishrei", "5 Cheshvan") }
+    said += output_of("run shul --today 2025-10-06")
+    if was_rewritten or not is_undone { expect said.contains("changed: print it again") }
+    expect not output_of("run shul --today 2025-10-07").contains("changed")
+  })
+}
+
+test "whatever stops a closure's first run, a list that it wrote is kept up to date"
+    with scenarios {
+  before_closing(() => {
+    simulate(() => {
+      _ = run_command("run shul --today 2025-10-03 --closed-through 2025-10-04")
+    })
+
+    was_written = read_file("shul/outbox/sabbath-2025-10-11.txt") is not none
+    change("deceased.csv", "5 Cheshvan", "20 Tishrei")
+    said = output_of("run shul --today 2025-10-03")
+    if was_written {
+      expect said.contains("10-11.txt: 2 yahrzeits, changed: print it again")
+    }
+
+    expect output_of("history shul").count("Aaron Katz") == 1
+  })
+}

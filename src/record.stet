@@ -60,6 +60,9 @@ pub fn Record.mark_filed(edit self) {
   @closure.mark_told()
 }
 
+// Takes in what a run has noted of a closure, without counting its letters or lists as made.
+pub fn Record.note_closure(edit self, later: Closure) { @closure.include(later) }
+
 pub data Outcome {
   mailing: Mailing,
   readings: List<Reading>,
