@@ -34,6 +34,7 @@ fn Backlog.reach_back(edit self, id: DeceasedId, day: Day) {
 
 pub fn Backlog.reach_back_to_each(edit self, days: [(DeceasedId, Day)]) {
   claim @since == old @since
+  claim every reached in days { @since_for(reached.0) <= reached.1 }
   claim every id: DeceasedId { @since_for(id) <= (old self).since_for(id) }
   claim every id: DeceasedId {
     @since_for(id) == (old self).since_for(id) or days.has((id, @since_for(id)))

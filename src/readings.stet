@@ -20,17 +20,38 @@ pub fn remake(
   horizon: Day,
 ) -> List<Reading> {
   require today <= horizon
+  proved require every list in readings, entry in list.entries {
+    list.sabbath <= today or Int(entry.observance.day) < week_of(horizon) + 14
+  }
 
   claim adds_lists(old readings, readings, result, today, horizon)
   claim has_read_all(readings, office, old backlog, today, horizon)
+  claim are_in_place(result, office, today)
+  claim loses_none(old readings, readings, office, today)
+  claim backlog.since == old backlog.since
+  claim every id: DeceasedId { backlog.since_for(id) <= (old backlog).since_for(id) }
+  claim every list in result, entry in list.entries {
+    backlog.since_for(entry.deceased) <= entry.observance.day
+  }
 
   replaced = readings.filter(list => list.sabbath > today).flat_map(list => list.entries)
   readings.retain(list => list.sabbath <= today)
 
   // A correction can move a listed yahrzeit back to a week whose list is done with.
   backlog.reach_back_to_each(current_days(replaced, office, today))
+  prove every list in old readings, entry in list.entries {
+    if list.sabbath > today { replaced.has(entry) } else { readings.has(list) }
+  }
+
+  prove every entry in replaced {
+    if is_observed(office, entry.deceased, entry.observance, today) {
+      backlog.since_for(entry.deceased) <= entry.observance.day
+    }
+  }
+
   lists = prepare(office, readings, backlog, today, horizon)
   readings += lists
+  prove has_read_all(readings, office, backlog, today, horizon)
   lists
 }
 
@@ -45,13 +66,34 @@ fn prepare(
 ) -> List<Reading> {
   require today <= horizon
 
+  claim has_each_sabbath(result, today, horizon)
+  claim are_in_place(result, office, today)
+  claim every id: DeceasedId, observance: Observance {
+    if is_observed(office, id, observance, today)
+        and backlog.since_for(id) <= observance.day < horizon.next_sabbath() + 7 {
+      is_read(earlier, id, observance.day) or is_read(result, id, observance.day)
+    }
+  }
+
+  claim every list in result, entry in list.entries {
+    backlog.since_for(entry.deceased) <= entry.observance.day
+      and not is_read(earlier, entry.deceased, entry.observance.day)
+  }
+
   first = today.next_sabbath()
   end = horizon.next_sabbath() + 7
   unread = unread_before(end, office, earlier, backlog, today)
-  List.filled_by(Int(end - first) / 7, week => {
+  lists = List.filled_by(Int(end - first) / 7, week => {
     sabbath = first + Day(7 * week)
     Reading { sabbath, entries: unread.filter(entry => max(entry.turn().1, first) == sabbath) }
   })
+
+  prove every entry in unread { is_read(lists, entry.deceased, entry.observance.day) } by {
+    week = max(week_of(entry.observance.day) - Int(first), 0) / 7
+    prove lists[week].entries.has(entry)
+  }
+
+  lists
 }
 
 fn unread_before(
@@ -87,6 +129,12 @@ fn unread_before(
 
 // The days on which these yahrzeits fall now.
 fn current_days(entries: [Entry], office: Office, today: Day) -> List<(DeceasedId, Day)> {
+  claim every entry in entries {
+    if is_observed(office, entry.deceased, entry.observance, today) {
+      result.has((entry.deceased, entry.observance.day))
+    }
+  }
+
   if entries.is_empty() { return [] }
   remembered = office.customs_by_deceased()
   entries.filter_map(entry => {
@@ -178,6 +226,28 @@ pub spec fn adds_lists(
     and every list in coming, entry in list.entries {
       not is_read(past, entry.deceased, entry.observance.day)
     }
+}
+
+// A yahrzeit is on the list for its own week, or on the coming list if that Sabbath has come.
+pub spec fn are_in_place(lists: [Reading], office: Office, today: Day) -> Bool {
+  opaque
+
+  every list in lists, entry in list.entries {
+    is_observed(office, entry.deceased, entry.observance, today)
+      and office.deceased.get(entry.deceased)?.name == entry.name
+      and Int(list.sabbath) == max(week_of(entry.observance.day), week_of(today) + 7)
+  }
+}
+
+// A name that was on a list, and is still observed on that day, is on one for that week now.
+pub spec fn loses_none(before: [Reading], after: [Reading], office: Office, today: Day) -> Bool {
+  opaque
+
+  every list in before, entry in list.entries {
+    if is_observed(office, entry.deceased, entry.observance, today) {
+      is_read(after, entry.deceased, entry.observance.day)
+    }
+  }
 }
 
 // One list for each Sabbath, in order, from the first after today to the first after `horizon`.

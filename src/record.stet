@@ -9,8 +9,7 @@ import ./mailing { Mailing }
 import ./office { DeceasedId, HouseholdId, Office }
 import ./premature { Premature }
 import ./questions { Question, is_with_rabbi }
-import ./readings { Reading, adds_lists, has_read_all, is_observed, is_read }
-import ./schedule { Observance }
+import ./readings { Reading, adds_lists, are_in_place, has_read_all, loses_none }
 import ./standing { heard, held, news_in }
 
 pub type Record {
@@ -27,11 +26,19 @@ pub type Record {
   claim @reading_backlog.since <= @backlog.since
   claim every id, day in @backlog.waiting { @reading_backlog.since_for(id) <= day }
 
-  // Making the latest list afresh would look at the day of each name that's on it.
-  claim if @readings.last() is some(latest) {
-    every entry in latest.entries {
-      @reading_backlog.since_for(entry.deceased) <= entry.observance.day
-        and Int(entry.observance.day) < Int(latest.sabbath) + 7
+  // No list has a name early.
+  claim every list in @readings, entry in list.entries {
+    Int(entry.observance.day) < Int(list.sabbath) + 7
+  }
+
+  // Making the coming lists afresh would reach the last of them, and the day of each name on them.
+  claim every list in @readings {
+    if list.sabbath > @backlog.since {
+      Int(list.sabbath).floor_mod(7) == 2  // It's a Saturday, as January 3, 1970 was.
+        and Int(list.sabbath) <= Int(@closure.horizon(@backlog.since)) + 7
+        and every entry in list.entries {
+          @reading_backlog.since_for(entry.deceased) <= entry.observance.day
+        }
     }
   }
 
@@ -96,11 +103,16 @@ pub fn Record.run(
   closed_through: Day? = none,
 ) -> Outcome {
   spec judged = premature.marked(on_record, (old self).premature_on(on_record, today))
-  spec last_closed = max(closed_through else today, old @closure.through else today)
-  spec ahead = max(today, last_closed)
+  spec ahead = max(closed_through else today, (old @closure.through) else today)
 
   // A closure is remembered, and is never shortened.
-  claim if succeeds { @closure.horizon(today) == ahead }
+  claim if succeeds {
+    if closed_through is some(day) {
+      @closure.through == max(day, (old @closure.through) else day)
+    } else {
+      @closure.through == old @closure.through
+    }
+  }
 
   // A date that's found to be in the future is distrusted for as long as it stays as it was, and no
   // other is. After an earlier version's run, which dates those were has to be worked out.
@@ -164,12 +176,21 @@ pub fn Record.run(
     adds_lists(old @readings, @readings, result.readings, today, ahead)
   }
 
-  // A list that's made afresh loses no yahrzeit that's still observed.
-  claim every replaced in old @readings, entry in replaced.entries {
-    if is_observed(judged, entry.deceased, entry.observance, today) {
-      is_read(@readings, entry.deceased, entry.observance.day)
+  // No name is early, none is late that could be on time, and no two new lists share a name's week.
+  claim if succeeds { are_in_place(result.readings, judged, today) }
+
+  // The office is asked to print again just those of a closure's lists that have changed.
+  claim if succeeds {
+    is_in_force = @closure.through is some(day) and today <= day
+    every list in result.readings {
+      @closure.has_noted(list, old @closure, is_in_force)
+        and result.changed_sabbaths.has(list.sabbath)
+          == (@closure.printed.get(list.sabbath)?.is_changed == true)
     }
   }
+
+  // A list that's made afresh loses no yahrzeit that's still observed.
+  claim if succeeds { loses_none(old @readings, @readings, judged, today) }
 
   // Just the uncertain dates go to the rabbi.
   claim if succeeds {
@@ -218,13 +239,9 @@ pub fn Record.run(
     }
   }
 
-  // A correction can move an announced yahrzeit back to a week whose list is done with.
-  @reading_backlog = @reading_backlog_on(today)
-  @reading_backlog.reach_back_to_each(letters.announced_days())
-  lists = readings.remake(edit @readings, edit @reading_backlog, office, today, horizon)
-  @closure.note(lists, today)
   open = questions.open_questions(office, @backlog, today)
-  @backlog = @backlog.after_run(today, open.map(question => question.deceased))
+  lists = @advance(office, letters, open.map(question => question.deceased), today)
+  @closure.note(lists, today)
   Outcome {
     mailing: letters,
     readings: lists,
@@ -308,4 +325,35 @@ fn Record.letters_backlog(self, office: Office, today: Day) -> Backlog {
 fn Record.reading_backlog_on(self, today: Day) -> Backlog {
   if today < @last_run().next_sabbath() { return @reading_backlog }
   @reading_backlog.after_run(@last_run(), @backlog.waiting.keys())
+}
+
+// Makes the lists, and leaves the backlog for the next run. The two have to change together.
+fn Record.advance(
+  edit self,
+  office: Office,
+  letters: Mailing,
+  with_rabbi: [DeceasedId],
+  today: Day,
+) -> List<Reading> {
+  proved require @last_run() <= today
+
+  spec ahead = (old @closure).horizon(today)
+  claim has_read_all(@readings, office, old @backlog, today, ahead)
+  claim adds_lists(old @readings, @readings, result, today, ahead)
+  claim are_in_place(result, office, today)
+  claim loses_none(old @readings, @readings, office, today)
+  claim every id: DeceasedId {
+    @backlog.since_for(id) == if with_rabbi.has(id) { (old @backlog).since_for(id) } else { today }
+  }
+
+  @reading_backlog = @reading_backlog_on(today)
+
+  // A correction can move an announced yahrzeit back to a week whose list is done with.
+  @reading_backlog.reach_back_to_each(letters.announced_days())
+  prove every id: DeceasedId { @reading_backlog.since_for(id) <= @backlog.since_for(id) }
+  horizon = @closure.horizon(today)
+  lists = readings.remake(edit @readings, edit @reading_backlog, office, today, horizon)
+  prove every id: DeceasedId { @reading_backlog.since_for(id) <= @backlog.since_for(id) }
+  @backlog = @backlog.after_run(today, with_rabbi)
+  lists
 }
