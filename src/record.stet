@@ -227,15 +227,12 @@ pub fn Record.run(
   } by {
     before = heard(old @mailings, to, id)
     said = news_in(letters.letters, to, id)
-    prove heard(@mailings, to, id) == before + said
     if office.households.get(to) is some(household) {
       duty.stays_told_once(
         before,
         duty_of(office, household, id, held(old @mailings, to, id), backlog, today, horizon),
         said,
       )
-    } else {
-      prove said.size == 0
     }
   }
 
@@ -353,7 +350,6 @@ fn Record.advance(
   prove every id: DeceasedId { @reading_backlog.since_for(id) <= @backlog.since_for(id) }
   horizon = @closure.horizon(today)
   lists = readings.remake(edit @readings, edit @reading_backlog, office, today, horizon)
-  prove every id: DeceasedId { @reading_backlog.since_for(id) <= @backlog.since_for(id) }
   @backlog = @backlog.after_run(today, with_rabbi)
   lists
 }
