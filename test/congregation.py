@@ -137,13 +137,35 @@ def compare(what, actual, expected):
     assert expected and actual == expected, f"{what}: extra {extra[:3]}, missing {missing[:3]}"
 
 
+def run(today, *options):
+    command = [os.environ["PROGRAM"], "run", ".", "--today", str(today), *options]
+    return subprocess.run(command, check=True, stdout=subprocess.PIPE, text=True).stdout
+
+
+def close_for_90_days(today):
+    """Prepares for the longest closure, comes in once, and returns the day the office opens."""
+    lists = re.findall(r"outbox/sabbath-\S*txt", run(today, f"--closed-through={today + 90 * DAY}"))
+    days = [today + ahead * DAY for ahead in range(1, 98)]
+    assert lists == [f"outbox/sabbath-{day}.txt" for day in days if day.weekday() == 5]
+    printed = [pathlib.Path(file).read_text() for file in lists]
+    assert not any("earlier weeks" in text for text in printed[1:]), "a name is read late"
+
+    said = run(today + 40 * DAY) + run(today + 91 * DAY)
+    assert "changed" not in said and printed == [pathlib.Path(file).read_text() for file in lists]
+    for file in re.findall(r"outbox/letters-\S*txt", said):
+        assert "sorry" not in pathlib.Path(file).read_text(), "a notice is late"
+    return today + 91 * DAY
+
+
 def main():
     random.seed(18)
     observances = make_office()
     first = today = datetime.date(2020, 10, 1)
     for gap in [0, 0, 1, 1, 7, 7, 45, 200, 3, 400, 30, 14, 365, 2, 380]:
         today += gap * DAY
-        subprocess.run([os.environ["PROGRAM"], "run", ".", "--today", str(today)], check=True)
+        run(today)
+
+    today = close_for_90_days(today)
 
     last_evening = today + NOTICE_DAYS * DAY
     compare("letters", mailed(),
