@@ -1,6 +1,6 @@
 # yahrzeit
 
-Prepares a synagogue's yahrzeit letters and its Sabbath list of names. It remembers what was sent, sends corrections, catches up after the office has been closed, and takes uncertain dates to the rabbi.
+Prepares a synagogue's yahrzeit letters and its Sabbath list of names. It remembers what was sent, sends corrections, prepares for the office to be closed or catches up afterward, and takes uncertain dates to the rabbi.
 
 ## Try it
 
@@ -22,12 +22,29 @@ In real use, leave out `--today`, and run it at least once a week. A run writes 
 
 The program's memory is record.json, in the office's folder. Back it up, and don't edit it. The exit code is 1 if a command is refused or fails, and 2 for a mistake on the command line.
 
+## Preparing for a closure
+
+Before you leave, give the last day on which the office is closed. It may be from today to 90 days later.
+
+    tmp/main preview tmp/office --today 2027-01-08 --closed-through 2027-01-24
+    tmp/main run tmp/office --today 2027-01-08 --closed-through 2027-01-24
+
+1. Mail the letters. They reach to `notice_days` after the closure.
+2. Print every list that the run names. There's one for each Sabbath, up to the first after the closure.
+3. Give rabbi.txt to the rabbi. A question is marked `Urgent` if its yahrzeit could begin before the last list's Sabbath. If he answers before you leave, enter the ruling and run again.
+
+A run remembers the closure, so anyone who comes in can run the program without the option. If a run changes a name or a date on one of those lists, even after the closure, it says so:
+
+    outbox/sabbath-2027-01-23.txt: 1 yahrzeit, changed: print it again
+
+To stay closed longer, run again with a later date. An earlier date doesn't shorten a closure, so check yours with `preview`, which remembers nothing.
+
 ## Limits
 
 - A date that's corrected into the past, and was neither announced nor listed, waits for next year.
 - A ruling on a mistyped year must give the right year. If 12 Shevat 5787 was typed for 5778, and the rabbi answers just "12 Shevat" after that day, the death counts as 5787's, and that year has no letter or reading.
 - The office must check a date before clearing its `doubt`. A date in the future that had a note there at every run before its day is trusted once the note is cleared.
-- There's no command to confirm a mailing or a reading. After a run that didn't finish, run again before printing. That run names any letters that are left over, and warns that you may have mailed them already.
+- There's no command to confirm a mailing or a reading. After a run that didn't finish, run again before printing. That run names any letters that are left over, and warns that you may have mailed them already. It also names any list that has to be printed again, unless that Sabbath has come.
 - The office may clear the outbox, but must keep the newest letters file, by which the program can tell an outdated record.json. Before the first run, the outbox must be empty or absent.
 
 ## The office's files
@@ -72,16 +89,18 @@ The proofs begin once the office's files and record.json have been read, and end
 **Proved of the letters**
 
 - A household is told of an observance a second time only if the first notice has been withdrawn, and a notice that's right is never withdrawn. A run makes at most one letter for each household.
-- After a run, each household knows of every observance from the run before to the end of the notice period. A date that has been with the rabbi is caught up from when it went there. It's told of no other, except to correct a notice within half a year of it, or to catch up from the rabbi's answer to a notice that was withdrawn for him. That such an answer is told, even if it's for an earlier day, is only tested.
+- After a run, each household knows of every observance from the run before to the end of the notice period, which in a closure is counted from its last day. A date that has been with the rabbi is caught up from when it went there. It's told of no other, except to correct a notice within half a year of it, or to catch up from the rabbi's answer to a notice that was withdrawn for him. That such an answer is told, even if it's for an earlier day, is only tested.
 - A wrong notice is withdrawn up to the day that it named. The household is then left knowing a right date, if there's one within half a year.
 - A new letter records whether the household still mourns each person in it. Where it does, the reason that's chosen for having no new date is never that our records no longer show the observance. Which other reason is chosen, and putting it in the letter, are only tested.
 - A letter's lines name the evening before each observance that it announces or withdraws. Spelling out the date is only tested.
 - On any day of months.csv, the advice that's chosen never has the candle lit during the Sabbath or Yom Kippur, or from a new flame during a holiday. The list of holidays, which of the permitted times is advised, and putting the advice in the letter are only tested.
 
-**Proved of the Sabbath list**
+**Proved of the Sabbath lists**
 
-- After a run, each yahrzeit from the run before, or from when its date went to the rabbi, to the end of the coming Sabbath's week has had its name listed for that week. Making a list afresh loses no yahrzeit that's still observed.
-- A list has no name early, or for a day that nobody keeps, or for a week for which an earlier list had it.
+- A run makes one list for each Sabbath, in order, from the first after today to the first after a closure that's in force. Lists whose Sabbaths have come stay as they were.
+- After a run, each yahrzeit from the run before, or from when its date went to the rabbi, to the end of the last list's week has had its name listed for that week. Making a list afresh loses no yahrzeit that's still observed.
+- A list has no name early, or for a day that nobody keeps, or for a week for which an earlier list had it. A name is on the list for its own week, or on the run's first list if that Sabbath has come.
+- A list is marked to be printed again just if it has been made in a closure, and either differs from when it was last made or is still marked. A mark is cleared only once a summary has been written. Comparing the names and dates, and putting the mark in the summary, are only tested.
 - Only tested: that a name is printed once under each heading, that an announced or listed yahrzeit which is corrected into the past is read, and that a missed name which a doubt takes off the list comes back.
 
 **Proved of the dates**
@@ -91,14 +110,15 @@ The proofs begin once the office's files and record.json have been read, and end
 - A death after sunset belongs to the next day. A date that the office doubts, a lone civil date with an unknown sunset, and two dates that months.csv shows to disagree are settled only by a ruling. Comparing two dates from before months.csv is only tested.
 - Apart from the dates in the next point, a ruling with a year is accepted just if there has been such a date, as far as months.csv can tell. Unless the office doubts it, so is a lone Hebrew date, other than a plain Adar with no year. So is a past civil date in months.csv, either alone with a known sunset, or with a full Hebrew date that agrees. A ruling's day and month are never changed. Finding the year for one that has none is only tested.
 - A date that a run finds to be in the future is uncertain at every later run, until its `hebrew_date`, `civil_date` or `ruling` is changed. It's then judged afresh, and no other date is held in this way. Working out which dates an earlier version found to be in the future is only tested.
-- No observance is scheduled for an uncertain date, and just those dates become questions for the rabbi. Printing the questions, their reasons and their order are only tested.
+- No observance is scheduled for an uncertain date, and just those dates become questions for the rabbi. Printing the questions, their reasons, their order and which are urgent are only tested.
 
 **Proved of the files**
 
 - A list is written before it's recorded. Letters are recorded before they're written, and written and announced before they count as filed. That this survives a crash, a power cut or two runs at once is only tested.
-- A run is refused if it's dated before the last, or months.csv lacks a day that it answers for.
+- A run is refused if it's dated before the last, or `--closed-through` isn't from today to 90 days later, or months.csv lacks a day that it answers for.
+- A run's record keeps a closure, and never shortens it. What a run that's stopped leaves on record of a closure and its changed lists is only tested.
 - A preview changes no file.
 
 **Checked on every run:** that the years of months.csv follow one another and begin on permitted weekdays, and that record.json is consistent about how far back the lists look. The proofs rely on both.
 
-**Only tested,** besides the above: reading the files, the wording, and that new advice alone brings no letter. One test draws edits to the office's files between runs, and compares each run with the plain model in src/model.tests. test/congregation.py compares four years of letters and lists, for 2,000 households and 6,000 names, with a calendar that it works out for itself. A run of that size takes under a second.
+**Only tested,** besides the above: reading the files, the wording, and that new advice alone brings no letter. One test draws closures, and edits to the office's files between runs, and compares each run with the plain model in src/model.tests. test/congregation.py compares four years of letters and lists, for 2,000 households and 6,000 names and ending in a closure of 90 days, with a calendar that it works out for itself. A run of that size takes under a second.
