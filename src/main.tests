@@ -887,6 +887,14 @@ test "only a name or a date changes a list" with scenarios {
   })
 }
 
+test "a closure is in force on its last day" with scenarios {
+  before_closing(() => {
+    _ = output_of("run shul --today 2025-10-02 --closed-through 2025-10-02")
+    change("deceased.csv", "Aaron", "Aharon")
+    expect output_of("run shul --today 2025-10-03").contains("changed: print it again")
+  })
+}
+
 test "a list from before a closure is made afresh without a word" with scenarios {
   before_closing(() => {
     _ = output_of("run shul --today 2025-10-02")

@@ -226,6 +226,24 @@ test "wherever an announced or listed yahrzeit is moved, and by whom, it's kept 
   }
 }
 
+test "wherever a name on a closure's later list is moved, it's read once, as soon as it's due" (
+  move: Move,
+) {
+  // Golda has no mourners, so no letter follows her date. She's on the list for January 9.
+  var record = Record(day("2026-12-10"))
+  _ = record.run(example_office(), day("2026-12-10"), day("2027-01-10"))
+  right = day("2027-01-14") + Day(move)
+  date = example_office().calendar.date_of(right) else panic("the table has that day")
+  cell = "{date.month_day}"
+  for today in ["2026-12-15", "2026-12-16", "2027-03-15", "2027-04-10"] {
+    current = example_office([("by_first_year", "day_29"), ("6 Shevat", cell)])
+    _ = record.run(current, day(today), day(today) + 90)
+  }
+
+  lists = record.readings.filter(list => list.entries.any(entry => entry.deceased == "golda"))
+  expect lists.map(list => list.sabbath) == [max(right.sabbath_on_or_before(), day("2026-12-19"))]
+}
+
 type Form = hebrew | civil | both | ruling | ruling_with_no_year
 type Ahead = Int where 1 <= it <= 400
 
