@@ -1,7 +1,7 @@
 # Notes
 
 ## Open questions
-- **If a run adds a name to a printed list, is stopped before saying so, and nobody runs again until that Sabbath has come, should the name be read as missed?** Once the new list is on record, it isn't: that list counts as read, though the office may hold only the old copy. Reading it later could have it read twice, since the program can't tell whether its summary was seen.
+None.
 
 ## Rules that must always hold
 1. My household is told of each observance once, and hears of it again only in a correction.

@@ -45,6 +45,7 @@ To stay closed longer, run again with a later date. An earlier date doesn't shor
 - A ruling on a mistyped year must give the right year. If 12 Shevat 5787 was typed for 5778, and the rabbi answers just "12 Shevat" after that day, the death counts as 5787's, and that year has no letter or reading.
 - The office must check a date before clearing its `doubt`. A date in the future that had a note there at every run before its day is trusted once the note is cleared.
 - There's no command to confirm a mailing or a reading. After a run that didn't finish, run again before printing. That run names any letters that are left over, and warns that you may have mailed them already. It also names any list that has to be printed again, unless that Sabbath has come.
+- If a run records a name that it has added to a printed list, is stopped before saying so, and nobody runs again before that Sabbath, the list counts as read. The name isn't read later, though you may have had only the old copy.
 - The office may clear the outbox, but must keep the newest letters file, by which the program can tell an outdated record.json. Before the first run, the outbox must be empty or absent.
 
 ## The office's files
