@@ -1,11 +1,11 @@
 # Notes
 
 ## Open questions
-None.
+- **Should a household marked `no` still get a correction to a notice that it already has?** It does, while the day that it was told is still ahead, because rule 3 outranks the request: otherwise the family might keep the wrong evening on our word. So a family that asked for no reminders can get a letter that names the right date.
 
 ## Rules that must always hold
-1. My household is told of each observance once, and hears of it again only in a correction.
-2. No yahrzeit is passed over, in the letters or at the Sabbath reading, however long the office was closed.
+1. Unless it has asked for no notices, my household is told of each observance once, and hears of it again only in a correction.
+2. No yahrzeit is passed over, in the letters to those who want them or at the Sabbath reading, however long the office was closed.
 3. If we were told something wrong about a yahrzeit that's still ahead, the next run corrects it.
 4. Our family's recorded custom decides our date, whatever the synagogue's default is.
 5. Nobody guesses a date: one that's uncertain goes to the rabbi, and not to the family.
@@ -18,6 +18,9 @@ None.
 12. Once we've prepared for a closure, each Sabbath in it has its list, and no settled yahrzeit that was then on record and still ahead is announced or read late because of it.
 13. Preparing ahead never brings a second notice, or has a name read early or twice for one week, whatever runs and edits follow.
 14. A list that was made for a closure never changes its names or dates without our being told to print it again.
+15. A family that has asked for no notices gets no letter, except the correction that rule 3 owes it.
+16. A family that has asked for no notices still has its names read, by its own custom.
+17. Stopping one household's notices never stops those of another that mourns the same person.
 
 ## Other rules
 - A letter counts as sent once a run has made it.
@@ -36,6 +39,8 @@ None.
 - A correction is the notice of the new date, even if that is months away. No reminder follows.
 - If a settled date has no yahrzeit in months.csv within half a year of the one that was announced, the correction says only that the date has changed, and the notice follows when it's due. A letter from before this rule is reprinted as it was mailed.
 - A notice is withdrawn if its date becomes uncertain, or mourners.csv no longer ties the household to that person. A household that's taken out of households.csv hears nothing more.
+- A household marked `no` gets a correction or a withdrawal only for a notice whose day is still ahead, and not for a change to its own name or address. That letter promises no further notice, and the rabbi's answer doesn't follow it.
+- A notice that's withheld from a household marked `no` counts as announced when its date moves. So the name is read even if it's corrected into the past, and if that's the rabbi's answer, each household that then wants notices is told.
 - A name is read on the Sabbath on or before its yahrzeit's day.
 - A run makes the list for the next Sabbath, even on a Saturday, and in a closure for each Sabbath up to the first after it. A list counts as read once its Sabbath has come, and a name that missed its own Sabbath goes on the next list only.
 - A list looks back to the last run that made the list before it. So a newly entered yahrzeit that has just passed may be read, though its letter waits for next year.
