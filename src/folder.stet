@@ -124,6 +124,8 @@ fn save_record(folder: Path, saved: Record) {
 }
 
 fn save_reading(folder: Path, reading: Reading, synagogue: Str) {
+  claim if succeeds { io.save returned _ }
+
   save_in_outbox(folder, reading_file(reading.sabbath), reading.text(synagogue))
 }
 

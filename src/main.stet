@@ -76,6 +76,13 @@ fn run(office: Path, options: RunOptions) {
   // No mailing or changed list is done with until the office has been told of it.
   claim before Record.mark_filed(_) { io.write_stdout returned _ }
 
+  // A run writes each list that it names, changed or not, since the outbox may have been cleared.
+  claim before summary(report) {
+    every list in report.outcome.readings {
+      any folder.save_reading(_, written, _) returned _ { written == list }
+    }
+  }
+
   today = options.today else local_day()
 
   // A mistyped year would otherwise use up a year of notices.

@@ -872,6 +872,29 @@ test "a list that changes in a closure, or after it, has to be printed again" wi
   })
 }
 
+test "a run writes every list that it names, even one that hasn't changed" with scenarios {
+  before_closing(() => {
+    (first, today, dates): (Str, Str, Str) = each(
+      ("shul --today 2025-10-02", "2025-10-03", "04"),
+      (closing, "2025-10-03", "04 11 18 25"),
+      (closing, "2025-10-12", "18 25"),
+      (closing, "2025-10-20", "25"),
+    )
+    _ = output_of("run {first}")
+    files = dates.words().map(date => "outbox/sabbath-2025-10-{date}.txt")
+    printed = files.map(file => contents(file))
+    is_cleared = each(true, false)
+    for file in files {
+      if is_cleared { remove_file("shul/{file}") } else { write_file("shul/{file}", "") }
+    }
+
+    said = output_of("run shul --today {today}")
+    expect said.count("sabbath-") == files.size and files.all(file => said.contains(file))
+    expect not said.contains("changed")
+    expect files.map(file => contents(file)) == printed
+  })
+}
+
 test "only a name or a date changes a list" with scenarios {
   before_closing(() => {
     (file, before, after, count) = each(
