@@ -223,7 +223,13 @@ fn section_for(
   // The notice period is counted to the evening, which is a day before the observance's own day.
   through = horizon + Day(office.synagogue.notice_days) + 1
   window = Window { since: backlog.since_for(id), today, through }
-  facts = Facts { observances: scheduled.observances, particulars, window }
+  facts = Facts {
+    observances: scheduled.observances,
+    particulars,
+    window,
+    wants_notices: household.wants_notices,
+  }
+
   news = facts.news(told)
 
   // This puts the claims of `Facts.news` in a Duty's terms.

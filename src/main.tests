@@ -984,3 +984,159 @@ test "whatever stops a closure's first run, a list that it wrote is kept up to d
     expect output_of("history shul").count("Aaron Katz") == 1
   })
 }
+
+// households.csv, with these cells under `notices`.
+fn mark_notices(katz: Str, roth: Str = "") {
+  rows = "katz,Ann Katz,5 Elm Street,{katz}\nroth,Ann Roth,9 Oak Lane,{roth}\n"
+  write_file("shul/households.csv", "id,name,address,notices\n{rows}")
+}
+
+test "a household's notices stop while it's marked no, and resume from the last run"
+    with scenarios {
+  in_office(() => {
+    remember_only([
+      ("Aaron", "19 Cheshvan 5775"),
+      ("Boaz", "25 Kislev 5775"),
+      ("Caleb", "18 Tevet 5775"),
+      ("Dov", "2 Shevat 5775"),
+    ])
+    change("mourners.csv", "katz,dov", "roth,aaron,father,Ann\nkatz,dov")
+    mark_notices("no")
+    [to_roth, first_list, _] = previewed("2025-11-03") else panic("there's one letter")
+    expect to_roth.contains("Dear Ann Roth,\n\nThe yahrzeit of Aaron Katz")
+    expect first_list
+      == list_for("November 8", "Aaron Katz  19 Cheshvan  evening of Sunday, November 9, 2025")
+    expect output_of("run shul --today 2025-11-03") == """
+      2025-11-03: 1 new letter, 0 with a correction
+      outbox/letters-0001.txt: print and mail
+      outbox/sabbath-2025-11-08.txt: 1 yahrzeit
+      outbox/rabbi.txt: 0 questions
+
+      """
+    sent = output_of("history shul --household roth")
+
+    mark_notices("no", "no")
+    for (today, list) in [
+      ("2025-11-05", "2025-11-08.txt: 1 yahrzeit"),
+      ("2026-01-05", "2026-01-10.txt: 2 yahrzeits"),
+    ] {
+      expect output_of("run shul --today {today}") == """
+        {today}: 0 new letters, 0 with a correction
+        outbox/sabbath-{list}
+        outbox/rabbi.txt: 0 questions
+
+        """
+    }
+
+    expect output_of("history shul --household roth") == sent and sent.contains("Aaron Katz")
+    expect output_of("reprint shul 1") == to_roth
+    expect run_command("reprint shul 2") == refused("there's no mailing 2")
+
+    mark_notices("yes", "no")
+    [to_katz, last_list, _] = previewed("2026-01-09") else panic("there's one letter")
+    expect to_katz.ends_with("""
+      Dear Ann Katz,
+
+      The yahrzeit of Caleb Katz, father of Ann, began at sunset
+          on the evening of Tuesday, January 6, 2026
+      and ended at nightfall on Wednesday, January 7, 2026 (18 Tevet 5786). We
+      are sorry that this notice comes late.
+
+      The yahrzeit of Dov Katz, father of Ann, begins at sunset
+          on the evening of Monday, January 19, 2026
+      and ends at nightfall on Tuesday, January 20, 2026 (2 Shevat 5786). It
+      is customary to light a memorial candle before it begins.
+
+      May the memory of those you love be a blessing.
+
+      Beth El
+
+      """)
+    expect last_list.ends_with("""
+      From earlier weeks, and not yet read:
+
+      Boaz Katz   25 Kislev  evening of Sunday, December 14, 2025
+      Caleb Katz  18 Tevet   evening of Tuesday, January 6, 2026
+
+      """)
+  })
+}
+
+test "a household marked no keeps its custom, and is named to the rabbi" with scenarios {
+  in_office(() => {
+    remember_only([("Aaron", "12 Adar 5775"), ("Boaz", "5 Nisan 5775")])
+    change("deceased.csv", "Nisan 5775,,,", "Nisan 5775,,,The stone says 6 Nisan")
+    record_custom("katz,,adar_1,,")
+    mark_notices("no")
+    [list, sheet] = previewed("2024-02-14") else panic("there's no letter")
+    expect list == """
+      Beth El
+      Yahrzeits to be read on Saturday, February 17, 2024
+
+      Aaron Katz  12 Adar I  evening of Tuesday, February 20, 2024
+
+      """
+    expect sheet.ends_with("""
+      Boaz Katz (boaz)
+      The office asks: The stone says 6 Nisan
+        Hebrew date: 5 Nisan 5775
+        Could begin: the evening of Friday, April 12, 2024
+        Family: Ann Katz
+
+      """)
+  })
+}
+
+test "a closure brings no notice to a household marked no, and a mistyped mark is refused"
+    with scenarios {
+  in_office(() => {
+    remember_only([
+      ("Aaron", "14 Tishrei 5775"),
+      ("Boaz", "21 Tishrei 5775"),
+      ("Caleb", "20 Cheshvan 5775"),
+    ])
+    mark_notices("never")
+    expect run_command("run shul --today 2025-10-03")
+      == refused("households.csv: notices: must be one of the allowed values (yes, no), on line 2")
+    expect read_file("shul/record.json") is none and read_file("shul/outbox/rabbi.txt") is none
+
+    mark_notices("no")
+    expect output_of("run shul --today 2025-10-03 --closed-through 2025-10-12") == """
+      2025-10-03: 0 new letters, 0 with a correction
+      outbox/sabbath-2025-10-04.txt: 1 yahrzeit
+      outbox/sabbath-2025-10-11.txt: 1 yahrzeit
+      outbox/sabbath-2025-10-18.txt: 0 yahrzeits
+      outbox/rabbi.txt: 0 questions
+
+      """
+  })
+}
+
+test "a household marked no is corrected only about a yahrzeit that's still ahead" with scenarios {
+  in_office(() => {
+    (file, before, after, correction): (Str, Str, Str, Str?) = each(
+      ("deceased.csv", "19 Cheshvan", "20 Cheshvan", "(20 Cheshvan 5786)"),
+      ("deceased.csv", "Aaron", "Aharon", "The yahrzeit of Aharon"),
+      ("deceased.csv", "5775,,,", "5775,,,Unsure", "The rabbi is looking"),
+      ("mourners.csv", "katz,aaron,father,Ann", "", "no longer show"),
+      ("households.csv", "5 Elm", "7 Elm", none),
+      ("households.csv", "Ann Katz", "Anne Katz", none),
+    )
+    remember_only([("Aaron", "19 Cheshvan 5775"), ("Boaz", "15 Kislev 5775")])
+    _ = output_of("run shul --today 2025-11-03")
+    mark_notices("no")
+    change(file, before, after)
+    expect previewed("2025-11-11").size == 2
+
+    said = output_of("run shul --today 2025-11-10")
+    if correction is some(words) {
+      letter = contents("outbox/letters-0002.txt")
+      expect said.contains("1 new letter, 1 with a correction")
+      expect letter.contains(words) and not letter.contains("Boaz")
+    } else {
+      expect said.contains("0 new letters")
+    }
+
+    expect output_of("run shul --today 2025-11-10").contains("0 new letters")
+  })
+}

@@ -30,6 +30,7 @@ pub type Edit =
   | change_custom(Family, LeapAdar?)
   | tie_or_untie(Family, Person)
   | leave_or_rejoin(Family)
+  | stop_or_resume(Family)
   | change_mourners
   | change_notice_days
 
@@ -47,6 +48,7 @@ pub type Files {
   is_renamed: [Bool; 2] = [false, false],
   has_moved: [Bool; 2] = [false, false],
   has_left: [Bool; 2] = [false, false],
+  is_stopped: [Bool; 2] = [false, false],
   customs: [LeapAdar?; 2] = [none, :both],
   ties: [[Bool; 2]; 2] = [[true, true], [true, true]],
   has_new_mourners: Bool = false,
@@ -76,6 +78,7 @@ pub fn Files.apply(edit self, change: Edit) {
     :change_custom(family, custom) => @customs[Int(family)] = custom
     :tie_or_untie(family, person) => flip(edit @ties[Int(family)][Int(person)])
     :leave_or_rejoin(family) => flip(edit @has_left[Int(family)])
+    :stop_or_resume(family) => flip(edit @is_stopped[Int(family)])
     :change_mourners => flip(edit @has_new_mourners)
     :change_notice_days => flip(edit @has_short_notice)
   }
@@ -88,7 +91,7 @@ pub fn Files.text_of(self, file: Str) -> Text {
     "deceased.csv" => ["id,name,hebrew_date,civil_date,sunset,doubt,ruling"]
       + Person.all.map(person => @deceased_row(person))
     "households.csv" =>
-      ["id,name,address"] + @families().map(family => "{family},{family},{@address(family)}")
+      ["id,name,address,notices"] + @families().map(family => @household_row(family))
     "mourners.csv" => ["household,deceased,relationship,mourner"]
       + @families().flat_map(family => @mourner_rows(family))
     else => ["household,deceased,leap_adar,missing_30th,missing_adar_30th"]
@@ -109,6 +112,11 @@ fn Files.deceased_row(self, person: Person) -> Text {
   doubt = if @is_doubted[Int(person)] { "The plaque is worn" } else { "" }
   (date, ruling) = @dates(person)
   "{person},{@name(person)},{date},,,{doubt},{ruling}"
+}
+
+fn Files.household_row(self, family: Family) -> Text {
+  notices = if @is_stopped[Int(family)] { "no" } else { "yes" }
+  "{family},{family},{@address(family)},{notices}"
 }
 
 fn Files.mourner_rows(self, family: Family) -> List<Text> {
@@ -283,11 +291,17 @@ fn Model.write_to(
 
   // A wrong notice that's still ahead is corrected at once, wherever its date has gone.
   var withdrawn = told.filter(notice => notice.day >= today and not right.has(notice))
+  is_stopped = files.is_stopped[Int(family)]
+  if is_stopped {
+    withdrawn.retain(notice => not days.has(notice.day) or notice.name != files.name(person))
+  }
+
   told.retain(notice => not withdrawn.has(notice))
   corrected_days = withdrawn.filter_map(notice => day_meant(notice.day, days))
   sent = right.filter(notice => {
     is_due = notice.day >= @letters_since[Int(person)] and notice.day - 1 <= period_end
-    (is_due or corrected_days.has(notice.day)) and told.all(earlier => earlier.day != notice.day)
+    ((is_due and not is_stopped) or corrected_days.has(notice.day))
+      and told.all(earlier => earlier.day != notice.day)
   })
 
   // One that has passed is corrected only along with a notice of the right date.

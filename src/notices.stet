@@ -11,7 +11,12 @@ pub data Notice { observance: Observance, particulars: Particulars }
 // A run answers for the observances from `since` to `through`. Those before today were missed.
 pub data Window { since: Day, today: Day, through: Day }
 
-pub data Facts { observances: List<Observance>, particulars: Particulars, window: Window }
+pub data Facts {
+  observances: List<Observance>,
+  particulars: Particulars,
+  window: Window,
+  wants_notices: Bool = true,  // If it doesn't, the household is owed only corrections.
+}
 
 // A correction is a withdrawal, along with the notice that replaces it.
 pub data News { notices: List<Notice>, withdrawn: List<Notice> }
@@ -119,14 +124,17 @@ fn Facts.is_due(self, observance: Observance, told: [Notice]) -> Bool {
     return false
   }
 
-  @window.since <= observance.day <= @window.through
+  (@wants_notices and @window.since <= observance.day <= @window.through)
     or told.any(notice => @is_misleading(notice) and @replacement(notice) == observance)
 }
 
-// Once its day has passed, a mistake alone isn't worth a letter.
+// Once its day has passed, a mistake alone isn't worth a letter. Nor is a new address, to a
+// household that doesn't want reminding.
 fn Facts.is_misleading(self, notice: Notice) -> Bool {
   notice.observance.day >= @window.today
-    and (notice.particulars != @particulars or not @observances.has(notice.observance))
+    and (not @observances.has(notice.observance)
+      or notice.particulars.deceased_name != @particulars.deceased_name
+      or (@wants_notices and notice.particulars.address != @particulars.address))
 }
 
 // Whether this notice gave the wrong date for an observance that's about to be announced.

@@ -23,6 +23,7 @@ pub data Deceased { name: Text, evidence: Evidence }
 pub data Household {
   name: Text,
   address: List<Text>,
+  wants_notices: Bool = true,
   custom: FamilyCustom? = none,
   remembers: Map<DeceasedId, Tie> = Map(),
 }
@@ -170,6 +171,7 @@ pub fn parse<E>(text_of: fn(Str) -> Text fails E) -> Office {
     "households.csv",
     text_of("households.csv"),
     row => office.add_household(row),
+    optional_columns: ["notices"],
   )
   sheets.each_row<MournerRow>(
     "mourners.csv",
@@ -204,14 +206,17 @@ fn Office.add_deceased(edit self, row: DeceasedRow) {
   @deceased[id] = Deceased { name: one_line(row.name), evidence }
 }
 
-data HouseholdRow is csv.Csv { id: Filled, name: Filled, address: Text }
+type YesOrNo = yes | no
+
+data HouseholdRow is csv.Csv { id: Filled, name: Filled, address: Text, notices: YesOrNo? }
 
 fn Office.add_household(edit self, row: HouseholdRow) {
   id = HouseholdId(printable(row.id))
   if @households.has(id) { fail BadRow { message: "the id {id} is used twice" } }
   address = row.address.replace(";", "\n").lines().map(one_line).filter(line => not line.is_empty())
   if address.is_empty() { fail BadRow { message: "{id} needs an address" } }
-  @households[id] = Household { name: one_line(row.name), address }
+  wants_notices = (row.notices else :yes) is :yes
+  @households[id] = Household { name: one_line(row.name), address, wants_notices }
 }
 
 data MournerRow is csv.Csv {

@@ -98,3 +98,35 @@ test "the synagogue's name may have a line break, and no other control character
     == if control == '\n' { "none" } else { "synagogue.json: the name has a control character" }
   expect example_office([("Beth ", `Beth\r\n`)]).synagogue.name == "Congregation Beth\r\nShalom"
 }
+
+// The example's households.csv, with this in Sarah Levy's cell of a new column.
+fn with_notices(cell: Str) -> Office {
+  example_office([
+    ("name,address", "name,address, Notices"),
+    (`12203"`, `12203",`),
+    (`12180"`, "12180\",{cell}"),
+    (`12208"`, `12208",yes`),
+  ])
+}
+
+test "a household wants notices unless it's marked no" {
+  expect with_notices(each("yes", "", " ")) == example_office()
+  expect with_notices(each("no", " no ")).households.map((_, household) => household.wants_notices)
+    == [true, false, true]
+}
+
+test "any other value for notices is refused, with its line" {
+  var message = ""
+  _ = with_notices(each("No", "NO", "Yes", "never", "n", "false", "0", "no\u{1b}")) catch e {
+    message = "{e}"
+  }
+
+  expect message
+    == "households.csv: notices: must be one of the allowed values (yes, no), on line 3"
+}
+
+test "the other columns of households.csv are still needed" {
+  column = each("id", "name", "address")
+  expect mistake_after("id,name,address", "id,name,address".replace(column, "notices"))
+    == "households.csv: the first line has to name the column {column}"
+}
