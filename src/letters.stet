@@ -15,6 +15,7 @@ pub data Section {
   confirmed: List<Observance>,  // Already announced, and repeated to stand in for one withdrawn.
   is_with_rabbi: Bool,
   is_still_mourned: Bool = false,  // An earlier version didn't say, and its letters stay as mailed.
+  promises_notice: Bool = true,    // Whether a date that can't be given yet will be sent later.
 } where not news.is_empty()
 
 pub data Letter { household: HouseholdId, address: List<Text>, sections: List<Section> }
@@ -103,8 +104,10 @@ fn Section.why_there_is_no_date(self) -> Str {
   claim if @is_still_mourned { result != no_longer_shown }
 
   if @is_with_rabbi {
+    if not @promises_notice { return "The rabbi is looking into this date." }
     "The rabbi is looking into this date. Our notices will resume once it is settled."
   } else if @is_still_mourned {
+    if not @promises_notice { return "The date has changed." }
     "The date has changed. We will write again before the next yahrzeit."
   } else {
     no_longer_shown

@@ -248,6 +248,7 @@ fn section_for(
     confirmed: confirmations(facts, news),
     is_with_rabbi: scheduled.doubt is not none,
     is_still_mourned: true,
+    promises_notice: household.wants_notices,
   }
 }
 

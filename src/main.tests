@@ -1140,3 +1140,26 @@ test "a household marked no is corrected only about a yahrzeit that's still ahea
     expect output_of("run shul --today 2025-11-10").contains("0 new letters")
   })
 }
+
+test "a withdrawal promises nothing to a household marked no, and nothing follows" with scenarios {
+  in_office(() => {
+    (row, reason) = each(
+      ("aaron,Aaron Katz,3 Tishrei 5775,,,,", "The date has changed."),
+      ("aaron,Aaron Katz,20 Elul 5775,,,Unsure,", "The rabbi is looking into this date."),
+    )
+    remember_only([("Aaron", "")])
+    record_deaths([row])
+    write_file("shul/months.csv", samples.months_of(5785, 5787))
+    write_file("shul/record.json", elul_record)
+    mark_notices("no")
+    _ = output_of("run shul --today 2027-08-27 --allow-future")
+    letter = contents("outbox/letters-0002.txt")
+    expect letter.contains("September 21, 2027\n\n{reason}\n\nMay the memory")
+
+    write_file("shul/months.csv", samples.months)
+    change("deceased.csv", "Unsure", "")
+    expect output_of("run shul --today 2027-09-03 --allow-future").contains("0 new letters")
+    mark_notices("yes")
+    expect output_of("reprint shul 2") == letter
+  })
+}
