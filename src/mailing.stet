@@ -219,10 +219,7 @@ fn section_for(
   custom = office.custom_for(household, tie)
   scheduled = schedule.schedule_of(person.evidence, custom, office.calendar, today)
   particulars = Particulars { deceased_name: person.name, address: full_address(household) }
-
-  // The notice period is counted to the evening, which is a day before the observance's own day.
-  through = horizon + Day(office.synagogue.notice_days) + 1
-  window = Window { since: backlog.since_for(id), today, through }
+  window = Window { since: backlog.since_for(id), today, through: office.last_day_due(horizon) }
   facts = Facts {
     observances: scheduled.observances,
     particulars,

@@ -192,6 +192,7 @@ pub type Model {
   lists_since: [Day; 2],
   told: Map<(Family, Person), List<Told>> = Map(),
   set_aside: List<SetAside> = [],  // Notices that were withdrawn to wait for the rabbi.
+  withheld: Map<(Family, Person), List<Day>> = Map(),
   named: List<Named> = [],
   printed: Map<Day, List<Text>> = Map(),  // The names and dates of each list made in a closure.
 }
@@ -242,6 +243,18 @@ pub fn Model.run(edit self, on_record: Files, today: Day, closed_through: Day?) 
       if files.families().has(notice.family)
           and day_meant(notice.day, files.days_kept(notice.family, person)) is some(day) {
         @letters_since[index] = min(@letters_since[index], day)
+      }
+    }
+
+    // So is one whose notice was withheld.
+    for family in Family.all {
+      kept = if files.families().has(family) { files.days_kept(family, person) } else { [] }
+      edit days = @withheld.get_or_insert((family, person), [])
+      days.retain(day => day >= today or @was_with_rabbi[index])
+      for edit day in days {
+        day = day_meant(day, kept) else continue
+        @lists_since[index] = min(@lists_since[index], day)
+        if @was_with_rabbi[index] { @letters_since[index] = min(@letters_since[index], day) }
       }
     }
 
@@ -298,11 +311,20 @@ fn Model.write_to(
 
   told.retain(notice => not withdrawn.has(notice))
   corrected_days = withdrawn.filter_map(notice => day_meant(notice.day, days))
-  sent = right.filter(notice => {
-    is_due = notice.day >= @letters_since[Int(person)] and notice.day - 1 <= period_end
-    ((is_due and not is_stopped) or corrected_days.has(notice.day))
+  var due = days.filter(day => day >= @letters_since[Int(person)] and day - 1 <= period_end)
+  if is_stopped {
+    for day in due {
+      @withheld.get_or_insert((family, person), []).push_unique(day)
+      @lists_since[Int(person)] = min(@lists_since[Int(person)], day)
+    }
+
+    due.clear()
+  }
+
+  sent = right.filter(
+    notice => (due + corrected_days).has(notice.day)
       and told.all(earlier => earlier.day != notice.day)
-  })
+  )
 
   // One that has passed is corrected only along with a notice of the right date.
   withdrawn += told.filter(

@@ -38,6 +38,9 @@ pub data Office {
   households: Map<HouseholdId, Household> = Map(),
 }
 
+// The notice period is counted to the evening, which is a day before the observance's own day.
+pub fn Office.last_day_due(self, horizon: Day) -> Day { horizon + Day(@synagogue.notice_days) + 1 }
+
 // A custom that's recorded for one relative comes first, then the household's, then the rabbi's.
 pub fn Office.custom_for(self, household: Household, tie: Tie) -> Custom {
   claim result.leap_adar

@@ -11,6 +11,7 @@ import ./premature { Premature }
 import ./questions { Question, is_with_rabbi }
 import ./readings { Reading, adds_lists, are_in_place, has_read_all, loses_none }
 import ./standing { heard, held, news_in }
+import ./withheld { Withheld }
 
 pub type Record {
   pub readonly mailings: List<Mailing> = [],
@@ -21,6 +22,7 @@ pub type Record {
   reading_backlog: Backlog,
   premature: Premature? = none,  // This is none if an earlier version made the last run.
   pub readonly closure: Closure = Closure {},
+  withheld: List<Withheld> = [],
 } where filed_count <= mailings.size
   // The lists look at least as far back as the letters do.
   claim @reading_backlog.since <= @backlog.since
@@ -236,6 +238,8 @@ pub fn Record.run(
     }
   }
 
+  followed = withheld.followed(@withheld, office, @backlog, today)
+  @withheld = Set.of(followed + withheld.due(office, backlog, today, horizon)).keys()
   open = questions.open_questions(office, @backlog, today)
   lists = @advance(office, letters, open.map(question => question.deceased), today)
   @closure.note(lists, today)
@@ -316,6 +320,7 @@ fn Record.letters_backlog(self, office: Office, today: Day) -> Backlog {
 
   var backlog = @backlog
   backlog.reach_back_to_each(mailing.answered_days(office, @mailings, @backlog, today))
+  backlog.reach_back_to_each(withheld.answered_days(@withheld, office, @backlog, today))
   backlog
 }
 
@@ -345,8 +350,10 @@ fn Record.advance(
 
   @reading_backlog = @reading_backlog_on(today)
 
-  // A correction can move an announced yahrzeit back to a week whose list is done with.
+  // A correction can move a yahrzeit that was due back to a week whose list is done with.
   @reading_backlog.reach_back_to_each(letters.announced_days())
+  withheld_days = @withheld.map(notice => (notice.deceased, notice.observance.day))
+  @reading_backlog.reach_back_to_each(withheld_days)
   prove every id: DeceasedId { @reading_backlog.since_for(id) <= @backlog.since_for(id) }
   horizon = @closure.horizon(today)
   lists = readings.remake(edit @readings, edit @reading_backlog, office, today, horizon)

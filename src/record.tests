@@ -226,6 +226,42 @@ test "wherever an announced or listed yahrzeit is moved, and by whom, it's kept 
   }
 }
 
+test "wherever a yahrzeit is moved, stopping its notices changes no list and nobody else's letter" (
+  move: Move,
+) {
+  date = example_office().calendar.date_of(day("2027-01-20") + Day(move))
+    else panic("the table has that day")
+
+  // Only the Cohens mourn Miriam, until the Levys are added along with her new date.
+  doubt = "after,{each("", "Unsure")},"
+  answer = "after,,{date.month_day}"
+  steps: List<(Str, List<(Str, Str)>)> = [
+    ("2027-01-04", []),
+    ("2027-01-05", [("after,,", doubt)]),
+    (
+      each("2027-01-06", "2027-02-01"),
+      [
+        ("2019-01-17", ""),
+        ("after,,", answer),
+        ("by_first_year", "day_29"),
+        ("cohen,miriam", "levy,miriam,aunt,Sarah\ncohen,miriam"),
+      ],
+    ),
+  ]
+
+  (first_stopped, last_stopped) = each((0, 2), (1, 2), (2, 2), (0, 1))
+  var told = Record(day("2027-01-04")), stopped = Record(day("2027-01-04"))
+  for turn, (today, edits) in steps {
+    var current = example_office(edits)
+    usual = told.run(current, day(today))
+    current.households["cohen"].wants_notices = not (first_stopped <= turn <= last_stopped)
+    outcome = stopped.run(current, day(today))
+    expect outcome.readings == usual.readings
+    expect outcome.mailing.letters.filter(letter => letter.household != "cohen")
+      == usual.mailing.letters.filter(letter => letter.household != "cohen")
+  }
+}
+
 test "wherever a name on a closure's later list is moved, it's read once, as soon as it's due" (
   move: Move,
 ) {
