@@ -417,3 +417,28 @@ test "however the office edits its files between runs, each run does what the mo
     today += Day(absence)
   }
 }
+
+test "whatever else is edited, stopping notices loses no reading and no other household's notice" (
+  visits: [Visit; 12],
+) {
+  var today = day("2027-01-20"), files = Files()
+  var told = Record(today), stopped = Record(today)
+  files.apply(:stop_or_resume(:katz))
+  for visit in visits {
+    if visit.first is some(change) { files.apply(change) }
+    if visit.second is some(change) { files.apply(change) }
+    today += Day(visit.pause.days)
+    var current = office.parse(name => files.text_of(name))
+    if edit current.households.get("stern") is some(stern) { stern.wants_notices = true }
+    _ = stopped.run(current, today)
+    for _, edit household in current.households { household.wants_notices = true }
+    _ = told.run(current, today)
+
+    names = stopped.readings.flat_map(names_in)
+    expect told.readings.flat_map(names_in).all(name => names.has(name))
+    notices = stopped.mailings.flat_map(notices_in)
+    for notice in told.mailings.flat_map(notices_in) {
+      expect notice.starts_with("katz") or notices.has(notice)
+    }
+  }
+}
