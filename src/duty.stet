@@ -67,6 +67,7 @@ pub spec fn Duty.is_met_by(self, news: News) -> Bool {
     and @corrects(news)
     and @gives_the_right_date(news)
     and @tells_none_early(news)
+    and @leaves_in_peace(news)
 }
 
 spec fn Duty.tells_once(self, news: News) -> Bool {
@@ -90,7 +91,7 @@ spec fn Duty.leaves_none_out(self, news: News) -> Bool {
 
 spec fn Duty.corrects(self, news: News) -> Bool {
   every notice in @told {
-    if notice.observance.day >= @today and not @is_right(notice) { news.withdrawn.has(notice) }
+    if @needs_correction(notice) { news.withdrawn.has(notice) }
   }
 }
 
@@ -112,6 +113,15 @@ spec fn Duty.tells_none_early(self, news: News) -> Bool {
   }
 }
 
+// A household that wants no notices hears only of a mistake about a yahrzeit that's still ahead.
+spec fn Duty.leaves_in_peace(self, news: News) -> Bool {
+  @household.wants_notices
+    or (news.notices.size == 0 and news.withdrawn.size == 0)
+    or any wrong in news.withdrawn {
+      wrong.observance.day >= @today and not @has_right_yahrzeit(wrong)
+    }
+}
+
 pub spec fn Duty.knows_after(self, news: News, observance: Observance) -> Bool {
   opaque
 
@@ -122,19 +132,31 @@ pub spec fn Duty.knows_after(self, news: News, observance: Observance) -> Bool {
 pub proof fn knows_what_stands(duty: Duty, told: [Notice], news: News) {
   require duty.told == told
 
-  claim if news.applied_to(told) returns standing {
-    every notice in standing { duty.knows_after(news, notice.observance) }
+  claim every observance: Observance {
+    duty.knows_after(news, observance) == news.leaves_known(told, observance)
   }
 }
 
 spec fn Duty.is_due(self, observance: Observance) -> Bool {
   evening = Int(observance.day) - 1
-  @since <= observance.day and evening <= Int(@horizon) + @notice_days
+  @household.wants_notices and @since <= observance.day and evening <= Int(@horizon) + @notice_days
+}
+
+spec fn Duty.needs_correction(self, notice: Notice) -> Bool {
+  notice.observance.day >= @today
+    and if @household.wants_notices {
+      not @is_right(notice)
+    } else {
+      not @has_right_yahrzeit(notice)
+    }
+}
+
+spec fn Duty.has_right_yahrzeit(self, notice: Notice) -> Bool {
+  @observances.has(notice.observance) and notice.particulars.deceased_name == @deceased_name
 }
 
 spec fn Duty.is_right(self, notice: Notice) -> Bool {
-  @observances.has(notice.observance)
-    and notice.particulars.deceased_name == @deceased_name
+  @has_right_yahrzeit(notice)
     and notice.particulars.address == [@household.name] + @household.address
 }
 

@@ -28,6 +28,12 @@ pub fn News.applied_to(self, told: [Notice]) -> List<Notice> {
   told.filter(notice => not @withdrawn.has(notice)) + @notices
 }
 
+// Whether a household that held `told` has a notice of this observance once it has had this news.
+pub spec fn News.leaves_known(self, told: [Notice], observance: Observance) -> Bool {
+  @notices.any(notice => notice.observance == observance)
+    or told.any(notice => notice.observance == observance and not @withdrawn.has(notice))
+}
+
 // The notices that stand after each piece of news in turn.
 pub spec fn held_after(heard: [News], told: [Notice]) -> [Notice] {
   last = heard.last() else return told
@@ -51,16 +57,18 @@ pub fn Facts.news(self, told: [Notice]) -> News {
   claim every notice in result.notices { @is_exact(notice) }
   claim every notice in result.withdrawn { told.has(notice) and not @is_exact(notice) }
 
-  // Afterward the household knows of every observance in the window.
+  // Afterward the household knows of every observance in the window, if it wants to.
   claim every observance in @observances {
-    if @window.since <= observance.day <= @window.through {
-      any notice in result.applied_to(told) { notice.observance == observance }
+    if @wants_notices and @window.since <= observance.day <= @window.through {
+      result.leaves_known(told, observance)
     }
   }
 
   // Afterward it believes nothing wrong about a day that's still ahead.
   claim every notice in result.applied_to(told) {
-    if notice.observance.day >= @window.today { @is_exact(notice) }
+    if notice.observance.day >= @window.today {
+      if @wants_notices { @is_exact(notice) } else { @has_right_yahrzeit(notice) }
+    }
   }
 
   // It hears of no observance twice in one letter.
@@ -68,18 +76,22 @@ pub fn Facts.news(self, told: [Notice]) -> News {
     result.notices.all_distinct(notice => notice.observance.day)
   }
 
-  // It hears of one outside the window only in place of a wrong notice that's still ahead.
+  // It hears of one that isn't due only in place of a wrong notice that's still ahead.
   claim every notice in result.notices {
-    @window.since <= notice.observance.day <= @window.through or any wrong in result.withdrawn {
+    is_in_window = @window.since <= notice.observance.day <= @window.through
+    (@wants_notices and is_in_window) or any wrong in result.withdrawn {
       wrong.observance.day >= @window.today and @replacement(wrong) == notice.observance
     }
   }
 
+  // If it wants no notices, it hears nothing unless a date or a name that's still ahead was wrong.
+  claim @wants_notices or result.is_empty() or any wrong in result.withdrawn {
+    wrong.observance.day >= @window.today and not @has_right_yahrzeit(wrong)
+  }
+
   // A withdrawal leaves it knowing the right date, if there is one.
   claim every wrong in result.withdrawn {
-    if @replacement(wrong) is some(right) {
-      any notice in result.applied_to(told) { notice.observance == right }
-    }
+    if @replacement(wrong) is some(right) { result.leaves_known(told, right) }
   }
 
   // A notice whose day has passed is withdrawn only to announce another date.
@@ -105,17 +117,16 @@ pub fn Facts.news(self, told: [Notice]) -> News {
     }
   }
 
-  prove every wrong in news.withdrawn {
-    if @replacement(wrong) is some(right) {
-      any notice in news.applied_to(told) { notice.observance == right }
-    }
-  }
-
   news
 }
 
 spec fn Facts.is_exact(self, notice: Notice) -> Bool {
   @observances.has(notice.observance) and notice.particulars == @particulars
+}
+
+spec fn Facts.has_right_yahrzeit(self, notice: Notice) -> Bool {
+  @observances.has(notice.observance)
+    and notice.particulars.deceased_name == @particulars.deceased_name
 }
 
 // A correction gives the right date at once, even if that's outside the window.

@@ -273,6 +273,22 @@ pub spec fn is_observed(
   }
 }
 
+// The lists follow every household's own custom, whether or not it wants notices.
+pub proof fn observes_for_every_household(office: Office, today: Day) {
+  claim every _, household in office.households {
+    every id, tie in household.remembers {
+      if office.deceased.get(id) is some(person) {
+        custom = office.custom_for(household, tie)
+        every observance in schedule.schedule_of(
+          person.evidence, custom, office.calendar, today,
+        ).observances {
+          is_observed(office, id, observance, today)
+        }
+      }
+    }
+  }
+}
+
 // Whether one of these lists has the name for the week of this day.
 pub spec fn is_read(readings: [Reading], id: DeceasedId, day: Day) -> Bool {
   any reading in readings {

@@ -316,6 +316,7 @@ fn Record.letters_backlog(self, office: Office, today: Day) -> Backlog {
   claim every id: DeceasedId {
     result.since_for(id) == @backlog.since_for(id)
       or mailing.awaits_answer(@mailings, id, result.since_for(id))
+      or withheld.awaits_answer(@withheld, @backlog, id, result.since_for(id))
   }
 
   var backlog = @backlog

@@ -41,9 +41,18 @@ pub fn answered_days(
   backlog: Backlog,
   today: Day,
 ) -> List<(DeceasedId, Day)> {
+  claim every answer in result { awaits_answer(earlier, backlog, answer.0, answer.1) }
+
   earlier
     .filter(notice => backlog.waiting.has(notice.deceased))
     .map(notice => (notice.deceased, notice.moved_to(office, today).day))
+}
+
+// Whether a withheld notice within half a year of this day was waiting for the rabbi.
+pub spec fn awaits_answer(earlier: [Withheld], backlog: Backlog, id: DeceasedId, day: Day) -> Bool {
+  backlog.waiting.has(id) and any notice in earlier {
+    notice.deceased == id and -385 <= 2 * (Int(notice.observance.day) - Int(day)) <= 385
+  }
 }
 
 // It stays where it was while it has no date, as when that's with the rabbi.
