@@ -13,7 +13,8 @@ import random
 import re
 import subprocess
 
-PEOPLE, HOUSEHOLDS, NOTICE_DAYS = 6000, 2000, 30
+PEOPLE, HOUSEHOLDS, NOTICE_DAYS = 6000, 2500, 30
+NOTIFIED = 2000  # The households from this number on are marked no.
 DAY = datetime.timedelta(days=1)
 CHOICES = {
     "leap_adar": ["adar_2", "adar_1", "both"],
@@ -84,7 +85,8 @@ def make_office():
         {question: random.choice(answers + ["", ""]) for question, answers in CHOICES.items()}
         for _ in range(HOUSEHOLDS)
     ]
-    ties = [(h, p) for p in range(PEOPLE) for h in random.sample(range(HOUSEHOLDS), 2)]
+    ties = [(h, p) for p in range(PEOPLE) for h in random.sample(range(NOTIFIED), 2)]
+    ties += [(random.randrange(NOTIFIED, HOUSEHOLDS), p) for p in range(0, PEOPLE, 3)]
 
     settings = {"name": "Beth El", "notice_days": NOTICE_DAYS, "rules": RULES}
     pathlib.Path("synagogue.json").write_text(json.dumps(settings))
@@ -93,8 +95,9 @@ def make_office():
     write_csv("deceased.csv", "id,name,hebrew_date,civil_date,sunset,doubt,ruling",
               [(p, f"P{p}", "", CIVIL[died] - p % 2 * DAY, ["before", "after"][p % 2], "", "")
                for p, died in enumerate(deaths)])
-    write_csv("households.csv", "id,name,address",
-              [(h, f"H{h}", f"{h} Main Street") for h in range(HOUSEHOLDS)])
+    write_csv("households.csv", "id,name,address,notices",
+              [(h, f"H{h}", f"{h} Main Street", ["yes", ""][h % 2] if h < NOTIFIED else "no")
+               for h in range(HOUSEHOLDS)])
     write_csv("mourners.csv", "household,deceased,relationship,mourner",
               [(h, p, "parent", name) for h, p in ties for name in ["Ann", "Ben"]])
     write_csv("customs.csv", "household,deceased," + ",".join(CHOICES),
@@ -169,7 +172,8 @@ def main():
 
     last_evening = today + NOTICE_DAYS * DAY
     compare("letters", mailed(),
-            [(h, p, day) for h, p, day in observances if first <= day <= last_evening + DAY])
+            [(h, p, day) for h, p, day in observances
+             if h < NOTIFIED and first <= day <= last_evening + DAY])
     sabbath = today + ((4 - today.weekday()) % 7 + 1) * DAY
     compare("readings", read_aloud(),
             {(p, day) for _, p, day in observances if first <= day < sabbath + 7 * DAY})
