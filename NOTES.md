@@ -1,7 +1,7 @@
 # Notes
 
 ## Open questions
-- **Should a household marked `no` still get a correction to a notice that it already has?** It does, while the day that it was told is still ahead, because rule 3 outranks the request: otherwise the family might keep the wrong evening on our word. So a family that asked for no reminders can get a letter that names the right date.
+- **Should a household marked `no` still get a correction to a notice that it already has?** It does, while the day that it was told is still ahead, because rule 3 outranks the request: otherwise the family might keep the wrong evening on our word. So a family that asked for no reminders can get a letter that names the right date. Once the day that it was told has passed, it hears nothing, even if the right day is yet to come.
 
 ## Rules that must always hold
 1. Unless it has asked for no notices, my household is told of each observance once, and hears of it again only in a correction.

@@ -39,9 +39,24 @@ A run remembers the closure, so anyone who comes in can run the program without 
 
 To stay closed longer, run again with a later date. An earlier date doesn't shorten a closure, so check yours with `preview`, which remembers nothing.
 
+## Stopping a household's notices
+
+Give households.csv a column `notices`, with `no` for a family that has asked for none. A blank cell, or a file without the column, means `yes`. Any other value, even `No`, is refused.
+
+    id,name,address,notices
+    cohen,David and Ruth Cohen,"12 Elm Street; Albany, NY 12203",
+    levy,Sarah Levy,"40 Lake Avenue; Troy, NY 12180",no
+
+Leave its rows in the other files. Its relatives are still read by its own custom, their uncertain dates still go to the rabbi with the family's name, and `history` and `reprint` still show what it was sent.
+
+It can still get a correction. If it already has a notice for a day that's still ahead, and the date or the deceased's name changes, the date falls into doubt, or it's no longer listed as mourning that person, the next run tells it so. A new address brings no letter.
+
+Once you change it back, the next run looks back as far as it does for everyone, which is usually to the run before. Nothing is sent for the rest of the time between.
+
 ## Limits
 
-- A date that's corrected into the past, and was neither announced nor listed, waits for next year.
+- A date that's corrected into the past, and was neither announced nor listed, waits for next year. One that would have been announced, but for a household's `no`, is still read.
+- Marking a household `no` doesn't take back a letter that's already made, even by a run that didn't finish. Take that page out before you mail them.
 - A ruling on a mistyped year must give the right year. If 12 Shevat 5787 was typed for 5778, and the rabbi answers just "12 Shevat" after that day, the death counts as 5787's, and that year has no letter or reading.
 - The office must check a date before clearing its `doubt`. A date in the future that had a note there at every run before its day is trusted once the note is cleared.
 - There's no command to confirm a mailing or a reading. After a run that didn't finish, run again before printing. That run names any letters that are left over, and warns that you may have mailed them already. It also names any list that has to be printed again, unless that Sabbath has come.
@@ -50,11 +65,11 @@ To stay closed longer, run again with a later date. An earlier date doesn't shor
 
 ## The office's files
 
-example/ has all six. Save them as UTF-8. A CSV file needs all of its columns, and may have others. Keep each `id` for good, since that's how the program knows what it has sent. A control character in an id or a name is refused, but the synagogue's name may have line breaks.
+example/ has all six. Save them as UTF-8. A CSV file needs all of its columns except `notices`, and may have others. Keep each `id` for good, since that's how the program knows what it has sent. A control character in an id or a name is refused, but the synagogue's name may have line breaks.
 
 - **synagogue.json** has the synagogue's `name`, how many `notice_days` ahead to write, and the rabbi's `rules`.
 - **months.csv** has the civil date of each month's first day (the day, not the evening before), for whole years from Tishrei to Elul. The example's covers 2009 to 2040. To convert an older civil date, it has to reach back that far.
-- **households.csv** has each household's `name` and `address`, with `;` between the lines.
+- **households.csv** has each household's `name` and `address`, with `;` between the lines. It may also have `notices`, as `yes` or `no`.
 - **deceased.csv** has a `hebrew_date` such as `4 Shevat 5755` or `6 Shevat`, or a `civil_date` with `sunset` as `before`, `after` or `unknown`, or both. Any note in `doubt` sends the date to the rabbi. The rabbi's answer goes in `ruling`, as the Hebrew date of death, and overrides the other columns. Give the year for a recent death, since a date that has none is observed in every year. A date in the future goes to the rabbi, and stays with him, even after its day, until you change `hebrew_date`, `civil_date` or `ruling`.
 - **mourners.csv** has a row for each mourner, with what the deceased was to them.
 - **customs.csv** has a family's own rules: for one relative, or for the whole household if `deceased` is blank. A blank cell falls back to the household's rule, and then to the rabbi's.
@@ -90,8 +105,9 @@ The proofs begin once the office's files and record.json have been read, and end
 **Proved of the letters**
 
 - A household is told of an observance a second time only if the first notice has been withdrawn, and a notice that's right is never withdrawn. A run makes at most one letter for each household.
-- After a run, each household knows of every observance from the run before to the end of the notice period, which in a closure is counted from its last day. A date that has been with the rabbi is caught up from when it went there. It's told of no other, except to correct a notice within half a year of it, or to catch up from the rabbi's answer to a notice that was withdrawn for him. That such an answer is told, even if it's for an earlier day, is only tested.
-- A wrong notice is withdrawn up to the day that it named. The household is then left knowing a right date, if there's one within half a year.
+- After a run, each household that wants notices knows of every observance from the run before to the end of the notice period, which in a closure is counted from its last day. That holds whichever other households are marked `no`. A date that has been with the rabbi is caught up from when it went there. It's told of no other, except to correct a notice within half a year of it, or to catch up from the rabbi's answer to a notice that was withdrawn for him, or withheld from a household marked `no`. That such an answer is told, even if it's for an earlier day, is only tested.
+- A household marked `no` hears of a person only if it has a notice of them, for a day that's still ahead, whose date or name is no longer right. It's then told only of dates within half a year of a notice that's withdrawn. That the letter promises no further notice is only tested.
+- A wrong notice is withdrawn up to the day that it named, unless the household is marked `no` and only its own name or address has changed. The household is then left knowing a right date, if there's one within half a year.
 - A new letter records whether the household still mourns each person in it. Where it does, the reason that's chosen for having no new date is never that our records no longer show the observance. Which other reason is chosen, and putting it in the letter, are only tested.
 - A letter's lines name the evening before each observance that it announces or withdraws. Spelling out the date is only tested.
 - On any day of months.csv, the advice that's chosen never has the candle lit during the Sabbath or Yom Kippur, or from a new flame during a holiday. The list of holidays, which of the permitted times is advised, and putting the advice in the letter are only tested.
@@ -99,10 +115,10 @@ The proofs begin once the office's files and record.json have been read, and end
 **Proved of the Sabbath lists**
 
 - A run makes one list for each Sabbath, in order, from the first after today to the first after a closure that's in force. Lists whose Sabbaths have come stay as they were.
-- After a run, each yahrzeit from the run before, or from when its date went to the rabbi, to the end of the last list's week has had its name listed for that week. Making a list afresh loses no yahrzeit that's still observed.
+- After a run, each yahrzeit from the run before, or from when its date went to the rabbi, to the end of the last list's week has had its name listed for that week, by each household's own custom, whether or not it wants notices. Making a list afresh loses no yahrzeit that's still observed.
 - A list has no name early, or for a day that nobody keeps, or for a week for which an earlier list had it. A name is on the list for its own week, or on the run's first list if that Sabbath has come.
 - A list is marked to be printed again just if it has been made in a closure, and either differs from when it was last made or is still marked. A mark is cleared only once a summary has been written. Comparing the names and dates, and putting the mark in the summary, are only tested.
-- Only tested: that a name is printed once under each heading, that an announced or listed yahrzeit which is corrected into the past is read, and that a missed name which a doubt takes off the list comes back.
+- Only tested: that a name is printed once under each heading, that an announced, withheld or listed yahrzeit which is corrected into the past is read, and that a missed name which a doubt takes off the list comes back.
 
 **Proved of the dates**
 
@@ -116,10 +132,11 @@ The proofs begin once the office's files and record.json have been read, and end
 **Proved of the files**
 
 - A list is written before it's recorded. Letters are recorded before they're written, and written and announced before they count as filed. That this survives a crash, a power cut or two runs at once is only tested.
+- A run writes every list that it names, before it names it, even if that list hasn't changed. The file's name and text are only tested.
 - A run is refused if it's dated before the last, or `--closed-through` isn't from today to 90 days later, or months.csv lacks a day that it answers for.
 - A run's record keeps a closure, and never shortens it. What a run that's stopped leaves on record of a closure and its changed lists is only tested.
 - A preview changes no file.
 
 **Checked on every run:** that the years of months.csv follow one another and begin on permitted weekdays, and that record.json is consistent about how far back the lists look. The proofs rely on both.
 
-**Only tested,** besides the above: reading the files, the wording, and that new advice alone brings no letter. One test draws closures, and edits to the office's files between runs, and compares each run with the plain model in src/model.tests. test/congregation.py compares four years of letters and lists, for 2,000 households and 6,000 names and ending in a closure of 90 days, with a calendar that it works out for itself. A run of that size takes under a second.
+**Only tested,** besides the above: reading the files, the wording, and that new advice alone brings no letter. One test draws closures, and edits to the office's files between runs, and compares each run with the plain model in src/model.tests. test/congregation.py compares four years of letters and lists, for 6,000 names and 2,500 households, 500 of them marked `no`, and ending in a closure of 90 days, with a calendar that it works out for itself. A run of that size takes under a second.
