@@ -100,38 +100,43 @@ A reprint follows this table too, even if the letter that was mailed said someth
 
 ## What's proved, and what's tested
 
-The proofs begin once the office's files and record.json have been read, and end before anything is laid out as text. They hold for every such input, however the files change between runs, but they don't rule out a crash.
+The proofs begin once the office's files and record.json have been read, and end before anything is laid out as text. They hold for every such input, however the office edits its files between runs, but they don't rule out a crash. A rule that spans several runs also needs each run to save its record, and the next to read it back unchanged. That is only tested.
 
 **Proved of the letters**
 
 - A household is told of an observance a second time only if the first notice has been withdrawn, and a notice that's right is never withdrawn. A run makes at most one letter for each household.
-- After a run, each household that wants notices knows of every observance from the run before to the end of the notice period, which in a closure is counted from its last day. That holds whichever other households are marked `no`. A date that has been with the rabbi is caught up from when it went there. It's told of no other, except to correct a notice within half a year of it, or to catch up from the rabbi's answer to a notice that was withdrawn for him, or withheld from a household marked `no`. That such an answer is told, even if it's for an earlier day, is only tested.
+- After a run, each household that wants notices knows of every observance from the run before to the end of the notice period, whichever other households are marked `no`. In a closure, that period is counted from the closure's last day.
+- If a person's date has been with the rabbi, a run looks back to when it went there. It does so for every household, even if the question was about just one family's custom.
+- A household is told of no other observance, with two exceptions. One is a correction, within half a year of the wrong notice. The other is catching up from the rabbi's answer to a notice that was withdrawn for him, or withheld from a household marked `no`. Which notices count as withheld, and that an answer for an earlier day is told, are only tested.
 - A household marked `no` hears of a person only if it has a notice of them, for a day that's still ahead, whose date or name is no longer right. It's then told only of dates within half a year of a notice that's withdrawn. That the letter promises no further notice is only tested.
-- A wrong notice is withdrawn up to the day that it named, unless the household is marked `no` and only its own name or address has changed. The household is then left knowing a right date, if there's one within half a year.
-- A new letter records whether the household still mourns each person in it. Where it does, the reason that's chosen for having no new date is never that our records no longer show the observance. Which other reason is chosen, and putting it in the letter, are only tested.
+- A wrong notice is withdrawn by the next run, unless its day has passed or the household is no longer in households.csv. A household marked `no` isn't written to just for a change to its own name or address. After a withdrawal, the household knows a right date, if there's one within half a year.
+- When a notice is withdrawn with no new date, a household that still mourns that person is never given the reason that our records no longer show the observance. Which reason it's given, and putting that in the letter, are only tested.
 - A letter's lines name the evening before each observance that it announces or withdraws. Spelling out the date is only tested.
 - On any day of months.csv, the advice that's chosen never has the candle lit during the Sabbath or Yom Kippur, or from a new flame during a holiday. The list of holidays, which of the permitted times is advised, and putting the advice in the letter are only tested.
 
 **Proved of the Sabbath lists**
 
 - A run makes one list for each Sabbath, in order, from the first after today to the first after a closure that's in force. Lists whose Sabbaths have come stay as they were.
-- After a run, each yahrzeit from the run before, or from when its date went to the rabbi, to the end of the last list's week has had its name listed for that week, by each household's own custom, whether or not it wants notices. Making a list afresh loses no yahrzeit that's still observed.
+- After a run, every yahrzeit from the run before to the end of the last list's week is on a list. That goes by each household's own custom, whether or not it wants notices. A date that has been with the rabbi is caught up from when it went there.
+- Making a list afresh loses no yahrzeit that still falls on the same day.
 - A list has no name early, or for a day that nobody keeps, or for a week for which an earlier list had it. A name is on the list for its own week, or on the run's first list if that Sabbath has come.
 - A list is marked to be printed again just if it has been made in a closure, and either differs from when it was last made or is still marked. A mark is cleared only once a summary has been written. Comparing the names and dates, and putting the mark in the summary, are only tested.
-- Only tested: that a name is printed once under each heading, that an announced, withheld or listed yahrzeit which is corrected into the past is read, and that a missed name which a doubt takes off the list comes back.
+- Only tested: that a name is printed once under each heading, and that a missed name which a doubt takes off the list comes back.
+- An announced, withheld or listed yahrzeit that's corrected into the past should still be read. That is only tested, and REVIEWS.md has two cases in which it isn't read.
 
 **Proved of the dates**
 
-- Each year of months.csv after the death has just the dates that the table of rules above gives, on the days that months.csv has for them. Which years are leap years is only tested.
+- Once a date of death is accepted, each later year of months.csv has just the dates that the table of rules above gives, on the days that months.csv has for them. But if `by_first_year` needs a year that's unknown or isn't in months.csv, the date goes to the rabbi, even if it's his own ruling. Which years are leap years is only tested.
 - A relative's custom comes before the household's, and that before the rabbi's. Once a family's custom covers a date, the default has no effect on it.
 - A death after sunset belongs to the next day. A date that the office doubts, a lone civil date with an unknown sunset, and two dates that months.csv shows to disagree are settled only by a ruling. Comparing two dates from before months.csv is only tested.
-- Apart from the dates in the next point, a ruling with a year is accepted just if there has been such a date, as far as months.csv can tell. Unless the office doubts it, so is a lone Hebrew date, other than a plain Adar with no year. So is a past civil date in months.csv, either alone with a known sunset, or with a full Hebrew date that agrees. A ruling's day and month are never changed. Finding the year for one that has none is only tested.
-- A date that a run finds to be in the future is uncertain at every later run, until its `hebrew_date`, `civil_date` or `ruling` is changed. It's then judged afresh, and no other date is held in this way. Working out which dates an earlier version found to be in the future is only tested.
+- A ruling with a year is accepted just if there has been such a date, as far as months.csv can tell. A ruling's day and month are never changed. Finding the year for one that has none is only tested.
+- A lone Hebrew date that the office doesn't doubt is accepted in the same way, unless it's a plain Adar with no year. So is a past civil date in months.csv, either alone with a known sunset, or with a full Hebrew date that agrees.
+- The exception to those two points is a date that a run has found to be in the future. It's uncertain at every later run, until its `hebrew_date`, `civil_date` or `ruling` is changed, and is then judged afresh. No other date is held in this way. Recognizing which dates to hold, including those from an earlier version's record, is only tested.
 - No observance is scheduled for an uncertain date, and just those dates become questions for the rabbi. Printing the questions, their reasons, their order and which are urgent are only tested.
 
 **Proved of the files**
 
-- A list is written before it's recorded. Letters are recorded before they're written, and written and announced before they count as filed. That this survives a crash, a power cut or two runs at once is only tested.
+- A list is written before it's recorded. Letters are recorded before they're written, and a run isn't done with them until they're written and it has printed its summary. That the summary names them, and that all this survives a crash, a power cut or two runs at once, are only tested.
 - A run writes every list that it names, before it names it, even if that list hasn't changed. The file's name and text are only tested.
 - A run is refused if it's dated before the last, or `--closed-through` isn't from today to 90 days later, or months.csv lacks a day that it answers for.
 - A run's record keeps a closure, and never shortens it. What a run that's stopped leaves on record of a closure and its changed lists is only tested.
