@@ -1163,3 +1163,42 @@ test "a withdrawal promises nothing to a household marked no, and nothing follow
     expect output_of("reprint shul 2") == letter
   })
 }
+
+test "a question stays as it was when the year that raised it is dropped" with scenarios {
+  in_office(() => {
+    remember_only([("Aaron", ""), ("Boaz", "")])
+    record_deaths([
+      "aaron,Aaron Katz,11 Shevat 5772,2012-02-04,after,,",
+      "boaz,Boaz Katz,30 Cheshvan 5773,,,,",
+    ])
+    change("synagogue.json", "by_first_year", "day_29")
+    expect output_of("run shul") == """
+      2027-01-08: 0 new letters, 0 with a correction
+      outbox/sabbath-2027-01-09.txt: 0 yahrzeits
+      outbox/rabbi.txt: 2 questions
+
+      """
+
+    write_file("shul/months.csv", samples.months_of(5786, 5790))
+    pages = previewed("2027-01-15")
+    expect pages.size == 2
+    expect pages[0].ends_with("January 16, 2027\n\nNo yahrzeits fall in this week.\n")
+    expect pages[1].ends_with("""
+      deceased.csv.
+
+      Aaron Katz (aaron)
+      The Hebrew and civil dates on record disagree.
+        Civil date: Saturday, February 4, 2012 (sunset: after)
+        Hebrew date: 12 Shevat 5772 or 11 Shevat 5772
+        Could begin: the evening of Monday, January 18, 2027
+        Family: Ann Katz
+
+      Boaz Katz (boaz)
+      That Hebrew year had no such date.
+        Hebrew date: 30 Cheshvan 5773
+        Could begin: the evening of Monday, November 29, 2027
+        Family: Ann Katz
+
+      """)
+  })
+}
