@@ -346,6 +346,74 @@ test "a date that hadn't come stays with the rabbi until it's changed, whatever 
   expect record.ask_about_miriam(later, miriam_row(form, died)) is none
 }
 
+// How a row of deceased.csv may be at odds with the table. Some of these turn out to be sound.
+type Flaw = two_dates | two_dates_no_year | lone_civil_date | thirtieth | ruled_thirtieth
+
+type DaysAfter2011 = Int where 0 <= it <= 5000
+type Slip = Int where -3 <= it <= 3
+type FirstYear = Int where 5770 <= it <= 5787
+
+// Miriam's hebrew_date, civil_date, sunset and ruling.
+fn flawed_cells(flaw: Flaw, died: Day, slip: Slip, sunset: deaths.Sunset) -> List<Text> {
+  date = example_office().calendar.date_of(died) else panic("the table has that day")
+  thirtieth = "30 {if slip < 0 { "Kislev" } else { "Cheshvan" }} {date.year else 0}"
+  match flaw {
+    :two_dates => ["{date}", "{died + Day(slip)}", sunset.name, ""]
+    :two_dates_no_year => ["{date.month_day}", "{died + Day(slip)}", sunset.name, ""]
+    :lone_civil_date => ["", "{died}", sunset.name, ""]
+    :thirtieth => [thirtieth, "", "", ""]
+    :ruled_thirtieth => ["", "", "", thirtieth]
+  }
+}
+
+// The example with these cells for Miriam, and a table that begins with this year.
+fn with_cells(cells: [Text], first: Int, meddling: Meddling = :nothing) -> List<(Text, Text)> {
+  doubt = if meddling is :doubt { "Unsure" } else { "" }
+  name = if meddling is :new_name { "Miryam Adler" } else { "Miriam Adler" }
+  row = "miriam,{name},{cells[..3].join(",")},{doubt},{cells[3]}"
+  as_it_was = "miriam,Miriam Adler,,2019-01-17,after,,"
+  edits: List<(Text, Text)> = [
+    (samples.months, samples.months_of(first, 5790)),
+    ("by_first_year", "day_29"),
+  ]
+  if meddling is :row_removed {
+    return edits + [(as_it_was, ""), ("cohen,miriam,mother,Ruth", "")]
+  }
+
+  edits + [(as_it_was, row)]
+}
+
+test "whichever years are dropped, a question stays as it was until its dates are changed" (
+  flaw: Flaw,
+  days: DaysAfter2011,
+  slip: Slip,
+  sunset: deaths.Sunset,
+  visits: [(FirstYear, Meddling); 3],
+) {
+  today = day("2027-01-08")
+  cells = flawed_cells(flaw, day("2011-01-01") + Day(days), slip, sunset)
+  var record = Record(today)
+  asked = record.ask_about_miriam(today, with_cells(cells, 5770)) else return
+
+  for (first, meddling) in visits {
+    entry = record.ask_about_miriam(today, with_cells(cells, first, meddling))
+    expect (entry is none) == (meddling is :row_removed)
+    expect record.ask_about_miriam(today, with_cells(cells, first)) == asked
+  }
+
+  expect record.ask_about_miriam(today, with_cells(cells, 5787, :doubt)) is not none
+  expect record.ask_about_miriam(today, with_cells(cells, 5787)) == asked
+
+  // After a change to any of the four cells, it's judged as if it were new.
+  for index, cell in ["3 Av 5771", "2010-07-14", "before", "3 Av 5771"] {
+    if cells[index] == cell { continue }
+    var changed = copy cells, later = copy record, fresh = Record(today)
+    changed[index] = cell
+    expect later.ask_about_miriam(today, with_cells(changed, 5787))
+      == fresh.ask_about_miriam(today, with_cells(changed, 5787))
+  }
+}
+
 // In the model's words.
 fn Outcome.lines(self) -> List<Text> {
   var lines = @questions.map(question => "ask {question.deceased}")
