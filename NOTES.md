@@ -21,6 +21,7 @@
 15. A family that has asked for no notices gets no letter, except the correction that rule 3 owes it.
 16. A family that has asked for no notices still has its names read, by its own custom.
 17. Stopping one household's notices never stops those of another that mourns the same person.
+18. Dropping years from months.csv never settles a question.
 
 ## Other rules
 - A letter counts as sent once a run has made it.
@@ -29,7 +30,9 @@
 - A yahrzeit that's corrected into the past is still read, if it had been announced or was on a list whose Sabbath hadn't come.
 - A date is uncertain if the office doubts it, it's missing, its sunset is unknown, its two forms disagree, its year had no such day, it's in the future, it's a plain Adar with no year, or it's only a civil date from before months.csv. So is one whose custom goes by a first year that months.csv doesn't have.
 - A date that went to the rabbi for being in the future stays with him until its `hebrew_date`, `civil_date` or `ruling` is changed, and is then judged afresh. Taking its row out and putting it back isn't a change. Once its day has come, his sheet says that it was on record before it had come, unless the office has a note in `doubt` or its year turns out to have no such day.
-- An earlier version's record.json doesn't say why a date is with the rabbi. One that was with him, and is later than that version's last run, counts as found to be in the future.
+- While months.csv lacks the year that raised a question, it stays with the rabbi, with the same reason and dates, until its `hebrew_date`, `civil_date`, `sunset` or `ruling` is changed. It's then judged afresh, as it is if the year comes back. Such a question is about two dates that disagree, a day that its year didn't have, or an unknown sunset.
+- That holds too if a note in `doubt` hid the question when the year was dropped: his sheet gives the note until it's cleared, and then the question. A note that's added after the year was dropped doesn't replace the reason.
+- An earlier version's record.json doesn't say why a date is with the rabbi. One that was with him, and is later than that version's last run, counts as found to be in the future. Any other is judged by the table of the first run after it.
 - A Hebrew date from before months.csv is trusted, once its year fits its Adar. A civil date beside it is compared only to within a few days, by the mean length of a month.
 - A ruling with no year takes the year that puts it within two months of each date on record, even one from before months.csv, but not one from after it. If that year had no such date, as with a plain Adar in a leap year, it goes back to the rabbi.
 - The customs in README.md are the only ones. A first yahrzeit isn't counted from the burial, and none is kept by the civil calendar.

@@ -12,7 +12,11 @@ pub data Evidence {
   doubt: Text? = none,         // Why the office doesn't trust these dates.
   ruling: HebrewDate? = none,  // The rabbi's answer, which overrides the rest.
   is_premature: Bool = false,  // A run has found these very dates to be in the future.
+  unanswered: Unanswered? = none,
 }
+
+// What the rabbi was asked about these very dates, by a year that the table no longer has.
+pub data Unanswered { doubt: Doubt, candidates: List<HebrewDate> }
 
 // Why a date goes to the rabbi.
 pub type Doubt =
@@ -48,6 +52,9 @@ pub fn Evidence.finding(self, calendar: Calendar, today: Day) -> Finding {
   // A date that was once in the future isn't trusted on any day.
   claim if @is_premature { result is :uncertain(_) }
 
+  // A question that has outlasted its year is still open, for the same reason.
+  claim if @unanswered is some(question) { result == :uncertain(question.doubt) }
+
   // A death after sunset belongs to the next day, and one before sunset to its own.
   claim if result is :settled(date) and @ruling is none and @civil_date is some(day) {
     if calendar.first_day() <= day < calendar.last_day()
@@ -77,7 +84,7 @@ pub fn Evidence.finding(self, calendar: Calendar, today: Day) -> Finding {
   }
 
   // A ruling, or a lone Hebrew date, is accepted just when someone could have died on it.
-  claim if @ruling is some(date) and not @is_premature {
+  claim if @ruling is some(date) and not @is_premature and @unanswered is none {
     (result is :settled(_)) == has_come(@with_year(date, calendar), calendar, today)
   }
 
@@ -87,6 +94,7 @@ pub fn Evidence.finding(self, calendar: Calendar, today: Day) -> Finding {
         and (date.year is not none or date.month_day.month is not :adar))
   }
 
+  if @unanswered is some(question) { return :uncertain(question.doubt) }
   found = @at_face_value(calendar, today)
   if not @is_premature
       or found is :uncertain(:in_the_future | :no_such_date | :raised_by_office(_)) {
@@ -110,7 +118,7 @@ fn Evidence.at_face_value(self, calendar: Calendar, today: Day) -> Finding {
 }
 
 spec fn Evidence.is_undisputed(self) -> Bool {
-  @doubt is none and @ruling is none and not @is_premature
+  @doubt is none and @ruling is none and not @is_premature and @unanswered is none
 }
 
 spec fn Evidence.agrees_with(self, date: HebrewDate, calendar: Calendar) -> Bool {
@@ -228,8 +236,16 @@ fn Evidence.converted(self, calendar: Calendar) -> List<HebrewDate>? {
 
 // Every Hebrew date that the record points to, for the rabbi to choose from.
 pub fn Evidence.candidates(self, calendar: Calendar) -> List<HebrewDate> {
+  if @unanswered is some(question) { return question.candidates }
   if @ruling is some(ruled) { return [@with_year(ruled, calendar)] }
   var dates = @converted(calendar) else []
   if @hebrew_date is some(recorded) { dates.push_unique(recorded) }
   dates
+}
+
+// The years of the table by which these dates are judged.
+pub fn Evidence.years_consulted(self, calendar: Calendar) -> List<YearNumber> {
+  var years = @candidates(calendar).filter_map(date => date.year)
+  if years.is_empty() and @civil_date is some(day) { years = years_overlapping(day) }
+  years.filter(number => calendar.year(number) is not none)
 }

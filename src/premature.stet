@@ -10,7 +10,7 @@ pub data Dates { hebrew_date: HebrewDate?, civil_date: Day?, ruling: HebrewDate?
 
 pub type Premature = Map<DeceasedId, Dates>
 
-fn dates_of(evidence: Evidence) -> Dates {
+pub fn dates_of(evidence: Evidence) -> Dates {
   Dates {
     hebrew_date: evidence.hebrew_date,
     civil_date: evidence.civil_date,

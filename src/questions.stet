@@ -4,12 +4,18 @@ import ./calendar { Calendar }
 import ./civil { Day }
 import ./customs { Custom }
 import ./deaths { Doubt, Evidence }
+import ./hebrew { HebrewDate }
 import ./office { DeceasedId, Office }
 import ./page
 import ./schedule
 
 // `earliest` is the first day on which an observance that's being held up could fall.
-pub data Question { deceased: DeceasedId, doubt: Doubt, earliest: Day? }
+pub data Question {
+  deceased: DeceasedId,
+  doubt: Doubt,
+  candidates: List<HebrewDate>,
+  earliest: Day?,
+}
 
 // The most pressing come first.
 pub fn open_questions(office: Office, backlog: Backlog, today: Day) -> List<Question> {
@@ -30,7 +36,8 @@ pub fn open_questions(office: Office, backlog: Backlog, today: Day) -> List<Ques
     prove (found is not none) == is_with_rabbi(office, id, today)
     doubt = found else continue
     earliest = earliest_day(evidence, office.calendar, backlog.since_for(id), today)
-    questions.push(Question { deceased: id, doubt, earliest })
+    candidates = evidence.candidates(office.calendar)
+    questions.push(Question { deceased: id, doubt, candidates, earliest })
   }
 
   questions.sorted_by(question => (question.earliest is none, question.earliest else today))
@@ -70,7 +77,8 @@ fn earliest_day(evidence: Evidence, calendar: Calendar, since: Day, today: Day) 
   var days = List<Day>()
   for candidate in evidence.candidates(calendar) {
     // A year that couldn't be confirmed may be mistyped, so it rules nothing out.
-    confirmed = Evidence { ..evidence, ruling: candidate }.finding(calendar, today)
+    confirmed =
+      Evidence { ..evidence, ruling: candidate, unanswered: none }.finding(calendar, today)
     year_of_death = if confirmed is :settled(died) { died.year } else { none }
     for year in calendar.years {
       if year_of_death is some(number) and year.number <= number { continue }
@@ -108,7 +116,7 @@ fn Question.lines(self, office: Office, closed_through: Day?) -> List<Text> {
     lines.push("  Civil date: {day.in_words()} (sunset: {evidence.sunset.name})")
   }
 
-  candidates = evidence.candidates(office.calendar).map(date => "{date}")
+  candidates = @candidates.map(date => "{date}")
   if not candidates.is_empty() { lines.push("  Hebrew date: {candidates.join(" or ")}") }
   if @earliest is some(day) {
     lines.push("  Could begin: the evening of {day.eve().in_words()}")

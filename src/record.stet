@@ -11,6 +11,7 @@ import ./premature { Premature }
 import ./questions { Question, is_with_rabbi }
 import ./readings { Reading, adds_lists, are_in_place, has_read_all, loses_none }
 import ./standing { heard, held, news_in }
+import ./unanswered
 import ./withheld { Withheld }
 
 pub type Record {
@@ -23,6 +24,7 @@ pub type Record {
   premature: Premature? = none,  // This is none if an earlier version made the last run.
   pub readonly closure: Closure = Closure {},
   withheld: List<Withheld> = [],
+  raised: unanswered.Remembered = Map(),
 } where filed_count <= mailings.size
   // The lists look at least as far back as the letters do.
   claim @reading_backlog.since <= @backlog.since
@@ -104,7 +106,8 @@ pub fn Record.run(
   today: Day,
   closed_through: Day? = none,
 ) -> Outcome {
-  spec judged = premature.marked(on_record, (old self).premature_on(on_record, today))
+  spec marked = premature.marked(on_record, (old self).premature_on(on_record, today))
+  spec judged = unanswered.marked(marked, unanswered.updated(old @raised, marked, today))
   spec ahead = max(closed_through else today, (old @closure.through) else today)
 
   // A closure is remembered, and is never shortened.
@@ -132,11 +135,15 @@ pub fn Record.run(
     }
   }
 
-  // The claims below go by `judged`, where just those dates are marked, and so are uncertain.
+  // The claims below go by `judged`, where just those dates are marked, along with the questions
+  // that have outlasted their years. Both are uncertain.
   claim if succeeds {
     every id, person in on_record.deceased {
-      judged.deceased[id].evidence
-        == Evidence { ..person.evidence, is_premature: @distrusts(id, person.evidence) }
+      judged.deceased[id].evidence == Evidence {
+        ..person.evidence,
+        is_premature: @distrusts(id, person.evidence),
+        unanswered: unanswered.standing(old @raised, id, person.evidence, on_record.calendar),
+      }
     }
   }
 
@@ -219,8 +226,10 @@ pub fn Record.run(
   @closure.extend(closed_through)
   horizon = @closure.horizon(today)
   found = @premature_on(on_record, today)
-  office = premature.marked(on_record, found)
+  distrusted = premature.marked(on_record, found)
   @premature = found
+  @raised = unanswered.updated(@raised, distrusted, today)
+  office = unanswered.marked(distrusted, @raised)
   backlog = @letters_backlog(office, today)
   letters = mailing.prepare(office, @mailings, backlog, today, horizon)
   if not letters.letters.is_empty() { @mailings.push(letters) }

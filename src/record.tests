@@ -414,6 +414,53 @@ test "whichever years are dropped, a question stays as it was until its dates ar
   }
 }
 
+test "a question is judged afresh when its year comes back" {
+  today = day("2027-01-08")
+  cells: List<Text> = ["30 Cheshvan 5773", "", "", ""]
+  var record = Record(today)
+  for first in [5770, 5786, 5773] {
+    expect record.ask_about_miriam(today, with_cells(cells, first)) is not none
+  }
+
+  // In this table 5773 begins two days sooner, and has that date.
+  longer: List<(Text, Text)> = [
+    ("2012-09-17", "2012-09-15"),
+    ("2012-10-17", "2012-10-15"),
+    ("2012-11-15", "2012-11-14"),
+  ]
+  for first in [5773, 5786] {
+    expect record.ask_about_miriam(today, with_cells(cells, first) + longer) is none
+  }
+}
+
+test "a question that's behind the office's note outlasts its year, and the note" {
+  today = day("2027-01-08")
+  cells: List<Text> = ["11 Shevat 5772", "2012-02-04", "after", ""]
+  var record = Record(today)
+  noted = record.ask_about_miriam(today, with_cells(cells, 5770, :doubt))
+  expect (noted else "").starts_with("The office asks: Unsure")
+  expect record.ask_about_miriam(today, with_cells(cells, 5786, :doubt)) == noted
+  expect record.ask_about_miriam(today, with_cells(cells, 5786)) == (noted else "").replace(
+    "The office asks: Unsure",
+    "The Hebrew and civil dates on record disagree.",
+  )
+}
+
+test "a question outlasts a year at either end of the table, or just after its civil date" {
+  today = day("2027-01-08")
+  (row, first, last): (Str, Int, Int) = each(
+    ("30 Cheshvan 5789,,,,", 5770, 5788),
+    ("3 Adar II 5790,,,,7 Adar", 5770, 5788),
+    ("1 Tishrei,2009-09-18,before,,", 5771, 5800),
+  )
+  edits: List<(Text, Text)> = [(",2019-01-17,after,,", row), ("by_first_year", "day_29")]
+  var record = Record(today)
+  asked = record.ask_about_miriam(today, edits)
+  expect asked is not none
+  expect record.ask_about_miriam(today, edits + [(samples.months, samples.months_of(first, last))])
+    == asked
+}
+
 // In the model's words.
 fn Outcome.lines(self) -> List<Text> {
   var lines = @questions.map(question => "ask {question.deceased}")
