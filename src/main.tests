@@ -1202,3 +1202,59 @@ test "a question stays as it was when the year that raised it is dropped" with s
       """)
   })
 }
+
+// An earlier version's record, whose first run told the Katzes of this observance.
+fn record_notice(sent: Str, observance: Str, sabbaths: [Str], last_run: Str) {
+  address = `["Ann Katz","5 Elm Street"]`
+  lists = sabbaths.map(sabbath => "\{\"sabbath\":\"{sabbath}\",\"entries\":[]}").join(",")
+  text = `
+    {"mailings":[{"date":"SENT","synagogue":"Beth El","letters":[{"household":"katz",
+    "address":ADDRESS,"sections":[{"deceased":"aaron","name":"Aaron Katz",
+    "relationships":["father of Ann"],"news":{"notices":[{"observance":OBSERVANCE,
+    "particulars":{"deceased_name":"Aaron Katz","address":ADDRESS}}],"withdrawn":[]},
+    "confirmed":[],"is_with_rabbi":false,"is_still_mourned":true,"promises_notice":true}]}]}],
+    "filed_count":1,"readings":[LISTS],"backlog":{"since":"LAST_RUN","waiting":{}},
+    "reading_backlog":{"since":"SENT","waiting":{}},"premature":{},"closure":{"printed":{}},
+    "withheld":[]}
+    `
+  write_file(
+    "shul/record.json",
+    text
+      .replace("SENT", sent)
+      .replace("ADDRESS", address)
+      .replace("OBSERVANCE", observance)
+      .replace("LISTS", lists)
+      .replace("LAST_RUN", last_run),
+  )
+}
+
+// A list on which Aaron is the only name, and is late.
+fn late_list(sabbath: Str, date_and_evening: Str) -> Text {
+  """
+    Beth El
+    Yahrzeits to be read on Saturday, {sabbath}, 2027
+
+    No yahrzeits fall in this week.
+
+    From earlier weeks, and not yet read:
+
+    Aaron Katz  {date_and_evening}
+
+    """
+}
+
+test "an announced yahrzeit that's corrected after its day, and wasn't read, is on the next list"
+    with scenarios {
+  in_office(() => {
+    remember_only([("Aaron", "26 Tevet 5775")])
+    record_notice(
+      "2027-01-08",
+      `{"day":"2027-01-20","date":"12 Shevat 5787"}`,
+      ["2027-01-09"],
+      "2027-01-08",
+    )
+    pages = previewed("2027-01-22")
+    expect pages.size == 2
+    expect pages[0] == late_list("January 23", "26 Tevet  evening of Monday, January 4, 2027")
+  })
+}
