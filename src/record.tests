@@ -1,6 +1,7 @@
 import ./letters { Letter }
 import ./model { Edit, Files, Model }
 import ./samples { day, example_office }
+import ./hebrew
 
 const ruled = [("unknown,,", "unknown,,15 Shevat 5781")]
 
@@ -278,6 +279,85 @@ test "wherever a name on a closure's later list is moved, it's read once, as soo
 
   lists = record.readings.filter(list => list.entries.any(entry => entry.deceased == "golda"))
   expect lists.map(list => list.sabbath) == [max(right.sabbath_on_or_before(), day("2026-12-19"))]
+}
+
+// The Sabbaths on which a person is read, each with the day that it's read for.
+fn Record.readings_of(self, id: Str) -> List<(Day, Day)> {
+  @readings.flat_map(list => {
+    list.entries
+      .filter(entry => Str(entry.deceased) == id)
+      .map(entry => (list.sabbath, entry.observance.day))
+  })
+}
+
+// Runs the program with the record read back from its file.
+fn Record.reopen_and_run(edit self, current: Office, today: Day) -> Outcome {
+  self = json.decode_saved<Record>(json.encode(self))
+  @run(current, today)
+}
+
+type Mourners = notified | marked_no | untied | taken_out
+
+// The example, with this evidence for Miriam, whom only the Cohens mourn.
+fn miriam_office(evidence: Evidence, cohens: Mourners) -> Office {
+  var current = example_office([("by_first_year", "day_29")])
+  current.deceased["miriam"].evidence = evidence
+  match cohens {
+    :notified => {}
+    :marked_no => current.households["cohen"].wants_notices = false
+    :untied => _ = current.households["cohen"].remembers.swap_remove("miriam")
+    :taken_out => _ = current.households.swap_remove("cohen")
+  }
+
+  current
+}
+
+// A date with no year, whose yahrzeit falls on this day.
+fn kept_on(right: Day) -> Evidence {
+  date = example_office().calendar.date_of(right) else panic("the table has that day")
+  Evidence { hebrew_date: hebrew.HebrewDate { ..date, year: none } }
+}
+
+test "wherever and whenever an announced or withheld yahrzeit is moved, it's read as soon as it's due" (
+  move: Move,
+  was_withheld: Bool,
+  cohens: Mourners,
+  doubted_after: Gap?,
+  gap: Gap,
+) {
+  (wrong, right) = (day("2027-01-20"), day("2027-01-20") + Day(move))
+  var today = day("2027-01-08")
+  var record = Record(today)
+  _ = record.run(
+    miriam_office(kept_on(wrong), if was_withheld { :marked_no } else { :notified }),
+    today,
+  )
+  if doubted_after is some(days) {
+    today += Day(days / 2)
+    _ = record.reopen_and_run(miriam_office(Evidence { doubt: "Unsure" }, cohens), today)
+  }
+
+  today += Day(gap / 2)
+  current = miriam_office(kept_on(right), cohens)
+  _ = record.reopen_and_run(current, today)
+  sabbath = max(right.sabbath_on_or_before(), today.next_sabbath())
+  for later in [sabbath - 1, sabbath + 6] { _ = record.reopen_and_run(current, later) }
+  expect record.readings_of("miriam") == [(sabbath, right)]
+}
+
+test "a yahrzeit that a family's custom moves into the past is read, whoever keeps its old day" {
+  var record = Record(day("2027-02-26"))
+  adar_2: (Str, Str) = ("toledano,,both", "toledano,,adar_2")
+  stopped = each(true, false)
+  for (today, edits) in [("2027-02-26", adar_2), ("2027-03-19", (adar_2.0, "toledano,,adar_1"))] {
+    var current = example_office([edits])
+    current.households["toledano"].wants_notices = not stopped
+    _ = record.reopen_and_run(current, day(today))
+  }
+
+  sabbath = day("2027-03-20")
+  expect record.readings_of("esther")
+    == [(sabbath, day("2027-02-14")), (sabbath, day("2027-03-16"))]
 }
 
 type Form = hebrew | civil | both | ruling | ruling_with_no_year
