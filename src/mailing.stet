@@ -18,14 +18,6 @@ pub fn Mailing.pages(self) -> List<Text> {
 // A form feed starts each letter on a new page.
 pub fn Mailing.text(self) -> Text { @pages().join("\u{c}") }
 
-pub fn Mailing.announced_days(self) -> List<(DeceasedId, Day)> {
-  @letters
-    .flat_map(letter => letter.sections)
-    .flat_map(
-      section => section.news.notices.map(notice => (section.deceased, notice.observance.day))
-    )
-}
-
 // The notice period is counted from `horizon`, and all else goes by today.
 pub fn prepare(
   office: Office,

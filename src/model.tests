@@ -180,6 +180,7 @@ fn Files.days_read(self, person: Person) -> List<Day> {
 
 data Told { day: Day, name: Text, address: Text }
 data SetAside { on: Day, family: Family, person: Person, day: Day }
+data Owed { family: Family?, person: Person, day: Day }
 data Named { sabbath: Day, person: Person, day: Day }
 
 pub type Model {
@@ -193,6 +194,7 @@ pub type Model {
   told: Map<(Family, Person), List<Told>> = Map(),
   set_aside: List<SetAside> = [],  // Notices that were withdrawn to wait for the rabbi.
   withheld: Map<(Family, Person), List<Day>> = Map(),
+  owed: Set<Owed> = Set(),  // Announced or withheld, and not yet read.
   named: List<Named> = [],
   printed: Map<Day, List<Text>> = Map(),  // The names and dates of each list made in a closure.
 }
@@ -224,6 +226,8 @@ pub fn Model.run(edit self, on_record: Files, today: Day, closed_through: Day?) 
   sabbath = week_of(today) + 7
   unread = @named.filter(named => named.sabbath > today)
   @named.retain(named => named.sabbath <= today)
+  owed = @owed.filter(yahrzeit => not @has_read(yahrzeit.person, yahrzeit.day))
+  @owed = Set()
   var sabbaths: List<Day> = [sabbath]
   while @closures.any(day => sabbaths.all(listed => listed <= day)) {
     sabbaths.push(sabbath + Day(7 * sabbaths.size))
@@ -253,8 +257,26 @@ pub fn Model.run(edit self, on_record: Files, today: Day, closed_through: Day?) 
       days.retain(day => day >= today or @was_with_rabbi[index])
       for edit day in days {
         day = day_meant(day, kept) else continue
-        @lists_since[index] = min(@lists_since[index], day)
+        @owed.add(Owed { family, person, day })
         if @was_with_rabbi[index] { @letters_since[index] = min(@letters_since[index], day) }
+      }
+    }
+
+    // One that hasn't been read is followed for the lists, whatever becomes of its day or family.
+    var undated = List<Owed>()
+    for yahrzeit in owed.filter(yahrzeit => yahrzeit.person == person) {
+      kept = if yahrzeit.family is some(family)
+          and files.families().has(family)
+          and files.mourns(family, person) {
+        files.days_kept(family, person)
+      } else {
+        files.days_read(person)
+      }
+
+      if day_meant(yahrzeit.day, kept) is some(day) {
+        @owed.add(Owed { ..yahrzeit, day })
+      } else if files.is_with_rabbi(person) or today - yahrzeit.day <= 385 / 2 {
+        undated.push(yahrzeit)
       }
     }
 
@@ -265,6 +287,11 @@ pub fn Model.run(edit self, on_record: Files, today: Day, closed_through: Day?) 
     }
 
     for family in files.families() { lines += @write_to(family, person, files, today) }
+    for yahrzeit in @owed.filter(yahrzeit => yahrzeit.person == person) {
+      @lists_since[index] = min(@lists_since[index], yahrzeit.day)
+    }
+
+    @owed.extend(undated)
     for day in sabbaths { lines += @put_on_list(person, files, day) }
     @was_with_rabbi[index] = files.is_with_rabbi(person)
     if files.is_with_rabbi(person) { lines.push("ask {person}") }
@@ -279,6 +306,10 @@ pub fn Model.run(edit self, on_record: Files, today: Day, closed_through: Day?) 
   @last_run = today
   @sabbath = sabbath
   lines.sorted()
+}
+
+fn Model.has_read(self, person: Person, day: Day) -> Bool {
+  @named.any(named => named.person == person and week_of(named.day) == week_of(day))
 }
 
 // Each name is given once under each heading, with its days.
@@ -315,7 +346,7 @@ fn Model.write_to(
   if is_stopped {
     for day in due {
       @withheld.get_or_insert((family, person), []).push_unique(day)
-      @lists_since[Int(person)] = min(@lists_since[Int(person)], day)
+      @owed.add(Owed { family, person, day })
     }
 
     due.clear()
@@ -335,9 +366,7 @@ fn Model.write_to(
     @set_aside += withdrawn.map(notice => SetAside { on: today, family, person, day: notice.day })
   }
 
-  for notice in sent {
-    @lists_since[Int(person)] = min(@lists_since[Int(person)], notice.day)
-  }
+  for notice in sent { @owed.add(Owed { family, person, day: notice.day }) }
 
   var lines = List<Text>()
   if not withdrawn.is_empty() and not files.mourns(family, person) {

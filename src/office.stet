@@ -60,6 +60,12 @@ pub fn Office.custom_for(self, household: Household, tie: Tie) -> Custom {
   custom
 }
 
+// Returns none unless there's such a household, and it mourns this person.
+pub fn Office.custom_of(self, to: HouseholdId, id: DeceasedId) -> Custom? {
+  household = try @households.get(to)
+  @custom_for(household, try household.remembers.get(id))
+}
+
 // The customs by which each person is remembered. Someone with no mourners has the default.
 pub fn Office.customs_by_deceased(self) -> Map<DeceasedId, List<Custom>> {
   claim every id: DeceasedId, custom: Custom {

@@ -146,7 +146,7 @@ fn current_days(entries: [Entry], office: Office, today: Day) -> List<(DeceasedI
   })
 }
 
-fn turns_in(readings: [Reading]) -> Set<(DeceasedId, Day)> {
+pub fn turns_in(readings: [Reading]) -> Set<(DeceasedId, Day)> {
   claim every turn: (DeceasedId, Day) {
     result.has(turn) == any reading in readings {
       any entry in reading.entries {

@@ -12,6 +12,7 @@ import ./questions { Question, is_with_rabbi }
 import ./readings { Reading, adds_lists, are_in_place, has_read_all, loses_none }
 import ./standing { heard, held, news_in }
 import ./unanswered
+import ./unread { Unread }
 import ./withheld { Withheld }
 
 pub type Record {
@@ -25,6 +26,7 @@ pub type Record {
   pub readonly closure: Closure = Closure {},
   withheld: List<Withheld> = [],
   raised: unanswered.Remembered = Map(),
+  unread: List<Unread>? = none,  // This too is none after an earlier version's run.
 } where filed_count <= mailings.size
   // The lists look at least as far back as the letters do.
   claim @reading_backlog.since <= @backlog.since
@@ -56,6 +58,7 @@ pub fn Record.new(today: Day) -> Record {
     backlog: Backlog { since: today },
     reading_backlog: Backlog { since: today },
     premature: Map(),
+    unread: [],
   }
 }
 
@@ -230,6 +233,7 @@ pub fn Record.run(
   @premature = found
   @raised = unanswered.updated(@raised, distrusted, today)
   office = unanswered.marked(distrusted, @raised)
+  owed = unread.followed(@unread_on(today), office, today)
   backlog = @letters_backlog(office, today)
   letters = mailing.prepare(office, @mailings, backlog, today, horizon)
   if not letters.letters.is_empty() { @mailings.push(letters) }
@@ -249,8 +253,12 @@ pub fn Record.run(
 
   followed = withheld.followed(@withheld, office, @backlog, today)
   @withheld = Set.of(followed + withheld.due(office, backlog, today, horizon)).keys()
+  still_mourned =
+    @withheld.filter(notice => office.custom_of(notice.household, notice.deceased) is not none)
+  to_read = owed.dated + unread.announced(letters) + still_mourned.map(unread.of_withheld)
+  @unread = Set.of(to_read + owed.undated).keys()
   open = questions.open_questions(office, @backlog, today)
-  lists = @advance(office, letters, open.map(question => question.deceased), today)
+  lists = @advance(office, to_read, open.map(question => question.deceased), today)
   @closure.note(lists, today)
   Outcome {
     mailing: letters,
@@ -334,6 +342,17 @@ fn Record.letters_backlog(self, office: Office, today: Day) -> Backlog {
   backlog
 }
 
+fn Record.unread_on(self, today: Day) -> List<Unread> {
+  unread.remaining(@unread else @unread_by_earlier_version(), @readings, today)
+}
+
+// It kept no such list, but had yet to read any notice's day that its lists still looked back to.
+fn Record.unread_by_earlier_version(self) -> List<Unread> {
+  (@mailings.flat_map(unread.announced) + @withheld.map(unread.of_withheld)).filter(
+    yahrzeit => yahrzeit.observance.day >= @reading_backlog.since_for(yahrzeit.deceased)
+  )
+}
+
 fn Record.reading_backlog_on(self, today: Day) -> Backlog {
   if today < @last_run().next_sabbath() { return @reading_backlog }
   @reading_backlog.after_run(@last_run(), @backlog.waiting.keys())
@@ -343,7 +362,7 @@ fn Record.reading_backlog_on(self, today: Day) -> Backlog {
 fn Record.advance(
   edit self,
   office: Office,
-  letters: Mailing,
+  to_read: [Unread],
   with_rabbi: [DeceasedId],
   today: Day,
 ) -> List<Reading> {
@@ -361,9 +380,9 @@ fn Record.advance(
   @reading_backlog = @reading_backlog_on(today)
 
   // A correction can move a yahrzeit that was due back to a week whose list is done with.
-  @reading_backlog.reach_back_to_each(letters.announced_days())
-  withheld_days = @withheld.map(notice => (notice.deceased, notice.observance.day))
-  @reading_backlog.reach_back_to_each(withheld_days)
+  @reading_backlog.reach_back_to_each(
+    to_read.map(yahrzeit => (yahrzeit.deceased, yahrzeit.observance.day))
+  )
   prove every id: DeceasedId { @reading_backlog.since_for(id) <= @backlog.since_for(id) }
   horizon = @closure.horizon(today)
   lists = readings.remake(edit @readings, edit @reading_backlog, office, today, horizon)

@@ -191,7 +191,7 @@ test "however often the office closes, and whoever comes in, each yahrzeit is on
   expect record.mailings.flat_map(notices_in).sorted() == notices.sorted()
   expect record.readings.flat_map(names_in).sorted() == expected.map(row => Text(row.0)).sorted()
   for sent in record.mailings[1..] {
-    expect sent.announced_days().all(((_, observed)) => observed - 1 >= sent.date + 21)
+    expect unread.announced(sent).all(told => told.observance.day - 1 >= sent.date + 21)
   }
 
   for week, list in record.readings {

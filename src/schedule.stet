@@ -111,7 +111,7 @@ fn add_dates(edit observances: List<Observance>, year: Year, dates: [MonthDay]) 
 }
 
 // Half of the longest Hebrew year.
-const half_year = 192
+pub const half_year = 192
 
 // The observance that was meant by one that has moved. This goes by distance and not by Hebrew
 // year, because a correction of one day can cross the new year.

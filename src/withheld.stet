@@ -62,8 +62,6 @@ fn Withheld.moved_to(self, office: Office, today: Day) -> Observance {
 }
 
 fn observances(office: Office, to: HouseholdId, id: DeceasedId, today: Day) -> List<Observance> {
-  household = office.households.get(to) else return []
-  tie = household.remembers.get(id) else return []
-  custom = office.custom_for(household, tie)
+  custom = office.custom_of(to, id) else return []
   schedule.schedule_of(office.deceased[id].evidence, custom, office.calendar, today).observances
 }
