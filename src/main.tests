@@ -1258,3 +1258,33 @@ test "an announced yahrzeit that's corrected after its day, and wasn't read, is 
     expect pages[0] == late_list("January 23", "26 Tevet  evening of Monday, January 4, 2027")
   })
 }
+
+// An earlier version's record, with Aaron on the list for January 16.
+const listed_record = `
+  {"mailings":[],"filed_count":0,"readings":[{"sabbath":"2027-01-16","entries":[{"deceased":"aaron",
+  "name":"Aaron Katz","observance":{"day":"2027-01-20","date":"12 Shevat 5787"}}]}],
+  "backlog":{"since":"2027-01-11","waiting":{}},
+  "reading_backlog":{"since":"2027-01-11","waiting":{}},"premature":{},"closure":{"printed":{}},
+  "withheld":[]}
+  `
+
+test "a listed name that a doubt takes off is read, if the rabbi moves it into the past"
+    with scenarios {
+  in_office(() => {
+    remember_only([("Aaron", "")])
+    record_deaths(["aaron,Aaron Katz,12 Shevat 5775,,,The plaque differs.,"])
+    change("mourners.csv", "katz,aaron,father,Ann\n", "")
+    write_file("shul/record.json", listed_record)
+    expect output_of("run shul --today 2027-01-12 --allow-future") == """
+      2027-01-12: 0 new letters, 0 with a correction
+      outbox/sabbath-2027-01-16.txt: 0 yahrzeits
+      outbox/rabbi.txt: 1 question
+
+      """
+
+    change("deceased.csv", "differs.,", "differs.,12 Tevet 5775")
+    pages = previewed("2027-01-13")
+    expect pages.size == 2
+    expect pages[0] == late_list("January 16", "12 Tevet  evening of Monday, December 21, 2026")
+  })
+}
