@@ -345,6 +345,41 @@ test "wherever and whenever an announced or withheld yahrzeit is moved, it's rea
   expect record.readings_of("miriam") == [(sabbath, right)]
 }
 
+type Days = Int where 0 <= it <= 3
+
+test "however long the rabbi takes, a listed name that a doubt took off is read with his answer" (
+  move: Move,
+  cohens: Mourners,
+  doubted_after: Days,
+  gaps: [Gap; 4],
+) {
+  // With a day's notice, she's listed for January 16 before anything is announced or withheld.
+  (wrong, right) = (day("2027-01-20"), day("2027-01-20") + Day(move))
+  var current = miriam_office(kept_on(wrong), cohens), today = day("2027-01-11")
+  current.synagogue.notice_days = 1
+  var record = Record(today)
+  _ = record.run(current, today)
+
+  current.deceased["miriam"].evidence.doubt = "Unsure"
+  for days in [doubted_after, gaps[0], gaps[1], gaps[2]] {
+    today += Day(days)
+    _ = record.reopen_and_run(current, today)
+  }
+
+  current.deceased["miriam"].evidence.ruling = kept_on(right).hebrew_date
+  today += Day(gaps[3])
+  sabbath = max(right.sabbath_on_or_before(), today.next_sabbath())
+  for later in [today, sabbath - 1, sabbath + 6] { _ = record.reopen_and_run(current, later) }
+
+  // Later years are caught up too, if he took that long.
+  expect record.readings_of("miriam").filter(read => read.1 < right + 300) == [(sabbath, right)]
+
+  // The letters look back no further for it.
+  for sent in record.mailings {
+    for told in unread.announced(sent) { expect told.observance.day >= day("2027-01-11") }
+  }
+}
+
 test "a yahrzeit that a family's custom moves into the past is read, whoever keeps its old day" {
   var record = Record(day("2027-02-26"))
   adar_2: (Str, Str) = ("toledano,,both", "toledano,,adar_2")
