@@ -27,9 +27,8 @@
 - A letter counts as sent once a run has made it.
 - The first run starts from its own day. A later one also covers the days since the run before, and apologizes for a notice that's late. A yahrzeit that had passed before then, when it was first entered, waits for its next year.
 - A date that has been with the rabbi is caught up from when it went there, in the letters and in the reading. If a notice was withdrawn to wait for him, his answer is told and read even if its day is earlier than that.
-- A yahrzeit that's corrected into the past is still read, if it was on a list whose Sabbath hadn't come.
-- An announced or withheld yahrzeit that hasn't been read goes on the next list once a correction, a ruling or a custom moves it to a week whose Sabbath has come, even if the day that it had has passed. That brings no letter. It goes by its household's custom, or by the customs that are left if that household no longer mourns the person.
-- Such a yahrzeit waits for as long as the rabbi takes. If it has no date for another reason, as when its row is taken out of deceased.csv, it's forgotten half a year after its day.
+- An announced, withheld or listed yahrzeit that hasn't been read goes on the next list once a correction, a ruling or a custom moves it to a week whose Sabbath has come, even if the day that it had has passed. That brings no letter. It goes by its household's custom, or by all of the person's customs if it was only listed, or that household no longer mourns them.
+- Such a yahrzeit waits for as long as the rabbi takes, with or without mourners. If it has no date for another reason, as when its row is taken out of deceased.csv, it's forgotten half a year after its day.
 - A date is uncertain if the office doubts it, it's missing, its sunset is unknown, its two forms disagree, its year had no such day, it's in the future, it's a plain Adar with no year, or it's only a civil date from before months.csv. So is one whose custom goes by a first year that months.csv doesn't have.
 - A date that went to the rabbi for being in the future stays with him until its `hebrew_date`, `civil_date` or `ruling` is changed, and is then judged afresh. Taking its row out and putting it back isn't a change. Once its day has come, his sheet says that it was on record before it had come, unless the office has a note in `doubt` or its year turns out to have no such day.
 - While months.csv lacks the year that raised a question, it stays with the rabbi, with the same reason and dates, until its `hebrew_date`, `civil_date`, `sunset` or `ruling` is changed. It's then judged afresh, as it is if the year comes back. Such a question is about two dates that disagree, a day that its year didn't have, or an unknown sunset.

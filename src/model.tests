@@ -194,7 +194,7 @@ pub type Model {
   told: Map<(Family, Person), List<Told>> = Map(),
   set_aside: List<SetAside> = [],  // Notices that were withdrawn to wait for the rabbi.
   withheld: Map<(Family, Person), List<Day>> = Map(),
-  owed: Set<Owed> = Set(),  // Announced or withheld, and not yet read.
+  owed: Set<Owed> = Set(),  // Announced, withheld or listed, and not yet read.
   named: List<Named> = [],
   printed: Map<Day, List<Text>> = Map(),  // The names and dates of each list made in a closure.
 }
@@ -224,7 +224,10 @@ pub fn Model.run(edit self, on_record: Files, today: Day, closed_through: Day?) 
   @closures.retain(day => day >= today)
   files = @doubt_premature(on_record, today)
   sabbath = week_of(today) + 7
-  unread = @named.filter(named => named.sabbath > today)
+  for named in @named.filter(named => named.sabbath > today) {
+    @owed.add(Owed { family: none, person: named.person, day: named.day })
+  }
+
   @named.retain(named => named.sabbath <= today)
   owed = @owed.filter(yahrzeit => not @has_read(yahrzeit.person, yahrzeit.day))
   @owed = Set()
@@ -241,7 +244,7 @@ pub fn Model.run(edit self, on_record: Files, today: Day, closed_through: Day?) 
       if @sabbath != sabbath { @lists_since[index] = @last_run }
     }
 
-    // A day that was announced or listed is followed to where it has moved, even into the past.
+    // A notice that was set aside for him is followed to his answer, even into the past.
     since = @letters_since[index]
     for notice in @set_aside.filter(notice => notice.person == person and notice.on >= since) {
       if files.families().has(notice.family)
@@ -277,12 +280,6 @@ pub fn Model.run(edit self, on_record: Files, today: Day, closed_through: Day?) 
         @owed.add(Owed { ..yahrzeit, day })
       } else if files.is_with_rabbi(person) or today - yahrzeit.day <= 385 / 2 {
         undated.push(yahrzeit)
-      }
-    }
-
-    for named in unread.filter(named => named.person == person) {
-      if day_meant(named.day, files.days_read(person)) is some(day) {
-        @lists_since[index] = min(@lists_since[index], day)
       }
     }
 

@@ -14,7 +14,7 @@ pub data Reading { sabbath: Day, entries: List<Entry> }
 // them.
 pub fn remake(
   edit readings: List<Reading>,
-  edit backlog: Backlog,
+  backlog: Backlog,
   office: Office,
   today: Day,
   horizon: Day,
@@ -24,31 +24,21 @@ pub fn remake(
     list.sabbath <= today or Int(entry.observance.day) < week_of(horizon) + 14
   }
 
-  claim adds_lists(old readings, readings, result, today, horizon)
-  claim has_read_all(readings, office, old backlog, today, horizon)
-  claim are_in_place(result, office, today)
-  claim loses_none(old readings, readings, office, today)
-  claim backlog.since == old backlog.since
-  claim every id: DeceasedId { backlog.since_for(id) <= (old backlog).since_for(id) }
-  claim every list in result, entry in list.entries {
-    backlog.since_for(entry.deceased) <= entry.observance.day
-  }
-
-  replaced = readings.filter(list => list.sabbath > today).flat_map(list => list.entries)
-  readings.retain(list => list.sabbath <= today)
-
-  // A correction can move a listed yahrzeit back to a week whose list is done with.
-  backlog.reach_back_to_each(current_days(replaced, office, today))
-  prove every list in old readings, entry in list.entries {
-    if list.sabbath > today { replaced.has(entry) } else { readings.has(list) }
-  }
-
-  prove every entry in replaced {
-    if is_observed(office, entry.deceased, entry.observance, today) {
+  proved require every list in readings, entry in list.entries {
+    if list.sabbath > today and is_observed(office, entry.deceased, entry.observance, today) {
       backlog.since_for(entry.deceased) <= entry.observance.day
     }
   }
 
+  claim adds_lists(old readings, readings, result, today, horizon)
+  claim has_read_all(readings, office, backlog, today, horizon)
+  claim are_in_place(result, office, today)
+  claim loses_none(old readings, readings, office, today)
+  claim every list in result, entry in list.entries {
+    backlog.since_for(entry.deceased) <= entry.observance.day
+  }
+
+  readings.retain(list => list.sabbath <= today)
   lists = prepare(office, readings, backlog, today, horizon)
   readings += lists
   prove has_read_all(readings, office, backlog, today, horizon)
@@ -125,25 +115,6 @@ fn unread_before(
   entries.sort_by(entry => (entry.observance.day, entry.name, entry.deceased))
   entries.dedup()
   entries
-}
-
-// The days on which these yahrzeits fall now.
-fn current_days(entries: [Entry], office: Office, today: Day) -> List<(DeceasedId, Day)> {
-  claim every entry in entries {
-    if is_observed(office, entry.deceased, entry.observance, today) {
-      result.has((entry.deceased, entry.observance.day))
-    }
-  }
-
-  if entries.is_empty() { return [] }
-  remembered = office.customs_by_deceased()
-  entries.filter_map(entry => {
-    person = try office.deceased.get(entry.deceased)
-    observances = remembered[entry.deceased].flat_map(
-      custom => schedule.schedule_of(person.evidence, custom, office.calendar, today).observances
-    )
-    (entry.deceased, (try schedule.replacement(observances, entry.observance)).day)
-  })
 }
 
 pub fn turns_in(readings: [Reading]) -> Set<(DeceasedId, Day)> {

@@ -385,7 +385,7 @@ fn Record.advance(
   )
   prove every id: DeceasedId { @reading_backlog.since_for(id) <= @backlog.since_for(id) }
   horizon = @closure.horizon(today)
-  lists = readings.remake(edit @readings, edit @reading_backlog, office, today, horizon)
+  lists = readings.remake(edit @readings, @reading_backlog, office, today, horizon)
   @backlog = @backlog.after_run(today, with_rabbi)
   lists
 }

@@ -1,13 +1,14 @@
-// The yahrzeits that have been announced or withheld, and not yet read. A correction can move one
-// back to a week whose list is done with, so each is followed until it has been read.
+// The yahrzeits that have been announced, withheld or listed, and not yet read. A correction can
+// move one back to a week whose list is done with, so each is followed until it has been read.
 import ./civil { Day }
 import ./customs { Custom }
 import ./mailing { Mailing }
 import ./office { DeceasedId, HouseholdId, Office }
-import ./readings { Reading }
+import ./readings { Entry, Reading }
 import ./schedule { Observance, Schedule }
 import ./withheld { Withheld }
 
+// One that was listed has no household, since a list is for them all.
 pub data Unread { household: HouseholdId?, deceased: DeceasedId, observance: Observance }
 
 pub fn announced(sent: Mailing) -> List<Unread> {
@@ -24,15 +25,18 @@ pub fn of_withheld(notice: Withheld) -> Unread {
   Unread { household: notice.household, deceased: notice.deceased, observance: notice.observance }
 }
 
-// Leaves out those that have been read since the last run.
+fn of_listed(entry: Entry) -> Unread {
+  Unread { household: none, deceased: entry.deceased, observance: entry.observance }
+}
+
+// Leaves out those that have been read since the last run, and adds the names on the coming lists.
 pub fn remaining(earlier: [Unread], lists: [Reading], today: Day) -> List<Unread> {
   already_read = readings.turns_in(lists.filter(list => list.sabbath <= today))
-  earlier.filter(
-    yahrzeit => not already_read.has(
-      (yahrzeit.deceased, yahrzeit.observance.day.sabbath_on_or_before())
-    )
-  )
+  coming = lists.filter(list => list.sabbath > today).flat_map(list => list.entries)
+  earlier.filter(yahrzeit => not already_read.has(yahrzeit.turn())) + coming.map(of_listed)
 }
+
+fn Unread.turn(self) -> (DeceasedId, Day) { (@deceased, @observance.day.sabbath_on_or_before()) }
 
 // Each of `dated` is on the day that it has now. The others have none, and stay where they were.
 pub data Followed { dated: List<Unread> = [], undated: List<Unread> = [] }
