@@ -1288,3 +1288,59 @@ test "a listed name that a doubt takes off is read, if the rabbi moves it into t
     expect pages[0] == late_list("January 16", "12 Tevet  evening of Monday, December 21, 2026")
   })
 }
+
+test "a family that keeps both Adars is told of its corrected day in Adar I, and it's read"
+    with scenarios {
+  in_office(() => {
+    remember_only([("Aaron", "7 Adar 5775")])
+    record_custom("katz,,both,,")
+    record_notice(
+      "2027-02-12",
+      `{"day":"2027-03-04","date":"25 Adar I 5787"}`,
+      ["2027-02-13", "2027-02-20"],
+      "2027-02-19",
+    )
+    [letter, list, _] = previewed("2027-02-26") else panic("there's one letter")
+    expect letter.ends_with("""
+      YAHRZEIT NOTICE: CORRECTION
+
+      Dear Ann Katz,
+
+      Please set aside our earlier notice of the yahrzeit of Aaron Katz, which
+      said that it begins
+          on the evening of Wednesday, March 3, 2027
+
+      The yahrzeit of Aaron Katz, father of Ann, began at sunset
+          on the evening of Saturday, February 13, 2027
+      and ended at nightfall on Sunday, February 14, 2027 (7 Adar I 5787). We
+      are sorry that this notice comes late.
+
+      The yahrzeit of Aaron Katz, father of Ann, begins at sunset
+          on the evening of Monday, March 15, 2027
+      and ends at nightfall on Tuesday, March 16, 2027 (7 Adar II 5787). It is
+      customary to light a memorial candle before it begins.
+
+      May the memory of those you love be a blessing.
+
+      Beth El
+
+      """)
+    expect list == late_list("February 27", "7 Adar I  evening of Saturday, February 13, 2027")
+  })
+}
+
+test "a day in Adar II that has passed is set aside when a later one is announced" with scenarios {
+  in_office(() => {
+    remember_only([("Aaron", "2 Adar 5783")])
+    record_custom("katz,,both,,")
+    for today in ["02-19", "03-12"] {
+      _ = output_of("run shul --today 2027-{today} --allow-future")
+    }
+
+    change("deceased.csv", "2 Adar", "22 Adar")
+    expect output_of("run shul --today 2027-03-19 --allow-future").contains("1 with a correction")
+    letter = contents("outbox/letters-0002.txt")
+    expect letter.contains("that it begins\n    on the evening of Wednesday, March 10, 2027")
+    expect letter.contains("(22 Adar II 5787)")
+  })
+}
