@@ -3,7 +3,7 @@ import ./backlog { Backlog }
 import ./civil { Day }
 import ./notices { News, Notice, held_after }
 import ./office { DeceasedId, Household, Office }
-import ./schedule { Observance, is_within_half_a_year }
+import ./schedule { Observance, is_in_same_adar, is_within_half_a_year }
 
 pub spec data Duty {
   observances: List<Observance>,
@@ -66,6 +66,7 @@ pub spec fn Duty.is_met_by(self, news: News) -> Bool {
     and @leaves_none_out(news)
     and @corrects(news)
     and @gives_the_right_date(news)
+    and @keeps_to_its_adar(news)
     and @tells_none_early(news)
     and @leaves_in_peace(news)
 }
@@ -100,6 +101,17 @@ spec fn Duty.gives_the_right_date(self, news: News) -> Bool {
     if @observances.any(observance => is_within_half_a_year(observance, wrong.observance)) {
       any right in @observances {
         is_within_half_a_year(right, wrong.observance) and @knows_after(news, right)
+      }
+    }
+  }
+}
+
+// A family that keeps both Adars loses neither of them to a correction.
+spec fn Duty.keeps_to_its_adar(self, news: News) -> Bool {
+  every wrong in news.withdrawn {
+    if @observances.any(observance => is_in_same_adar(observance, wrong.observance)) {
+      any right in @observances {
+        is_in_same_adar(right, wrong.observance) and @knows_after(news, right)
       }
     }
   }

@@ -395,6 +395,50 @@ test "a yahrzeit that a family's custom moves into the past is read, whoever kee
     == [(sabbath, day("2027-02-14")), (sabbath, day("2027-03-16"))]
 }
 
+type AdarDay = Int where 1 <= it <= 29
+type DaysToEndOfAdar = Int where 0 <= it <= 59
+type Way = announced | withheld | listed
+
+test "however a date in both Adars is corrected, each yahrzeit that's unread stays in its own Adar" (
+  wrong: AdarDay,
+  right: AdarDay,
+  gap: DaysToEndOfAdar,
+) {
+  (way, is_ruled) = (each(Way.all), each(false, true))
+
+  // A closure has both yahrzeits listed, and announced or withheld if she has mourners.
+  var current = example_office([("adar_2", "both")]), today = day("2027-02-01")
+  current.deceased["miriam"].evidence = Evidence {
+    hebrew_date: samples.hebrew_date("{wrong} Adar 5783"),
+  }
+
+  current.households["cohen"].wants_notices = way is :announced
+  if way is :listed { _ = current.households.swap_remove("cohen") }
+  var record = Record(today)
+  _ = record.run(current, today, today + 70)
+
+  for days in [gap, 7] {
+    today += Day(days)
+    _ = record.run(current, today)
+  }
+
+  if is_ruled {
+    current.deceased["miriam"].evidence.doubt = "Unsure"
+    _ = record.reopen_and_run(current, today)
+  }
+
+  current.deceased["miriam"].evidence.ruling = samples.hebrew_date("{right} Adar 5783")
+  for later in [today, day("2027-05-01")] { _ = record.reopen_and_run(current, later) }
+
+  weeks_read = record.readings_of("miriam").map(read => read.1.sabbath_on_or_before())
+  told = record.mailings.flat_map(notices_in)
+  for first_day in [day("2027-02-08"), day("2027-03-10")] {
+    (was, now) = (first_day + Day(wrong - 1), first_day + Day(right - 1))
+    if was.sabbath_on_or_before() > today { expect weeks_read.has(now.sabbath_on_or_before()) }
+    if way is :announced and was >= today { expect told.has("cohen miriam {now}") }
+  }
+}
+
 type Form = hebrew | civil | both | ruling | ruling_with_no_year
 type Ahead = Int where 1 <= it <= 400
 

@@ -137,6 +137,15 @@ pub spec fn is_within_half_a_year(a: Observance, b: Observance) -> Bool {
   2 * distance(a, b) <= 385
 }
 
+// Whether both are in the Adar I of one year, or both in its Adar II. Any two such days are within
+// half a year, but an Observance doesn't promise that its day fits its date.
+pub spec fn is_in_same_adar(a: Observance, b: Observance) -> Bool {
+  is_within_half_a_year(a, b) and match (a.date.month_day.month, b.date.month_day.month) {
+    (:adar_1, :adar_1) | (:adar_2, :adar_2) => true
+    else => false
+  }
+}
+
 pub spec fn is_in_order(observances: [Observance]) -> Bool {
   every i in 0..observances.size {
     every j in 0..i { observances[j].day < observances[i].day }
