@@ -22,6 +22,7 @@
 16. A family that has asked for no notices still has its names read, by its own custom.
 17. Stopping one household's notices never stops those of another that mourns the same person.
 18. Dropping years from months.csv never settles a question.
+19. A yahrzeit that was announced, withheld or listed is read, wherever a correction moves it within half a year.
 
 ## Other rules
 - A letter counts as sent once a run has made it.
@@ -38,6 +39,7 @@
 - A ruling with no year takes the year that puts it within two months of each date on record, even one from before months.csv, but not one from after it. If that year had no such date, as with a plain Adar in a leap year, it goes back to the rabbi.
 - The customs in README.md are the only ones. A first yahrzeit isn't counted from the burial, and none is kept by the civil calendar.
 - A death in Adar I or Adar II is kept in that same month in a leap year, and in Adar otherwise. A family that keeps both Adars has two observances, each with its notice.
+- Where a corrected date is kept in both Adars, what was announced, withheld or listed for Adar I moves to the new day in Adar I, and Adar II's to Adar II, however far and whichever way. Any other yahrzeit moves to the nearest day that's kept.
 - A change to the date, the deceased's name, or the household's name or address brings a correction, until the day that was announced has passed. A change to the mourners within a household doesn't.
 - After that day, a wrong date is corrected only if the right one is due a notice.
 - A correction is the notice of the new date, even if that is months away. No reminder follows.

@@ -14,6 +14,7 @@ pub table Death | day: Int | month: Str {
   shevat_29     | 29       | "Shevat"
   adar_7        | 7        | "Adar"
   adar_20       | 20       | "Adar"
+  adar_27       | 27       | "Adar"
   nisan_3       | 3        | "Nisan"
   elul_29       | 29       | "Elul"
   tishrei_1     | 1        | "Tishrei"
@@ -378,6 +379,11 @@ fn Model.write_to(
 }
 
 fn day_meant(wrong: Day, right: [Day]) -> Day? {
+  // What was in one of a leap year's two Adars stays in that one, if the date is kept there.
+  if adar_of(wrong) is some(adar) and right.first_where(day => adar_of(day) == adar) is some(day) {
+    return day
+  }
+
   for distance in 0..=385 / 2 {
     for day in [wrong - Day(distance), wrong + Day(distance)] {
       if right.has(day) { return day }
@@ -386,6 +392,23 @@ fn day_meant(wrong: Day, right: [Day]) -> Day? {
 
   none
 }
+
+// The first day of each Adar I and Adar II, and of the month after it.
+const leap_adars: List<(Day, Day)> = adar_spans()
+
+fn adar_spans() -> List<(Day, Day)> {
+  rows = months.lines()[1..].map(line => line.split(',').map(cell => Text(cell)))
+  var spans = List<(Day, Day)>()
+  for index, cells in rows {
+    if cells[1].starts_with("Adar I") {
+      spans.push((samples.day(cells[2]), samples.day(rows[index + 1][2])))
+    }
+  }
+
+  spans
+}
+
+fn adar_of(day: Day) -> Int? { leap_adars.find_where(span => span.0 <= day < span.1) }
 
 fn Model.put_on_list(edit self, person: Person, files: Files, sabbath: Day) -> List<Text> {
   weeks_read = @named.filter(named => named.person == person).map(named => week_of(named.day))

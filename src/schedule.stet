@@ -114,17 +114,34 @@ fn add_dates(edit observances: List<Observance>, year: Year, dates: [MonthDay]) 
 pub const half_year = 192
 
 // The observance that was meant by one that has moved. This goes by distance and not by Hebrew
-// year, because a correction of one day can cross the new year.
+// year, because a correction of one day can cross the new year. But a date that's kept in both
+// Adars has two observances, and each stays in its own month, even if the other is nearer.
 pub fn replacement(observances: [Observance], wrong: Observance) -> Observance? {
   claim (result is not none)
     == any observance in observances { is_within_half_a_year(observance, wrong) }
   claim if result is some(right) {
-    observances.has(right)
-      and every other in observances { distance(right, wrong) <= distance(other, wrong) }
+    observances.has(right) and is_within_half_a_year(right, wrong)
   }
 
-  nearest = try observances.min_by(observance => days_apart(observance, wrong))
-  if days_apart(nearest, wrong) <= half_year { nearest } else { none }
+  // It's the nearest of those in the same Adar, or if there are none, the nearest of all.
+  claim if result is some(right) {
+    every other in observances {
+      if is_in_same_adar(other, wrong) == is_in_same_adar(right, wrong) {
+        distance(right, wrong) <= distance(other, wrong)
+      } else {
+        is_in_same_adar(right, wrong)
+      }
+    }
+  }
+
+  near = observances.filter(observance => days_apart(observance, wrong) <= half_year)
+  month = wrong.date.month_day.month
+  same_adar = near.filter(
+    observance => month is :adar_1 | :adar_2 and observance.date.month_day.month == month
+  )
+  (if same_adar.is_empty() { near } else { same_adar }).min_by(
+    observance => days_apart(observance, wrong)
+  )
 }
 
 fn days_apart(a: Observance, b: Observance) -> Int { Int(a.day - b.day).abs() }
