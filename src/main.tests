@@ -1344,3 +1344,33 @@ test "a day in Adar II that has passed is set aside when a later one is announce
     expect letter.contains("(22 Adar II 5787)")
   })
 }
+
+// An earlier version's record, which doesn't say whose custom was with the rabbi.
+const waiting_record = `
+  {"mailings":[],"filed_count":0,"readings":[{"sabbath":"2027-01-09","entries":[]}],
+  "backlog":{"since":"2027-01-08","waiting":{"aaron":"2027-01-08"}},
+  "reading_backlog":{"since":"2027-01-08","waiting":{}},"premature":{},"closure":{"printed":{}},
+  "withheld":[]}
+  `
+
+test "a household that's changed back gets no apology for another family's question"
+    with scenarios {
+  in_office(() => {
+    remember_only([("Aaron", "30 Cheshvan 5750")])
+    change("mourners.csv", "Ann\n", "Ann\nroth,aaron,father,Ann\n")
+    record_custom("katz,,,next_month,")
+    write_file("shul/record.json", waiting_record)
+    for (notices, today, list) in [
+      ("no", "2028-01-07", "2028-01-08.txt: 1 yahrzeit"),
+      ("yes", "2028-01-14", "2028-01-15.txt: 0 yahrzeits"),
+    ] {
+      mark_notices(notices)
+      expect output_of("run shul --today {today} --allow-future") == """
+        {today}: 0 new letters, 0 with a correction
+        outbox/sabbath-{list}
+        outbox/rabbi.txt: 1 question
+
+        """
+    }
+  })
+}
