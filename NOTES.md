@@ -23,11 +23,14 @@
 17. Stopping one household's notices never stops those of another that mourns the same person.
 18. Dropping years from months.csv never settles a question.
 19. A yahrzeit that was announced, withheld or listed is read, wherever a correction moves it within half a year.
+20. One family's question never brings another family a letter.
 
 ## Other rules
 - A letter counts as sent once a run has made it.
 - The first run starts from its own day. A later one also covers the days since the run before, and apologizes for a notice that's late. A yahrzeit that had passed before then, when it was first entered, waits for its next year.
-- A date that has been with the rabbi is caught up from when it went there, in the letters and in the reading. If a notice was withdrawn to wait for him, his answer is told and read even if its day is earlier than that.
+- A household's letters are caught up from when the date itself, or its own custom, went to the rabbi. The lists are caught up from when any question about that person did.
+- If a notice was withdrawn to wait for him, his answer is told and read even if its day is earlier than that. If the question was about one family's custom, only that family is told.
+- An earlier version's record.json doesn't say whose custom is with the rabbi, so the first run after it counts each open question as one about the date itself.
 - An announced, withheld or listed yahrzeit that hasn't been read goes on the next list once a correction, a ruling or a custom moves it to a week whose Sabbath has come, even if the day that it had has passed. That brings no letter. It goes by its household's custom, or by all of the person's customs if it was only listed, or that household no longer mourns them.
 - Such a yahrzeit waits for as long as the rabbi takes, with or without mourners. If it has no date for another reason, as when its row is taken out of deceased.csv, it's forgotten half a year after its day.
 - A date is uncertain if the office doubts it, it's missing, its sunset is unknown, its two forms disagree, its year had no such day, it's in the future, it's a plain Adar with no year, or it's only a civil date from before months.csv. So is one whose custom goes by a first year that months.csv doesn't have.
@@ -46,7 +49,7 @@
 - If a settled date has no yahrzeit in months.csv within half a year of the one that was announced, the correction says only that the date has changed, and the notice follows when it's due. A letter from before this rule is reprinted as it was mailed.
 - A notice is withdrawn if its date becomes uncertain, or mourners.csv no longer ties the household to that person. A household that's taken out of households.csv hears nothing more.
 - A household marked `no` gets a correction or a withdrawal only for a notice whose day is still ahead, and not for a change to its own name or address. That letter promises no further notice, and the rabbi's answer doesn't follow it.
-- A notice that's withheld from a household marked `no` counts as announced when its date moves. So the name is read even if it's corrected into the past, and if that's the rabbi's answer, each household that then wants notices is told.
+- A notice that's withheld from a household marked `no` counts as announced when its date moves. So the name is read even if it's corrected into the past, and if that's the rabbi's answer about the date itself, each household that then wants notices is told.
 - A name is read on the Sabbath on or before its yahrzeit's day.
 - A run makes the list for the next Sabbath, even on a Saturday, and in a closure for each Sabbath up to the first after it. A list counts as read once its Sabbath has come, and a name that missed its own Sabbath goes on the next list only.
 - A list looks back to the last run that made the list before it. So a newly entered yahrzeit that has just passed may be read, though its letter waits for next year.

@@ -22,7 +22,7 @@ pub fn Backlog.after_run(self, today: Day, held: [DeceasedId]) -> Backlog {
   Backlog { since: today, waiting: Map.of(held, id => (id, @since_for(id))) }
 }
 
-fn Backlog.reach_back(edit self, id: DeceasedId, day: Day) {
+pub fn Backlog.reach_back(edit self, id: DeceasedId, day: Day) {
   claim @since == old @since
   claim every other: DeceasedId {
     @since_for(other)

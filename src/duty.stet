@@ -1,5 +1,4 @@
 // What a run owes one household about one person, in the words of NOTES.md. Only claims use this.
-import ./backlog { Backlog }
 import ./civil { Day }
 import ./notices { News, Notice, held_after }
 import ./office { DeceasedId, Household, Office }
@@ -21,7 +20,7 @@ pub spec fn duty_of(
   household: Household,
   id: DeceasedId,
   told: [Notice],
-  backlog: Backlog,
+  since: Day,
   today: Day,
   horizon: Day,
 ) -> Duty {
@@ -30,7 +29,7 @@ pub spec fn duty_of(
     deceased_name: office.deceased.get(id)?.name,
     household,
     told,
-    since: backlog.since_for(id),
+    since,
     today,
     horizon,
     notice_days: office.synagogue.notice_days,

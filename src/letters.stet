@@ -16,6 +16,7 @@ pub data Section {
   is_with_rabbi: Bool,
   is_still_mourned: Bool = false,  // An earlier version didn't say, and its letters stay as mailed.
   promises_notice: Bool = true,    // Whether a date that can't be given yet will be sent later.
+  is_about_custom: Bool = false,   // Whether it's with the rabbi only for this household's custom.
 } where not news.is_empty()
 
 pub data Letter { household: HouseholdId, address: List<Text>, sections: List<Section> }

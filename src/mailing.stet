@@ -1,7 +1,7 @@
 // The letters of one run, at most one for each household.
-import ./backlog { Backlog }
 import ./civil { Day }
 import ./duty { duty_of }
+import ./letter_backlog { Answer, LetterBacklog }
 import ./letters { Letter, Section }
 import ./notices { Facts, News, Notice, Particulars, Window }
 import ./office { DeceasedId, Household, HouseholdId, Office }
@@ -22,7 +22,7 @@ pub fn Mailing.text(self) -> Text { @pages().join("\u{c}") }
 pub fn prepare(
   office: Office,
   sent: [Mailing],
-  backlog: Backlog,
+  backlog: LetterBacklog,
   today: Day,
   horizon: Day,
 ) -> Mailing {
@@ -43,7 +43,7 @@ pub fn prepare(
 
   claim every to, household in office.households {
     every id: DeceasedId {
-      duty_of(office, household, id, held(sent, to, id), backlog, today, horizon)
+      duty_of(office, household, id, held(sent, to, id), backlog.since_for(to, id), today, horizon)
         .is_done_by(news_in(result.letters, to, id))
     }
   }
@@ -58,12 +58,20 @@ pub fn prepare(
 
     invariant every to: HouseholdId, person: DeceasedId {
       if office.households.get(to) is some(done) and not _rest.has(to) {
-        duty_of(office, done, person, held(sent, to, person), backlog, today, horizon)
-          .is_done_by(news_in(letters, to, person))
+        duty_of(
+          office,
+          done,
+          person,
+          held(sent, to, person),
+          backlog.since_for(to, person),
+          today,
+          horizon,
+        ).is_done_by(news_in(letters, to, person))
       }
     }
 
-    sections = sections_for(office, household, standing.get(id) else Map(), backlog, today, horizon)
+    sections =
+      sections_for(office, id, household, standing.get(id) else Map(), backlog, today, horizon)
     if not sections.is_empty() {
       letters.push(Letter { household: id, address: full_address(household), sections })
     }
@@ -82,52 +90,63 @@ spec fn knows_who_is_mourned(sections: [Section], household: Household) -> Bool 
 pub fn answered_days(
   office: Office,
   sent: [Mailing],
-  backlog: Backlog,
+  backlog: LetterBacklog,
   today: Day,
-) -> List<(DeceasedId, Day)> {
-  claim every answer in result { awaits_answer(sent, answer.0, answer.1) }
+) -> List<Answer> {
+  claim every answer in result, to: HouseholdId {
+    if answer.is_for(to, answer.deceased) { awaits_answer(sent, to, answer.deceased, answer.day) }
+  }
 
-  var days = List<(DeceasedId, Day)>()
+  var answers = List<Answer>()
   for mailing in sent {
     for letter in mailing.letters {
-      household = office.households.get(letter.household) else continue
+      to = letter.household
       for section in letter.sections {
         id = section.deceased
-        if not section.is_with_rabbi or mailing.date < backlog.since_for(id) { continue }
-        tie = household.remembers.get(id) else continue
-        custom = office.custom_for(household, tie)
+        if not section.is_with_rabbi or mailing.date < backlog.since_for(to, id) { continue }
+        custom = office.custom_of(to, id) else continue
         scheduled =
           schedule.schedule_of(office.deceased[id].evidence, custom, office.calendar, today)
-        days += section.news.withdrawn
+        is_own = section.is_about_custom or backlog.has_own_question(to, id)
+        answers += section.news.withdrawn
           .filter_map(notice => schedule.replacement(scheduled.observances, notice.observance))
-          .map(right => (id, right.day))
+          .map(right => Answer {
+            household: if is_own { to } else { none },
+            deceased: id,
+            day: right.day,
+          })
       }
     }
   }
 
-  days
+  answers
 }
 
-// Whether a notice within half a year of this day was withdrawn to wait for the rabbi.
-pub spec fn awaits_answer(sent: [Mailing], id: DeceasedId, day: Day) -> Bool {
+// Whether a notice within half a year of this day was withdrawn to wait for the rabbi, other than
+// for another household's custom.
+pub spec fn awaits_answer(sent: [Mailing], to: HouseholdId, id: DeceasedId, day: Day) -> Bool {
   any mailing in sent, letter in mailing.letters, section in letter.sections {
-    section.deceased == id and section.is_with_rabbi and any notice in section.news.withdrawn {
-      -385 <= 2 * (Int(notice.observance.day) - Int(day)) <= 385
-    }
+    section.deceased == id
+      and section.is_with_rabbi
+      and (letter.household == to or not section.is_about_custom)
+      and any notice in section.news.withdrawn {
+        -385 <= 2 * (Int(notice.observance.day) - Int(day)) <= 385
+      }
   }
 }
 
 fn sections_for(
   office: Office,
+  to: HouseholdId,
   household: Household,
   told: Told,
-  backlog: Backlog,
+  backlog: LetterBacklog,
   today: Day,
   horizon: Day,
 ) -> List<Section> {
   claim knows_who_is_mourned(result, household)
   claim every id: DeceasedId {
-    duty_of(office, household, id, told_of(told, id), backlog, today, horizon)
+    duty_of(office, household, id, told_of(told, id), backlog.since_for(to, id), today, horizon)
       .is_done_by(news_about(result, id))
   }
 
@@ -143,7 +162,7 @@ fn sections_for(
           household,
           section.deceased,
           told_of(told, section.deceased),
-          backlog,
+          backlog.since_for(to, section.deceased),
           today,
           horizon,
         ).is_met_by(section.news)
@@ -151,12 +170,26 @@ fn sections_for(
 
     invariant every done in people[..index] {
       sections.any(section => section.deceased == done)
-        or duty_of(office, household, done, told_of(told, done), backlog, today, horizon)
-          .is_done_by([])
+        or duty_of(
+          office,
+          household,
+          done,
+          told_of(told, done),
+          backlog.since_for(to, done),
+          today,
+          horizon,
+        ).is_done_by([])
     }
 
-    if section_for(office, household, id, told.get(id) else [], backlog, today, horizon)
-        is some(section) {
+    if section_for(
+      office,
+      household,
+      id,
+      told.get(id) else [],
+      backlog.since_for(to, id),
+      today,
+      horizon,
+    ) is some(section) {
       sections.push(section)
     }
   }
@@ -164,7 +197,7 @@ fn sections_for(
   sorted = sections.sorted_by(first_day)
   prove sorted.all_distinct(section => section.deceased)
   prove every id: DeceasedId {
-    duty_of(office, household, id, told_of(told, id), backlog, today, horizon)
+    duty_of(office, household, id, told_of(told, id), backlog.since_for(to, id), today, horizon)
       .is_done_by(news_about(sorted, id))
   } by {
     standing.only_section(sorted, id)
@@ -194,16 +227,16 @@ fn section_for(
   household: Household,
   id: DeceasedId,
   told: [Notice],
-  backlog: Backlog,
+  since: Day,
   today: Day,
   horizon: Day,
 ) -> Section? {
   claim if result is some(section) {
     section.deceased == id
       and section.is_still_mourned == household.remembers.has(id)
-      and duty_of(office, household, id, told, backlog, today, horizon).is_met_by(section.news)
+      and duty_of(office, household, id, told, since, today, horizon).is_met_by(section.news)
   } else {
-    duty_of(office, household, id, told, backlog, today, horizon).is_done_by([])
+    duty_of(office, household, id, told, since, today, horizon).is_done_by([])
   }
 
   tie = household.remembers.get(id) else return withdrawal_of(id, told, today)
@@ -211,7 +244,7 @@ fn section_for(
   custom = office.custom_for(household, tie)
   scheduled = schedule.schedule_of(person.evidence, custom, office.calendar, today)
   particulars = Particulars { deceased_name: person.name, address: full_address(household) }
-  window = Window { since: backlog.since_for(id), today, through: office.last_day_due(horizon) }
+  window = Window { since, today, through: office.last_day_due(horizon) }
   facts = Facts {
     observances: scheduled.observances,
     particulars,
@@ -222,7 +255,7 @@ fn section_for(
   news = facts.news(told)
 
   // This puts the claims of `Facts.news` in a Duty's terms.
-  spec owed = duty_of(office, household, id, told, backlog, today, horizon)
+  spec owed = duty_of(office, household, id, told, since, today, horizon)
   proof duty.knows_what_stands(owed, told, news)
   prove every wrong in news.withdrawn {
     if facts.replacement(wrong) is some(right) { owed.knows_after(news, right) }
@@ -238,6 +271,7 @@ fn section_for(
     is_with_rabbi: scheduled.doubt is not none,
     is_still_mourned: true,
     promises_notice: household.wants_notices,
+    is_about_custom: scheduled.doubt is some(:first_year_unknown),
   }
 }
 

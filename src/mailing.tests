@@ -1,8 +1,9 @@
+import ./backlog { Backlog }
 import ./samples { day, example_office }
 
 // Adds a mailing to `sent`, and describes it: + is a notice, - a withdrawal and = a confirmation.
 fn mail(edit sent: List<Mailing>, today: Str, edits: [(Str, Str)] = []) -> List<Text> {
-  backlog = Backlog { since: sent.last()?.date else day(today) }
+  backlog = LetterBacklog { dates: Backlog { since: sent.last()?.date else day(today) } }
   mailing = prepare(example_office(edits), sent, backlog, day(today), day(today))
   sent.push(mailing)
   mailing.letters.map(letter => "{letter.household}: {letter.sections.map(outline).join(", ")}")

@@ -5,6 +5,7 @@ import ./civil { Day }
 import ./closure { Closure, max_days_ahead }
 import ./deaths { Evidence }
 import ./duty { duty_of, is_told_once }
+import ./letter_backlog { LetterBacklog }
 import ./mailing { Mailing }
 import ./office { DeceasedId, HouseholdId, Office }
 import ./premature { Premature }
@@ -19,18 +20,24 @@ pub type Record {
   pub readonly mailings: List<Mailing> = [],
   pub readonly filed_count: Size = 0,  // How many mailings the office has been told to print.
   pub readonly readings: List<Reading> = [],
-  backlog: Backlog,
+  backlog: Backlog,  // By person, whoever it is that waits for the rabbi.
   // Each run makes the coming lists afresh, so this one moves on only with the week.
   reading_backlog: Backlog,
   premature: Premature? = none,  // This is none if an earlier version made the last run.
   pub readonly closure: Closure = Closure {},
   withheld: List<Withheld> = [],
   raised: unanswered.Remembered = Map(),
-  unread: List<Unread>? = none,  // This too is none after an earlier version's run.
+  unread: List<Unread>? = none,           // This too is none after an earlier version's run.
+  letter_backlog: LetterBacklog? = none,  // And so is this.
 } where filed_count <= mailings.size
   // The lists look at least as far back as the letters do.
   claim @reading_backlog.since <= @backlog.since
   claim every id, day in @backlog.waiting { @reading_backlog.since_for(id) <= day }
+  claim if @letter_backlog is some(letters) {
+    letters.dates.since == @backlog.since
+      and (every id, day in letters.dates.waiting { @backlog.since_for(id) <= day })
+      and every tie, day in letters.customs { @backlog.since_for(tie.1) <= day }
+  }
 
   // No list has a name early.
   claim every list in @readings, entry in list.entries {
@@ -59,6 +66,7 @@ pub fn Record.new(today: Day) -> Record {
     reading_backlog: Backlog { since: today },
     premature: Map(),
     unread: [],
+    letter_backlog: LetterBacklog { dates: Backlog { since: today } },
   }
 }
 
@@ -170,7 +178,7 @@ pub fn Record.run(
           household,
           id,
           held(old @mailings, to, id),
-          (old self).letters_backlog(judged, today),
+          (old self).letters_with_answers(judged, today).since_for(to, id),
           today,
           ahead,
         ).is_done_by(news_in(result.mailing.letters, to, id))
@@ -234,7 +242,7 @@ pub fn Record.run(
   @raised = unanswered.updated(@raised, distrusted, today)
   office = unanswered.marked(distrusted, @raised)
   owed = unread.followed(@unread_on(today), office, today)
-  backlog = @letters_backlog(office, today)
+  backlog = @letters_with_answers(office, today)
   letters = mailing.prepare(office, @mailings, backlog, today, horizon)
   if not letters.letters.is_empty() { @mailings.push(letters) }
   prove every to: HouseholdId, id: DeceasedId {
@@ -245,13 +253,21 @@ pub fn Record.run(
     if office.households.get(to) is some(household) {
       duty.stays_told_once(
         before,
-        duty_of(office, household, id, held(old @mailings, to, id), backlog, today, horizon),
+        duty_of(
+          office,
+          household,
+          id,
+          held(old @mailings, to, id),
+          backlog.since_for(to, id),
+          today,
+          horizon,
+        ),
         said,
       )
     }
   }
 
-  followed = withheld.followed(@withheld, office, @backlog, today)
+  followed = withheld.followed(@withheld, office, @letters_left(), today)
   @withheld = Set.of(followed + withheld.due(office, backlog, today, horizon)).keys()
   still_mourned =
     @withheld.filter(notice => office.custom_of(notice.household, notice.deceased) is not none)
@@ -327,18 +343,28 @@ fn Record.premature_on(self, office: Office, today: Day) -> Premature {
   premature.updated(earlier, office, today)
 }
 
+// An earlier version didn't record whose question was open, so each of those holds up everyone.
+fn Record.letters_left(self) -> LetterBacklog {
+  @letter_backlog else LetterBacklog { dates: @backlog }
+}
+
 // The rabbi may rule for a day from before a date went to him.
-fn Record.letters_backlog(self, office: Office, today: Day) -> Backlog {
-  claim every id: DeceasedId { result.since_for(id) <= @backlog.since_for(id) }
-  claim every id: DeceasedId {
-    result.since_for(id) == @backlog.since_for(id)
-      or mailing.awaits_answer(@mailings, id, result.since_for(id))
-      or withheld.awaits_answer(@withheld, @backlog, id, result.since_for(id))
+fn Record.letters_with_answers(self, office: Office, today: Day) -> LetterBacklog {
+  claim every to: HouseholdId, id: DeceasedId {
+    result.since_for(to, id) <= @letters_left().since_for(to, id)
   }
 
-  var backlog = @backlog
-  backlog.reach_back_to_each(mailing.answered_days(office, @mailings, @backlog, today))
-  backlog.reach_back_to_each(withheld.answered_days(@withheld, office, @backlog, today))
+  claim every to: HouseholdId, id: DeceasedId {
+    since = result.since_for(to, id)
+    since == @letters_left().since_for(to, id)
+      or mailing.awaits_answer(@mailings, to, id, since)
+      or withheld.awaits_answer(@withheld, @letters_left(), to, id, since)
+  }
+
+  left = @letters_left()
+  var backlog = left
+  backlog.reach_back_to_each(mailing.answered_days(office, @mailings, left, today))
+  backlog.reach_back_to_each(withheld.answered_days(@withheld, office, left, today))
   backlog
 }
 
@@ -358,7 +384,7 @@ fn Record.reading_backlog_on(self, today: Day) -> Backlog {
   @reading_backlog.after_run(@last_run(), @backlog.waiting.keys())
 }
 
-// Makes the lists, and leaves the backlog for the next run. The two have to change together.
+// Makes the lists, and leaves the backlogs for the next run. They have to change together.
 fn Record.advance(
   edit self,
   office: Office,
@@ -377,6 +403,7 @@ fn Record.advance(
     @backlog.since_for(id) == if with_rabbi.has(id) { (old @backlog).since_for(id) } else { today }
   }
 
+  letters_left = @letters_left()
   @reading_backlog = @reading_backlog_on(today)
 
   // A correction can move a yahrzeit that was due back to a week whose list is done with.
@@ -386,6 +413,7 @@ fn Record.advance(
   prove every id: DeceasedId { @reading_backlog.since_for(id) <= @backlog.since_for(id) }
   horizon = @closure.horizon(today)
   lists = readings.remake(edit @readings, @reading_backlog, office, today, horizon)
+  @letter_backlog = letters_left.after_run(office, with_rabbi, today)
   @backlog = @backlog.after_run(today, with_rabbi)
   lists
 }

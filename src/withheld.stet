@@ -1,20 +1,20 @@
 // The notices that were due to households that want none. If an announced date moves into the past,
 // its correction is what has it read. These are remembered so that theirs is followed too.
-import ./backlog { Backlog }
 import ./civil { Day }
+import ./letter_backlog { Answer, LetterBacklog }
 import ./office { DeceasedId, HouseholdId, Office }
 import ./schedule { Observance }
 
 pub data Withheld { household: HouseholdId, deceased: DeceasedId, observance: Observance }
 
-pub fn due(office: Office, backlog: Backlog, today: Day, horizon: Day) -> List<Withheld> {
+pub fn due(office: Office, backlog: LetterBacklog, today: Day, horizon: Day) -> List<Withheld> {
   through = office.last_day_due(horizon)
   var notices = List<Withheld>()
   for to, household in office.households {
     if household.wants_notices { continue }
     for id, _ in household.remembers {
       notices += observances(office, to, id, today)
-        .filter(observance => backlog.since_for(id) <= observance.day <= through)
+        .filter(observance => backlog.since_for(to, id) <= observance.day <= through)
         .map(observance => Withheld { household: to, deceased: id, observance })
     }
   }
@@ -26,11 +26,11 @@ pub fn due(office: Office, backlog: Backlog, today: Day, horizon: Day) -> List<W
 pub fn followed(
   earlier: [Withheld],
   office: Office,
-  backlog: Backlog,
+  backlog: LetterBacklog,
   today: Day,
 ) -> List<Withheld> {
   earlier
-    .filter(notice => notice.observance.day >= today or backlog.waiting.has(notice.deceased))
+    .filter(notice => notice.observance.day >= today or notice.is_waiting(backlog))
     .map(notice => Withheld { ..notice, observance: notice.moved_to(office, today) })
 }
 
@@ -38,21 +38,49 @@ pub fn followed(
 pub fn answered_days(
   earlier: [Withheld],
   office: Office,
-  backlog: Backlog,
+  backlog: LetterBacklog,
   today: Day,
-) -> List<(DeceasedId, Day)> {
-  claim every answer in result { awaits_answer(earlier, backlog, answer.0, answer.1) }
+) -> List<Answer> {
+  claim every answer in result, to: HouseholdId {
+    if answer.is_for(to, answer.deceased) {
+      awaits_answer(earlier, backlog, to, answer.deceased, answer.day)
+    }
+  }
 
-  earlier
-    .filter(notice => backlog.waiting.has(notice.deceased))
-    .map(notice => (notice.deceased, notice.moved_to(office, today).day))
+  earlier.filter(notice => notice.is_waiting(backlog)).map(notice => {
+    is_own = backlog.has_own_question(notice.household, notice.deceased)
+    Answer {
+      household: if is_own { notice.household } else { none },
+      deceased: notice.deceased,
+      day: notice.moved_to(office, today).day,
+    }
+  })
 }
 
-// Whether a withheld notice within half a year of this day was waiting for the rabbi.
-pub spec fn awaits_answer(earlier: [Withheld], backlog: Backlog, id: DeceasedId, day: Day) -> Bool {
-  backlog.waiting.has(id) and any notice in earlier {
-    notice.deceased == id and -385 <= 2 * (Int(notice.observance.day) - Int(day)) <= 385
+// Whether a withheld notice within half a year of this day was waiting for the rabbi, other than
+// for another household's custom.
+pub spec fn awaits_answer(
+  earlier: [Withheld],
+  backlog: LetterBacklog,
+  to: HouseholdId,
+  id: DeceasedId,
+  day: Day,
+) -> Bool {
+  any notice in earlier {
+    notice.deceased == id
+      and if backlog.has_own_question(notice.household, id) {
+        notice.household == to
+      } else {
+        backlog.dates.waiting.has(id)
+      }
+      and -385 <= 2 * (Int(notice.observance.day) - Int(day)) <= 385
   }
+}
+
+// One from before the date went to the rabbi was kept only for its household's own question.
+fn Withheld.is_waiting(self, backlog: LetterBacklog) -> Bool {
+  backlog.has_own_question(@household, @deceased)
+    or (backlog.dates.waiting.get(@deceased) is some(since) and since <= @observance.day)
 }
 
 // It stays where it was while it has no date, as when that's with the rabbi.
