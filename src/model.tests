@@ -7,7 +7,8 @@ import ./samples
 pub type Person = aaron | batya
 pub type Family = katz | stern
 
-// Some are a day apart, some are half a year apart, and two lie either side of the new year.
+// Some are a day apart, some are half a year apart, and two lie either side of the new year. The
+// last can raise a question about one family's custom.
 pub table Death | day: Int | month: Str {
   shevat_25     | 25       | "Shevat"
   shevat_26     | 26       | "Shevat"
@@ -18,6 +19,7 @@ pub table Death | day: Int | month: Str {
   nisan_3       | 3        | "Nisan"
   elul_29       | 29       | "Elul"
   tishrei_1     | 1        | "Tishrei"
+  cheshvan_30   | 30       | "Cheshvan"
 }
 
 pub type Edit =
@@ -29,6 +31,7 @@ pub type Edit =
   | rename(Person)
   | move(Family)
   | change_custom(Family, LeapAdar?)
+  | change_30th(Family)
   | tie_or_untie(Family, Person)
   | leave_or_rejoin(Family)
   | stop_or_resume(Family)
@@ -51,6 +54,7 @@ pub type Files {
   has_left: [Bool; 2] = [false, false],
   is_stopped: [Bool; 2] = [false, false],
   customs: [LeapAdar?; 2] = [none, :both],
+  keeps_next_month: [Bool; 2] = [true, false],  // The rabbi's rule is `by_first_year`.
   ties: [[Bool; 2]; 2] = [[true, true], [true, true]],
   has_new_mourners: Bool = false,
   has_short_notice: Bool = false,
@@ -77,6 +81,7 @@ pub fn Files.apply(edit self, change: Edit) {
     :rename(person) => flip(edit @is_renamed[Int(person)])
     :move(family) => flip(edit @has_moved[Int(family)])
     :change_custom(family, custom) => @customs[Int(family)] = custom
+    :change_30th(family) => flip(edit @keeps_next_month[Int(family)])
     :tie_or_untie(family, person) => flip(edit @ties[Int(family)][Int(person)])
     :leave_or_rejoin(family) => flip(edit @has_left[Int(family)])
     :stop_or_resume(family) => flip(edit @is_stopped[Int(family)])
@@ -96,7 +101,7 @@ pub fn Files.text_of(self, file: Str) -> Text {
     "mourners.csv" => ["household,deceased,relationship,mourner"]
       + @families().flat_map(family => @mourner_rows(family))
     else => ["household,deceased,leap_adar,missing_30th,missing_adar_30th"]
-      + @families().map(family => "{family},,{@customs[Int(family)]?.name else ""},,")
+      + @families().map(family => @custom_row(family))
   }
 
   lines.join("\n")
@@ -118,6 +123,11 @@ fn Files.deceased_row(self, person: Person) -> Text {
 fn Files.household_row(self, family: Family) -> Text {
   notices = if @is_stopped[Int(family)] { "no" } else { "yes" }
   "{family},{family},{@address(family)},{notices}"
+}
+
+fn Files.custom_row(self, family: Family) -> Text {
+  missing_30th = if @keeps_next_month[Int(family)] { "next_month" } else { "" }
+  "{family},,{@customs[Int(family)]?.name else ""},{missing_30th},"
 }
 
 fn Files.mourner_rows(self, family: Family) -> List<Text> {
@@ -145,6 +155,33 @@ fn Files.is_with_rabbi(self, person: Person) -> Bool {
   @is_doubted[Int(person)] and @rulings[Int(person)] is none
 }
 
+// With no family, these go by the rabbi's rules.
+fn Files.goes_by_first_year(self, family: Family?, person: Person) -> Bool {
+  (@rulings[Int(person)] else @deaths[Int(person)]) is :cheshvan_30
+    and not (family is some(own) and @keeps_next_month[Int(own)])
+}
+
+// The year after `long_ago` isn't in the table.
+fn Files.is_custom_with_rabbi(self, family: Family?, person: Person) -> Bool {
+  not @is_with_rabbi(person)
+    and @goes_by_first_year(family, person)
+    and @year_of_death(person) == long_ago
+}
+
+fn Files.has_question(self, family: Family?, person: Person) -> Bool {
+  @is_with_rabbi(person) or @is_custom_with_rabbi(family, person)
+}
+
+fn Files.mourners(self, person: Person) -> List<Family> {
+  @families().filter(family => @mourns(family, person))
+}
+
+// Whose customs the lists go by.
+fn Files.remembered_by(self, person: Person) -> List<Family?> {
+  if @mourners(person).is_empty() { return [none] }
+  @mourners(person).map(family => some(family))
+}
+
 fn Files.year_of_death(self, person: Person) -> Int {
   if @rulings[Int(person)] is none { @years[Int(person)] } else { long_ago }
 }
@@ -157,8 +194,9 @@ fn Files.is_yet_to_come(self, person: Person, today: Day) -> Bool {
   samples.day(first.split(',').list()[2]) + Day(death.day - 1) > today + 1
 }
 
-fn Files.days_by(self, custom: LeapAdar?, person: Person) -> List<Day> {
-  if @is_with_rabbi(person) { return [] }
+fn Files.days_by(self, family: Family?, person: Person) -> List<Day> {
+  if @has_question(family, person) { return [] }
+  custom = if family is some(own) { @customs[Int(own)] } else { none }
   death = @rulings[Int(person)] else @deaths[Int(person)]
   var kept: List<Str> = [death.month]
   if death.month == "Adar" and custom is some(:adar_1 | :both) { kept.push("Adar I") }
@@ -166,21 +204,27 @@ fn Files.days_by(self, custom: LeapAdar?, person: Person) -> List<Day> {
   months.lines().filter_map(line => {
     cells = line.split(',').list()
     if not kept.has(cells[1]) or (try cells[0].to_int()) <= @year_of_death(person) { return none }
-    samples.day(cells[2]) + Day(death.day - 1)
+    day = samples.day(cells[2]) + Day(death.day - 1)
+
+    // The year after `later_year` had no 30 Cheshvan.
+    if @goes_by_first_year(family, person) and months.contains("Kislev,{day}") {
+      day - 1
+    } else {
+      day
+    }
   })
 }
 
 fn Files.days_kept(self, family: Family, person: Person) -> List<Day> {
-  if @mourns(family, person) { @days_by(@customs[Int(family)], person) } else { [] }
+  if @mourners(person).has(family) { @days_by(family, person) } else { [] }
 }
 
 fn Files.days_read(self, person: Person) -> List<Day> {
-  if not @families().any(family => @mourns(family, person)) { return @days_by(none, person) }
-  Set.of(@families().flat_map(family => @days_kept(family, person))).keys()
+  Set.of(@remembered_by(person).flat_map(family => @days_by(family, person))).keys()
 }
 
 data Told { day: Day, name: Text, address: Text }
-data SetAside { on: Day, family: Family, person: Person, day: Day }
+data SetAside { on: Day, family: Family, person: Person, day: Day, is_own: Bool }
 data Owed { family: Family?, person: Person, day: Day }
 data Named { sabbath: Day, person: Person, day: Day }
 
@@ -190,7 +234,9 @@ pub type Model {
   closures: List<Day> = [],  // Each last day that a run was given.
   was_with_rabbi: [Bool; 2] = [false, false],
   premature: Map<Person, (Text, Text)> = Map(),  // The dates that a run found to be in the future.
-  letters_since: [Day; 2],
+  date_since: Map<Person, Day> = Map(),          // For the dates that are with the rabbi,
+  // and the families that wait for their customs.
+  custom_since: Map<(Family, Person), Day> = Map(),
   lists_since: [Day; 2],
   told: Map<(Family, Person), List<Told>> = Map(),
   set_aside: List<SetAside> = [],  // Notices that were withdrawn to wait for the rabbi.
@@ -200,9 +246,7 @@ pub type Model {
   printed: Map<Day, List<Text>> = Map(),  // The names and dates of each list made in a closure.
 }
 
-pub fn Model.new(today: Day) -> Model {
-  Model { last_run: today, letters_since: [today; 2], lists_since: [today; 2] }
-}
+pub fn Model.new(today: Day) -> Model { Model { last_run: today, lists_since: [today; 2] } }
 
 // A date that was in the future is as good as doubted, for as long as it stays as it was.
 fn Model.doubt_premature(edit self, take files: Files, today: Day) -> Files {
@@ -239,60 +283,41 @@ pub fn Model.run(edit self, on_record: Files, today: Day, closed_through: Day?) 
 
   var lines = sabbaths.map(day => "list {day}")
   for index, person in Person.all {
-    // A date that has been with the rabbi is caught up from when it went there.
-    if not @was_with_rabbi[index] {
-      @letters_since[index] = @last_run
-      if @sabbath != sabbath { @lists_since[index] = @last_run }
-    }
-
-    // A notice that was set aside for him is followed to his answer, even into the past.
-    since = @letters_since[index]
-    for notice in @set_aside.filter(notice => notice.person == person and notice.on >= since) {
-      if files.families().has(notice.family)
-          and day_meant(notice.day, files.days_kept(notice.family, person)) is some(day) {
-        @letters_since[index] = min(@letters_since[index], day)
-      }
-    }
-
-    // So is one whose notice was withheld.
-    for family in Family.all {
-      kept = if files.families().has(family) { files.days_kept(family, person) } else { [] }
-      edit days = @withheld.get_or_insert((family, person), [])
-      days.retain(day => day >= today or @was_with_rabbi[index])
-      for edit day in days {
-        day = day_meant(day, kept) else continue
-        @owed.add(Owed { family, person, day })
-        if @was_with_rabbi[index] { @letters_since[index] = min(@letters_since[index], day) }
-      }
-    }
+    // The lists are caught up from when any question about this person went to the rabbi.
+    if not @was_with_rabbi[index] and @sabbath != sabbath { @lists_since[index] = @last_run }
+    letters_since = @catch_up_letters(person, files, today)
 
     // One that hasn't been read is followed for the lists, whatever becomes of its day or family.
     var undated = List<Owed>()
     for yahrzeit in owed.filter(yahrzeit => yahrzeit.person == person) {
-      kept = if yahrzeit.family is some(family)
-          and files.families().has(family)
-          and files.mourns(family, person) {
-        files.days_kept(family, person)
+      families: List<Family?> = if yahrzeit.family is some(family)
+          and files.mourners(person).has(family) {
+        [family]
       } else {
-        files.days_read(person)
+        files.remembered_by(person)
       }
 
+      kept = families.flat_map(family => files.days_by(family, person))
       if day_meant(yahrzeit.day, kept) is some(day) {
         @owed.add(Owed { ..yahrzeit, day })
-      } else if files.is_with_rabbi(person) or today - yahrzeit.day <= 385 / 2 {
+      } else if families.any(family => files.has_question(family, person))
+          or today - yahrzeit.day <= 385 / 2 {
         undated.push(yahrzeit)
       }
     }
 
-    for family in files.families() { lines += @write_to(family, person, files, today) }
+    for family in files.families() {
+      lines += @write_to(family, person, files, letters_since[Int(family)], today)
+    }
+
     for yahrzeit in @owed.filter(yahrzeit => yahrzeit.person == person) {
       @lists_since[index] = min(@lists_since[index], yahrzeit.day)
     }
 
     @owed.extend(undated)
     for day in sabbaths { lines += @put_on_list(person, files, day) }
-    @was_with_rabbi[index] = files.is_with_rabbi(person)
-    if files.is_with_rabbi(person) { lines.push("ask {person}") }
+    @note_questions(person, files)
+    if @was_with_rabbi[index] { lines.push("ask {person}") }
   }
 
   for day in sabbaths {
@@ -304,6 +329,65 @@ pub fn Model.run(edit self, on_record: Files, today: Day, closed_through: Day?) 
   @last_run = today
   @sabbath = sabbath
   lines.sorted()
+}
+
+// When the date, or this family's own custom, went to the rabbi.
+fn Model.waiting_since(self, family: Family, person: Person) -> Day? {
+  @custom_since.get((family, person)) else @date_since.get(person)
+}
+
+fn Model.note_questions(edit self, person: Person, files: Files) {
+  for family in Family.all {
+    is_waiting = files.is_custom_with_rabbi(family, person)
+      or (files.is_with_rabbi(person) and @custom_since.has((family, person)))
+    if is_waiting and files.mourners(person).has(family) {
+      @custom_since[(family, person)] = @waiting_since(family, person) else @last_run
+    } else {
+      _ = @custom_since.swap_remove((family, person))
+    }
+  }
+
+  if files.is_with_rabbi(person) {
+    @date_since[person] = @date_since.get(person) else @last_run
+  } else {
+    _ = @date_since.swap_remove(person)
+  }
+
+  @was_with_rabbi[Int(person)] =
+    files.remembered_by(person).any(family => files.has_question(family, person))
+}
+
+// Returns the day that each family's letters look back to.
+fn Model.catch_up_letters(edit self, person: Person, files: Files, today: Day) -> List<Day> {
+  var since = Family.all.map(family => @waiting_since(family, person) else @last_run)
+  for family in Family.all {
+    kept = files.days_kept(family, person)
+    waiting = @waiting_since(family, person)
+    has_own_question = @custom_since.has((family, person))
+
+    // A notice that was set aside for him is followed to his answer, even into the past.
+    var answers = @set_aside
+      .filter(notice => notice.family == family and notice.person == person)
+      .filter(notice => notice.on >= (waiting else @last_run))
+      .filter_map(notice => (try day_meant(notice.day, kept), notice.is_own or has_own_question))
+
+    // So is one that was withheld.
+    edit days = @withheld.get_or_insert((family, person), [])
+    days.retain(day => day >= (waiting else today))
+    for edit day in days {
+      day = day_meant(day, kept) else continue
+      @owed.add(Owed { family, person, day })
+      if waiting is not none { answers.push((day, has_own_question)) }
+    }
+
+    for (day, is_own) in answers {
+      for told in Family.all.filter(other => other == family or not is_own) {
+        since[Int(told)] = min(since[Int(told)], day)
+      }
+    }
+  }
+
+  since
 }
 
 fn Model.has_read(self, person: Person, day: Day) -> Bool {
@@ -324,6 +408,7 @@ fn Model.write_to(
   family: Family,
   person: Person,
   files: Files,
+  since: Day,
   today: Day,
 ) -> List<Text> {
   days = files.days_kept(family, person)
@@ -340,7 +425,7 @@ fn Model.write_to(
 
   told.retain(notice => not withdrawn.has(notice))
   corrected_days = withdrawn.filter_map(notice => day_meant(notice.day, days))
-  var due = days.filter(day => day >= @letters_since[Int(person)] and day - 1 <= period_end)
+  var due = days.filter(day => day >= since and day - 1 <= period_end)
   if is_stopped {
     for day in due {
       @withheld.get_or_insert((family, person), []).push_unique(day)
@@ -360,8 +445,15 @@ fn Model.write_to(
     earlier => sent.any(notice => day_meant(earlier.day, days) == notice.day)
   )
   told = told.filter(notice => not withdrawn.has(notice)) + sent
-  if files.is_with_rabbi(person) and files.mourns(family, person) {
-    @set_aside += withdrawn.map(notice => SetAside { on: today, family, person, day: notice.day })
+  if files.has_question(family, person) and files.mourns(family, person) {
+    is_own = not files.is_with_rabbi(person)
+    @set_aside += withdrawn.map(notice => SetAside {
+      on: today,
+      family,
+      person,
+      day: notice.day,
+      is_own,
+    })
   }
 
   for notice in sent { @owed.add(Owed { family, person, day: notice.day }) }

@@ -785,9 +785,11 @@ type Absence = Int where 0 <= it <= 800
 
 test "however the office edits its files between runs, each run does what the model does" (
   seasons: [([Visit; 12], [Plan?; 3], Absence); 3],
+  starts_in_cheshvan: Bool,
 ) {
-  var today = day("2027-01-20")
+  var today = day(if starts_in_cheshvan { "2026-10-20" } else { "2027-01-20" })
   var record = Record(today), files = Files(), expected_of = Model(today)
+  if starts_in_cheshvan { files.apply(:redate(:aaron, :cheshvan_30)) }
   for (visits, plans, absence) in seasons {
     for turn, visit in visits {
       if visit.first is some(change) { files.apply(change) }
