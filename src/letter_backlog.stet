@@ -50,18 +50,39 @@ pub fn LetterBacklog.after_run(
   with_rabbi: [DeceasedId],
   today: Day,
 ) -> LetterBacklog {
-  uncertain = with_rabbi.filter(id => is_uncertain(office, id, today))
-  var left = LetterBacklog { dates: @dates.after_run(today, uncertain) }
-  open = Set.of(with_rabbi)
-  for to, household in office.households {
-    for id, _ in household.remembers {
-      if open.has(id) and @keeps_own_question(office, to, id, today) {
-        left.customs[(to, id)] = @since_for(to, id)
-      }
-    }
+  claim result.dates.since == today
+  claim every id, day in result.dates.waiting { with_rabbi.has(id) and day == @dates.since_for(id) }
+  claim every tie, day in result.customs {
+    with_rabbi.has(tie.1) and day == @since_for(tie.0, tie.1)
   }
 
-  left
+  claim every to: HouseholdId, id: DeceasedId {
+    result.since_for(to, id)
+      == if with_rabbi.has(id) { min(@since_after(office, to, id, today), today) } else { today }
+  }
+
+  uncertain = with_rabbi.filter(id => office.is_uncertain(id, today))
+  open = Set.of(with_rabbi)
+  own = office.ties()
+    .filter(((to, id)) => open.has(id) and @keeps_own_question(office, to, id, today))
+  prove every id: DeceasedId {
+    uncertain.has(id) == (with_rabbi.has(id) and office.is_uncertain(id, today))
+  }
+
+  prove every to: HouseholdId, id: DeceasedId {
+    own.has((to, id))
+      == (with_rabbi.has(id)
+        and office.custom_of(to, id) is not none
+        and @keeps_own_question(office, to, id, today))
+  }
+
+  dates = @dates.after_run(today, uncertain)
+  customs = Map.of(own, tie => (tie, @since_for(tie.0, tie.1)))
+  prove every to: HouseholdId, id: DeceasedId {
+    customs.get((to, id)) == if own.has((to, id)) { @since_for(to, id) } else { none }
+  }
+
+  LetterBacklog { dates, customs }
 }
 
 fn LetterBacklog.keeps_own_question(
@@ -71,13 +92,32 @@ fn LetterBacklog.keeps_own_question(
   id: DeceasedId,
   today: Day,
 ) -> Bool {
-  if is_uncertain(office, id, today) { return @has_own_question(to, id) }
-  custom = office.custom_of(to, id) else return false
-  schedule.schedule_of(office.deceased[id].evidence, custom, office.calendar, today).doubt
-    is not none
+  if office.is_uncertain(id, today) {
+    @has_own_question(to, id)
+  } else {
+    has_no_date(office, to, id, today)
+  }
 }
 
-fn is_uncertain(office: Office, id: DeceasedId, today: Day) -> Bool {
-  office.deceased.get(id) is some(person)
-    and person.evidence.finding(office.calendar, today) is :uncertain(_)
+fn has_no_date(office: Office, to: HouseholdId, id: DeceasedId, today: Day) -> Bool {
+  person = office.deceased.get(id) else return false
+  custom = office.custom_of(to, id) else return false
+  schedule.schedule_of(person.evidence, custom, office.calendar, today).doubt is not none
+}
+
+// A household goes on waiting while it mourns someone for whom it has no date. Any other waits only
+// with the date itself, and so not for another family's question.
+pub spec fn LetterBacklog.since_after(
+  self,
+  office: Office,
+  to: HouseholdId,
+  id: DeceasedId,
+  today: Day,
+) -> Day {
+  is_mourner = office.custom_of(to, id) is not none
+  if office.is_uncertain(id, today) {
+    if is_mourner { @since_for(to, id) } else { @dates.since_for(id) }
+  } else {
+    if is_mourner and has_no_date(office, to, id, today) { @since_for(to, id) } else { today }
+  }
 }

@@ -201,6 +201,13 @@ fn sections_for(
       .is_done_by(news_about(sorted, id))
   } by {
     standing.only_section(sorted, id)
+    spec owed =
+      duty_of(office, household, id, told_of(told, id), backlog.since_for(to, id), today, horizon)
+    prove people.has(id) or owed.is_done_by([])
+    prove sorted.any(section => section.deceased == id) or owed.is_done_by([])
+    prove every section in sorted {
+      if section.deceased == id { owed.is_met_by(section.news) }
+    }
   }
 
   sorted

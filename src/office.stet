@@ -41,6 +41,11 @@ pub data Office {
 // The notice period is counted to the evening, which is a day before the observance's own day.
 pub fn Office.last_day_due(self, horizon: Day) -> Day { horizon + Day(@synagogue.notice_days) + 1 }
 
+// Whether the date of death itself is in question, whatever anyone's custom is.
+pub fn Office.is_uncertain(self, id: DeceasedId, today: Day) -> Bool {
+  @deceased.get(id) is some(person) and person.evidence.finding(@calendar, today) is :uncertain(_)
+}
+
 // A custom that's recorded for one relative comes first, then the household's, then the rabbi's.
 pub fn Office.custom_for(self, household: Household, tie: Tie) -> Custom {
   claim result.leap_adar
@@ -64,6 +69,15 @@ pub fn Office.custom_for(self, household: Household, tie: Tie) -> Custom {
 pub fn Office.custom_of(self, to: HouseholdId, id: DeceasedId) -> Custom? {
   household = try @households.get(to)
   @custom_for(household, try household.remembers.get(id))
+}
+
+// Each household, with each person whom it mourns.
+pub fn Office.ties(self) -> List<(HouseholdId, DeceasedId)> {
+  claim every to: HouseholdId, id: DeceasedId {
+    result.has((to, id)) == (@custom_of(to, id) is not none)
+  }
+
+  @households.keys().flat_map(to => @households[to].remembers.keys().map(id => (to, id)))
 }
 
 // The customs by which each person is remembered. Someone with no mourners has the default.
@@ -145,6 +159,23 @@ pub spec fn Office.remembers_by(self, id: DeceasedId, custom: Custom) -> Bool {
   } else {
     @deceased.has(id) and custom == @synagogue.rules
   }
+}
+
+// Everyone is remembered by some custom, and by each of their households'.
+pub proof fn Office.has_a_custom(self, id: DeceasedId) {
+  claim if @deceased.has(id) {
+    any custom: Custom { @remembers_by(id, custom) }
+  }
+
+  claim every to: HouseholdId {
+    if @custom_of(to, id) is some(custom) { @remembers_by(id, custom) }
+  }
+
+  prove every _, household in @households {
+    if household.remembers.get(id) is some(tie) { @remembers_by(id, @custom_for(household, tie)) }
+  }
+
+  prove @is_mourned(id) or not @deceased.has(id) or @remembers_by(id, @synagogue.rules)
 }
 
 spec fn Office.is_mourned(self, id: DeceasedId) -> Bool {

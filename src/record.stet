@@ -10,10 +10,10 @@ import ./mailing { Mailing }
 import ./office { DeceasedId, HouseholdId, Office }
 import ./premature { Premature }
 import ./questions { Question, is_with_rabbi }
-import ./readings { Reading, adds_lists, are_in_place, has_read_all, loses_none }
+import ./readings { Reading, adds_lists, are_in_place, has_read_all, is_observed, loses_none }
 import ./standing { heard, held, news_in }
 import ./unanswered
-import ./unread { Unread }
+import ./unread { Owed, Unread }
 import ./withheld { Withheld }
 
 pub type Record {
@@ -27,7 +27,7 @@ pub type Record {
   pub readonly closure: Closure = Closure {},
   withheld: List<Withheld> = [],
   raised: unanswered.Remembered = Map(),
-  unread: List<Unread>? = none,           // This too is none after an earlier version's run.
+  unread: Owed? = none,                   // This too is none after an earlier version's run.
   letter_backlog: LetterBacklog? = none,  // And so is this.
 } where filed_count <= mailings.size
   // The lists look at least as far back as the letters do.
@@ -65,7 +65,7 @@ pub fn Record.new(today: Day) -> Record {
     backlog: Backlog { since: today },
     reading_backlog: Backlog { since: today },
     premature: Map(),
-    unread: [],
+    unread: Owed {},
     letter_backlog: LetterBacklog { dates: Backlog { since: today } },
   }
 }
@@ -146,6 +146,9 @@ pub fn Record.run(
     }
   }
 
+  // Each question that the table raises is remembered, and kept as it was while its year is gone.
+  claim if succeeds { @raised == unanswered.updated(old @raised, marked, today) }
+
   // The claims below go by `judged`, where just those dates are marked, along with the questions
   // that have outlasted their years. Both are uncertain.
   claim if succeeds {
@@ -212,6 +215,16 @@ pub fn Record.run(
   // A list that's made afresh loses no yahrzeit that's still observed.
   claim if succeeds { loses_none(old @readings, @readings, judged, today) }
 
+  // A yahrzeit that was announced or listed is followed, wherever it moves, until it has been read.
+  claim if succeeds {
+    @unread is some(owed)
+      and owed.keeps((old self).unread_on(today), result.mailing, judged, today)
+      and owed.is_listed(@readings, judged, today, ahead)
+      and every yahrzeit in (old self).unread_on(today) {
+        if judged.is_uncertain(yahrzeit.deceased, today) { owed.undated.has(yahrzeit) }
+      }
+  }
+
   // Just the uncertain dates go to the rabbi.
   claim if succeeds {
     every id: DeceasedId {
@@ -224,6 +237,15 @@ pub fn Record.run(
     every id: DeceasedId {
       @backlog.since_for(id)
         == if is_with_rabbi(judged, id, today) { (old @backlog).since_for(id) } else { today }
+    }
+  }
+
+  // A household's letters take up from earlier only for the date's question, or its own.
+  claim if succeeds {
+    every to: HouseholdId, id: DeceasedId {
+      since = (old self).letters_left().since_after(judged, to, id, today)
+      @letters_left().since_for(to, id)
+        == if is_with_rabbi(judged, id, today) { since } else { today }
     }
   }
 
@@ -241,7 +263,7 @@ pub fn Record.run(
   @premature = found
   @raised = unanswered.updated(@raised, distrusted, today)
   office = unanswered.marked(distrusted, @raised)
-  owed = unread.followed(@unread_on(today), office, today)
+  remaining = @unread_on(today)
   backlog = @letters_with_answers(office, today)
   letters = mailing.prepare(office, @mailings, backlog, today, horizon)
   if not letters.letters.is_empty() { @mailings.push(letters) }
@@ -269,12 +291,10 @@ pub fn Record.run(
 
   followed = withheld.followed(@withheld, office, @letters_left(), today)
   @withheld = Set.of(followed + withheld.due(office, backlog, today, horizon)).keys()
-  still_mourned =
-    @withheld.filter(notice => office.custom_of(notice.household, notice.deceased) is not none)
-  to_read = owed.dated + unread.announced(letters) + still_mourned.map(unread.of_withheld)
-  @unread = Set.of(to_read + owed.undated).keys()
+  owed = unread.after_run(remaining, letters, @withheld, office, today)
+  @unread = owed
   open = questions.open_questions(office, @backlog, today)
-  lists = @advance(office, to_read, open.map(question => question.deceased), today)
+  lists = @advance(office, owed, open.map(question => question.deceased), today)
   @closure.note(lists, today)
   Outcome {
     mailing: letters,
@@ -369,7 +389,13 @@ fn Record.letters_with_answers(self, office: Office, today: Day) -> LetterBacklo
 }
 
 fn Record.unread_on(self, today: Day) -> List<Unread> {
-  unread.remaining(@unread else @unread_by_earlier_version(), @readings, today)
+  earlier = if @unread is some(owed) {
+    owed.dated + owed.undated
+  } else {
+    @unread_by_earlier_version()
+  }
+
+  unread.remaining(earlier, @readings, today)
 }
 
 // It kept no such list, but had yet to read any notice's day that its lists still looked back to.
@@ -388,17 +414,30 @@ fn Record.reading_backlog_on(self, today: Day) -> Backlog {
 fn Record.advance(
   edit self,
   office: Office,
-  to_read: [Unread],
+  owed: Owed,
   with_rabbi: [DeceasedId],
   today: Day,
 ) -> List<Reading> {
   proved require @last_run() <= today
+  proved require every list in @readings, entry in list.entries {
+    if list.sabbath > today and is_observed(office, entry.deceased, entry.observance, today) {
+      any yahrzeit in owed.dated {
+        yahrzeit.deceased == entry.deceased and yahrzeit.observance.day == entry.observance.day
+      }
+    }
+  }
 
   spec ahead = (old @closure).horizon(today)
   claim has_read_all(@readings, office, old @backlog, today, ahead)
   claim adds_lists(old @readings, @readings, result, today, ahead)
   claim are_in_place(result, office, today)
   claim loses_none(old @readings, @readings, office, today)
+  claim owed.is_listed(@readings, office, today, ahead)
+  claim every to: HouseholdId, id: DeceasedId {
+    since = (old self).letters_left().since_after(office, to, id, today)
+    @letters_left().since_for(to, id) == if with_rabbi.has(id) { since } else { today }
+  }
+
   claim every id: DeceasedId {
     @backlog.since_for(id) == if with_rabbi.has(id) { (old @backlog).since_for(id) } else { today }
   }
@@ -408,7 +447,7 @@ fn Record.advance(
 
   // A correction can move a yahrzeit that was due back to a week whose list is done with.
   @reading_backlog.reach_back_to_each(
-    to_read.map(yahrzeit => (yahrzeit.deceased, yahrzeit.observance.day))
+    owed.dated.map(yahrzeit => (yahrzeit.deceased, yahrzeit.observance.day))
   )
   prove every id: DeceasedId { @reading_backlog.since_for(id) <= @backlog.since_for(id) }
   horizon = @closure.horizon(today)

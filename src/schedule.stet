@@ -123,15 +123,8 @@ pub fn replacement(observances: [Observance], wrong: Observance) -> Observance? 
     observances.has(right) and is_within_half_a_year(right, wrong)
   }
 
-  // It's the nearest of those in the same Adar, or if there are none, the nearest of all.
   claim if result is some(right) {
-    every other in observances {
-      if is_in_same_adar(other, wrong) == is_in_same_adar(right, wrong) {
-        distance(right, wrong) <= distance(other, wrong)
-      } else {
-        is_in_same_adar(right, wrong)
-      }
-    }
+    every other in observances { matches_as_well(right, other, wrong) }
   }
 
   near = observances.filter(observance => days_apart(observance, wrong) <= half_year)
@@ -154,12 +147,20 @@ pub spec fn is_within_half_a_year(a: Observance, b: Observance) -> Bool {
   2 * distance(a, b) <= 385
 }
 
-// Whether both are in the Adar I of one year, or both in its Adar II. Any two such days are within
-// half a year, but an Observance doesn't promise that its day fits its date.
+// Whether both are in the Adar I of one year, or both in its Adar II.
 pub spec fn is_in_same_adar(a: Observance, b: Observance) -> Bool {
   is_within_half_a_year(a, b) and match (a.date.month_day.month, b.date.month_day.month) {
     (:adar_1, :adar_1) | (:adar_2, :adar_2) => true
     else => false
+  }
+}
+
+// One in the same Adar as the wrong day is the better match, and otherwise the nearer one is.
+pub spec fn matches_as_well(right: Observance, other: Observance, wrong: Observance) -> Bool {
+  if is_in_same_adar(other, wrong) == is_in_same_adar(right, wrong) {
+    distance(right, wrong) <= distance(other, wrong)
+  } else {
+    is_in_same_adar(right, wrong)
   }
 }
 

@@ -38,6 +38,16 @@ pub fn standing(
 // Judges afresh each date but those whose questions stand. Taking a row out of deceased.csv doesn't
 // change its dates.
 pub fn updated(take found: Remembered, office: Office, today: Day) -> Remembered {
+  // A question that stands is kept as it was, and so is one whose row is out.
+  claim every id: DeceasedId {
+    if office.deceased.get(id) is some(person)
+        and standing(old found, id, person.evidence, office.calendar) is none {
+      result.get(id) == raised_by(office.calendar, person.evidence, today)
+    } else {
+      result.get(id) == (old found).get(id)
+    }
+  }
+
   for id, person in office.deceased {
     if standing(found, id, person.evidence, office.calendar) is not none { continue }
     if raised_by(office.calendar, person.evidence, today) is some(raised) {
@@ -72,6 +82,17 @@ table needs_its_year(doubt: Doubt) -> Bool {
 
 // The office's records, with each question that stands put beside its date.
 pub fn marked(take office: Office, found: Remembered) -> Office {
+  claim identical(result, Office { ..old office, deceased: result.deceased })
+  claim every id: DeceasedId { result.deceased.has(id) == (old office).deceased.has(id) }
+  claim every id, person in (old office).deceased {
+    result.deceased.get(id) is some(same)
+      and same.name == person.name
+      and same.evidence == Evidence {
+        ..person.evidence,
+        unanswered: standing(found, id, person.evidence, result.calendar),
+      }
+  }
+
   for id, edit person in office.deceased {
     person.evidence.unanswered = standing(found, id, person.evidence, office.calendar)
   }
