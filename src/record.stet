@@ -400,7 +400,7 @@ fn Record.unread_on(self, today: Day) -> List<Unread> {
 
 // It kept no such list, but had yet to read any notice's day that its lists still looked back to.
 fn Record.unread_by_earlier_version(self) -> List<Unread> {
-  (@mailings.flat_map(unread.announced) + @withheld.map(unread.of_withheld)).filter(
+  (unread.not_replaced(@mailings) + @withheld.map(unread.of_withheld)).filter(
     yahrzeit => yahrzeit.observance.day >= @reading_backlog.since_for(yahrzeit.deceased)
   )
 }

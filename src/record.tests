@@ -381,6 +381,33 @@ test "however long the rabbi takes, a listed name that a doubt took off is read 
   }
 }
 
+test "an earlier version's record still owes each yahrzeit that's unread, and no other" {
+  cohens = each(Mourners.notified, :marked_no)
+  (before_upgrade, count) = each(
+    (kept_on(day("2027-01-20")), 1),
+    (Evidence { doubt: "Unsure" }, 1),
+    (kept_on(day("2026-12-20")), 0),  // This is read on January 16.
+  )
+  var record = Record(day("2027-01-08"))
+  _ = record.run(miriam_office(kept_on(day("2027-01-20")), cohens), day("2027-01-08"))
+  today = if count == 0 { day("2027-01-11") } else { day("2027-01-08") }
+  _ = record.run(miriam_office(before_upgrade, cohens), today)
+
+  record.unread = none
+  record.letter_backlog = none
+  outcome = record.run(miriam_office(kept_on(day("2027-01-04")), :taken_out), day("2027-01-22"))
+  expect names_in(outcome.readings[0]).count(name => name == "miriam 2027-01-04") == count
+}
+
+test "a yahrzeit whose row is taken out is read if that comes back within half a year" {
+  (last_run_without, count) = each(("2027-07-31", 1), ("2027-08-01", 0))
+  var record = started(), without = miriam_office(Evidence {}, :untied)
+  _ = without.deceased.swap_remove("miriam")
+  _ = record.run(without, day(last_run_without))
+  _ = record.run(miriam_office(kept_on(day("2027-01-04")), :notified), day("2027-08-09"))
+  expect record.readings_of("miriam").size == count
+}
+
 test "a yahrzeit that a family's custom moves into the past is read, whoever keeps its old day" {
   var record = Record(day("2027-02-26"))
   adar_2: (Str, Str) = ("toledano,,both", "toledano,,adar_2")
