@@ -50,6 +50,7 @@
 - A notice is withdrawn if its date becomes uncertain, or mourners.csv no longer ties the household to that person. A household that's taken out of households.csv hears nothing more.
 - A household marked `no` gets a correction or a withdrawal only for a notice whose day is still ahead, and not for a change to its own name or address. That letter promises no further notice, and the rabbi's answer doesn't follow it.
 - A notice that's withheld from a household marked `no` counts as announced when its date moves. So the name is read even if it's corrected into the past, and if that's the rabbi's answer about the date itself, each household that then wants notices is told.
+- The lists follow a withheld notice while its day is ahead, or any question about that person is open.
 - A name is read on the Sabbath on or before its yahrzeit's day.
 - A run makes the list for the next Sabbath, even on a Saturday, and in a closure for each Sabbath up to the first after it. A list counts as read once its Sabbath has come, and a name that missed its own Sabbath goes on the next list only.
 - A list looks back to the last run that made the list before it. So a newly entered yahrzeit that has just passed may be read, though its letter waits for next year.

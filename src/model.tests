@@ -241,6 +241,7 @@ pub type Model {
   told: Map<(Family, Person), List<Told>> = Map(),
   set_aside: List<SetAside> = [],  // Notices that were withdrawn to wait for the rabbi.
   withheld: Map<(Family, Person), List<Day>> = Map(),
+  lapsed: Map<(Family, Person), List<Day>> = Map(),  // Withheld, and followed just for the lists.
   owed: Set<Owed> = Set(),  // Announced, withheld or listed, and not yet read.
   named: List<Named> = [],
   printed: Map<Day, List<Text>> = Map(),  // The names and dates of each list made in a closure.
@@ -373,7 +374,15 @@ fn Model.catch_up_letters(edit self, person: Person, files: Files, today: Day) -
 
     // So is one that was withheld.
     edit days = @withheld.get_or_insert((family, person), [])
+    edit lapsed = @lapsed.get_or_insert((family, person), [])
+    lapsed += days.filter(day => day < (waiting else today))
     days.retain(day => day >= (waiting else today))
+    lapsed.retain(day => day >= today or @was_with_rabbi[Int(person)])
+    for edit day in lapsed {
+      day = day_meant(day, kept) else continue
+      @owed.add(Owed { family, person, day })
+    }
+
     for edit day in days {
       day = day_meant(day, kept) else continue
       @owed.add(Owed { family, person, day })

@@ -289,7 +289,7 @@ pub fn Record.run(
     }
   }
 
-  followed = withheld.followed(@withheld, office, @letters_left(), today)
+  followed = withheld.followed(@withheld, office, @backlog, @letters_left(), today)
   @withheld = Set.of(followed + withheld.due(office, backlog, today, horizon)).keys()
   owed = unread.after_run(remaining, letters, @withheld, office, today)
   @unread = owed

@@ -545,15 +545,19 @@ test "whatever happens, one family's question never brings another family a noti
   }
 }
 
-// Each visit comes after its happenings. Returns what the last run announces of Isaac.
-fn told_of_isaac(visits: [(Str, List<Happening>)]) -> List<Text> {
-  var current = isaac_office(), record = Record(day(visits[0].0)), told = List<Text>()
+// Each visit comes after its happenings.
+fn last_outcome(visits: [(Str, List<Happening>)]) -> Outcome {
+  var current = isaac_office(), record = Record(day(visits[0].0)), outcomes = List<Outcome>()
   for (today, happenings) in visits {
     for happening in happenings { happening.apply_to(edit current) }
-    told = notices_in(record.reopen_and_run(current, day(today)).mailing)
+    outcomes.push(record.reopen_and_run(current, day(today)))
   }
 
-  told.filter(notice => notice.contains("isaac"))
+  outcomes[outcomes.size - 1]
+}
+
+fn told_of_isaac(visits: [(Str, List<Happening>)]) -> List<Text> {
+  notices_in(last_outcome(visits).mailing).filter(notice => notice.contains("isaac"))
 }
 
 test "each household is caught up from when the date, or its own custom, went to the rabbi" {
@@ -564,6 +568,18 @@ test "each household is caught up from when the date, or its own custom, went to
     ("2029-01-05", [:tie_or_untie_cohen, :rule(:cheshvan_1)]),
   ])
   expect told == ["cohen isaac 2028-10-21", "levy isaac 2027-11-01", "levy isaac 2028-10-21"]
+}
+
+test "while one family's question is open, the lists alone follow another's withheld notice" {
+  // The Cohens' yahrzeit on November 30 is withheld, and read, before the date is changed.
+  visits: List<(Str, List<Happening>)> = [
+    ("2027-11-12", [:ask_or_answer_levy, :tie_or_untie_cohen, :mark_cohen]),
+    ("2027-11-26", []),
+    ("2027-12-03", each([], [:doubt])),
+    ("2027-12-10", [:mark_cohen, :rule(:elul_20)]),
+  ]
+  expect told_of_isaac(visits).is_empty()
+  expect names_in(last_outcome(visits).readings[0]) == ["isaac 2027-09-22"]
 }
 
 test "the answer to one family's question is followed into the past for that family alone" {

@@ -1,11 +1,17 @@
 // The notices that were due to households that want none. If an announced date moves into the past,
 // its correction is what has it read. These are remembered so that theirs is followed too.
+import ./backlog { Backlog }
 import ./civil { Day }
 import ./letter_backlog { Answer, LetterBacklog }
 import ./office { DeceasedId, HouseholdId, Office }
 import ./schedule { Observance }
 
-pub data Withheld { household: HouseholdId, deceased: DeceasedId, observance: Observance }
+pub data Withheld {
+  household: HouseholdId,
+  deceased: DeceasedId,
+  observance: Observance,
+  is_for_lists_only: Bool = false,  // It has outlasted its day only for another family's question.
+}
 
 pub fn due(office: Office, backlog: LetterBacklog, today: Day, horizon: Day) -> List<Withheld> {
   through = office.last_day_due(horizon)
@@ -22,16 +28,23 @@ pub fn due(office: Office, backlog: LetterBacklog, today: Day, horizon: Day) -> 
   notices
 }
 
-// Those that are still ahead, or have been waiting for the rabbi, each on the day that it has now.
+// Those that are still ahead, or whose person has been with the rabbi, each on the day that it has
+// now.
 pub fn followed(
   earlier: [Withheld],
   office: Office,
-  backlog: LetterBacklog,
+  people: Backlog,
+  letters: LetterBacklog,
   today: Day,
 ) -> List<Withheld> {
   earlier
-    .filter(notice => notice.observance.day >= today or notice.is_waiting(backlog))
-    .map(notice => Withheld { ..notice, observance: notice.moved_to(office, today) })
+    .filter(notice => notice.observance.day >= today or people.waiting.has(notice.deceased))
+    .map(notice => Withheld {
+      ..notice,
+      observance: notice.moved_to(office, today),
+      is_for_lists_only: notice.is_for_lists_only
+        or (notice.observance.day < today and not notice.is_waiting(letters)),
+    })
 }
 
 // The days that the rabbi has given for those that were waiting for him.
@@ -68,6 +81,7 @@ pub spec fn awaits_answer(
 ) -> Bool {
   any notice in earlier {
     notice.deceased == id
+      and not notice.is_for_lists_only
       and if backlog.has_own_question(notice.household, id) {
         notice.household == to
       } else {
@@ -79,6 +93,7 @@ pub spec fn awaits_answer(
 
 // One from before the date went to the rabbi was kept only for its household's own question.
 fn Withheld.is_waiting(self, backlog: LetterBacklog) -> Bool {
+  if @is_for_lists_only { return false }
   backlog.has_own_question(@household, @deceased)
     or (backlog.dates.waiting.get(@deceased) is some(since) and since <= @observance.day)
 }
