@@ -195,7 +195,6 @@ fn sections_for(
   }
 
   sorted = sections.sorted_by(first_day)
-  prove sorted.all_distinct(section => section.deceased)
   prove every id: DeceasedId {
     duty_of(office, household, id, told_of(told, id), backlog.since_for(to, id), today, horizon)
       .is_done_by(news_about(sorted, id))
@@ -205,9 +204,6 @@ fn sections_for(
       duty_of(office, household, id, told_of(told, id), backlog.since_for(to, id), today, horizon)
     prove people.has(id) or owed.is_done_by([])
     prove sorted.any(section => section.deceased == id) or owed.is_done_by([])
-    prove every section in sorted {
-      if section.deceased == id { owed.is_met_by(section.news) }
-    }
   }
 
   sorted

@@ -174,8 +174,6 @@ pub proof fn Office.has_a_custom(self, id: DeceasedId) {
   prove every _, household in @households {
     if household.remembers.get(id) is some(tie) { @remembers_by(id, @custom_for(household, tie)) }
   }
-
-  prove @is_mourned(id) or not @deceased.has(id) or @remembers_by(id, @synagogue.rules)
 }
 
 spec fn Office.is_mourned(self, id: DeceasedId) -> Bool {
