@@ -19,8 +19,7 @@ pub fn LetterBacklog.has_own_question(self, to: HouseholdId, id: DeceasedId) -> 
   @customs.has((to, id))
 }
 
-// A day that the rabbi has given. It's for one household if the question was, and otherwise for
-// all.
+// A day that the rabbi has given. It has a household if the question was only that family's.
 pub data Answer { household: HouseholdId?, deceased: DeceasedId, day: Day }
 
 pub spec fn Answer.is_for(self, to: HouseholdId, id: DeceasedId) -> Bool {

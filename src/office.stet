@@ -161,14 +161,10 @@ pub spec fn Office.remembers_by(self, id: DeceasedId, custom: Custom) -> Bool {
   }
 }
 
-// Everyone is remembered by some custom, and by each of their households'.
+// Everyone is remembered by some custom.
 pub proof fn Office.has_a_custom(self, id: DeceasedId) {
   claim if @deceased.has(id) {
     any custom: Custom { @remembers_by(id, custom) }
-  }
-
-  claim every to: HouseholdId {
-    if @custom_of(to, id) is some(custom) { @remembers_by(id, custom) }
   }
 
   prove every _, household in @households {

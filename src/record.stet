@@ -262,6 +262,11 @@ pub fn Record.run(
   distrusted = premature.marked(on_record, found)
   @premature = found
   @raised = unanswered.updated(@raised, distrusted, today)
+  prove every id, person in on_record.deceased {
+    unanswered.standing(@raised, id, distrusted.deceased[id].evidence, on_record.calendar)
+      == unanswered.standing(old @raised, id, person.evidence, on_record.calendar)
+  }
+
   office = unanswered.marked(distrusted, @raised)
   remaining = @unread_on(today)
   backlog = @letters_with_answers(office, today)

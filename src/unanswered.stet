@@ -48,6 +48,11 @@ pub fn updated(take found: Remembered, office: Office, today: Day) -> Remembered
     }
   }
 
+  claim every id, person in office.deceased {
+    standing(result, id, person.evidence, office.calendar)
+      == standing(old found, id, person.evidence, office.calendar)
+  }
+
   for id, person in office.deceased {
     if standing(found, id, person.evidence, office.calendar) is not none { continue }
     if raised_by(office.calendar, person.evidence, today) is some(raised) {

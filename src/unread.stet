@@ -29,8 +29,7 @@ pub fn announced(sent: Mailing) -> List<Unread> {
   }))
 }
 
-// All that these mailings announced, but for each day that a correction has put another in place
-// of.
+// All that these mailings announced, except what a later one corrected to another day.
 pub fn not_replaced(sent: [Mailing]) -> List<Unread> {
   var found = Set<Unread>()
   for mailing in sent {
@@ -171,7 +170,7 @@ pub spec fn Owed.is_listed(
 }
 
 // Whether `moved` has this yahrzeit on its best match within half a year, if it has any.
-pub spec fn Unread.is_followed_in(self, moved: [Unread], office: Office, today: Day) -> Bool {
+spec fn Unread.is_followed_in(self, moved: [Unread], office: Office, today: Day) -> Bool {
   every other: Observance {
     if @may_fall_on(other, office, today) and is_within_half_a_year(other, @observance) {
       any now in moved {

@@ -1,5 +1,5 @@
-// The notices that were due to households that want none. If an announced date moves into the past,
-// its correction is what has it read. These are remembered so that theirs is followed too.
+// The notices that were due to households that want none. A letter's date is followed when it
+// moves, even into the past. These are remembered so that theirs is followed too.
 import ./backlog { Backlog }
 import ./civil { Day }
 import ./letter_backlog { Answer, LetterBacklog }
@@ -91,7 +91,8 @@ pub spec fn awaits_answer(
   }
 }
 
-// One from before the date went to the rabbi was kept only for its household's own question.
+// Whether it waits for its household's own question, or was still ahead when the date went to the
+// rabbi.
 fn Withheld.is_waiting(self, backlog: LetterBacklog) -> Bool {
   if @is_for_lists_only { return false }
   backlog.has_own_question(@household, @deceased)
