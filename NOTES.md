@@ -1,7 +1,7 @@
 # Notes
 
 ## Open questions
-- **Should a household marked `no` still get a correction to a notice that it already has?** It does, while the day that it was told is still ahead, because rule 3 outranks the request: otherwise the family might keep the wrong evening on our word. So a family that asked for no reminders can get a letter that names the right date. Once the day that it was told has passed, it hears nothing, even if the right day is yet to come.
+- **Should a new note in `doubt` show on a question whose year has been dropped from months.csv?** It doesn't, because such a question keeps its reason until one of its four date cells is changed. So the office has to pass that note to the rabbi itself. A note that was there before the year was dropped still shows.
 
 ## Rules that must always hold
 1. Unless it has asked for no notices, my household is told of each observance once, and hears of it again only in a correction.
@@ -36,9 +36,9 @@
 - A date is uncertain if the office doubts it, it's missing, its sunset is unknown, its two forms disagree, its year had no such day, it's in the future, it's a plain Adar with no year, or it's only a civil date from before months.csv. So is one whose custom goes by a first year that months.csv doesn't have.
 - A date that went to the rabbi for being in the future stays with him until its `hebrew_date`, `civil_date` or `ruling` is changed, and is then judged afresh. Taking its row out and putting it back isn't a change. Once its day has come, his sheet says that it was on record before it had come, unless the office has a note in `doubt` or its year turns out to have no such day.
 - While months.csv lacks the year that raised a question, it stays with the rabbi, with the same reason and dates, until its `hebrew_date`, `civil_date`, `sunset` or `ruling` is changed. It's then judged afresh, as it is if the year comes back. Such a question is about two dates that disagree, a day that its year didn't have, or an unknown sunset.
-- That holds too if a note in `doubt` hid the question when the year was dropped: his sheet gives the note until it's cleared, and then the question. A note that's added after the year was dropped doesn't replace the reason.
+- That holds too if a note in `doubt` hid the question when the year was dropped: his sheet gives the note until it's cleared, and then the question.
 - An earlier version's record.json doesn't say why a date is with the rabbi. One that was with him, and is later than that version's last run, counts as found to be in the future. Any other is judged by the table of the first run after it.
-- A Hebrew date from before months.csv is trusted, once its year fits its Adar. A civil date beside it is compared only to within a few days, by the mean length of a month.
+- A Hebrew date from before months.csv is trusted, once its year fits its Adar, unless an earlier table raised a question about it. A civil date beside it is compared only to within a few days, by the mean length of a month.
 - A ruling with no year takes the year that puts it within two months of each date on record, even one from before months.csv, but not one from after it. If that year had no such date, as with a plain Adar in a leap year, it goes back to the rabbi.
 - The customs in README.md are the only ones. A first yahrzeit isn't counted from the burial, and none is kept by the civil calendar.
 - A death in Adar I or Adar II is kept in that same month in a leap year, and in Adar otherwise. A family that keeps both Adars has two observances, each with its notice.
@@ -48,7 +48,7 @@
 - A correction is the notice of the new date, even if that is months away. No reminder follows.
 - If a settled date has no yahrzeit in months.csv within half a year of the one that was announced, the correction says only that the date has changed, and the notice follows when it's due. A letter from before this rule is reprinted as it was mailed.
 - A notice is withdrawn if its date becomes uncertain, or mourners.csv no longer ties the household to that person. A household that's taken out of households.csv hears nothing more.
-- A household marked `no` gets a correction or a withdrawal only for a notice whose day is still ahead, and not for a change to its own name or address. That letter promises no further notice, and the rabbi's answer doesn't follow it.
+- A household marked `no` gets a correction or a withdrawal only for a notice whose day is still ahead, and not for a change to its own name or address. That letter promises no further notice, and the rabbi's answer doesn't follow it. Once the day that it was told has passed, it hears nothing, even if the right day is yet to come.
 - A notice that's withheld from a household marked `no` counts as announced when its date moves. So the name is read even if it's corrected into the past, and if that's the rabbi's answer about the date itself, each household that then wants notices is told.
 - The lists follow a withheld notice while its day is ahead, or any question about that person is open.
 - A name is read on the Sabbath on or before its yahrzeit's day.

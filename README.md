@@ -51,12 +51,14 @@ Leave its rows in the other files. Its relatives are still read by its own custo
 
 It can still get a correction. If it already has a notice for a day that's still ahead, and the date or the deceased's name changes, the date falls into doubt, or it's no longer listed as mourning that person, the next run tells it so. A new address brings no letter.
 
-Once you change it back, the next run looks back as far as it does for everyone, which is usually to the run before. Nothing is sent for the rest of the time between.
+Once you change it back, the next run looks back to the run before, or to when a date or the family's own custom went to the rabbi. Nothing is sent for the rest of the time between, whatever other families have asked him.
 
 ## Limits
 
 - A date that's corrected into the past, and was neither announced nor listed, waits for next year. One that would have been announced, but for a household's `no`, is still read.
 - Marking a household `no` doesn't take back a letter that's already made, even by a run that didn't finish. Take that page out before you mail them.
+- The program remembers a question only if a run has seen it. Before you drop years from months.csv, run it once with the longer table, above all if an earlier version made the last run.
+- An earlier version's record.json doesn't say whose custom is with the rabbi. So the first run after it may still catch up a household that was just added, changed back or given a new custom, from when another family's question was opened. Make those edits after that run.
 - A ruling on a mistyped year must give the right year. If 12 Shevat 5787 was typed for 5778, and the rabbi answers just "12 Shevat" after that day, the death counts as 5787's, and that year has no letter or reading.
 - The office must check a date before clearing its `doubt`. A date in the future that had a note there at every run before its day is trusted once the note is cleared.
 - There's no command to confirm a mailing or a reading. After a run that didn't finish, run again before printing. That run names any letters that are left over, and warns that you may have mailed them already. It also names any list that has to be printed again, unless that Sabbath has come.
@@ -68,7 +70,7 @@ Once you change it back, the next run looks back as far as it does for everyone,
 example/ has all six. Save them as UTF-8. A CSV file needs all of its columns except `notices`, and may have others. Keep each `id` for good, since that's how the program knows what it has sent. A control character in an id or a name is refused, but the synagogue's name may have line breaks.
 
 - **synagogue.json** has the synagogue's `name`, how many `notice_days` ahead to write, and the rabbi's `rules`.
-- **months.csv** has the civil date of each month's first day (the day, not the evening before), for whole years from Tishrei to Elul. The example's covers 2009 to 2040. To convert an older civil date, it has to reach back that far.
+- **months.csv** has the civil date of each month's first day (the day, not the evening before), for whole years from Tishrei to Elul. The example's covers 2009 to 2040. To convert an older civil date, it has to reach back that far. If you drop a year that raised a question, that question stays on the rabbi's sheet as it was, until you change `hebrew_date`, `civil_date`, `sunset` or `ruling`, or put the year back.
 - **households.csv** has each household's `name` and `address`, with `;` between the lines. It may also have `notices`, as `yes` or `no`.
 - **deceased.csv** has a `hebrew_date` such as `4 Shevat 5755` or `6 Shevat`, or a `civil_date` with `sunset` as `before`, `after` or `unknown`, or both. Any note in `doubt` sends the date to the rabbi. The rabbi's answer goes in `ruling`, as the Hebrew date of death, and overrides the other columns. Give the year for a recent death, since a date that has none is observed in every year. A date in the future goes to the rabbi, and stays with him, even after its day, until you change `hebrew_date`, `civil_date` or `ruling`.
 - **mourners.csv** has a row for each mourner, with what the deceased was to them.
@@ -106,10 +108,10 @@ The proofs begin once the office's files and record.json have been read, and end
 
 - A household is told of an observance a second time only if the first notice has been withdrawn, and a notice that's right is never withdrawn. A run makes at most one letter for each household.
 - After a run, each household that wants notices knows of every observance from the run before to the end of the notice period, whichever other households are marked `no`. In a closure, that period is counted from the closure's last day.
-- If a person's date has been with the rabbi, a run looks back to when it went there. It does so for every household, even if the question was about just one family's custom.
-- A household is told of no other observance, with two exceptions. One is a correction, within half a year of the wrong notice. The other is catching up from the rabbi's answer to a notice that was withdrawn for him, or withheld from a household marked `no`. Which notices count as withheld, and that an answer for an earlier day is told, are only tested.
+- A household's letters look back to when a date itself, or its own custom, went to the rabbi. Another family's question doesn't make them look further, except in the first run after an earlier version's.
+- A household is told of no other observance, with two exceptions. One is a correction, within half a year of the wrong notice. The other is catching up from the rabbi's answer to a notice that was withdrawn for him, or withheld from a household marked `no`, unless that notice is on record as waiting for another family's custom. Recording whose question it was, which notices count as withheld, and that an answer for an earlier day is told, are only tested.
 - A household marked `no` hears of a person only if it has a notice of them, for a day that's still ahead, whose date or name is no longer right. It's then told only of dates within half a year of a notice that's withdrawn. That the letter promises no further notice is only tested.
-- A wrong notice is withdrawn by the next run, unless its day has passed or the household is no longer in households.csv. A household marked `no` isn't written to just for a change to its own name or address. After a withdrawal, the household knows a right date, if there's one within half a year.
+- A wrong notice is withdrawn by the next run, unless its day has passed or the household is no longer in households.csv. A household marked `no` isn't written to just for a change to its own name or address. After a withdrawal, the household knows a right date, if there's one within half a year. If the wrong day was in Adar I or Adar II, and the family keeps the right date in that same month, it knows that one.
 - When a notice is withdrawn with no new date, a household that still mourns that person is never given the reason that our records no longer show the observance. Which reason it's given, and putting that in the letter, are only tested.
 - A letter's lines name the evening before each observance that it announces or withdraws. Spelling out the date is only tested.
 - On any day of months.csv, the advice that's chosen never has the candle lit during the Sabbath or Yom Kippur, or from a new flame during a holiday. The list of holidays, which of the permitted times is advised, and putting the advice in the letter are only tested.
@@ -117,21 +119,22 @@ The proofs begin once the office's files and record.json have been read, and end
 **Proved of the Sabbath lists**
 
 - A run makes one list for each Sabbath, in order, from the first after today to the first after a closure that's in force. Lists whose Sabbaths have come stay as they were.
-- After a run, every yahrzeit from the run before to the end of the last list's week is on a list. That goes by each household's own custom, whether or not it wants notices. A date that has been with the rabbi is caught up from when it went there.
+- After a run, every yahrzeit from the run before to the end of the last list's week is on a list. That goes by each household's own custom, whether or not it wants notices. A person is caught up from when any question about them went to the rabbi.
 - Making a list afresh loses no yahrzeit that still falls on the same day.
 - A list has no name early, or for a day that nobody keeps, or for a week for which an earlier list had it. A name is on the list for its own week, or on the run's first list if that Sabbath has come.
 - A list is marked to be printed again just if it has been made in a closure, and either differs from when it was last made or is still marked. A mark is cleared only once a summary has been written. Comparing the names and dates, and putting the mark in the summary, are only tested.
-- Only tested: that a name is printed once under each heading, and that a missed name which a doubt takes off the list comes back.
-- An announced, withheld or listed yahrzeit that's corrected into the past should still be read. That is only tested, and REVIEWS.md has two cases in which it isn't read.
+- A run follows each announced or listed yahrzeit that hasn't been read to the day that's now kept, if there's one within half a year: in the same Adar if it can, and otherwise the nearest. That day's week is then on a list, however far back it is, unless it's later than the last list's. While the date of death is with the rabbi, the yahrzeit is remembered.
+- Only tested: that a withheld yahrzeit is among those, that one is remembered while just a custom is with the rabbi or its row is out, and working them out from an earlier version's record. So is that a name is printed once under each heading.
 
 **Proved of the dates**
 
 - Once a date of death is accepted, each later year of months.csv has just the dates that the table of rules above gives, on the days that months.csv has for them. But if `by_first_year` needs a year that's unknown or isn't in months.csv, the date goes to the rabbi, even if it's his own ruling. Which years are leap years is only tested.
 - A relative's custom comes before the household's, and that before the rabbi's. Once a family's custom covers a date, the default has no effect on it.
-- A death after sunset belongs to the next day. A date that the office doubts, a lone civil date with an unknown sunset, and two dates that months.csv shows to disagree are settled only by a ruling. Comparing two dates from before months.csv is only tested.
+- A death after sunset belongs to the next day. A date that the office doubts, a lone civil date with an unknown sunset, and two dates that months.csv shows to disagree are settled only by a ruling, while months.csv has their year. Comparing two dates from before months.csv is only tested.
 - A ruling with a year is accepted just if there has been such a date, as far as months.csv can tell. A ruling's day and month are never changed. Finding the year for one that has none is only tested.
 - A lone Hebrew date that the office doesn't doubt is accepted in the same way, unless it's a plain Adar with no year. So is a past civil date in months.csv, either alone with a known sunset, or with a full Hebrew date that agrees.
-- The exception to those two points is a date that a run has found to be in the future. It's uncertain at every later run, until its `hebrew_date`, `civil_date` or `ruling` is changed, and is then judged afresh. No other date is held in this way. Recognizing which dates to hold, including those from an earlier version's record, is only tested.
+- One exception to those two points is a date that a run has found to be in the future. It's uncertain at every later run, until its `hebrew_date`, `civil_date` or `ruling` is changed, and is then judged afresh. Recognizing which dates to hold, including those from an earlier version's record, is only tested.
+- The other is a question that the record holds to have outlasted its year. It stays uncertain, for the reason on record. No date is held but in these two ways. Recognizing which questions those are, keeping their dates on the sheet, and so that dropping years never settles a question, are only tested.
 - No observance is scheduled for an uncertain date, and just those dates become questions for the rabbi. Printing the questions, their reasons, their order and which are urgent are only tested.
 
 **Proved of the files**
@@ -142,6 +145,6 @@ The proofs begin once the office's files and record.json have been read, and end
 - A run's record keeps a closure, and never shortens it. What a run that's stopped leaves on record of a closure and its changed lists is only tested.
 - A preview changes no file.
 
-**Checked on every run:** that the years of months.csv follow one another and begin on permitted weekdays, and that record.json is consistent about how far back the lists look. The proofs rely on both.
+**Checked on every run:** that the years of months.csv follow one another and begin on permitted weekdays, and that record.json is consistent about how far back the lists and the letters look. The proofs rely on both.
 
-**Only tested,** besides the above: reading the files, the wording, and that new advice alone brings no letter. One test draws closures, and edits to the office's files between runs, and compares each run with the plain model in src/model.tests. test/congregation.py compares four years of letters and lists, for 6,000 names and 2,500 households, 500 of them marked `no`, and ending in a closure of 90 days, with a calendar that it works out for itself. A run of that size takes under a second.
+**Only tested,** besides the above: reading the files, the wording, and that new advice alone brings no letter. One test draws closures, and edits to the office's files between runs, and compares each run with the plain model in src/model.tests. test/congregation.py compares four years of letters and lists, for 6,000 names and 2,500 households, 500 of them marked `no`, and ending in a closure of 90 days, with a calendar that it works out for itself. A run of that size takes under a second, or up to two in the week after years with no run.
