@@ -12,7 +12,7 @@ Prepares a synagogue's yahrzeit letters and its Sabbath list of names. It rememb
     tmp/main history tmp/office --household levy     # list what was sent
     tmp/main reprint tmp/office 1                    # print the first mailing again
 
-In real use, leave out `--today`, and run it at least once a week. A run writes to the office's outbox/:
+In real use, leave out `--today`, and run it at least once a week. `run` takes a date in the future only with `--allow-future`, since its letters count as sent. A run writes to the office's outbox/:
 
 | File | What to do with it |
 |-|-|
@@ -31,9 +31,9 @@ Before you leave, give the last day on which the office is closed. It may be fro
 
 1. Mail the letters. They reach to `notice_days` after the closure.
 2. Print every list that the run names. There's one for each Sabbath, up to the first after the closure.
-3. Give rabbi.txt to the rabbi. A question is marked `Urgent` if its yahrzeit could begin before the last list's Sabbath. If he answers before you leave, enter the ruling and run again.
+3. Give rabbi.txt to the rabbi. A question is marked `Urgent` if its yahrzeit could begin before the last list's Sabbath, or may have begun already. If he answers before you leave, enter the ruling and run again.
 
-A run remembers the closure, so anyone who comes in can run the program without the option. If a run changes a name or a date on one of those lists, even after the closure, it says so:
+A run remembers the closure through its last day, so anyone who comes in can run the program without the option. If a run changes a name or a date on one of those lists, even after the closure, it says so:
 
     outbox/sabbath-2027-01-23.txt: 1 yahrzeit, changed: print it again
 
@@ -49,7 +49,7 @@ Give households.csv a column `notices`, with `no` for a family that has asked fo
 
 Leave its rows in the other files. Its relatives are still read by its own custom, their uncertain dates still go to the rabbi with the family's name, and `history` and `reprint` still show what it was sent.
 
-It can still get a correction. If it already has a notice for a day that's still ahead, and the date or the deceased's name changes, the date falls into doubt, or it's no longer listed as mourning that person, the next run tells it so. A new address brings no letter.
+It can still get a correction. If it already has a notice for a day that's still ahead, and the date or the deceased's name changes, the date falls into doubt, or it's no longer listed as mourning that person, the next run tells it so. That letter promises no further notice. A change to its own name or address brings no letter.
 
 Once you change it back, the next run looks back to the run before, or to when a date or the family's own custom went to the rabbi. Nothing is sent for the rest of the time between, whatever other families have asked him.
 
@@ -57,8 +57,10 @@ Once you change it back, the next run looks back to the run before, or to when a
 
 - A date that's corrected into the past, and was neither announced nor listed, waits for next year. One that would have been announced, but for a household's `no`, is still read.
 - Marking a household `no` doesn't take back a letter that's already made, even by a run that didn't finish. Take that page out before you mail them.
-- The program remembers a question only if a run has seen it. Before you drop years from months.csv, run it once with the longer table, above all if an earlier version made the last run.
-- An earlier version's record.json doesn't say whose custom is with the rabbi. So the first run after it may still catch up a household that was just added, changed back or given a new custom, from when another family's question was opened. Make those edits after that run.
+- The program remembers a question only if a run has seen it. Before you drop years from months.csv, run it once with the longer table.
+- A note in `doubt` that's added after a question's year was dropped doesn't show on the rabbi's sheet. Pass it to him yourself.
+- A household marked `no` can be left with no date, or a wrong one. The rabbi's answer doesn't follow a withdrawal, and once the day that it was told has passed, it hears nothing, even if the right day is still ahead. Call the family.
+- Beside a Hebrew date from before months.csv, a civil date is compared only to within a few days, so a forgotten sunset isn't caught. Check those yourself, or make the table reach back to them.
 - A ruling on a mistyped year must give the right year. If 12 Shevat 5787 was typed for 5778, and the rabbi answers just "12 Shevat" after that day, the death counts as 5787's, and that year has no letter or reading.
 - The office must check a date before clearing its `doubt`. A date in the future that had a note there at every run before its day is trusted once the note is cleared.
 - There's no command to confirm a mailing or a reading. After a run that didn't finish, run again before printing. That run names any letters that are left over, and warns that you may have mailed them already. It also names any list that has to be printed again, unless that Sabbath has come.
@@ -82,6 +84,8 @@ example/ has all six. Save them as UTF-8. A CSV file needs all of its columns ex
 | `missing_30th` | on 30 Cheshvan or 30 Kislev, when the month has 29 days | `day_29`, `next_month` (its first day), or `by_first_year`, which is `next_month` if the year after the death had the 30th, and otherwise `day_29` |
 | `missing_adar_30th` | on 30 Adar I, when the year has one Adar | `shevat_30`, `adar_29`, `nisan_1` |
 
+These are the only customs. A first yahrzeit isn't counted from the burial, and none is kept by the civil calendar.
+
 To send a correction, mend the file and run the program again. NOTES.md has the finer rules.
 
 ## The memorial candle
@@ -99,6 +103,15 @@ A notice or a correction says when to light the candle, unless it comes late. Th
 | any | any | before the yahrzeit begins |
 
 A reprint follows this table too, even if the letter that was mailed said something else. Whether its notice is late goes by the date of the mailing. A file that's already in the outbox isn't rewritten.
+
+## Upgrading from an earlier version
+
+Keep record.json and the outbox, and run the new program once before you edit the office's files. An earlier version's record may lack two things:
+
+- It may not say why a date is with the rabbi. One that was with him, and is later than that version's last run, counts as having been in the future. Any other is judged by months.csv as it is at the first run, so don't drop years before then.
+- It may not say whose custom is with the rabbi, so the first run takes each open question to be about the date itself. A household that was just added, changed back to `yes` or given a new custom may then be caught up from when another family's question was opened.
+
+An earlier version's withdrawals are reprinted with the reasons that they were mailed with. Going back to an earlier version drops whatever it doesn't know from record.json, so the same advice holds when you upgrade again.
 
 ## What's proved, and what's tested
 
