@@ -1374,3 +1374,195 @@ test "a household that's changed back gets no apology for another family's quest
     }
   })
 }
+
+test "one run can correct one household's address, and withdraw another's notice" with scenarios {
+  in_office(() => {
+    remember_only([("Aaron", "4 Shevat 5775")])
+    change("mourners.csv", "Ann\n", "Ann\nroth,aaron,father,Ann\n")
+    mark_notices("")
+    expect output_of("run shul --today 2026-12-28") == """
+      2026-12-28: 2 new letters, 0 with a correction
+      outbox/letters-0001.txt: print and mail
+      outbox/sabbath-2027-01-02.txt: 0 yahrzeits
+      outbox/rabbi.txt: 0 questions
+
+      """
+
+    change("households.csv", "5 Elm Street", "7 Birch Road")
+    change("mourners.csv", "roth,aaron,father,Ann\n", "")
+    expect output_of("run shul --today 2027-01-04") == """
+      2027-01-04: 2 new letters, 2 with a correction
+      outbox/letters-0002.txt: print and mail
+      outbox/sabbath-2027-01-09.txt: 1 yahrzeit
+      outbox/rabbi.txt: 0 questions
+
+      """
+    expect output_of("reprint shul 2") == """
+      Beth El
+      Monday, January 4, 2027
+
+      Ann Katz
+      7 Birch Road
+
+      YAHRZEIT NOTICE: CORRECTION
+
+      Dear Ann Katz,
+
+      This corrects a name or an address in our earlier notice for 4 Shevat
+      5787. The date has not changed.
+
+      The yahrzeit of Aaron Katz, father of Ann, begins at sunset
+          on the evening of Monday, January 11, 2027
+      and ends at nightfall on Tuesday, January 12, 2027 (4 Shevat 5787). It
+      is customary to light a memorial candle before it begins.
+
+      May the memory of those you love be a blessing.
+
+      Beth El
+      \u{c}Beth El
+      Monday, January 4, 2027
+
+      Ann Roth
+      9 Oak Lane
+
+      YAHRZEIT NOTICE: CORRECTION
+
+      Dear Ann Roth,
+
+      Please set aside our earlier notice of the yahrzeit of Aaron Katz, which
+      said that it begins
+          on the evening of Monday, January 11, 2027
+
+      Our records no longer show this observance for your household. Please
+      call the office if they should.
+
+      May the memory of those you love be a blessing.
+
+      Beth El
+
+      """
+    expect output_of("history shul") == """
+      Mailing  Sent        Household  Kind        In memory of  Evening     Hebrew date
+      1        2026-12-28  katz       notice      Aaron Katz    2027-01-11  4 Shevat 5787
+      1        2026-12-28  roth       notice      Aaron Katz    2027-01-11  4 Shevat 5787
+      2        2027-01-04  katz       withdrawal  Aaron Katz    2027-01-11  4 Shevat 5787
+      2        2027-01-04  katz       correction  Aaron Katz    2027-01-11  4 Shevat 5787
+      2        2027-01-04  roth       withdrawal  Aaron Katz    2027-01-11  4 Shevat 5787
+
+      """
+    expect run_command("run shul --today 2027-01-03")
+      == refused("the last run was on 2027-01-04, and this one can't be earlier")
+  })
+}
+
+test "three families keep 30 Adar I by the rabbi's, the household's and the relative's custom"
+    with scenarios {
+  in_office(() => {
+    remember_only([("Aaron", "30 Adar I 5784")])
+    change("synagogue.json", `"notice_days": 30`, `"notice_days": 40`)
+    change("households.csv", "Street\n", "Street\nroth,Ann Roth,9 Oak\nstern,Ann Stern,3 Pine\n")
+    change("mourners.csv", "Ann\n", "Ann\nroth,aaron,father,Ann\nstern,aaron,father,Ann\n")
+    for row in ["roth,,,,adar_29", "stern,,,,adar_29", "stern,aaron,,,nisan_1"] {
+      record_custom(row)
+    }
+
+    [to_katz, to_roth, to_stern, list, sheet] =
+      previewed("2026-02-10") else panic("there are three letters")
+    for (letter, name, evening, date) in [
+      (to_katz, "Katz", "Monday, February 16", "Tuesday, February 17, 2026 (30 Shevat 5786)"),
+      (to_roth, "Roth", "Tuesday, March 17", "Wednesday, March 18, 2026 (29 Adar 5786)"),
+      (to_stern, "Stern", "Wednesday, March 18", "Thursday, March 19, 2026 (1 Nisan 5786)"),
+    ] {
+      expect letter.contains("Dear Ann {name},")
+      expect letter.contains("the evening of {evening}, 2026\nand ends at nightfall on {date}.")
+    }
+
+    expect list.ends_with("\n\nAaron Katz  30 Shevat  evening of Monday, February 16, 2026\n")
+    expect sheet.ends_with("No dates are in question.\n")
+  })
+}
+
+test "the sheet gives each question's reason, and those with no day come last" with scenarios {
+  in_office(() => {
+    remember_only([("Aaron", ""), ("Boaz", ""), ("Caleb", ""), ("Dov", ""), ("Eli", "")])
+    record_deaths([
+      "aaron,Aaron Katz,,,,,",
+      "boaz,Boaz Katz,,1995-01-13,before,,",
+      "caleb,Caleb Katz,30 Kislev 5750,,,,",
+      "dov,Dov Katz,7 Adar,,,,",
+      "eli,Eli Katz,,2021-01-27,unknown,,",
+    ])
+    [list, sheet] = previewed("2027-01-08") else panic("there's no letter")
+    expect list.ends_with("No yahrzeits fall in this week.\n")
+    expect sheet.ends_with("""
+      deceased.csv.
+
+      Eli Katz (eli)
+      It isn't known whether the death was before or after sunset.
+        Civil date: Wednesday, January 27, 2021 (sunset: unknown)
+        Hebrew date: 14 Shevat 5781 or 15 Shevat 5781
+        Could begin: the evening of Thursday, January 21, 2027
+        Family: Ann Katz
+
+      Dov Katz (dov)
+      With no year on record, this could be Adar, Adar I or Adar II.
+        Hebrew date: 7 Adar
+        Could begin: the evening of Saturday, February 13, 2027
+        Family: Ann Katz
+
+      Caleb Katz (caleb)
+      The custom goes by the year after the death, which isn't known or isn't
+      in months.csv. Supply that year, or record another custom in
+      customs.csv.
+        Hebrew date: 30 Kislev 5750
+        Could begin: the evening of Wednesday, December 29, 2027
+        Family: Ann Katz
+
+      Aaron Katz (aaron)
+      No date of death is recorded.
+        Family: Ann Katz
+
+      Boaz Katz (boaz)
+      Only a civil date is recorded, and months.csv doesn't reach back to it.
+        Civil date: Friday, January 13, 1995 (sunset: before)
+        Family: Ann Katz
+
+      """)
+  })
+}
+
+const full_record: Str = embed "../test/records/every-field.json"
+
+test "a record with every field carries on, and a note that's added after its year doesn't show"
+    with scenarios {
+  in_office(() => {
+    remember_only([("Aaron", ""), ("Boaz", ""), ("Caleb", "")])
+    record_deaths([
+      "aaron,Aaron Katz,12 Tevet 5775,,,,",
+      "boaz,Boaz Katz,30 Cheshvan 5773,,,The plaque differs.,",
+      "caleb,Caleb Katz,28 Tevet 5787,,,,",
+    ])
+    mark_notices("no")
+    write_file("shul/months.csv", samples.months_of(5786, 5788))
+    write_file("shul/record.json", full_record)
+    [list, sheet] = previewed("2027-01-08") else panic("there's no letter")
+    expect list == late_list("January 9", "12 Tevet  evening of Monday, December 21, 2026")
+    expect sheet.ends_with("""
+      deceased.csv.
+
+      Caleb Katz (caleb)
+      The date of death was on record before it had come.
+        Hebrew date: 28 Tevet 5787
+        Could begin: the evening of Wednesday, January 6, 2027
+        Urgent: the office is closed through Friday, January 8, 2027
+        Family: Ann Katz
+
+      Boaz Katz (boaz)
+      That Hebrew year had no such date.
+        Hebrew date: 30 Cheshvan 5773
+        Could begin: the evening of Monday, November 29, 2027
+        Family: Ann Katz
+
+      """)
+  })
+}

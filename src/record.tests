@@ -874,3 +874,10 @@ test "whatever else is edited, stopping notices loses no reading and no other ho
     }
   }
 }
+
+const full_record: Str = embed "../test/records/every-field.json"
+
+test "record.json is written back with every field, under the name that it had" {
+  written = json.encode(json.decode_saved<Record>(full_record))
+  expect json.equals(written, full_record)
+}
