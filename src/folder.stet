@@ -4,6 +4,7 @@ import json
 import ./civil { Day }
 import ./mailing { Mailing }
 import ./office { Office }
+import ./office_files
 import ./questions
 import ./readings { Reading }
 import ./record { Outcome, Record }
@@ -90,7 +91,9 @@ pub fn run(folder: Path, today: Day, closed_through: Day?, announce: fn(Report) 
   }
 }
 
-pub fn load_office(folder: Path) -> Office { office.parse(name => io.read_text("{folder}/{name}")) }
+pub fn load_office(folder: Path) -> Office {
+  office_files.parse(name => io.read_text("{folder}/{name}"))
+}
 
 // Returns none before the first run. A lost or outdated record is refused, since going on from it
 // would write to families again.

@@ -1,22 +1,19 @@
-// What the office has on record, and how it's read from the office's files.
-import csv
+// What the office has on record. office_files.stet reads it from the office's files.
 import json { Json }
 import unicode
 import ./calendar { Calendar }
 import ./civil { Day }
 import ./customs { Custom, FamilyCustom }
 import ./deaths { Evidence }
-import ./hebrew { HebrewDate }
-import ./sheets { BadRow, Mistake }
 
 pub type HouseholdId = distinct Text
 pub type DeceasedId = distinct Text
 
-type Filled = Text where not unicode.trim(it).is_empty(), "can't be blank"
+pub type Filled = Text where not unicode.trim(it).is_empty(), "can't be blank"
 type NoticeDays = Int where it >= 1
 
 pub data Synagogue { name: Filled, notice_days: NoticeDays, rules: Custom }
-Synagogue is Json
+pub Synagogue is Json
 
 pub data Deceased { name: Text, evidence: Evidence }
 
@@ -182,128 +179,4 @@ spec fn Office.is_mourned_by(self, id: DeceasedId, custom: Custom) -> Bool {
 
 spec fn Office.mourns_by(self, household: Household, id: DeceasedId, custom: Custom) -> Bool {
   household.remembers.get(id) is some(tie) and @custom_for(household, tie) == custom
-}
-
-// `text_of` gives the contents of the file with that name.
-pub fn parse<E>(text_of: fn(Str) -> Text fails E) -> Office {
-  settings = text_of("synagogue.json")
-  synagogue = json.decode_strict<Synagogue>(settings) catch e {
-    fail Mistake { file: "synagogue.json", message: "{e}" }
-  }
-
-  if synagogue.name.lines().any(line => line.has_controls()) {
-    fail Mistake { file: "synagogue.json", message: "the name has a control character" }
-  }
-
-  var office = Office { synagogue, calendar: calendar.parse(text_of(calendar.file)) }
-  sheets.each_row<DeceasedRow>(
-    "deceased.csv",
-    text_of("deceased.csv"),
-    row => office.add_deceased(row),
-  )
-  sheets.each_row<HouseholdRow>(
-    "households.csv",
-    text_of("households.csv"),
-    row => office.add_household(row),
-    optional_columns: ["notices"],
-  )
-  sheets.each_row<MournerRow>(
-    "mourners.csv",
-    text_of("mourners.csv"),
-    row => office.add_mourner(row),
-  )
-  sheets.each_row<CustomRow>("customs.csv", text_of("customs.csv"), row => office.add_custom(row))
-  office
-}
-
-data DeceasedRow is csv.Csv {
-  id: Filled,
-  name: Filled,
-  hebrew_date: HebrewDate?,
-  civil_date: Day?,
-  sunset: deaths.Sunset?,
-  doubt: Text?,
-  ruling: HebrewDate?,
-}
-
-fn Office.add_deceased(edit self, row: DeceasedRow) {
-  id = DeceasedId(printable(row.id))
-  if @deceased.has(id) { fail BadRow { message: "the id {id} is used twice" } }
-  evidence = Evidence {
-    hebrew_date: row.hebrew_date,
-    civil_date: row.civil_date,
-    sunset: row.sunset else :unknown,
-    doubt: row.doubt.map(one_line),
-    ruling: row.ruling,
-  }
-
-  @deceased[id] = Deceased { name: one_line(row.name), evidence }
-}
-
-type YesOrNo = yes | no
-
-data HouseholdRow is csv.Csv { id: Filled, name: Filled, address: Text, notices: YesOrNo? }
-
-fn Office.add_household(edit self, row: HouseholdRow) {
-  id = HouseholdId(printable(row.id))
-  if @households.has(id) { fail BadRow { message: "the id {id} is used twice" } }
-  address = row.address.replace(";", "\n").lines().map(one_line).filter(line => not line.is_empty())
-  if address.is_empty() { fail BadRow { message: "{id} needs an address" } }
-  wants_notices = (row.notices else :yes) is :yes
-  @households[id] = Household { name: one_line(row.name), address, wants_notices }
-}
-
-data MournerRow is csv.Csv {
-  household: Filled,
-  deceased: Filled,
-  relationship: Text?,
-  mourner: Filled,
-}
-
-fn Office.add_mourner(edit self, row: MournerRow) {
-  id = DeceasedId(printable(row.deceased))
-  if not @deceased.has(id) { fail BadRow { message: "{id} isn't in deceased.csv" } }
-  edit household =
-    @households.get(HouseholdId(printable(row.household))) else fail no_household(row.household)
-  relationship = one_line("{row.relationship else "loved one"} of {row.mourner}")
-  household.remembers.get_or_insert(id, Tie {}).relationships.push_unique(relationship)
-}
-
-data CustomRow is csv.Csv {
-  household: Filled,
-  deceased: Text?,
-  leap_adar: customs.LeapAdar?,
-  missing_30th: customs.Missing30th?,
-  missing_adar_30th: customs.MissingAdar30th?,
-}
-
-fn Office.add_custom(edit self, row: CustomRow) {
-  edit household =
-    @households.get(HouseholdId(printable(row.household))) else fail no_household(row.household)
-  id = row.deceased else return set_once(edit household.custom, row)
-  edit tie = household.remembers.get(DeceasedId(printable(id)))
-    else fail BadRow { message: "mourners.csv doesn't tie {row.household} to {id}" }
-  set_once(edit tie.custom, row)
-}
-
-fn set_once(edit custom: FamilyCustom?, row: CustomRow) {
-  if custom is not none {
-    fail BadRow { message: "an earlier line already has this custom" }
-  }
-
-  custom = FamilyCustom {
-    leap_adar: row.leap_adar,
-    missing_30th: row.missing_30th,
-    missing_adar_30th: row.missing_adar_30th,
-  }
-}
-
-fn no_household(id: Str) -> BadRow { BadRow { message: "{id} isn't in households.csv" } }
-
-// Evens out the spaces, so that tidying a cell doesn't send a family a correction.
-fn one_line(cell: Str) -> Text { printable(unicode.words(cell).join(" ")) }
-
-fn printable(cell: Str) -> Text {
-  if cell.has_controls() { fail BadRow { message: "a cell has a control character" } }
-  cell
 }

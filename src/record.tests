@@ -1,5 +1,6 @@
 import ./letters { Letter }
 import ./model { Edit, Files, Model }
+import ./office_files
 import ./samples { day, example_office }
 import ./hebrew
 import ./customs
@@ -840,7 +841,7 @@ test "however the office edits its files between runs, each run does what the mo
       today += Day(visit.pause.days)
       planned = plans.filter_map(plan => plan).first_where(plan => plan.turn == turn)
       closed_through = planned.map(plan => today + Day(plan.days))
-      outcome = record.run(office.parse(name => files.text_of(name)), today, closed_through)
+      outcome = record.run(office_files.parse(name => files.text_of(name)), today, closed_through)
       expect outcome.lines() == expected_of.run(files, today, closed_through)
       record.mark_filed()
       record = json.decode_saved<Record>(json.encode(record))
@@ -860,7 +861,7 @@ test "whatever else is edited, stopping notices loses no reading and no other ho
     if visit.first is some(change) { files.apply(change) }
     if visit.second is some(change) { files.apply(change) }
     today += Day(visit.pause.days)
-    var current = office.parse(name => files.text_of(name))
+    var current = office_files.parse(name => files.text_of(name))
     if edit current.households.get("stern") is some(stern) { stern.wants_notices = true }
     _ = stopped.run(current, today)
     for _, edit household in current.households { household.wants_notices = true }

@@ -1,7 +1,8 @@
 // Helpers that the tests share.
 import ./civil { Day }
 import ./hebrew { HebrewDate }
-import ./office
+import ./office { Office }
+import ./office_files
 
 // The years 5770 to 5800.
 pub const months: Str = embed "../example/months.csv"
@@ -32,8 +33,8 @@ pub const example_files: List<(Str, Str)> = [
 ]
 
 // The example office, after replacing the first text of each pair with the second in its files.
-pub fn example_office(edits: [(Str, Str)] = []) -> office.Office {
-  office.parse(name => {
+pub fn example_office(edits: [(Str, Str)] = []) -> Office {
+  office_files.parse(name => {
     file = example_files.first_where(each_file => each_file.0 == name)
       else panic("the example has every file")
     var text = Text(file.1)
