@@ -11,12 +11,16 @@ pub data Evidence {
   sunset: Sunset = :unknown,
   doubt: Text? = none,         // Why the office doesn't trust these dates.
   ruling: HebrewDate? = none,  // The rabbi's answer, which overrides the rest.
-  is_premature: Bool = false,  // A run has found these very dates to be in the future.
-  unanswered: Unanswered? = none,
+  hold: Hold? = none,          // This comes from the program's record, and not from the row.
 }
 
-// What the rabbi was asked about these very dates, by a year that the table no longer has.
-pub data Unanswered { doubt: Doubt, candidates: List<HebrewDate> }
+// Why these very dates stay with the rabbi, whatever they look like today. See holds.stet.
+pub type Hold =
+  | premature                  // A run has found them to be in the future.
+  | year_dropped(Uncertainty)  // The table no longer has the year that raised this.
+
+// Why a date is in question, and the Hebrew dates that it could be.
+pub data Uncertainty { doubt: Doubt, candidates: List<HebrewDate> }
 
 // Why a date goes to the rabbi.
 pub type Doubt =
@@ -50,10 +54,10 @@ pub fn Evidence.finding(self, calendar: Calendar, today: Day) -> Finding {
   }
 
   // A date that was once in the future isn't trusted on any day.
-  claim if @is_premature { result is :uncertain(_) }
+  claim if @hold is some(:premature) { result is :uncertain(_) }
 
   // A question that has outlasted its year is still open, for the same reason.
-  claim if @unanswered is some(question) { result == :uncertain(question.doubt) }
+  claim if @hold is some(:year_dropped(held)) { result == :uncertain(held.doubt) }
 
   // A death after sunset belongs to the next day, and one before sunset to its own.
   claim if result is :settled(date) and @ruling is none and @civil_date is some(day) {
@@ -84,7 +88,7 @@ pub fn Evidence.finding(self, calendar: Calendar, today: Day) -> Finding {
   }
 
   // A ruling, or a lone Hebrew date, is accepted just when someone could have died on it.
-  claim if @ruling is some(date) and not @is_premature and @unanswered is none {
+  claim if @ruling is some(date) and @hold is none {
     (result is :settled(_)) == has_come(@with_year(date, calendar), calendar, today)
   }
 
@@ -94,14 +98,15 @@ pub fn Evidence.finding(self, calendar: Calendar, today: Day) -> Finding {
         and (date.year is not none or date.month_day.month is not :adar))
   }
 
-  if @unanswered is some(question) { return :uncertain(question.doubt) }
-  found = @at_face_value(calendar, today)
-  if not @is_premature
-      or found is :uncertain(:in_the_future | :no_such_date | :raised_by_office(_)) {
-    return found
+  match @hold {
+    none => @at_face_value(calendar, today)
+    some(:year_dropped(held)) => :uncertain(held.doubt)
+    some(:premature) => {
+      found = @at_face_value(calendar, today)
+      if found is :uncertain(:in_the_future | :no_such_date | :raised_by_office(_)) { return found }
+      :uncertain(:recorded_too_soon)
+    }
   }
-
-  :uncertain(:recorded_too_soon)
 }
 
 fn Evidence.at_face_value(self, calendar: Calendar, today: Day) -> Finding {
@@ -118,7 +123,7 @@ fn Evidence.at_face_value(self, calendar: Calendar, today: Day) -> Finding {
 }
 
 spec fn Evidence.is_undisputed(self) -> Bool {
-  @doubt is none and @ruling is none and not @is_premature and @unanswered is none
+  @doubt is none and @ruling is none and @hold is none
 }
 
 spec fn Evidence.agrees_with(self, date: HebrewDate, calendar: Calendar) -> Bool {
@@ -236,7 +241,7 @@ fn Evidence.converted(self, calendar: Calendar) -> List<HebrewDate>? {
 
 // Every Hebrew date that the record points to, for the rabbi to choose from.
 pub fn Evidence.candidates(self, calendar: Calendar) -> List<HebrewDate> {
-  if @unanswered is some(question) { return question.candidates }
+  if @hold is some(:year_dropped(held)) { return held.candidates }
   if @ruling is some(ruled) { return [@with_year(ruled, calendar)] }
   var dates = @converted(calendar) else []
   if @hebrew_date is some(recorded) { dates.push_unique(recorded) }

@@ -137,7 +137,7 @@ test "a date that was once in the future keeps a reason that the rabbi can act o
     ("30 Cheshvan 5789", "", none, :no_such_date),
     ("1 Tevet 5787", "", "Unsure", :raised_by_office("Unsure")),
   )
-  expect Evidence { ..evidence(hebrew_text, civil_text), doubt: note, is_premature: true }.found()
+  expect Evidence { ..evidence(hebrew_text, civil_text), doubt: note, hold: :premature }.found()
     == :uncertain(doubt)
 }
 

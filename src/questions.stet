@@ -4,7 +4,7 @@ import ./calendar { Calendar }
 import ./civil { Day }
 import ./customs { Custom }
 import ./deaths { Doubt, Evidence }
-import ./hebrew { HebrewDate }
+import ./hebrew { HebrewDate, YearNumber }
 import ./office { DeceasedId, Office }
 import ./page
 import ./schedule
@@ -76,10 +76,7 @@ const possible_customs = [
 fn earliest_day(evidence: Evidence, calendar: Calendar, since: Day, today: Day) -> Day? {
   var days = List<Day>()
   for candidate in evidence.candidates(calendar) {
-    // A year that couldn't be confirmed may be mistyped, so it rules nothing out.
-    confirmed =
-      Evidence { ..evidence, ruling: candidate, unanswered: none }.finding(calendar, today)
-    year_of_death = if confirmed is :settled(died) { died.year } else { none }
+    year_of_death = year_if_confirmed(evidence, candidate, calendar, today)
     for year in calendar.years {
       if year_of_death is some(number) and year.number <= number { continue }
       days += possible_customs
@@ -89,6 +86,20 @@ fn earliest_day(evidence: Evidence, calendar: Calendar, since: Day, today: Day) 
   }
 
   days.filter(day => day >= since).min()
+}
+
+// The year of the death, if the rabbi were to rule for this candidate. A year that he couldn't
+// confirm may be mistyped, so it rules nothing out. That goes for any premature date. But a dropped
+// year's hold is left out, so that the sheet gives the same day as it did with that year.
+fn year_if_confirmed(
+  evidence: Evidence,
+  candidate: HebrewDate,
+  calendar: Calendar,
+  today: Day,
+) -> YearNumber? {
+  if evidence.hold is some(:premature) { return none }
+  ruled = Evidence { ..evidence, ruling: candidate, hold: none }
+  if ruled.finding(calendar, today) is :settled(died) { died.year } else { none }
 }
 
 pub fn sheet(

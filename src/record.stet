@@ -3,16 +3,14 @@ import json { Json }
 import ./backlog { Backlog }
 import ./civil { Day }
 import ./closure { Closure, max_days_ahead }
-import ./deaths { Evidence }
 import ./duty { duty_of, is_told_once }
+import ./holds { Dates, Holds, Verdict, dates_of }
 import ./letter_backlog { LetterBacklog }
 import ./mailing { Mailing }
 import ./office { DeceasedId, HouseholdId, Office }
-import ./premature { Premature }
 import ./questions { Question, is_with_rabbi }
 import ./readings { Reading, adds_lists, are_in_place, has_read_all, is_observed, loses_none }
 import ./standing { heard, held, news_in }
-import ./unanswered
 import ./unread { Owed, Unread }
 import ./withheld { Withheld }
 
@@ -23,10 +21,10 @@ pub type Record {
   backlog: Backlog,  // By person, whoever it is that waits for the rabbi.
   // Each run makes the coming lists afresh, so this one moves on only with the week.
   reading_backlog: Backlog,
-  premature: Premature? = none,  // This is none if an earlier version made the last run.
+  premature: Map<DeceasedId, Dates>? = none,  // This is none after an earlier version's run.
   pub readonly closure: Closure = Closure {},
   withheld: List<Withheld> = [],
-  raised: unanswered.Remembered = Map(),
+  verdicts: Map<DeceasedId, Verdict> = Map(),
   unread: Owed? = none,                   // This too is none after an earlier version's run.
   letter_backlog: LetterBacklog? = none,  // And so is this.
 } where filed_count <= mailings.size
@@ -55,7 +53,10 @@ pub type Record {
     }
   }
 
-pub Record is Json { is_saved = true }
+pub Record is Json {
+  is_saved = true
+  verdicts as "raised"
+}
 
 pub fn Record.new(today: Day) -> Record {
   claim is_each_told_once(result.mailings)
@@ -117,8 +118,8 @@ pub fn Record.run(
   today: Day,
   closed_through: Day? = none,
 ) -> Outcome {
-  spec marked = premature.marked(on_record, (old self).premature_on(on_record, today))
-  spec judged = unanswered.marked(marked, unanswered.updated(old @raised, marked, today))
+  spec found = (old self).holds_left(on_record).updated(on_record, today)
+  spec judged = found.marked(on_record)
   spec ahead = max(closed_through else today, (old @closure.through) else today)
 
   // A closure is remembered, and is never shortened.
@@ -130,35 +131,9 @@ pub fn Record.run(
     }
   }
 
-  // A date that's found to be in the future is distrusted for as long as it stays as it was, and no
-  // other is. After an earlier version's run, which dates those were has to be worked out.
+  // The holds are remembered. The claims below go by `judged`, where each is beside its date.
   claim if succeeds {
-    every id, person in on_record.deceased {
-      was_found = (old self).distrusts(id, person.evidence)
-        or person.evidence.finding(on_record.calendar, today) is :uncertain(:in_the_future)
-      @distrusts(id, person.evidence) == was_found or (old @premature is none and not was_found)
-    }
-  }
-
-  claim every id: DeceasedId, evidence: Evidence {
-    if (old self).distrusts(id, evidence) and not on_record.deceased.has(id) {
-      @distrusts(id, evidence)
-    }
-  }
-
-  // Each question that the table raises is remembered, and kept as it was while its year is gone.
-  claim if succeeds { @raised == unanswered.updated(old @raised, marked, today) }
-
-  // The claims below go by `judged`, where just those dates are marked, along with the questions
-  // that have outlasted their years. Both are uncertain.
-  claim if succeeds {
-    every id, person in on_record.deceased {
-      judged.deceased[id].evidence == Evidence {
-        ..person.evidence,
-        is_premature: @distrusts(id, person.evidence),
-        unanswered: unanswered.standing(old @raised, id, person.evidence, on_record.calendar),
-      }
-    }
+    @premature == found.premature and @verdicts == found.verdicts
   }
 
   // Every letter is remembered, and none is forgotten.
@@ -258,16 +233,10 @@ pub fn Record.run(
   if @refusal(on_record, today, closed_through) is some(refusal) { fail refusal }
   @closure.extend(closed_through)
   horizon = @closure.horizon(today)
-  found = @premature_on(on_record, today)
-  distrusted = premature.marked(on_record, found)
-  @premature = found
-  @raised = unanswered.updated(@raised, distrusted, today)
-  prove every id, person in on_record.deceased {
-    unanswered.standing(@raised, id, distrusted.deceased[id].evidence, on_record.calendar)
-      == unanswered.standing(old @raised, id, person.evidence, on_record.calendar)
-  }
-
-  office = unanswered.marked(distrusted, @raised)
+  held_dates = @holds_left(on_record).updated(on_record, today)
+  office = held_dates.marked(on_record)
+  @premature = held_dates.premature
+  @verdicts = held_dates.verdicts
   remaining = @unread_on(today)
   backlog = @letters_with_answers(office, today)
   letters = mailing.prepare(office, @mailings, backlog, today, horizon)
@@ -307,10 +276,6 @@ pub fn Record.run(
     changed_sabbaths: @closure.changed_sabbaths(),
     questions: open,
   }
-}
-
-spec fn Record.distrusts(self, id: DeceasedId, evidence: Evidence) -> Bool {
-  @premature is some(found) and premature.holds(found, id, evidence)
 }
 
 spec fn is_each_told_once(sent: [Mailing]) -> Bool {
@@ -359,13 +324,24 @@ spec fn Record.is_covered(self, office: Office, today: Day, horizon: Day) -> Boo
     and Int(horizon.next_sabbath()) + 7 <= end
 }
 
-fn Record.premature_on(self, office: Office, today: Day) -> Premature {
-  if @premature is some(earlier) { return premature.updated(earlier, office, today) }
+fn Record.holds_left(self, office: Office) -> Holds {
+  claim result.verdicts == @verdicts
+  claim if @premature is some(premature) { result.premature == premature }
 
-  // An earlier version recorded which dates it sent to the rabbi, but not why.
-  var earlier = premature.updated(Map(), office, @last_run())
-  earlier.retain((id, _) => @backlog.waiting.has(id))
-  premature.updated(earlier, office, today)
+  Holds { premature: @premature else @premature_by_earlier_version(office), verdicts: @verdicts }
+}
+
+// It recorded which dates it sent to the rabbi, but not why.
+fn Record.premature_by_earlier_version(self, office: Office) -> Map<DeceasedId, Dates> {
+  var found = Map<DeceasedId, Dates>()
+  for id, person in office.deceased {
+    if @backlog.waiting.has(id)
+        and person.evidence.finding(office.calendar, @last_run()) is :uncertain(:in_the_future) {
+      found[id] = dates_of(person.evidence)
+    }
+  }
+
+  found
 }
 
 // An earlier version didn't record whose question was open, so each of those holds up everyone.

@@ -4,6 +4,7 @@ import ./office_files
 import ./samples { day, example_office }
 import ./hebrew
 import ./customs
+import ./deaths { Evidence }
 
 const ruled = [("unknown,,", "unknown,,15 Shevat 5781")]
 
