@@ -3,7 +3,6 @@
 import ./backlog { Backlog }
 import ./civil { Day }
 import ./office { DeceasedId, HouseholdId, Office }
-import ./schedule
 
 // A household stays in `customs` until it has a date, even if the date itself is doubted meanwhile.
 pub data LetterBacklog { dates: Backlog, customs: Map<(HouseholdId, DeceasedId), Day> = Map() }
@@ -99,9 +98,7 @@ fn LetterBacklog.keeps_own_question(
 }
 
 fn has_no_date(office: Office, to: HouseholdId, id: DeceasedId, today: Day) -> Bool {
-  person = office.deceased.get(id) else return false
-  custom = office.custom_of(to, id) else return false
-  schedule.schedule_of(person.evidence, custom, office.calendar, today).doubt is not none
+  office.schedule_for(to, id, today) is some(scheduled) and scheduled.doubt is not none
 }
 
 // A household goes on waiting while it mourns someone for whom it has no date. Any other waits only

@@ -104,9 +104,7 @@ pub fn answered_days(
       for section in letter.sections {
         id = section.deceased
         if not section.is_with_rabbi or mailing.date < backlog.since_for(to, id) { continue }
-        custom = office.custom_of(to, id) else continue
-        scheduled =
-          schedule.schedule_of(office.deceased[id].evidence, custom, office.calendar, today)
+        scheduled = office.schedule_for(to, id, today) else continue
         is_own = section.is_about_custom or backlog.has_own_question(to, id)
         answers += section.news.withdrawn
           .filter_map(notice => schedule.replacement(scheduled.observances, notice.observance))

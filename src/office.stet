@@ -5,6 +5,7 @@ import ./calendar { Calendar }
 import ./civil { Day }
 import ./customs { Custom, FamilyCustom }
 import ./deaths { Evidence }
+import ./schedule { Schedule }
 
 pub type HouseholdId = distinct Text
 pub type DeceasedId = distinct Text
@@ -68,6 +69,12 @@ pub fn Office.custom_of(self, to: HouseholdId, id: DeceasedId) -> Custom? {
   @custom_for(household, try household.remembers.get(id))
 }
 
+// The days that a household keeps for someone. Returns none unless it mourns that person.
+pub fn Office.schedule_for(self, to: HouseholdId, id: DeceasedId, today: Day) -> Schedule? {
+  custom = try @custom_of(to, id)
+  schedule.schedule_of((try @deceased.get(id)).evidence, custom, @calendar, today)
+}
+
 // Each household, with each person whom it mourns.
 pub fn Office.ties(self) -> List<(HouseholdId, DeceasedId)> {
   claim every to: HouseholdId, id: DeceasedId {
@@ -80,7 +87,7 @@ pub fn Office.ties(self) -> List<(HouseholdId, DeceasedId)> {
 // The customs by which each person is remembered. Someone with no mourners has the default.
 pub fn Office.customs_by_deceased(self) -> Map<DeceasedId, List<Custom>> {
   claim every id: DeceasedId, custom: Custom {
-    lists(result, id, custom) == @remembers_by(id, custom)
+    has_custom(result, id, custom) == @remembers_by(id, custom)
   }
 
   var found = @mourners_customs()
@@ -103,7 +110,7 @@ pub fn Office.customs_by_deceased(self) -> Map<DeceasedId, List<Custom>> {
 fn Office.mourners_customs(self) -> Map<DeceasedId, List<Custom>> {
   claim every id: DeceasedId { result.has(id) == @is_mourned(id) }
   claim every id: DeceasedId, custom: Custom {
-    lists(result, id, custom) == @is_mourned_by(id, custom)
+    has_custom(result, id, custom) == @is_mourned_by(id, custom)
   }
 
   var found = Map<DeceasedId, List<Custom>>()
@@ -114,7 +121,7 @@ fn Office.mourners_customs(self) -> Map<DeceasedId, List<Custom>> {
     }
 
     invariant every id: DeceasedId, custom: Custom {
-      lists(found, id, custom)
+      has_custom(found, id, custom)
         == any key, done in @households { not _rest.has(key) and @mourns_by(done, id, custom) }
     }
 
@@ -130,13 +137,14 @@ fn Office.collect_customs(self, edit found: Map<DeceasedId, List<Custom>>, house
   }
 
   claim every id: DeceasedId, custom: Custom {
-    lists(found, id, custom) == (lists(old found, id, custom) or @mourns_by(household, id, custom))
+    has_custom(found, id, custom)
+      == (has_custom(old found, id, custom) or @mourns_by(household, id, custom))
   }
 
   for id, tie in household.remembers {
     invariant every other: DeceasedId, custom: Custom {
-      lists(found, other, custom)
-        == (lists(old found, other, custom)
+      has_custom(found, other, custom)
+        == (has_custom(old found, other, custom)
           or (not _rest.has(other) and @mourns_by(household, other, custom)))
     }
 
@@ -144,7 +152,11 @@ fn Office.collect_customs(self, edit found: Map<DeceasedId, List<Custom>>, house
   }
 }
 
-pub spec fn lists(found: Map<DeceasedId, List<Custom>>, id: DeceasedId, custom: Custom) -> Bool {
+pub spec fn has_custom(
+  found: Map<DeceasedId, List<Custom>>,
+  id: DeceasedId,
+  custom: Custom,
+) -> Bool {
   found.get(id) is some(kept) and kept.has(custom)
 }
 

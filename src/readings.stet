@@ -72,13 +72,13 @@ fn prepare(
 
   first = today.next_sabbath()
   end = horizon.next_sabbath() + 7
-  unread = unread_before(end, office, earlier, backlog, today)
+  due = entries_due(end, office, earlier, backlog, today)
   lists = List.filled_by(Int(end - first) / 7, week => {
     sabbath = first + Day(7 * week)
-    Reading { sabbath, entries: unread.filter(entry => max(entry.turn().1, first) == sabbath) }
+    Reading { sabbath, entries: due.filter(entry => max(entry.turn().1, first) == sabbath) }
   })
 
-  prove every entry in unread { is_read(lists, entry.deceased, entry.observance.day) } by {
+  prove every entry in due { is_read(lists, entry.deceased, entry.observance.day) } by {
     week = max(week_of(entry.observance.day) - Int(first), 0) / 7
     prove lists[week].entries.has(entry)
   }
@@ -86,7 +86,8 @@ fn prepare(
   lists
 }
 
-fn unread_before(
+// The yahrzeits in the backlog that fall before `end`, and that no `earlier` list has.
+fn entries_due(
   end: Day,
   office: Office,
   earlier: [Reading],
@@ -277,11 +278,13 @@ pub spec fn has_entry(entries: [Entry], id: DeceasedId, observance: Observance) 
 }
 
 // A name is read for a week, so a correction within that week doesn't have it read again.
-fn Entry.turn(self) -> (DeceasedId, Day) {
-  claim result.0 == @deceased and Int(result.1) == week_of(@observance.day)
+pub fn turn_of(id: DeceasedId, observance: Observance) -> (DeceasedId, Day) {
+  claim result.0 == id and Int(result.1) == week_of(observance.day)
 
-  (@deceased, @observance.day.sabbath_on_or_before())
+  (id, observance.day.sabbath_on_or_before())
 }
+
+fn Entry.turn(self) -> (DeceasedId, Day) { turn_of(@deceased, @observance) }
 
 pub fn Reading.text(self, synagogue: Str) -> Text {
   var text = "{synagogue}\nYahrzeits to be read on {@sabbath.in_words()}\n\n"

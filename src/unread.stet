@@ -3,8 +3,8 @@
 import ./civil { Day }
 import ./customs { Custom }
 import ./mailing { Mailing }
-import ./office { DeceasedId, HouseholdId, Office, lists }
-import ./readings { Entry, Reading, is_observed, is_read }
+import ./office { DeceasedId, HouseholdId, Office, has_custom }
+import ./readings { Entry, Reading, is_observed, is_read, turn_of }
 import ./schedule { Observance, Schedule, is_within_half_a_year, matches_as_well }
 import ./withheld { Withheld }
 
@@ -77,10 +77,9 @@ pub fn remaining(earlier: [Unread], made: [Reading], today: Day) -> List<Unread>
 
   already_read = readings.turns_in(made.filter(list => list.sabbath <= today))
   coming = made.filter(list => list.sabbath > today).flat_map(list => list.entries)
-  earlier.filter(yahrzeit => not already_read.has(yahrzeit.turn())) + coming.map(of_listed)
+  earlier.filter(yahrzeit => not already_read.has(turn_of(yahrzeit.deceased, yahrzeit.observance)))
+    + coming.map(of_listed)
 }
-
-fn Unread.turn(self) -> (DeceasedId, Day) { (@deceased, @observance.day.sabbath_on_or_before()) }
 
 // Each of `dated` is on the day that the last run found for it. The others had none, and stay where
 // they were.
@@ -202,7 +201,7 @@ fn Unread.schedules(
   today: Day,
 ) -> List<Schedule> {
   proved require every custom: Custom {
-    lists(remembered, @deceased, custom) == office.remembers_by(@deceased, custom)
+    has_custom(remembered, @deceased, custom) == office.remembers_by(@deceased, custom)
   }
 
   claim every observance: Observance {
@@ -218,12 +217,12 @@ fn Unread.schedules(
 
   proof readings.observes_for_every_household(office, today)
   proof office.has_a_custom(@deceased)
-  person = office.deceased.get(@deceased) else return []
-  kept: List<Custom> = if @household is some(to) and office.custom_of(to, @deceased) is some(own) {
-    [own]
-  } else {
-    remembered[@deceased]
+  if @household is some(to) and office.schedule_for(to, @deceased, today) is some(own) {
+    return [own]
   }
 
-  kept.map(custom => schedule.schedule_of(person.evidence, custom, office.calendar, today))
+  person = office.deceased.get(@deceased) else return []
+  remembered[@deceased].map(
+    custom => schedule.schedule_of(person.evidence, custom, office.calendar, today)
+  )
 }

@@ -19,7 +19,8 @@ pub fn due(office: Office, backlog: LetterBacklog, today: Day, horizon: Day) -> 
   for to, household in office.households {
     if household.wants_notices { continue }
     for id, _ in household.remembers {
-      notices += observances(office, to, id, today)
+      scheduled = office.schedule_for(to, id, today) else continue
+      notices += scheduled.observances
         .filter(observance => backlog.since_for(to, id) <= observance.day <= through)
         .map(observance => Withheld { household: to, deceased: id, observance })
     }
@@ -101,11 +102,6 @@ fn Withheld.is_waiting(self, backlog: LetterBacklog) -> Bool {
 
 // It stays where it was while it has no date, as when that's with the rabbi.
 fn Withheld.moved_to(self, office: Office, today: Day) -> Observance {
-  kept = observances(office, @household, @deceased, today)
-  schedule.replacement(kept, @observance) else @observance
-}
-
-fn observances(office: Office, to: HouseholdId, id: DeceasedId, today: Day) -> List<Observance> {
-  custom = office.custom_of(to, id) else return []
-  schedule.schedule_of(office.deceased[id].evidence, custom, office.calendar, today).observances
+  scheduled = office.schedule_for(@household, @deceased, today) else return @observance
+  schedule.replacement(scheduled.observances, @observance) else @observance
 }
