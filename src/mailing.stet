@@ -1,7 +1,7 @@
 // The letters of one run, at most one for each household.
 import ./civil { Day }
 import ./duty { duty_of }
-import ./letter_backlog { Answer, LetterBacklog }
+import ./letter_backlog { LetterBacklog }
 import ./letters { Letter, Section }
 import ./notices { Facts, News, Notice, Particulars, Window }
 import ./office { DeceasedId, Household, HouseholdId, Office }
@@ -83,53 +83,6 @@ pub fn prepare(
 spec fn knows_who_is_mourned(sections: [Section], household: Household) -> Bool {
   every section in sections {
     section.is_still_mourned == household.remembers.has(section.deceased)
-  }
-}
-
-// The days that the rabbi has given in place of notices that were withdrawn to wait for him.
-pub fn answered_days(
-  office: Office,
-  sent: [Mailing],
-  backlog: LetterBacklog,
-  today: Day,
-) -> List<Answer> {
-  claim every answer in result, to: HouseholdId {
-    if answer.is_for(to, answer.deceased) { awaits_answer(sent, to, answer.deceased, answer.day) }
-  }
-
-  var answers = List<Answer>()
-  for mailing in sent {
-    for letter in mailing.letters {
-      to = letter.household
-      for section in letter.sections {
-        id = section.deceased
-        if not section.is_with_rabbi or mailing.date < backlog.since_for(to, id) { continue }
-        scheduled = office.schedule_for(to, id, today) else continue
-        is_own = section.is_about_custom or backlog.has_own_question(to, id)
-        answers += section.news.withdrawn
-          .filter_map(notice => schedule.replacement(scheduled.observances, notice.observance))
-          .map(right => Answer {
-            household: if is_own { to } else { none },
-            deceased: id,
-            day: right.day,
-          })
-      }
-    }
-  }
-
-  answers
-}
-
-// Whether a notice within half a year of this day was withdrawn to wait for the rabbi, other than
-// for another household's custom.
-pub spec fn awaits_answer(sent: [Mailing], to: HouseholdId, id: DeceasedId, day: Day) -> Bool {
-  any mailing in sent, letter in mailing.letters, section in letter.sections {
-    section.deceased == id
-      and section.is_with_rabbi
-      and (letter.household == to or not section.is_about_custom)
-      and any notice in section.news.withdrawn {
-        -385 <= 2 * (Int(notice.observance.day) - Int(day)) <= 385
-      }
   }
 }
 

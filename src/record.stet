@@ -1,5 +1,6 @@
 // What the program remembers, and how one run adds to it.
 import json { Json }
+import ./answers
 import ./backlog { Backlog }
 import ./civil { Day }
 import ./closure { Closure, max_days_ahead }
@@ -156,7 +157,8 @@ pub fn Record.run(
           household,
           id,
           held(old @mailings, to, id),
-          (old self).letters_with_answers(judged, today).since_for(to, id),
+          answers.added_to((old self).letters_left(), old @mailings, old @withheld, judged, today)
+            .since_for(to, id),
           today,
           ahead,
         ).is_done_by(news_in(result.mailing.letters, to, id))
@@ -238,7 +240,7 @@ pub fn Record.run(
   @premature = held_dates.premature
   @verdicts = held_dates.verdicts
   remaining = @unread_on(today)
-  backlog = @letters_with_answers(office, today)
+  backlog = answers.added_to(@letters_left(), @mailings, @withheld, office, today)
   letters = mailing.prepare(office, @mailings, backlog, today, horizon)
   if not letters.letters.is_empty() { @mailings.push(letters) }
   prove every to: HouseholdId, id: DeceasedId {
@@ -263,8 +265,8 @@ pub fn Record.run(
     }
   }
 
-  followed = withheld.followed(@withheld, office, @backlog, @letters_left(), today)
-  @withheld = Set.of(followed + withheld.due(office, backlog, today, horizon)).keys()
+  kept = withheld.kept(@withheld, @backlog, @letters_left(), office, today)
+  @withheld = Set.of(kept + withheld.due(office, backlog, today, horizon)).keys()
   owed = unread.after_run(remaining, letters, @withheld, office, today)
   @unread = owed
   open = questions.open_questions(office, @backlog, today)
@@ -347,26 +349,6 @@ fn Record.premature_by_earlier_version(self, office: Office) -> Map<DeceasedId, 
 // An earlier version didn't record whose question was open, so each of those holds up everyone.
 fn Record.letters_left(self) -> LetterBacklog {
   @letter_backlog else LetterBacklog { dates: @backlog }
-}
-
-// The rabbi may rule for a day from before a date went to him.
-fn Record.letters_with_answers(self, office: Office, today: Day) -> LetterBacklog {
-  claim every to: HouseholdId, id: DeceasedId {
-    result.since_for(to, id) <= @letters_left().since_for(to, id)
-  }
-
-  claim every to: HouseholdId, id: DeceasedId {
-    since = result.since_for(to, id)
-    since == @letters_left().since_for(to, id)
-      or mailing.awaits_answer(@mailings, to, id, since)
-      or withheld.awaits_answer(@withheld, @letters_left(), to, id, since)
-  }
-
-  left = @letters_left()
-  var backlog = left
-  backlog.reach_back_to_each(mailing.answered_days(office, @mailings, left, today))
-  backlog.reach_back_to_each(withheld.answered_days(@withheld, office, left, today))
-  backlog
 }
 
 fn Record.unread_on(self, today: Day) -> List<Unread> {

@@ -1,5 +1,6 @@
 // The yahrzeits that have been announced, withheld or listed, and not yet read. A correction can
 // move one back to a week whose list is done with, so each is followed until it has been read.
+// This decides only what's read. Following one for the letters is up to answers.stet.
 import ./civil { Day }
 import ./customs { Custom }
 import ./mailing { Mailing }
