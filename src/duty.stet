@@ -1,7 +1,8 @@
 // What a run owes one household about one person, in the words of NOTES.md. Only claims use this.
 import ./civil { Day }
+import ./mailing { LetterRun }
 import ./notices { News, Notice, held_after }
-import ./office { DeceasedId, Household, Office }
+import ./office { DeceasedId, Household, HouseholdId, Office }
 import ./schedule { Observance, is_in_same_adar, is_within_half_a_year }
 
 pub spec data Duty {
@@ -16,23 +17,21 @@ pub spec data Duty {
 }
 
 pub spec fn duty_of(
-  office: Office,
+  run: LetterRun,
+  to: HouseholdId,
   household: Household,
   id: DeceasedId,
   told: [Notice],
-  since: Day,
-  today: Day,
-  horizon: Day,
 ) -> Duty {
   Duty {
-    observances: observed_by(office, household, id, today),
-    deceased_name: office.deceased.get(id)?.name,
+    observances: observed_by(run.office, household, id, run.today),
+    deceased_name: run.office.deceased.get(id)?.name,
     household,
     told,
-    since,
-    today,
-    horizon,
-    notice_days: office.synagogue.notice_days,
+    since: run.backlog.since_for(to, id),
+    today: run.today,
+    horizon: run.horizon,
+    notice_days: run.office.synagogue.notice_days,
   }
 }
 

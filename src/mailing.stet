@@ -18,66 +18,73 @@ pub fn Mailing.pages(self) -> List<Text> {
 // A form feed starts each letter on a new page.
 pub fn Mailing.text(self) -> Text { @pages().join("\u{c}") }
 
-// The notice period is counted from `horizon`, and all else goes by today.
-pub fn prepare(
-  office: Office,
-  sent: [Mailing],
+// All that one run's letters go by, besides the mailings before it.
+pub data LetterRun {
+  office: read Office,
   backlog: LetterBacklog,
   today: Day,
-  horizon: Day,
-) -> Mailing {
-  claim result.date == today
+  horizon: Day,  // Today, or the last day of a closure. The notice period is counted from it.
+}
+
+// The days that the run answers for, to one household about one person.
+pub fn LetterRun.window(self, to: HouseholdId, id: DeceasedId) -> Window {
+  Window {
+    since: @backlog.since_for(to, id),
+    today: @today,
+    through: @office.last_day_due(@horizon),
+  }
+}
+
+pub fn LetterRun.prepare(self, sent: [Mailing]) -> Mailing {
+  claim result.date == @today
 
   // A household gets at most one letter, and only while it's on the office's list.
   claim result.letters.all_distinct(letter => letter.household)
   claim every letter in result.letters {
-    office.households.get(letter.household) is some(household)
+    @office.households.get(letter.household) is some(household)
       and letter.address == [household.name] + household.address
   }
 
   // A letter is worded for a family that mourns just where the office's files say that it does.
   claim every letter in result.letters {
-    office.households.get(letter.household) is some(household)
+    @office.households.get(letter.household) is some(household)
       and knows_who_is_mourned(letter.sections, household)
   }
 
-  claim every to, household in office.households {
-    every id: DeceasedId {
-      duty_of(office, household, id, held(sent, to, id), backlog.since_for(to, id), today, horizon)
-        .is_done_by(news_in(result.letters, to, id))
-    }
-  }
+  claim every to, household in @office.households { @serves(to, household, sent, result.letters) }
 
   standing = standing_notices(sent)
   var letters = List<Letter>()
-  for id, household in office.households {
+  for to, household in @office.households {
     invariant every letter in letters { not _rest.has(letter.household) }
-    invariant every to: HouseholdId, person: DeceasedId {
-      if _rest.has(to) { news_in(letters, to, person).size == 0 }
+    invariant every other: HouseholdId, id: DeceasedId {
+      if _rest.has(other) { news_in(letters, other, id).size == 0 }
     }
 
-    invariant every to: HouseholdId, person: DeceasedId {
-      if office.households.get(to) is some(done) and not _rest.has(to) {
-        duty_of(
-          office,
-          done,
-          person,
-          held(sent, to, person),
-          backlog.since_for(to, person),
-          today,
-          horizon,
-        ).is_done_by(news_in(letters, to, person))
-      }
+    invariant every other, done in @office.households {
+      _rest.has(other) or @serves(other, done, sent, letters)
     }
 
-    sections =
-      sections_for(office, id, household, standing.get(id) else Map(), backlog, today, horizon)
+    sections = @sections_for(to, household, standing.get(to) else Map())
     if not sections.is_empty() {
-      letters.push(Letter { household: id, address: full_address(household), sections })
+      letters.push(Letter { household: to, address: full_address(household), sections })
     }
   }
 
-  Mailing { date: today, synagogue: office.synagogue.name, letters }
+  Mailing { date: @today, synagogue: @office.synagogue.name, letters }
+}
+
+// Whether these letters tell a household what it's owed about everyone, after what it was `sent`.
+pub spec fn LetterRun.serves(
+  self,
+  to: HouseholdId,
+  household: Household,
+  sent: [Mailing],
+  letters: [Letter],
+) -> Bool {
+  every id: DeceasedId {
+    duty_of(self, to, household, id, held(sent, to, id)).is_done_by(news_in(letters, to, id))
+  }
 }
 
 spec fn knows_who_is_mourned(sections: [Section], household: Household) -> Bool {
@@ -86,73 +93,27 @@ spec fn knows_who_is_mourned(sections: [Section], household: Household) -> Bool 
   }
 }
 
-fn sections_for(
-  office: Office,
+fn LetterRun.sections_for(
+  self,
   to: HouseholdId,
   household: Household,
   told: Told,
-  backlog: LetterBacklog,
-  today: Day,
-  horizon: Day,
 ) -> List<Section> {
   claim knows_who_is_mourned(result, household)
   claim every id: DeceasedId {
-    duty_of(office, household, id, told_of(told, id), backlog.since_for(to, id), today, horizon)
-      .is_done_by(news_about(result, id))
+    duty_of(self, to, household, id, told_of(told, id)).is_done_by(news_about(result, id))
   }
 
-  var sections = List<Section>()
   people = household.remembers.keys() + told.keys().filter(id => not household.remembers.has(id))
+  sections = people.filter_map(id => @section_for(to, household, id, told.get(id) else []))
   prove people.all_distinct(id => id)
-  for index, id in people {
-    invariant sections.all_distinct(section => section.deceased)
-    invariant every section in sections {
-      people[..index].has(section.deceased)
-        and duty_of(
-          office,
-          household,
-          section.deceased,
-          told_of(told, section.deceased),
-          backlog.since_for(to, section.deceased),
-          today,
-          horizon,
-        ).is_met_by(section.news)
-    }
-
-    invariant every done in people[..index] {
-      sections.any(section => section.deceased == done)
-        or duty_of(
-          office,
-          household,
-          done,
-          told_of(told, done),
-          backlog.since_for(to, done),
-          today,
-          horizon,
-        ).is_done_by([])
-    }
-
-    if section_for(
-      office,
-      household,
-      id,
-      told.get(id) else [],
-      backlog.since_for(to, id),
-      today,
-      horizon,
-    ) is some(section) {
-      sections.push(section)
-    }
-  }
-
+  prove sections.all_distinct(section => section.deceased)
   sorted = sections.sorted_by(first_day)
   prove every id: DeceasedId {
-    duty_of(office, household, id, told_of(told, id), backlog.since_for(to, id), today, horizon)
-      .is_done_by(news_about(sorted, id))
+    duty_of(self, to, household, id, told_of(told, id)).is_done_by(news_about(sorted, id))
   } by {
     standing.only_section(sorted, id)
-    spec owed =
-      duty_of(office, household, id, told_of(told, id), backlog.since_for(to, id), today, horizon)
+    spec owed = duty_of(self, to, household, id, told_of(told, id))
     prove people.has(id) or owed.is_done_by([])
     prove sorted.any(section => section.deceased == id) or owed.is_done_by([])
   }
@@ -176,40 +137,36 @@ fn withdrawal_of(id: DeceasedId, told: [Notice], today: Day) -> Section? {
 }
 
 // Returns none if the household has nothing new to hear about this person.
-fn section_for(
-  office: Office,
+fn LetterRun.section_for(
+  self,
+  to: HouseholdId,
   household: Household,
   id: DeceasedId,
   told: [Notice],
-  since: Day,
-  today: Day,
-  horizon: Day,
 ) -> Section? {
+  spec owed = duty_of(self, to, household, id, told)
   claim if result is some(section) {
     section.deceased == id
       and section.is_still_mourned == household.remembers.has(id)
-      and duty_of(office, household, id, told, since, today, horizon).is_met_by(section.news)
+      and owed.is_met_by(section.news)
   } else {
-    duty_of(office, household, id, told, since, today, horizon).is_done_by([])
+    owed.is_done_by([])
   }
 
-  tie = household.remembers.get(id) else return withdrawal_of(id, told, today)
-  person = office.deceased[id]
-  custom = office.custom_for(household, tie)
-  scheduled = schedule.schedule_of(person.evidence, custom, office.calendar, today)
-  particulars = Particulars { deceased_name: person.name, address: full_address(household) }
-  window = Window { since, today, through: office.last_day_due(horizon) }
+  tie = household.remembers.get(id) else return withdrawal_of(id, told, @today)
+  person = @office.deceased[id]
+  custom = @office.custom_for(household, tie)
+  scheduled = schedule.schedule_of(person.evidence, custom, @office.calendar, @today)
   facts = Facts {
     observances: scheduled.observances,
-    particulars,
-    window,
+    particulars: Particulars { deceased_name: person.name, address: full_address(household) },
+    window: @window(to, id),
     wants_notices: household.wants_notices,
   }
 
   news = facts.news(told)
 
   // This puts the claims of `Facts.news` in a Duty's terms.
-  spec owed = duty_of(office, household, id, told, since, today, horizon)
   proof duty.knows_what_stands(owed, told, news)
   prove every wrong in news.withdrawn {
     if facts.replacement(wrong) is some(right) { owed.knows_after(news, right) }

@@ -4,7 +4,8 @@ import ./samples { day, example_office }
 // Adds a mailing to `sent`, and describes it: + is a notice, - a withdrawal and = a confirmation.
 fn mail(edit sent: List<Mailing>, today: Str, edits: [(Str, Str)] = []) -> List<Text> {
   backlog = LetterBacklog { dates: Backlog { since: sent.last()?.date else day(today) } }
-  mailing = prepare(example_office(edits), sent, backlog, day(today), day(today))
+  office = example_office(edits)
+  mailing = LetterRun { office, backlog, today: day(today), horizon: day(today) }.prepare(sent)
   sent.push(mailing)
   mailing.letters.map(letter => "{letter.household}: {letter.sections.map(outline).join(", ")}")
 }

@@ -7,7 +7,7 @@ import ./closure { Closure, max_days_ahead }
 import ./duty { duty_of, is_told_once }
 import ./holds { Dates, Holds, Verdict, dates_of }
 import ./letter_backlog { LetterBacklog }
-import ./mailing { Mailing }
+import ./mailing { LetterRun, Mailing }
 import ./office { DeceasedId, HouseholdId, Office }
 import ./questions { Question, is_with_rabbi }
 import ./readings { Reading, adds_lists, are_in_place, has_read_all, is_observed, loses_none }
@@ -150,19 +150,10 @@ pub fn Record.run(
   // Each household hears what it's owed, given all earlier mailings and the days not yet dealt
   // with.
   claim if succeeds {
+    since = answers.added_to((old self).letters_left(), old @mailings, old @withheld, judged, today)
+    due = LetterRun { office: judged, backlog: since, today, horizon: ahead }
     every to, household in on_record.households {
-      every id: DeceasedId {
-        duty_of(
-          judged,
-          household,
-          id,
-          held(old @mailings, to, id),
-          answers.added_to((old self).letters_left(), old @mailings, old @withheld, judged, today)
-            .since_for(to, id),
-          today,
-          ahead,
-        ).is_done_by(news_in(result.mailing.letters, to, id))
-      }
+      due.serves(to, household, old @mailings, result.mailing.letters)
     }
   }
 
@@ -241,7 +232,8 @@ pub fn Record.run(
   @verdicts = held_dates.verdicts
   remaining = @unread_on(today)
   backlog = answers.added_to(@letters_left(), @mailings, @withheld, office, today)
-  letters = mailing.prepare(office, @mailings, backlog, today, horizon)
+  letter_run = LetterRun { office, backlog, today, horizon }
+  letters = letter_run.prepare(@mailings)
   if not letters.letters.is_empty() { @mailings.push(letters) }
   prove every to: HouseholdId, id: DeceasedId {
     if is_told_once(heard(old @mailings, to, id)) { is_told_once(heard(@mailings, to, id)) }
@@ -249,24 +241,13 @@ pub fn Record.run(
     before = heard(old @mailings, to, id)
     said = news_in(letters.letters, to, id)
     if office.households.get(to) is some(household) {
-      duty.stays_told_once(
-        before,
-        duty_of(
-          office,
-          household,
-          id,
-          held(old @mailings, to, id),
-          backlog.since_for(to, id),
-          today,
-          horizon,
-        ),
-        said,
-      )
+      owed = duty_of(letter_run, to, household, id, held(old @mailings, to, id))
+      duty.stays_told_once(before, owed, said)
     }
   }
 
   kept = withheld.kept(@withheld, @backlog, @letters_left(), office, today)
-  @withheld = Set.of(kept + withheld.due(office, backlog, today, horizon)).keys()
+  @withheld = Set.of(kept + withheld.due(letter_run)).keys()
   owed = unread.after_run(remaining, letters, @withheld, office, today)
   @unread = owed
   open = questions.open_questions(office, @backlog, today)

@@ -8,6 +8,7 @@ import json { Json }
 import ./backlog { Backlog }
 import ./civil { Day }
 import ./letter_backlog { LetterBacklog }
+import ./mailing { LetterRun }
 import ./office { DeceasedId, HouseholdId, Office }
 import ./schedule { Observance }
 
@@ -62,15 +63,16 @@ pub fn kept(
     })
 }
 
-pub fn due(office: Office, backlog: LetterBacklog, today: Day, horizon: Day) -> List<Withheld> {
-  through = office.last_day_due(horizon)
+// Those that this run would have sent.
+pub fn due(run: LetterRun) -> List<Withheld> {
   var notices = List<Withheld>()
-  for to, household in office.households {
+  for to, household in run.office.households {
     if household.wants_notices { continue }
     for id, _ in household.remembers {
-      scheduled = office.schedule_for(to, id, today) else continue
+      scheduled = run.office.schedule_for(to, id, run.today) else continue
+      window = run.window(to, id)
       notices += scheduled.observances
-        .filter(observance => backlog.since_for(to, id) <= observance.day <= through)
+        .filter(observance => window.since <= observance.day <= window.through)
         .map(observance => Withheld { household: to, deceased: id, observance })
     }
   }
