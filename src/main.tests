@@ -123,7 +123,9 @@ test "a record that's outdated, damaged or lost stops the run" with scenarios {
     expect run_command("run shul").stderr.contains("record.json: it's damaged")
     write_file("shul/record.json", backup)
     change("record.json", `"reading_backlog":{"since":"2027`, `"reading_backlog":{"since":"2028`)
-    expect run_command("run shul").stderr.contains("record.json: it's damaged")
+    expect run_command("run shul") == refused(
+      `record.json: it's damaged (breaks a rule on "backlog" and "reading_backlog"). Restore the latest copy`
+    )
     remove_file("shul/record.json")
     expect run_command("run shul").stderr.contains("record.json: it's missing")
   })

@@ -15,6 +15,8 @@ import ./standing { heard, held, news_in }
 import ./unread { Owed, Unread }
 import ./withheld { Withheld }
 
+// The fields keep the names that record.json has. If one were renamed with `as`, the message for a
+// damaged file would no longer say which of them are at odds.
 pub type Record {
   pub readonly mailings: List<Mailing> = [],
   pub readonly filed_count: Size = 0,  // How many mailings the office has been told to print.
@@ -25,7 +27,7 @@ pub type Record {
   premature: Map<DeceasedId, Dates>? = none,  // This is none after an earlier version's run.
   pub readonly closure: Closure = Closure {},
   withheld: List<Withheld> = [],
-  verdicts: Map<DeceasedId, Verdict> = Map(),
+  raised: Map<DeceasedId, Verdict> = Map(),
   unread: Owed? = none,                   // This too is none after an earlier version's run.
   letter_backlog: LetterBacklog? = none,  // And so is this.
 } where filed_count <= mailings.size
@@ -54,10 +56,7 @@ pub type Record {
     }
   }
 
-pub Record is Json {
-  is_saved = true
-  verdicts as "raised"
-}
+pub Record is Json { is_saved = true }
 
 pub fn Record.new(today: Day) -> Record {
   claim is_each_told_once(result.mailings)
@@ -133,9 +132,7 @@ pub fn Record.run(
   }
 
   // The holds are remembered. The claims below go by `judged`, where each is beside its date.
-  claim if succeeds {
-    @premature == found.premature and @verdicts == found.verdicts
-  }
+  claim if succeeds { @premature == found.premature and @raised == found.verdicts }
 
   // Every letter is remembered, and none is forgotten.
   claim if succeeds {
@@ -229,7 +226,7 @@ pub fn Record.run(
   held_dates = @holds_left(on_record).updated(on_record, today)
   office = held_dates.marked(on_record)
   @premature = held_dates.premature
-  @verdicts = held_dates.verdicts
+  @raised = held_dates.verdicts
   remaining = @unread_on(today)
   backlog = answers.added_to(@letters_left(), @mailings, @withheld, office, today)
   letter_run = LetterRun { office, backlog, today, horizon }
@@ -308,10 +305,10 @@ spec fn Record.is_covered(self, office: Office, today: Day, horizon: Day) -> Boo
 }
 
 fn Record.holds_left(self, office: Office) -> Holds {
-  claim result.verdicts == @verdicts
+  claim result.verdicts == @raised
   claim if @premature is some(premature) { result.premature == premature }
 
-  Holds { premature: @premature else @premature_by_earlier_version(office), verdicts: @verdicts }
+  Holds { premature: @premature else @premature_by_earlier_version(office), verdicts: @raised }
 }
 
 // It recorded which dates it sent to the rabbi, but not why.
