@@ -14,6 +14,13 @@ pub fn LetterBacklog.since_for(self, to: HouseholdId, id: DeceasedId) -> Day {
   if @customs.get((to, id)) is some(day) { min(day, since) } else { since }
 }
 
+// Whether this is from the same run as the backlog by person, and has nobody waiting for longer.
+pub spec fn LetterBacklog.is_within(self, by_person: Backlog) -> Bool {
+  @dates.since == by_person.since
+    and (every id, day in @dates.waiting { by_person.since_for(id) <= day })
+    and every tie, day in @customs { by_person.since_for(tie.1) <= day }
+}
+
 pub fn LetterBacklog.has_own_question(self, to: HouseholdId, id: DeceasedId) -> Bool {
   @customs.has((to, id))
 }

@@ -5,7 +5,7 @@ import ./backlog { Backlog }
 import ./civil { Day }
 import ./closure { Closure, max_days_ahead }
 import ./duty { duty_of, is_told_once }
-import ./holds { Dates, Holds, Verdict, dates_of }
+import ./holds { Dates, Holds, Verdict }
 import ./letter_backlog { LetterBacklog }
 import ./mailing { LetterRun, Mailing }
 import ./office { DeceasedId, HouseholdId, Office }
@@ -14,6 +14,8 @@ import ./readings { Reading, adds_lists, are_in_place, has_read_all, is_observed
 import ./standing { heard, held, news_in }
 import ./unread { Owed, Unread }
 import ./withheld { Withheld }
+
+part upgrade
 
 // The fields keep the names that record.json has. If one were renamed with `as`, the message for a
 // damaged file would no longer say which of them are at odds.
@@ -34,11 +36,7 @@ pub type Record {
   // The lists look at least as far back as the letters do.
   claim @reading_backlog.since <= @backlog.since
   claim every id, day in @backlog.waiting { @reading_backlog.since_for(id) <= day }
-  claim if @letter_backlog is some(letters) {
-    letters.dates.since == @backlog.since
-      and (every id, day in letters.dates.waiting { @backlog.since_for(id) <= day })
-      and every tie, day in letters.customs { @backlog.since_for(tie.1) <= day }
-  }
+  claim if @letter_backlog is some(letters) { letters.is_within(@backlog) }
 
   // No list has a name early.
   claim every list in @readings, entry in list.entries {
@@ -118,7 +116,8 @@ pub fn Record.run(
   today: Day,
   closed_through: Day? = none,
 ) -> Outcome {
-  spec found = (old self).holds_left(on_record).updated(on_record, today)
+  spec before = (old self).carryover(on_record)
+  spec found = before.holds.updated(on_record, today)
   spec judged = found.marked(on_record)
   spec ahead = max(closed_through else today, (old @closure.through) else today)
 
@@ -147,7 +146,7 @@ pub fn Record.run(
   // Each household hears what it's owed, given all earlier mailings and the days not yet dealt
   // with.
   claim if succeeds {
-    since = answers.added_to((old self).letters_left(), old @mailings, old @withheld, judged, today)
+    since = answers.added_to(before.letter_backlog, old @mailings, old @withheld, judged, today)
     due = LetterRun { office: judged, backlog: since, today, horizon: ahead }
     every to, household in on_record.households {
       due.serves(to, household, old @mailings, result.mailing.letters)
@@ -183,9 +182,14 @@ pub fn Record.run(
   // A yahrzeit that was announced or listed is followed, wherever it moves, until it has been read.
   claim if succeeds {
     @unread is some(owed)
-      and owed.keeps((old self).unread_on(today), result.mailing, judged, today)
+      and owed.keeps(
+        unread.remaining(before.unread, old @readings, today),
+        result.mailing,
+        judged,
+        today,
+      )
       and owed.is_listed(@readings, judged, today, ahead)
-      and every yahrzeit in (old self).unread_on(today) {
+      and every yahrzeit in unread.remaining(before.unread, old @readings, today) {
         if judged.is_uncertain(yahrzeit.deceased, today) { owed.undated.has(yahrzeit) }
       }
   }
@@ -207,10 +211,9 @@ pub fn Record.run(
 
   // A household's letters take up from earlier only for the date's question, or its own.
   claim if succeeds {
-    every to: HouseholdId, id: DeceasedId {
-      since = (old self).letters_left().since_after(judged, to, id, today)
-      @letters_left().since_for(to, id)
-        == if is_with_rabbi(judged, id, today) { since } else { today }
+    @letter_backlog is some(letters) and every to: HouseholdId, id: DeceasedId {
+      since = before.letter_backlog.since_after(judged, to, id, today)
+      letters.since_for(to, id) == if is_with_rabbi(judged, id, today) { since } else { today }
     }
   }
 
@@ -223,32 +226,34 @@ pub fn Record.run(
   if @refusal(on_record, today, closed_through) is some(refusal) { fail refusal }
   @closure.extend(closed_through)
   horizon = @closure.horizon(today)
-  held_dates = @holds_left(on_record).updated(on_record, today)
+  left = @carryover(on_record)
+  held_dates = left.holds.updated(on_record, today)
   office = held_dates.marked(on_record)
   @premature = held_dates.premature
   @raised = held_dates.verdicts
-  remaining = @unread_on(today)
-  backlog = answers.added_to(@letters_left(), @mailings, @withheld, office, today)
+  remaining = unread.remaining(left.unread, @readings, today)
+  backlog = answers.added_to(left.letter_backlog, @mailings, @withheld, office, today)
   letter_run = LetterRun { office, backlog, today, horizon }
   letters = letter_run.prepare(@mailings)
   if not letters.letters.is_empty() { @mailings.push(letters) }
   prove every to: HouseholdId, id: DeceasedId {
     if is_told_once(heard(old @mailings, to, id)) { is_told_once(heard(@mailings, to, id)) }
   } by {
-    before = heard(old @mailings, to, id)
+    earlier = heard(old @mailings, to, id)
     said = news_in(letters.letters, to, id)
     if office.households.get(to) is some(household) {
       owed = duty_of(letter_run, to, household, id, held(old @mailings, to, id))
-      duty.stays_told_once(before, owed, said)
+      duty.stays_told_once(earlier, owed, said)
     }
   }
 
-  kept = withheld.kept(@withheld, @backlog, @letters_left(), office, today)
+  kept = withheld.kept(@withheld, @backlog, left.letter_backlog, office, today)
   @withheld = Set.of(kept + withheld.due(letter_run)).keys()
   owed = unread.after_run(remaining, letters, @withheld, office, today)
   @unread = owed
   open = questions.open_questions(office, @backlog, today)
-  lists = @advance(office, owed, open.map(question => question.deceased), today)
+  lists =
+    @advance(office, owed, left.letter_backlog, open.map(question => question.deceased), today)
   @closure.note(lists, today)
   Outcome {
     mailing: letters,
@@ -304,48 +309,6 @@ spec fn Record.is_covered(self, office: Office, today: Day, horizon: Day) -> Boo
     and Int(horizon.next_sabbath()) + 7 <= end
 }
 
-fn Record.holds_left(self, office: Office) -> Holds {
-  claim result.verdicts == @raised
-  claim if @premature is some(premature) { result.premature == premature }
-
-  Holds { premature: @premature else @premature_by_earlier_version(office), verdicts: @raised }
-}
-
-// It recorded which dates it sent to the rabbi, but not why.
-fn Record.premature_by_earlier_version(self, office: Office) -> Map<DeceasedId, Dates> {
-  var found = Map<DeceasedId, Dates>()
-  for id, person in office.deceased {
-    if @backlog.waiting.has(id)
-        and person.evidence.finding(office.calendar, @last_run()) is :uncertain(:in_the_future) {
-      found[id] = dates_of(person.evidence)
-    }
-  }
-
-  found
-}
-
-// An earlier version didn't record whose question was open, so each of those holds up everyone.
-fn Record.letters_left(self) -> LetterBacklog {
-  @letter_backlog else LetterBacklog { dates: @backlog }
-}
-
-fn Record.unread_on(self, today: Day) -> List<Unread> {
-  earlier = if @unread is some(owed) {
-    owed.dated + owed.undated
-  } else {
-    @unread_by_earlier_version()
-  }
-
-  unread.remaining(earlier, @readings, today)
-}
-
-// It kept no such list, but had yet to read any notice's day that its lists still looked back to.
-fn Record.unread_by_earlier_version(self) -> List<Unread> {
-  (unread.not_replaced(@mailings) + @withheld.map(unread.of_withheld)).filter(
-    yahrzeit => yahrzeit.observance.day >= @reading_backlog.since_for(yahrzeit.deceased)
-  )
-}
-
 fn Record.reading_backlog_on(self, today: Day) -> Backlog {
   if today < @last_run().next_sabbath() { return @reading_backlog }
   @reading_backlog.after_run(@last_run(), @backlog.waiting.keys())
@@ -356,10 +319,11 @@ fn Record.advance(
   edit self,
   office: Office,
   owed: Owed,
+  letters_left: LetterBacklog,
   with_rabbi: [DeceasedId],
   today: Day,
 ) -> List<Reading> {
-  proved require @last_run() <= today
+  proved require @last_run() <= today, letters_left.is_within(@backlog)
   proved require every list in @readings, entry in list.entries {
     if list.sabbath > today and is_observed(office, entry.deceased, entry.observance, today) {
       any yahrzeit in owed.dated {
@@ -374,16 +338,15 @@ fn Record.advance(
   claim are_in_place(result, office, today)
   claim loses_none(old @readings, @readings, office, today)
   claim owed.is_listed(@readings, office, today, ahead)
-  claim every to: HouseholdId, id: DeceasedId {
-    since = (old self).letters_left().since_after(office, to, id, today)
-    @letters_left().since_for(to, id) == if with_rabbi.has(id) { since } else { today }
+  claim @letter_backlog is some(letters) and every to: HouseholdId, id: DeceasedId {
+    since = letters_left.since_after(office, to, id, today)
+    letters.since_for(to, id) == if with_rabbi.has(id) { since } else { today }
   }
 
   claim every id: DeceasedId {
     @backlog.since_for(id) == if with_rabbi.has(id) { (old @backlog).since_for(id) } else { today }
   }
 
-  letters_left = @letters_left()
   @reading_backlog = @reading_backlog_on(today)
 
   // A correction can move a yahrzeit that was due back to a week whose list is done with.

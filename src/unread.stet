@@ -30,29 +30,6 @@ pub fn announced(sent: Mailing) -> List<Unread> {
   }))
 }
 
-// All that these mailings announced, except what a later one corrected to another day.
-pub fn not_replaced(sent: [Mailing]) -> List<Unread> {
-  var found = Set<Unread>()
-  for mailing in sent {
-    for letter in mailing.letters {
-      for section in letter.sections {
-        if section.news.notices.is_empty() and section.confirmed.is_empty() { continue }
-        for notice in section.news.withdrawn {
-          _ = found.swap_remove(Unread {
-            household: letter.household,
-            deceased: section.deceased,
-            observance: notice.observance,
-          })
-        }
-      }
-    }
-
-    found.extend(announced(mailing))
-  }
-
-  found.keys()
-}
-
 pub fn of_withheld(notice: Withheld) -> Unread {
   Unread { household: notice.household, deceased: notice.deceased, observance: notice.observance }
 }
