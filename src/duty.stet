@@ -1,9 +1,10 @@
 // What a run owes one household about one person, in the words of NOTES.md. Only claims use this.
 import ./civil { Day }
-import ./mailing { LetterRun }
+import ./mailing { LetterRun, Mailing }
 import ./notices { News, Notice, held_after }
 import ./office { DeceasedId, Household, HouseholdId, Office }
 import ./schedule { Observance, is_in_same_adar, is_within_half_a_year }
+import ./standing { held, news_in }
 
 pub spec data Duty {
   observances: List<Observance>,
@@ -170,8 +171,34 @@ spec fn Duty.is_right(self, notice: Notice) -> Bool {
     and notice.particulars.address == [@household.name] + @household.address
 }
 
+pub spec fn is_each_told_once(sent: [Mailing]) -> Bool {
+  opaque
+
+  every to: HouseholdId, id: DeceasedId { is_told_once(standing.heard(sent, to, id)) }
+}
+
+pub proof fn each_stays_told_once(run: LetterRun, sent: [Mailing], new: Mailing) {
+  require every letter in new.letters { run.office.households.has(letter.household) }
+  require every to, household in run.office.households {
+    run.serves(to, household, sent, new.letters)
+  }
+
+  claim if is_each_told_once(sent) { is_each_told_once(sent + [new]) }
+
+  prove every to: HouseholdId, id: DeceasedId {
+    if is_told_once(standing.heard(sent, to, id)) {
+      is_told_once(standing.heard(sent + [new], to, id))
+    }
+  } by {
+    if run.office.households.get(to) is some(household) {
+      owed = duty_of(run, to, household, id, held(sent, to, id))
+      stays_told_once(standing.heard(sent, to, id), owed, news_in(new.letters, to, id))
+    }
+  }
+}
+
 // Between any two notices of one observance, the first was withdrawn.
-pub spec fn is_told_once(heard: [News]) -> Bool {
+spec fn is_told_once(heard: [News]) -> Bool {
   opaque
 
   every later in 0..heard.size, earlier in 0..later {
@@ -187,7 +214,7 @@ spec fn is_withdrawn_in(heard: [News], from: Int, to: Int, notice: Notice) -> Bo
   any index, news in heard { from <= index < to and news.withdrawn.has(notice) }
 }
 
-pub proof fn stays_told_once(heard: [News], duty: Duty, said: [News]) {
+proof fn stays_told_once(heard: [News], duty: Duty, said: [News]) {
   require is_told_once(heard), duty.told == held_after(heard, []), duty.is_done_by(said)
 
   claim is_told_once(heard + said)
