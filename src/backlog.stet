@@ -14,7 +14,6 @@ pub fn Backlog.since_for(self, id: DeceasedId) -> Day {
 // What's left after a run that has dealt with everyone but `held`.
 pub fn Backlog.after_run(self, today: Day, held: [DeceasedId]) -> Backlog {
   claim result.since == today
-  claim every id in held { result.since_for(id) <= @since_for(id) }
   claim every id: DeceasedId {
     result.since_for(id) == if held.has(id) { min(@since_for(id), today) } else { today }
   }

@@ -2,6 +2,7 @@
 import io
 import json
 import ./civil { Day }
+import ./closure { Closure }
 import ./mailing { Mailing }
 import ./office { Office }
 import ./office_files
@@ -48,47 +49,67 @@ pub fn run(folder: Path, today: Day, closed_through: Day?, announce: fn(Report) 
   }
 
   _lock = io.lock("{folder}/")
-  current = load_office(folder)
-  var saved = load_record(folder) else Record(today)
-  earlier_count = saved.mailings.size
-  earlier_closure = saved.closure
-  outcome = saved.run(current, today, closed_through)
+  office = load_office(folder)
+  var record = load_record(folder) else Record(today)
+  (closure_on_file, mailings_on_file) = (record.closure, record.mailings.size)
+  outcome = record.run(office, today, closed_through)
 
-  // With this, an outbox that has no record beside it always means that the record was lost.
-  if not io.exists("{folder}/{record_file}") { save_record(folder, Record(today)) }
-  io.make_folders("{folder}/outbox")
-
-  // If this run is stopped, the next has to know which of a closure's lists it may have written.
-  if saved.closure != earlier_closure {
-    var earlier = load_record(folder) else Record(today)
-    earlier.note_closure(saved.closure)
-    save_record(folder, earlier)
-  }
+  // The record is saved in stages, so that the next run can finish this one wherever it's stopped.
+  make_outbox(folder, today)
+  if record.closure != closure_on_file { record_closure(folder, record.closure, today) }
+  write_lists_and_questions(folder, outcome, office, today, record.closure)
 
   // A list can safely be made twice, so it's written before it's recorded. Letters can't, so they
   // are recorded first, and the next run writes any that this one doesn't.
-  for list in outcome.readings { save_reading(folder, list, current.synagogue.name) }
-  save_in_outbox(
-    folder,
-    questions_file,
-    questions.sheet(outcome.questions, current, today, saved.closure.last_day_on(today)),
-  )
-  save_record(folder, saved)
-
-  var letter_files = List<LettersFile>()
-  for index in saved.filed_count..saved.mailings.size {
-    save_letters(folder, index + 1, saved.mailings[index])
-    letter_files.push(LettersFile {
-      name: letters_file(index + 1),
-      is_left_over: index < earlier_count,
-    })
-  }
+  save_record(folder, record)
+  letter_files = write_unfiled_letters(folder, record, mailings_on_file)
 
   announce(Report { outcome, letter_files })
-  if not saved.is_filed() {
-    saved.mark_filed()
-    save_record(folder, saved)
+  record_as_filed(folder, edit record)
+}
+
+// A blank record comes first, so an outbox that has none beside it always means that it was lost.
+fn make_outbox(folder: Path, today: Day) {
+  if not io.exists("{folder}/{record_file}") { save_record(folder, Record(today)) }
+  io.make_folders("{folder}/outbox")
+}
+
+// Adds just this to the record that's on file. If the run is stopped, the next has to know which of
+// a closure's lists it may have written.
+fn record_closure(folder: Path, closure: Closure, today: Day) {
+  var on_file = load_record(folder) else Record(today)
+  on_file.note_closure(closure)
+  save_record(folder, on_file)
+}
+
+fn write_lists_and_questions(
+  folder: Path,
+  outcome: Outcome,
+  office: Office,
+  today: Day,
+  closure: Closure,
+) {
+  for list in outcome.readings { save_reading(folder, list, office.synagogue.name) }
+  sheet = questions.sheet(outcome.questions, office, today, closure.last_day_on(today))
+  save_in_outbox(folder, questions_file, sheet)
+}
+
+// Any among the first `mailings_on_file` is left over from an earlier run.
+fn write_unfiled_letters(folder: Path, record: Record, mailings_on_file: Int) -> List<LettersFile> {
+  var files = List<LettersFile>()
+  for index in record.filed_count..record.mailings.size {
+    number = index + 1
+    save_letters(folder, number, record.mailings[index])
+    files.push(LettersFile { name: letters_file(number), is_left_over: number <= mailings_on_file })
   }
+
+  files
+}
+
+fn record_as_filed(folder: Path, edit record: Record) {
+  if record.is_filed() { return }
+  record.mark_filed()
+  save_record(folder, record)
 }
 
 pub fn load_office(folder: Path) -> Office {
