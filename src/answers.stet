@@ -2,6 +2,7 @@
 // day from before he was asked, which they wouldn't otherwise look back to.
 import ./civil { Day }
 import ./letter_backlog { Answer, LetterBacklog }
+import ./letters { Section }
 import ./mailing { Mailing }
 import ./office { DeceasedId, HouseholdId, Office }
 import ./schedule
@@ -47,22 +48,39 @@ fn to_withdrawn(
     for letter in mailing.letters {
       to = letter.household
       for section in letter.sections {
-        id = section.deceased
-        if not section.is_with_rabbi or mailing.date < backlog.since_for(to, id) { continue }
-        scheduled = office.schedule_for(to, id, today) else continue
-        is_own = section.is_about_custom or backlog.has_own_question(to, id)
-        answers += section.news.withdrawn
-          .filter_map(notice => schedule.replacement(scheduled.observances, notice.observance))
-          .map(right => Answer {
-            household: if is_own { to } else { none },
-            deceased: id,
-            day: right.day,
-          })
+        if section.is_with_rabbi and mailing.date >= backlog.since_for(to, section.deceased) {
+          answers += to_section(to, section, backlog, office, today)
+        }
       }
     }
   }
 
   answers
+}
+
+fn to_section(
+  to: HouseholdId,
+  section: Section,
+  backlog: LetterBacklog,
+  office: Office,
+  today: Day,
+) -> List<Answer> {
+  claim every answer in result {
+    answer.deceased == section.deceased
+      and (answer.household == to or (answer.household is none and not section.is_about_custom))
+      and withdraws_near(section, answer.day)
+  }
+
+  id = section.deceased
+  scheduled = office.schedule_for(to, id, today) else return []
+  is_own = section.is_about_custom or backlog.has_own_question(to, id)
+  section.news.withdrawn
+    .filter_map(notice => schedule.replacement(scheduled.observances, notice.observance))
+    .map(right => Answer {
+      household: if is_own { to } else { none },
+      deceased: id,
+      day: right.day,
+    })
 }
 
 // Whether a notice within half a year of this day was withdrawn to wait for the rabbi, other than
@@ -72,9 +90,13 @@ spec fn is_for_withdrawn(sent: [Mailing], to: HouseholdId, id: DeceasedId, day: 
     section.deceased == id
       and section.is_with_rabbi
       and (letter.household == to or not section.is_about_custom)
-      and any notice in section.news.withdrawn {
-        -385 <= 2 * (Int(notice.observance.day) - Int(day)) <= 385
-      }
+      and withdraws_near(section, day)
+  }
+}
+
+spec fn withdraws_near(section: Section, day: Day) -> Bool {
+  any notice in section.news.withdrawn {
+    -385 <= 2 * (Int(notice.observance.day) - Int(day)) <= 385
   }
 }
 

@@ -75,7 +75,12 @@ fn prepare(
   due = entries_due(end, office, earlier, backlog, today)
   lists = List.filled_by(Int(end - first) / 7, week => {
     sabbath = first + Day(7 * week)
-    Reading { sabbath, entries: due.filter(entry => max(entry.turn().1, first) == sabbath) }
+    Reading {
+      sabbath,
+      entries: due.filter(
+        entry => max(entry.observance.day.sabbath_on_or_before(), first) == sabbath
+      ),
+    }
   })
 
   prove every entry in due { is_read(lists, entry.deceased, entry.observance.day) } by {
@@ -112,7 +117,7 @@ fn entries_due(
 
   already_read = turns_in(earlier)
   var entries = entries_before(end, office, backlog, today)
-  entries.retain(entry => not already_read.has(entry.turn()))
+  entries.retain(entry => not already_read.has(turn_of(entry.deceased, entry.observance)))
   entries.sort_by(entry => (entry.observance.day, entry.name, entry.deceased))
   entries.dedup()
   entries
@@ -127,7 +132,11 @@ pub fn turns_in(readings: [Reading]) -> Set<(DeceasedId, Day)> {
     }
   }
 
-  Set.of(readings.flat_map(reading => reading.entries.map(entry => entry.turn())))
+  Set.of(
+    readings.flat_map(
+      reading => reading.entries.map(entry => turn_of(entry.deceased, entry.observance))
+    )
+  )
 }
 
 // Every yahrzeit in the backlog that falls before `end`, once for each custom that keeps it.
@@ -283,8 +292,6 @@ pub fn turn_of(id: DeceasedId, observance: Observance) -> (DeceasedId, Day) {
 
   (id, observance.day.sabbath_on_or_before())
 }
-
-fn Entry.turn(self) -> (DeceasedId, Day) { turn_of(@deceased, @observance) }
 
 pub fn Reading.text(self, synagogue: Str) -> Text {
   var text = "{synagogue}\nYahrzeits to be read on {@sabbath.in_words()}\n\n"
