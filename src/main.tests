@@ -3,6 +3,10 @@ import server/scenarios {
   CommandResult, check_all_or_nothing, check_concurrent, read_file, remove_file, run_command,
   start_command, write_file,
 }
+import ./commands {
+  Relative, change, contents, dated, late_list, list_for, mark_notices, output_of, passover_deaths,
+  previewed, record_custom, refused, remember_only, restore_record,
+}
 import ./samples { day }
 
 // The example is in the folder `shul`, and it's noon on Friday, January 8, 2027.
@@ -12,40 +16,6 @@ fn in_office(scene: fn()) {
     scenarios.move_clock(day("2027-01-08").date().start_of_day() + 12h - Clock.now())
     scene()
   })
-}
-
-fn contents(name: Str) -> Text { read_file("shul/{name}") else panic("a file is missing") }
-
-fn change(name: Str, before: Str, after: Str) {
-  write_file("shul/{name}", contents(name).replace(before, after))
-}
-
-fn output_of(arguments: Str) -> Text {
-  result = run_command(arguments)
-  expect (result.exit_code, result.stderr) == (0, "")
-  result.stdout
-}
-
-fn refused(message: Str) -> CommandResult {
-  CommandResult { exit_code: 1, stderr: "yahrzeit: {message}\n" }
-}
-
-// Leaves the office with one household, which remembers each (name, Hebrew date of death).
-fn remember_only(deaths: [(Str, Str)]) {
-  var deceased = "id,name,hebrew_date,civil_date,sunset,doubt,ruling\n"
-  var mourners = "household,deceased,relationship,mourner\n"
-  for (name, died) in deaths {
-    id = name.lower_ascii()
-    deceased += "{id},{name} Katz,{died},,,,\n"
-    mourners += "katz,{id},father,Ann\n"
-  }
-
-  write_file("shul/deceased.csv", deceased)
-  write_file("shul/mourners.csv", mourners)
-  write_file("shul/households.csv", "id,name,address\nkatz,Ann Katz,5 Elm Street\n")
-  write_file("shul/customs.csv", "household,deceased,leap_adar,missing_30th,missing_adar_30th\n")
-  change("synagogue.json", "Congregation Beth Shalom", "Beth El")
-  change("synagogue.json", `"notice_days": 21`, `"notice_days": 30`)
 }
 
 test "a run fills the outbox, and a second one sends nothing" with scenarios {
@@ -173,7 +143,7 @@ test "what was sent can be looked up, whatever has changed since" with scenarios
 
 test "a yahrzeit that begins as Yom Kippur ends has its candle lit afterward" with scenarios {
   in_office(() => {
-    remember_only([("Aaron", "11 Tishrei 5775")])
+    remember_only([Relative("Aaron", "11 Tishrei 5775")])
     (letter, _) = output_of("preview shul --today 2027-09-27").cut_text("\n---")
     expect letter == """
       Beth El
@@ -198,8 +168,6 @@ test "a yahrzeit that begins as Yom Kippur ends has its candle lit afterward" wi
       """
   })
 }
-
-const passover_deaths: List<(Str, Str)> = [("Aaron", "14 Nisan 5775"), ("Boaz", "15 Nisan 5775")]
 
 const passover_letter = """
   Beth El
@@ -244,13 +212,11 @@ test "a run and its reprint allow for a holiday" with scenarios {
   })
 }
 
-// The record of that same run, from a version of the program that gave other advice for Boaz.
-const earlier_record: Str = embed "../test/earlier-record.json"
-
+// The record is of that same run, from a version of the program that gave other advice for Boaz.
 test "new advice shows in an earlier mailing's reprint, and brings no letter" with scenarios {
   in_office(() => {
     remember_only(passover_deaths)
-    write_file("shul/record.json", earlier_record)
+    restore_record("notices-in-nisan")
     expect output_of("reprint shul 1") == passover_letter
     sent = output_of("history shul")
     expect output_of("run shul --today 2025-03-25").starts_with("2025-03-25: 0 new letters")
@@ -323,24 +289,13 @@ test "whatever stops a run, the names for its Sabbath reach a list" with scenari
   })
 }
 
-// deceased.csv, with these rows.
-fn record_deaths(rows: [Str]) {
-  header = "id,name,hebrew_date,civil_date,sunset,doubt,ruling"
-  write_file("shul/deceased.csv", "{header}\n{rows.join("\n")}\n")
-}
-
-// The letters, the Sabbath list and the rabbi's sheet.
-fn previewed(today: Str) -> List<Text> {
-  output_of("preview shul --today {today}")
-    .split_text("\n{"-".repeat(72)}\n\n")
-    .map(page => Text(page))
-}
-
 test "a date that hadn't come stays with the rabbi, and is caught up once it's mended"
     with scenarios {
   in_office(() => {
-    remember_only([("Aaron", ""), ("Boaz", "")])
-    record_deaths(["aaron,Aaron Katz,12 Shevat 5787,,,,", "boaz,Boaz Katz,,2027-01-18,before,,"])
+    remember_only([
+      Relative("Aaron", "12 Shevat 5787"),
+      Relative("Boaz", civil_date: "2027-01-18", sunset: "before"),
+    ])
     for (today, sabbath) in [("2027-01-08", "2027-01-09"), ("2027-01-22", "2027-01-23")] {
       expect output_of("run shul --today {today} --allow-future") == """
         {today}: 0 new letters, 0 with a correction
@@ -394,15 +349,8 @@ test "a date that hadn't come stays with the rabbi, and is caught up once it's m
 test "a date that hadn't come at an earlier version's last run stays with the rabbi"
     with scenarios {
   in_office(() => {
-    remember_only([("Aaron", "12 Shevat 5787"), ("Boaz", "13 Shevat 5787")])
-    write_file(
-      "shul/record.json",
-      `
-        {"mailings":[],"filed_count":0,"readings":[{"sabbath":"2027-01-09","entries":[]}],
-        "backlog":{"since":"2027-01-08","waiting":{"aaron":"2027-01-08"}},
-        "reading_backlog":{"since":"2027-01-08","waiting":{}}}
-        `,
-    )
+    remember_only([Relative("Aaron", "12 Shevat 5787"), Relative("Boaz", "13 Shevat 5787")])
+    restore_record("waiting-date")
 
     // Boaz has died since that run.
     for today in ["2027-01-22", "2027-01-29"] {
@@ -416,8 +364,7 @@ test "a date that hadn't come at an earlier version's last run stays with the ra
 test "a ruling of plain Adar for a leap year before months.csv goes back to the rabbi"
     with scenarios {
   in_office(() => {
-    remember_only([("Aaron", "")])
-    record_deaths(["aaron,Aaron Katz,,1995-03-09,before,,7 Adar"])
+    remember_only([Relative("Aaron", civil_date: "1995-03-09", sunset: "before", ruling: "7 Adar")])
     change("synagogue.json", "adar_2", "adar_1")
     pages = previewed("2027-02-08")
     expect pages.size == 2
@@ -437,23 +384,11 @@ test "a ruling of plain Adar for a leap year before months.csv goes back to the 
   })
 }
 
-// An earlier version's record of a notice for 20 Elul 5787.
-const elul_record = `
-  {"mailings":[{"date":"2027-08-25","synagogue":"Beth El","letters":[{"household":"katz",
-  "address":["Ann Katz","5 Elm Street"],"sections":[{"deceased":"aaron","name":"Aaron Katz",
-  "relationships":["father of Ann"],"news":{"notices":[{"observance":{"day":"2027-09-22",
-  "date":"20 Elul 5787"},"particulars":{"deceased_name":"Aaron Katz",
-  "address":["Ann Katz","5 Elm Street"]}}],"withdrawn":[]},"confirmed":[],
-  "is_with_rabbi":false}]}]}],"filed_count":1,"readings":[{"sabbath":"2027-08-28","entries":[]}],
-  "backlog":{"since":"2027-08-25","waiting":{}},
-  "reading_backlog":{"since":"2027-08-25","waiting":{}}}
-  `
-
 test "a date that's corrected past the end of months.csv is said to have changed" with scenarios {
   in_office(() => {
-    remember_only([("Aaron", "3 Tishrei 5775")])
+    remember_only([Relative("Aaron", "3 Tishrei 5775")])
     write_file("shul/months.csv", samples.months_of(5785, 5787))
-    write_file("shul/record.json", elul_record)
+    restore_record("notice-in-elul")  // This is for 20 Elul 5787.
     letter = previewed("2027-08-27")[0]
     expect letter == """
       Beth El
@@ -489,9 +424,7 @@ test "a date that's corrected past the end of months.csv is said to have changed
 
 test "a withdrawal that an earlier version made is reprinted as it was mailed" with scenarios {
   in_office(() => {
-    withdrawal =
-      elul_record.replace(`,"withdrawn":[]`, "").replace(`"notices":`, `"notices":[],"withdrawn":`)
-    write_file("shul/record.json", withdrawal)
+    restore_record("withdrawal-in-elul")
     expect output_of("reprint shul 1").contains("Our records no longer show this observance")
   })
 }
@@ -507,10 +440,6 @@ test "a control character in the synagogue's name or an id is refused, and nothi
     expect run_command("run shul") == refused("{file}: {message}")
     expect read_file("shul/record.json") is none and read_file("shul/outbox/rabbi.txt") is none
   })
-}
-
-fn record_custom(row: Str) {
-  write_file("shul/customs.csv", "{contents("customs.csv")}{row}\n")
 }
 
 test "the rabbi's answer for a day that has passed is told by the family's own custom"
@@ -532,7 +461,7 @@ test "the rabbi's answer for a day that has passed is told by the family's own c
         "Tuesday, March 16, 2027 (7 Adar II 5787)",
       ),
     )
-    remember_only([("Aaron", "25 Adar 5775")])
+    remember_only([Relative("Aaron", "25 Adar 5775")])
     change("synagogue.json", "adar_2", default)
     record_custom("katz,,{family},,")
     expect output_of("run shul --today 2027-{days[0]} --allow-future").contains("1 new letter, 0")
@@ -565,7 +494,7 @@ test "the rabbi's answer for a day that has passed is told by the family's own c
 test "a listed name that's corrected into the past is read, whichever household keeps that day"
     with scenarios {
   in_office(() => {
-    remember_only([("Aaron", "10 Adar 5775")])
+    remember_only([Relative("Aaron", "10 Adar 5775")])
     change("synagogue.json", `"notice_days": 30`, `"notice_days": 1`)
     change("households.csv", "Street\n", "Street\nstern,Ann Stern,9 Oak Lane\n")
     change("mourners.csv", "Ann\n", "Ann\nstern,aaron,father,Ann\n")
@@ -592,19 +521,15 @@ test "a listed name that's corrected into the past is read, whichever household 
 fn before_closing(scene: fn()) {
   in_office(() => {
     remember_only([
-      ("Aaron", "14 Tishrei 5775"),
-      ("Boaz", "25 Tishrei 5775"),
-      ("Caleb", "26 Tishrei 5775"),
-      ("Dov", "12 Cheshvan 5775"),
-      ("Eli", "13 Cheshvan 5775"),
-      ("Felix", "5 Cheshvan 5775"),
-      ("Gad", "3 Cheshvan 5775"),
-      ("Hillel", "4 Cheshvan 5775"),
+      Relative("Aaron", "14 Tishrei 5775"),
+      Relative("Boaz", "25 Tishrei 5775"),
+      Relative("Caleb", "26 Tishrei 5775"),
+      Relative("Dov", "12 Cheshvan 5775"),
+      Relative("Eli", "13 Cheshvan 5775"),
+      Relative("Felix", "5 Cheshvan 5775"),
+      Relative("Gad", "3 Cheshvan 5775", doubt: "The plaque differs."),
+      Relative("Hillel", "4 Cheshvan 5775", doubt: "The plaque differs."),
     ])
-    for date in [",3 Cheshvan 5775,,,", ",4 Cheshvan 5775,,,"] {
-      change("deceased.csv", date, "{date}The plaque differs.")
-    }
-
     change("mourners.csv", "katz,felix,father,Ann\n", "")
     change("synagogue.json", `"notice_days": 30`, `"notice_days": 14`)
     write_file("shul/months.csv", samples.months_of(5786, 5786))
@@ -632,7 +557,7 @@ test "a closure may end from today to 90 days later" with scenarios {
 
 test "a closure is refused if months.csv ends in its last list's week" with scenarios {
   in_office(() => {
-    remember_only([("Aaron", "14 Elul 5775")])
+    remember_only([Relative("Aaron", "14 Elul 5775")])
     change("synagogue.json", `"notice_days": 30`, `"notice_days": 3`)
     write_file("shul/months.csv", samples.months_of(5785, 5785))
     expect run_command("run shul --today 2025-09-01 --closed-through 2025-09-13")
@@ -659,13 +584,9 @@ test "a run remembers a closure and can extend it, but a preview doesn't" with s
   })
 }
 
-fn list_for(sabbath: Str, body: Str) -> Text {
-  "Beth El\nYahrzeits to be read on Saturday, {sabbath}, 2025\n\n{body}\n"
-}
-
 test "the letters and every Sabbath's list are prepared before the office closes" with scenarios {
   before_closing(() => {
-    pages = previewed("2025-10-03 --closed-through 2025-10-19")
+    pages = previewed("2025-10-03", closed_through: "2025-10-19")
     expect pages.size == 6
     expect pages[0] == """
       Beth El
@@ -729,7 +650,7 @@ test "an earlier version's record can be prepared for a closure, with no letter 
     with scenarios {
   in_office(() => {
     remember_only(passover_deaths)
-    write_file("shul/record.json", earlier_record)
+    restore_record("notices-in-nisan")
     expect output_of("run shul --today 2025-03-25 --closed-through 2025-04-05") == """
       2025-03-25: 0 new letters, 0 with a correction
       outbox/sabbath-2025-03-29.txt: 0 yahrzeits
@@ -743,7 +664,7 @@ test "an earlier version's record can be prepared for a closure, with no letter 
 
 test "the rabbi is told which questions can't wait, until the closure is over" with scenarios {
   before_closing(() => {
-    sheet = previewed("2025-10-03 --closed-through 2025-10-19")[5]
+    sheet = previewed("2025-10-03", closed_through: "2025-10-19")[5]
     expect sheet == """
       Yahrzeit questions for the rabbi
       Friday, October 3, 2025
@@ -769,9 +690,10 @@ test "the rabbi is told which questions can't wait, until the closure is over" w
     expect contents("outbox/rabbi.txt") == sheet
 
     urgent = "Urgent: the office is closed through Sunday, October 19, 2025"
-    for today in ["2025-10-12 --closed-through 2025-10-13", "2025-10-19"] {
-      expect previewed(today).join("").count(urgent) == 1
-      _ = output_of("run shul --today {today}")
+    visits: List<(Str, Str?)> = [("2025-10-12", "2025-10-13"), ("2025-10-19", none)]
+    for (today, closed_through) in visits {
+      expect previewed(today, closed_through).join("").count(urgent) == 1
+      _ = output_of("run {dated(today, closed_through)}")
       expect contents("outbox/rabbi.txt").count(urgent) == 1
     }
 
@@ -987,20 +909,14 @@ test "whatever stops a closure's first run, a list that it wrote is kept up to d
   })
 }
 
-// households.csv, with these cells under `notices`.
-fn mark_notices(katz: Str, roth: Str = "") {
-  rows = "katz,Ann Katz,5 Elm Street,{katz}\nroth,Ann Roth,9 Oak Lane,{roth}\n"
-  write_file("shul/households.csv", "id,name,address,notices\n{rows}")
-}
-
 test "a household's notices stop while it's marked no, and resume from the last run"
     with scenarios {
   in_office(() => {
     remember_only([
-      ("Aaron", "19 Cheshvan 5775"),
-      ("Boaz", "25 Kislev 5775"),
-      ("Caleb", "18 Tevet 5775"),
-      ("Dov", "2 Shevat 5775"),
+      Relative("Aaron", "19 Cheshvan 5775"),
+      Relative("Boaz", "25 Kislev 5775"),
+      Relative("Caleb", "18 Tevet 5775"),
+      Relative("Dov", "2 Shevat 5775"),
     ])
     change("mourners.csv", "katz,dov", "roth,aaron,father,Ann\nkatz,dov")
     mark_notices("no")
@@ -1066,8 +982,10 @@ test "a household's notices stop while it's marked no, and resume from the last 
 
 test "a household marked no keeps its custom, and is named to the rabbi" with scenarios {
   in_office(() => {
-    remember_only([("Aaron", "12 Adar 5775"), ("Boaz", "5 Nisan 5775")])
-    change("deceased.csv", "Nisan 5775,,,", "Nisan 5775,,,The stone says 6 Nisan")
+    remember_only([
+      Relative("Aaron", "12 Adar 5775"),
+      Relative("Boaz", "5 Nisan 5775", doubt: "The stone says 6 Nisan"),
+    ])
     record_custom("katz,,adar_1,,")
     mark_notices("no")
     [list, sheet] = previewed("2024-02-14") else panic("there's no letter")
@@ -1093,9 +1011,9 @@ test "a closure brings no notice to a household marked no, and a mistyped mark i
     with scenarios {
   in_office(() => {
     remember_only([
-      ("Aaron", "14 Tishrei 5775"),
-      ("Boaz", "21 Tishrei 5775"),
-      ("Caleb", "20 Cheshvan 5775"),
+      Relative("Aaron", "14 Tishrei 5775"),
+      Relative("Boaz", "21 Tishrei 5775"),
+      Relative("Caleb", "20 Cheshvan 5775"),
     ])
     mark_notices("never")
     expect run_command("run shul --today 2025-10-03")
@@ -1124,7 +1042,7 @@ test "a household marked no is corrected only about a yahrzeit that's still ahea
       ("households.csv", "5 Elm", "7 Elm", none),
       ("households.csv", "Ann Katz", "Anne Katz", none),
     )
-    remember_only([("Aaron", "19 Cheshvan 5775"), ("Boaz", "15 Kislev 5775")])
+    remember_only([Relative("Aaron", "19 Cheshvan 5775"), Relative("Boaz", "15 Kislev 5775")])
     _ = output_of("run shul --today 2025-11-03")
     mark_notices("no")
     change(file, before, after)
@@ -1145,14 +1063,13 @@ test "a household marked no is corrected only about a yahrzeit that's still ahea
 
 test "a withdrawal promises nothing to a household marked no, and nothing follows" with scenarios {
   in_office(() => {
-    (row, reason) = each(
-      ("aaron,Aaron Katz,3 Tishrei 5775,,,,", "The date has changed."),
-      ("aaron,Aaron Katz,20 Elul 5775,,,Unsure,", "The rabbi is looking into this date."),
+    (aaron, reason) = each(
+      (Relative("Aaron", "3 Tishrei 5775"), "The date has changed."),
+      (Relative("Aaron", "20 Elul 5775", doubt: "Unsure"), "The rabbi is looking into this date."),
     )
-    remember_only([("Aaron", "")])
-    record_deaths([row])
+    remember_only([aaron])
     write_file("shul/months.csv", samples.months_of(5785, 5787))
-    write_file("shul/record.json", elul_record)
+    restore_record("notice-in-elul")  // This is for 20 Elul 5787.
     mark_notices("no")
     _ = output_of("run shul --today 2027-08-27 --allow-future")
     letter = contents("outbox/letters-0002.txt")
@@ -1168,10 +1085,9 @@ test "a withdrawal promises nothing to a household marked no, and nothing follow
 
 test "a question stays as it was when the year that raised it is dropped" with scenarios {
   in_office(() => {
-    remember_only([("Aaron", ""), ("Boaz", "")])
-    record_deaths([
-      "aaron,Aaron Katz,11 Shevat 5772,2012-02-04,after,,",
-      "boaz,Boaz Katz,30 Cheshvan 5773,,,,",
+    remember_only([
+      Relative("Aaron", "11 Shevat 5772", civil_date: "2012-02-04", sunset: "after"),
+      Relative("Boaz", "30 Cheshvan 5773"),
     ])
     change("synagogue.json", "by_first_year", "day_29")
     expect output_of("run shul") == """
@@ -1205,78 +1121,25 @@ test "a question stays as it was when the year that raised it is dropped" with s
   })
 }
 
-// An earlier version's record, whose first run told the Katzes of this observance.
-fn record_notice(sent: Str, observance: Str, sabbaths: [Str], last_run: Str) {
-  address = `["Ann Katz","5 Elm Street"]`
-  lists = sabbaths.map(sabbath => "\{\"sabbath\":\"{sabbath}\",\"entries\":[]}").join(",")
-  text = `
-    {"mailings":[{"date":"SENT","synagogue":"Beth El","letters":[{"household":"katz",
-    "address":ADDRESS,"sections":[{"deceased":"aaron","name":"Aaron Katz",
-    "relationships":["father of Ann"],"news":{"notices":[{"observance":OBSERVANCE,
-    "particulars":{"deceased_name":"Aaron Katz","address":ADDRESS}}],"withdrawn":[]},
-    "confirmed":[],"is_with_rabbi":false,"is_still_mourned":true,"promises_notice":true}]}]}],
-    "filed_count":1,"readings":[LISTS],"backlog":{"since":"LAST_RUN","waiting":{}},
-    "reading_backlog":{"since":"SENT","waiting":{}},"premature":{},"closure":{"printed":{}},
-    "withheld":[]}
-    `
-  write_file(
-    "shul/record.json",
-    text
-      .replace("SENT", sent)
-      .replace("ADDRESS", address)
-      .replace("OBSERVANCE", observance)
-      .replace("LISTS", lists)
-      .replace("LAST_RUN", last_run),
-  )
-}
-
-// A list on which Aaron is the only name, and is late.
-fn late_list(sabbath: Str, date_and_evening: Str) -> Text {
-  """
-    Beth El
-    Yahrzeits to be read on Saturday, {sabbath}, 2027
-
-    No yahrzeits fall in this week.
-
-    From earlier weeks, and not yet read:
-
-    Aaron Katz  {date_and_evening}
-
-    """
-}
-
 test "an announced yahrzeit that's corrected after its day, and wasn't read, is on the next list"
     with scenarios {
   in_office(() => {
-    remember_only([("Aaron", "26 Tevet 5775")])
-    record_notice(
-      "2027-01-08",
-      `{"day":"2027-01-20","date":"12 Shevat 5787"}`,
-      ["2027-01-09"],
-      "2027-01-08",
-    )
+    remember_only([Relative("Aaron", "26 Tevet 5775")])
+
+    // January 20 was announced, and the last run was on the 8th.
+    restore_record("notice-in-shevat")
     pages = previewed("2027-01-22")
     expect pages.size == 2
     expect pages[0] == late_list("January 23", "26 Tevet  evening of Monday, January 4, 2027")
   })
 }
 
-// An earlier version's record, with Aaron on the list for January 16.
-const listed_record = `
-  {"mailings":[],"filed_count":0,"readings":[{"sabbath":"2027-01-16","entries":[{"deceased":"aaron",
-  "name":"Aaron Katz","observance":{"day":"2027-01-20","date":"12 Shevat 5787"}}]}],
-  "backlog":{"since":"2027-01-11","waiting":{}},
-  "reading_backlog":{"since":"2027-01-11","waiting":{}},"premature":{},"closure":{"printed":{}},
-  "withheld":[]}
-  `
-
 test "a listed name that a doubt takes off is read, if the rabbi moves it into the past"
     with scenarios {
   in_office(() => {
-    remember_only([("Aaron", "")])
-    record_deaths(["aaron,Aaron Katz,12 Shevat 5775,,,The plaque differs.,"])
+    remember_only([Relative("Aaron", "12 Shevat 5775", doubt: "The plaque differs.")])
     change("mourners.csv", "katz,aaron,father,Ann\n", "")
-    write_file("shul/record.json", listed_record)
+    restore_record("listed-name")  // He's on the list for January 16.
     expect output_of("run shul --today 2027-01-12 --allow-future") == """
       2027-01-12: 0 new letters, 0 with a correction
       outbox/sabbath-2027-01-16.txt: 0 yahrzeits
@@ -1294,14 +1157,9 @@ test "a listed name that a doubt takes off is read, if the rabbi moves it into t
 test "a family that keeps both Adars is told of its corrected day in Adar I, and it's read"
     with scenarios {
   in_office(() => {
-    remember_only([("Aaron", "7 Adar 5775")])
+    remember_only([Relative("Aaron", "7 Adar 5775")])
     record_custom("katz,,both,,")
-    record_notice(
-      "2027-02-12",
-      `{"day":"2027-03-04","date":"25 Adar I 5787"}`,
-      ["2027-02-13", "2027-02-20"],
-      "2027-02-19",
-    )
+    restore_record("notice-in-adar")  // This is for 25 Adar I.
     [letter, list, _] = previewed("2027-02-26") else panic("there's one letter")
     expect letter.ends_with("""
       YAHRZEIT NOTICE: CORRECTION
@@ -1333,7 +1191,7 @@ test "a family that keeps both Adars is told of its corrected day in Adar I, and
 
 test "a day in Adar II that has passed is set aside when a later one is announced" with scenarios {
   in_office(() => {
-    remember_only([("Aaron", "2 Adar 5783")])
+    remember_only([Relative("Aaron", "2 Adar 5783")])
     record_custom("katz,,both,,")
     for today in ["02-19", "03-12"] {
       _ = output_of("run shul --today 2027-{today} --allow-future")
@@ -1347,21 +1205,13 @@ test "a day in Adar II that has passed is set aside when a later one is announce
   })
 }
 
-// An earlier version's record, which doesn't say whose custom was with the rabbi.
-const waiting_record = `
-  {"mailings":[],"filed_count":0,"readings":[{"sabbath":"2027-01-09","entries":[]}],
-  "backlog":{"since":"2027-01-08","waiting":{"aaron":"2027-01-08"}},
-  "reading_backlog":{"since":"2027-01-08","waiting":{}},"premature":{},"closure":{"printed":{}},
-  "withheld":[]}
-  `
-
 test "a household that's changed back gets no apology for another family's question"
     with scenarios {
   in_office(() => {
-    remember_only([("Aaron", "30 Cheshvan 5750")])
+    remember_only([Relative("Aaron", "30 Cheshvan 5750")])
     change("mourners.csv", "Ann\n", "Ann\nroth,aaron,father,Ann\n")
     record_custom("katz,,,next_month,")
-    write_file("shul/record.json", waiting_record)
+    restore_record("waiting-custom")  // This doesn't say whose custom is with the rabbi.
     for (notices, today, list) in [
       ("no", "2028-01-07", "2028-01-08.txt: 1 yahrzeit"),
       ("yes", "2028-01-14", "2028-01-15.txt: 0 yahrzeits"),
@@ -1379,7 +1229,7 @@ test "a household that's changed back gets no apology for another family's quest
 
 test "one run can correct one household's address, and withdraw another's notice" with scenarios {
   in_office(() => {
-    remember_only([("Aaron", "4 Shevat 5775")])
+    remember_only([Relative("Aaron", "4 Shevat 5775")])
     change("mourners.csv", "Ann\n", "Ann\nroth,aaron,father,Ann\n")
     mark_notices("")
     expect output_of("run shul --today 2026-12-28") == """
@@ -1460,7 +1310,7 @@ test "one run can correct one household's address, and withdraw another's notice
 test "three families keep 30 Adar I by the rabbi's, the household's and the relative's custom"
     with scenarios {
   in_office(() => {
-    remember_only([("Aaron", "30 Adar I 5784")])
+    remember_only([Relative("Aaron", "30 Adar I 5784")])
     change("synagogue.json", `"notice_days": 30`, `"notice_days": 40`)
     change("households.csv", "Street\n", "Street\nroth,Ann Roth,9 Oak\nstern,Ann Stern,3 Pine\n")
     change("mourners.csv", "Ann\n", "Ann\nroth,aaron,father,Ann\nstern,aaron,father,Ann\n")
@@ -1486,13 +1336,12 @@ test "three families keep 30 Adar I by the rabbi's, the household's and the rela
 
 test "the sheet gives each question's reason, and those with no day come last" with scenarios {
   in_office(() => {
-    remember_only([("Aaron", ""), ("Boaz", ""), ("Caleb", ""), ("Dov", ""), ("Eli", "")])
-    record_deaths([
-      "aaron,Aaron Katz,,,,,",
-      "boaz,Boaz Katz,,1995-01-13,before,,",
-      "caleb,Caleb Katz,30 Kislev 5750,,,,",
-      "dov,Dov Katz,7 Adar,,,,",
-      "eli,Eli Katz,,2021-01-27,unknown,,",
+    remember_only([
+      Relative("Aaron"),
+      Relative("Boaz", civil_date: "1995-01-13", sunset: "before"),
+      Relative("Caleb", "30 Kislev 5750"),
+      Relative("Dov", "7 Adar"),
+      Relative("Eli", civil_date: "2021-01-27", sunset: "unknown"),
     ])
     [list, sheet] = previewed("2027-01-08") else panic("there's no letter")
     expect list.ends_with("No yahrzeits fall in this week.\n")
@@ -1533,20 +1382,17 @@ test "the sheet gives each question's reason, and those with no day come last" w
   })
 }
 
-const full_record: Str = embed "../test/records/every-field.json"
-
 test "a record with every field carries on, and a note that's added after its year doesn't show"
     with scenarios {
   in_office(() => {
-    remember_only([("Aaron", ""), ("Boaz", ""), ("Caleb", "")])
-    record_deaths([
-      "aaron,Aaron Katz,12 Tevet 5775,,,,",
-      "boaz,Boaz Katz,30 Cheshvan 5773,,,The plaque differs.,",
-      "caleb,Caleb Katz,28 Tevet 5787,,,,",
+    remember_only([
+      Relative("Aaron", "12 Tevet 5775"),
+      Relative("Boaz", "30 Cheshvan 5773", doubt: "The plaque differs."),
+      Relative("Caleb", "28 Tevet 5787"),
     ])
     mark_notices("no")
     write_file("shul/months.csv", samples.months_of(5786, 5788))
-    write_file("shul/record.json", full_record)
+    restore_record("every-field")
     [list, sheet] = previewed("2027-01-08") else panic("there's no letter")
     expect list == late_list("January 9", "12 Tevet  evening of Monday, December 21, 2026")
     expect sheet.ends_with("""

@@ -877,9 +877,8 @@ test "whatever else is edited, stopping notices loses no reading and no other ho
   }
 }
 
-const full_record: Str = embed "../test/records/every-field.json"
-
 test "record.json is written back with every field, under the name that it had" {
-  written = json.encode(json.decode_saved<Record>(full_record))
-  expect json.equals(written, full_record)
+  saved = samples.saved_record("every-field")
+  written = json.encode(json.decode_saved<Record>(saved))
+  expect json.equals(written, saved)
 }

@@ -12,6 +12,15 @@ const households: Str = embed "../example/households.csv"
 const mourners: Str = embed "../example/mourners.csv"
 const customs: Str = embed "../example/customs.csv"
 
+// Each is a record.json for the Katzes. All but every-field.json are from earlier versions.
+const saved_records = embed "../test/records/"
+
+pub fn saved_record(name: Str) -> [u8] {
+  found = saved_records.first_where(file => file.0 == "{name}.json")
+    else panic("a test names a record that isn't there")
+  found.1
+}
+
 // The example's months.csv, with only the years from `first` to `last`.
 pub fn months_of(first: Int, last: Int) -> Text {
   months.lines().filter(line => first <= (line[..4].to_int() else first) <= last).join("\n")
