@@ -1,96 +1,77 @@
 import ./letters { Letter }
 import ./model { Edit, Files, Model }
 import ./office_files
-import ./samples { day, example_office }
-import ./hebrew
+import ./runs {
+  Gap, Move, names_in, notices_in, readings_of, reopen_and_run, reopened, ruled, run_on, started,
+}
+import ./samples {
+  Cohens, date_on, day, example_office, hebrew_date, kept_on, miriam_office, simple_30th,
+}
 import ./customs
 import ./deaths { Evidence }
 
-const ruled = [("unknown,,", "unknown,,15 Shevat 5781")]
-
-fn Record.run_on(edit self, today: Str, edits: [(Str, Str)] = []) -> Outcome {
-  @run(example_office(edits), day(today))
-}
-
-fn started() -> Record {
-  var record = Record(day("2027-01-08"))
-  _ = record.run_on("2027-01-08")
-  record
-}
-
-fn notices_in(sent: Mailing) -> List<Text> {
-  sent.letters.flat_map(letter => letter.sections.flat_map(section => {
-    section.news.notices.map(
-      notice => "{letter.household} {section.deceased} {notice.observance.day}"
-    )
-  }))
-}
-
-fn names_in(reading: Reading) -> List<Text> {
-  reading.entries.map(entry => "{entry.deceased} {entry.observance.day}")
-}
-
 test "a ruling that comes after the day still brings a notice and a reading" {
   var record = started()
-  for today in ["2027-01-15", "2027-01-25", "2027-02-01"] { _ = record.run_on(today) }
-  outcome = record.run_on("2027-02-02", ruled)
+  for today in ["2027-01-15", "2027-01-25", "2027-02-01"] { _ = run_on(edit record, today) }
+  outcome = run_on(edit record, "2027-02-02", ruled)
   expect notices_in(outcome.mailing) == ["levy samuel 2027-01-23"]
   expect names_in(outcome.readings[0]) == ["samuel 2027-01-23"]
-  expect record.run_on("2027-02-03", ruled).readings[0] == outcome.readings[0]
-  expect names_in(record.run_on("2027-02-08", ruled).readings[0]) == ["esther 2027-02-14"]
+  expect run_on(edit record, "2027-02-03", ruled).readings[0] == outcome.readings[0]
+  expect names_in(run_on(edit record, "2027-02-08", ruled).readings[0]) == ["esther 2027-02-14"]
 }
 
 test "a ruling with no year doesn't make a yahrzeit of the day of the death" {
   died: (Str, Str) = ("2019-01-17,after,,", "2027-01-10,unknown,,")
   answered: (Str, Str) = ("2019-01-17,after,,", "2027-01-10,unknown,,2 Shevat")
   var record = Record(day("2027-01-10"))
-  _ = record.run_on("2027-01-11", [died])
-  outcome = record.run_on("2027-01-12", [answered])
+  _ = run_on(edit record, "2027-01-11", [died])
+  outcome = run_on(edit record, "2027-01-12", [answered])
   expect notices_in(outcome.mailing).is_empty()
   expect not outcome.readings[0].entries.any(entry => entry.deceased == "miriam")
-  expect notices_in(record.run_on("2028-01-10", [answered]).mailing).has("cohen miriam 2028-01-30")
+  expect notices_in(run_on(edit record, "2028-01-10", [answered]).mailing)
+    .has("cohen miriam 2028-01-30")
 }
 
 test "a yahrzeit that's corrected into the past is still read" {
   var record = started()
-  expect names_in(record.run_on("2027-01-11", [("2019-01-17", "2018-12-17")]).readings[0])
+  expect names_in(run_on(edit record, "2027-01-11", [("2019-01-17", "2018-12-17")]).readings[0])
     == ["miriam 2026-12-20"]
 }
 
 test "a yahrzeit that the rabbi corrects into the past is still told and read" {
   var record = started()
-  _ = record.run_on("2027-01-11", [("after,,", "after,Ruth isn't sure,")])
-  outcome = record.run_on("2027-01-13", [("after,,", "after,Ruth isn't sure,25 Tevet 5779")])
+  _ = run_on(edit record, "2027-01-11", [("after,,", "after,Ruth isn't sure,")])
+  outcome = run_on(edit record, "2027-01-13", [("after,,", "after,Ruth isn't sure,25 Tevet 5779")])
   expect notices_in(outcome.mailing) == ["cohen miriam 2027-01-04"]
   expect names_in(outcome.readings[0]) == ["miriam 2027-01-04"]
 }
 
 test "a listed name that's corrected into the past is read, though it has no mourners" {
   var record = started()
-  expect names_in(record.run_on("2027-01-08", [("6 Shevat", "20 Tevet")]).readings[0])
+  expect names_in(run_on(edit record, "2027-01-08", [("6 Shevat", "20 Tevet")]).readings[0])
     == ["golda 2026-12-30", "abraham 2027-01-12"]
 }
 
 test "a missed name that's pulled from the list by a doubt comes back with the answer" {
   var record = started()
   doubted = [("after,,", "after,Ruth isn't sure,")]
-  expect names_in(record.run_on("2027-01-25").readings[0]) == ["miriam 2027-01-20"]
-  expect names_in(record.run_on("2027-01-26", doubted).readings[0]).is_empty()
-  expect names_in(record.run_on("2027-02-01").readings[0]) == ["miriam 2027-01-20"]
+  expect names_in(run_on(edit record, "2027-01-25").readings[0]) == ["miriam 2027-01-20"]
+  expect names_in(run_on(edit record, "2027-01-26", doubted).readings[0]).is_empty()
+  expect names_in(run_on(edit record, "2027-02-01").readings[0]) == ["miriam 2027-01-20"]
 }
 
 test "a run can't go back in time, or beyond the table" {
   var record = started()
-  expect record.run_on("2027-01-07") fails Refusal.before_last_run(_)
-  expect record.run_on("2040-08-17") fails Refusal.table_ends_too_soon(_)
-  expect record.run_on("2027-01-08", [
+  expect run_on(edit record, "2027-01-07") fails Refusal.before_last_run(_)
+  expect run_on(edit record, "2040-08-17") fails Refusal.table_ends_too_soon(_)
+  expect run_on(edit record, "2027-01-08", [
     (": 21", ": {Int.max_value()}"),
   ]) fails Refusal.table_ends_too_soon(_)
   expect record == started()
-  _ = record.run_on("2040-08-16")
+  _ = run_on(edit record, "2040-08-16")
 
   var early = Record(day("2009-09-18"))
-  expect early.run_on("2009-09-18") fails Refusal.table_begins_after(_)
+  expect run_on(edit early, "2009-09-18") fails Refusal.table_begins_after(_)
 }
 
 test "the table has to cover the whole week of the list, however short the notice" {
@@ -98,15 +79,15 @@ test "the table has to cover the whole week of the list, however short the notic
 
   // The example's table ends on a Friday, which is the last day of a list's week.
   var record = Record(day("2040-08-31"))
-  _ = record.run_on("2040-08-31", [short_notice])
-  expect record.run_on("2040-09-01", [short_notice]) fails Refusal.table_ends_too_soon(_)
+  _ = run_on(edit record, "2040-08-31", [short_notice])
+  expect run_on(edit record, "2040-09-01", [short_notice]) fails Refusal.table_ends_too_soon(_)
 
   // This one ends on Wednesday, September 20, 2028.
   months = samples.months_of(5770, 5788)
   edits = [short_notice, (samples.months, months[..])]
   record = Record(day("2028-09-08"))
-  _ = record.run_on("2028-09-08", edits)
-  expect record.run_on("2028-09-09", edits) fails Refusal.table_ends_too_soon(_)
+  _ = run_on(edit record, "2028-09-08", edits)
+  expect run_on(edit record, "2028-09-09", edits) fails Refusal.table_ends_too_soon(_)
 }
 
 test "the table has to cover a closure's notice period, and the week after it" {
@@ -118,7 +99,7 @@ test "the table has to cover a closure's notice period, and the week after it" {
   expect record.run(current, today, day(last) + 1) fails Refusal.table_ends_too_soon(_)
   expect record == Record(today)
   _ = record.run(current, today, day(last))
-  expect record.run_on("2040-08-02", [(": 21", ": 22")]) fails Refusal.table_ends_too_soon(_)
+  expect run_on(edit record, "2040-08-02", [(": 21", ": 22")]) fails Refusal.table_ends_too_soon(_)
 }
 
 test "the table can't drop a year while the coming list has a missed name from it" {
@@ -126,12 +107,12 @@ test "the table can't drop a year while the coming list has a missed name from i
   months = samples.months_of(5788, 5800)
   shortened = in_elul + [(samples.months, months[..])]
   var record = Record(day("2027-09-01"))
-  _ = record.run_on("2027-09-01", in_elul)
-  expect names_in(record.run_on("2027-10-04", in_elul).readings[0]) == ["golda 2027-09-22"]
-  expect record.run_on("2027-10-05", shortened) fails Refusal.table_begins_after(_)
+  _ = run_on(edit record, "2027-09-01", in_elul)
+  expect names_in(run_on(edit record, "2027-10-04", in_elul).readings[0]) == ["golda 2027-09-22"]
+  expect run_on(edit record, "2027-10-05", shortened) fails Refusal.table_begins_after(_)
 
   // Once that list has been read, the year isn't needed.
-  expect names_in(record.run_on("2027-10-09", shortened).readings[0]).is_empty()
+  expect names_in(run_on(edit record, "2027-10-09", shortened).readings[0]).is_empty()
 }
 
 // The example's yahrzeits from January 2027 to April 2028, worked out by hand from months.csv.
@@ -150,7 +131,6 @@ const expected: List<(Str, Str)> = [
   ("esther 2028-03-05", "levy toledano"),
 ]
 
-type Gap = Int where 0 <= it <= 120
 type Turn = Int where 0 <= it <= 10
 
 test "whenever the office runs it, and whenever the rabbi rules, each yahrzeit is told and read once" (
@@ -204,7 +184,6 @@ test "however often the office closes, and whoever comes in, each yahrzeit is on
 }
 
 type Route = direct | by_rabbi | without_mourners
-type Move = Int where -170 <= it <= 170
 
 test "wherever an announced or listed yahrzeit is moved, and by whom, it's kept that year" (
   move: Move,
@@ -212,17 +191,18 @@ test "wherever an announced or listed yahrzeit is moved, and by whom, it's kept 
   route = each(Route.all)
   id = if route is :without_mourners { "golda" } else { "abraham" }
   right = day("2027-01-12") + Day(move)
-  date = example_office().calendar.date_of(right) else panic("the table has that day")
+  date = date_on(right)
   cells = if route is :without_mourners { "6 Shevat,,,," } else { "4 Shevat 5755,,,," }
   answer = if route is :by_rabbi { ",,,Unsure,{date.month_day}" } else { "{date.month_day},,,," }
-  rule: (Str, Str) = ("by_first_year", "day_29")
 
   var record = started()
   if route is :by_rabbi {
-    _ = record.run_on("2027-01-08", [rule, (cells, ",,,Unsure,")])
+    _ = run_on(edit record, "2027-01-08", [simple_30th, (cells, ",,,Unsure,")])
   }
 
-  for today in ["2027-01-08", "2027-07-01"] { _ = record.run_on(today, [rule, (cells, answer)]) }
+  for today in ["2027-01-08", "2027-07-01"] {
+    _ = run_on(edit record, today, [simple_30th, (cells, answer)])
+  }
 
   expect record.readings.flat_map(names_in).count(name => name == "{id} {right}") == 1
   if route is not :without_mourners {
@@ -233,8 +213,7 @@ test "wherever an announced or listed yahrzeit is moved, and by whom, it's kept 
 test "wherever a yahrzeit is moved, stopping its notices changes no list and nobody else's letter" (
   move: Move,
 ) {
-  date = example_office().calendar.date_of(day("2027-01-20") + Day(move))
-    else panic("the table has that day")
+  date = date_on(day("2027-01-20") + Day(move))
 
   // Only the Cohens mourn Miriam, until the Levys are added along with her new date.
   doubt = "after,{each("", "Unsure")},"
@@ -247,7 +226,7 @@ test "wherever a yahrzeit is moved, stopping its notices changes no list and nob
       [
         ("2019-01-17", ""),
         ("after,,", answer),
-        ("by_first_year", "day_29"),
+        simple_30th,
         ("cohen,miriam", "levy,miriam,aunt,Sarah\ncohen,miriam"),
       ],
     ),
@@ -273,10 +252,10 @@ test "wherever a name on a closure's later list is moved, it's read once, as soo
   var record = Record(day("2026-12-10"))
   _ = record.run(example_office(), day("2026-12-10"), day("2027-01-10"))
   right = day("2027-01-14") + Day(move)
-  date = example_office().calendar.date_of(right) else panic("the table has that day")
+  date = date_on(right)
   cell = "{date.month_day}"
   for today in ["2026-12-15", "2026-12-16", "2027-03-15", "2027-04-10"] {
-    current = example_office([("by_first_year", "day_29"), ("6 Shevat", cell)])
+    current = example_office([simple_30th, ("6 Shevat", cell)])
     _ = record.run(current, day(today), day(today) + 90)
   }
 
@@ -284,47 +263,10 @@ test "wherever a name on a closure's later list is moved, it's read once, as soo
   expect lists.map(list => list.sabbath) == [max(right.sabbath_on_or_before(), day("2026-12-19"))]
 }
 
-// The Sabbaths on which a person is read, each with the day that it's read for.
-fn Record.readings_of(self, id: Str) -> List<(Day, Day)> {
-  @readings.flat_map(list => {
-    list.entries
-      .filter(entry => Str(entry.deceased) == id)
-      .map(entry => (list.sabbath, entry.observance.day))
-  })
-}
-
-// Runs the program with the record read back from its file.
-fn Record.reopen_and_run(edit self, current: Office, today: Day) -> Outcome {
-  self = json.decode_saved<Record>(json.encode(self))
-  @run(current, today)
-}
-
-type Mourners = notified | marked_no | untied | taken_out
-
-// The example, with this evidence for Miriam, whom only the Cohens mourn.
-fn miriam_office(evidence: Evidence, cohens: Mourners) -> Office {
-  var current = example_office([("by_first_year", "day_29")])
-  current.deceased["miriam"].evidence = evidence
-  match cohens {
-    :notified => {}
-    :marked_no => current.households["cohen"].wants_notices = false
-    :untied => _ = current.households["cohen"].remembers.swap_remove("miriam")
-    :taken_out => _ = current.households.swap_remove("cohen")
-  }
-
-  current
-}
-
-// A date with no year, whose yahrzeit falls on this day.
-fn kept_on(right: Day) -> Evidence {
-  date = example_office().calendar.date_of(right) else panic("the table has that day")
-  Evidence { hebrew_date: hebrew.HebrewDate { ..date, year: none } }
-}
-
 test "wherever and whenever an announced or withheld yahrzeit is moved, it's read as soon as it's due" (
   move: Move,
   was_withheld: Bool,
-  cohens: Mourners,
+  cohens: Cohens,
   doubted_after: Gap?,
   gap: Gap,
 ) {
@@ -337,22 +279,22 @@ test "wherever and whenever an announced or withheld yahrzeit is moved, it's rea
   )
   if doubted_after is some(days) {
     today += Day(days / 2)
-    _ = record.reopen_and_run(miriam_office(Evidence { doubt: "Unsure" }, cohens), today)
+    _ = reopen_and_run(edit record, miriam_office(Evidence { doubt: "Unsure" }, cohens), today)
   }
 
   today += Day(gap / 2)
   current = miriam_office(kept_on(right), cohens)
-  _ = record.reopen_and_run(current, today)
+  _ = reopen_and_run(edit record, current, today)
   sabbath = max(right.sabbath_on_or_before(), today.next_sabbath())
-  for later in [sabbath - 1, sabbath + 6] { _ = record.reopen_and_run(current, later) }
-  expect record.readings_of("miriam") == [(sabbath, right)]
+  for later in [sabbath - 1, sabbath + 6] { _ = reopen_and_run(edit record, current, later) }
+  expect readings_of(record, "miriam") == [(sabbath, right)]
 }
 
 type Days = Int where 0 <= it <= 3
 
 test "however long the rabbi takes, a listed name that a doubt took off is read with his answer" (
   move: Move,
-  cohens: Mourners,
+  cohens: Cohens,
   doubted_after: Days,
   gaps: [Gap; 4],
 ) {
@@ -366,16 +308,16 @@ test "however long the rabbi takes, a listed name that a doubt took off is read 
   current.deceased["miriam"].evidence.doubt = "Unsure"
   for days in [doubted_after, gaps[0], gaps[1], gaps[2]] {
     today += Day(days)
-    _ = record.reopen_and_run(current, today)
+    _ = reopen_and_run(edit record, current, today)
   }
 
   current.deceased["miriam"].evidence.ruling = kept_on(right).hebrew_date
   today += Day(gaps[3])
   sabbath = max(right.sabbath_on_or_before(), today.next_sabbath())
-  for later in [today, sabbath - 1, sabbath + 6] { _ = record.reopen_and_run(current, later) }
+  for later in [today, sabbath - 1, sabbath + 6] { _ = reopen_and_run(edit record, current, later) }
 
   // Later years are caught up too, if he took that long.
-  expect record.readings_of("miriam").filter(read => read.1 < right + 300) == [(sabbath, right)]
+  expect readings_of(record, "miriam").filter(read => read.1 < right + 300) == [(sabbath, right)]
 
   // The letters look back no further for it.
   for sent in record.mailings {
@@ -384,7 +326,7 @@ test "however long the rabbi takes, a listed name that a doubt took off is read 
 }
 
 test "an earlier version's record still owes each yahrzeit that's unread, and no other" {
-  cohens = each(Mourners.notified, :marked_no)
+  cohens = each(Cohens.notified, :marked_no)
   (before_upgrade, count) = each(
     (kept_on(day("2027-01-20")), 1),
     (Evidence { doubt: "Unsure" }, 1),
@@ -407,7 +349,7 @@ test "a yahrzeit whose row is taken out is read if that comes back within half a
   _ = without.deceased.swap_remove("miriam")
   _ = record.run(without, day(last_run_without))
   _ = record.run(miriam_office(kept_on(day("2027-01-04")), :notified), day("2027-08-09"))
-  expect record.readings_of("miriam").size == count
+  expect readings_of(record, "miriam").size == count
 }
 
 test "a yahrzeit that a family's custom moves into the past is read, whoever keeps its old day" {
@@ -417,33 +359,27 @@ test "a yahrzeit that a family's custom moves into the past is read, whoever kee
   for (today, edits) in [("2027-02-26", adar_2), ("2027-03-19", (adar_2.0, "toledano,,adar_1"))] {
     var current = example_office([edits])
     current.households["toledano"].wants_notices = not stopped
-    _ = record.reopen_and_run(current, day(today))
+    _ = reopen_and_run(edit record, current, day(today))
   }
 
   sabbath = day("2027-03-20")
-  expect record.readings_of("esther")
+  expect readings_of(record, "esther")
     == [(sabbath, day("2027-02-14")), (sabbath, day("2027-03-16"))]
 }
 
 type AdarDay = Int where 1 <= it <= 29
 type DaysToEndOfAdar = Int where 0 <= it <= 59
-type Way = announced | withheld | listed
 
 test "however a date in both Adars is corrected, each yahrzeit that's unread stays in its own Adar" (
   wrong: AdarDay,
   right: AdarDay,
   gap: DaysToEndOfAdar,
 ) {
-  (way, is_ruled) = (each(Way.all), each(false, true))
+  (cohens, is_ruled) = (each(Cohens.notified, :marked_no, :taken_out), each(false, true))
 
   // A closure has both yahrzeits listed, and announced or withheld if she has mourners.
-  var current = example_office([("adar_2", "both")]), today = day("2027-02-01")
-  current.deceased["miriam"].evidence = Evidence {
-    hebrew_date: samples.hebrew_date("{wrong} Adar 5783"),
-  }
-
-  current.households["cohen"].wants_notices = way is :announced
-  if way is :listed { _ = current.households.swap_remove("cohen") }
+  died = Evidence { hebrew_date: hebrew_date("{wrong} Adar 5783") }
+  var current = miriam_office(died, cohens, [("adar_2", "both")]), today = day("2027-02-01")
   var record = Record(today)
   _ = record.run(current, today, today + 70)
 
@@ -454,18 +390,18 @@ test "however a date in both Adars is corrected, each yahrzeit that's unread sta
 
   if is_ruled {
     current.deceased["miriam"].evidence.doubt = "Unsure"
-    _ = record.reopen_and_run(current, today)
+    _ = reopen_and_run(edit record, current, today)
   }
 
-  current.deceased["miriam"].evidence.ruling = samples.hebrew_date("{right} Adar 5783")
-  for later in [today, day("2027-05-01")] { _ = record.reopen_and_run(current, later) }
+  current.deceased["miriam"].evidence.ruling = hebrew_date("{right} Adar 5783")
+  for later in [today, day("2027-05-01")] { _ = reopen_and_run(edit record, current, later) }
 
-  weeks_read = record.readings_of("miriam").map(read => read.1.sabbath_on_or_before())
+  weeks_read = readings_of(record, "miriam").map(read => read.1.sabbath_on_or_before())
   told = record.mailings.flat_map(notices_in)
   for first_day in [day("2027-02-08"), day("2027-03-10")] {
     (was, now) = (first_day + Day(wrong - 1), first_day + Day(right - 1))
     if was.sabbath_on_or_before() > today { expect weeks_read.has(now.sabbath_on_or_before()) }
-    if way is :announced and was >= today { expect told.has("cohen miriam {now}") }
+    if cohens is :notified and was >= today { expect told.has("cohen miriam {now}") }
   }
 }
 
@@ -514,7 +450,7 @@ fn Happening.apply_to(self, edit current: Office) {
       if ties.swap_remove("isaac") is none { ties["isaac"] = office.Tie {} }
     }
     :doubt => evidence = Evidence { doubt: "Unsure" }
-    :rule(ruling) => evidence.ruling = samples.hebrew_date(ruling.date)
+    :rule(ruling) => evidence.ruling = hebrew_date(ruling.date)
   }
 }
 
@@ -533,7 +469,7 @@ test "whatever happens, one family's question never brings another family a noti
   for (first, second, wait) in visits {
     first.apply_to(edit current)
     if second is some(happening) { happening.apply_to(edit current) }
-    _ = asked.reopen_and_run(current, today)
+    _ = reopen_and_run(edit asked, current, today)
     var certain = copy current
     certain.households["levy"].custom = customs.FamilyCustom { missing_30th: :next_month }
     _ = never_asked.run(certain, today)
@@ -552,7 +488,7 @@ fn last_outcome(visits: [(Str, List<Happening>)]) -> Outcome {
   var current = isaac_office(), record = Record(day(visits[0].0)), outcomes = List<Outcome>()
   for (today, happenings) in visits {
     for happening in happenings { happening.apply_to(edit current) }
-    outcomes.push(record.reopen_and_run(current, day(today)))
+    outcomes.push(reopen_and_run(edit record, current, day(today)))
   }
 
   outcomes[outcomes.size - 1]
@@ -597,39 +533,51 @@ test "the answer to one family's question is followed into the past for that fam
   expect told == ["levy isaac 2027-09-22"]
 }
 
-type Form = hebrew | civil | both | ruling | ruling_with_no_year
-type Ahead = Int where 1 <= it <= 400
-
 // None of these answers the rabbi's question.
 type Meddling = nothing | doubt | other_sunset | new_name | row_removed
 
-// Miriam's row, for a death on this day.
-fn miriam_row(form: Form, died: Day, meddling: Meddling = :nothing) -> List<(Text, Text)> {
-  date = example_office().calendar.date_of(died) else panic("the table has that day")
-  (hebrew_date, civil_date, ruling): (Text, Text, Text) = match form {
-    :hebrew => ("{date}", "", "")
-    :civil => ("", "{died}", "")
-    :both => ("{date}", "{died}", "")
-    :ruling => ("", "", "{date}")
-    :ruling_with_no_year => ("", "{died}", "{date.month_day}")
+// Makes a run with this evidence for Miriam, and returns her entry on the rabbi's sheet.
+fn ask_about_miriam(
+  edit record: Record,
+  today: Day,
+  evidence: Evidence,
+  meddling: Meddling = :nothing,
+  months: Str = samples.months,
+) -> Text? {
+  cohens: Cohens = if meddling is :row_removed { :untied } else { :notified }
+  var current = miriam_office(evidence, cohens, [(samples.months, months)])
+  match meddling {
+    :nothing => {}
+    :doubt => current.deceased["miriam"].evidence.doubt = "Unsure"
+    :other_sunset => current.deceased["miriam"].evidence.sunset = :unknown
+    :new_name => current.deceased["miriam"].name = "Miryam Adler"
+    :row_removed => _ = current.deceased.swap_remove("miriam")
   }
 
-  name = if meddling is :new_name { "Miryam Adler" } else { "Miriam Adler" }
-  sunset = if meddling is :other_sunset { "unknown" } else { "before" }
-  doubt = if meddling is :doubt { "Unsure" } else { "" }
-  row = "miriam,{name},{hebrew_date},{civil_date},{sunset},{doubt},{ruling}"
-  as_it_was = "miriam,Miriam Adler,,2019-01-17,after,,"
-  if meddling is :row_removed { return [(as_it_was, ""), ("cohen,miriam,mother,Ruth", "")] }
-  [(as_it_was, row)]
-}
-
-// Runs the program, and returns Miriam's entry on the rabbi's sheet.
-fn Record.ask_about_miriam(edit self, today: Day, row: [(Text, Text)]) -> Text? {
-  current = example_office(row.map(((before, after)) => (before[..], after[..])))
-  asked = @run(current, today).questions.filter(question => question.deceased == "miriam")
-  self = json.decode_saved<Record>(json.encode(self))
+  asked = record.run(current, today).questions.filter(question => question.deceased == "miriam")
+  record = reopened(record)
   Text(try questions.sheet(asked, current, today).cut_text("(miriam)\n").1)
 }
+
+// How a date of death is entered.
+type Form = hebrew | civil | both | ruling | ruling_with_no_year
+
+fn Form.evidence(self, died: Day) -> Evidence {
+  date = date_on(died)
+  match self {
+    :hebrew => Evidence { hebrew_date: date, sunset: :before }
+    :civil => Evidence { civil_date: died, sunset: :before }
+    :both => Evidence { hebrew_date: date, civil_date: died, sunset: :before }
+    :ruling => Evidence { ruling: date, sunset: :before }
+    :ruling_with_no_year => Evidence {
+      civil_date: died,
+      sunset: :before,
+      ruling: kept_on(died).hebrew_date,
+    }
+  }
+}
+
+type Ahead = Int where 1 <= it <= 400
 
 test "a date that hadn't come stays with the rabbi until it's changed, whatever else happens" (
   form: Form,
@@ -639,17 +587,19 @@ test "a date that hadn't come stays with the rabbi until it's changed, whatever 
   // A Hebrew day begins on the evening before, and so it has come a day sooner.
   first_run = day("2027-01-08")
   died = first_run + Day(ahead + Int(form is not :civil | :both))
+  evidence = form.evidence(died)
   var record = Record(first_run)
-  first = record.ask_about_miriam(first_run, miriam_row(form, died)) else ""
+  first = ask_about_miriam(edit record, first_run, evidence) else ""
   expect first.starts_with("The date of death on record hasn't come yet.\n")
 
   for (gap, meddling) in visits {
-    entry = record.ask_about_miriam(record.last_run() + Day(gap), miriam_row(form, died, meddling))
+    today = record.last_run() + Day(gap)
+    entry = ask_about_miriam(edit record, today, evidence, meddling)
     expect (entry is none) == (meddling is :row_removed)
   }
 
   later = max(record.last_run(), died + 400)
-  entry = record.ask_about_miriam(later, miriam_row(form, died)) else ""
+  entry = ask_about_miriam(edit record, later, evidence) else ""
   expect entry.starts_with("The date of death was on record before it had come.\n")
   if visits.all(visit => visit.1 is not :row_removed) {
     expect entry.lines()[1..] == first.lines()[1..]
@@ -659,8 +609,8 @@ test "a date that hadn't come stays with the rabbi until it's changed, whatever 
   expect not record.readings.flat_map(names_in).any(name => name.contains("miriam"))
 
   // Another date is judged afresh, even if it too was in the future at the first run.
-  expect record.ask_about_miriam(later, miriam_row(form, died + 1)) is none
-  expect record.ask_about_miriam(later, miriam_row(form, died)) is none
+  expect ask_about_miriam(edit record, later, form.evidence(died + 1)) is none
+  expect ask_about_miriam(edit record, later, evidence) is none
 }
 
 // How a row of deceased.csv may be at odds with the table. Some of these turn out to be sound.
@@ -670,35 +620,19 @@ type DaysAfter2011 = Int where 0 <= it <= 5000
 type Slip = Int where -3 <= it <= 3
 type FirstYear = Int where 5770 <= it <= 5787
 
-// Miriam's hebrew_date, civil_date, sunset and ruling.
-fn flawed_cells(flaw: Flaw, died: Day, slip: Slip, sunset: deaths.Sunset) -> List<Text> {
-  date = example_office().calendar.date_of(died) else panic("the table has that day")
-  thirtieth = "30 {if slip < 0 { "Kislev" } else { "Cheshvan" }} {date.year else 0}"
-  match flaw {
-    :two_dates => ["{date}", "{died + Day(slip)}", sunset.name, ""]
-    :two_dates_no_year => ["{date.month_day}", "{died + Day(slip)}", sunset.name, ""]
-    :lone_civil_date => ["", "{died}", sunset.name, ""]
-    :thirtieth => [thirtieth, "", "", ""]
-    :ruled_thirtieth => ["", "", "", thirtieth]
+fn Flaw.evidence(self, died: Day, slip: Slip, sunset: deaths.Sunset) -> Evidence {
+  date = date_on(died)
+  thirtieth = hebrew_date("30 {if slip < 0 { "Kislev" } else { "Cheshvan" }} {date.year else 0}")
+  match self {
+    :two_dates => Evidence { hebrew_date: date, civil_date: died + Day(slip), sunset }
+    :two_dates_no_year => Evidence { ..kept_on(died), civil_date: died + Day(slip), sunset }
+    :lone_civil_date => Evidence { civil_date: died, sunset }
+    :thirtieth => Evidence { hebrew_date: thirtieth }
+    :ruled_thirtieth => Evidence { ruling: thirtieth }
   }
 }
 
-// The example with these cells for Miriam, and a table that begins with this year.
-fn with_cells(cells: [Text], first: Int, meddling: Meddling = :nothing) -> List<(Text, Text)> {
-  doubt = if meddling is :doubt { "Unsure" } else { "" }
-  name = if meddling is :new_name { "Miryam Adler" } else { "Miriam Adler" }
-  row = "miriam,{name},{cells[..3].join(",")},{doubt},{cells[3]}"
-  as_it_was = "miriam,Miriam Adler,,2019-01-17,after,,"
-  edits: List<(Text, Text)> = [
-    (samples.months, samples.months_of(first, 5790)),
-    ("by_first_year", "day_29"),
-  ]
-  if meddling is :row_removed {
-    return edits + [(as_it_was, ""), ("cohen,miriam,mother,Ruth", "")]
-  }
-
-  edits + [(as_it_was, row)]
-}
+fn months_from(first: Int) -> Text { samples.months_of(first, 5790) }
 
 test "whichever years are dropped, a question stays as it was until its dates are changed" (
   flaw: Flaw,
@@ -708,73 +642,90 @@ test "whichever years are dropped, a question stays as it was until its dates ar
   visits: [(FirstYear, Meddling); 3],
 ) {
   today = day("2027-01-08")
-  cells = flawed_cells(flaw, day("2011-01-01") + Day(days), slip, sunset)
+  evidence = flaw.evidence(day("2011-01-01") + Day(days), slip, sunset)
   var record = Record(today)
-  asked = record.ask_about_miriam(today, with_cells(cells, 5770)) else return
+  asked = ask_about_miriam(edit record, today, evidence, months: months_from(5770)) else return
 
-  for (first, meddling) in visits {
-    entry = record.ask_about_miriam(today, with_cells(cells, first, meddling))
+  for (first, drawn) in visits {
+    // Another sunset may answer one of these questions, so that's among the changes below.
+    meddling = if drawn is :other_sunset { Meddling.nothing } else { drawn }
+    entry = ask_about_miriam(edit record, today, evidence, meddling, months_from(first))
     expect (entry is none) == (meddling is :row_removed)
-    expect record.ask_about_miriam(today, with_cells(cells, first)) == asked
+    expect ask_about_miriam(edit record, today, evidence, months: months_from(first)) == asked
   }
 
-  expect record.ask_about_miriam(today, with_cells(cells, 5787, :doubt)) is not none
-  expect record.ask_about_miriam(today, with_cells(cells, 5787)) == asked
+  months = months_from(5787)
+  expect ask_about_miriam(edit record, today, evidence, :doubt, months) is not none
+  expect ask_about_miriam(edit record, today, evidence, months: months) == asked
 
   // After a change to any of the four cells, it's judged as if it were new.
-  for index, cell in ["3 Av 5771", "2010-07-14", "before", "3 Av 5771"] {
-    if cells[index] == cell { continue }
-    var changed = copy cells, later = copy record, fresh = Record(today)
-    changed[index] = cell
-    expect later.ask_about_miriam(today, with_cells(changed, 5787))
-      == fresh.ask_about_miriam(today, with_cells(changed, 5787))
+  for changed in [
+    Evidence { ..evidence, hebrew_date: hebrew_date("3 Av 5771") },
+    Evidence { ..evidence, civil_date: day("2010-07-14") },
+    Evidence { ..evidence, sunset: :before },
+    Evidence { ..evidence, ruling: hebrew_date("3 Av 5771") },
+  ] {
+    if changed == evidence { continue }
+    var later = copy record, fresh = Record(today)
+    expect ask_about_miriam(edit later, today, changed, months: months)
+      == ask_about_miriam(edit fresh, today, changed, months: months)
   }
 }
 
 test "a question is judged afresh when its year comes back" {
   today = day("2027-01-08")
-  cells: List<Text> = ["30 Cheshvan 5773", "", "", ""]
+  evidence = Evidence { hebrew_date: hebrew_date("30 Cheshvan 5773") }
   var record = Record(today)
   for first in [5770, 5786, 5773] {
-    expect record.ask_about_miriam(today, with_cells(cells, first)) is not none
+    expect ask_about_miriam(edit record, today, evidence, months: months_from(first)) is not none
   }
 
-  // In this table 5773 begins two days sooner, and has that date.
-  longer: List<(Text, Text)> = [
-    ("2012-09-17", "2012-09-15"),
-    ("2012-10-17", "2012-10-15"),
-    ("2012-11-15", "2012-11-14"),
-  ]
   for first in [5773, 5786] {
-    expect record.ask_about_miriam(today, with_cells(cells, first) + longer) is none
+    // In this table 5773 begins two days sooner, and has that date.
+    longer = months_from(first)
+      .replace("2012-09-17", "2012-09-15")
+      .replace("2012-10-17", "2012-10-15")
+      .replace("2012-11-15", "2012-11-14")
+    expect ask_about_miriam(edit record, today, evidence, months: longer) is none
   }
 }
 
 test "a question that's behind the office's note outlasts its year, and the note" {
   today = day("2027-01-08")
-  cells: List<Text> = ["11 Shevat 5772", "2012-02-04", "after", ""]
+  evidence = Evidence {
+    hebrew_date: hebrew_date("11 Shevat 5772"),
+    civil_date: day("2012-02-04"),
+    sunset: :after,
+  }
+
   var record = Record(today)
-  noted = record.ask_about_miriam(today, with_cells(cells, 5770, :doubt))
-  expect (noted else "").starts_with("The office asks: Unsure")
-  expect record.ask_about_miriam(today, with_cells(cells, 5786, :doubt)) == noted
-  expect record.ask_about_miriam(today, with_cells(cells, 5786)) == (noted else "").replace(
-    "The office asks: Unsure",
-    "The Hebrew and civil dates on record disagree.",
-  )
+  noted = ask_about_miriam(edit record, today, evidence, :doubt, months_from(5770)) else ""
+  expect noted.starts_with("The office asks: Unsure")
+  expect ask_about_miriam(edit record, today, evidence, :doubt, months_from(5786)) == noted
+  expect ask_about_miriam(edit record, today, evidence, months: months_from(5786))
+    == noted.replace("The office asks: Unsure", "The Hebrew and civil dates on record disagree.")
 }
 
 test "a question outlasts a year at either end of the table, or just after its civil date" {
   today = day("2027-01-08")
-  (row, first, last): (Str, Int, Int) = each(
-    ("30 Cheshvan 5789,,,,", 5770, 5788),
-    ("3 Adar II 5790,,,,7 Adar", 5770, 5788),
-    ("1 Tishrei,2009-09-18,before,,", 5771, 5800),
+  new_year = hebrew_date("1 Tishrei")
+  (evidence, first, last) = each(
+    (Evidence { hebrew_date: hebrew_date("30 Cheshvan 5789") }, 5770, 5788),
+    (
+      Evidence { hebrew_date: hebrew_date("3 Adar II 5790"), ruling: hebrew_date("7 Adar") },
+      5770,
+      5788,
+    ),
+    (
+      Evidence { hebrew_date: new_year, civil_date: day("2009-09-18"), sunset: :before },
+      5771,
+      5800,
+    ),
   )
-  edits: List<(Text, Text)> = [(",2019-01-17,after,,", row), ("by_first_year", "day_29")]
   var record = Record(today)
-  asked = record.ask_about_miriam(today, edits)
+  asked = ask_about_miriam(edit record, today, evidence)
   expect asked is not none
-  expect record.ask_about_miriam(today, edits + [(samples.months, samples.months_of(first, last))])
+  expect ask_about_miriam(edit record, today, evidence, months: samples.months_of(first, last))
     == asked
 }
 
@@ -845,7 +796,7 @@ test "however the office edits its files between runs, each run does what the mo
       outcome = record.run(office_files.parse(name => files.text_of(name)), today, closed_through)
       expect outcome.lines() == expected_of.run(files, today, closed_through)
       record.mark_filed()
-      record = json.decode_saved<Record>(json.encode(record))
+      record = reopened(record)
     }
 
     today += Day(absence)

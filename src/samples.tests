@@ -1,5 +1,6 @@
 // Helpers that the tests share.
 import ./civil { Day }
+import ./deaths { Evidence }
 import ./hebrew { HebrewDate }
 import ./office { Office }
 import ./office_files
@@ -50,4 +51,49 @@ pub fn example_office(edits: [(Str, Str)] = []) -> Office {
     for (before, after) in edits { text = text.replace(before, after) }
     text
   })
+}
+
+// An edit for a test whose date of death may fall on 30 Cheshvan or 30 Kislev. The example's rule
+// needs the year after the death, so it would take that date to the rabbi if months.csv lacked it.
+pub const simple_30th: (Str, Str) = ("by_first_year", "day_29")
+
+pub fn date_on(civil_day: Day) -> HebrewDate {
+  example_office().calendar.date_of(civil_day) else panic("the table has that day")
+}
+
+// A date with no year, whose yahrzeit falls on this day.
+pub fn kept_on(right: Day) -> Evidence {
+  Evidence { hebrew_date: HebrewDate { ..date_on(right), year: none } }
+}
+
+pub type Cohens = notified | marked_no | untied | taken_out
+
+// The example, with this evidence in the row for Miriam, whom only the Cohens mourn.
+pub fn miriam_office(
+  evidence: Evidence,
+  cohens: Cohens = :notified,
+  edits: [(Str, Str)] = [],
+) -> Office {
+  cells: List<Text> = [
+    cell(evidence.hebrew_date),
+    cell(evidence.civil_date),
+    evidence.sunset.name,
+    cell(evidence.doubt),
+    cell(evidence.ruling),
+  ]
+  row = cells.join(",")
+  own_edits: List<(Str, Str)> = [simple_30th, (",2019-01-17,after,,", row)]
+  var current = example_office(own_edits + edits)
+  match cohens {
+    :notified => {}
+    :marked_no => current.households["cohen"].wants_notices = false
+    :untied => _ = current.households["cohen"].remembers.swap_remove("miriam")
+    :taken_out => _ = current.households.swap_remove("cohen")
+  }
+
+  current
+}
+
+fn cell<T: Shown>(value: T?) -> Text {
+  if value is some(shown) { "{shown}" } else { "" }
 }
