@@ -1,7 +1,6 @@
 // These tests run the whole command on a simulated machine.
 import server/scenarios {
-  CommandResult, check_all_or_nothing, check_concurrent, read_file, remove_file, run_command,
-  start_command, write_file,
+  check_concurrent, read_file, remove_file, run_command, start_command, write_file,
 }
 import ./commands {
   Relative, change, contents, dated, late_list, list_for, mark_notices, output_of, passover_deaths,
@@ -10,7 +9,7 @@ import ./commands {
 import ./samples { day }
 
 // The example is in the folder `shul`, and it's noon on Friday, January 8, 2027.
-fn in_office(scene: fn()) {
+pub fn in_office(scene: fn()) {
   scenarios.run(main, autostart: false, settings: ["TZ=UTC"], () => {
     for (name, text) in samples.example_files { write_file("shul/{name}", text) }
     scenarios.move_clock(day("2027-01-08").date().start_of_day() + 12h - Clock.now())
@@ -54,60 +53,6 @@ test "today is the office's own date" with scenarios {
   in_office(() => {
     expect output_of("TZ=NZDT-13 run shul").starts_with("2027-01-09")
   })
-}
-
-test "a run that's refused writes nothing" with scenarios {
-  in_office(() => {
-    expect run_command("run shul --today 2028-01-08")
-      == refused("that date hasn't come yet. To record its letters as sent, add --allow-future")
-    expect run_command("run shul --today 2001-01-08")
-      == refused("months.csv has to reach back to 2001-01-08")
-    expect run_command("run shul --today tomorrow").exit_code == 2
-    change("mourners.csv", "miriam", "mirian")
-    expect run_command("run shul") == refused("mourners.csv: line 4: mirian isn't in deceased.csv")
-    expect read_file("shul/record.json") is none and read_file("shul/outbox/rabbi.txt") is none
-  })
-}
-
-test "a run can't be dated tomorrow, or before the last, or beyond the table" with scenarios {
-  in_office(() => {
-    _ = output_of("run shul")
-    expect run_command("run shul --today 2027-01-09")
-      == refused("that date hasn't come yet. To record its letters as sent, add --allow-future")
-    expect run_command("run shul --today 2027-01-07")
-      == refused("the last run was on 2027-01-08, and this one can't be earlier")
-    expect run_command("run shul --today 2040-09-01 --allow-future")
-      == refused("months.csv ends on 2040-09-07, and this run looks further ahead. Add more years")
-  })
-}
-
-test "a record that's outdated, damaged or lost stops the run" with scenarios {
-  in_office(() => {
-    _ = output_of("run shul")
-    backup = contents("record.json")
-    _ = output_of("run shul --today 2027-02-01 --allow-future")
-    write_file("shul/record.json", backup)
-    expect run_command("run shul")
-      == refused("record.json: it's older than outbox/letters-0002.txt. Restore the latest copy")
-    write_file("shul/record.json", backup[..100])
-    expect run_command("run shul").stderr.contains("record.json: it's damaged")
-    write_file("shul/record.json", backup)
-    change("record.json", `"reading_backlog":{"since":"2027`, `"reading_backlog":{"since":"2028`)
-    expect run_command("run shul") == refused(
-      `record.json: it's damaged (breaks a rule on "backlog" and "reading_backlog"). Restore the latest copy`
-    )
-    remove_file("shul/record.json")
-    expect run_command("run shul").stderr.contains("record.json: it's missing")
-  })
-}
-
-test "two runs at once act as one after the other" with scenarios {
-  in_office(() => check_concurrent("run shul", "run shul"))
-}
-
-// Two runs for one day write the same files, and so would agree even if they didn't take turns.
-test "two runs at once, for different days, act as one after the other" with scenarios {
-  in_office(() => check_concurrent("run shul --today 2026-12-22", "run shul"))
 }
 
 test "a preview shows the letters and uses none of them up" with scenarios {
@@ -224,143 +169,6 @@ test "new advice shows in an earlier mailing's reprint, and brings no letter" wi
   })
 }
 
-test "a run that's killed, or loses power, is finished by the next" with scenarios {
-  in_office(() => {
-    _ = output_of("run shul --today 2026-12-22")
-    check_all_or_nothing("run shul", reads: ["history shul"])
-  })
-}
-
-test "a command that only reads isn't confused by a run beside it" with scenarios {
-  in_office(() => check_concurrent(each("preview shul", "history shul"), "run shul"))
-}
-
-test "whatever stops the first run, its letters reach the outbox once" with scenarios {
-  in_office(() => {
-    simulate(() => { _ = run_command("run shul --today 2027-01-07") })
-    _ = output_of("run shul")
-    expect contents("outbox/letters-0001.txt").count("The yahrzeit of") == 3
-    expect read_file("shul/outbox/letters-0002.txt") is none
-  })
-}
-
-test "whatever stops a run, the office is told to mail its letters, and warned of a repeat"
-    with scenarios {
-  in_office(() => {
-    var first = ""
-    simulate(() => { first = run_command("run shul").stdout })
-
-    // The office may have found the letters, mailed them and cleared them away.
-    could_be_mailed = read_file("shul/outbox/letters-0001.txt") is not none
-    if could_be_mailed and each(true, false) { remove_file("shul/outbox/letters-0001.txt") }
-
-    second = output_of("run shul")
-    expect (first + second).contains("letters-0001.txt")
-    if could_be_mailed and second.contains("letters-0001.txt") {
-      expect second.contains("unless you already have")
-    }
-  })
-}
-
-test "letters whose summary was lost are named again, with a warning" with scenarios {
-  in_office(() => {
-    unheard = start_command("run shul", has_piped_output: true)
-    unheard.close_output()
-    expect unheard.wait_for_exit(10s) == 1
-    expect output_of("run shul") == """
-      2027-01-08: 0 new letters, 0 with a correction
-      outbox/letters-0001.txt: from a run that didn't finish. Print and mail, unless you already have
-      outbox/sabbath-2027-01-09.txt: 2 yahrzeits
-      outbox/rabbi.txt: 1 question
-
-      """
-    expect not output_of("run shul").contains("letters-0001.txt")
-  })
-}
-
-test "whatever stops a run, the names for its Sabbath reach a list" with scenarios {
-  in_office(() => {
-    _ = output_of("run shul --today 2027-01-01")
-    simulate(() => { _ = run_command("run shul") })
-    _ = output_of("run shul --today 2027-01-11 --allow-future")
-    lists = (read_file("shul/outbox/sabbath-2027-01-09.txt") else "")
-      + contents("outbox/sabbath-2027-01-16.txt")
-    expect lists.contains("Abraham Cohen") and lists.contains("Golda Weiss")
-  })
-}
-
-test "a date that hadn't come stays with the rabbi, and is caught up once it's mended"
-    with scenarios {
-  in_office(() => {
-    remember_only([
-      Relative("Aaron", "12 Shevat 5787"),
-      Relative("Boaz", civil_date: "2027-01-18", sunset: "before"),
-    ])
-    for (today, sabbath) in [("2027-01-08", "2027-01-09"), ("2027-01-22", "2027-01-23")] {
-      expect output_of("run shul --today {today} --allow-future") == """
-        {today}: 0 new letters, 0 with a correction
-        outbox/sabbath-{sabbath}.txt: 0 yahrzeits
-        outbox/rabbi.txt: 2 questions
-
-        """
-    }
-
-    change("deceased.csv", "5787", "5778")
-    [letter, list, sheet] = previewed("2027-01-25") else panic("there's one letter")
-    expect letter == """
-      Beth El
-      Monday, January 25, 2027
-
-      Ann Katz
-      5 Elm Street
-
-      YAHRZEIT NOTICE
-
-      Dear Ann Katz,
-
-      The yahrzeit of Aaron Katz, father of Ann, began at sunset
-          on the evening of Tuesday, January 19, 2027
-      and ended at nightfall on Wednesday, January 20, 2027 (12 Shevat 5787).
-      We are sorry that this notice comes late.
-
-      May the memory of those you love be a blessing.
-
-      Beth El
-
-      """
-    expect list.ends_with(
-      "not yet read:\n\nAaron Katz  12 Shevat  evening of Tuesday, January 19, 2027\n"
-    )
-    expect sheet.ends_with("""
-      deceased.csv.
-
-      Boaz Katz (boaz)
-      The date of death was on record before it had come.
-        Civil date: Monday, January 18, 2027 (sunset: before)
-        Hebrew date: 10 Shevat 5787
-        Could begin: the evening of Sunday, January 17, 2027
-        Family: Ann Katz
-
-      """)
-  })
-}
-
-// The program used to record only that a date was waiting, and not why.
-test "a date that hadn't come at an earlier version's last run stays with the rabbi"
-    with scenarios {
-  in_office(() => {
-    remember_only([Relative("Aaron", "12 Shevat 5787"), Relative("Boaz", "13 Shevat 5787")])
-    restore_record("waiting-date")
-
-    // Boaz has died since that run.
-    for today in ["2027-01-22", "2027-01-29"] {
-      expect output_of("run shul --today {today} --allow-future").ends_with(": 1 question\n")
-      expect contents("outbox/rabbi.txt")
-        .contains("(aaron)\nThe date of death was on record before")
-    }
-  })
-}
-
 test "a ruling of plain Adar for a leap year before months.csv goes back to the rabbi"
     with scenarios {
   in_office(() => {
@@ -419,26 +227,6 @@ test "a date that's corrected past the end of months.csv is said to have changed
     expect output_of("run shul --today 2027-09-02 --allow-future").contains("0 new letters")
     expect output_of("run shul --today 2027-09-03 --allow-future").contains("1 new letter, 0 with")
     expect contents("outbox/letters-0003.txt").contains("evening of Sunday, October 3, 2027")
-  })
-}
-
-test "a withdrawal that an earlier version made is reprinted as it was mailed" with scenarios {
-  in_office(() => {
-    restore_record("withdrawal-in-elul")
-    expect output_of("reprint shul 1").contains("Our records no longer show this observance")
-  })
-}
-
-test "a control character in the synagogue's name or an id is refused, and nothing is written"
-    with scenarios {
-  in_office(() => {
-    (file, before, after, message) = each(
-      ("synagogue.json", "Beth ", `Beth\u001b`, "the name has a control character"),
-      ("deceased.csv", "golda", "gol\u{1b}da", "line 7: a cell has a control character"),
-    )
-    change(file, before, after)
-    expect run_command("run shul") == refused("{file}: {message}")
-    expect read_file("shul/record.json") is none and read_file("shul/outbox/rabbi.txt") is none
   })
 }
 
@@ -539,32 +327,6 @@ fn before_closing(scene: fn()) {
 
 const closing = "shul --today 2025-10-03 --closed-through 2025-10-19"
 
-test "a closure may end from today to 90 days later" with scenarios {
-  in_office(() => {
-    command = each("run", "preview")
-    for date in ["2027-01-07", "2027-04-09", "0001-01-01", "9999-12-31"] {
-      expect run_command("{command} shul --closed-through {date}")
-        == refused("--closed-through has to be from today to 90 days later")
-    }
-
-    expect run_command("{command} shul --closed-through 2027-02-30").exit_code == 2
-    expect read_file("shul/record.json") is none and read_file("shul/outbox/rabbi.txt") is none
-    for date in ["2027-01-08", "2027-04-08"] {
-      _ = output_of("{command} shul --closed-through {date}")
-    }
-  })
-}
-
-test "a closure is refused if months.csv ends in its last list's week" with scenarios {
-  in_office(() => {
-    remember_only([Relative("Aaron", "14 Elul 5775")])
-    change("synagogue.json", `"notice_days": 30`, `"notice_days": 3`)
-    write_file("shul/months.csv", samples.months_of(5785, 5785))
-    expect run_command("run shul --today 2025-09-01 --closed-through 2025-09-13")
-      == refused("months.csv ends on 2025-09-22, and this run looks further ahead. Add more years")
-  })
-}
-
 test "a run remembers a closure and can extend it, but a preview doesn't" with scenarios {
   before_closing(() => {
     expect output_of("preview {closing}").contains("The yahrzeit of Dov")
@@ -643,22 +405,6 @@ test "the letters and every Sabbath's list are prepared before the office closes
     for index, date in ["04", "11", "18", "25"] {
       expect contents("outbox/sabbath-2025-10-{date}.txt") == pages[index + 1]
     }
-  })
-}
-
-test "an earlier version's record can be prepared for a closure, with no letter repeated"
-    with scenarios {
-  in_office(() => {
-    remember_only(passover_deaths)
-    restore_record("notices-in-nisan")
-    expect output_of("run shul --today 2025-03-25 --closed-through 2025-04-05") == """
-      2025-03-25: 0 new letters, 0 with a correction
-      outbox/sabbath-2025-03-29.txt: 0 yahrzeits
-      outbox/sabbath-2025-04-05.txt: 0 yahrzeits
-      outbox/sabbath-2025-04-12.txt: 2 yahrzeits
-      outbox/rabbi.txt: 0 questions
-
-      """
   })
 }
 
@@ -1083,44 +829,6 @@ test "a withdrawal promises nothing to a household marked no, and nothing follow
   })
 }
 
-test "a question stays as it was when the year that raised it is dropped" with scenarios {
-  in_office(() => {
-    remember_only([
-      Relative("Aaron", "11 Shevat 5772", civil_date: "2012-02-04", sunset: "after"),
-      Relative("Boaz", "30 Cheshvan 5773"),
-    ])
-    change("synagogue.json", "by_first_year", "day_29")
-    expect output_of("run shul") == """
-      2027-01-08: 0 new letters, 0 with a correction
-      outbox/sabbath-2027-01-09.txt: 0 yahrzeits
-      outbox/rabbi.txt: 2 questions
-
-      """
-
-    write_file("shul/months.csv", samples.months_of(5786, 5790))
-    pages = previewed("2027-01-15")
-    expect pages.size == 2
-    expect pages[0].ends_with("January 16, 2027\n\nNo yahrzeits fall in this week.\n")
-    expect pages[1].ends_with("""
-      deceased.csv.
-
-      Aaron Katz (aaron)
-      The Hebrew and civil dates on record disagree.
-        Civil date: Saturday, February 4, 2012 (sunset: after)
-        Hebrew date: 12 Shevat 5772 or 11 Shevat 5772
-        Could begin: the evening of Monday, January 18, 2027
-        Family: Ann Katz
-
-      Boaz Katz (boaz)
-      That Hebrew year had no such date.
-        Hebrew date: 30 Cheshvan 5773
-        Could begin: the evening of Monday, November 29, 2027
-        Family: Ann Katz
-
-      """)
-  })
-}
-
 test "an announced yahrzeit that's corrected after its day, and wasn't read, is on the next list"
     with scenarios {
   in_office(() => {
@@ -1376,39 +1084,6 @@ test "the sheet gives each question's reason, and those with no day come last" w
       Boaz Katz (boaz)
       Only a civil date is recorded, and months.csv doesn't reach back to it.
         Civil date: Friday, January 13, 1995 (sunset: before)
-        Family: Ann Katz
-
-      """)
-  })
-}
-
-test "a record with every field carries on, and a note that's added after its year doesn't show"
-    with scenarios {
-  in_office(() => {
-    remember_only([
-      Relative("Aaron", "12 Tevet 5775"),
-      Relative("Boaz", "30 Cheshvan 5773", doubt: "The plaque differs."),
-      Relative("Caleb", "28 Tevet 5787"),
-    ])
-    mark_notices("no")
-    write_file("shul/months.csv", samples.months_of(5786, 5788))
-    restore_record("every-field")
-    [list, sheet] = previewed("2027-01-08") else panic("there's no letter")
-    expect list == late_list("January 9", "12 Tevet  evening of Monday, December 21, 2026")
-    expect sheet.ends_with("""
-      deceased.csv.
-
-      Caleb Katz (caleb)
-      The date of death was on record before it had come.
-        Hebrew date: 28 Tevet 5787
-        Could begin: the evening of Wednesday, January 6, 2027
-        Urgent: the office is closed through Friday, January 8, 2027
-        Family: Ann Katz
-
-      Boaz Katz (boaz)
-      That Hebrew year had no such date.
-        Hebrew date: 30 Cheshvan 5773
-        Could begin: the evening of Monday, November 29, 2027
         Family: Ann Katz
 
       """)

@@ -1,3 +1,6 @@
+import server/scenarios { read_file, run_command }
+import ./commands { change, refused }
+import ./main { in_office }
 import ./samples { example_office }
 
 fn mistake_after(before: Str, after: Str) -> Text {
@@ -121,4 +124,17 @@ test "the other columns of households.csv are still needed" {
   column = each("id", "name", "address")
   expect mistake_after("id,name,address", "id,name,address".replace(column, "notices"))
     == "households.csv: the first line has to name the column {column}"
+}
+
+test "a control character in the synagogue's name or an id is refused, and nothing is written"
+    with scenarios {
+  in_office(() => {
+    (file, before, after, message) = each(
+      ("synagogue.json", "Beth ", `Beth\u001b`, "the name has a control character"),
+      ("deceased.csv", "golda", "gol\u{1b}da", "line 7: a cell has a control character"),
+    )
+    change(file, before, after)
+    expect run_command("run shul") == refused("{file}: {message}")
+    expect read_file("shul/record.json") is none and read_file("shul/outbox/rabbi.txt") is none
+  })
 }

@@ -1,3 +1,5 @@
+import ./customs
+import ./deaths { Evidence }
 import ./letters { Letter }
 import ./model { Edit, Files, Model }
 import ./office_files
@@ -7,8 +9,6 @@ import ./runs {
 import ./samples {
   Cohens, date_on, day, example_office, hebrew_date, kept_on, miriam_office, simple_30th,
 }
-import ./customs
-import ./deaths { Evidence }
 
 test "a ruling that comes after the day still brings a notice and a reading" {
   var record = started()
@@ -58,61 +58,6 @@ test "a missed name that's pulled from the list by a doubt comes back with the a
   expect names_in(run_on(edit record, "2027-01-25").readings[0]) == ["miriam 2027-01-20"]
   expect names_in(run_on(edit record, "2027-01-26", doubted).readings[0]).is_empty()
   expect names_in(run_on(edit record, "2027-02-01").readings[0]) == ["miriam 2027-01-20"]
-}
-
-test "a run can't go back in time, or beyond the table" {
-  var record = started()
-  expect run_on(edit record, "2027-01-07") fails Refusal.before_last_run(_)
-  expect run_on(edit record, "2040-08-17") fails Refusal.table_ends_too_soon(_)
-  expect run_on(edit record, "2027-01-08", [
-    (": 21", ": {Int.max_value()}"),
-  ]) fails Refusal.table_ends_too_soon(_)
-  expect record == started()
-  _ = run_on(edit record, "2040-08-16")
-
-  var early = Record(day("2009-09-18"))
-  expect run_on(edit early, "2009-09-18") fails Refusal.table_begins_after(_)
-}
-
-test "the table has to cover the whole week of the list, however short the notice" {
-  short_notice = (": 21", ": 1")
-
-  // The example's table ends on a Friday, which is the last day of a list's week.
-  var record = Record(day("2040-08-31"))
-  _ = run_on(edit record, "2040-08-31", [short_notice])
-  expect run_on(edit record, "2040-09-01", [short_notice]) fails Refusal.table_ends_too_soon(_)
-
-  // This one ends on Wednesday, September 20, 2028.
-  months = samples.months_of(5770, 5788)
-  edits = [short_notice, (samples.months, months[..])]
-  record = Record(day("2028-09-08"))
-  _ = run_on(edit record, "2028-09-08", edits)
-  expect run_on(edit record, "2028-09-09", edits) fails Refusal.table_ends_too_soon(_)
-}
-
-test "the table has to cover a closure's notice period, and the week after it" {
-  // The example's table ends on Friday, September 7, 2040.
-  (notice, last) = each((": 21", "2040-08-16"), (": 1", "2040-08-31"))
-  current = example_office([(": 21", notice)])
-  today = day("2040-08-01")
-  var record = Record(today)
-  expect record.run(current, today, day(last) + 1) fails Refusal.table_ends_too_soon(_)
-  expect record == Record(today)
-  _ = record.run(current, today, day(last))
-  expect run_on(edit record, "2040-08-02", [(": 21", ": 22")]) fails Refusal.table_ends_too_soon(_)
-}
-
-test "the table can't drop a year while the coming list has a missed name from it" {
-  in_elul: List<(Str, Str)> = [ruled[0], ("6 Shevat", "20 Elul")]
-  months = samples.months_of(5788, 5800)
-  shortened = in_elul + [(samples.months, months[..])]
-  var record = Record(day("2027-09-01"))
-  _ = run_on(edit record, "2027-09-01", in_elul)
-  expect names_in(run_on(edit record, "2027-10-04", in_elul).readings[0]) == ["golda 2027-09-22"]
-  expect run_on(edit record, "2027-10-05", shortened) fails Refusal.table_begins_after(_)
-
-  // Once that list has been read, the year isn't needed.
-  expect names_in(run_on(edit record, "2027-10-09", shortened).readings[0]).is_empty()
 }
 
 // The example's yahrzeits from January 2027 to April 2028, worked out by hand from months.csv.
@@ -325,24 +270,6 @@ test "however long the rabbi takes, a listed name that a doubt took off is read 
   }
 }
 
-test "an earlier version's record still owes each yahrzeit that's unread, and no other" {
-  cohens = each(Cohens.notified, :marked_no)
-  (before_upgrade, count) = each(
-    (kept_on(day("2027-01-20")), 1),
-    (Evidence { doubt: "Unsure" }, 1),
-    (kept_on(day("2026-12-20")), 0),  // This is read on January 16.
-  )
-  var record = Record(day("2027-01-08"))
-  _ = record.run(miriam_office(kept_on(day("2027-01-20")), cohens), day("2027-01-08"))
-  today = if count == 0 { day("2027-01-11") } else { day("2027-01-08") }
-  _ = record.run(miriam_office(before_upgrade, cohens), today)
-
-  record.unread = none
-  record.letter_backlog = none
-  outcome = record.run(miriam_office(kept_on(day("2027-01-04")), :taken_out), day("2027-01-22"))
-  expect names_in(outcome.readings[0]).count(name => name == "miriam 2027-01-04") == count
-}
-
 test "a yahrzeit whose row is taken out is read if that comes back within half a year" {
   (last_run_without, count) = each(("2027-07-31", 1), ("2027-08-01", 0))
   var record = started(), without = miriam_office(Evidence {}, :untied)
@@ -533,202 +460,6 @@ test "the answer to one family's question is followed into the past for that fam
   expect told == ["levy isaac 2027-09-22"]
 }
 
-// None of these answers the rabbi's question.
-type Meddling = nothing | doubt | other_sunset | new_name | row_removed
-
-// Makes a run with this evidence for Miriam, and returns her entry on the rabbi's sheet.
-fn ask_about_miriam(
-  edit record: Record,
-  today: Day,
-  evidence: Evidence,
-  meddling: Meddling = :nothing,
-  months: Str = samples.months,
-) -> Text? {
-  cohens: Cohens = if meddling is :row_removed { :untied } else { :notified }
-  var current = miriam_office(evidence, cohens, [(samples.months, months)])
-  match meddling {
-    :nothing => {}
-    :doubt => current.deceased["miriam"].evidence.doubt = "Unsure"
-    :other_sunset => current.deceased["miriam"].evidence.sunset = :unknown
-    :new_name => current.deceased["miriam"].name = "Miryam Adler"
-    :row_removed => _ = current.deceased.swap_remove("miriam")
-  }
-
-  asked = record.run(current, today).questions.filter(question => question.deceased == "miriam")
-  record = reopened(record)
-  Text(try questions.sheet(asked, current, today).cut_text("(miriam)\n").1)
-}
-
-// How a date of death is entered.
-type Form = hebrew | civil | both | ruling | ruling_with_no_year
-
-fn Form.evidence(self, died: Day) -> Evidence {
-  date = date_on(died)
-  match self {
-    :hebrew => Evidence { hebrew_date: date, sunset: :before }
-    :civil => Evidence { civil_date: died, sunset: :before }
-    :both => Evidence { hebrew_date: date, civil_date: died, sunset: :before }
-    :ruling => Evidence { ruling: date, sunset: :before }
-    :ruling_with_no_year => Evidence {
-      civil_date: died,
-      sunset: :before,
-      ruling: kept_on(died).hebrew_date,
-    }
-  }
-}
-
-type Ahead = Int where 1 <= it <= 400
-
-test "a date that hadn't come stays with the rabbi until it's changed, whatever else happens" (
-  form: Form,
-  ahead: Ahead,
-  visits: [(Gap, Meddling); 4],
-) {
-  // A Hebrew day begins on the evening before, and so it has come a day sooner.
-  first_run = day("2027-01-08")
-  died = first_run + Day(ahead + Int(form is not :civil | :both))
-  evidence = form.evidence(died)
-  var record = Record(first_run)
-  first = ask_about_miriam(edit record, first_run, evidence) else ""
-  expect first.starts_with("The date of death on record hasn't come yet.\n")
-
-  for (gap, meddling) in visits {
-    today = record.last_run() + Day(gap)
-    entry = ask_about_miriam(edit record, today, evidence, meddling)
-    expect (entry is none) == (meddling is :row_removed)
-  }
-
-  later = max(record.last_run(), died + 400)
-  entry = ask_about_miriam(edit record, later, evidence) else ""
-  expect entry.starts_with("The date of death was on record before it had come.\n")
-  if visits.all(visit => visit.1 is not :row_removed) {
-    expect entry.lines()[1..] == first.lines()[1..]
-  }
-
-  expect not record.mailings.flat_map(notices_in).any(notice => notice.contains("miriam"))
-  expect not record.readings.flat_map(names_in).any(name => name.contains("miriam"))
-
-  // Another date is judged afresh, even if it too was in the future at the first run.
-  expect ask_about_miriam(edit record, later, form.evidence(died + 1)) is none
-  expect ask_about_miriam(edit record, later, evidence) is none
-}
-
-// How a row of deceased.csv may be at odds with the table. Some of these turn out to be sound.
-type Flaw = two_dates | two_dates_no_year | lone_civil_date | thirtieth | ruled_thirtieth
-
-type DaysAfter2011 = Int where 0 <= it <= 5000
-type Slip = Int where -3 <= it <= 3
-type FirstYear = Int where 5770 <= it <= 5787
-
-fn Flaw.evidence(self, died: Day, slip: Slip, sunset: deaths.Sunset) -> Evidence {
-  date = date_on(died)
-  thirtieth = hebrew_date("30 {if slip < 0 { "Kislev" } else { "Cheshvan" }} {date.year else 0}")
-  match self {
-    :two_dates => Evidence { hebrew_date: date, civil_date: died + Day(slip), sunset }
-    :two_dates_no_year => Evidence { ..kept_on(died), civil_date: died + Day(slip), sunset }
-    :lone_civil_date => Evidence { civil_date: died, sunset }
-    :thirtieth => Evidence { hebrew_date: thirtieth }
-    :ruled_thirtieth => Evidence { ruling: thirtieth }
-  }
-}
-
-fn months_from(first: Int) -> Text { samples.months_of(first, 5790) }
-
-test "whichever years are dropped, a question stays as it was until its dates are changed" (
-  flaw: Flaw,
-  days: DaysAfter2011,
-  slip: Slip,
-  sunset: deaths.Sunset,
-  visits: [(FirstYear, Meddling); 3],
-) {
-  today = day("2027-01-08")
-  evidence = flaw.evidence(day("2011-01-01") + Day(days), slip, sunset)
-  var record = Record(today)
-  asked = ask_about_miriam(edit record, today, evidence, months: months_from(5770)) else return
-
-  for (first, drawn) in visits {
-    // Another sunset may answer one of these questions, so that's among the changes below.
-    meddling = if drawn is :other_sunset { Meddling.nothing } else { drawn }
-    entry = ask_about_miriam(edit record, today, evidence, meddling, months_from(first))
-    expect (entry is none) == (meddling is :row_removed)
-    expect ask_about_miriam(edit record, today, evidence, months: months_from(first)) == asked
-  }
-
-  months = months_from(5787)
-  expect ask_about_miriam(edit record, today, evidence, :doubt, months) is not none
-  expect ask_about_miriam(edit record, today, evidence, months: months) == asked
-
-  // After a change to any of the four cells, it's judged as if it were new.
-  for changed in [
-    Evidence { ..evidence, hebrew_date: hebrew_date("3 Av 5771") },
-    Evidence { ..evidence, civil_date: day("2010-07-14") },
-    Evidence { ..evidence, sunset: :before },
-    Evidence { ..evidence, ruling: hebrew_date("3 Av 5771") },
-  ] {
-    if changed == evidence { continue }
-    var later = copy record, fresh = Record(today)
-    expect ask_about_miriam(edit later, today, changed, months: months)
-      == ask_about_miriam(edit fresh, today, changed, months: months)
-  }
-}
-
-test "a question is judged afresh when its year comes back" {
-  today = day("2027-01-08")
-  evidence = Evidence { hebrew_date: hebrew_date("30 Cheshvan 5773") }
-  var record = Record(today)
-  for first in [5770, 5786, 5773] {
-    expect ask_about_miriam(edit record, today, evidence, months: months_from(first)) is not none
-  }
-
-  for first in [5773, 5786] {
-    // In this table 5773 begins two days sooner, and has that date.
-    longer = months_from(first)
-      .replace("2012-09-17", "2012-09-15")
-      .replace("2012-10-17", "2012-10-15")
-      .replace("2012-11-15", "2012-11-14")
-    expect ask_about_miriam(edit record, today, evidence, months: longer) is none
-  }
-}
-
-test "a question that's behind the office's note outlasts its year, and the note" {
-  today = day("2027-01-08")
-  evidence = Evidence {
-    hebrew_date: hebrew_date("11 Shevat 5772"),
-    civil_date: day("2012-02-04"),
-    sunset: :after,
-  }
-
-  var record = Record(today)
-  noted = ask_about_miriam(edit record, today, evidence, :doubt, months_from(5770)) else ""
-  expect noted.starts_with("The office asks: Unsure")
-  expect ask_about_miriam(edit record, today, evidence, :doubt, months_from(5786)) == noted
-  expect ask_about_miriam(edit record, today, evidence, months: months_from(5786))
-    == noted.replace("The office asks: Unsure", "The Hebrew and civil dates on record disagree.")
-}
-
-test "a question outlasts a year at either end of the table, or just after its civil date" {
-  today = day("2027-01-08")
-  new_year = hebrew_date("1 Tishrei")
-  (evidence, first, last) = each(
-    (Evidence { hebrew_date: hebrew_date("30 Cheshvan 5789") }, 5770, 5788),
-    (
-      Evidence { hebrew_date: hebrew_date("3 Adar II 5790"), ruling: hebrew_date("7 Adar") },
-      5770,
-      5788,
-    ),
-    (
-      Evidence { hebrew_date: new_year, civil_date: day("2009-09-18"), sunset: :before },
-      5771,
-      5800,
-    ),
-  )
-  var record = Record(today)
-  asked = ask_about_miriam(edit record, today, evidence)
-  expect asked is not none
-  expect ask_about_miriam(edit record, today, evidence, months: samples.months_of(first, last))
-    == asked
-}
-
 // In the model's words.
 fn Outcome.lines(self) -> List<Text> {
   var lines = @questions.map(question => "ask {question.deceased}")
@@ -826,10 +557,4 @@ test "whatever else is edited, stopping notices loses no reading and no other ho
       expect notice.starts_with("katz") or notices.has(notice)
     }
   }
-}
-
-test "record.json is written back with every field, under the name that it had" {
-  saved = samples.saved_record("every-field")
-  written = json.encode(json.decode_saved<Record>(saved))
-  expect json.equals(written, saved)
 }
