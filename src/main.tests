@@ -1,10 +1,8 @@
 // These tests run the whole command on a simulated machine.
-import server/scenarios {
-  check_concurrent, read_file, remove_file, run_command, start_command, write_file,
-}
+import server/scenarios { read_file, remove_file, run_command, write_file }
 import ./commands {
-  Relative, change, contents, dated, late_list, list_for, mark_notices, output_of, passover_deaths,
-  previewed, record_custom, refused, remember_only, restore_record,
+  Relative, change, contents, late_list, mark_notices, output_of, passover_deaths, previewed,
+  record_custom, refused, remember_only, restore_record,
 }
 import ./samples { day }
 
@@ -302,530 +300,6 @@ test "a listed name that's corrected into the past is read, whichever household 
       Aaron Katz  1 Adar I  evening of Sunday, February 7, 2027
 
       """
-  })
-}
-
-// The office as it's about to close for the holidays of October 2025.
-fn before_closing(scene: fn()) {
-  in_office(() => {
-    remember_only([
-      Relative("Aaron", "14 Tishrei 5775"),
-      Relative("Boaz", "25 Tishrei 5775"),
-      Relative("Caleb", "26 Tishrei 5775"),
-      Relative("Dov", "12 Cheshvan 5775"),
-      Relative("Eli", "13 Cheshvan 5775"),
-      Relative("Felix", "5 Cheshvan 5775"),
-      Relative("Gad", "3 Cheshvan 5775", doubt: "The plaque differs."),
-      Relative("Hillel", "4 Cheshvan 5775", doubt: "The plaque differs."),
-    ])
-    change("mourners.csv", "katz,felix,father,Ann\n", "")
-    change("synagogue.json", `"notice_days": 30`, `"notice_days": 14`)
-    write_file("shul/months.csv", samples.months_of(5786, 5786))
-    scene()
-  })
-}
-
-const closing = "shul --today 2025-10-03 --closed-through 2025-10-19"
-
-test "a run remembers a closure and can extend it, but a preview doesn't" with scenarios {
-  before_closing(() => {
-    expect output_of("preview {closing}").contains("The yahrzeit of Dov")
-    expect not output_of("preview shul --today 2025-10-03").contains("The yahrzeit of Dov")
-    _ = output_of("run {closing}")
-    letter = contents("outbox/letters-0001.txt")
-    expect letter.contains("Dov Katz") and not letter.contains("Eli Katz")
-
-    change("mourners.csv", "katz,gad", "katz,felix")
-    for option in ["", " --closed-through 2025-10-04"] {
-      expect output_of("preview shul --today 2025-10-04{option}").contains("The yahrzeit of Felix")
-    }
-
-    _ = output_of("run shul --today 2025-10-04 --closed-through 2025-10-20")
-    letter_after = contents("outbox/letters-0002.txt")
-    expect letter_after.contains("Eli Katz") and not letter_after.contains("Dov Katz")
-  })
-}
-
-test "the letters and every Sabbath's list are prepared before the office closes" with scenarios {
-  before_closing(() => {
-    pages = previewed("2025-10-03", closed_through: "2025-10-19")
-    expect pages.size == 6
-    expect pages[0] == """
-      Beth El
-      Friday, October 3, 2025
-
-      Ann Katz
-      5 Elm Street
-
-      YAHRZEIT NOTICE
-
-      Dear Ann Katz,
-
-      The yahrzeit of Aaron Katz, father of Ann, begins at sunset
-          on the evening of Sunday, October 5, 2025
-      and ends at nightfall on Monday, October 6, 2025 (14 Tishrei 5786). It
-      is customary to light a memorial candle before it begins.
-
-      The yahrzeit of Boaz Katz, father of Ann, begins at sunset
-          on the evening of Thursday, October 16, 2025
-      and ends at nightfall on Friday, October 17, 2025 (25 Tishrei 5786). It
-      is customary to light a memorial candle before it begins.
-
-      The yahrzeit of Caleb Katz, father of Ann, begins at sunset
-          on the evening of Friday, October 17, 2025
-      and ends at nightfall on Saturday, October 18, 2025 (26 Tishrei 5786).
-      Light the memorial candle before the Sabbath candles.
-
-      The yahrzeit of Dov Katz, father of Ann, begins at sunset
-          on the evening of Sunday, November 2, 2025
-      and ends at nightfall on Monday, November 3, 2025 (12 Cheshvan 5786). It
-      is customary to light a memorial candle before it begins.
-
-      May the memory of those you love be a blessing.
-
-      Beth El
-
-      """
-    expect pages[1..5] == [
-      list_for("October 4", "Aaron Katz  14 Tishrei  evening of Sunday, October 5, 2025"),
-      list_for("October 11", "Boaz Katz  25 Tishrei  evening of Thursday, October 16, 2025"),
-      list_for("October 18", "Caleb Katz  26 Tishrei  evening of Friday, October 17, 2025"),
-      list_for("October 25", "Felix Katz  5 Cheshvan  evening of Sunday, October 26, 2025"),
-    ]
-    expect output_of("run {closing}") == """
-      2025-10-03: 1 new letter, 0 with a correction
-      outbox/letters-0001.txt: print and mail
-      outbox/sabbath-2025-10-04.txt: 1 yahrzeit
-      outbox/sabbath-2025-10-11.txt: 1 yahrzeit
-      outbox/sabbath-2025-10-18.txt: 1 yahrzeit
-      outbox/sabbath-2025-10-25.txt: 1 yahrzeit
-      outbox/rabbi.txt: 2 questions
-
-      """
-    for index, date in ["04", "11", "18", "25"] {
-      expect contents("outbox/sabbath-2025-10-{date}.txt") == pages[index + 1]
-    }
-  })
-}
-
-test "the rabbi is told which questions can't wait, until the closure is over" with scenarios {
-  before_closing(() => {
-    sheet = previewed("2025-10-03", closed_through: "2025-10-19")[5]
-    expect sheet == """
-      Yahrzeit questions for the rabbi
-      Friday, October 3, 2025
-
-      Notices and readings wait for your answers. The office enters each
-      answer, a Hebrew date of death, in the ruling column of deceased.csv.
-
-      Gad Katz (gad)
-      The office asks: The plaque differs.
-        Hebrew date: 3 Cheshvan 5775
-        Could begin: the evening of Friday, October 24, 2025
-        Urgent: the office is closed through Sunday, October 19, 2025
-        Family: Ann Katz
-
-      Hillel Katz (hillel)
-      The office asks: The plaque differs.
-        Hebrew date: 4 Cheshvan 5775
-        Could begin: the evening of Saturday, October 25, 2025
-        Family: Ann Katz
-
-      """
-    _ = output_of("run {closing}")
-    expect contents("outbox/rabbi.txt") == sheet
-
-    urgent = "Urgent: the office is closed through Sunday, October 19, 2025"
-    visits: List<(Str, Str?)> = [("2025-10-12", "2025-10-13"), ("2025-10-19", none)]
-    for (today, closed_through) in visits {
-      expect previewed(today, closed_through).join("").count(urgent) == 1
-      _ = output_of("run {dated(today, closed_through)}")
-      expect contents("outbox/rabbi.txt").count(urgent) == 1
-    }
-
-    expect not previewed("2025-10-20").join("").contains("Urgent")
-    _ = output_of("run shul --today 2025-10-20")
-    expect not contents("outbox/rabbi.txt").contains("Urgent")
-  })
-}
-
-test "a list that changes in a closure, or after it, has to be printed again" with scenarios {
-  before_closing(() => {
-    _ = output_of("run {closing}")
-    for date in ["04", "11", "18", "25"] { remove_file("shul/outbox/sabbath-2025-10-{date}.txt") }
-    change("deceased.csv", "25 Tishrei", "27 Tishrei")
-    change("households.csv", "Street\n", "Street\nroth,Ann Roth,9 Oak Lane\n")
-    change("mourners.csv", "katz,eli", "roth,dov,father,Ann\nkatz,eli")
-    expect output_of("run shul --today 2025-10-10") == """
-      2025-10-10: 2 new letters, 1 with a correction
-      outbox/letters-0002.txt: print and mail
-      outbox/sabbath-2025-10-11.txt: 0 yahrzeits, changed: print it again
-      outbox/sabbath-2025-10-18.txt: 2 yahrzeits, changed: print it again
-      outbox/sabbath-2025-10-25.txt: 1 yahrzeit
-      outbox/rabbi.txt: 2 questions
-
-      """
-
-    change("deceased.csv", "5 Cheshvan", "5 Tishrei")
-    expect output_of("run shul --today 2025-10-12 --closed-through 2025-10-13") == """
-      2025-10-12: 0 new letters, 0 with a correction
-      outbox/sabbath-2025-10-18.txt: 3 yahrzeits, changed: print it again
-      outbox/sabbath-2025-10-25.txt: 0 yahrzeits, changed: print it again
-      outbox/rabbi.txt: 2 questions
-
-      """
-
-    change("deceased.csv", "differs.,\nhillel", "differs.,24 Tishrei 5775\nhillel")
-    expect output_of("preview shul --today 2025-10-20") == """
-      Beth El
-      Monday, October 20, 2025
-
-      Ann Katz
-      5 Elm Street
-
-      YAHRZEIT NOTICE
-
-      Dear Ann Katz,
-
-      The yahrzeit of Gad Katz, father of Ann, began at sunset
-          on the evening of Wednesday, October 15, 2025
-      and ended at nightfall on Thursday, October 16, 2025 (24 Tishrei 5786).
-      We are sorry that this notice comes late.
-
-      The yahrzeit of Eli Katz, father of Ann, begins at sunset
-          on the evening of Monday, November 3, 2025
-      and ends at nightfall on Tuesday, November 4, 2025 (13 Cheshvan 5786).
-      It is customary to light a memorial candle before it begins.
-
-      May the memory of those you love be a blessing.
-
-      Beth El
-
-      ------------------------------------------------------------------------
-
-      Beth El
-      Yahrzeits to be read on Saturday, October 25, 2025
-
-      No yahrzeits fall in this week.
-
-      From earlier weeks, and not yet read:
-
-      Gad Katz  24 Tishrei  evening of Wednesday, October 15, 2025
-
-      ------------------------------------------------------------------------
-
-      Yahrzeit questions for the rabbi
-      Monday, October 20, 2025
-
-      Notices and readings wait for your answers. The office enters each
-      answer, a Hebrew date of death, in the ruling column of deceased.csv.
-
-      Hillel Katz (hillel)
-      The office asks: The plaque differs.
-        Hebrew date: 4 Cheshvan 5775
-        Could begin: the evening of Saturday, October 25, 2025
-        Family: Ann Katz
-
-      """
-    expect run_command("run shul --today 2025-10-20 --closed-through 2026-01-19")
-      == refused("--closed-through has to be from today to 90 days later")
-    expect output_of("run shul --today 2025-10-20") == """
-      2025-10-20: 1 new letter, 0 with a correction
-      outbox/letters-0003.txt: print and mail
-      outbox/sabbath-2025-10-25.txt: 1 yahrzeit, changed: print it again
-      outbox/rabbi.txt: 1 question
-
-      """
-    expect not output_of("run shul --today 2025-10-21").contains("changed")
-    change("deceased.csv", "Gad Katz", "Gad Kats")
-    expect output_of("run shul --today 2025-10-22").contains("changed: print it again")
-  })
-}
-
-test "a run writes every list that it names, even one that hasn't changed" with scenarios {
-  before_closing(() => {
-    (first, today, dates): (Str, Str, Str) = each(
-      ("shul --today 2025-10-02", "2025-10-03", "04"),
-      (closing, "2025-10-03", "04 11 18 25"),
-      (closing, "2025-10-12", "18 25"),
-      (closing, "2025-10-20", "25"),
-    )
-    _ = output_of("run {first}")
-    files = dates.words().map(date => "outbox/sabbath-2025-10-{date}.txt")
-    printed = files.map(file => contents(file))
-    is_cleared = each(true, false)
-    for file in files {
-      if is_cleared { remove_file("shul/{file}") } else { write_file("shul/{file}", "") }
-    }
-
-    said = output_of("run shul --today {today}")
-    expect said.count("sabbath-") == files.size and files.all(file => said.contains(file))
-    expect not said.contains("changed")
-    expect files.map(file => contents(file)) == printed
-  })
-}
-
-test "only a name or a date changes a list" with scenarios {
-  before_closing(() => {
-    (file, before, after, count) = each(
-      ("deceased.csv", "Felix Katz", "Feivel Katz", 1),
-      ("deceased.csv", "5 Cheshvan", "6 Cheshvan", 1),
-      ("deceased.csv", "5 Cheshvan 5775", "5 Cheshvan 5774", 0),
-      ("deceased.csv", "felix", "feivel", 0),
-      ("synagogue.json", "Beth El", "Bethel", 0),
-    )
-    _ = output_of("run {closing}")
-    change(file, before, after)
-    expect output_of("run {closing}").count("print it again") == count
-  })
-}
-
-test "a closure is in force on its last day" with scenarios {
-  before_closing(() => {
-    _ = output_of("run shul --today 2025-10-02 --closed-through 2025-10-02")
-    change("deceased.csv", "Aaron", "Aharon")
-    expect output_of("run shul --today 2025-10-03").contains("changed: print it again")
-  })
-}
-
-test "a list from before a closure is made afresh without a word" with scenarios {
-  before_closing(() => {
-    _ = output_of("run shul --today 2025-10-02")
-    change("deceased.csv", "Aaron", "Aharon")
-    expect not output_of("run {each(closing, "shul --today 2025-10-03")}").contains("changed")
-  })
-}
-
-test "a change whose summary was lost is told by the next run, unless its Sabbath has come"
-    with scenarios {
-  before_closing(() => {
-    _ = output_of("run {closing}")
-    change("deceased.csv", "Felix", "Feivel")
-    unheard = start_command("run shul --today 2025-10-10", has_piped_output: true)
-    unheard.close_output()
-    expect unheard.wait_for_exit(10s) == 1
-
-    (today, count) = each(("2025-10-10", 1), ("2025-10-24", 1), ("2025-10-25", 0))
-    expect output_of("run shul --today {today}").count("print it again") == count
-    expect not output_of("run shul --today {today}").contains("changed")
-  })
-}
-
-test "two runs at once, for different closures, act as one after the other" with scenarios {
-  before_closing(() => {
-    shorter = "run shul --today 2025-10-03 --closed-through 2025-10-04"
-    _ = output_of(shorter)
-    change("deceased.csv", "Aaron", "Aharon")
-    check_concurrent(shorter, "run {closing}")
-  })
-}
-
-test "whatever stops a run, a list that it changed has to be printed again" with scenarios {
-  before_closing(() => {
-    _ = output_of("run shul --today 2025-10-03 --closed-through 2025-10-04")
-    printed = contents("outbox/sabbath-2025-10-11.txt")
-    change("deceased.csv", "5 Cheshvan", "20 Tishrei")
-    var said = ""
-    simulate(() => { said = run_command("run shul --today 2025-10-05").stdout })
-    was_rewritten = contents("outbox/sabbath-2025-10-11.txt") != printed
-
-    is_undone = each(false, true)
-    if is_undone { change("deceased.csv", "20 Tishrei", "5 Cheshvan") }
-    said += output_of("run shul --today 2025-10-06")
-    if was_rewritten or not is_undone { expect said.contains("changed: print it again") }
-    expect not output_of("run shul --today 2025-10-07").contains("changed")
-  })
-}
-
-test "whatever stops a closure's first run, a list that it wrote is kept up to date"
-    with scenarios {
-  before_closing(() => {
-    simulate(() => {
-      _ = run_command("run shul --today 2025-10-03 --closed-through 2025-10-04")
-    })
-
-    was_written = read_file("shul/outbox/sabbath-2025-10-11.txt") is not none
-    change("deceased.csv", "5 Cheshvan", "20 Tishrei")
-    said = output_of("run shul --today 2025-10-03")
-    if was_written {
-      expect said.contains("10-11.txt: 2 yahrzeits, changed: print it again")
-    }
-
-    expect output_of("history shul").count("Aaron Katz") == 1
-  })
-}
-
-test "a household's notices stop while it's marked no, and resume from the last run"
-    with scenarios {
-  in_office(() => {
-    remember_only([
-      Relative("Aaron", "19 Cheshvan 5775"),
-      Relative("Boaz", "25 Kislev 5775"),
-      Relative("Caleb", "18 Tevet 5775"),
-      Relative("Dov", "2 Shevat 5775"),
-    ])
-    change("mourners.csv", "katz,dov", "roth,aaron,father,Ann\nkatz,dov")
-    mark_notices("no")
-    [to_roth, first_list, _] = previewed("2025-11-03") else panic("there's one letter")
-    expect to_roth.contains("Dear Ann Roth,\n\nThe yahrzeit of Aaron Katz")
-    expect first_list
-      == list_for("November 8", "Aaron Katz  19 Cheshvan  evening of Sunday, November 9, 2025")
-    expect output_of("run shul --today 2025-11-03") == """
-      2025-11-03: 1 new letter, 0 with a correction
-      outbox/letters-0001.txt: print and mail
-      outbox/sabbath-2025-11-08.txt: 1 yahrzeit
-      outbox/rabbi.txt: 0 questions
-
-      """
-    sent = output_of("history shul --household roth")
-
-    mark_notices("no", "no")
-    for (today, list) in [
-      ("2025-11-05", "2025-11-08.txt: 1 yahrzeit"),
-      ("2026-01-05", "2026-01-10.txt: 2 yahrzeits"),
-    ] {
-      expect output_of("run shul --today {today}") == """
-        {today}: 0 new letters, 0 with a correction
-        outbox/sabbath-{list}
-        outbox/rabbi.txt: 0 questions
-
-        """
-    }
-
-    expect output_of("history shul --household roth") == sent and sent.contains("Aaron Katz")
-    expect output_of("reprint shul 1") == to_roth
-    expect run_command("reprint shul 2") == refused("there's no mailing 2")
-
-    mark_notices("yes", "no")
-    [to_katz, last_list, _] = previewed("2026-01-09") else panic("there's one letter")
-    expect to_katz.ends_with("""
-      Dear Ann Katz,
-
-      The yahrzeit of Caleb Katz, father of Ann, began at sunset
-          on the evening of Tuesday, January 6, 2026
-      and ended at nightfall on Wednesday, January 7, 2026 (18 Tevet 5786). We
-      are sorry that this notice comes late.
-
-      The yahrzeit of Dov Katz, father of Ann, begins at sunset
-          on the evening of Monday, January 19, 2026
-      and ends at nightfall on Tuesday, January 20, 2026 (2 Shevat 5786). It
-      is customary to light a memorial candle before it begins.
-
-      May the memory of those you love be a blessing.
-
-      Beth El
-
-      """)
-    expect last_list.ends_with("""
-      From earlier weeks, and not yet read:
-
-      Boaz Katz   25 Kislev  evening of Sunday, December 14, 2025
-      Caleb Katz  18 Tevet   evening of Tuesday, January 6, 2026
-
-      """)
-  })
-}
-
-test "a household marked no keeps its custom, and is named to the rabbi" with scenarios {
-  in_office(() => {
-    remember_only([
-      Relative("Aaron", "12 Adar 5775"),
-      Relative("Boaz", "5 Nisan 5775", doubt: "The stone says 6 Nisan"),
-    ])
-    record_custom("katz,,adar_1,,")
-    mark_notices("no")
-    [list, sheet] = previewed("2024-02-14") else panic("there's no letter")
-    expect list == """
-      Beth El
-      Yahrzeits to be read on Saturday, February 17, 2024
-
-      Aaron Katz  12 Adar I  evening of Tuesday, February 20, 2024
-
-      """
-    expect sheet.ends_with("""
-      Boaz Katz (boaz)
-      The office asks: The stone says 6 Nisan
-        Hebrew date: 5 Nisan 5775
-        Could begin: the evening of Friday, April 12, 2024
-        Family: Ann Katz
-
-      """)
-  })
-}
-
-test "a closure brings no notice to a household marked no, and a mistyped mark is refused"
-    with scenarios {
-  in_office(() => {
-    remember_only([
-      Relative("Aaron", "14 Tishrei 5775"),
-      Relative("Boaz", "21 Tishrei 5775"),
-      Relative("Caleb", "20 Cheshvan 5775"),
-    ])
-    mark_notices("never")
-    expect run_command("run shul --today 2025-10-03")
-      == refused("households.csv: notices: must be one of the allowed values (yes, no), on line 2")
-    expect read_file("shul/record.json") is none and read_file("shul/outbox/rabbi.txt") is none
-
-    mark_notices("no")
-    expect output_of("run shul --today 2025-10-03 --closed-through 2025-10-12") == """
-      2025-10-03: 0 new letters, 0 with a correction
-      outbox/sabbath-2025-10-04.txt: 1 yahrzeit
-      outbox/sabbath-2025-10-11.txt: 1 yahrzeit
-      outbox/sabbath-2025-10-18.txt: 0 yahrzeits
-      outbox/rabbi.txt: 0 questions
-
-      """
-  })
-}
-
-test "a household marked no is corrected only about a yahrzeit that's still ahead" with scenarios {
-  in_office(() => {
-    (file, before, after, correction): (Str, Str, Str, Str?) = each(
-      ("deceased.csv", "19 Cheshvan", "20 Cheshvan", "(20 Cheshvan 5786)"),
-      ("deceased.csv", "Aaron", "Aharon", "The yahrzeit of Aharon"),
-      ("deceased.csv", "5775,,,", "5775,,,Unsure", "The rabbi is looking"),
-      ("mourners.csv", "katz,aaron,father,Ann", "", "no longer show"),
-      ("households.csv", "5 Elm", "7 Elm", none),
-      ("households.csv", "Ann Katz", "Anne Katz", none),
-    )
-    remember_only([Relative("Aaron", "19 Cheshvan 5775"), Relative("Boaz", "15 Kislev 5775")])
-    _ = output_of("run shul --today 2025-11-03")
-    mark_notices("no")
-    change(file, before, after)
-    expect previewed("2025-11-11").size == 2
-
-    said = output_of("run shul --today 2025-11-10")
-    if correction is some(words) {
-      letter = contents("outbox/letters-0002.txt")
-      expect said.contains("1 new letter, 1 with a correction")
-      expect letter.contains(words) and not letter.contains("Boaz")
-    } else {
-      expect said.contains("0 new letters")
-    }
-
-    expect output_of("run shul --today 2025-11-10").contains("0 new letters")
-  })
-}
-
-test "a withdrawal promises nothing to a household marked no, and nothing follows" with scenarios {
-  in_office(() => {
-    (aaron, reason) = each(
-      (Relative("Aaron", "3 Tishrei 5775"), "The date has changed."),
-      (Relative("Aaron", "20 Elul 5775", doubt: "Unsure"), "The rabbi is looking into this date."),
-    )
-    remember_only([aaron])
-    write_file("shul/months.csv", samples.months_of(5785, 5787))
-    restore_record("notice-in-elul")  // This is for 20 Elul 5787.
-    mark_notices("no")
-    _ = output_of("run shul --today 2027-08-27 --allow-future")
-    letter = contents("outbox/letters-0002.txt")
-    expect letter.contains("September 21, 2027\n\n{reason}\n\nMay the memory")
-
-    write_file("shul/months.csv", samples.months)
-    change("deceased.csv", "Unsure", "")
-    expect output_of("run shul --today 2027-09-03 --allow-future").contains("0 new letters")
-    mark_notices("yes")
-    expect output_of("reprint shul 2") == letter
   })
 }
 

@@ -90,6 +90,18 @@ pub fn Files.apply(edit self, change: Edit) {
   }
 }
 
+pub table Pause | days: Int {
+  same_day      | 0
+  overnight     | 1
+  two_days      | 2
+  four_days     | 4
+  week          | 7
+  fortnight     | 15
+}
+
+// The office edits its files, some time passes, and it runs the program.
+pub data Visit { first: Edit?, second: Edit?, pause: Pause }
+
 pub fn Files.text_of(self, file: Str) -> Text {
   lines: List<Text> = match file {
     "months.csv" => return months

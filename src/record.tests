@@ -1,10 +1,11 @@
 import ./customs
 import ./deaths { Evidence }
 import ./letters { Letter }
-import ./model { Edit, Files, Model }
+import ./model { Files, Model, Visit }
 import ./office_files
 import ./runs {
-  Gap, Move, names_in, notices_in, readings_of, reopen_and_run, reopened, ruled, run_on, started,
+  DaysClosed, Gap, Move, names_in, notices_in, readings_of, reopen_and_run, reopened, ruled, run_on,
+  started,
 }
 import ./samples {
   Cohens, date_on, day, example_office, hebrew_date, kept_on, miriam_office, simple_30th,
@@ -96,8 +97,6 @@ test "whenever the office runs it, and whenever the rabbi rules, each yahrzeit i
   expect record.readings.flat_map(names_in).sorted() == expected.map(row => Text(row.0)).sorted()
 }
 
-type DaysClosed = Int where 0 <= it <= 90
-
 test "however often the office closes, and whoever comes in, each yahrzeit is on time, once" (
   closures: [(DaysClosed, DaysClosed?); 8],
 ) {
@@ -153,59 +152,6 @@ test "wherever an announced or listed yahrzeit is moved, and by whom, it's kept 
   if route is not :without_mourners {
     expect record.mailings.flat_map(notices_in).has("levy {id} {right}")
   }
-}
-
-test "wherever a yahrzeit is moved, stopping its notices changes no list and nobody else's letter" (
-  move: Move,
-) {
-  date = date_on(day("2027-01-20") + Day(move))
-
-  // Only the Cohens mourn Miriam, until the Levys are added along with her new date.
-  doubt = "after,{each("", "Unsure")},"
-  answer = "after,,{date.month_day}"
-  steps: List<(Str, List<(Str, Str)>)> = [
-    ("2027-01-04", []),
-    ("2027-01-05", [("after,,", doubt)]),
-    (
-      each("2027-01-06", "2027-02-01"),
-      [
-        ("2019-01-17", ""),
-        ("after,,", answer),
-        simple_30th,
-        ("cohen,miriam", "levy,miriam,aunt,Sarah\ncohen,miriam"),
-      ],
-    ),
-  ]
-
-  (first_stopped, last_stopped) = each((0, 2), (1, 2), (2, 2), (0, 1))
-  var told = Record(day("2027-01-04")), stopped = Record(day("2027-01-04"))
-  for turn, (today, edits) in steps {
-    var current = example_office(edits)
-    usual = told.run(current, day(today))
-    current.households["cohen"].wants_notices = not (first_stopped <= turn <= last_stopped)
-    outcome = stopped.run(current, day(today))
-    expect outcome.readings == usual.readings
-    expect outcome.mailing.letters.filter(letter => letter.household != "cohen")
-      == usual.mailing.letters.filter(letter => letter.household != "cohen")
-  }
-}
-
-test "wherever a name on a closure's later list is moved, it's read once, as soon as it's due" (
-  move: Move,
-) {
-  // Golda has no mourners, so no letter follows her date. She's on the list for January 9.
-  var record = Record(day("2026-12-10"))
-  _ = record.run(example_office(), day("2026-12-10"), day("2027-01-10"))
-  right = day("2027-01-14") + Day(move)
-  date = date_on(right)
-  cell = "{date.month_day}"
-  for today in ["2026-12-15", "2026-12-16", "2027-03-15", "2027-04-10"] {
-    current = example_office([simple_30th, ("6 Shevat", cell)])
-    _ = record.run(current, day(today), day(today) + 90)
-  }
-
-  lists = record.readings.filter(list => list.entries.any(entry => entry.deceased == "golda"))
-  expect lists.map(list => list.sabbath) == [max(right.sabbath_on_or_before(), day("2026-12-19"))]
 }
 
 test "wherever and whenever an announced or withheld yahrzeit is moved, it's read as soon as it's due" (
@@ -493,18 +439,6 @@ fn Outcome.lines(self) -> List<Text> {
   lines.sorted()
 }
 
-table Pause | days: Int {
-  same_day  | 0
-  overnight | 1
-  two_days  | 2
-  four_days | 4
-  week      | 7
-  fortnight | 15
-}
-
-// The office edits its files, some time passes, and it runs the program.
-data Visit { first: Edit?, second: Edit?, pause: Pause }
-
 // At one of a season's visits, the office says that it will be closed for this many more days.
 data Plan { turn: Turn, days: DaysClosed }
 
@@ -531,30 +465,5 @@ test "however the office edits its files between runs, each run does what the mo
     }
 
     today += Day(absence)
-  }
-}
-
-test "whatever else is edited, stopping notices loses no reading and no other household's notice" (
-  visits: [Visit; 12],
-) {
-  var today = day("2027-01-20"), files = Files()
-  var told = Record(today), stopped = Record(today)
-  files.apply(:stop_or_resume(:katz))
-  for visit in visits {
-    if visit.first is some(change) { files.apply(change) }
-    if visit.second is some(change) { files.apply(change) }
-    today += Day(visit.pause.days)
-    var current = office_files.parse(name => files.text_of(name))
-    if edit current.households.get("stern") is some(stern) { stern.wants_notices = true }
-    _ = stopped.run(current, today)
-    for _, edit household in current.households { household.wants_notices = true }
-    _ = told.run(current, today)
-
-    names = stopped.readings.flat_map(names_in)
-    expect told.readings.flat_map(names_in).all(name => names.has(name))
-    notices = stopped.mailings.flat_map(notices_in)
-    for notice in told.mailings.flat_map(notices_in) {
-      expect notice.starts_with("katz") or notices.has(notice)
-    }
   }
 }

@@ -7,7 +7,8 @@ import ./readings { Reading }
 import ./record { Outcome, Record }
 import ./samples { day, example_office }
 
-pub type Gap = Int where 0 <= it <= 120      // The days between two runs.
+pub type Gap = Int where 0 <= it <= 120  // The days between two runs.
+pub type DaysClosed = Int where 0 <= it <= 90
 pub type Move = Int where -170 <= it <= 170  // The days by which a correction moves a yahrzeit.
 
 // The edit to the example by which the rabbi answers its one question, about Samuel.
