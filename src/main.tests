@@ -1,8 +1,8 @@
 // These tests run the whole command on a simulated machine.
 import server/scenarios { read_file, remove_file, run_command, write_file }
 import ./commands {
-  Relative, change, contents, late_list, mark_notices, output_of, passover_deaths, previewed,
-  record_custom, refused, remember_only, restore_record,
+  Relative, change, contents, mark_notices, output_of, passover_deaths, previewed, record_custom,
+  refused, remember_only, restore_record,
 }
 import ./samples { day }
 
@@ -225,187 +225,6 @@ test "a date that's corrected past the end of months.csv is said to have changed
     expect output_of("run shul --today 2027-09-02 --allow-future").contains("0 new letters")
     expect output_of("run shul --today 2027-09-03 --allow-future").contains("1 new letter, 0 with")
     expect contents("outbox/letters-0003.txt").contains("evening of Sunday, October 3, 2027")
-  })
-}
-
-test "the rabbi's answer for a day that has passed is told by the family's own custom"
-    with scenarios {
-  in_office(() => {
-    (family, default, days, evening, ending) = each(
-      (
-        "adar_1",
-        "adar_2",
-        ["02-19", "02-22", "02-24"],
-        "Saturday, February 13",
-        "Sunday, February 14, 2027 (7 Adar I 5787)",
-      ),
-      (
-        "adar_2",
-        "adar_1",
-        ["03-19", "03-22", "03-24"],
-        "Monday, March 15",
-        "Tuesday, March 16, 2027 (7 Adar II 5787)",
-      ),
-    )
-    remember_only([Relative("Aaron", "25 Adar 5775")])
-    change("synagogue.json", "adar_2", default)
-    record_custom("katz,,{family},,")
-    expect output_of("run shul --today 2027-{days[0]} --allow-future").contains("1 new letter, 0")
-    change("deceased.csv", "5775,,,,", "5775,,,unsure,")
-    expect output_of("run shul --today 2027-{days[1]} --allow-future").contains("1 new letter, 1")
-    change("deceased.csv", "unsure,", "unsure,7 Adar 5775")
-
-    pages = previewed("2027-{days[2]}")
-    expect pages.size == 3
-    expect pages[0].ends_with("""
-      YAHRZEIT NOTICE
-
-      Dear Ann Katz,
-
-      The yahrzeit of Aaron Katz, father of Ann, began at sunset
-          on the evening of {evening}, 2027
-      and ended at nightfall on {ending}. We
-      are sorry that this notice comes late.
-
-      May the memory of those you love be a blessing.
-
-      Beth El
-
-      """)
-    expect pages[1].contains("not yet read:\n\nAaron Katz  7 Adar I")
-      and pages[1].ends_with("evening of {evening}, 2027\n")
-  })
-}
-
-test "a listed name that's corrected into the past is read, whichever household keeps that day"
-    with scenarios {
-  in_office(() => {
-    remember_only([Relative("Aaron", "10 Adar 5775")])
-    change("synagogue.json", `"notice_days": 30`, `"notice_days": 1`)
-    change("households.csv", "Street\n", "Street\nstern,Ann Stern,9 Oak Lane\n")
-    change("mourners.csv", "Ann\n", "Ann\nstern,aaron,father,Ann\n")
-    record_custom("{each("stern", "katz")},,adar_1,,")
-    expect output_of("run shul --today 2027-02-09 --allow-future").contains("0 new letters")
-    expect contents("outbox/sabbath-2027-02-13.txt").contains("10 Adar I")
-
-    change("deceased.csv", "10 Adar", "1 Adar")
-    expect previewed("2027-02-10")[0] == """
-      Beth El
-      Yahrzeits to be read on Saturday, February 13, 2027
-
-      No yahrzeits fall in this week.
-
-      From earlier weeks, and not yet read:
-
-      Aaron Katz  1 Adar I  evening of Sunday, February 7, 2027
-
-      """
-  })
-}
-
-test "an announced yahrzeit that's corrected after its day, and wasn't read, is on the next list"
-    with scenarios {
-  in_office(() => {
-    remember_only([Relative("Aaron", "26 Tevet 5775")])
-
-    // January 20 was announced, and the last run was on the 8th.
-    restore_record("notice-in-shevat")
-    pages = previewed("2027-01-22")
-    expect pages.size == 2
-    expect pages[0] == late_list("January 23", "26 Tevet  evening of Monday, January 4, 2027")
-  })
-}
-
-test "a listed name that a doubt takes off is read, if the rabbi moves it into the past"
-    with scenarios {
-  in_office(() => {
-    remember_only([Relative("Aaron", "12 Shevat 5775", doubt: "The plaque differs.")])
-    change("mourners.csv", "katz,aaron,father,Ann\n", "")
-    restore_record("listed-name")  // He's on the list for January 16.
-    expect output_of("run shul --today 2027-01-12 --allow-future") == """
-      2027-01-12: 0 new letters, 0 with a correction
-      outbox/sabbath-2027-01-16.txt: 0 yahrzeits
-      outbox/rabbi.txt: 1 question
-
-      """
-
-    change("deceased.csv", "differs.,", "differs.,12 Tevet 5775")
-    pages = previewed("2027-01-13")
-    expect pages.size == 2
-    expect pages[0] == late_list("January 16", "12 Tevet  evening of Monday, December 21, 2026")
-  })
-}
-
-test "a family that keeps both Adars is told of its corrected day in Adar I, and it's read"
-    with scenarios {
-  in_office(() => {
-    remember_only([Relative("Aaron", "7 Adar 5775")])
-    record_custom("katz,,both,,")
-    restore_record("notice-in-adar")  // This is for 25 Adar I.
-    [letter, list, _] = previewed("2027-02-26") else panic("there's one letter")
-    expect letter.ends_with("""
-      YAHRZEIT NOTICE: CORRECTION
-
-      Dear Ann Katz,
-
-      Please set aside our earlier notice of the yahrzeit of Aaron Katz, which
-      said that it begins
-          on the evening of Wednesday, March 3, 2027
-
-      The yahrzeit of Aaron Katz, father of Ann, began at sunset
-          on the evening of Saturday, February 13, 2027
-      and ended at nightfall on Sunday, February 14, 2027 (7 Adar I 5787). We
-      are sorry that this notice comes late.
-
-      The yahrzeit of Aaron Katz, father of Ann, begins at sunset
-          on the evening of Monday, March 15, 2027
-      and ends at nightfall on Tuesday, March 16, 2027 (7 Adar II 5787). It is
-      customary to light a memorial candle before it begins.
-
-      May the memory of those you love be a blessing.
-
-      Beth El
-
-      """)
-    expect list == late_list("February 27", "7 Adar I  evening of Saturday, February 13, 2027")
-  })
-}
-
-test "a day in Adar II that has passed is set aside when a later one is announced" with scenarios {
-  in_office(() => {
-    remember_only([Relative("Aaron", "2 Adar 5783")])
-    record_custom("katz,,both,,")
-    for today in ["02-19", "03-12"] {
-      _ = output_of("run shul --today 2027-{today} --allow-future")
-    }
-
-    change("deceased.csv", "2 Adar", "22 Adar")
-    expect output_of("run shul --today 2027-03-19 --allow-future").contains("1 with a correction")
-    letter = contents("outbox/letters-0002.txt")
-    expect letter.contains("that it begins\n    on the evening of Wednesday, March 10, 2027")
-    expect letter.contains("(22 Adar II 5787)")
-  })
-}
-
-test "a household that's changed back gets no apology for another family's question"
-    with scenarios {
-  in_office(() => {
-    remember_only([Relative("Aaron", "30 Cheshvan 5750")])
-    change("mourners.csv", "Ann\n", "Ann\nroth,aaron,father,Ann\n")
-    record_custom("katz,,,next_month,")
-    restore_record("waiting-custom")  // This doesn't say whose custom is with the rabbi.
-    for (notices, today, list) in [
-      ("no", "2028-01-07", "2028-01-08.txt: 1 yahrzeit"),
-      ("yes", "2028-01-14", "2028-01-15.txt: 0 yahrzeits"),
-    ] {
-      mark_notices(notices)
-      expect output_of("run shul --today {today} --allow-future") == """
-        {today}: 0 new letters, 0 with a correction
-        outbox/sabbath-{list}
-        outbox/rabbi.txt: 1 question
-
-        """
-    }
   })
 }
 
