@@ -2,7 +2,7 @@
 import server/scenarios
 import ./commands { Relative, change, output_of, previewed, record_custom, remember_only }
 import ./main { in_office }
-import ./runs { names_in, notices_in, ruled, run_on, started }
+import ./series { names_in, notices_in, ruled, run_on, started }
 
 test "a ruling that comes after the day still brings a notice and a reading" {
   var record = started()

@@ -1,3 +1,6 @@
+import server/scenarios
+import ./commands { Relative, contents, output_of, passover_deaths, remember_only, restore_record }
+import ./main { in_office }
 import ./samples { day, hebrew_date }
 
 fn advice_on(civil_text: Str, hebrew_text: Str) -> Advice {
@@ -46,4 +49,87 @@ test "the second day of Shavuot is a Sabbath" {
 test "Passover begins as a Sabbath ends" {
   expect advice_on("2025-04-12", "14 Nisan 5785") == :before_sabbath
   expect advice_on("2025-04-13", "15 Nisan 5785") == :from_flame_after_nightfall
+}
+
+test "a yahrzeit that begins as Yom Kippur ends has its candle lit afterward" with scenarios {
+  in_office(() => {
+    remember_only([Relative("Aaron", "11 Tishrei 5775")])
+    (letter, _) = output_of("preview shul --today 2027-09-27").cut_text("\n---")
+    expect letter == """
+      Beth El
+      Monday, September 27, 2027
+
+      Ann Katz
+      5 Elm Street
+
+      YAHRZEIT NOTICE
+
+      Dear Ann Katz,
+
+      The yahrzeit of Aaron Katz, father of Ann, begins at sunset
+          on the evening of Monday, October 11, 2027
+      and ends at nightfall on Tuesday, October 12, 2027 (11 Tishrei 5788).
+      Light the memorial candle once the holiday has ended.
+
+      May the memory of those you love be a blessing.
+
+      Beth El
+
+      """
+  })
+}
+
+const passover_letter = """
+  Beth El
+  Monday, March 24, 2025
+
+  Ann Katz
+  5 Elm Street
+
+  YAHRZEIT NOTICE
+
+  Dear Ann Katz,
+
+  The yahrzeit of Aaron Katz, father of Ann, begins at sunset
+      on the evening of Friday, April 11, 2025
+  and ends at nightfall on Saturday, April 12, 2025 (14 Nisan 5785). Light
+  the memorial candle before the Sabbath candles.
+
+  The yahrzeit of Boaz Katz, father of Ann, begins at sunset
+      on the evening of Saturday, April 12, 2025
+  and ends at nightfall on Sunday, April 13, 2025 (15 Nisan 5785). Light
+  the memorial candle after nightfall, from a flame that is already
+  burning.
+
+  May the memory of those you love be a blessing.
+
+  Beth El
+
+  """
+
+test "a run and its reprint allow for a holiday" with scenarios {
+  in_office(() => {
+    remember_only(passover_deaths)
+    expect output_of("run shul --today 2025-03-24") == """
+      2025-03-24: 1 new letter, 0 with a correction
+      outbox/letters-0001.txt: print and mail
+      outbox/sabbath-2025-03-29.txt: 0 yahrzeits
+      outbox/rabbi.txt: 0 questions
+
+      """
+    expect contents("outbox/letters-0001.txt") == passover_letter
+    expect output_of("reprint shul 1") == passover_letter
+  })
+}
+
+// The record is of that same run, from a version of the program that gave other advice for Boaz.
+test "new advice shows in an earlier mailing's reprint, and brings no letter" with scenarios {
+  in_office(() => {
+    remember_only(passover_deaths)
+    restore_record("notices-in-nisan")
+    expect output_of("reprint shul 1") == passover_letter
+    sent = output_of("history shul")
+    expect output_of("run shul --today 2025-03-25").starts_with("2025-03-25: 0 new letters")
+    expect output_of("history shul") == sent
+  })
 }

@@ -7,8 +7,8 @@ import ./commands {
 }
 import ./main { in_office }
 import ./record { Record }
-import ./runs { Move }
 import ./samples { date_on, day, example_office, simple_30th }
+import ./series { Move }
 
 // The office as it's about to close for the holidays of October 2025.
 fn before_closing(scene: fn()) {

@@ -1,4 +1,7 @@
+import server/scenarios
 import ./calendar
+import ./commands { Relative, change, previewed, record_custom, remember_only }
+import ./main { in_office }
 import ./samples { hebrew_date, months }
 
 const usual = Custom {
@@ -54,4 +57,31 @@ test "the first year decides: 5780 had both 30ths, and 5781 had neither" {
   expect observed("30 Cheshvan 5780", 5784) == "29 Cheshvan"
   expect observed("30 Kislev 5780", 5784) == "29 Kislev"
   expect observed("30 Cheshvan 5780", 5785) == "30 Cheshvan"
+}
+
+test "three families keep 30 Adar I by the rabbi's, the household's and the relative's custom"
+    with scenarios {
+  in_office(() => {
+    remember_only([Relative("Aaron", "30 Adar I 5784")])
+    change("synagogue.json", `"notice_days": 30`, `"notice_days": 40`)
+    change("households.csv", "Street\n", "Street\nroth,Ann Roth,9 Oak\nstern,Ann Stern,3 Pine\n")
+    change("mourners.csv", "Ann\n", "Ann\nroth,aaron,father,Ann\nstern,aaron,father,Ann\n")
+    for row in ["roth,,,,adar_29", "stern,,,,adar_29", "stern,aaron,,,nisan_1"] {
+      record_custom(row)
+    }
+
+    [to_katz, to_roth, to_stern, list, sheet] =
+      previewed("2026-02-10") else panic("there are three letters")
+    for (letter, name, evening, date) in [
+      (to_katz, "Katz", "Monday, February 16", "Tuesday, February 17, 2026 (30 Shevat 5786)"),
+      (to_roth, "Roth", "Tuesday, March 17", "Wednesday, March 18, 2026 (29 Adar 5786)"),
+      (to_stern, "Stern", "Wednesday, March 18", "Thursday, March 19, 2026 (1 Nisan 5786)"),
+    ] {
+      expect letter.contains("Dear Ann {name},")
+      expect letter.contains("the evening of {evening}, 2026\nand ends at nightfall on {date}.")
+    }
+
+    expect list.ends_with("\n\nAaron Katz  30 Shevat  evening of Monday, February 16, 2026\n")
+    expect sheet.ends_with("No dates are in question.\n")
+  })
 }

@@ -1,4 +1,9 @@
-import ./samples { day, hebrew_date, months }
+import server/scenarios
+import ./commands { Relative, change, previewed, remember_only }
+import ./main { in_office }
+import ./record { Record }
+import ./samples { DaysAfter2011, day, hebrew_date, months }
+import ./series { notices_in, run_on }
 
 const years = calendar.parse(months)
 
@@ -50,7 +55,6 @@ test "two dates from before the table can't be months apart" {
 
 const recent_years = calendar.parse(samples.months_of(5787, 5788))
 
-type DaysAfter2011 = Int where 0 <= it <= 5000
 type Slip = Int where -400 <= it <= 400
 
 // The whole table is the judge of what a short one makes of the same two dates.
@@ -172,4 +176,39 @@ test "a ruling with no year takes the same one, however far back the table reach
       }
     }
   }
+}
+
+test "a ruling with no year doesn't make a yahrzeit of the day of the death" {
+  died: (Str, Str) = ("2019-01-17,after,,", "2027-01-10,unknown,,")
+  answered: (Str, Str) = ("2019-01-17,after,,", "2027-01-10,unknown,,2 Shevat")
+  var record = Record(day("2027-01-10"))
+  _ = run_on(edit record, "2027-01-11", [died])
+  outcome = run_on(edit record, "2027-01-12", [answered])
+  expect notices_in(outcome.mailing).is_empty()
+  expect not outcome.readings[0].entries.any(entry => entry.deceased == "miriam")
+  expect notices_in(run_on(edit record, "2028-01-10", [answered]).mailing)
+    .has("cohen miriam 2028-01-30")
+}
+
+test "a ruling of plain Adar for a leap year before months.csv goes back to the rabbi"
+    with scenarios {
+  in_office(() => {
+    remember_only([Relative("Aaron", civil_date: "1995-03-09", sunset: "before", ruling: "7 Adar")])
+    change("synagogue.json", "adar_2", "adar_1")
+    pages = previewed("2027-02-08")
+    expect pages.size == 2
+    (list, sheet) = (pages[0], pages[1])
+    expect list.ends_with("No yahrzeits fall in this week.\n")
+    expect sheet.ends_with("""
+      deceased.csv.
+
+      Aaron Katz (aaron)
+      That Hebrew year had no such date.
+        Civil date: Thursday, March 9, 1995 (sunset: before)
+        Hebrew date: 7 Adar 5755
+        Could begin: the evening of Saturday, February 13, 2027
+        Family: Ann Katz
+
+      """)
+  })
 }

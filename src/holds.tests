@@ -4,8 +4,8 @@ import ./commands { Relative, change, output_of, previewed, remember_only }
 import ./main { in_office }
 import ./questions
 import ./record { Record }
-import ./runs { Gap, names_in, notices_in, reopened }
-import ./samples { Cohens, date_on, day, hebrew_date, kept_on, miriam_office }
+import ./samples { Cohens, DaysAfter2011, date_on, day, hebrew_date, kept_on, miriam_office }
+import ./series { Gap, names_in, notices_in, reopened }
 
 // None of these answers the rabbi's question.
 type Meddling = nothing | doubt | other_sunset | new_name | row_removed
@@ -185,8 +185,6 @@ test "a question stays as it was when the year that raised it is dropped" with s
 
 // How a row of deceased.csv may be at odds with the table. Some of these turn out to be sound.
 type Flaw = two_dates | two_dates_no_year | lone_civil_date | thirtieth | ruled_thirtieth
-
-type DaysAfter2011 = Int where 0 <= it <= 5000
 
 type Slip = Int where -3 <= it <= 3
 

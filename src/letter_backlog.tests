@@ -7,8 +7,8 @@ import ./customs
 import ./deaths { Evidence }
 import ./main { in_office }
 import ./record { Outcome, Record }
-import ./runs { names_in, notices_in, reopen_and_run }
 import ./samples { day, example_office, hebrew_date }
+import ./series { names_in, notices_in, reopen_and_run }
 
 // The Levys' custom for Isaac may need a year that the table doesn't have. The Cohens' never does.
 type Happening =

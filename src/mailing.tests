@@ -1,4 +1,10 @@
+import server/scenarios { run_command, write_file }
 import ./backlog { Backlog }
+import ./commands {
+  Relative, change, contents, mark_notices, output_of, previewed, refused, remember_only,
+  restore_record,
+}
+import ./main { in_office }
 import ./samples { day, example_office }
 
 // Adds a mailing to `sent`, and describes it: + is a notice, - a withdrawal and = a confirmation.
@@ -101,4 +107,133 @@ test "a withdrawal gives a new date or the true reason, wherever the date and th
   expect text.contains("The rabbi is looking") == (is_mourned and is_doubted)
   expect text.contains("The date has changed. We will write again before the next yahrzeit.")
     == (is_mourned and not is_doubted and not text.contains("at sunset"))
+}
+
+test "a new address or a mended name brings a correction" with scenarios {
+  in_office(() => {
+    _ = output_of("run shul")
+    change("households.csv", "40 Lake", "44 Lake")
+    expect output_of("run shul").contains("1 new letter, 1 with a correction")
+    expect contents("outbox/letters-0002.txt").contains("44 Lake Avenue")
+    change("deceased.csv", "Abraham", "Avraham")
+    expect output_of("run shul").contains("2 new letters, 2 with a correction")
+  })
+}
+
+test "one run can correct one household's address, and withdraw another's notice" with scenarios {
+  in_office(() => {
+    remember_only([Relative("Aaron", "4 Shevat 5775")])
+    change("mourners.csv", "Ann\n", "Ann\nroth,aaron,father,Ann\n")
+    mark_notices("")
+    expect output_of("run shul --today 2026-12-28") == """
+      2026-12-28: 2 new letters, 0 with a correction
+      outbox/letters-0001.txt: print and mail
+      outbox/sabbath-2027-01-02.txt: 0 yahrzeits
+      outbox/rabbi.txt: 0 questions
+
+      """
+
+    change("households.csv", "5 Elm Street", "7 Birch Road")
+    change("mourners.csv", "roth,aaron,father,Ann\n", "")
+    expect output_of("run shul --today 2027-01-04") == """
+      2027-01-04: 2 new letters, 2 with a correction
+      outbox/letters-0002.txt: print and mail
+      outbox/sabbath-2027-01-09.txt: 1 yahrzeit
+      outbox/rabbi.txt: 0 questions
+
+      """
+    expect output_of("reprint shul 2") == """
+      Beth El
+      Monday, January 4, 2027
+
+      Ann Katz
+      7 Birch Road
+
+      YAHRZEIT NOTICE: CORRECTION
+
+      Dear Ann Katz,
+
+      This corrects a name or an address in our earlier notice for 4 Shevat
+      5787. The date has not changed.
+
+      The yahrzeit of Aaron Katz, father of Ann, begins at sunset
+          on the evening of Monday, January 11, 2027
+      and ends at nightfall on Tuesday, January 12, 2027 (4 Shevat 5787). It
+      is customary to light a memorial candle before it begins.
+
+      May the memory of those you love be a blessing.
+
+      Beth El
+      \u{c}Beth El
+      Monday, January 4, 2027
+
+      Ann Roth
+      9 Oak Lane
+
+      YAHRZEIT NOTICE: CORRECTION
+
+      Dear Ann Roth,
+
+      Please set aside our earlier notice of the yahrzeit of Aaron Katz, which
+      said that it begins
+          on the evening of Monday, January 11, 2027
+
+      Our records no longer show this observance for your household. Please
+      call the office if they should.
+
+      May the memory of those you love be a blessing.
+
+      Beth El
+
+      """
+    expect output_of("history shul") == """
+      Mailing  Sent        Household  Kind        In memory of  Evening     Hebrew date
+      1        2026-12-28  katz       notice      Aaron Katz    2027-01-11  4 Shevat 5787
+      1        2026-12-28  roth       notice      Aaron Katz    2027-01-11  4 Shevat 5787
+      2        2027-01-04  katz       withdrawal  Aaron Katz    2027-01-11  4 Shevat 5787
+      2        2027-01-04  katz       correction  Aaron Katz    2027-01-11  4 Shevat 5787
+      2        2027-01-04  roth       withdrawal  Aaron Katz    2027-01-11  4 Shevat 5787
+
+      """
+    expect run_command("run shul --today 2027-01-03")
+      == refused("the last run was on 2027-01-04, and this one can't be earlier")
+  })
+}
+
+test "a date that's corrected past the end of months.csv is said to have changed" with scenarios {
+  in_office(() => {
+    remember_only([Relative("Aaron", "3 Tishrei 5775")])
+    write_file("shul/months.csv", samples.months_of(5785, 5787))
+    restore_record("notice-in-elul")  // This is for 20 Elul 5787.
+    letter = previewed("2027-08-27")[0]
+    expect letter == """
+      Beth El
+      Friday, August 27, 2027
+
+      Ann Katz
+      5 Elm Street
+
+      YAHRZEIT NOTICE: CORRECTION
+
+      Dear Ann Katz,
+
+      Please set aside our earlier notice of the yahrzeit of Aaron Katz, which
+      said that it begins
+          on the evening of Tuesday, September 21, 2027
+
+      The date has changed. We will write again before the next yahrzeit.
+
+      May the memory of those you love be a blessing.
+
+      Beth El
+
+      """
+    _ = output_of("run shul --today 2027-08-27 --allow-future")
+    expect output_of("reprint shul 2") == letter
+
+    write_file("shul/months.csv", samples.months)
+    expect output_of("run shul --today 2027-09-02 --allow-future").contains("0 new letters")
+    expect output_of("run shul --today 2027-09-03 --allow-future").contains("1 new letter, 0 with")
+    expect contents("outbox/letters-0003.txt").contains("evening of Sunday, October 3, 2027")
+  })
 }

@@ -1,5 +1,6 @@
 // A small office whose files keep changing, and a plain model of what each run owes it. The model
-// follows NOTES.md, and finds its days from the rows of months.csv without the program's calendar.
+// follows README.md and NOTES.md, and finds its days from the rows of months.csv without the
+// program's calendar.
 import ./civil { Day }
 import ./customs { LeapAdar }
 import ./samples

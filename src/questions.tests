@@ -1,5 +1,8 @@
+import server/scenarios
+import ./commands { Relative, previewed, remember_only }
 import ./customs { LeapAdar, Missing30th, MissingAdar30th }
-import ./hebrew { HebrewDate, MonthDay }
+import ./hebrew { MonthDay }
+import ./main { in_office }
 import ./samples { day, example_office }
 
 const today = day("2027-01-08")
@@ -122,4 +125,52 @@ test "a question's day is the first on which its date, once confirmed, would be 
     expect questions.first_where(question => question.deceased == "golda")?.earliest
       == kept.filter(observed => observed >= since).min()
   }
+}
+
+test "the sheet gives each question's reason, and those with no day come last" with scenarios {
+  in_office(() => {
+    remember_only([
+      Relative("Aaron"),
+      Relative("Boaz", civil_date: "1995-01-13", sunset: "before"),
+      Relative("Caleb", "30 Kislev 5750"),
+      Relative("Dov", "7 Adar"),
+      Relative("Eli", civil_date: "2021-01-27", sunset: "unknown"),
+    ])
+    [list, sheet] = previewed("2027-01-08") else panic("there's no letter")
+    expect list.ends_with("No yahrzeits fall in this week.\n")
+    expect sheet.ends_with("""
+      deceased.csv.
+
+      Eli Katz (eli)
+      It isn't known whether the death was before or after sunset.
+        Civil date: Wednesday, January 27, 2021 (sunset: unknown)
+        Hebrew date: 14 Shevat 5781 or 15 Shevat 5781
+        Could begin: the evening of Thursday, January 21, 2027
+        Family: Ann Katz
+
+      Dov Katz (dov)
+      With no year on record, this could be Adar, Adar I or Adar II.
+        Hebrew date: 7 Adar
+        Could begin: the evening of Saturday, February 13, 2027
+        Family: Ann Katz
+
+      Caleb Katz (caleb)
+      The custom goes by the year after the death, which isn't known or isn't
+      in months.csv. Supply that year, or record another custom in
+      customs.csv.
+        Hebrew date: 30 Kislev 5750
+        Could begin: the evening of Wednesday, December 29, 2027
+        Family: Ann Katz
+
+      Aaron Katz (aaron)
+      No date of death is recorded.
+        Family: Ann Katz
+
+      Boaz Katz (boaz)
+      Only a civil date is recorded, and months.csv doesn't reach back to it.
+        Civil date: Friday, January 13, 1995 (sunset: before)
+        Family: Ann Katz
+
+      """)
+  })
 }

@@ -1,8 +1,8 @@
 import server/scenarios { read_file, run_command, write_file }
 import ./commands { Relative, change, output_of, refused, remember_only }
 import ./main { in_office }
-import ./runs { names_in, ruled, run_on, started }
 import ./samples { day, example_office }
+import ./series { names_in, ruled, run_on, started }
 
 test "a run that's refused writes nothing" with scenarios {
   in_office(() => {

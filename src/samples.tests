@@ -57,6 +57,9 @@ pub fn example_office(edits: [(Str, Str)] = []) -> Office {
 // needs the year after the death, so it would take that date to the rabbi if months.csv lacked it.
 pub const simple_30th: (Str, Str) = ("by_first_year", "day_29")
 
+// The day of a death, counted from January 1, 2011. It's always in the table, and in the past.
+pub type DaysAfter2011 = Int where 0 <= it <= 5000
+
 pub fn date_on(civil_day: Day) -> HebrewDate {
   example_office().calendar.date_of(civil_day) else panic("the table has that day")
 }

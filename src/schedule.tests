@@ -1,4 +1,4 @@
-import ./samples { day, example_office, hebrew_date }
+import ./samples { DaysAfter2011, day, example_office, hebrew_date }
 
 fn scheduled(died: Str) -> Schedule {
   office = example_office()
@@ -32,7 +32,6 @@ test "no two yahrzeits in a row are more than 385 days apart" (died: MonthDay, c
   }
 }
 
-type DaysAfter2011 = Int where 0 <= it <= 5000
 type Shift = Int where -30 <= it <= 30
 
 test "however a death is recorded and ruled on, its first yahrzeit is about a year later" (

@@ -7,10 +7,10 @@ import ./commands {
 import ./deaths { Evidence }
 import ./main { in_office }
 import ./record { Record }
-import ./runs { Gap, Move, names_in, notices_in, readings_of, reopen_and_run, run_on, started }
 import ./samples {
   Cohens, date_on, day, example_office, hebrew_date, kept_on, miriam_office, simple_30th,
 }
+import ./series { Gap, Move, names_in, notices_in, readings_of, reopen_and_run, run_on, started }
 
 test "a yahrzeit that's corrected into the past is still read" {
   var record = started()

@@ -6,8 +6,8 @@ import ./commands {
 }
 import ./deaths { Evidence }
 import ./main { in_office }
-import ./runs { names_in }
 import ./samples { Cohens, day, kept_on, miriam_office }
+import ./series { names_in }
 
 test "record.json is written back with every field, under the name that it had" {
   saved = samples.saved_record("every-field")

@@ -8,8 +8,8 @@ import ./main { in_office }
 import ./model { Files, Visit }
 import ./office_files
 import ./record { Record }
-import ./runs { Move, names_in, notices_in }
 import ./samples { date_on, day, example_office, simple_30th }
+import ./series { Move, names_in, notices_in }
 
 test "a household's notices stop while it's marked no, and resume from the last run"
     with scenarios {

@@ -1,20 +1,9 @@
+// Over any series of runs, each yahrzeit is told and read once, and as the model says.
 import ./letters { Letter }
 import ./model { Files, Model, Visit }
 import ./office_files
-import ./runs { DaysClosed, Gap, names_in, notices_in, reopened, ruled, run_on, started }
 import ./samples { day, example_office }
-
-test "a ruling with no year doesn't make a yahrzeit of the day of the death" {
-  died: (Str, Str) = ("2019-01-17,after,,", "2027-01-10,unknown,,")
-  answered: (Str, Str) = ("2019-01-17,after,,", "2027-01-10,unknown,,2 Shevat")
-  var record = Record(day("2027-01-10"))
-  _ = run_on(edit record, "2027-01-11", [died])
-  outcome = run_on(edit record, "2027-01-12", [answered])
-  expect notices_in(outcome.mailing).is_empty()
-  expect not outcome.readings[0].entries.any(entry => entry.deceased == "miriam")
-  expect notices_in(run_on(edit record, "2028-01-10", [answered]).mailing)
-    .has("cohen miriam 2028-01-30")
-}
+import ./series { DaysClosed, Gap, names_in, notices_in, reopened, ruled, started }
 
 // The example's yahrzeits from January 2027 to April 2028, worked out by hand from months.csv.
 const expected: List<(Str, Str)> = [
