@@ -55,17 +55,42 @@ Once you change it back, the next run looks back to the run before, or to when a
 
 ## Limits
 
-- A date that's corrected into the past, and was neither announced nor listed, waits for next year. One that would have been announced, but for a household's `no`, is still read.
-- Marking a household `no` doesn't take back a letter that's already made, even by a run that didn't finish. Take that page out before you mail them.
-- The program remembers a question only if a run has seen it. Before you drop years from months.csv, run it once with the longer table.
-- A note in `doubt` that's added after a question's year was dropped doesn't show on the rabbi's sheet. Pass it to him yourself.
-- A household marked `no` can be left with no date, or a wrong one. The rabbi's answer doesn't follow a withdrawal, and once the day that it was told has passed, it hears nothing, even if the right day is still ahead. Call the family.
+These are the ways that the program is known to fall short, and what the office should do about each.
+
+### Entering dates
+
+- A recent death with no year in its `hebrew_date` is announced and read as its own yahrzeit. Always give the year.
+- A ruling with no year can't mend a mistyped one. If 12 Shevat 5787 was typed for 5778, and the rabbi answers just "12 Shevat" after that day, that year has no letter or reading. If 5778 was typed for a death in 5787, the day of the death is announced as a yahrzeit. Ask him for the year, since his sheet doesn't.
+- A date in the future that had a note in `doubt` at every run before its day is trusted once the note is cleared. Check a date before you clear its note.
+- A `ruling` silences any later change to the row's dates, and any new note. Clear it to ask the rabbi again.
 - Beside a Hebrew date from before months.csv, a civil date is compared only to within a few days, so a forgotten sunset isn't caught. Check those yourself, or make the table reach back to them.
-- A ruling on a mistyped year must give the right year. If 12 Shevat 5787 was typed for 5778, and the rabbi answers just "12 Shevat" after that day, the death counts as 5787's, and that year has no letter or reading.
-- The office must check a date before clearing its `doubt`. A date in the future that had a note there at every run before its day is trusted once the note is cleared.
+- A date that's corrected into the past waits for next year without a warning, unless it had been announced, withheld or listed. Call the family, and add the name to the list by hand.
+
+### Questions for the rabbi
+
+- A civil date from before months.csv, with no Hebrew date, comes last on his sheet and is never marked `Urgent`. Look through those before a closure.
+- The program remembers a question only if a run has seen it. Before you drop years from months.csv, run it once with the longer table.
+- A note in `doubt` that's added after a question's year was dropped doesn't show on his sheet. Pass it to him yourself.
+- A row that's out of deceased.csv for even one run, while it's with him, is no longer caught up from when he was asked. That year's letter may be lost, and so may its reading if it hadn't been announced, withheld or listed. Leave the row in until he answers.
+
+### Households and mourners
+
+- A misspelled `notices` heading is ignored, and every household then gets its letters. Use `preview` after you add the column.
+- A household marked `no` can be left with no date, or a wrong one. The rabbi's answer doesn't follow a withdrawal, and once the day that it was told has passed, it hears nothing, even if the right day is still ahead. Call the family.
+- A household marked `no` can still get a whole reminder: when only the deceased's name is mended, or when its letter had already been made, even by a run that didn't finish. Take that page out before you mail the letters.
+- A household that's changed back gets an apology for each year that its own date was with the rabbi, even the years in which it was marked `no`. Read that letter before you mail it.
+- Merging two rows for one person makes a letter that gives an evening and then sets it aside, for the household whose id for that person was dropped. Merge them just after the yahrzeit, or take that page out.
+- A mourners.csv that has lost rows is believed, and those households' notices are withdrawn. Once it's restored they get second notices, which aren't marked as corrections. Use `preview` after a large edit, since a run can't be undone.
+
+### Runs and backups
+
+- A first run takes a `--today` in the past without a word, and the next apologizes for every yahrzeit since. Leave the option out in real use.
 - There's no command to confirm a mailing or a reading. After a run that didn't finish, run again before printing. That run names any letters that are left over, and warns that you may have mailed them already. It also names any list that has to be printed again, unless that Sabbath has come.
-- If a run records a name that it has added to a printed list, is stopped before saying so, and nobody runs again before that Sabbath, the list counts as read. The name isn't read later, though you may have had only the old copy.
-- The office may clear the outbox, but must keep the newest letters file, by which the program can tell an outdated record.json. Before the first run, the outbox must be empty or absent.
+- If a run is stopped after adding a name to a printed list, and nobody runs again before that Sabbath, the list may count as read though you had only the old copy. Compare yours with the one in the outbox.
+- The program tells an outdated record.json by the newest letters file, so keep that file when you clear the outbox. Before the first run, the outbox must be empty or absent.
+- A backup that's even one mailing old is refused. Removing the newer letters files gets past that, but their letters are then made again as new, so don't mail those twice. Back up record.json after every run.
+- A backup from before a closure is accepted if no letters were made since. The closure is then forgotten, and a printed list can change without a word. Run again with `--closed-through`, and print every list again.
+- `history --household` answers a mistyped id, even `Levy` for `levy`, with "No letters are on record." Check the id in households.csv.
 
 ## The office's files
 
